@@ -1,0 +1,55 @@
+// The first screen, which lists the meals.
+import icons { Icon }
+import locale
+import ../../src/meals { ListedMeal }
+import ./layout { Shell }
+
+view MealsScreen() at "/" in Shell {
+  live listed = await Server.meals.list()
+
+  <title>"Meals"</title>
+  <header>
+    <hgroup>
+      <h1>"Meals at the hall"</h1>
+      <p>"Add what you're baking, and the ovens are shared out for you."</p>
+    </hgroup>
+    if @listed.may_add {
+      <a class="button primary" href="/new-meal"><Icon name={icons.plus}/>"Plan a meal"</a>
+    }
+  </header>
+  if @listed.coming.is_empty() {
+    <p class="empty">
+      if @listed.may_add {
+        "No meal is coming up. Plan one, list its ovens, and cooks can add their dishes."
+      } else {
+        "No meal is coming up. It will be here as soon as a steward plans one."
+      }
+    </p>
+  }
+  <ul class="meals" aria-label="Coming up">
+    for meal in @listed.coming { <MealCard meal={meal}/> }
+  </ul>
+  if not @listed.served.is_empty() {
+    <section>
+      <h2>"Already served"</h2>
+      <ul class="meals" aria-label="Already served">
+        for meal in @listed.served { <MealCard meal={meal}/> }
+      </ul>
+    </section>
+  }
+}
+
+view MealCard(meal: ListedMeal) {
+  <li class="card">
+    if locale.local_date(meal.serves_at, meal.zone) is some(day) {
+      <div class="leaf" aria-hidden="true">
+        <span>{locale.month_name(day.month, short: true)}</span>
+        <b>"{day.day}"</b>
+      </div>
+    }
+    <div>
+      <h3>{meal.title}</h3>
+      <p class="muted">{locale.date_time(meal.serves_at, :full, zone: meal.zone)}</p>
+    </div>
+  </li>
+}

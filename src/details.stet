@@ -1,0 +1,47 @@
+// A meal's details as the steward types them, by the hall's clock. They're saved as moments, so
+// that a bake keeps its length on the day that the clocks change.
+import calls
+import time
+import tzdata
+import zone { LocalTime, Zone }
+import ../share/kitchen { MinutesOpen }
+import ./meal { Note, Setup, Title }
+
+pub data Details {
+  title: Title,
+  date: time.Date,
+  opens: time.TimeOfDay,
+  serves: time.TimeOfDay,
+  note: Note = "",
+}
+
+// Returns the serving time, and how many minutes before that the kitchen opens.
+pub fn Details.times(self, zone_name: Str, now: Moment) -> (Moment, MinutesOpen) {
+  hall = hall_zone(zone_name)
+  opens_at = moment_of(hall, @date, @opens, "opens")
+  serves_at = moment_of(hall, @date, @serves, "serves")
+  if serves_at <= now {
+    fail calls.invalid("That serving time has already passed.", field: "date")
+  }
+
+  if @date.year > time.date(now).year + 5 {
+    fail calls.invalid("That's more than five years away. Check the year.", field: "date")
+  }
+
+  minutes_open = MinutesOpen.of((serves_at - opens_at).ms() / 60_000)
+    else fail calls.invalid("The kitchen has to open before the meal is served.", field: "opens")
+
+  (serves_at, minutes_open)
+}
+
+fn hall_zone(name: Str) -> Zone {
+  tzdata.load(name) else fail calls.invalid("Your device's time zone isn't one that we know.")
+}
+
+fn moment_of(hall: Zone, date: time.Date, clock: time.TimeOfDay, field: Str) -> Moment {
+  whole_minute = time.TimeOfDay { ..clock, second: 0, ms: 0 }
+  match hall.to_moment(LocalTime { date, time: whole_minute }) {
+    :unique(moment) | :ambiguous(moment, _) => moment
+    :skipped(_, _) => fail calls.invalid("The clocks skip that time on that day.", field: field)
+  }
+}
