@@ -23,3 +23,7 @@ h2 { font-size: 1.25rem }
 .sign-in-again > .row { order: -1 }
 .sign-in-again::backdrop { background: var(--background) }
 fieldset[name=code] { display: contents }
+
+.cards { display: grid; grid-template-columns: repeat(auto-fill, minmax(min(100%, 19rem), 1fr)); gap: 1rem; padding: 0; list-style: none }
+.cards:empty { display: none }
+dialog.form-dialog { width: 38rem }

@@ -15,6 +15,19 @@ pub data Details {
   note: Note = "",
 }
 
+pub fn Details.new(setup: Setup) -> Details {
+  hall = tzdata.load(setup.zone) else panic("a meal is only saved with a zone that's known")
+  serving = hall.to_local(setup.serves_at)
+  opening = hall.to_local(setup.serves_at - 1m * setup.kitchen.minutes_open)
+  Details {
+    title: setup.title,
+    date: serving.date,
+    opens: opening.time,
+    serves: serving.time,
+    note: setup.note,
+  }
+}
+
 // Returns the serving time, and how many minutes before that the kitchen opens.
 pub fn Details.times(self, zone_name: Str, now: Moment) -> (Moment, MinutesOpen) {
   hall = hall_zone(zone_name)

@@ -1,8 +1,11 @@
 // What the scenes share. A scene starts on Monday 2027-03-01, just after 09:00 UTC.
 import time
 import server/scenarios { TestClient }
+import ../share/kitchen { Oven }
 import ./details { Details }
+import ./meal_view { MealView }
 import ./meals
+import ./ovens
 
 // The kitchen opens at 14:00 for a meal at 18:00.
 pub fn supper(date: Str = "2027-03-06", opens: Str = "14:00", serves: Str = "18:00") -> Details {
@@ -17,3 +20,17 @@ pub fn supper(date: Str = "2027-03-06", opens: Str = "14:00", serves: Str = "18:
 pub fn add_meal(steward: TestClient, date: Str = "2027-03-06") -> Text {
   steward.send(Server.meals.add("UTC", :metric, supper(date: date)))
 }
+
+// It takes 15 minutes to preheat, and 10 to change its heat.
+pub fn oven(name: Str = "Range", racks: Int = 2) -> Oven {
+  Oven { name, racks, width: 60, depth: 40, hottest: 250 }
+}
+
+// Adds a meal that has one oven.
+pub fn add_supper(steward: TestClient, racks: Int = 2) -> Text {
+  id = add_meal(steward)
+  steward.send(Server.ovens.add(id, oven(racks: racks)))
+  id
+}
+
+pub fn shown(client: TestClient, id: Str) -> MealView { client.send(Server.meal_view.of(id)) }

@@ -18,6 +18,12 @@ pub data Setup {
   kitchen: Kitchen,
 }
 
-pub data Meal { setup: Setup }
+// `last_id` is the latest that was given to an oven, so that no id is used twice.
+pub data Meal { setup: Setup, last_id: Int = 0 }
+
+pub fn Meal.new_id(edit self) -> Int {
+  @last_id += 1
+  @last_id
+}
 
 pub fn Meal.is_served(self, now: Moment) -> Bool { now >= @setup.serves_at }

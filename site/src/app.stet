@@ -4,6 +4,7 @@ import calls { CallError }
 import site
 import ./layout { Doorway }
 import ./account_screen
+import ./kitchen_screen
 import ./meals_screen
 import ./new_meal_screen
 import ./people_screen

@@ -18,8 +18,8 @@ view NewMealScreen() at "/new-meal" in Shell {
     edits={edit @draft}
     key={1}
     on.submit={
-      _ = await Server.meals.add(locale.zone_name() else "UTC", @units, form)
-      router.push("/")
+      id = await Server.meals.add(locale.zone_name() else "UTC", @units, form)
+      router.push("/meals/{id}/kitchen")
     }
   >
     <DetailsFields details={edit @draft}/>

@@ -1,0 +1,62 @@
+// The steward's list of a meal's ovens.
+import calls { Edit, Seen }
+import unicode
+import server/backend { Staff }
+import ../share/kitchen { Oven, max_ovens }
+import ./access
+import ./meal { Meal }
+import ./meal_view { ListedOven }
+import ./state { State }
+
+export mutation add(steward: Staff, edit db: State, meal_id: Text, oven: Oven) {
+  var saved = access.meal_to_set_up(db, steward, meal_id)
+  if saved.setup.kitchen.ovens.size >= max_ovens {
+    fail calls.invalid("A meal can have up to {max_ovens} ovens.")
+  }
+
+  id = saved.new_id()
+  put_oven(edit saved, id, oven)
+  db.meals.put(meal_id, saved)
+}
+
+export mutation update(
+  steward: Staff,
+  edit db: State,
+  meal_id: Text,
+  id: Int,
+  change: Edit<Oven>,
+) -> Oven {
+  var saved = access.meal_to_set_up(db, steward, meal_id)
+  oven = change.over(saved_oven(saved, id))
+  put_oven(edit saved, id, oven)
+  db.meals.put(meal_id, saved)
+  oven
+}
+
+export mutation remove(steward: Staff, edit db: State, meal_id: Text, seen: Seen<ListedOven>) {
+  var saved = access.meal_to_set_up(db, steward, meal_id)
+  id = seen.value.id
+  seen.check_unchanged(ListedOven { id, oven: saved_oven(saved, id) })
+  saved.setup.kitchen.ovens.retain((other_id, _) => other_id != id)
+  db.meals.put(meal_id, saved)
+}
+
+fn saved_oven(saved: Meal, id: Int) -> Oven {
+  saved.setup.kitchen.ovens.get(id) else fail calls.not_found("That oven has been removed.")
+}
+
+fn put_oven(edit saved: Meal, id: Int, oven: Oven) {
+  saved.setup.measures.check_temperature(oven.hottest)
+
+  // The timetable calls an oven by its name alone.
+  name = unicode.name_key(oven.name)
+  is_taken = saved.setup.kitchen.ovens.any((other_id, other) => {
+    other_id != id and unicode.name_key(other.name) == name
+  })
+
+  if is_taken {
+    fail calls.invalid("Another oven has that name.", field: "name")
+  }
+
+  saved.setup.kitchen.ovens[id] = oven
+}
