@@ -18,7 +18,7 @@ pub fn supper(date: Str = "2027-03-06", opens: Str = "14:00", serves: Str = "18:
 }
 
 pub fn add_meal(steward: TestClient, date: Str = "2027-03-06") -> Text {
-  steward.send(Server.meals.add("UTC", :metric, supper(date: date)))
+  steward.send(Server.meals.add("UTC", :metric, false, supper(date: date)))
 }
 
 // It takes 15 minutes to preheat, and 10 to change its heat.

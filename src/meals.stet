@@ -1,6 +1,7 @@
 // Listing meals, and what a steward does to a meal as a whole.
+import calls { Edit, Seen }
 import server/backend { Now, Staff, Tx, User }
-import ../share/kitchen { Kitchen }
+import ../share/kitchen { Kitchen, Oven }
 import ../share/measures { Measures }
 import ./access
 import ./details { Details }
@@ -38,12 +39,46 @@ export mutation add(
   edit tx: Tx,
   zone: Text,
   measures: Measures,
+  reuses_ovens: Bool,
   details: Details,
 ) -> Text {
   (serves_at, minutes_open) = details.times(zone, tx.now)
-  kitchen = Kitchen { minutes_open }
+  ovens = if reuses_ovens { latest_ovens(db, measures) } else { Map<Int, Oven>() }
+  kitchen = Kitchen { minutes_open, ovens }
   setup = Setup { title: details.title, note: details.note, measures, zone, serves_at, kitchen }
   id = tx.new_id()
-  db.meals.insert(id, Meal { setup })
+  db.meals.insert(id, Meal { setup, last_id: ovens.keys().max() else 0 })
   id
+}
+
+// A hall's ovens seldom change, so a new meal can start with those of the newest one that has any.
+fn latest_ovens(db: State, measures: Measures) -> Map<Int, Oven> {
+  for row in db.meals.all().reversed() {
+    setup = row.value().setup
+    if setup.measures == measures and setup.kitchen.ovens.size > 0 { return setup.kitchen.ovens }
+  }
+
+  Map()
+}
+
+export mutation update(
+  steward: Staff,
+  edit db: State,
+  edit tx: Tx,
+  id: Text,
+  change: Edit<Details>,
+) -> Details {
+  var saved = access.meal_to_set_up(db, steward, id)
+  typed = change.over(Details(saved.setup))
+  (serves_at, minutes_open) = typed.times(saved.setup.zone, tx.now)
+  saved.setup = Setup { ..saved.setup, title: typed.title, note: typed.note, serves_at }
+  saved.setup.kitchen.minutes_open = minutes_open
+  db.meals.put(id, saved)
+  Details(saved.setup)
+}
+
+export mutation delete(steward: Staff, edit db: State, id: Text, seen: Seen<Details>) {
+  saved = access.meal_to_set_up(db, steward, id)
+  seen.check_unchanged(Details(saved.setup))
+  db.meals.remove(id)
 }

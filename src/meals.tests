@@ -1,8 +1,9 @@
 import test_tabs { css, open_blank_tab }
 import server/scenarios { anonymous, wait }
 import ./account { joined, sign_in_by_form, signed_in }
-import ./helpers { add_meal, supper }
+import ./helpers { add_meal, add_supper, oven, shown, supper }
 import ./main { play }
+import ./ovens
 
 with scenarios
 
@@ -45,7 +46,7 @@ test "meals are listed from the nearest, and move down once they're served" {
 test "a meal needs a steward, a time that's still to come and a known zone" {
   play(() => {
     steward = signed_in("admin")
-    adding = Server.meals.add("UTC", :metric, supper())
+    adding = Server.meals.add("UTC", :metric, false, supper())
     expect joined("ann").send(adding) fails e and e.kind is :forbidden
     expect anonymous().send(Server.meals.list()) fails e and e.kind is :signed_out
     for (zone, typed, reason) in [
@@ -56,8 +57,55 @@ test "a meal needs a steward, a time that's still to come and a known zone" {
       ("Europe/Berlin", supper(date: "2027-03-28", opens: "02:30"), "clocks skip"),
       ("Mars/Olympus", supper(), "time zone"),
     ] {
-      expect steward.send(Server.meals.add(zone, :metric, typed)) fails e
+      expect steward.send(Server.meals.add(zone, :metric, false, typed)) fails e
         and e.message.contains(reason)
     }
+  })
+}
+
+test "a new meal can start with the last one's ovens, if they're in the same measures" {
+  play(() => {
+    steward = signed_in("admin")
+    _ = add_supper(steward, racks: 3)
+    in_inches = steward.send(Server.meals.add("UTC", :us, true, supper()))
+    expect shown(steward, in_inches).ovens.is_empty()
+
+    next = steward.send(Server.meals.add("UTC", :metric, true, supper()))
+    steward.send(Server.ovens.add(next, oven(name: "Spare")))
+    expect shown(steward, next).ovens.map(it => it.oven) == [oven(racks: 3), oven(name: "Spare")]
+  })
+}
+
+test "a steward moves a meal, and then deletes it while a cook is looking" with test_tabs {
+  play(() => {
+    steward = signed_in("admin")
+    address = "/meals/{add_supper(steward)}/kitchen"
+    (office, home) = (steward.open_tab(address), joined("ann").open_tab(address))
+    office.click("Change the details")
+    office.type("Serving time", "19:30")
+    office.click("Save")
+    wait(15s)
+    expect home.texts(css(".stats dd")) == ["Mar 6, 2027", "2:00 PM", "7:30 PM"]
+
+    office.click("Delete the meal")
+    office.click("Delete")
+    wait(15s)
+    expect office.address() == "/" and office.count(css("li h3")) == 0
+    expect home.is_visible("There's no such meal. It may have been deleted.")
+  })
+}
+
+test "only a steward who has seen the latest details can change or delete a meal" {
+  play(() => {
+    (steward, ann) = (signed_in("admin"), joined("ann"))
+    id = add_meal(steward)
+    moving = Server.meals.update(id, Edit.of(supper(), supper(serves: "19:00")))
+    deleting = Server.meals.delete(id, Seen.of(supper()))
+    expect ann.send(moving) fails e and e.kind is :forbidden
+    expect ann.send(deleting) fails e and e.kind is :forbidden
+
+    _ = steward.send(Server.meals.update(id, Edit.of(supper(), supper(opens: "12:00"))))
+    expect steward.send(moving) fails e and e.code == "changed_elsewhere"
+    expect steward.send(deleting) fails e and e.code == "changed_elsewhere"
   })
 }

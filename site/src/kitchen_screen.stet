@@ -1,9 +1,10 @@
-// A meal's ovens, which the steward lists here.
+// A meal's ovens and its times, which the steward sets here.
 import calls
 import icons { Icon }
 import widgets/dialog
 import ../../src/meal_view { ListedOven, MealView }
 import ../../src/ovens
+import ./details_forms { DetailsSection }
 import ./layout { Shell }
 import ./meal_frame { MealFrame }
 import ./oven_forms { NewOvenDialog, OvenEditor }
@@ -27,6 +28,7 @@ view KitchenScreen(id: Text) at "/meals/{id}/kitchen" in Shell {
   <ul class="cards" aria-label="Ovens">
     for listed in @meal.ovens { <OvenCard meal={@meal} listed={listed}/> }
   </ul>
+  <DetailsSection meal={@meal}/>
   if @is_adding {
     <NewOvenDialog meal={@meal} on.close={@is_adding = false}/>
   }

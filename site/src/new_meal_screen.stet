@@ -5,11 +5,13 @@ import router
 import ../../share/measures { Measures }
 import ../../src/details { Details }
 import ../../src/meals
-import ./layout { Field, Shell }
+import ./details_forms { DetailsFields }
+import ./layout { Shell }
 
 view NewMealScreen() at "/new-meal" in Shell {
   var draft = Draft<Details>.blank()
   var units = Measures.metric
+  var reuses_ovens = true
 
   <title>"Plan a meal"</title>
   <h1>"Plan a meal"</h1>
@@ -18,7 +20,7 @@ view NewMealScreen() at "/new-meal" in Shell {
     edits={edit @draft}
     key={1}
     on.submit={
-      id = await Server.meals.add(locale.zone_name() else "UTC", @units, form)
+      id = await Server.meals.add(locale.zone_name() else "UTC", @units, @reuses_ovens, form)
       router.push("/meals/{id}/kitchen")
     }
   >
@@ -34,19 +36,13 @@ view NewMealScreen() at "/new-meal" in Shell {
       </label>
       <small class="muted">"Match the ovens' dials. This can't be changed later."</small>
     </div>
+    <label>
+      <input type="checkbox" checked={edit @reuses_ovens}/>
+      "Start with the last meal's ovens, if there was one"
+    </label>
     <footer>
       <button type="button" on.click={router.push("/")}>"Cancel"</button>
       <button class="primary">"Add the meal"</button>
     </footer>
   </form>
-}
-
-pub view DetailsFields(edit details: Draft<Details>) {
-  <Field label="Meal" placeholder="Harvest supper" value={edit @details.title} required/>
-  <div class="fields">
-    <Field label="Date" type="date" value={edit @details.date} required/>
-    <Field label="Kitchen opens" type="time" value={edit @details.opens} required/>
-    <Field label="Serving time" type="time" value={edit @details.serves} required/>
-  </div>
-  <div><label>"Note for the cooks" <textarea value={edit @details.note}></textarea></label></div>
 }

@@ -1,0 +1,80 @@
+// A meal's name, times and note, and the steward's buttons for them.
+import calls
+import editing { Draft }
+import locale
+import router
+import widgets/dialog
+import ../../src/details { Details }
+import ../../src/meal_view { MealView }
+import ../../src/meals
+import ./layout { Field }
+
+pub view DetailsSection(meal: MealView) {
+  live decision = calls.deciding_on(meal.details)
+  var is_editing = false
+
+  fn delete() {
+    is_sure = await dialog.confirm(
+      "Delete {meal.details.title}?",
+      detail: "Its ovens and every cook's dishes go with it.",
+      accept: "Delete",
+      is_destructive: true,
+    )
+
+    if is_sure {
+      await Server.meals.delete(meal.id, @decision.seen)
+      router.push("/")
+    }
+  }
+
+  <section>
+    <header>
+      <h2>"The day"</h2>
+      if meal.may_set_up {
+        <button on.click={@is_editing = true}>"Change the details"</button>
+        <button class="ghost" on.click={await delete()}>"Delete the meal"</button>
+      }
+    </header>
+    <dl class="stats">
+      <div><dt>"Date"</dt><dd>{locale.date(meal.details.date)}</dd></div>
+      <div><dt>"Kitchen opens"</dt><dd>{locale.time(meal.details.opens)}</dd></div>
+      <div><dt>"Serving time"</dt><dd>{locale.time(meal.details.serves)}</dd></div>
+    </dl>
+    <p class="muted">"All times are by the hall's clock ({meal.zone})."</p>
+  </section>
+  if @is_editing {
+    <DetailsEditor meal={meal} on.close={@is_editing = false}/>
+  }
+}
+
+view DetailsEditor(meal: MealView, on.close) {
+  var draft = Draft.of(meal.details)
+
+  <dialog.Dialog class="form-dialog" aria-label="Change the details" on.close={on.close()}>
+    <form
+      edits={edit @draft}
+      key={meal.id}
+      on.submit={
+        await Server.meals.update(meal.id, form)
+        await on.close()
+      }
+    >
+      <h2>"The meal's details"</h2>
+      <DetailsFields details={edit @draft}/>
+      <footer>
+        <button type="button" on.click={on.close()}>"Cancel"</button>
+        <button class="primary">"Save"</button>
+      </footer>
+    </form>
+  </dialog.Dialog>
+}
+
+pub view DetailsFields(edit details: Draft<Details>) {
+  <Field label="Meal" placeholder="Harvest supper" value={edit @details.title} required/>
+  <div class="fields">
+    <Field label="Date" type="date" value={edit @details.date} required/>
+    <Field label="Kitchen opens" type="time" value={edit @details.opens} required/>
+    <Field label="Serving time" type="time" value={edit @details.serves} required/>
+  </div>
+  <div><label>"Note for the cooks" <textarea value={edit @details.note}></textarea></label></div>
+}
