@@ -1,7 +1,8 @@
 // Who may do what. Queries and mutations get their meals from these functions, and don't test the
 // user themselves. An export that takes `Staff` is only for stewards and admins.
 import calls
-import server/backend { Staff, User }
+import server/backend { Staff, Tx, User }
+import ../share/dish { Dish }
 import ./meal { Meal }
 import ./roles { Role }
 import ./state { State }
@@ -14,6 +15,26 @@ pub fn meals(db: State, _user: User) -> List<(Text, Meal)> { db.meals.all().to_l
 pub fn meal(db: State, _user: User, id: Str) -> Meal { saved_meal(db, id) }
 
 pub fn meal_to_set_up(db: State, _steward: Staff, id: Str) -> Meal { saved_meal(db, id) }
+
+// Returns why cooks can't add, change or withdraw this meal's dishes, or none if they can.
+pub fn why_closed(saved: Meal, now: Moment) -> Str? {
+  if saved.is_served(now) { return "This meal has already been served." }
+  none
+}
+
+pub fn meal_to_cook_for(db: State, tx: Tx, id: Str) -> Meal {
+  saved = saved_meal(db, id)
+  if why_closed(saved, tx.now) is some(reason) { fail calls.forbidden(reason) }
+  saved
+}
+
+pub fn is_own(saved: Dish, user_id: Str) -> Bool { saved.cook_id == user_id }
+
+pub fn own_dish(saved: Meal, user_id: Str, id: Int) -> Dish {
+  found = saved.dishes.get(id) else fail calls.not_found("That dish has been withdrawn.")
+  if not is_own(found, user_id) { fail calls.forbidden("Only its cook can change a dish.") }
+  found
+}
 
 fn saved_meal(db: State, id: Str) -> Meal {
   db.meals.get(id) else fail calls.not_found("There's no such meal. It may have been deleted.")

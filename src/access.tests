@@ -2,7 +2,7 @@ import server/access_test { Customer }
 import server/scenarios { anonymous }
 import server/two_worlds
 import ./account { joined, signed_in }
-import ./helpers { add_supper }
+import ./helpers { add_supper, bring, recipe }
 import ./main { play }
 import ./people { invited }
 
@@ -15,6 +15,7 @@ test "each route keeps users apart" with scenarios {
     :shared("/_calls/reset/*"),
     :shared("/_calls/meals/list"),
     :shared("/_calls/meal_view/of"),
+    :shared("/_calls/dishes/add"),
   ])
 }
 
@@ -46,7 +47,7 @@ fn set_up_users(name: Str) -> Customer {
   expect signed_out.post("/_calls/sign_out", "").status() == 204
   ((clerk, _), (leaver, leaver_id)) =
     (invited("clerk-{name}", :steward), invited("left-{name}", :steward))
-  _ = add_supper(admin)
+  _ = bring(user, add_supper(admin), recipe("Pie of {name}", [(180, 40)]))
   Customer {
     people: [user],
     staff: [copy admin, copy clerk],  // They may see every user's data.

@@ -1,8 +1,10 @@
 // What the scenes share. A scene starts on Monday 2027-03-01, just after 09:00 UTC.
 import time
 import server/scenarios { TestClient }
+import ../share/dish { Keeps, Pan, Recipe, Setting }
 import ../share/kitchen { Oven }
 import ./details { Details }
+import ./dishes
 import ./meal_view { MealView }
 import ./meals
 import ./ovens
@@ -34,3 +36,22 @@ pub fn add_supper(steward: TestClient, racks: Int = 2) -> Text {
 }
 
 pub fn shown(client: TestClient, id: Str) -> MealView { client.send(Server.meal_view.of(id)) }
+
+// Each setting is a temperature and its minutes. Two pans of the usual size fill a rack.
+pub fn recipe(
+  name: Str,
+  settings: [(Int, Int)],
+  pan: Pan = Pan { width: 30, depth: 40 },
+  keeps: Keeps = :half_an_hour,
+  rest_minutes: Int = 0,
+) -> Recipe {
+  listed =
+    settings.map(((temperature, minutes)) => Setting { id: temperature, temperature, minutes })
+  Recipe { name, pan, settings: listed, keeps, rest_minutes }
+}
+
+pub fn pie() -> Recipe { recipe("Pie", [(180, 40), (200, 30)]) }
+
+pub fn bring(cook: TestClient, meal_id: Str, dish: Recipe) -> Int {
+  cook.send(Server.dishes.add(meal_id, dish))
+}

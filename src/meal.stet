@@ -1,4 +1,5 @@
 // A meal as it's saved.
+import ../share/dish { Dish }
 import ../share/kitchen { Kitchen }
 import ../share/measures { Measures }
 
@@ -18,8 +19,9 @@ pub data Setup {
   kitchen: Kitchen,
 }
 
-// `last_id` is the latest that was given to an oven, so that no id is used twice.
-pub data Meal { setup: Setup, last_id: Int = 0 }
+// The dishes are in the order that they were added. `last_id` is the latest that was given to a
+// dish or an oven, so that no id is used twice.
+pub data Meal { setup: Setup, dishes: Map<Int, Dish> = Map(), last_id: Int = 0 }
 
 pub fn Meal.new_id(edit self) -> Int {
   @last_id += 1

@@ -3,6 +3,7 @@ import server/backend
 import server/http
 import ./account
 import ./account_mail
+import ./dishes
 import ./meal_view
 import ./meals
 import ./ovens
@@ -20,6 +21,7 @@ pub fn config() -> http.Config {
 // A file's add_routes serves its queries and mutations.
 pub fn add(edit router: backend.Router) {
   account.add_routes(edit router)
+  dishes.add_routes(edit router)
   meal_view.add_routes(edit router)
   meals.add_routes(edit router)
   ovens.add_routes(edit router)

@@ -48,5 +48,27 @@ pub State is saved_state.Stored {
     same_setup = meals.all_changes(before.meals, (_, was, now) => was?.setup == now?.setup)
     kept_setup = tx.keeps_rule("only a steward sets up a meal", is_steward or same_setup)
     proved require kept_setup
+
+    // Deleting a whole meal takes its dishes with it.
+    only_own_dishes = meals.all_changes(before.meals, (_, was, now) => {
+      changed = now else return true
+      previous = was else return changed.dishes.size == 0
+      has_others_dishes(changed, previous, tx.user_id)
+        and has_others_dishes(previous, changed, tx.user_id)
+    })
+
+    kept_own_dishes =
+      tx.keeps_rule("only its cook adds, changes or withdraws a dish", only_own_dishes)
+    proved require kept_own_dishes
   }
+}
+
+// Whether `one` has each of `other`'s dishes as its cook wrote it, apart from this user's.
+fn has_others_dishes(one: Meal, other: Meal, user_id: Str) -> Bool {
+  other.dishes.all((id, it) => {
+    it.cook_id == user_id
+      or (one.dishes.get(id) is some(same)
+        and same.cook_id == it.cook_id
+        and same.recipe == it.recipe)
+  })
 }

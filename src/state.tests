@@ -1,6 +1,8 @@
 // These tests break each rule in `State.rules` on purpose. The mutations never do, so nothing else
 // would notice if a rule were weakened or removed.
+import ../share/dish { Dish }
 import ../share/kitchen { Kitchen }
+import ./helpers { recipe }
 import ./meal { Setup }
 
 fn sample_meal() -> Meal {
@@ -14,6 +16,12 @@ fn sample_meal() -> Meal {
   }
 
   Meal { setup }
+}
+
+fn with_pie(cook_id: Str, minutes: Int = 40) -> Meal {
+  var changed = sample_meal()
+  changed.dishes[2] = Dish { cook_id, recipe: recipe("Pie", [(180, minutes)]) }
+  changed
 }
 
 // Returns whether the rules let this person turn one meal into another. Sam is the steward.
@@ -45,4 +53,13 @@ test "only a steward sets up a meal" {
   expect may_change(user_id, none, sample_meal()) == (user_id == "sam")
   expect may_change(user_id, sample_meal(), later) == (user_id == "sam")
   expect may_change(user_id, sample_meal(), none) == (user_id == "sam")
+}
+
+test "only its cook adds, changes or withdraws a dish" {
+  user_id = each("ann", "bo", "sam")
+  expect may_change(user_id, sample_meal(), with_pie("ann")) == (user_id == "ann")
+  expect may_change(user_id, with_pie("ann"), with_pie("ann", minutes: 50)) == (user_id == "ann")
+  expect may_change(user_id, with_pie("ann"), sample_meal()) == (user_id == "ann")
+  expect not may_change(user_id, with_pie("ann"), with_pie("bo"))
+  expect not may_change(user_id, none, with_pie("bo"))
 }

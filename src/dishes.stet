@@ -1,0 +1,64 @@
+// What a cook does with their own dishes.
+import calls { Edit, Seen }
+import server/backend { Tx, User }
+import ../share/dish { Dish, Recipe }
+import ../share/measures { Measures }
+import ./access
+import ./meal { Meal }
+import ./state { State }
+
+// These keep planning quick, and stop one person from filling a meal.
+const max_dishes = 60
+const max_dishes_per_cook = 12
+
+export mutation add(user: User, edit db: State, edit tx: Tx, meal_id: Text, recipe: Recipe) -> Int {
+  var saved = access.meal_to_cook_for(db, tx, meal_id)
+  check_room(saved, user.id)
+  check_settings(recipe, saved.setup.measures)
+  id = saved.new_id()
+  saved.dishes[id] = Dish { cook_id: tx.user_id, recipe }
+  db.meals.put(meal_id, saved)
+  id
+}
+
+export mutation update(
+  edit db: State,
+  edit tx: Tx,
+  meal_id: Text,
+  id: Int,
+  change: Edit<Recipe>,
+) -> Recipe {
+  var saved = access.meal_to_cook_for(db, tx, meal_id)
+  own = access.own_dish(saved, tx.user_id, id)
+  recipe = change.over(own.recipe)
+  check_settings(recipe, saved.setup.measures)
+  saved.dishes[id] = Dish { ..own, recipe }
+  db.meals.put(meal_id, saved)
+  recipe
+}
+
+export mutation withdraw(edit db: State, edit tx: Tx, meal_id: Text, id: Int, seen: Seen<Recipe>) {
+  var saved = access.meal_to_cook_for(db, tx, meal_id)
+  seen.check_unchanged(access.own_dish(saved, tx.user_id, id).recipe)
+  saved.dishes.retain((other_id, _) => other_id != id)
+  db.meals.put(meal_id, saved)
+}
+
+fn check_room(saved: Meal, cook_id: Str) {
+  if saved.dishes.size >= max_dishes {
+    fail calls.invalid("This meal already has {max_dishes} dishes, which is the most.")
+  }
+
+  if saved.dishes.count((_, it) => it.cook_id == cook_id) >= max_dishes_per_cook {
+    fail calls.invalid("A cook can bring up to {max_dishes_per_cook} dishes to one meal.")
+  }
+}
+
+fn check_settings(recipe: Recipe, units: Measures) {
+  for setting in recipe.settings {
+    units.check_temperature(setting.temperature)
+    if recipe.settings.count(other => other.temperature == setting.temperature) > 1 {
+      fail calls.invalid("{units.heat(setting.temperature)} is listed twice. Give it one time.")
+    }
+  }
+}
