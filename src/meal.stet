@@ -22,6 +22,7 @@ pub data Setup {
 // The dishes are in the order that they were added. `last_id` is the latest that was given to a
 // dish or an oven, so that no id is used twice.
 pub data Meal { setup: Setup, dishes: Map<Int, Dish> = Map(), last_id: Int = 0 }
+  where dishes.all((id, _) => id <= last_id)
 
 pub fn Meal.new_id(edit self) -> Int {
   @last_id += 1

@@ -20,6 +20,7 @@ fn sample_meal() -> Meal {
 
 fn with_pie(cook_id: Str, minutes: Int = 40) -> Meal {
   var changed = sample_meal()
+  changed.last_id = 2
   changed.dishes[2] = Dish { cook_id, recipe: recipe("Pie", [(180, minutes)]) }
   changed
 }

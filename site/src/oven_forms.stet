@@ -14,7 +14,9 @@ table usual_oven(units: Measures, name: Str) -> Oven {
 }
 
 pub view NewOvenDialog(meal: MealView, on.close) {
-  var draft = Draft.of(usual_oven(meal.measures, "Oven {meal.ovens.size + 1}"))
+  var draft = Draft<Oven>.blank().preset((edit new) => {
+    new.set(usual_oven(meal.measures, "Oven {meal.ovens.size + 1}"))
+  })
 
   <dialog.Dialog class="form-dialog" aria-label="New oven" on.close={on.close()}>
     <form

@@ -1,0 +1,22 @@
+// A plan says where, when and how hot each dish bakes. Its times are minutes from the serving time,
+// so -45 is three quarters of an hour before the meal, and moving the meal moves the whole plan.
+
+// Racks are numbered from 1 at the top. `left` and `back` are measured from a rack's back left
+// corner, and `width` and `depth` are the pan's as it lies there.
+pub data Spot { rack: Int, left: Int, back: Int, width: Int, depth: Int, is_tall: Bool }
+
+pub data Bake {
+  oven_id: Int,
+  temperature: Int,
+  goes_in: Int,
+  comes_out: Int,
+  is_alone: Bool,
+  spot: Spot,
+}
+
+// By dish id. A dish that isn't here has been left out.
+pub type Plan = Map<Int, Bake>
+
+pub fn Bake.minutes(self) -> Int { @comes_out - @goes_in }
+
+pub fn Bake.is_in_at(self, minute: Int) -> Bool { @goes_in <= minute < @comes_out }
