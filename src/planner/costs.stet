@@ -1,0 +1,29 @@
+// How the planner chooses among sound plans. A cost is in points, and lower is better.
+import /share/dish { Recipe, Setting }
+import /share/plan { Bake }
+
+const per_turn_of_a_dial = 20
+const oven_minutes_per_point = 3
+const per_step_down_the_settings = 6
+const for_the_longest_wait = 30
+
+// What a cook gives up, by a setting that isn't their first or by a dish that stands waiting.
+pub fn to_cook(recipe: Recipe, choice: Int, comes_out: Int) -> Int {
+  waits = -comes_out - recipe.rest_minutes
+  choice * per_step_down_the_settings
+    + (waits * for_the_longest_wait).ceil_div(recipe.keeps.minutes)
+}
+
+// Roughly what one more bake adds to an oven's work. Sharing a heat that's already on adds little.
+pub fn of_joining(in_oven: [Bake], setting: Setting, comes_out: Int) -> Int {
+  goes_in = comes_out - setting.minutes
+  shared_minutes = in_oven
+    .filter(other => other.temperature == setting.temperature)
+    .map(other => min(comes_out, other.comes_out) - max(goes_in, other.goes_in))
+    .max()
+  if shared_minutes is some(shared) and shared >= 0 {
+    (setting.minutes - shared) / oven_minutes_per_point
+  } else {
+    per_turn_of_a_dial + setting.minutes / oven_minutes_per_point
+  }
+}

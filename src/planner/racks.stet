@@ -1,0 +1,73 @@
+// Finding a place for a pan among the others in an oven.
+import /share/dish { Pan }
+import /share/kitchen { Oven }
+import /share/plan { Spot }
+import ./soundness
+
+// `others` are the pans that will be in the oven at any time while this one is. The pan is tried
+// both ways round, and `wide_first` says which way to begin with.
+pub fn free_spot(oven: Oven, pan: Pan, others: [Spot], wide_first: Bool) -> Spot? {
+  claim if result is some(spot) {
+    soundness.is_shape_of(pan, spot)
+      and soundness.is_on_rack(oven, spot)
+      and others.all(other => soundness.are_clear(spot, other))
+  }
+
+  (short, long) = (min(pan.width, pan.depth), max(pan.width, pan.depth))
+  (width, depth) = if wide_first { (long, short) } else { (short, long) }
+  for rack in racks_to_try(oven, pan) {
+    spot = Spot { rack, left: 0, back: 0, width, depth, is_tall: pan.is_tall }
+    if not is_usable(oven, spot, others) { continue }
+    if slide(oven, spot, others) is some(found) { return found }
+    if slide(oven, Spot { ..spot, width: depth, depth: width }, others) is some(found) {
+      return found
+    }
+  }
+
+  none
+}
+
+// The middle of an oven bakes most evenly, but a tall dish is least in the way at the bottom.
+fn racks_to_try(oven: Oven, pan: Pan) -> List<Int> {
+  best = if pan.is_tall { oven.racks } else { oven.racks / 2 + 1 }
+  List.filled_by(oven.racks, i => i + 1).sorted_by(rack => (rack - best).abs())
+}
+
+// A tall dish has the rack above it taken out.
+fn is_usable(oven: Oven, spot: Spot, others: [Spot]) -> Bool {
+  is_taken_out = others.any(other => other.is_tall and other.rack == spot.rack + 1)
+  has_headroom =
+    not spot.is_tall or (spot.rack > 1 and not others.any(other => other.rack == spot.rack - 1))
+  1 <= spot.rack <= oven.racks and has_headroom and not is_taken_out
+}
+
+// Moves a pan about its rack, to the first corner where it touches nothing.
+fn slide(oven: Oven, start: Spot, others: [Spot]) -> Spot? {
+  neighbors = others.filter(other => other.rack == start.rack)
+  for (left, back) in corners(neighbors) {
+    spot = Spot { ..start, left, back }
+    is_inside = 0 <= left <= oven.width - spot.width and 0 <= back <= oven.depth - spot.depth
+    if is_inside and not neighbors.any(other => overlap(spot, other)) { return spot }
+  }
+
+  none
+}
+
+// A pan goes in the back left corner, or else up against one that's there.
+fn corners(neighbors: [Spot]) -> List<(Int, Int)> {
+  var found: List<(Int, Int)> = [(0, 0)]
+  for other in neighbors {
+    (right, front) = (other.left + other.width, other.back + other.depth)
+    found.extend([(other.left, front), (0, front), (right, other.back), (right, 0)])
+  }
+
+  found.sort()
+  found
+}
+
+fn overlap(one: Spot, other: Spot) -> Bool {
+  one.left < other.left + other.width
+    and other.left < one.left + one.width
+    and one.back < other.back + other.depth
+    and other.back < one.back + one.depth
+}
