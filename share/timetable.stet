@@ -19,10 +19,17 @@ pub fn heats(plan: Plan, oven_id: Int, oven: Oven) -> List<Heat> {
         if last.temperature == temperature {
           found[found.size - 1].ends_at = max(last.ends_at, ends_at)
         } else {
-          found.push(Heat { temperature, set_at: last.ends_at, ready_at, ends_at, is_from_cold: false })
+          found.push(Heat {
+            temperature,
+            set_at: last.ends_at,
+            ready_at,
+            ends_at,
+            is_from_cold: false,
+          })
         }
       }
-      else => found.push(Heat { temperature, set_at: preheat_at, ready_at, ends_at, is_from_cold: true })
+      else =>
+        found.push(Heat { temperature, set_at: preheat_at, ready_at, ends_at, is_from_cold: true })
     }
   }
 
@@ -40,14 +47,17 @@ pub data Step { minute: Int, oven_id: Int, chore: Chore }
 
 // Within one minute, dishes come out before a dial is turned, and go in after.
 table turn(chore: Chore) -> Int {
-  :take_out(_)                             => 0
+  :take_out(_)                              => 0
   :switch_off or :preheat(_) or :turn_to(_) => 1
-  :put_in(_)                               => 2
+  :put_in(_)                                => 2
 }
 
 pub fn steps(kitchen: Kitchen, plan: Plan) -> List<Step> {
   var found = List<Step>()
-  for oven_id, oven in kitchen.ovens { found.append(dial_steps(oven_id, heats(plan, oven_id, oven))) }
+  for oven_id, oven in kitchen.ovens {
+    found.append(dial_steps(oven_id, heats(plan, oven_id, oven)))
+  }
+
   for dish_id, bake in plan { found.append(dish_steps(dish_id, bake)) }
   found.sorted_by(step => (step.minute, turn(step.chore), step.oven_id))
 }
@@ -62,10 +72,17 @@ fn dish_steps(dish_id: Int, bake: Bake) -> List<Step> {
 fn dial_steps(oven_id: Int, in_order: [Heat]) -> List<Step> {
   var found = List<Step>()
   for i, heat in in_order {
-    chore: Chore = if heat.is_from_cold { :preheat(heat.temperature) } else { :turn_to(heat.temperature) }
+    chore: Chore = if heat.is_from_cold {
+      :preheat(heat.temperature)
+    } else {
+      :turn_to(heat.temperature)
+    }
+
     found.push(Step { minute: heat.set_at, oven_id, chore })
     stays_on = in_order.get(i + 1) is some(next) and not next.is_from_cold
-    if not stays_on { found.push(Step { minute: heat.ends_at, oven_id, chore: :switch_off }) }
+    if not stays_on {
+      found.push(Step { minute: heat.ends_at, oven_id, chore: :switch_off })
+    }
   }
 
   found

@@ -1,11 +1,31 @@
 // How the planner chooses among sound plans. A cost is in points, and lower is better.
-import /share/dish { Recipe, Setting }
-import /share/plan { Bake }
+import /share/dish { Dish, Recipe, Setting }
+import /share/kitchen { Kitchen }
+import /share/plan { Bake, Plan }
+import /share/timetable
 
 const per_turn_of_a_dial = 20
 const oven_minutes_per_point = 3
 const per_step_down_the_settings = 6
 const for_the_longest_wait = 30
+
+pub fn of_plan(kitchen: Kitchen, dishes: Map<Int, Dish>, plan: Plan) -> Int {
+  var total = 0
+  for oven_id, oven in kitchen.ovens {
+    for heat in timetable.heats(plan, oven_id, oven) {
+      total += per_turn_of_a_dial + (heat.ends_at - heat.set_at) / oven_minutes_per_point
+    }
+  }
+
+  for id, bake in plan {
+    recipe = dishes[id].recipe
+    choice = recipe.settings.find_where(it => it.temperature == bake.temperature)
+      else panic("a sound plan only uses listed temperatures")
+    total += to_cook(recipe, choice, bake.comes_out)
+  }
+
+  total
+}
 
 // What a cook gives up, by a setting that isn't their first or by a dish that stands waiting.
 pub fn to_cook(recipe: Recipe, choice: Int, comes_out: Int) -> Int {

@@ -1,0 +1,167 @@
+// Making a plan. Each change to a meal starts from the plan that it had, so a dish that has a place
+// is never given up for one that asked later.
+//
+// To make room, or a tidier plan, the search lifts out a few dishes and puts them back in another
+// order. It doesn't try every arrangement, so in a crowded kitchen it can miss one.
+import random { Rng }
+import /share/dish { Dish }
+import /share/kitchen { Kitchen }
+import /share/plan { Plan }
+import ./costs
+import ./placing { Opening }
+import ./soundness { is_sound }
+
+// These limit the work for one change. The waiting dishes share the rounds for making room.
+const rounds_to_make_room = 2000
+const most_rounds_for_a_dish = 300
+const rounds_to_tidy_a_dish = 15
+const most_lifted = 5
+
+// How a round chooses among a dish's openings: by their cost, as `pack_late` has it, or as `shake`
+// does.
+type Mood = plain | packing | restless
+
+pub fn replan(kitchen: Kitchen, dishes: Map<Int, Dish>, earlier: Plan) -> Plan {
+  claim is_sound(kitchen, dishes, result)
+  claim earlier.all((id, _) => result.has(id) or not still_stands(kitchen, dishes, earlier, id))
+
+  var plan = copy earlier, dice = random.new(1)
+  plan.retain((id, _) => still_stands(kitchen, dishes, earlier, id))
+  waiting = queue(kitchen, dishes, earlier, plan)
+  for id in waiting {
+    rounds = min(rounds_to_make_room / waiting.size, most_rounds_for_a_dish * (plan.size + 1))
+    if not place(kitchen, dishes, edit plan, id, edit dice, :plain) {
+      plan = with_room_for(kitchen, dishes, plan, id, rounds, edit dice)
+    }
+  }
+
+  tidy(kitchen, dishes, edit plan, edit dice)
+
+  // Tidying may have opened a gap.
+  for id in waiting { _ = place(kitchen, dishes, edit plan, id, edit dice, :plain) }
+  plan
+}
+
+pub fn still_stands(kitchen: Kitchen, dishes: Map<Int, Dish>, earlier: Plan, id: Int) -> Bool {
+  earlier.get(id) is some(bake)
+    and dishes.get(id) is some(dish)
+    and soundness.suits(kitchen, dish, bake)
+    and soundness.clashes_with_none(kitchen, earlier, id, bake)
+}
+
+// The dishes that need a place, and could have one in an empty kitchen. Those that have just lost
+// theirs come first, and otherwise they're in the order that they were added.
+fn queue(kitchen: Kitchen, dishes: Map<Int, Dish>, earlier: Plan, kept: Plan) -> List<Int> {
+  var ids = List<Int>()
+  for id, dish in dishes {
+    if not kept.has(id) and placing.best_fit(kitchen, dish, Plan()) is not none { ids.push(id) }
+  }
+
+  ids.sorted_by(id => (not earlier.has(id), id))
+}
+
+// Gives a dish a place if it has none, and returns whether it now has one.
+fn place(
+  kitchen: Kitchen,
+  dishes: Map<Int, Dish>,
+  edit plan: Plan,
+  id: Int,
+  edit dice: Rng,
+  mood: Mood,
+) -> Bool {
+  if plan.has(id) { return true }
+  dish = dishes.get(id) else return false
+  var openings = placing.openings(kitchen, dish.recipe, plan)
+  if mood is :packing { pack_late(edit openings, edit dice) }
+  if mood is :restless { shake(edit openings, edit dice) }
+  plan[id] = placing.first_fit(kitchen, dish, plan, openings) else return false
+  true
+}
+
+// Favors one setting and one oven at random, and in those the latest time, which wastes least.
+fn pack_late(edit openings: List<Opening>, edit dice: Rng) {
+  Opening { oven_id, choice, .. } = copy (dice.choice(openings) else return)
+  for edit opening in openings {
+    is_favored = opening.oven_id == oven_id and opening.choice == choice
+    opening.cost = -opening.comes_out + if is_favored { 0 } else { 60 }
+  }
+}
+
+fn shake(edit openings: List<Opening>, edit dice: Rng) {
+  for edit opening in openings {
+    opening.cost += dice.below(60)
+    opening.wide_first = dice.below(2) == 0
+  }
+}
+
+// Returns a plan that has the newcomer too, or else the same plan.
+fn with_room_for(
+  kitchen: Kitchen,
+  dishes: Map<Int, Dish>,
+  plan: Plan,
+  newcomer: Int,
+  rounds: Int,
+  edit dice: Rng,
+) -> Plan {
+  var tried = copy plan
+  for _ in 0..rounds {
+    tried = reshuffled(kitchen, dishes, tried, newcomer, edit dice) else continue
+    if tried.has(newcomer) { return tried }
+  }
+
+  plan
+}
+
+fn tidy(kitchen: Kitchen, dishes: Map<Int, Dish>, edit plan: Plan, edit dice: Rng) {
+  var lowest = costs.of_plan(kitchen, dishes, plan)
+  for _ in 0..rounds_to_tidy_a_dish * plan.size {
+    tried = reshuffled(kitchen, dishes, plan, none, edit dice) else continue
+    cost = costs.of_plan(kitchen, dishes, tried)
+    if cost < lowest { (plan, lowest) = (tried, cost) }
+  }
+}
+
+// Lifts out a few dishes and puts them back, with the newcomer somewhere among them. Returns none
+// if one that had a place is left without.
+fn reshuffled(
+  kitchen: Kitchen,
+  dishes: Map<Int, Dish>,
+  plan: Plan,
+  newcomer: Int?,
+  edit dice: Rng,
+) -> Plan? {
+  var lifted = choose_to_lift(plan, edit dice), tried = copy plan
+  tried.retain((id, _) => not lifted.has(id))
+  if newcomer is some(id) {
+    lifted.insert(dice.below(2) * dice.below(lifted.size + 1), id)
+  }
+
+  mood = Mood.all[dice.below(Mood.all.size)]
+  for id in lifted {
+    if not place(kitchen, dishes, edit tried, id, edit dice, mood) and plan.has(id) { return none }
+  }
+
+  tried
+}
+
+// Chooses either a few dishes from anywhere, or else all that one oven bakes at one heat and a few
+// more, since a heat is only freed when all of its dishes move.
+fn choose_to_lift(plan: Plan, edit dice: Rng) -> List<Int> {
+  var ids = plan.keys()
+  dice.shuffle(edit ids)
+  first = plan[ids.first() else return []]
+  var lifted = List<Int>()
+  if dice.below(2) == 0 {
+    lifted = ids.filter(
+      id => plan[id].oven_id == first.oven_id and plan[id].temperature == first.temperature
+    )
+    lifted.truncate(2 * most_lifted)
+  }
+
+  for id in ids[..min(ids.size, 1 + dice.below(most_lifted))] {
+    if not lifted.has(id) { lifted.push(id) }
+  }
+
+  dice.shuffle(edit lifted)
+  lifted
+}
