@@ -1,6 +1,6 @@
 // What a cook does with their own dishes.
 import calls { Edit, Seen }
-import server/backend { Tx, User }
+import server/backend { Tx }
 import ../share/dish { Dish, Recipe }
 import ../share/measures { Measures }
 import ./access
@@ -11,13 +11,12 @@ import ./state { State }
 const max_dishes = 60
 const max_dishes_per_cook = 12
 
-export mutation add(user: User, edit db: State, edit tx: Tx, meal_id: Text, recipe: Recipe) -> Int {
-  var saved = access.meal_to_cook_for(db, tx, meal_id)
-  check_room(saved, user.id)
+export mutation add(edit db: State, edit tx: Tx, meal_id: Text, recipe: Recipe) -> Int {
+  saved = access.meal_to_cook_for(db, tx, meal_id)
+  check_room(saved, tx.user_id)
   check_settings(recipe, saved.setup.measures)
-  id = saved.new_id()
-  saved.dishes[id] = Dish { cook_id: tx.user_id, recipe }
-  db.meals.put(meal_id, saved)
+  id = saved.next_id()
+  db.meals.put(meal_id, saved.with_dish(id, Dish { cook_id: tx.user_id, recipe }))
   id
 }
 
@@ -28,20 +27,18 @@ export mutation update(
   id: Int,
   change: Edit<Recipe>,
 ) -> Recipe {
-  var saved = access.meal_to_cook_for(db, tx, meal_id)
+  saved = access.meal_to_cook_for(db, tx, meal_id)
   own = access.own_dish(saved, tx.user_id, id)
   recipe = change.over(own.recipe)
   check_settings(recipe, saved.setup.measures)
-  saved.dishes[id] = Dish { ..own, recipe }
-  db.meals.put(meal_id, saved)
+  db.meals.put(meal_id, saved.with_dish(id, Dish { ..own, recipe }))
   recipe
 }
 
 export mutation withdraw(edit db: State, edit tx: Tx, meal_id: Text, id: Int, seen: Seen<Recipe>) {
-  var saved = access.meal_to_cook_for(db, tx, meal_id)
+  saved = access.meal_to_cook_for(db, tx, meal_id)
   seen.check_unchanged(access.own_dish(saved, tx.user_id, id).recipe)
-  saved.dishes.retain((other_id, _) => other_id != id)
-  db.meals.put(meal_id, saved)
+  db.meals.put(meal_id, saved.without_dish(id))
 }
 
 fn check_room(saved: Meal, cook_id: Str) {

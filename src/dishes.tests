@@ -1,7 +1,10 @@
+import tasks
 import server/scenarios { anonymous, kill, start, wait }
+import ../share/kitchen { Oven }
 import ./account { joined, signed_in }
-import ./helpers { add_supper, bring, pie, recipe, shown }
+import ./helpers { add_supper, baking, bring, pie, recipe, shown }
 import ./main { play }
+import ./ovens
 
 with scenarios
 
@@ -77,5 +80,46 @@ test "a dish is added once, even if it's sent again after the server is killed" 
     start([])
     expect bring(same_call, meal_id, pie()) == id
     expect shown(ann, meal_id).dishes.map(it => it.recipe) == [pie()]
+  })
+}
+
+test "the plan follows each change to the dishes and the ovens" {
+  play(() => {
+    (steward, ann, bo) = (signed_in("admin"), joined("ann"), joined("bo"))
+    meal_id = add_supper(steward)
+    _ = bring(ann, meal_id, pie())
+    expect baking(bo, meal_id) == [("Pie", 180, -40, 0)]
+
+    roast = recipe("Roast", [(200, 50)], keeps: :barely)
+    roast_id = bring(bo, meal_id, roast)
+    expect baking(bo, meal_id) == [("Pie", 200, -30, 0), ("Roast", 200, -50, 0)]
+
+    range = shown(steward, meal_id).ovens[0]
+    cooler = Edit.of(range.oven, Oven { ..range.oven, hottest: 190 })
+    _ = steward.send(Server.ovens.update(meal_id, range.id, cooler))
+    expect baking(bo, meal_id) == [("Pie", 180, -40, 0)]
+    expect shown(ann, meal_id).dishes[1].outcome == :left_out(:too_hot)
+
+    _ = bo.send(Server.dishes.update(meal_id, roast_id, Edit.of(roast, recipe("Roast", [
+      (180, 70),
+    ]))))
+    expect baking(bo, meal_id) == [("Pie", 180, -40, 0), ("Roast", 180, -70, 0)]
+  })
+}
+
+test "three cooks race for a rack that holds two, and the one who is left out gets in later" {
+  play(() => {
+    simulate(only: [], () => {
+      meal_id = add_supper(signed_in("admin"), racks: 1)
+      cooks = ["ann", "bo", "cy"].map(name => joined(name))
+      beans = recipe("Beans", [(180, 60)], keeps: :barely)
+      ids = tasks.map_index(cooks.size, i => bring(cooks[i], meal_id, beans))
+      expect shown(cooks[0], meal_id).dishes.map(it => it.outcome is :baked(_))
+        == [true, true, false]
+
+      first = ids.find(ids.min() else never) else never
+      cooks[first].send(Server.dishes.withdraw(meal_id, ids[first], Seen.of(beans)))
+      expect shown(cooks[0], meal_id).dishes.map(it => it.outcome is :baked(_)) == [true, true]
+    })
   })
 }

@@ -52,6 +52,13 @@ pub fn recipe(
 
 pub fn pie() -> Recipe { recipe("Pie", [(180, 40), (200, 30)]) }
 
+// The name of each dish that has a place, with its temperature and when it goes in and comes out.
+pub fn baking(client: TestClient, meal_id: Str) -> List<(Text, Int, Int, Int)> {
+  shown(client, meal_id).dishes.filter_map(it => {
+    it.outcome.bake().map(bake => (it.recipe.name, bake.temperature, bake.goes_in, bake.comes_out))
+  })
+}
+
 pub fn bring(cook: TestClient, meal_id: Str, dish: Recipe) -> Int {
   cook.send(Server.dishes.add(meal_id, dish))
 }

@@ -2,6 +2,9 @@
 import ../share/dish { Dish }
 import ../share/kitchen { Kitchen }
 import ../share/measures { Measures }
+import ../share/plan { Plan }
+import ./planner/search
+import ./planner/soundness
 
 // A form shows the message that follows each `where`.
 pub type Title = Text
@@ -19,14 +22,35 @@ pub data Setup {
   kitchen: Kitchen,
 }
 
-// The dishes are in the order that they were added. `last_id` is the latest that was given to a
-// dish or an oven, so that no id is used twice.
-pub data Meal { setup: Setup, dishes: Map<Int, Dish> = Map(), last_id: Int = 0 }
-  where dishes.all((id, _) => id <= last_id)
+// A meal can't be made, saved or read back with a plan that doesn't suit its kitchen and dishes.
+// `revision` goes up with each change to those.
+pub data Meal {
+  setup: Setup,
+  dishes: Map<Int, Dish> = Map(),
+  plan: Plan = Map(),
+  revision: Int = 0,
+} where soundness.is_sound(setup.kitchen, dishes, plan) and dishes.all((id, _) => id <= revision)
 
-pub fn Meal.new_id(edit self) -> Int {
-  @last_id += 1
-  @last_id
+// A dish or an oven takes its id from the revision that adds it, so no id is used twice.
+pub fn Meal.next_id(self) -> Int { @revision + 1 }
+
+pub fn Meal.with_setup(self, setup: Setup) -> Meal { @replanned(setup, @dishes) }
+
+pub fn Meal.with_dish(self, id: Int, dish: Dish) -> Meal {
+  var dishes = copy @dishes
+  dishes[id] = dish
+  @replanned(@setup, dishes)
+}
+
+pub fn Meal.without_dish(self, id: Int) -> Meal {
+  var dishes = copy @dishes
+  dishes.retain((other_id, _) => other_id != id)
+  @replanned(@setup, dishes)
+}
+
+fn Meal.replanned(self, setup: Setup, dishes: Map<Int, Dish>) -> Meal {
+  plan = search.replan(setup.kitchen, dishes, @plan)
+  Meal { ..self, setup, dishes, plan, revision: @revision + 1 }
 }
 
 pub fn Meal.is_served(self, now: Moment) -> Bool { now >= @setup.serves_at }

@@ -6,15 +6,18 @@ import ../share/measures { Measures }
 import ./access
 import ./account
 import ./details { Details }
+import ./meal { Meal }
+import ./planner/reasons { Outcome }
 import ./state { State }
 
 pub data ListedOven { key id: Int, oven: Oven }
 
-pub data ListedDish { key id: Int, recipe: Recipe, cook: Text, is_mine: Bool }
+pub data ListedDish { key id: Int, recipe: Recipe, cook: Text, is_mine: Bool, outcome: Outcome }
 
 // `why_closed` is none while cooks can change their dishes.
 pub data MealView {
   id: Text,
+  revision: Int,
   details: Details,
   measures: Measures,
   zone: Text,
@@ -30,18 +33,36 @@ export query of(user: User, db: State, now: Now, id: Text) -> MealView {
   setup = saved.setup
   MealView {
     id,
+    revision: saved.revision,
     details: Details(setup),
     measures: setup.measures,
     zone: setup.zone,
     serves_at: setup.serves_at,
     ovens: setup.kitchen.ovens.map((oven_id, oven) => ListedOven { id: oven_id, oven }),
-    dishes: saved.dishes.map((dish_id, it) => ListedDish {
-      id: dish_id,
-      recipe: it.recipe,
-      cook: account.name_of(db, it.cook_id),
-      is_mine: access.is_own(it, user.id),
-    }),
+    dishes: listed_dishes(db, user, saved),
     why_closed: access.why_closed(saved, now).map(reason => Text(reason)),
     may_set_up: access.is_steward(user),
   }
+}
+
+fn listed_dishes(db: State, user: User, saved: Meal) -> List<ListedDish> {
+  // Each dish is shown, either as the plan bakes it or as left out.
+  claim saved.dishes.all((id, dish) => {
+    result.any(
+      it => it.id == id and it.recipe == dish.recipe and it.outcome.bake() == saved.plan.get(id)
+    )
+  })
+
+  var found = List<ListedDish>()
+  for id, dish in saved.dishes {
+    found.push(ListedDish {
+      id,
+      recipe: dish.recipe,
+      cook: account.name_of(db, dish.cook_id),
+      is_mine: access.is_own(dish, user.id),
+      outcome: reasons.outcome(saved.setup.kitchen, saved.plan, id, dish),
+    })
+  }
+
+  found
 }

@@ -47,7 +47,7 @@ export mutation add(
   kitchen = Kitchen { minutes_open, ovens }
   setup = Setup { title: details.title, note: details.note, measures, zone, serves_at, kitchen }
   id = tx.new_id()
-  db.meals.insert(id, Meal { setup, last_id: ovens.keys().max() else 0 })
+  db.meals.insert(id, Meal { setup, revision: ovens.keys().max() else 0 })
   id
 }
 
@@ -68,17 +68,18 @@ export mutation update(
   id: Text,
   change: Edit<Details>,
 ) -> Details {
-  var saved = access.meal_to_set_up(db, steward, id)
+  saved = access.meal_to_set_up(db, steward, id)
   typed = change.over(Details(saved.setup))
   (serves_at, minutes_open) = typed.times(saved.setup.zone, tx.now)
-  saved.setup = Setup { ..saved.setup, title: typed.title, note: typed.note, serves_at }
-  saved.setup.kitchen.minutes_open = minutes_open
-  db.meals.put(id, saved)
-  Details(saved.setup)
+  kitchen = Kitchen { ..saved.setup.kitchen, minutes_open }
+  setup = Setup { ..saved.setup, title: typed.title, note: typed.note, serves_at, kitchen }
+  db.meals.put(id, saved.with_setup(setup))
+  Details(setup)
 }
 
-export mutation delete(steward: Staff, edit db: State, id: Text, seen: Seen<Details>) {
+// `revision` is the one that the steward saw, so a dish that has just been added isn't lost unseen.
+export mutation delete(steward: Staff, edit db: State, id: Text, revision: Seen<Int>) {
   saved = access.meal_to_set_up(db, steward, id)
-  seen.check_unchanged(Details(saved.setup))
+  revision.check_unchanged(saved.revision)
   db.meals.remove(id)
 }

@@ -100,7 +100,7 @@ test "only a steward who has seen the latest details can change or delete a meal
     (steward, ann) = (signed_in("admin"), joined("ann"))
     id = add_meal(steward)
     moving = Server.meals.update(id, Edit.of(supper(), supper(serves: "19:00")))
-    deleting = Server.meals.delete(id, Seen.of(supper()))
+    deleting = Server.meals.delete(id, Seen.of(shown(steward, id).revision))
     expect ann.send(moving) fails e and e.kind is :forbidden
     expect ann.send(deleting) fails e and e.kind is :forbidden
 

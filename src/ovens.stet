@@ -9,14 +9,12 @@ import ./meal_view { ListedOven }
 import ./state { State }
 
 export mutation add(steward: Staff, edit db: State, meal_id: Text, oven: Oven) {
-  var saved = access.meal_to_set_up(db, steward, meal_id)
+  saved = access.meal_to_set_up(db, steward, meal_id)
   if saved.setup.kitchen.ovens.size >= max_ovens {
     fail calls.invalid("A meal can have up to {max_ovens} ovens.")
   }
 
-  id = saved.new_id()
-  put_oven(edit saved, id, oven)
-  db.meals.put(meal_id, saved)
+  db.meals.put(meal_id, with_oven(saved, saved.next_id(), oven))
 }
 
 export mutation update(
@@ -26,26 +24,26 @@ export mutation update(
   id: Int,
   change: Edit<Oven>,
 ) -> Oven {
-  var saved = access.meal_to_set_up(db, steward, meal_id)
+  saved = access.meal_to_set_up(db, steward, meal_id)
   oven = change.over(saved_oven(saved, id))
-  put_oven(edit saved, id, oven)
-  db.meals.put(meal_id, saved)
+  db.meals.put(meal_id, with_oven(saved, id, oven))
   oven
 }
 
 export mutation remove(steward: Staff, edit db: State, meal_id: Text, seen: Seen<ListedOven>) {
-  var saved = access.meal_to_set_up(db, steward, meal_id)
+  saved = access.meal_to_set_up(db, steward, meal_id)
   id = seen.value.id
   seen.check_unchanged(ListedOven { id, oven: saved_oven(saved, id) })
-  saved.setup.kitchen.ovens.retain((other_id, _) => other_id != id)
-  db.meals.put(meal_id, saved)
+  var setup = copy saved.setup
+  setup.kitchen.ovens.retain((other_id, _) => other_id != id)
+  db.meals.put(meal_id, saved.with_setup(setup))
 }
 
 fn saved_oven(saved: Meal, id: Int) -> Oven {
   saved.setup.kitchen.ovens.get(id) else fail calls.not_found("That oven has been removed.")
 }
 
-fn put_oven(edit saved: Meal, id: Int, oven: Oven) {
+fn with_oven(saved: Meal, id: Int, oven: Oven) -> Meal {
   saved.setup.measures.check_temperature(oven.hottest)
 
   // The timetable calls an oven by its name alone.
@@ -58,5 +56,7 @@ fn put_oven(edit saved: Meal, id: Int, oven: Oven) {
     fail calls.invalid("Another oven has that name.", field: "name")
   }
 
-  saved.setup.kitchen.ovens[id] = oven
+  var setup = copy saved.setup
+  setup.kitchen.ovens[id] = oven
+  saved.with_setup(setup)
 }

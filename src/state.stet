@@ -60,6 +60,14 @@ pub State is saved_state.Stored {
     kept_own_dishes =
       tx.keeps_rule("only its cook adds, changes or withdraws a dish", only_own_dishes)
     proved require kept_own_dishes
+
+    nobody_pushed_out = meals.all_changes(before.meals, (_, was, now) => {
+      (some(previous), some(changed)) = (was, now) else return true
+      previous.setup != changed.setup or keeps_others_places(previous, changed, tx.user_id)
+    })
+
+    kept_places = tx.keeps_rule("no cook pushes another's dish out of the plan", nobody_pushed_out)
+    proved require kept_places
   }
 }
 
@@ -70,5 +78,11 @@ fn has_others_dishes(one: Meal, other: Meal, user_id: Str) -> Bool {
       or (one.dishes.get(id) is some(same)
         and same.cook_id == it.cook_id
         and same.recipe == it.recipe)
+  })
+}
+
+fn keeps_others_places(previous: Meal, changed: Meal, user_id: Str) -> Bool {
+  previous.dishes.all((id, it) => {
+    it.cook_id == user_id or not previous.plan.has(id) or changed.plan.has(id)
   })
 }

@@ -1,9 +1,9 @@
 // These tests break each rule in `State.rules` on purpose. The mutations never do, so nothing else
 // would notice if a rule were weakened or removed.
 import ../share/dish { Dish }
-import ../share/kitchen { Kitchen }
-import ./helpers { recipe }
+import ./helpers { oven, recipe }
 import ./meal { Setup }
+import ./planner/samples { kitchen_of }
 
 fn sample_meal() -> Meal {
   setup = Setup {
@@ -12,17 +12,14 @@ fn sample_meal() -> Meal {
     measures: :metric,
     zone: "UTC",
     serves_at: Moment.epoch() + 24h,
-    kitchen: Kitchen { minutes_open: 240 },
+    kitchen: kitchen_of([oven()]),
   }
 
   Meal { setup }
 }
 
 fn with_pie(cook_id: Str, minutes: Int = 40) -> Meal {
-  var changed = sample_meal()
-  changed.last_id = 2
-  changed.dishes[2] = Dish { cook_id, recipe: recipe("Pie", [(180, minutes)]) }
-  changed
+  sample_meal().with_dish(1, Dish { cook_id, recipe: recipe("Pie", [(180, minutes)]) })
 }
 
 // Returns whether the rules let this person turn one meal into another. Sam is the steward.
@@ -63,4 +60,9 @@ test "only its cook adds, changes or withdraws a dish" {
   expect may_change(user_id, with_pie("ann"), sample_meal()) == (user_id == "ann")
   expect not may_change(user_id, with_pie("ann"), with_pie("bo"))
   expect not may_change(user_id, none, with_pie("bo"))
+}
+
+test "no cook pushes another's dish out of the plan" {
+  expect with_pie("ann").plan.has(1)
+  expect not may_change(each("bo", "sam"), with_pie("ann"), Meal { ..with_pie("ann"), plan: Map() })
 }

@@ -10,7 +10,7 @@ import ../../src/meals
 import ./layout { Field }
 
 pub view DetailsSection(meal: MealView) {
-  live decision = calls.deciding_on(meal.details)
+  live decision = calls.deciding_on(meal.revision)
   var is_editing = false
 
   fn delete() {
