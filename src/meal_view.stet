@@ -3,11 +3,12 @@ import server/backend { Now, User }
 import ../share/dish { Recipe }
 import ../share/kitchen { Oven }
 import ../share/measures { Measures }
+import ../share/outcome { Outcome }
 import ./access
 import ./account
 import ./details { Details }
 import ./meal { Meal }
-import ./planner/reasons { Outcome }
+import ./planner/reasons
 import ./state { State }
 
 pub data ListedOven { key id: Int, oven: Oven }
@@ -60,7 +61,7 @@ fn listed_dishes(db: State, user: User, saved: Meal) -> List<ListedDish> {
       recipe: dish.recipe,
       cook: account.name_of(db, dish.cook_id),
       is_mine: access.is_own(dish, user.id),
-      outcome: reasons.outcome(saved.setup.kitchen, saved.plan, id, dish),
+      outcome: reasons.outcome_for(saved.setup.kitchen, saved.plan, id, dish),
     })
   }
 

@@ -4,6 +4,8 @@ import calls { CallError }
 import site
 import ./layout { Doorway }
 import ./account_screen
+import ./dish_screens
+import ./dishes_screen
 import ./kitchen_screen
 import ./meals_screen
 import ./new_meal_screen

@@ -16,9 +16,21 @@ pub view MealFrame(meal: MealView, children: view()) {
     children()
   </header>
   <nav class="parts" aria-label="This meal">
+    <a href="/meals/{meal.id}/dishes" aria-current={if @part == "dishes" { "page" }}>
+      <Icon name={icons.cake_slice}/>
+      "Dishes"
+    </a>
     <a href="/meals/{meal.id}/kitchen" aria-current={if @part == "kitchen" { "page" }}>
       <Icon name={icons.microwave}/>
       "Kitchen"
     </a>
   </nav>
+}
+
+pub view AddDishButton(meal: MealView) {
+  if meal.why_closed is none {
+    <a class="button primary" href="/meals/{meal.id}/new-dish">
+      <Icon name={icons.plus}/>"Add a dish"
+    </a>
+  }
 }

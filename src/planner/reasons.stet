@@ -1,22 +1,11 @@
 // Saying why a dish isn't in the plan.
 import /share/dish { Dish, Pan }
 import /share/kitchen { Kitchen }
-import /share/plan { Bake, Plan }
+import /share/outcome { Outcome, Reason }
+import /share/plan { Plan }
 import ./racks
 
-// `too_long` has how many minutes earlier the kitchen would have to open.
-pub type Reason = no_ovens | too_big | too_tall | too_hot | too_long(minutes: Int) | no_room
-
-pub type Outcome = baked(Bake) | left_out(Reason)
-
-pub fn Outcome.bake(self) -> Bake? {
-  match self {
-    :baked(bake) => bake
-    :left_out(_) => none
-  }
-}
-
-pub fn outcome(kitchen: Kitchen, plan: Plan, id: Int, dish: Dish) -> Outcome {
+pub fn outcome_for(kitchen: Kitchen, plan: Plan, id: Int, dish: Dish) -> Outcome {
   if plan.get(id) is some(bake) { :baked(bake) } else { :left_out(reason(kitchen, dish)) }
 }
 

@@ -1,0 +1,14 @@
+// What a plan means for one dish.
+import ./plan { Bake }
+
+// `too_long` has how many minutes earlier the kitchen would have to open.
+pub type Reason = no_ovens | too_big | too_tall | too_hot | too_long(minutes: Int) | no_room
+
+pub type Outcome = baked(Bake) | left_out(Reason)
+
+pub fn Outcome.bake(self) -> Bake? {
+  match self {
+    :baked(bake) => bake
+    :left_out(_) => none
+  }
+}

@@ -1,0 +1,102 @@
+// Where a cook adds a dish, and where they change or withdraw one.
+import calls
+import editing { Draft }
+import router
+import widgets/dialog
+import ../../share/dish { Recipe }
+import ../../share/kitchen { Temperature }
+import ../../src/dishes
+import ../../src/meal_view { ListedDish, MealView }
+import ./dish_fields { DishFields }
+import ./layout { Shell }
+
+view NewDishScreen(id: Text) at "/meals/{id}/new-dish" in Shell {
+  live meal = await Server.meal_view.of(id)
+  var draft = Draft<Recipe>.blank().preset((edit new) => new.settings.add().id.set(0))
+
+  <Heading meal={@meal} title="Add a dish"/>
+  <form
+    class="card short-form"
+    edits={edit @draft}
+    key={id}
+    on.submit={
+      _ = await Server.dishes.add(id, form)
+      leave(id)
+    }
+  >
+    <DishFields units={@meal.measures} in_use={temperatures_in_use(@meal)} recipe={edit @draft}/>
+    <footer>
+      <button type="button" on.click={leave(id)}>"Cancel"</button>
+      <button class="primary" disabled={@meal.why_closed is not none}>"Add the dish"</button>
+    </footer>
+  </form>
+}
+
+view EditDishScreen(id: Text, dish_id: Int) at "/meals/{id}/dishes/{dish_id}" in Shell {
+  live meal = await Server.meal_view.of(id)
+
+  <Heading meal={@meal} title="Change a dish"/>
+  match @meal.dishes.first_where(it => it.id == dish_id) {
+    some(found) if found.is_mine => <DishEditor meal={@meal} listed={found}/>
+    some(_) => <p class="empty">"Only its cook can change a dish."</p>
+    none => <p class="empty">"That dish has been withdrawn."</p>
+  }
+}
+
+view DishEditor(meal: MealView, listed: ListedDish) {
+  live decision = calls.deciding_on(listed.recipe)
+  live is_closed = meal.why_closed is not none
+  var draft = Draft.of(listed.recipe)
+
+  fn withdraw() {
+    meal_id = copy meal.id
+    question: Text = "Withdraw {listed.recipe.name}?"
+    detail = "Its place in the oven can then go to another dish."
+    if await dialog.confirm(question, detail: detail, accept: "Withdraw", is_destructive: true) {
+      await Server.dishes.withdraw(meal_id, listed.id, @decision.seen)
+      leave(meal_id)
+    }
+  }
+
+  <form
+    class="card short-form"
+    edits={edit @draft}
+    key={listed.id}
+    on.submit={
+      await Server.dishes.update(meal.id, listed.id, form)
+      leave(meal.id)
+    }
+  >
+    <DishFields units={meal.measures} in_use={temperatures_in_use(meal)} recipe={edit @draft}/>
+    <footer>
+      <button type="button" class="ghost" disabled={@is_closed} on.click={await withdraw()}>
+        "Withdraw the dish"
+      </button>
+      <button type="button" on.click={leave(meal.id)}>"Cancel"</button>
+      <button class="primary" disabled={@is_closed}>"Save"</button>
+    </footer>
+  </form>
+}
+
+view Heading(meal: MealView, title: Str) {
+  <title>{title}</title>
+  <hgroup>
+    <h1>{title}</h1>
+    <p>"For " <a href="/meals/{meal.id}/dishes">{meal.details.title}</a></p>
+  </hgroup>
+  if meal.why_closed is some(reason) {
+    <p class="alert warning short-form" role="alert">{reason}</p>
+  }
+}
+
+fn leave(meal_id: Str) { router.push("/meals/{meal_id}/dishes") }
+
+fn temperatures_in_use(meal: MealView) -> List<Temperature> {
+  planned = meal.dishes.filter_map(it => Temperature.of(try it.outcome.bake()?.temperature))
+  var different = List<Temperature>()
+  for heat in planned.sorted() {
+    if not different.has(heat) { different.push(heat) }
+  }
+
+  different
+}

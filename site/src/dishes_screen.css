@@ -1,0 +1,2 @@
+.settings { display: flex; flex-wrap: wrap; gap: .25rem; padding-block: .25rem }
+.outcome { display: grid; max-width: 16rem; padding-block: .25rem; text-align: start }

@@ -1,0 +1,40 @@
+// How a plan is put into words, which is the same on every screen.
+import locale
+import ../../share/dish { Recipe }
+import ../../share/measures { Measures }
+import ../../share/outcome { Reason }
+import ../../share/plan { Bake }
+import ../../src/meal_view { MealView }
+
+// A minute of the plan, by the hall's clock.
+pub fn clock(meal: MealView, minute: Int) -> Text {
+  locale.moment_time(meal.serves_at + 1m * minute, zone: meal.zone)
+}
+
+pub fn oven_name(meal: MealView, id: Int) -> Text {
+  meal.ovens.first_where(it => it.id == id)?.oven.name else panic("a plan only uses listed ovens")
+}
+
+pub fn span(meal: MealView, bake: Bake) -> Text {
+  "{clock(meal, bake.goes_in)} to {clock(meal, bake.comes_out)}"
+}
+
+pub fn setting(units: Measures, temperature: Int, minutes: Int) -> Text {
+  "{minutes} min at {units.heat(temperature)}"
+}
+
+pub fn pan(units: Measures, recipe: Recipe) -> Text {
+  size = units.area(recipe.pan.width, recipe.pan.depth)
+  if recipe.pan.is_tall { "{size}, tall" } else { size }
+}
+
+pub fn reason(why: Reason) -> Text {
+  match why {
+    :no_ovens => "No ovens are listed yet."
+    :too_big => "Its pan is bigger than any oven's racks."
+    :too_tall => "It's tall, and no oven that holds its pan has a second rack to take out."
+    :too_hot => "No oven that holds its pan gets hot enough."
+    :too_long(minutes) => "The kitchen would have to open {minutes} min earlier."
+    :no_room => "No room was found at its temperatures, close enough to the meal."
+  }
+}
