@@ -1,7 +1,9 @@
+import calls { Edit, Seen }
 import server/access_test { Customer }
-import server/scenarios { anonymous }
+import server/scenarios { TestClient, anonymous }
 import server/two_worlds
 import ./account { joined, signed_in }
+import ./dishes
 import ./helpers { add_supper, bring, recipe }
 import ./main { play }
 import ./people { invited }
@@ -47,7 +49,7 @@ fn set_up_users(name: Str) -> Customer {
   expect signed_out.post("/_calls/sign_out", "").status() == 204
   ((clerk, _), (leaver, leaver_id)) =
     (invited("clerk-{name}", :steward), invited("left-{name}", :steward))
-  _ = bring(user, add_supper(admin), recipe("Pie of {name}", [(180, 40)]))
+  cook_for(user, add_supper(admin), name)
   Customer {
     people: [user],
     staff: [copy admin, copy clerk],  // They may see every user's data.
@@ -58,4 +60,11 @@ fn set_up_users(name: Str) -> Customer {
     refused: [(signed_out, "/_calls/account/my_name"), (clerk, only_for_admins)],
     leavers: [(leaver, admin.new_call(Server.people.set_disabled(leaver_id, true)))],
   }
+}
+
+// The test can't make up a call that names a dish, so it copies these.
+fn cook_for(user: TestClient, meal_id: Str, name: Str) {
+  (pie, tart) = (recipe("Pie of {name}", [(180, 40)]), recipe("Tart of {name}", [(180, 30)]))
+  _ = user.send(Server.dishes.update(meal_id, bring(user, meal_id, pie), Edit.of(pie, tart)))
+  user.send(Server.dishes.withdraw(meal_id, bring(user, meal_id, pie), Seen.of(pie)))
 }

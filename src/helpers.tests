@@ -3,11 +3,13 @@ import time
 import server/scenarios { TestClient }
 import ../share/dish { Keeps, Pan, Recipe, Setting }
 import ../share/kitchen { Oven }
+import ./account { joined, signed_in }
 import ./details { Details }
 import ./dishes
 import ./meal_view { MealView }
 import ./meals
 import ./ovens
+import ./planner/samples
 
 // The kitchen opens at 14:00 for a meal at 18:00.
 pub fn supper(date: Str = "2027-03-06", opens: Str = "14:00", serves: Str = "18:00") -> Details {
@@ -61,4 +63,32 @@ pub fn baking(client: TestClient, meal_id: Str) -> List<(Text, Int, Int, Int)> {
 
 pub fn bring(cook: TestClient, meal_id: Str, dish: Recipe) -> Int {
   cook.send(Server.dishes.add(meal_id, dish))
+}
+
+pub data Supper { id: Text, steward: TestClient, ann: TestClient, bo: TestClient }
+
+// A meal whose best plan is plain to see. Ann's cake goes in at 4:20 and comes out at 5:10, since
+// it keeps. The dial then goes from 160 to 200, for Bo's roast at 5:20 and Ann's pie at 5:30. Bo's
+// pizza needs more heat than the oven has.
+pub fn busy_supper() -> Supper {
+  (steward, ann, bo) = (signed_in("admin"), joined("ann"), joined("bo"))
+  id = add_supper(steward)
+  _ = bring(ann, id, recipe("Cake", [(160, 50)], keeps: :two_hours))
+  _ = bring(bo, id, recipe("Roast", [(200, 40)], keeps: :barely))
+  _ = bring(ann, id, Recipe { ..pie(), keeps: :barely })
+  _ = bring(bo, id, recipe("Pizza", [(280, 8)]))
+  Supper { id, steward, ann, bo }
+}
+
+// A realistic meal to look at, as in `stet eval src/main.stet`. Its last dish doesn't fit.
+pub fn busy_feast() -> Supper {
+  steward = signed_in("admin")
+  cooks = ["Maureen", "Tomasz", "Priya", "Kwame"].map(name => joined(name))
+  note = "The side door is open from one. Bring your own oven gloves, and label your pans."
+  typed = Details { ..supper(opens: "13:00"), note }
+  id = steward.send(Server.meals.add("UTC", :metric, false, typed))
+  for it in samples.hall_ovens() { steward.send(Server.ovens.add(id, it)) }
+  for i, it in samples.feast() { _ = bring(cooks[i % cooks.size], id, it) }
+  _ = bring(cooks[0], id, recipe("Cheese soufflé", [(195, 25)], keeps: :barely))
+  Supper { id, steward, ann: cooks[0], bo: cooks[1] }
 }

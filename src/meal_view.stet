@@ -4,6 +4,7 @@ import ../share/dish { Recipe }
 import ../share/kitchen { Oven }
 import ../share/measures { Measures }
 import ../share/outcome { Outcome }
+import ../share/timetable { Heat }
 import ./access
 import ./account
 import ./details { Details }
@@ -11,7 +12,7 @@ import ./meal { Meal }
 import ./planner/reasons
 import ./state { State }
 
-pub data ListedOven { key id: Int, oven: Oven }
+pub data ListedOven { key id: Int, oven: Oven, heats: List<Heat> }
 
 pub data ListedDish { key id: Int, recipe: Recipe, cook: Text, is_mine: Bool, outcome: Outcome }
 
@@ -39,7 +40,11 @@ export query of(user: User, db: State, now: Now, id: Text) -> MealView {
     measures: setup.measures,
     zone: setup.zone,
     serves_at: setup.serves_at,
-    ovens: setup.kitchen.ovens.map((oven_id, oven) => ListedOven { id: oven_id, oven }),
+    ovens: setup.kitchen.ovens.map((oven_id, oven) => ListedOven {
+      id: oven_id,
+      oven,
+      heats: timetable.heats(saved.plan, oven_id, oven),
+    }),
     dishes: listed_dishes(db, user, saved),
     why_closed: access.why_closed(saved, now).map(reason => Text(reason)),
     may_set_up: access.is_steward(user),

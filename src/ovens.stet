@@ -5,7 +5,6 @@ import server/backend { Staff }
 import ../share/kitchen { Oven, max_ovens }
 import ./access
 import ./meal { Meal }
-import ./meal_view { ListedOven }
 import ./state { State }
 
 export mutation add(steward: Staff, edit db: State, meal_id: Text, oven: Oven) {
@@ -30,10 +29,9 @@ export mutation update(
   oven
 }
 
-export mutation remove(steward: Staff, edit db: State, meal_id: Text, seen: Seen<ListedOven>) {
+export mutation remove(steward: Staff, edit db: State, meal_id: Text, id: Int, seen: Seen<Oven>) {
   saved = access.meal_to_set_up(db, steward, meal_id)
-  id = seen.value.id
-  seen.check_unchanged(ListedOven { id, oven: saved_oven(saved, id) })
+  seen.check_unchanged(saved_oven(saved, id))
   var setup = copy saved.setup
   setup.kitchen.ovens.retain((other_id, _) => other_id != id)
   db.meals.put(meal_id, saved.with_setup(setup))

@@ -42,7 +42,8 @@ test "a cook sees the ovens, but can't change them" with test_tabs {
     change = Edit.of(range.oven, oven(racks: 5))
     expect ann.send(Server.ovens.add(id, oven(name: "Mine"))) fails e and e.kind is :forbidden
     expect ann.send(Server.ovens.update(id, range.id, change)) fails e and e.kind is :forbidden
-    expect ann.send(Server.ovens.remove(id, Seen.of(range))) fails e and e.kind is :forbidden
+    expect ann.send(Server.ovens.remove(id, range.id, Seen.of(range.oven))) fails e
+      and e.kind is :forbidden
   })
 }
 
@@ -69,10 +70,10 @@ test "an oven isn't changed or removed from a screen that's out of date" {
     changing = Server.ovens.update(id, seen.id, Edit.of(seen.oven, oven(racks: 5)))
     _ = steward.send(Server.ovens.update(id, seen.id, Edit.of(seen.oven, oven(racks: 3))))
     expect steward.send(changing) fails e and e.code == "changed_elsewhere"
-    expect steward.send(Server.ovens.remove(id, Seen.of(seen))) fails e
+    expect steward.send(Server.ovens.remove(id, seen.id, Seen.of(seen.oven))) fails e
       and e.code == "changed_elsewhere"
 
-    steward.send(Server.ovens.remove(id, Seen.of(shown(steward, id).ovens[0])))
+    steward.send(Server.ovens.remove(id, seen.id, Seen.of(oven(racks: 3))))
     expect steward.send(changing) fails e and e.message == "That oven has been removed."
   })
 }

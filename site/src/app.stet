@@ -10,6 +10,7 @@ import ./kitchen_screen
 import ./meals_screen
 import ./new_meal_screen
 import ./people_screen
+import ./plan_screen
 import ./reset_screens
 import ./sign_in { SignInForm }
 

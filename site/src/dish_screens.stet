@@ -4,9 +4,9 @@ import editing { Draft }
 import router
 import widgets/dialog
 import ../../share/dish { Recipe }
-import ../../share/kitchen { Temperature }
 import ../../src/dishes
 import ../../src/meal_view { ListedDish, MealView }
+import ./baking
 import ./dish_fields { DishFields }
 import ./layout { Shell }
 
@@ -24,7 +24,7 @@ view NewDishScreen(id: Text) at "/meals/{id}/new-dish" in Shell {
       leave(id)
     }
   >
-    <DishFields units={@meal.measures} in_use={temperatures_in_use(@meal)} recipe={edit @draft}/>
+    <DishFields units={@meal.measures} in_use={baking.temperatures(@meal)} recipe={edit @draft}/>
     <footer>
       <button type="button" on.click={leave(id)}>"Cancel"</button>
       <button class="primary" disabled={@meal.why_closed is not none}>"Add the dish"</button>
@@ -67,7 +67,7 @@ view DishEditor(meal: MealView, listed: ListedDish) {
       leave(meal.id)
     }
   >
-    <DishFields units={meal.measures} in_use={temperatures_in_use(meal)} recipe={edit @draft}/>
+    <DishFields units={meal.measures} in_use={baking.temperatures(meal)} recipe={edit @draft}/>
     <footer>
       <button type="button" class="ghost" disabled={@is_closed} on.click={await withdraw()}>
         "Withdraw the dish"
@@ -82,21 +82,11 @@ view Heading(meal: MealView, title: Str) {
   <title>{title}</title>
   <hgroup>
     <h1>{title}</h1>
-    <p>"For " <a href="/meals/{meal.id}/dishes">{meal.details.title}</a></p>
+    <p>"For " <a href="/meals/{meal.id}">{meal.details.title}</a></p>
   </hgroup>
   if meal.why_closed is some(reason) {
     <p class="alert warning short-form" role="alert">{reason}</p>
   }
 }
 
-fn leave(meal_id: Str) { router.push("/meals/{meal_id}/dishes") }
-
-fn temperatures_in_use(meal: MealView) -> List<Temperature> {
-  planned = meal.dishes.filter_map(it => Temperature.of(try it.outcome.bake()?.temperature))
-  var different = List<Temperature>()
-  for heat in planned.sorted() {
-    if not different.has(heat) { different.push(heat) }
-  }
-
-  different
-}
+fn leave(meal_id: Str) { router.push("/meals/{meal_id}") }

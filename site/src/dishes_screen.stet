@@ -3,7 +3,7 @@ import fields
 import extra/data_table
 import ../../src/meal_view { ListedDish, MealView }
 import ./layout { Shell }
-import ./meal_frame { AddDishButton, MealFrame }
+import ./meal_frame { AddDishButton, ChangeButton, MealFrame }
 import ./words
 
 // What the table sorts and searches by.
@@ -31,7 +31,7 @@ view DishesScreen(id: Text) at "/meals/{id}/dishes" in Shell {
     data_table.column("cook", "Cook", cell_class: "wrap"),
     data_table.column("pan", "Pan", sortable: false),
     data_table.column("settings", "Can take", cell_class: "wrap", has_data: false),
-    data_table.column("goes_in", "Baking", cell_class: "wrap baking", also_shows: ["oven"]),
+    data_table.column("goes_in", "Baking", cell_class: "wrap", also_shows: ["oven"]),
     data_table.actions_column("Actions", width: 110),
   ]
   live table = data_table.table(@rows, row => "{row.id}", @columns, default_sort: "name")
@@ -44,7 +44,7 @@ view DishesScreen(id: Text) at "/meals/{id}/dishes" in Shell {
         "name" => <b>{row.name}</b>
         "settings" => <Settings meal={@meal} listed={listed}/>
         "goes_in" => <Baking meal={@meal} listed={listed}/>
-        "actions" => <Actions meal={@meal} listed={listed}/>
+        "actions" => <ChangeButton meal={@meal} dish={listed}/>
         else => "{@table.cell_text(row, field)}"
       }
     }
@@ -76,16 +76,4 @@ view Baking(meal: MealView, listed: ListedDish) {
       }
     }
   </div>
-}
-
-view Actions(meal: MealView, listed: ListedDish) {
-  if listed.is_mine and meal.why_closed is none {
-    <a
-      class="button small"
-      href="/meals/{meal.id}/dishes/{listed.id}"
-      aria-label="Change {listed.recipe.name}"
-    >
-      "Change"
-    </a>
-  }
 }

@@ -36,7 +36,7 @@ view KitchenScreen(id: Text) at "/meals/{id}/kitchen" in Shell {
 
 view OvenCard(meal: MealView, listed: ListedOven) {
   live oven = listed.oven
-  live decision = calls.deciding_on(listed)
+  live decision = calls.deciding_on(listed.oven)
   var is_editing = false
 
   <li class="card stack">
@@ -70,7 +70,7 @@ view OvenCard(meal: MealView, listed: ListedOven) {
               accept: "Remove",
               is_destructive: true,
             ) {
-              await Server.ovens.remove(meal.id, @decision.seen)
+              await Server.ovens.remove(meal.id, listed.id, @decision.seen)
             }
           }
         >

@@ -1,8 +1,8 @@
-// The heading and the links that each of a meal's screens begins with.
+// The heading, links and buttons that a meal's screens share.
 import icons { Icon }
 import locale
 import router
-import ../../src/meal_view { MealView }
+import ../../src/meal_view { ListedDish, MealView }
 
 pub view MealFrame(meal: MealView, children: view()) {
   live part = router.segments().get(2) else ""
@@ -16,6 +16,10 @@ pub view MealFrame(meal: MealView, children: view()) {
     children()
   </header>
   <nav class="parts" aria-label="This meal">
+    <a href="/meals/{meal.id}" aria-current={if @part == "" { "page" }}>
+      <Icon name={icons.chart_gantt}/>
+      "Plan"
+    </a>
     <a href="/meals/{meal.id}/dishes" aria-current={if @part == "dishes" { "page" }}>
       <Icon name={icons.cake_slice}/>
       "Dishes"
@@ -31,6 +35,18 @@ pub view AddDishButton(meal: MealView) {
   if meal.why_closed is none {
     <a class="button primary" href="/meals/{meal.id}/new-dish">
       <Icon name={icons.plus}/>"Add a dish"
+    </a>
+  }
+}
+
+pub view ChangeButton(meal: MealView, dish: ListedDish) {
+  if dish.is_mine and meal.why_closed is none {
+    <a
+      class="button small"
+      href="/meals/{meal.id}/dishes/{dish.id}"
+      aria-label="Change {dish.recipe.name}"
+    >
+      "Change"
     </a>
   }
 }

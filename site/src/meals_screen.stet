@@ -48,7 +48,7 @@ view MealCard(meal: ListedMeal) {
       </div>
     }
     <div>
-      <h3><a href="/meals/{meal.id}/dishes">{meal.title}</a></h3>
+      <h3><a href="/meals/{meal.id}">{meal.title}</a></h3>
       <p class="muted">{locale.date_time(meal.serves_at, :full, zone: meal.zone)}</p>
     </div>
   </li>

@@ -3,6 +3,7 @@ import /share/dish { Dish, Recipe, Setting }
 import /share/kitchen { Kitchen }
 import /share/plan { Bake, Plan }
 import /share/timetable
+import ./racks
 
 const per_turn_of_a_dial = 20
 const oven_minutes_per_point = 3
@@ -22,6 +23,7 @@ pub fn of_plan(kitchen: Kitchen, dishes: Map<Int, Dish>, plan: Plan) -> Int {
     choice = recipe.settings.find_where(it => it.temperature == bake.temperature)
       else panic("a sound plan only uses listed temperatures")
     total += to_cook(recipe, choice, bake.comes_out)
+    total += racks.distance_from_best(kitchen.ovens[bake.oven_id], recipe.pan, bake.spot.rack)
   }
 
   total

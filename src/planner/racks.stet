@@ -28,9 +28,13 @@ pub fn free_spot(oven: Oven, pan: Pan, others: [Spot], wide_first: Bool) -> Spot
 }
 
 // The middle of an oven bakes most evenly, but a tall dish is least in the way at the bottom.
-fn racks_to_try(oven: Oven, pan: Pan) -> List<Int> {
+pub fn distance_from_best(oven: Oven, pan: Pan, rack: Int) -> Int {
   best = if pan.is_tall { oven.racks } else { oven.racks / 2 + 1 }
-  List.filled_by(oven.racks, i => i + 1).sorted_by(rack => (rack - best).abs())
+  (rack - best).abs()
+}
+
+fn racks_to_try(oven: Oven, pan: Pan) -> List<Int> {
+  List.filled_by(oven.racks, i => i + 1).sorted_by(rack => distance_from_best(oven, pan, rack))
 }
 
 // A tall dish has the rack above it taken out.

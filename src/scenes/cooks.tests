@@ -76,6 +76,6 @@ test "a cook drops a temperature, and then withdraws the dish" {
     tab.click("Change Pie")
     tab.click("Withdraw the dish")
     tab.click("Withdraw")
-    expect shown(ann, id).dishes.is_empty() and not tab.address().contains("/dishes/")
+    expect shown(ann, id).dishes.is_empty() and tab.address() == "/meals/{id}"
   })
 }

@@ -1,0 +1,33 @@
+// A meal's plan, in the shapes that its screens draw from.
+import ../../share/kitchen { Temperature }
+import ../../share/plan { Bake }
+import ../../src/meal_view { ListedDish, MealView }
+
+pub data Baking { key id: Int, dish: ListedDish, bake: Bake }
+
+// The dishes that have a place, in the order that they go in.
+pub fn in_order(meal: MealView) -> List<Baking> {
+  meal.dishes
+    .filter_map(dish => Baking { id: dish.id, dish, bake: try dish.outcome.bake() })
+    .sorted_by(it => (it.bake.goes_in, it.bake.comes_out))
+}
+
+pub fn left_out(meal: MealView) -> List<ListedDish> {
+  meal.dishes.filter(it => it.outcome is :left_out(_))
+}
+
+// The temperatures that the plan uses, from the coolest.
+pub fn temperatures(meal: MealView) -> List<Temperature> {
+  var different = List<Temperature>()
+  for heat in in_order(meal).filter_map(it => Temperature.of(it.bake.temperature)).sorted() {
+    if not different.has(heat) { different.push(heat) }
+  }
+
+  different
+}
+
+// A temperature's color runs from yellow for the plan's coolest to red for its hottest.
+pub fn hue(in_use: [Temperature], temperature: Int) -> Int {
+  if in_use.size < 2 { return 60 }
+  100 - 80 * in_use.count(it => it < temperature) / (in_use.size - 1)
+}

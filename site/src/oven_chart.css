@@ -1,0 +1,34 @@
+.chart { display: grid; gap: .25rem; print-color-adjust: exact }
+.line { display: grid; grid-template-columns: 17rem 1fr; column-gap: 1rem }
+.oven + .oven { margin-top: .75rem; padding-top: 1rem; border-top: 1px solid var(--border) }
+h3 { align-self: center; font-size: 1.1rem; overflow-wrap: anywhere }
+.name { padding-block: .3rem; line-height: 1.3; overflow-wrap: anywhere }
+.name .badge { margin-inline-start: .4rem }
+.name small { display: block }
+
+.marks { position: relative; height: 1.4rem; color: var(--muted-foreground); font-size: .8rem }
+.marks span { position: absolute; translate: -50%; white-space: nowrap }
+.marks span:first-child { translate: -100%; color: var(--primary-text); font-weight: 700 }
+.marks span:last-child { translate: 0 }
+
+.track { position: relative; min-height: 2.4rem; border-right: 2px solid var(--primary); background: repeating-linear-gradient(90deg, var(--border) 0 1px, transparent 1px var(--step)) }
+.track > * { position: absolute; top: 50%; translate: 0 -50% }
+.track > .muted { left: .5rem }
+.heat, .warming, .bar { display: grid; align-items: center; height: 1.6rem; overflow: hidden; font-size: .8rem; white-space: nowrap }
+.heat { justify-content: center; background: oklch(.78 .14 var(--hue)); color: #2b1608; font-weight: 700 }
+.warming { background: repeating-linear-gradient(135deg, oklch(.78 .14 var(--hue)) 0 2px, transparent 2px 6px) }
+.bar { container-type: inline-size; border: 1px solid oklch(.7 .14 var(--hue)); border-radius: 6px; background: light-dark(oklch(.93 .06 var(--hue)), oklch(.4 .08 var(--hue))) }
+.bar span { padding-inline: .35rem }
+.waiting { right: 0; border-top: 2px dotted var(--input) }
+
+@container (max-width: 3.9rem) {
+  .bar span { display: none }
+}
+
+@media (max-width: 48rem) {
+  .line { grid-template-columns: 1fr }
+  .track { min-height: 1.9rem }
+  .name { padding-block: .5rem .1rem }
+  .marks span:nth-child(even), .marks span:nth-last-child(2):not(:first-child) { display: none }
+  .marks span:last-child { display: block }
+}

@@ -1,0 +1,9 @@
+.note { padding-inline-start: 1rem; border-inline-start: 3px solid var(--primary); white-space: pre-line; overflow-wrap: anywhere }
+
+.left-out { padding: 1rem 1.25rem; border-radius: var(--radius); background: var(--warning-soft) }
+.left-out h2 { display: flex; align-items: center; gap: .5rem; color: var(--warning); font-size: 1.1rem }
+.left-out ul { display: grid; gap: .75rem; margin-top: .75rem; padding: 0; list-style: none }
+.left-out li, .own { display: flex; justify-content: space-between; align-items: start; gap: 1rem }
+.left-out b, .own h3 { overflow-wrap: anywhere }
+
+.setting { color: var(--primary-text); font-size: 1.3rem; font-weight: 600 }

@@ -1,0 +1,93 @@
+// A meal at a glance: what doesn't fit, the reader's own dishes, and what each oven is doing.
+import icons { Icon }
+import ../../share/plan { Bake }
+import ../../src/meal_view { ListedDish, MealView }
+import ./baking
+import ./layout { Shell }
+import ./meal_frame { AddDishButton, ChangeButton, MealFrame }
+import ./oven_chart { OvenChart }
+import ./words
+
+view PlanScreen(id: Text) at "/meals/{id}" in Shell {
+  live meal = await Server.meal_view.of(id)
+  live placed = baking.in_order(@meal)
+  live mine = @placed.filter(it => it.dish.is_mine)
+
+  <MealFrame meal={@meal}><AddDishButton meal={@meal}/></MealFrame>
+  if not @meal.details.note.is_blank() { <p class="note">{@meal.details.note}</p> }
+  if @meal.dishes.is_empty() {
+    <p class="empty">"Nobody has added a dish yet. The plan takes shape here as they do."</p>
+  } else {
+    <Figures meal={@meal}/>
+  }
+  <LeftOut meal={@meal}/>
+  if not @mine.is_empty() {
+    <h2>"Your dishes"</h2>
+    <ul class="cards" aria-label="Your dishes">
+      for it in @mine { <OwnDish meal={@meal} dish={it.dish} bake={it.bake}/> }
+    </ul>
+  }
+  if not @placed.is_empty() {
+    <hgroup>
+      <h2>"The ovens, hour by hour"</h2>
+      <p>"Stripes are an oven reaching its heat, and dots are a dish resting or waiting."</p>
+    </hgroup>
+    <OvenChart meal={@meal}/>
+  }
+}
+
+view Figures(meal: MealView) {
+  live heats = meal.ovens.flat_map(it => it.heats)
+  live first_on = @heats.map(it => it.set_at).min()
+
+  <dl class="stats">
+    <div>
+      <dt>"Dishes that fit"</dt><dd>"{baking.in_order(meal).size} of {meal.dishes.size}"</dd>
+    </div>
+    <div>
+      <dt>"First oven on"</dt><dd>{@first_on.map(it => words.clock(meal, it)) else "Not yet"}</dd>
+    </div>
+    <div>
+      <dt>"Ovens in use"</dt>
+      <dd>"{meal.ovens.count(it => not it.heats.is_empty())} of {meal.ovens.size}"</dd>
+    </div>
+    <div><dt>"Times to set a dial"</dt><dd>"{@heats.size}"</dd></div>
+  </dl>
+}
+
+pub view LeftOut(meal: MealView) {
+  live dishes = baking.left_out(meal)
+
+  if not @dishes.is_empty() {
+    <div class="left-out" role="group" aria-label="Not in the plan">
+      <h2>
+        <Icon name={icons.triangle_alert}/>
+        "{@dishes.size.with_noun("dish isn't", "dishes aren't")} in the plan"
+      </h2>
+      <ul>
+        for dish in @dishes {
+          :left_out(why) = dish.outcome else continue
+          <li>
+            <div>
+              <b>"{dish.recipe.name}, from {dish.cook}"</b>
+              <p>{words.reason(why)}</p>
+            </div>
+            <ChangeButton meal={meal} dish={dish}/>
+          </li>
+        }
+      </ul>
+    </div>
+  }
+}
+
+view OwnDish(meal: MealView, dish: ListedDish, bake: Bake) {
+  <li class="card own">
+    <div>
+      <h3>{dish.recipe.name}</h3>
+      <p class="setting">{words.setting(meal.measures, bake.temperature, bake.minutes())}</p>
+      <p>{words.span(meal, bake)}</p>
+      <p class="muted">"{words.oven_name(meal, bake.oven_id)}, rack {bake.spot.rack}"</p>
+    </div>
+    <ChangeButton meal={meal} dish={dish}/>
+  </li>
+}
