@@ -6,9 +6,11 @@
 :root { --radius: 10px; --font-size: 15px; --font-heading: "Iowan Old Style", Charter, Georgia, "DejaVu Serif", serif }
 body { background: light-dark(#fdfaf5, var(--background)) }
 h1 { font-size: 1.9rem; overflow-wrap: anywhere }
-h2 { font-size: 1.25rem }
+h2 { font-family: var(--font-heading); font-size: 1.25rem }
 .brand { font-family: var(--font-heading) }
-.brand svg { color: var(--primary-text) }
+main.flow { --gap: 1.25rem }
+main > h2, main > hgroup:has(h2) { margin-top: 1rem }
+li p, fieldset > p { margin: 0 }
 
 .short-form { max-width: 42rem }
 .fields { display: grid; grid-template-columns: repeat(auto-fit, minmax(8.5rem, 1fr)); gap: 1rem; align-items: start }

@@ -80,7 +80,7 @@ pub fn busy_supper() -> Supper {
   Supper { id, steward, ann, bo }
 }
 
-// A realistic meal to look at, as in `stet eval src/main.stet`. Its last dish doesn't fit.
+// A realistic meal to look at. Its last dish doesn't fit.
 pub fn busy_feast() -> Supper {
   steward = signed_in("admin")
   cooks = ["Maureen", "Tomasz", "Priya", "Kwame"].map(name => joined(name))

@@ -29,5 +29,5 @@ pub fn temperatures(meal: MealView) -> List<Temperature> {
 // A temperature's color runs from yellow for the plan's coolest to red for its hottest.
 pub fn hue(in_use: [Temperature], temperature: Int) -> Int {
   if in_use.size < 2 { return 60 }
-  100 - 80 * in_use.count(it => it < temperature) / (in_use.size - 1)
+  90 - 60 * in_use.count(it => it < temperature) / (in_use.size - 1)
 }

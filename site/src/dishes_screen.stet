@@ -7,7 +7,7 @@ import ./meal_frame { AddDishButton, ChangeButton, MealFrame }
 import ./words
 
 // What the table sorts and searches by.
-data Row { id: Int, name: Text, cook: Text, pan: Text, oven: Text, goes_in: Int? }
+data Row { id: Int, name: Text, cook: Text, pan: Text, oven: Text, goes_in: Moment? }
 
 Row is fields.Fields
 
@@ -19,7 +19,7 @@ fn Row.new(meal: MealView, listed: ListedDish) -> Row {
     cook: listed.cook,
     pan: words.pan(meal.measures, listed.recipe),
     oven: bake.map(it => words.oven_name(meal, it.oven_id)) else "",
-    goes_in: bake?.goes_in,
+    goes_in: bake.map(it => words.moment(meal, it.goes_in)),
   }
 }
 

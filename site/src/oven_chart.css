@@ -15,9 +15,10 @@ h3 { align-self: center; font-size: 1.1rem; overflow-wrap: anywhere }
 .track > * { position: absolute; top: 50%; translate: 0 -50% }
 .track > .muted { left: .5rem }
 .heat, .warming, .bar { display: grid; align-items: center; height: 1.6rem; overflow: hidden; font-size: .8rem; white-space: nowrap }
-.heat { justify-content: center; background: oklch(.78 .14 var(--hue)); color: #2b1608; font-weight: 700 }
-.warming { background: repeating-linear-gradient(135deg, oklch(.78 .14 var(--hue)) 0 2px, transparent 2px 6px) }
-.bar { container-type: inline-size; border: 1px solid oklch(.7 .14 var(--hue)); border-radius: 6px; background: light-dark(oklch(.93 .06 var(--hue)), oklch(.4 .08 var(--hue))) }
+.heat, .warming, .bar { --glow: oklch(calc(.6 + var(--hue) * .003) .15 var(--hue)) }
+.heat { justify-content: center; background: var(--glow); color: #2b1608; font-weight: 700 }
+.warming { background: repeating-linear-gradient(135deg, var(--glow) 0 2px, transparent 2px 6px) }
+.bar { container-type: inline-size; border: 1px solid var(--glow); border-radius: 6px; background: color-mix(in srgb, var(--glow) 30%, var(--card)) }
 .bar span { padding-inline: .35rem }
 .waiting { right: 0; border-top: 2px dotted var(--input) }
 

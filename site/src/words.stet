@@ -6,9 +6,11 @@ import ../../share/outcome { Reason }
 import ../../share/plan { Bake }
 import ../../src/meal_view { MealView }
 
+pub fn moment(meal: MealView, minute: Int) -> Moment { meal.serves_at + 1m * minute }
+
 // A minute of the plan, by the hall's clock.
 pub fn clock(meal: MealView, minute: Int) -> Text {
-  locale.moment_time(meal.serves_at + 1m * minute, zone: meal.zone)
+  locale.moment_time(moment(meal, minute), zone: meal.zone)
 }
 
 pub fn oven_name(meal: MealView, id: Int) -> Text {
@@ -19,8 +21,15 @@ pub fn span(meal: MealView, bake: Bake) -> Text {
   "{clock(meal, bake.goes_in)} to {clock(meal, bake.comes_out)}"
 }
 
+pub fn length(minutes: Int) -> Text {
+  if minutes <= 90 { return "{minutes} min" }
+  if minutes % 60 == 0 { "{minutes / 60} h" } else { "{minutes / 60} h {minutes % 60} min" }
+}
+
+expect [90, 91, 120].map(length) == ["90 min", "1 h 31 min", "2 h"]
+
 pub fn setting(units: Measures, temperature: Int, minutes: Int) -> Text {
-  "{minutes} min at {units.heat(temperature)}"
+  "{length(minutes)} at {units.heat(temperature)}"
 }
 
 pub fn pan(units: Measures, recipe: Recipe) -> Text {
@@ -34,7 +43,7 @@ pub fn reason(why: Reason) -> Text {
     :too_big => "Its pan is bigger than any oven's racks."
     :too_tall => "It's tall, and no oven that holds its pan has a second rack to take out."
     :too_hot => "No oven that holds its pan gets hot enough."
-    :too_long(minutes) => "The kitchen would have to open {minutes} min earlier."
+    :too_long(minutes) => "The kitchen would have to open {length(minutes)} earlier."
     :no_room => "No room was found at its temperatures, close enough to the meal."
   }
 }
