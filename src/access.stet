@@ -7,6 +7,9 @@ import ./meal { Meal }
 import ./roles { Role }
 import ./state { State }
 
+const reopen_first = "The plan is fixed. Reopen it first."
+const already_served = "This meal has already been served."
+
 pub fn is_steward(user: User) -> Bool { user.role >= Role.steward.rank() }
 
 // Everyone who is signed in may read every meal.
@@ -14,12 +17,33 @@ pub fn meals(db: State, _user: User) -> List<(Text, Meal)> { db.meals.all().to_l
 
 pub fn meal(db: State, _user: User, id: Str) -> Meal { saved_meal(db, id) }
 
-pub fn meal_to_set_up(db: State, _steward: Staff, id: Str) -> Meal { saved_meal(db, id) }
+// Any steward may manage any meal.
+pub fn meal_to_manage(db: State, _steward: Staff, id: Str) -> Meal { saved_meal(db, id) }
+
+// A meal that was never fixed can still be moved to a new date after its own has passed.
+pub fn meal_to_set_up(db: State, steward: Staff, id: Str) -> Meal {
+  saved = meal_to_manage(db, steward, id)
+  if saved.is_fixed { fail calls.forbidden(reopen_first) }
+  saved
+}
+
+pub fn meal_to_delete(db: State, steward: Staff, id: Str, now: Moment) -> Meal {
+  saved = meal_to_manage(db, steward, id)
+  if saved.stage(now) is :fixed { fail calls.forbidden(reopen_first) }
+  saved
+}
+
+pub fn check_not_served(saved: Meal, now: Moment) {
+  if saved.stage(now) is :served { fail calls.forbidden(already_served) }
+}
 
 // Returns why cooks can't add, change or withdraw this meal's dishes, or none if they can.
 pub fn why_closed(saved: Meal, now: Moment) -> Str? {
-  if saved.is_served(now) { return "This meal has already been served." }
-  none
+  match saved.stage(now) {
+    :open => none
+    :fixed => "The steward has fixed the plan, so dishes can't be changed."
+    :served => already_served
+  }
 }
 
 pub fn meal_to_cook_for(db: State, tx: Tx, id: Str) -> Meal {

@@ -1,4 +1,5 @@
 // What the scenes share. A scene starts on Monday 2027-03-01, just after 09:00 UTC.
+import calls { Seen }
 import time
 import server/scenarios { TestClient }
 import ../share/dish { Keeps, Pan, Recipe, Setting }
@@ -6,6 +7,7 @@ import ../share/kitchen { Oven }
 import ./account { joined, signed_in }
 import ./details { Details }
 import ./dishes
+import ./fixing
 import ./meal_view { MealView }
 import ./meals
 import ./ovens
@@ -63,6 +65,10 @@ pub fn baking(client: TestClient, meal_id: Str) -> List<(Text, Int, Int, Int)> {
 
 pub fn bring(cook: TestClient, meal_id: Str, dish: Recipe) -> Int {
   cook.send(Server.dishes.add(meal_id, dish))
+}
+
+pub fn fix_plan(steward: TestClient, id: Str) {
+  steward.send(Server.fixing.fix(id, Seen.of(shown(steward, id).revision)))
 }
 
 pub data Supper { id: Text, steward: TestClient, ann: TestClient, bo: TestClient }

@@ -29,6 +29,7 @@ pub data Meal {
   dishes: Map<Int, Dish> = Map(),
   plan: Plan = Map(),
   revision: Int = 0,
+  is_fixed: Bool = false,
 } where soundness.is_sound(setup.kitchen, dishes, plan) and dishes.all((id, _) => id <= revision)
 
 // A dish or an oven takes its id from the revision that adds it, so no id is used twice.
@@ -53,4 +54,9 @@ fn Meal.replanned(self, setup: Setup, dishes: Map<Int, Dish>) -> Meal {
   Meal { ..self, setup, dishes, plan, revision: @revision + 1 }
 }
 
-pub fn Meal.is_served(self, now: Moment) -> Bool { now >= @setup.serves_at }
+pub type Stage = open | fixed | served
+
+pub fn Meal.stage(self, now: Moment) -> Stage {
+  if now >= @setup.serves_at { return :served }
+  if @is_fixed { :fixed } else { :open }
+}

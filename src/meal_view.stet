@@ -8,7 +8,7 @@ import ../share/timetable { Heat }
 import ./access
 import ./account
 import ./details { Details }
-import ./meal { Meal }
+import ./meal { Meal, Stage }
 import ./planner/reasons
 import ./state { State }
 
@@ -20,6 +20,7 @@ pub data ListedDish { key id: Int, recipe: Recipe, cook: Text, is_mine: Bool, ou
 pub data MealView {
   id: Text,
   revision: Int,
+  stage: Stage,
   details: Details,
   measures: Measures,
   zone: Text,
@@ -27,6 +28,7 @@ pub data MealView {
   ovens: List<ListedOven>,
   dishes: List<ListedDish>,
   why_closed: Text?,
+  may_manage: Bool,
   may_set_up: Bool,
 }
 
@@ -36,6 +38,7 @@ export query of(user: User, db: State, now: Now, id: Text) -> MealView {
   MealView {
     id,
     revision: saved.revision,
+    stage: saved.stage(now),
     details: Details(setup),
     measures: setup.measures,
     zone: setup.zone,
@@ -47,7 +50,8 @@ export query of(user: User, db: State, now: Now, id: Text) -> MealView {
     }),
     dishes: listed_dishes(db, user, saved),
     why_closed: access.why_closed(saved, now).map(reason => Text(reason)),
-    may_set_up: access.is_steward(user),
+    may_manage: access.is_steward(user),
+    may_set_up: access.is_steward(user) and not saved.is_fixed,
   }
 }
 

@@ -5,10 +5,19 @@ import ../share/kitchen { Kitchen, Oven }
 import ../share/measures { Measures }
 import ./access
 import ./details { Details }
-import ./meal { Meal, Setup }
+import ./meal { Meal, Setup, Stage }
 import ./state { State }
 
-pub data ListedMeal { key id: Text, title: Text, serves_at: Moment, zone: Text }
+pub data ListedMeal {
+  key id: Text,
+  title: Text,
+  serves_at: Moment,
+  zone: Text,
+  stage: Stage,
+  dish_count: Int,
+  my_dish_count: Int,
+  mine_left_out: Int,
+}
 
 // In each list, the meal that's nearest to today comes first.
 pub data MealList { coming: List<ListedMeal> = [], served: List<ListedMeal> = [], may_add: Bool }
@@ -16,10 +25,10 @@ pub data MealList { coming: List<ListedMeal> = [], served: List<ListedMeal> = []
 export query list(user: User, db: State, now: Now) -> MealList {
   var found = MealList { may_add: access.is_steward(user) }
   for (id, saved) in access.meals(db, user).sorted_by(((_, it)) => it.setup.serves_at) {
-    if saved.is_served(now) {
-      found.served.push(listed(id, saved))
+    if saved.stage(now) is :served {
+      found.served.push(listed(id, saved, user, now))
     } else {
-      found.coming.push(listed(id, saved))
+      found.coming.push(listed(id, saved, user, now))
     }
   }
 
@@ -27,9 +36,19 @@ export query list(user: User, db: State, now: Now) -> MealList {
   found
 }
 
-fn listed(id: Str, saved: Meal) -> ListedMeal {
+fn listed(id: Str, saved: Meal, user: User, now: Moment) -> ListedMeal {
   Setup { title, serves_at, zone, .. } = saved.setup
-  ListedMeal { id, title, serves_at, zone }
+  mine = saved.dishes.keys().filter(dish_id => access.is_own(saved.dishes[dish_id], user.id))
+  ListedMeal {
+    id,
+    title,
+    serves_at,
+    zone,
+    stage: saved.stage(now),
+    dish_count: saved.dishes.size,
+    my_dish_count: mine.size,
+    mine_left_out: mine.count(dish_id => not saved.plan.has(dish_id)),
+  }
 }
 
 // `zone` is the time zone of the steward's device, which is taken to be the hall's.
@@ -78,8 +97,8 @@ export mutation update(
 }
 
 // `revision` is the one that the steward saw, so a dish that has just been added isn't lost unseen.
-export mutation delete(steward: Staff, edit db: State, id: Text, revision: Seen<Int>) {
-  saved = access.meal_to_set_up(db, steward, id)
+export mutation delete(steward: Staff, edit db: State, edit tx: Tx, id: Text, revision: Seen<Int>) {
+  saved = access.meal_to_delete(db, steward, id, tx.now)
   revision.check_unchanged(saved.revision)
   db.meals.remove(id)
 }

@@ -1,7 +1,7 @@
 import test_tabs { css, open_blank_tab }
 import server/scenarios { anonymous, wait }
 import ./account { joined, sign_in_by_form, signed_in }
-import ./helpers { add_meal, add_supper, oven, shown, supper }
+import ./helpers { add_meal, add_supper, busy_supper, oven, shown, supper }
 import ./main { play }
 import ./ovens
 
@@ -107,5 +107,15 @@ test "only a steward who has seen the latest details can change or delete a meal
     _ = steward.send(Server.meals.update(id, Edit.of(supper(), supper(opens: "12:00"))))
     expect steward.send(moving) fails e and e.code == "changed_elsewhere"
     expect steward.send(deleting) fails e and e.code == "changed_elsewhere"
+  })
+}
+
+test "the list tells each cook about their own dishes" with test_tabs {
+  play(() => {
+    meal = busy_supper()
+    (ann, bo) = (meal.ann.open_tab("/"), meal.bo.open_tab("/"))
+    expect ann.texts(css("li .row span")) == ["Open for dishes", "4 dishes, 2 from you"]
+    expect ann.count(css("li .danger")) == 0
+    expect bo.texts(css("li .danger")) == ["1 of yours isn't in the plan"]
   })
 }

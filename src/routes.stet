@@ -4,6 +4,7 @@ import server/http
 import ./account
 import ./account_mail
 import ./dishes
+import ./fixing
 import ./meal_view
 import ./meals
 import ./ovens
@@ -22,6 +23,7 @@ pub fn config() -> http.Config {
 pub fn add(edit router: backend.Router) {
   account.add_routes(edit router)
   dishes.add_routes(edit router)
+  fixing.add_routes(edit router)
   meal_view.add_routes(edit router)
   meals.add_routes(edit router)
   ovens.add_routes(edit router)

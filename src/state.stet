@@ -45,8 +45,12 @@ pub State is saved_state.Stored {
     only_own_name = names.all_changes(before.names, (member_id, _, _) => member_id == tx.user_id)
     tx.guard_rule("only a steward can set someone else's name", only_own_name or is_steward)
 
-    same_setup = meals.all_changes(before.meals, (_, was, now) => was?.setup == now?.setup)
-    kept_setup = tx.keeps_rule("only a steward sets up a meal", is_steward or same_setup)
+    same_setup = meals.all_changes(before.meals, (_, was, now) => {
+      was?.setup == now?.setup and was?.is_fixed == now?.is_fixed
+    })
+
+    kept_setup =
+      tx.keeps_rule("only a steward sets up a meal or fixes its plan", is_steward or same_setup)
     proved require kept_setup
 
     // Deleting a whole meal takes its dishes with it.
@@ -68,6 +72,17 @@ pub State is saved_state.Stored {
 
     kept_places = tx.keeps_rule("no cook pushes another's dish out of the plan", nobody_pushed_out)
     proved require kept_places
+
+    stays_fixed = meals.all_changes(before.meals, (_, was, now) => {
+      (some(previous), some(changed)) = (was, now) else return true
+      is_same = previous.setup == changed.setup
+        and previous.dishes == changed.dishes
+        and previous.plan == changed.plan
+      is_same or not (previous.is_fixed or changed.is_fixed)
+    })
+
+    kept_fixed = tx.keeps_rule("a plan doesn't change as it's fixed, or while it is", stays_fixed)
+    proved require kept_fixed
   }
 }
 

@@ -22,6 +22,8 @@ fn with_pie(cook_id: Str, minutes: Int = 40) -> Meal {
   sample_meal().with_dish(1, Dish { cook_id, recipe: recipe("Pie", [(180, minutes)]) })
 }
 
+fn fixed(saved: Meal) -> Meal { Meal { ..saved, is_fixed: true } }
+
 // Returns whether the rules let this person turn one meal into another. Sam is the steward.
 fn may_change(user_id: Str, was: Meal?, now: Meal?) -> Bool {
   var before = State {}, after = State {}
@@ -44,13 +46,15 @@ test "only a steward can set someone else's name" {
   expect not is_allowed("bo", State {}, named)
 }
 
-test "only a steward sets up a meal" {
+test "only a steward sets up a meal or fixes its plan" {
   var later = sample_meal()
   later.setup.serves_at += 1h
   user_id = each("sam", "ann")
   expect may_change(user_id, none, sample_meal()) == (user_id == "sam")
   expect may_change(user_id, sample_meal(), later) == (user_id == "sam")
   expect may_change(user_id, sample_meal(), none) == (user_id == "sam")
+  expect may_change(user_id, sample_meal(), fixed(sample_meal())) == (user_id == "sam")
+  expect may_change(user_id, fixed(sample_meal()), sample_meal()) == (user_id == "sam")
 }
 
 test "only its cook adds, changes or withdraws a dish" {
@@ -65,4 +69,18 @@ test "only its cook adds, changes or withdraws a dish" {
 test "no cook pushes another's dish out of the plan" {
   expect with_pie("ann").plan.has(1)
   expect not may_change(each("bo", "sam"), with_pie("ann"), Meal { ..with_pie("ann"), plan: Map() })
+}
+
+test "a plan doesn't change as it's fixed, or while it is" {
+  was = with_pie("sam")
+  changed = each(
+    with_pie("sam", minutes: 50),
+    sample_meal(),
+    Meal { ..was, plan: Map() },
+    was.with_setup(Setup { ..was.setup, serves_at: was.setup.serves_at + 1h }),
+  )
+
+  expect may_change("sam", was, changed)
+  expect not may_change("sam", fixed(was), fixed(changed))
+  expect not may_change("sam", was, fixed(changed))
 }

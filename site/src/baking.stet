@@ -16,6 +16,11 @@ pub fn left_out(meal: MealView) -> List<ListedDish> {
   meal.dishes.filter(it => it.outcome is :left_out(_))
 }
 
+// The minute at which the first oven is switched on.
+pub fn first_on(meal: MealView) -> Int? {
+  meal.ovens.flat_map(it => it.heats.map(heat => heat.set_at)).min()
+}
+
 // The temperatures that the plan uses, from the coolest.
 pub fn temperatures(meal: MealView) -> List<Temperature> {
   var different = List<Temperature>()

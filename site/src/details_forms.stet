@@ -32,6 +32,8 @@ pub view DetailsSection(meal: MealView) {
       <h2>"The day"</h2>
       if meal.may_set_up {
         <button on.click={@is_editing = true}>"Change the details"</button>
+      }
+      if meal.may_manage and meal.stage is not :fixed {
         <button class="ghost" on.click={await delete()}>"Delete the meal"</button>
       }
     </header>

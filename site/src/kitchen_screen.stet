@@ -21,6 +21,9 @@ view KitchenScreen(id: Text) at "/meals/{id}/kitchen" in Shell {
       </button>
     }
   </MealFrame>
+  if @meal.may_manage and @meal.stage is :fixed {
+    <p class="alert">"The plan is fixed. To change an oven or a time, reopen it first."</p>
+  }
   <h2>"Ovens"</h2>
   if @meal.ovens.is_empty() {
     <p class="empty">"No ovens are listed yet, so nothing can be baked."</p>

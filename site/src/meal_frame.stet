@@ -3,6 +3,7 @@ import icons { Icon }
 import locale
 import router
 import ../../src/meal_view { ListedDish, MealView }
+import ./stage_badge { StageBadge }
 
 pub view MealFrame(meal: MealView, children: view()) {
   live part = router.segments().get(2) else ""
@@ -11,7 +12,10 @@ pub view MealFrame(meal: MealView, children: view()) {
   <header>
     <hgroup>
       <h1>{meal.details.title}</h1>
-      <p>"Served {locale.date_time(meal.serves_at, :full, zone: meal.zone)}"</p>
+      <p class="row">
+        <span>{locale.date_time(meal.serves_at, :full, zone: meal.zone)}</span>
+        <StageBadge stage={meal.stage}/>
+      </p>
     </hgroup>
     children()
   </header>

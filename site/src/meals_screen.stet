@@ -3,6 +3,7 @@ import icons { Icon }
 import locale
 import ../../src/meals { ListedMeal }
 import ./layout { Shell }
+import ./stage_badge { StageBadge }
 
 view MealsScreen() at "/" in Shell {
   live listed = await Server.meals.list()
@@ -50,6 +51,18 @@ view MealCard(meal: ListedMeal) {
     <div>
       <h3><a href="/meals/{meal.id}">{meal.title}</a></h3>
       <p class="muted">{locale.date_time(meal.serves_at, :full, zone: meal.zone)}</p>
+      <p class="row">
+        <StageBadge stage={meal.stage}/>
+        <span>
+          {meal.dish_count.with_noun("dish", "dishes")}
+          if meal.my_dish_count > 0 { ", {meal.my_dish_count} from you" }
+        </span>
+      </p>
+      if meal.mine_left_out > 0 and meal.stage is not :served {
+        <p class="danger">
+          "{meal.mine_left_out.with_noun("of yours isn't", "of yours aren't")} in the plan"
+        </p>
+      }
     </div>
   </li>
 }

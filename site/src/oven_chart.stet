@@ -8,7 +8,7 @@ import ./words
 data Axis { minutes: Int, step: Int }
 
 fn Axis.new(meal: MealView) -> Axis {
-  longest = -(meal.ovens.flat_map(it => it.heats.map(heat => heat.set_at)).min() else -1)
+  longest = -(baking.first_on(meal) else -1)
   step = if longest <= 90 { 15 } else { 30 * longest.ceil_div(180) }
   Axis { minutes: longest.ceil_div(step) * step, step }
 }

@@ -3,6 +3,7 @@ import icons { Icon }
 import ../../share/plan { Bake }
 import ../../src/meal_view { ListedDish, MealView }
 import ./baking
+import ./fix_buttons { FixButton, ReopenButton }
 import ./layout { Shell }
 import ./meal_frame { AddDishButton, ChangeButton, MealFrame }
 import ./oven_chart { OvenChart }
@@ -13,7 +14,13 @@ view PlanScreen(id: Text) at "/meals/{id}" in Shell {
   live placed = baking.in_order(@meal)
   live mine = @placed.filter(it => it.dish.is_mine)
 
-  <MealFrame meal={@meal}><AddDishButton meal={@meal}/></MealFrame>
+  <MealFrame meal={@meal}>
+    if @meal.may_manage and @meal.stage is :open and not @placed.is_empty() {
+      <FixButton meal={@meal}/>
+    }
+    if @meal.may_manage and @meal.stage is :fixed { <ReopenButton meal={@meal}/> }
+    <AddDishButton meal={@meal}/>
+  </MealFrame>
   if not @meal.details.note.is_blank() { <p class="note">{@meal.details.note}</p> }
   if @meal.dishes.is_empty() {
     <p class="empty">"Nobody has added a dish yet. The plan takes shape here as they do."</p>
@@ -22,7 +29,12 @@ view PlanScreen(id: Text) at "/meals/{id}" in Shell {
   }
   <LeftOut meal={@meal}/>
   if not @mine.is_empty() {
-    <h2>"Your dishes"</h2>
+    <hgroup>
+      <h2>"Your dishes"</h2>
+      if @meal.stage is :open {
+        <p>"Times and temperatures may still change, until the steward fixes the plan."</p>
+      }
+    </hgroup>
     <ul class="cards" aria-label="Your dishes">
       for it in @mine { <OwnDish meal={@meal} dish={it.dish} bake={it.bake}/> }
     </ul>
@@ -37,8 +49,7 @@ view PlanScreen(id: Text) at "/meals/{id}" in Shell {
 }
 
 view Figures(meal: MealView) {
-  live heats = meal.ovens.flat_map(it => it.heats)
-  live first_on = @heats.map(it => it.set_at).min()
+  live first_on = baking.first_on(meal)
 
   <dl class="stats">
     <div>
@@ -51,7 +62,7 @@ view Figures(meal: MealView) {
       <dt>"Ovens in use"</dt>
       <dd>"{meal.ovens.count(it => not it.heats.is_empty())} of {meal.ovens.size}"</dd>
     </div>
-    <div><dt>"Times to set a dial"</dt><dd>"{@heats.size}"</dd></div>
+    <div><dt>"Times to set a dial"</dt><dd>"{meal.ovens.sum(it => it.heats.size)}"</dd></div>
   </dl>
 }
 

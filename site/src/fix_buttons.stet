@@ -1,0 +1,46 @@
+// The steward's buttons that fix a plan and reopen it.
+import calls
+import icons { Icon }
+import locale
+import widgets/dialog
+import widgets/toasts
+import ../../src/fixing
+import ../../src/meal_view { MealView }
+import ./baking
+import ./words
+
+pub view FixButton(meal: MealView) {
+  live decision = calls.deciding_on(meal.revision)
+
+  fn fix() {
+    detail = what_fixing_means(meal, Clock.now())
+    if await dialog.confirm("Fix the plan?", detail: detail, accept: "Fix it") {
+      await Server.fixing.fix(meal.id, @decision.seen)
+      toasts.show("The plan is fixed.", kind: :success)
+    }
+  }
+
+  <button on.click={await fix()}><Icon name={icons.lock}/>"Fix the plan"</button>
+}
+
+fn what_fixing_means(meal: MealView, now: Moment) -> Text {
+  var text: Text = "Dishes, ovens and times will stay as they are."
+  names = baking.left_out(meal).map(it => it.recipe.name)
+  if not names.is_empty() { text += " {locale.list(names)} won't be baked." }
+  if baking.first_on(meal) is some(minute) and words.moment(meal, minute) < now {
+    text += " Its first step was due at {words.clock(meal, minute)}, which has already passed."
+  }
+
+  text
+}
+
+pub view ReopenButton(meal: MealView) {
+  fn reopen() {
+    detail = "Cooks can change their dishes again, so any dish's time may move."
+    if await dialog.confirm("Reopen the plan?", detail: detail, accept: "Reopen it") {
+      await Server.fixing.reopen(meal.id)
+    }
+  }
+
+  <button on.click={await reopen()}><Icon name={icons.lock_open}/>"Reopen the plan"</button>
+}

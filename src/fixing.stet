@@ -1,0 +1,27 @@
+// Fixing a meal's plan, so that nothing in it changes, and reopening it.
+import calls { Seen }
+import server/backend { Staff, Tx }
+import ./access
+import ./meal { Meal }
+import ./state { State }
+
+// `revision` is the one that the steward saw, since any dish's change can move all the others.
+export mutation fix(steward: Staff, edit db: State, edit tx: Tx, id: Text, revision: Seen<Int>) {
+  saved = access.meal_to_set_up(db, steward, id)
+  access.check_not_served(saved, tx.now)
+  revision.check_unchanged(
+    saved.revision,
+    message: "The plan has just changed. Look it over, and then fix it.",
+  )
+  if saved.plan.size == 0 {
+    fail calls.invalid("No dish has a place yet, so there's nothing to fix.")
+  }
+
+  db.meals.put(id, Meal { ..saved, is_fixed: true })
+}
+
+export mutation reopen(steward: Staff, edit db: State, edit tx: Tx, id: Text) {
+  saved = access.meal_to_manage(db, steward, id)
+  access.check_not_served(saved, tx.now)
+  db.meals.put(id, Meal { ..saved, is_fixed: false })
+}
