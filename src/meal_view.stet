@@ -4,7 +4,7 @@ import ../share/dish { Recipe }
 import ../share/kitchen { Oven }
 import ../share/measures { Measures }
 import ../share/outcome { Outcome }
-import ../share/timetable { Heat }
+import ../share/timetable { Heat, Step }
 import ./access
 import ./account
 import ./details { Details }
@@ -27,6 +27,7 @@ pub data MealView {
   serves_at: Moment,
   ovens: List<ListedOven>,
   dishes: List<ListedDish>,
+  steps: List<Step>,
   why_closed: Text?,
   may_manage: Bool,
   may_set_up: Bool,
@@ -49,6 +50,7 @@ export query of(user: User, db: State, now: Now, id: Text) -> MealView {
       heats: timetable.heats(saved.plan, oven_id, oven),
     }),
     dishes: listed_dishes(db, user, saved),
+    steps: timetable.steps(setup.kitchen, saved.plan),
     why_closed: access.why_closed(saved, now).map(reason => Text(reason)),
     may_manage: access.is_steward(user),
     may_set_up: access.is_steward(user) and not saved.is_fixed,

@@ -13,6 +13,7 @@ import ./people_screen
 import ./plan_screen
 import ./reset_screens
 import ./sign_in { SignInForm }
+import ./timetable_screen
 
 // The page's settings, which an ordinary app leaves as they are.
 const config = site.Config {}

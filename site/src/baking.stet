@@ -5,11 +5,15 @@ import ../../src/meal_view { ListedDish, MealView }
 
 pub data Baking { key id: Int, dish: ListedDish, bake: Bake }
 
+fn of(dish: ListedDish) -> Baking? { Baking { id: dish.id, dish, bake: try dish.outcome.bake() } }
+
+pub fn find(meal: MealView, id: Int) -> Baking? {
+  of(try meal.dishes.first_where(it => it.id == id))
+}
+
 // The dishes that have a place, in the order that they go in.
 pub fn in_order(meal: MealView) -> List<Baking> {
-  meal.dishes
-    .filter_map(dish => Baking { id: dish.id, dish, bake: try dish.outcome.bake() })
-    .sorted_by(it => (it.bake.goes_in, it.bake.comes_out))
+  meal.dishes.filter_map(of).sorted_by(it => (it.bake.goes_in, it.bake.comes_out))
 }
 
 pub fn left_out(meal: MealView) -> List<ListedDish> {

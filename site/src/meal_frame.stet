@@ -24,6 +24,10 @@ pub view MealFrame(meal: MealView, children: view()) {
       <Icon name={icons.chart_gantt}/>
       "Plan"
     </a>
+    <a href="/meals/{meal.id}/timetable" aria-current={if @part == "timetable" { "page" }}>
+      <Icon name={icons.list_checks}/>
+      "Timetable"
+    </a>
     <a href="/meals/{meal.id}/dishes" aria-current={if @part == "dishes" { "page" }}>
       <Icon name={icons.cake_slice}/>
       "Dishes"

@@ -1,0 +1,62 @@
+// What the timetable says, against lists that were worked out by hand.
+import test_tabs { css }
+import server/scenarios
+import /share/dish { Pan, Recipe }
+import ../account { signed_in }
+import ../helpers { add_supper, bring, busy_supper, fix_plan, recipe }
+import ../main { play }
+
+with scenarios, test_tabs
+
+test "the timetable has each dish and each dial in order, and names what's left out" {
+  play(() => {
+    supper = busy_supper()
+    tab = supper.ann.open_tab("/meals/{supper.id}")
+    tab.click("Timetable")
+    expect tab.texts(css(".slot h2, .what b")) == [
+      "4:05 PM", "Preheat Range to 160 °C",
+      "4:20 PM", "Put Cake in Range",
+      "5:10 PM", "Take Cake out of Range", "Turn Range to 200 °C",
+      "5:20 PM", "Put Roast in Range",
+      "5:30 PM", "Put Pie in Range",
+      "6:00 PM", "Take Roast out of Range", "Take Pie out of Range", "Switch off Range",
+      "6:00 PM",
+    ]
+    expect tab.texts(css(".left-out b")) == ["Pizza, from bo"]
+    expect tab.has_text(css("main"), "This is a draft")
+
+    fix_plan(supper.steward, supper.id)
+    tab.reload()
+    expect not tab.has_text(css("main"), "This is a draft")
+  })
+}
+
+test "a cook can see just their own steps" {
+  play(() => {
+    supper = busy_supper()
+    tab = supper.bo.open_tab("/meals/{supper.id}/timetable")
+    tab.click("Only my dishes")
+    expect tab.texts(css(".slot h2, .what b"))
+      == ["5:20 PM", "Put Roast in Range", "6:00 PM", "Take Roast out of Range", "6:00 PM"]
+    expect tab.texts(css(".what small")) == ["bo · 40 min at 200 °C · rack 2 from the top", "bo"]
+  })
+}
+
+test "a step says what a tall dish needs, and how long it rests" {
+  play(() => {
+    steward = signed_in("admin")
+    id = add_supper(steward, racks: 3)
+    tab = steward.open_tab("/meals/{id}/timetable")
+    expect tab.has_text(css("main"), "once a dish has a place")
+
+    pan = Pan { width: 40, depth: 30, is_tall: true }
+    turkey = recipe("Turkey", [(170, 150)], pan: pan, rest_minutes: 25)
+    _ = bring(steward, id, Recipe { ..turkey, bakes_alone: true })
+    tab.reload()
+    expect tab.texts(css(".slot h2")) == ["2:50 PM", "3:05 PM", "5:35 PM", "6:00 PM"]
+    expect tab.texts(css(".what small")) == [
+      "Admin · 2 h 30 min at 170 °C · rack 3 from the top · take out the rack above · bakes alone",
+      "Admin · rest for 25 min · put the rack above back",
+    ]
+  })
+}
