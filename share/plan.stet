@@ -1,15 +1,26 @@
 // A plan says where, when and how hot each dish bakes. Its times are minutes from the serving time,
 // so -45 is three quarters of an hour before the meal, and moving the meal moves the whole plan.
+import ./kitchen { Length, RackCount, Temperature, longest_day, longest_side }
+
+pub type Minute = Int where -longest_day <= it <= longest_day
+pub type Offset = Int where 0 <= it <= longest_side
 
 // Racks are numbered from 1 at the top. `left` and `back` are measured from a rack's back left
 // corner, and `width` and `depth` are the pan's as it lies there.
-pub data Spot { rack: Int, left: Int, back: Int, width: Int, depth: Int, is_tall: Bool }
+pub data Spot {
+  rack: RackCount,
+  left: Offset,
+  back: Offset,
+  width: Length,
+  depth: Length,
+  is_tall: Bool,
+}
 
 pub data Bake {
   oven_id: Int,
-  temperature: Int,
-  goes_in: Int,
-  comes_out: Int,
+  temperature: Temperature,
+  goes_in: Minute,
+  comes_out: Minute,
   is_alone: Bool,
   spot: Spot,
 }

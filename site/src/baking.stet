@@ -28,7 +28,7 @@ pub fn first_on(meal: MealView) -> Int? {
 // The temperatures that the plan uses, from the coolest.
 pub fn temperatures(meal: MealView) -> List<Temperature> {
   var different = List<Temperature>()
-  for heat in in_order(meal).filter_map(it => Temperature.of(it.bake.temperature)).sorted() {
+  for heat in in_order(meal).map(it => it.bake.temperature).sorted() {
     if not different.has(heat) { different.push(heat) }
   }
 

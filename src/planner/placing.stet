@@ -11,13 +11,10 @@ pub data Opening { oven_id: Int, choice: Int, comes_out: Int, cost: Int, wide_fi
 
 // Returns the cheapest of the openings that the dish fits in.
 pub fn first_fit(kitchen: Kitchen, dish: Dish, plan: Plan, tried: [Opening]) -> Bake? {
-  claim if result is some(bake) {
-    soundness.suits(kitchen, dish, bake)
-      and plan.all((_, other) => soundness.get_along(kitchen, bake, other))
-  }
+  claim if result is some(bake) { soundness.can_join(kitchen, dish, plan, bake) }
 
   for opening in tried.sorted_by(it => it.cost) {
-    if fit(kitchen, dish.recipe, plan, opening) is some(bake) { return bake }
+    if fit(kitchen, dish, plan, opening) is some(bake) { return bake }
   }
 
   none
@@ -27,7 +24,10 @@ pub fn best_fit(kitchen: Kitchen, dish: Dish, plan: Plan) -> Bake? {
   first_fit(kitchen, dish, plan, openings(kitchen, dish.recipe, plan))
 }
 
-fn fit(kitchen: Kitchen, recipe: Recipe, plan: Plan, opening: Opening) -> Bake? {
+fn fit(kitchen: Kitchen, dish: Dish, plan: Plan, opening: Opening) -> Bake? {
+  claim if result is some(bake) { soundness.can_join(kitchen, dish, plan, bake) }
+
+  recipe = dish.recipe
   Opening { oven_id, choice, comes_out, wide_first, .. } = opening
   oven = try kitchen.ovens.get(oven_id)
   Setting { temperature, minutes, .. } = try recipe.settings.get(choice)

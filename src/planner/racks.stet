@@ -49,9 +49,9 @@ fn is_usable(oven: Oven, spot: Spot, others: [Spot]) -> Bool {
 fn slide(oven: Oven, start: Spot, others: [Spot]) -> Spot? {
   neighbors = others.filter(other => other.rack == start.rack)
   for (left, back) in corners(neighbors) {
+    if left > oven.width - start.width or back > oven.depth - start.depth { continue }
     spot = Spot { ..start, left, back }
-    is_inside = 0 <= left <= oven.width - spot.width and 0 <= back <= oven.depth - spot.depth
-    if is_inside and not neighbors.any(other => overlap(spot, other)) { return spot }
+    if not neighbors.any(other => overlap(spot, other)) { return spot }
   }
 
   none

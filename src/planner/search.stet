@@ -28,7 +28,10 @@ pub fn replan(kitchen: Kitchen, dishes: Map<Int, Dish>, earlier: Plan) -> Plan {
   var plan = copy earlier, dice = random.new(1)
   plan.retain((id, _) => still_stands(kitchen, dishes, earlier, id))
   waiting = queue(kitchen, dishes, earlier, plan)
+  spec kept = plan
   for id in waiting {
+    invariant builds_on(kitchen, dishes, kept, plan)
+
     rounds = min(rounds_to_make_room / waiting.size, most_rounds_for_a_dish * (plan.size + 1))
     if not place(kitchen, dishes, edit plan, id, edit dice, :plain) {
       plan = with_room_for(kitchen, dishes, plan, id, rounds, edit dice)
@@ -38,8 +41,18 @@ pub fn replan(kitchen: Kitchen, dishes: Map<Int, Dish>, earlier: Plan) -> Plan {
   tidy(kitchen, dishes, edit plan, edit dice)
 
   // Tidying may have opened a gap.
-  for id in waiting { _ = place(kitchen, dishes, edit plan, id, edit dice, :plain) }
+  for id in waiting {
+    invariant builds_on(kitchen, dishes, kept, plan)
+
+    _ = place(kitchen, dishes, edit plan, id, edit dice, :plain)
+  }
+
   plan
+}
+
+// Each move of the search keeps the plan sound, and keeps a place for every dish that had one.
+spec fn builds_on(kitchen: Kitchen, dishes: Map<Int, Dish>, before: Plan, after: Plan) -> Bool {
+  is_sound(kitchen, dishes, after) and every id, _ in before { after.has(id) }
 }
 
 pub fn still_stands(kitchen: Kitchen, dishes: Map<Int, Dish>, earlier: Plan, id: Int) -> Bool {
@@ -69,6 +82,9 @@ fn place(
   edit dice: Rng,
   mood: Mood,
 ) -> Bool {
+  proved require is_sound(kitchen, dishes, plan)
+  claim builds_on(kitchen, dishes, old plan, plan) and result == plan.has(id)
+
   if plan.has(id) { return true }
   dish = dishes.get(id) else return false
   var openings = placing.openings(kitchen, dish.recipe, plan)
@@ -103,8 +119,13 @@ fn with_room_for(
   rounds: Int,
   edit dice: Rng,
 ) -> Plan {
+  proved require is_sound(kitchen, dishes, plan)
+  claim builds_on(kitchen, dishes, plan, result)
+
   var tried = copy plan
   for _ in 0..rounds {
+    invariant builds_on(kitchen, dishes, plan, tried)
+
     tried = reshuffled(kitchen, dishes, tried, newcomer, edit dice) else continue
     if tried.has(newcomer) { return tried }
   }
@@ -113,8 +134,13 @@ fn with_room_for(
 }
 
 fn tidy(kitchen: Kitchen, dishes: Map<Int, Dish>, edit plan: Plan, edit dice: Rng) {
+  proved require is_sound(kitchen, dishes, plan)
+  claim builds_on(kitchen, dishes, old plan, plan)
+
   var lowest = costs.of_plan(kitchen, dishes, plan)
   for _ in 0..rounds_to_tidy_a_dish * plan.size {
+    invariant builds_on(kitchen, dishes, old plan, plan)
+
     tried = reshuffled(kitchen, dishes, plan, none, edit dice) else continue
     cost = costs.of_plan(kitchen, dishes, tried)
     if cost < lowest { (plan, lowest) = (tried, cost) }
@@ -130,6 +156,9 @@ fn reshuffled(
   newcomer: Int?,
   edit dice: Rng,
 ) -> Plan? {
+  proved require is_sound(kitchen, dishes, plan)
+  claim if result is some(after) { builds_on(kitchen, dishes, plan, after) }
+
   var lifted = choose_to_lift(plan, edit dice), tried = copy plan
   tried.retain((id, _) => not lifted.has(id))
   if newcomer is some(id) {
@@ -137,7 +166,10 @@ fn reshuffled(
   }
 
   mood = Mood.all[dice.below(Mood.all.size)]
-  for id in lifted {
+  for at, id in lifted {
+    invariant is_sound(kitchen, dishes, tried)
+    invariant every other, _ in plan { tried.has(other) or lifted[at..].has(other) }
+
     if not place(kitchen, dishes, edit tried, id, edit dice, mood) and plan.has(id) { return none }
   }
 

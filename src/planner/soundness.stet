@@ -9,6 +9,10 @@ pub fn is_sound(kitchen: Kitchen, dishes: Map<Int, Dish>, plan: Plan) -> Bool {
     and plan.all((id, bake) => clashes_with_none(kitchen, plan, id, bake))
 }
 
+pub spec fn can_join(kitchen: Kitchen, dish: Dish, plan: Plan, bake: Bake) -> Bool {
+  suits(kitchen, dish, bake) and plan.all((_, other) => get_along(kitchen, bake, other))
+}
+
 // Whether this would be a good way to bake the dish, if it had the kitchen to itself.
 pub fn suits(kitchen: Kitchen, dish: Dish, bake: Bake) -> Bool {
   oven = kitchen.ovens.get(bake.oven_id) else return false

@@ -1,3 +1,5 @@
+import /share/kitchen { RackCount }
+import /share/plan { Offset }
 import /src/helpers { oven, pie }
 import ./samples { bake, dishes_of, kitchen_of }
 
@@ -25,8 +27,8 @@ test "the oven is there, gets hot enough and has time to preheat" {
 
 test "a pan lies within a rack, and a tall one isn't on the top" {
   expect suits_pie(bake(180, -40, 0, left: 30, rack: 2))
-  expect not suits_pie(bake(180, -40, 0, left: each(-1, 31)))
-  expect not suits_pie(bake(180, -40, 0, rack: each(0, 3)))
+  expect not suits_pie(bake(180, -40, 0, left: 31)) and Offset.of(-1) is none
+  expect not suits_pie(bake(180, -40, 0, rack: 3)) and RackCount.of(0) is none
 
   var tall = pie(), standing = bake(180, -40, 0, rack: each(1, 2))
   tall.pan.is_tall = true
