@@ -52,6 +52,19 @@ pub fn meal_to_cook_for(db: State, tx: Tx, id: Str) -> Meal {
   saved
 }
 
+// Returns why this user can't tick off the meal's steps, or none if they can.
+pub fn why_not_tick(saved: Meal, user: User) -> Str? {
+  if not saved.is_fixed { return "Steps can be ticked off once the plan is fixed." }
+  if is_steward(user) or saved.has_cook(user.id) { return none }
+  "Only a steward, or a cook with a dish in this meal, can tick off its steps."
+}
+
+pub fn meal_to_tick(db: State, user: User, id: Str) -> Meal {
+  saved = saved_meal(db, id)
+  if why_not_tick(saved, user) is some(reason) { fail calls.forbidden(reason) }
+  saved
+}
+
 pub fn is_own(saved: Dish, user_id: Str) -> Bool { saved.cook_id == user_id }
 
 pub fn own_dish(saved: Meal, user_id: Str, id: Int) -> Dish {

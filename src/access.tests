@@ -4,9 +4,10 @@ import server/scenarios { TestClient, anonymous }
 import server/two_worlds
 import ./account { joined, signed_in }
 import ./dishes
-import ./helpers { add_supper, bring, recipe }
+import ./helpers { add_supper, bring, fix_plan, recipe, shown }
 import ./main { play }
 import ./people { invited }
+import ./ticks { StepId }
 
 // This fails if a user can see or change what's another's, or use what's only for staff. It finds
 // each export by itself. What's listed is meant to be shared.
@@ -18,6 +19,7 @@ test "each route keeps users apart" with scenarios {
     :shared("/_calls/meals/list"),
     :shared("/_calls/meal_view/of"),
     :shared("/_calls/dishes/add"),
+    :shared_input("POST /_calls/ticks/set", "position"),  // Every timetable counts from 0.
   ])
 }
 
@@ -50,6 +52,7 @@ fn set_up_users(name: Str) -> Customer {
   ((clerk, _), (leaver, leaver_id)) =
     (invited("clerk-{name}", :steward), invited("left-{name}", :steward))
   cook_for(user, add_supper(admin), name)
+  tick_a_step(user, admin, name)
   Customer {
     people: [user],
     staff: [copy admin, copy clerk],  // They may see every user's data.
@@ -67,4 +70,12 @@ fn cook_for(user: TestClient, meal_id: Str, name: Str) {
   (pie, tart) = (recipe("Pie of {name}", [(180, 40)]), recipe("Tart of {name}", [(180, 30)]))
   _ = user.send(Server.dishes.update(meal_id, bring(user, meal_id, pie), Edit.of(pie, tart)))
   user.send(Server.dishes.withdraw(meal_id, bring(user, meal_id, pie), Seen.of(pie)))
+}
+
+fn tick_a_step(user: TestClient, admin: TestClient, name: Str) {
+  meal_id = add_supper(admin)
+  _ = bring(user, meal_id, recipe("Bread of {name}", [(220, 30)]))
+  fix_plan(admin, meal_id)
+  step = StepId { meal_id, revision: shown(user, meal_id).revision, position: 0 }
+  user.send(Server.ticks.set(step, true))
 }

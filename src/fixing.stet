@@ -23,5 +23,5 @@ export mutation fix(steward: Staff, edit db: State, edit tx: Tx, id: Text, revis
 export mutation reopen(steward: Staff, edit db: State, edit tx: Tx, id: Text) {
   saved = access.meal_to_manage(db, steward, id)
   access.check_not_served(saved, tx.now)
-  db.meals.put(id, Meal { ..saved, is_fixed: false })
+  db.meals.put(id, Meal { ..saved, is_fixed: false, ticks: Map() })
 }

@@ -23,14 +23,21 @@ pub data Setup {
 }
 
 // A meal can't be made, saved or read back with a plan that doesn't suit its kitchen and dishes.
-// `revision` goes up with each change to those.
+// `revision` goes up with each change to those. `ticks` has who did each step that's done, by its
+// position in the timetable.
 pub data Meal {
   setup: Setup,
   dishes: Map<Int, Dish> = Map(),
   plan: Plan = Map(),
   revision: Int = 0,
   is_fixed: Bool = false,
-} where soundness.is_sound(setup.kitchen, dishes, plan) and dishes.all((id, _) => id <= revision)
+  ticks: Map<Int, Text> = Map(),
+}
+  where soundness.is_sound(setup.kitchen, dishes, plan)
+    and dishes.all((id, _) => id <= revision)
+    and (is_fixed or ticks.size == 0)
+
+pub fn Meal.has_cook(self, user_id: Str) -> Bool { @dishes.any((_, it) => it.cook_id == user_id) }
 
 // A dish or an oven takes its id from the revision that adds it, so no id is used twice.
 pub fn Meal.next_id(self) -> Int { @revision + 1 }

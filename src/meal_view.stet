@@ -16,6 +16,9 @@ pub data ListedOven { key id: Int, oven: Oven, heats: List<Heat> }
 
 pub data ListedDish { key id: Int, recipe: Recipe, cook: Text, is_mine: Bool, outcome: Outcome }
 
+// `done_by` is the name of whoever ticked it off.
+pub data ListedStep { key position: Int, step: Step, done_by: Text? }
+
 // `why_closed` is none while cooks can change their dishes.
 pub data MealView {
   id: Text,
@@ -27,10 +30,11 @@ pub data MealView {
   serves_at: Moment,
   ovens: List<ListedOven>,
   dishes: List<ListedDish>,
-  steps: List<Step>,
+  steps: List<ListedStep>,
   why_closed: Text?,
   may_manage: Bool,
   may_set_up: Bool,
+  may_tick: Bool,
 }
 
 export query of(user: User, db: State, now: Now, id: Text) -> MealView {
@@ -50,10 +54,11 @@ export query of(user: User, db: State, now: Now, id: Text) -> MealView {
       heats: timetable.heats(saved.plan, oven_id, oven),
     }),
     dishes: listed_dishes(db, user, saved),
-    steps: timetable.steps(setup.kitchen, saved.plan),
+    steps: listed_steps(db, saved),
     why_closed: access.why_closed(saved, now).map(reason => Text(reason)),
     may_manage: access.is_steward(user),
     may_set_up: access.is_steward(user) and not saved.is_fixed,
+    may_tick: access.why_not_tick(saved, user) is none,
   }
 }
 
@@ -74,6 +79,16 @@ fn listed_dishes(db: State, user: User, saved: Meal) -> List<ListedDish> {
       is_mine: access.is_own(dish, user.id),
       outcome: reasons.outcome_for(saved.setup.kitchen, saved.plan, id, dish),
     })
+  }
+
+  found
+}
+
+fn listed_steps(db: State, saved: Meal) -> List<ListedStep> {
+  var found = List<ListedStep>()
+  for position, step in timetable.steps(saved.setup.kitchen, saved.plan) {
+    done_by = saved.ticks.get(position).map(user_id => account.name_of(db, user_id))
+    found.push(ListedStep { position, step, done_by })
   }
 
   found

@@ -83,6 +83,14 @@ pub State is saved_state.Stored {
 
     kept_fixed = tx.keeps_rule("a plan doesn't change as it's fixed, or while it is", stays_fixed)
     proved require kept_fixed
+
+    only_cooks_tick = meals.all_changes(before.meals, (_, was, now) => {
+      (some(previous), some(changed)) = (was, now) else return true
+      previous.ticks == changed.ticks or is_steward or previous.has_cook(tx.user_id)
+    })
+
+    kept_ticks = tx.keeps_rule("only a meal's cooks and stewards tick its steps", only_cooks_tick)
+    proved require kept_ticks
   }
 }
 

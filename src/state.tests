@@ -84,3 +84,10 @@ test "a plan doesn't change as it's fixed, or while it is" {
   expect not may_change("sam", fixed(was), fixed(changed))
   expect not may_change("sam", was, fixed(changed))
 }
+
+test "only a meal's cooks and stewards tick its steps" {
+  (was, user_id) = (fixed(with_pie("ann")), each("ann", "bo", "sam"))
+  ticked = Meal { ..was, ticks: Map.of([0], position => (position, Text(user_id))) }
+  expect may_change(user_id, was, ticked) == (user_id != "bo")
+  expect may_change(user_id, ticked, was) == (user_id != "bo")
+}

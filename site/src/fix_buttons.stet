@@ -36,7 +36,8 @@ fn what_fixing_means(meal: MealView, now: Moment) -> Text {
 
 pub view ReopenButton(meal: MealView) {
   fn reopen() {
-    detail = "Cooks can change their dishes again, so any dish's time may move."
+    detail =
+      "Cooks can change their dishes again, so any dish's time may move. Any ticks are cleared."
     if await dialog.confirm("Reopen the plan?", detail: detail, accept: "Reopen it") {
       await Server.fixing.reopen(meal.id)
     }

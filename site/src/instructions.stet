@@ -10,6 +10,8 @@ pub fn dish_of(meal: MealView, step: Step) -> Baking? {
   baked(meal, id)
 }
 
+pub fn is_mine(meal: MealView, step: Step) -> Bool { dish_of(meal, step)?.dish.is_mine == true }
+
 fn baked(meal: MealView, id: Int) -> Baking {
   baking.find(meal, id) else panic("a timetable only has dishes that are in the plan")
 }

@@ -7,16 +7,6 @@
 .serve, .serve h2 { color: var(--primary-text) }
 .serve b { display: flex; align-items: center; gap: 1.25rem; padding-inline-start: .5rem; font-size: 1.1rem }
 
-.step { display: flex; align-items: start; gap: .75rem; margin: 0 }
-.what { flex: 1; padding-top: .25rem; overflow-wrap: anywhere }
-.what b { font-weight: 600 }
-.what .badge { margin-inline-start: .5rem }
-.what small { display: block }
-.sign { display: grid; flex: none; place-items: center; width: 2rem; height: 2rem; border-radius: 50%; background: var(--muted); color: var(--muted-foreground) }
-.sign.in { background: var(--primary-soft); color: var(--primary-text) }
-.sign.out { background: var(--success-soft); color: var(--success) }
-.sign.dial { background: var(--warning-soft); color: var(--warning) }
-
 @media (max-width: 40rem) {
   .slot { grid-template-columns: minmax(0, 1fr); row-gap: .25rem }
 }

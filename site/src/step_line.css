@@ -1,0 +1,13 @@
+.step { display: flex; align-items: start; gap: .75rem; margin: 0 }
+.what { flex: 1; padding-top: .25rem; overflow-wrap: anywhere }
+.what b { font-weight: 600 }
+.what .badge { margin-inline-start: .5rem }
+.what small { display: block }
+.sign { display: grid; flex: none; place-items: center; width: 2rem; height: 2rem; border-radius: 50%; background: var(--muted); color: var(--muted-foreground) }
+.sign.in { background: var(--primary-soft); color: var(--primary-text) }
+.sign.out { background: var(--success-soft); color: var(--success) }
+.sign.dial { background: var(--warning-soft); color: var(--warning) }
+
+.step > input { flex: none; width: 1.6rem; height: 1.6rem; margin: .2rem 0 0 }
+.done .what b { color: var(--muted-foreground); text-decoration: line-through }
+.done .sign { opacity: .45 }

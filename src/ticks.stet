@@ -1,0 +1,28 @@
+// Ticking off a fixed plan's steps, so that everyone in the kitchen can see what's been done.
+import calls
+import server/backend { Tx, User }
+import ../share/timetable
+import ./access
+import ./meal { Meal }
+import ./state { State }
+
+// A step is known by its position, which only means something in one revision of the meal.
+pub data StepId { meal_id: Text, revision: Int, position: Int }
+
+// If two people tick a step, it keeps the name of the first.
+export mutation set(user: User, edit db: State, step: StepId, is_done: Bool) {
+  saved = access.meal_to_tick(db, user, step.meal_id)
+  step_count = timetable.steps(saved.setup.kitchen, saved.plan).size
+  if step.revision != saved.revision or step.position < 0 or step.position >= step_count {
+    fail calls.invalid("The timetable has changed. Look it over, and tick the step again.")
+  }
+
+  var ticks = copy saved.ticks
+  if not is_done {
+    _ = ticks.swap_remove(step.position)
+  } else if not ticks.has(step.position) {
+    ticks[step.position] = user.id
+  }
+
+  db.meals.put(step.meal_id, Meal { ..saved, ticks })
+}
