@@ -1,6 +1,7 @@
 // What the timetable says, against lists that were worked out by hand.
 import test_tabs { css }
-import server/scenarios
+import time
+import server/scenarios { wait }
 import /share/dish { Pan, Recipe }
 import ../account { signed_in }
 import ../helpers { add_supper, bring, busy_supper, fix_plan, recipe }
@@ -57,6 +58,31 @@ test "a step says what a tall dish needs, and how long it rests" {
     expect tab.texts(css(".what small")) == [
       "Admin · 2 h 30 min at 170 °C · rack 3 from the top · take out the rack above · bakes alone",
       "Admin · rest for 25 min · put the rack above back",
+    ]
+  })
+}
+
+test "on the day, it counts down to the next step that isn't done" {
+  play(() => {
+    supper = busy_supper()
+    fix_plan(supper.steward, supper.id)
+    early = supper.ann.open_tab("/meals/{supper.id}/timetable")
+    expect early.count(css(".up-next")) == 0
+    early.close()
+
+    wait(time.parse("2027-03-06T15:53:10Z").map(it => it - Clock.now()) else never)
+    tab = supper.ann.open_tab("/meals/{supper.id}/timetable")
+    expect tab.texts(css(".up-next > *")) == ["In 12 min, at 4:05 PM", "Preheat Range to 160 °C"]
+    wait(12m)
+    expect tab.texts(css(".up-next h2")) == ["Now, at 4:05 PM"]
+    tab.click("Preheat Range to 160 °C at 4:05 PM")
+    expect tab.texts(css(".up-next > *")) == ["In 15 min, at 4:20 PM", "Put Cake in Range"]
+    wait(16m)
+    expect tab.texts(css(".up-next > *")) == [
+      "In 49 min, at 5:10 PM",
+      "Take Cake out of Range",
+      "Turn Range to 200 °C",
+      "1 earlier step isn't ticked off.",
     ]
   })
 }
