@@ -4,12 +4,13 @@
 @palette { color: #b4451f; gray: warm }
 
 :root { --radius: 10px; --font-size: 15px; --font-heading: "Iowan Old Style", Charter, Georgia, "DejaVu Serif", serif }
+:root { --primary-soft: color-mix(in srgb, var(--primary) 12%, light-dark(#fff8f0, var(--card))) }
 body { background: light-dark(#fdfaf5, var(--background)) }
 h1 { font-size: 1.9rem; overflow-wrap: anywhere }
 h2 { font-family: var(--font-heading); font-size: 1.25rem }
 .brand { font-family: var(--font-heading) }
 main.flow { --gap: 1.25rem }
-main > h2, main > hgroup:has(h2) { margin-top: 1rem }
+main > h2, main > hgroup:has(h2) { margin-top: 2.25rem }
 li p, fieldset > p { margin: 0 }
 
 .short-form { max-width: 42rem }

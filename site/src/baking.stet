@@ -1,5 +1,5 @@
 // A meal's plan, in the shapes that its screens draw from.
-import ../../share/kitchen { Temperature }
+import ../../share/kitchen { Oven, Temperature }
 import ../../share/plan { Bake }
 import ../../src/meal_view { ListedDish, MealView }
 
@@ -16,8 +16,21 @@ pub fn in_order(meal: MealView) -> List<Baking> {
   meal.dishes.filter_map(of).sorted_by(it => (it.bake.goes_in, it.bake.comes_out))
 }
 
+pub fn in_at(meal: MealView, minute: Int) -> List<Baking> {
+  in_order(meal).filter(it => it.bake.is_in_at(minute))
+}
+
+// The dishes that are on a bake's rack at this minute.
+pub fn on_rack_of(meal: MealView, bake: Bake, minute: Int) -> List<Baking> {
+  in_at(meal, minute).filter(it => it.bake.oven_id == bake.oven_id and it.bake.spot.rack == bake.spot.rack)
+}
+
 pub fn left_out(meal: MealView) -> List<ListedDish> {
   meal.dishes.filter(it => it.outcome is :left_out(_))
+}
+
+pub fn oven(meal: MealView, id: Int) -> Oven {
+  meal.ovens.first_where(it => it.id == id)?.oven else panic("a plan only uses listed ovens")
 }
 
 // The minute at which the first oven is switched on.

@@ -1,4 +1,5 @@
 // A step of the timetable, in words.
+import ../../share/plan { Bake }
 import ../../share/timetable { Step }
 import ../../src/meal_view { MealView }
 import ./baking { Baking }
@@ -33,15 +34,30 @@ pub fn detail(meal: MealView, step: Step) -> Text {
   if step.chore is :put_in(_) {
     parts.push(words.setting(meal.measures, bake.temperature, bake.minutes()))
     parts.push("rack {bake.spot.rack} from the top")
-    if bake.spot.is_tall { parts.push("take out the rack above") }
+    if moves_a_rack(meal, step, bake) { parts.push("take out the rack above") }
     if bake.is_alone { parts.push("bakes alone") }
   } else {
     if dish.recipe.rest_minutes > 0 {
       parts.push("rest for {words.length(dish.recipe.rest_minutes)}")
     }
 
-    if bake.spot.is_tall { parts.push("put the rack above back") }
+    if moves_a_rack(meal, step, bake) { parts.push("put the rack above back") }
   }
 
   parts.join(" · ")
+}
+
+// If tall dishes share a rack, the one above comes out for the first and goes back after the last.
+fn moves_a_rack(meal: MealView, step: Step, bake: Bake) -> Bool {
+  var tall_inside = 0
+  for it in meal.steps {
+    other = dish_of(meal, it.step) else continue
+    is_same_rack = other.bake.oven_id == bake.oven_id and other.bake.spot.rack == bake.spot.rack
+    if not (is_same_rack and other.bake.spot.is_tall) { continue }
+    goes_in = it.step.chore is :put_in(_)
+    tall_inside += if goes_in { 1 } else { -1 }
+    if it.step == step { return tall_inside == if goes_in { 1 } else { 0 } }
+  }
+
+  false
 }

@@ -7,6 +7,7 @@ import ./fix_buttons { FixButton, ReopenButton }
 import ./layout { Shell }
 import ./meal_frame { AddDishButton, ChangeButton, MealFrame }
 import ./oven_chart { OvenChart }
+import ./oven_insides { OvenInsides }
 import ./words
 
 view PlanScreen(id: Text) at "/meals/{id}" in Shell {
@@ -45,6 +46,11 @@ view PlanScreen(id: Text) at "/meals/{id}" in Shell {
       <p>"Stripes are an oven reaching its heat, and dots are a dish resting or waiting."</p>
     </hgroup>
     <OvenChart meal={@meal}/>
+    <hgroup>
+      <h2>"Inside the ovens"</h2>
+      <p>"Each rack from above, with the door at the bottom. Slide to see another time."</p>
+    </hgroup>
+    <OvenInsides meal={@meal}/>
   }
 }
 

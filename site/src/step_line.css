@@ -1,7 +1,6 @@
 .step { display: flex; align-items: start; gap: .75rem; margin: 0 }
 .what { flex: 1; padding-top: .25rem; overflow-wrap: anywhere }
-.what b { font-weight: 600 }
-.what .badge { margin-inline-start: .5rem }
+.what b { margin-inline-end: .25rem; font-weight: 600 }
 .what small { display: block }
 .sign { display: grid; flex: none; place-items: center; width: 2rem; height: 2rem; border-radius: 50%; background: var(--muted); color: var(--muted-foreground) }
 .sign.in { background: var(--primary-soft); color: var(--primary-text) }

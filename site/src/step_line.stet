@@ -3,7 +3,9 @@ import icons { Icon }
 import ../../share/timetable { Chore }
 import ../../src/meal_view { ListedStep, MealView }
 import ../../src/ticks { StepId }
+import ./baking
 import ./instructions
+import ./rack { Rack }
 import ./words
 
 pub view StepLine(meal: MealView, listed: ListedStep) {
@@ -16,10 +18,14 @@ pub view StepLine(meal: MealView, listed: ListedStep) {
     <Sign chore={listed.step.chore}/>
     <div class="what">
       <b>{@title}</b>
-      if instructions.is_mine(meal, listed.step) { <span class="badge primary">"Yours"</span> }
+      if instructions.is_mine(meal, listed.step) { " " <span class="badge primary">"Yours"</span> }
       if not @detail.is_empty() { <small class="muted">{@detail}</small> }
       if listed.done_by is some(name) { <small class="done-by success">"Done by {name}"</small> }
     </div>
+    if listed.step.chore is :put_in(dish_id) and baking.find(meal, dish_id) is some(it) {
+      pans = baking.on_rack_of(meal, it.bake, it.bake.goes_in)
+      <Rack oven={baking.oven(meal, it.bake.oven_id)} pans={pans} chosen={dish_id}/>
+    }
     if meal.may_tick {
       <input
         type="checkbox"

@@ -5,7 +5,7 @@
 .slot + .slot { border-top: 1px solid var(--border) }
 .slot h2 { font-family: inherit; font-size: 1.1rem; font-variant-numeric: tabular-nums; line-height: 2rem; white-space: nowrap }
 .serve, .serve h2 { color: var(--primary-text) }
-.serve b { display: flex; align-items: center; gap: 1.25rem; padding-inline-start: .5rem; font-size: 1.1rem }
+.serve b { display: flex; align-items: center; gap: 1.15rem; padding-inline-start: .45rem; font-size: 1.1rem }
 
 @media (max-width: 40rem) {
   .slot { grid-template-columns: minmax(0, 1fr); row-gap: .25rem }

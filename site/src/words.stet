@@ -5,6 +5,7 @@ import ../../share/measures { Measures }
 import ../../share/outcome { Reason }
 import ../../share/plan { Bake }
 import ../../src/meal_view { MealView }
+import ./baking
 
 pub fn moment(meal: MealView, minute: Int) -> Moment { meal.serves_at + 1m * minute }
 
@@ -13,9 +14,7 @@ pub fn clock(meal: MealView, minute: Int) -> Text {
   locale.moment_time(moment(meal, minute), zone: meal.zone)
 }
 
-pub fn oven_name(meal: MealView, id: Int) -> Text {
-  meal.ovens.first_where(it => it.id == id)?.oven.name else panic("a plan only uses listed ovens")
-}
+pub fn oven_name(meal: MealView, id: Int) -> Text { baking.oven(meal, id).name }
 
 pub fn span(meal: MealView, bake: Bake) -> Text {
   "{clock(meal, bake.goes_in)} to {clock(meal, bake.comes_out)}"
