@@ -35,4 +35,5 @@ pub data Recipe {
   bakes_alone: Bool = false,
 } where 1 <= settings.size <= max_settings, "List from one to six temperatures."
 
-pub data Dish { cook_id: Text, recipe: Recipe }
+// A dish that a steward has set aside is kept out of the plan.
+pub data Dish { cook_id: Text, recipe: Recipe, is_set_aside: Bool = false }

@@ -2,7 +2,14 @@
 import ./plan { Bake }
 
 // `too_long` has how many minutes earlier the kitchen would have to open.
-pub type Reason = no_ovens | too_big | too_tall | too_hot | too_long(minutes: Int) | no_room
+pub type Reason =
+  | set_aside
+  | no_ovens
+  | too_big
+  | too_tall
+  | too_hot
+  | too_long(minutes: Int)
+  | no_room
 
 pub type Outcome = baked(Bake) | left_out(Reason)
 

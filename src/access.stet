@@ -27,6 +27,12 @@ pub fn meal_to_set_up(db: State, steward: Staff, id: Str) -> Meal {
   saved
 }
 
+pub fn meal_to_arrange(db: State, steward: Staff, id: Str, now: Moment) -> Meal {
+  saved = meal_to_set_up(db, steward, id)
+  check_not_served(saved, now)
+  saved
+}
+
 pub fn meal_to_delete(db: State, steward: Staff, id: Str, now: Moment) -> Meal {
   saved = meal_to_manage(db, steward, id)
   if saved.stage(now) is :fixed { fail calls.forbidden(reopen_first) }
@@ -67,8 +73,12 @@ pub fn meal_to_tick(db: State, user: User, id: Str) -> Meal {
 
 pub fn is_own(saved: Dish, user_id: Str) -> Bool { saved.cook_id == user_id }
 
+pub fn any_dish(saved: Meal, id: Int) -> Dish {
+  saved.dishes.get(id) else fail calls.not_found("That dish has been withdrawn.")
+}
+
 pub fn own_dish(saved: Meal, user_id: Str, id: Int) -> Dish {
-  found = saved.dishes.get(id) else fail calls.not_found("That dish has been withdrawn.")
+  found = any_dish(saved, id)
   if not is_own(found, user_id) { fail calls.forbidden("Only its cook can change a dish.") }
   found
 }

@@ -58,7 +58,8 @@ fn set_up_users(name: Str) -> Customer {
     staff: [copy admin, copy clerk],  // They may see every user's data.
     staff_only: [
       "/_calls/people/*", "/_calls/meals/add", "/_calls/meals/update", "/_calls/meals/delete",
-      "/_calls/ovens/*", "/_calls/fixing/*",
+      "/_calls/ovens/*", "/_calls/fixing/*", "/_calls/dishes/set_aside",
+      "/_calls/dishes/bring_back",
     ],
     refused: [(signed_out, "/_calls/account/my_name"), (clerk, only_for_admins)],
     leavers: [(leaver, admin.new_call(Server.people.set_disabled(leaver_id, true)))],

@@ -1,6 +1,6 @@
-// What a cook does with their own dishes.
+// What a cook does with their own dishes, and what a steward does with anyone's.
 import calls { Edit, Seen }
-import server/backend { Tx }
+import server/backend { Staff, Tx }
 import ../share/dish { Dish, Recipe }
 import ../share/measures { Measures }
 import ./access
@@ -13,7 +13,8 @@ const max_dishes_per_cook = 12
 
 export mutation add(edit db: State, edit tx: Tx, meal_id: Text, recipe: Recipe) -> Int {
   saved = access.meal_to_cook_for(db, tx, meal_id)
-  check_room(saved, tx.user_id)
+  check_room(saved)
+  check_share(saved, tx.user_id)
   check_settings(recipe, saved.setup.measures)
   id = saved.next_id()
   db.meals.put(meal_id, saved.with_dish(id, Dish { cook_id: tx.user_id, recipe }))
@@ -41,11 +42,37 @@ export mutation withdraw(edit db: State, edit tx: Tx, meal_id: Text, id: Int, se
   db.meals.put(meal_id, saved.without_dish(id))
 }
 
-fn check_room(saved: Meal, cook_id: Str) {
-  if saved.dishes.size >= max_dishes {
+export mutation set_aside(
+  steward: Staff,
+  edit db: State,
+  edit tx: Tx,
+  meal_id: Text,
+  id: Int,
+  seen: Seen<Recipe>,
+) {
+  saved = access.meal_to_arrange(db, steward, meal_id, tx.now)
+  found = access.any_dish(saved, id)
+  seen.check_unchanged(found.recipe)
+  db.meals.put(meal_id, saved.with_dish(id, Dish { ..found, is_set_aside: true }))
+}
+
+export mutation bring_back(steward: Staff, edit db: State, edit tx: Tx, meal_id: Text, id: Int) {
+  saved = access.meal_to_arrange(db, steward, meal_id, tx.now)
+  found = access.any_dish(saved, id)
+  if not found.is_set_aside { return }
+  check_room(saved)
+  db.meals.put(meal_id, saved.with_dish(id, Dish { ..found, is_set_aside: false }))
+}
+
+// Dishes that are set aside don't count, so a steward can clear a meal that has been filled with
+// junk.
+fn check_room(saved: Meal) {
+  if saved.dishes.count((_, it) => not it.is_set_aside) >= max_dishes {
     fail calls.invalid("This meal already has {max_dishes} dishes, which is the most.")
   }
+}
 
+fn check_share(saved: Meal, cook_id: Str) {
   if saved.dishes.count((_, it) => it.cook_id == cook_id) >= max_dishes_per_cook {
     fail calls.invalid("A cook can bring up to {max_dishes_per_cook} dishes to one meal.")
   }

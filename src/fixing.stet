@@ -7,8 +7,7 @@ import ./state { State }
 
 // `revision` is the one that the steward saw, since any dish's change can move all the others.
 export mutation fix(steward: Staff, edit db: State, edit tx: Tx, id: Text, revision: Seen<Int>) {
-  saved = access.meal_to_set_up(db, steward, id)
-  access.check_not_served(saved, tx.now)
+  saved = access.meal_to_arrange(db, steward, id, tx.now)
   revision.check_unchanged(
     saved.revision,
     message: "The plan has just changed. Look it over, and then fix it.",

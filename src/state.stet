@@ -65,6 +65,14 @@ pub State is saved_state.Stored {
       tx.keeps_rule("only its cook adds, changes or withdraws a dish", only_own_dishes)
     proved require kept_own_dishes
 
+    same_set_aside = meals.all_changes(before.meals, (_, was, now) => {
+      (some(previous), some(changed)) = (was, now) else return true
+      changed.dishes.all((id, it) => it.is_set_aside == previous.is_set_aside(id))
+    })
+
+    kept_aside = tx.keeps_rule("only a steward sets a dish aside", is_steward or same_set_aside)
+    proved require kept_aside
+
     nobody_pushed_out = meals.all_changes(before.meals, (_, was, now) => {
       (some(previous), some(changed)) = (was, now) else return true
       previous.setup != changed.setup or keeps_others_places(previous, changed, tx.user_id)
@@ -106,6 +114,9 @@ fn has_others_dishes(one: Meal, other: Meal, user_id: Str) -> Bool {
 
 fn keeps_others_places(previous: Meal, changed: Meal, user_id: Str) -> Bool {
   previous.dishes.all((id, it) => {
-    it.cook_id == user_id or not previous.plan.has(id) or changed.plan.has(id)
+    it.cook_id == user_id
+      or not previous.plan.has(id)
+      or changed.plan.has(id)
+      or changed.is_set_aside(id)
   })
 }

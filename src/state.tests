@@ -66,6 +66,13 @@ test "only its cook adds, changes or withdraws a dish" {
   expect not may_change(user_id, none, with_pie("bo"))
 }
 
+test "only a steward sets a dish aside" {
+  (was, user_id) = (with_pie("ann"), each("ann", "bo", "sam"))
+  aside = was.with_dish(1, Dish { ..was.dishes[1], is_set_aside: true })
+  expect may_change(user_id, was, aside) == (user_id == "sam")
+  expect may_change(user_id, aside, was) == (user_id == "sam")
+}
+
 test "no cook pushes another's dish out of the plan" {
   expect with_pie("ann").plan.has(1)
   expect not may_change(each("bo", "sam"), with_pie("ann"), Meal { ..with_pie("ann"), plan: Map() })

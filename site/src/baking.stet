@@ -22,7 +22,8 @@ pub fn in_at(meal: MealView, minute: Int) -> List<Baking> {
 
 // The dishes that are on a bake's rack at this minute.
 pub fn on_rack_of(meal: MealView, bake: Bake, minute: Int) -> List<Baking> {
-  in_at(meal, minute).filter(it => it.bake.oven_id == bake.oven_id and it.bake.spot.rack == bake.spot.rack)
+  in_at(meal, minute)
+    .filter(it => it.bake.oven_id == bake.oven_id and it.bake.spot.rack == bake.spot.rack)
 }
 
 pub fn left_out(meal: MealView) -> List<ListedDish> {

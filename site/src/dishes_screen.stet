@@ -2,6 +2,7 @@
 import fields
 import extra/data_table
 import ../../src/meal_view { ListedDish, MealView }
+import ./aside_button { AsideButton }
 import ./layout { Shell }
 import ./meal_frame { AddDishButton, ChangeButton, MealFrame }
 import ./words
@@ -32,7 +33,7 @@ view DishesScreen(id: Text) at "/meals/{id}/dishes" in Shell {
     data_table.column("pan", "Pan", sortable: false),
     data_table.column("settings", "Can take", cell_class: "wrap", has_data: false),
     data_table.column("goes_in", "Baking", cell_class: "wrap", also_shows: ["oven"]),
-    data_table.actions_column("Actions", width: 110),
+    data_table.actions_column("Actions", width: 130),
   ]
   live table = data_table.table(@rows, row => "{row.id}", @columns, default_sort: "name")
 
@@ -44,7 +45,12 @@ view DishesScreen(id: Text) at "/meals/{id}/dishes" in Shell {
         "name" => <b>{row.name}</b>
         "settings" => <Settings meal={@meal} listed={listed}/>
         "goes_in" => <Baking meal={@meal} listed={listed}/>
-        "actions" => <ChangeButton meal={@meal} dish={listed}/>
+        "actions" => {
+          <div class="actions">
+            <AsideButton meal={@meal} dish={listed}/>
+            <ChangeButton meal={@meal} dish={listed}/>
+          </div>
+        }
         else => "{@table.cell_text(row, field)}"
       }
     }

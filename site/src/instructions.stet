@@ -56,7 +56,9 @@ fn moves_a_rack(meal: MealView, step: Step, bake: Bake) -> Bool {
     if not (is_same_rack and other.bake.spot.is_tall) { continue }
     goes_in = it.step.chore is :put_in(_)
     tall_inside += if goes_in { 1 } else { -1 }
-    if it.step == step { return tall_inside == if goes_in { 1 } else { 0 } }
+    if it.step == step {
+      return tall_inside == if goes_in { 1 } else { 0 }
+    }
   }
 
   false

@@ -2,6 +2,7 @@
 import icons { Icon }
 import ../../share/plan { Bake }
 import ../../src/meal_view { ListedDish, MealView }
+import ./aside_button { AsideButton }
 import ./baking
 import ./fix_buttons { FixButton, ReopenButton }
 import ./layout { Shell }
@@ -89,7 +90,10 @@ pub view LeftOut(meal: MealView) {
               <b>"{dish.recipe.name}, from {dish.cook}"</b>
               <p>{words.reason(why)}</p>
             </div>
-            <ChangeButton meal={meal} dish={dish}/>
+            <div class="row">
+              if why is :set_aside { <AsideButton meal={meal} dish={dish}/> }
+              <ChangeButton meal={meal} dish={dish}/>
+            </div>
           </li>
         }
       </ul>

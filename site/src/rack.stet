@@ -4,7 +4,11 @@ import ./baking { Baking }
 
 // A small drawing has no names, and picks out the pan whose id is `chosen`.
 pub view Rack(oven: Oven, pans: [Baking], chosen: Int? = none) {
-  <div class="rack" class.small-rack={chosen is not none} style.--shape="{F64(oven.width) / F64(oven.depth)}">
+  <div
+    class="rack"
+    class.small-rack={chosen is not none}
+    style.--shape="{F64(oven.width) / F64(oven.depth)}"
+  >
     for it in pans {
       spot = it.bake.spot
       <div

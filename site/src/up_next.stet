@@ -20,6 +20,7 @@ pub view UpNext(meal: MealView, steps: [ListedStep]) {
   }
 
   due = @to_do.first_where(it => it.minute >= @minute)?.minute else return
+
   if due - @minute > minutes_of_notice { return }
   <div class="up-next" class.due={due == @minute} role="status">
     <h2>

@@ -38,6 +38,7 @@ pub fn pan(units: Measures, recipe: Recipe) -> Text {
 
 pub fn reason(why: Reason) -> Text {
   match why {
+    :set_aside => "A steward has set it aside."
     :no_ovens => "No ovens are listed yet."
     :too_big => "Its pan is bigger than any oven's racks."
     :too_tall => "It's tall, and no oven that holds its pan has a second rack to take out."

@@ -27,6 +27,7 @@ pub fn best_fit(kitchen: Kitchen, dish: Dish, plan: Plan) -> Bake? {
 fn fit(kitchen: Kitchen, dish: Dish, plan: Plan, opening: Opening) -> Bake? {
   claim if result is some(bake) { soundness.can_join(kitchen, dish, plan, bake) }
 
+  if dish.is_set_aside { return none }
   recipe = dish.recipe
   Opening { oven_id, choice, comes_out, wide_first, .. } = opening
   oven = try kitchen.ovens.get(oven_id)

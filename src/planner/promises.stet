@@ -14,6 +14,7 @@ pub proof fn a_dish_bakes_as_its_cook_said(
   require is_sound(kitchen, dishes, plan)
   claim if plan.get(id) is some(bake) {
     dishes.get(id) is some(dish)
+      and not dish.is_set_aside
       and dish.recipe.settings.any(it => {
         it.temperature == bake.temperature and bake.goes_in + it.minutes == bake.comes_out
       })

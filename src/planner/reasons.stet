@@ -12,6 +12,7 @@ pub fn outcome_for(kitchen: Kitchen, plan: Plan, id: Int, dish: Dish) -> Outcome
 // Narrows the ovens down by each thing that the dish needs, and names the first that none has.
 fn reason(kitchen: Kitchen, dish: Dish) -> Reason {
   recipe = dish.recipe
+  if dish.is_set_aside { return :set_aside }
   if kitchen.ovens.size == 0 { return :no_ovens }
 
   flat = Pan { ..recipe.pan, is_tall: false }

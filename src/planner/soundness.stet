@@ -16,7 +16,8 @@ pub spec fn can_join(kitchen: Kitchen, dish: Dish, plan: Plan, bake: Bake) -> Bo
 // Whether this would be a good way to bake the dish, if it had the kitchen to itself.
 pub fn suits(kitchen: Kitchen, dish: Dish, bake: Bake) -> Bool {
   oven = kitchen.ovens.get(bake.oven_id) else return false
-  follows(dish.recipe, bake)
+  not dish.is_set_aside
+    and follows(dish.recipe, bake)
     and bake.temperature <= oven.hottest
     and bake.goes_in - oven.preheat_minutes >= -kitchen.minutes_open
     and is_on_rack(oven, bake.spot)
