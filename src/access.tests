@@ -4,8 +4,10 @@ import server/scenarios { TestClient, anonymous }
 import server/two_worlds
 import ./account { joined, signed_in }
 import ./dishes
-import ./helpers { add_supper, bring, fix_plan, recipe, shown }
+import ./helpers { add_supper, bring, fix_plan, oven, recipe, shown, supper }
 import ./main { play }
+import ./meals
+import ./ovens
 import ./people { invited }
 import ./ticks { StepId }
 
@@ -35,7 +37,18 @@ test "only a steward can tell what a member's email address is" with scenarios {
       () => admin.post_call(Server.people.invite("Ann", "ann@example.com", :cook)),
       () => admin.post_call(Server.people.invite("Ann", "amy@example.com", :cook)),
     )
+
+    // The test can't make up these calls, so it copies them.
+    meal_id = add_supper(admin)
+    for outsider in [bo, anonymous()] { try_to_set_up(outsider, meal_id) }
   })
+}
+
+fn try_to_set_up(outsider: TestClient, meal_id: Str) {
+  _ = outsider.post_call(Server.meals.add("UTC", :metric, false, supper()))
+  _ = outsider.post_call(Server.meals.update(meal_id, Edit.of(supper(), supper(serves: "19:00"))))
+  _ = outsider.post_call(Server.ovens.add(meal_id, oven(name: "Spare")))
+  _ = outsider.post_call(Server.ovens.update(meal_id, 1, Edit.of(oven(), oven(racks: 3))))
 }
 
 // List what a lower role may use after `except`, so that a route that's added later is refused too.
@@ -52,7 +65,7 @@ fn set_up_users(name: Str) -> Customer {
   ((clerk, _), (leaver, leaver_id)) =
     (invited("clerk-{name}", :steward), invited("left-{name}", :steward))
   cook_for(user, add_supper(admin), name)
-  tick_a_step(user, admin, name)
+  run_a_meal(user, admin, name)
   Customer {
     people: [user],
     staff: [copy admin, copy clerk],  // They may see every user's data.
@@ -73,8 +86,10 @@ fn cook_for(user: TestClient, meal_id: Str, name: Str) {
   user.send(Server.dishes.withdraw(meal_id, bring(user, meal_id, pie), Seen.of(pie)))
 }
 
-fn tick_a_step(user: TestClient, admin: TestClient, name: Str) {
-  meal_id = add_supper(admin)
+// Nor can it make up a call that has to agree with what the caller saw.
+fn run_a_meal(user: TestClient, admin: TestClient, name: Str) {
+  (meal_id, buns) = (add_supper(admin), recipe("Buns of {name}", [(200, 15)]))
+  admin.send(Server.dishes.set_aside(meal_id, bring(user, meal_id, buns), Seen.of(buns)))
   _ = bring(user, meal_id, recipe("Bread of {name}", [(220, 30)]))
   fix_plan(admin, meal_id)
   step = StepId { meal_id, revision: shown(user, meal_id).revision, position: 0 }

@@ -1,3 +1,4 @@
+import calls { Edit }
 import tasks
 import test_tabs { css }
 import server/scenarios { kill, start, wait }
@@ -24,7 +25,7 @@ test "nothing in a fixed plan changes, even after a restart, until it's reopened
 
     cake = seen.dishes[0]
     expect bring(ann, id, pie()) fails e and e.message == is_fixed
-    expect ann.send(Server.dishes.update(id, cake.id, calls.Edit.of(cake.recipe, pie()))) fails e
+    expect ann.send(Server.dishes.update(id, cake.id, Edit.of(cake.recipe, pie()))) fails e
       and e.message == is_fixed
     expect ann.send(Server.dishes.withdraw(id, cake.id, Seen.of(cake.recipe))) fails e
       and e.message == is_fixed
@@ -32,11 +33,9 @@ test "nothing in a fixed plan changes, even after a restart, until it's reopened
     range = seen.ovens[0]
     for reply in [
       steward.post_call(Server.ovens.add(id, oven(name: "Spare"))),
-      steward.post_call(
-        Server.ovens.update(id, range.id, calls.Edit.of(range.oven, oven(racks: 1)))
-      ),
+      steward.post_call(Server.ovens.update(id, range.id, Edit.of(range.oven, oven(racks: 1)))),
       steward.post_call(Server.ovens.remove(id, range.id, Seen.of(range.oven))),
-      steward.post_call(Server.meals.update(id, calls.Edit.of(supper(), supper(serves: "19:00")))),
+      steward.post_call(Server.meals.update(id, Edit.of(supper(), supper(serves: "19:00")))),
       steward.post_call(Server.meals.delete(id, Seen.of(seen.revision))),
     ] {
       expect reply.status() == 403 and reply.contains("The plan is fixed. Reopen it first.")
