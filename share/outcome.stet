@@ -1,5 +1,9 @@
 // What a plan means for one dish.
+import ./dish { Keeps }
 import ./plan { Bake }
+
+// What would get a dish into the plan as it stands: a longer wait, or one of these temperatures.
+pub data Advice { keeps: Keeps? = none, temperatures: List<Int> = [] }
 
 // `too_long` has how many minutes earlier the kitchen would have to open.
 pub type Reason =
@@ -9,7 +13,7 @@ pub type Reason =
   | too_tall
   | too_hot
   | too_long(minutes: Int)
-  | no_room
+  | no_room(Advice)
 
 pub type Outcome = baked(Bake) | left_out(Reason)
 

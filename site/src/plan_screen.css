@@ -5,5 +5,6 @@
 .left-out ul { display: grid; gap: .75rem; margin-top: .75rem; padding: 0; list-style: none }
 .left-out li, .own { display: flex; justify-content: space-between; align-items: start; gap: 1rem }
 .left-out b, .own h3 { overflow-wrap: anywhere }
+.advice { display: flex; align-items: baseline; gap: .4rem }
 
 .setting { color: var(--primary-text); font-size: 1.3rem; font-weight: 600 }

@@ -89,6 +89,11 @@ pub view LeftOut(meal: MealView) {
             <div>
               <b>"{dish.recipe.name}, from {dish.cook}"</b>
               <p>{words.reason(why)}</p>
+              if why is :no_room(advice) and meal.stage is :open {
+                for line in words.advice(meal.measures, advice) {
+                  <p class="advice"><Icon name={icons.lightbulb}/>{line}</p>
+                }
+              }
             </div>
             <div class="row">
               if why is :set_aside { <AsideButton meal={meal} dish={dish}/> }

@@ -2,7 +2,7 @@
 import locale
 import ../../share/dish { Recipe }
 import ../../share/measures { Measures }
-import ../../share/outcome { Reason }
+import ../../share/outcome { Advice, Reason }
 import ../../share/plan { Bake }
 import ../../src/meal_view { MealView }
 import ./baking
@@ -44,6 +44,20 @@ pub fn reason(why: Reason) -> Text {
     :too_tall => "It's tall, and no oven that holds its pan has a second rack to take out."
     :too_hot => "No oven that holds its pan gets hot enough."
     :too_long(minutes) => "The kitchen would have to open {length(minutes)} earlier."
-    :no_room => "No room was found at its temperatures, close enough to the meal."
+    :no_room(_) => "No room was found at its temperatures, close enough to the meal."
   }
+}
+
+pub fn advice(units: Measures, given: Advice) -> List<Text> {
+  var lines = List<Text>()
+  if given.keeps is some(keeps) {
+    lines.push("There's room if it can wait {keeps.label.lower_ascii()}.")
+  }
+
+  if not given.temperatures.is_empty() {
+    heats = given.temperatures.map(it => units.heat(it)).join(" or ")
+    lines.push("There may be room if it can take {heats}.")
+  }
+
+  lines
 }

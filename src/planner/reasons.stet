@@ -3,14 +3,15 @@ import /share/dish { Dish, Pan }
 import /share/kitchen { Kitchen }
 import /share/outcome { Outcome, Reason }
 import /share/plan { Plan }
+import ./advice
 import ./racks
 
 pub fn outcome_for(kitchen: Kitchen, plan: Plan, id: Int, dish: Dish) -> Outcome {
-  if plan.get(id) is some(bake) { :baked(bake) } else { :left_out(reason(kitchen, dish)) }
+  if plan.get(id) is some(bake) { :baked(bake) } else { :left_out(reason(kitchen, plan, dish)) }
 }
 
 // Narrows the ovens down by each thing that the dish needs, and names the first that none has.
-fn reason(kitchen: Kitchen, dish: Dish) -> Reason {
+fn reason(kitchen: Kitchen, plan: Plan, dish: Dish) -> Reason {
   recipe = dish.recipe
   if dish.is_set_aside { return :set_aside }
   if kitchen.ovens.size == 0 { return :no_ovens }
@@ -30,5 +31,6 @@ fn reason(kitchen: Kitchen, dish: Dish) -> Reason {
   })
 
   least = minutes_needed.min() else return :too_hot
-  if least > kitchen.minutes_open { :too_long(least - kitchen.minutes_open) } else { :no_room }
+  if least > kitchen.minutes_open { return :too_long(least - kitchen.minutes_open) }
+  :no_room(advice.for_dish(kitchen, plan, dish))
 }

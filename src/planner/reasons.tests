@@ -4,7 +4,10 @@ import /src/helpers { oven, pie, recipe }
 import ./samples { kitchen_of }
 
 fn why(left: Recipe, ovens: [Oven], minutes_open: Int = 240) -> Reason {
-  reason(kitchen_of(ovens, minutes_open: minutes_open), Dish { cook_id: "ann", recipe: left })
+  reason(kitchen_of(ovens, minutes_open: minutes_open), Plan(), Dish {
+    cook_id: "ann",
+    recipe: left,
+  })
 }
 
 test "the reason is the first thing that no oven has" {
@@ -14,7 +17,7 @@ test "the reason is the first thing that no oven has" {
   expect why(tall, [oven(racks: 1)]) is :too_tall
   expect why(recipe("Pizza", [(260, 10)]), [oven()]) is :too_hot
   expect why(Recipe { ..pie(), rest_minutes: 10 }, [oven()], minutes_open: 50) == :too_long(5)
-  expect why(pie(), [oven()], minutes_open: 45) is :no_room
+  expect why(pie(), [oven()], minutes_open: 45) is :no_room(_)
 }
 
 test "an oven that's hot enough is no help if the pan doesn't go in it" {

@@ -3,7 +3,7 @@ import test_tabs { css }
 import server/scenarios { wait }
 import /share/kitchen { Oven }
 import ../account { signed_in }
-import ../helpers { add_meal, bring, busy_supper, oven, pie }
+import ../helpers { add_meal, bring, busy_supper, oven, pie, recipe }
 import ../main { play }
 import ../ovens
 
@@ -68,5 +68,20 @@ test "a dish waits for an oven, and gets its place as soon as there is one" {
     steward.send(Server.ovens.add(id, oven()))
     wait(15s)
     expect tab.count(css(".left-out")) == 0 and tab.is_visible("40 min at 180 °C")
+  })
+}
+
+test "a cook whose dish has no room is told what would help, and it does" {
+  play(() => {
+    supper = busy_supper()
+    _ = bring(supper.ann, supper.id, recipe("Flan", [(185, 30)], keeps: :barely))
+    tab = supper.ann.open_tab("/meals/{supper.id}")
+    expect tab.texts(css(".advice"))
+      == ["There's room if it can wait up to 2 hours.", "There may be room if it can take 200 °C."]
+
+    tab.click("Change Flan")
+    tab.type("Temperature 1", "200")
+    tab.click("Save")
+    expect tab.texts(css(".own h3")).has("Flan") and tab.count(css(".advice")) == 0
   })
 }
