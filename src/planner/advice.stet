@@ -6,23 +6,33 @@ import /share/plan { Plan }
 import ./placing
 
 pub fn for_dish(kitchen: Kitchen, plan: Plan, dish: Dish) -> Advice {
-  recipe = dish.recipe
-  keeps = Keeps.all.first_where(longer => {
-    longer.minutes > recipe.keeps.minutes
-      and fits(kitchen, plan, dish, Recipe { ..recipe, keeps: longer })
-  })
-
-  var temperatures = List<Int>()
-  for temperature in Set.of(plan.values().map(bake => bake.temperature)) {
-    moved = moved_to(recipe, temperature) else continue
-    if fits(kitchen, plan, dish, moved) { temperatures.push(temperature) }
+  Advice {
+    keeps: wait_needed(kitchen, plan, dish),
+    temperatures: heats_with_room(kitchen, plan, dish),
   }
-
-  Advice { keeps, temperatures: temperatures.sorted() }
 }
 
-fn fits(kitchen: Kitchen, plan: Plan, dish: Dish, recipe: Recipe) -> Bool {
-  placing.best_fit(kitchen, Dish { ..dish, recipe }, plan) is not none
+fn wait_needed(kitchen: Kitchen, plan: Plan, dish: Dish) -> Keeps? {
+  var patient = copy dish
+  for keeps in Keeps.all {
+    if keeps.minutes <= dish.recipe.keeps.minutes { continue }
+    patient.recipe.keeps = keeps
+    if placing.best_fit(kitchen, patient, plan) is not none { return keeps }
+  }
+
+  none
+}
+
+fn heats_with_room(kitchen: Kitchen, plan: Plan, dish: Dish) -> List<Int> {
+  var found = List<Int>()
+  for temperature in Set.of(plan.values().map(bake => bake.temperature)) {
+    recipe = moved_to(dish.recipe, temperature) else continue
+    if placing.best_fit(kitchen, Dish { ..dish, recipe }, plan) is not none {
+      found.push(temperature)
+    }
+  }
+
+  found.sorted()
 }
 
 // Guesses that the dish would take as long as at its nearest setting. Returns none for a
