@@ -17,11 +17,11 @@ pub data Pan { width: Length, depth: Length, is_tall: Bool = false }
 
 // How long a dish can wait for the meal, once it has rested.
 pub table Keeps | minutes: Int | label: Str {
-  barely        | 10           | "Up to 10 minutes"
-  half_an_hour  | 30           | "Up to 30 minutes"
+  barely        | 10           | "Up to 10 min"
+  half_an_hour  | 30           | "Up to 30 min"
   an_hour       | 60           | "Up to an hour"
   two_hours     | 120          | "Up to 2 hours"
-  all_day       | 1500         | "Any length of time"
+  all_day       | 1500         | "All day"
 }
 
 // The first setting is the one that the cook likes best. A dish that bakes alone never shares an

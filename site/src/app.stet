@@ -2,7 +2,7 @@
 // import that file here.
 import calls { CallError }
 import site
-import ./layout { Doorway }
+import ./layout { Doorway, Porch }
 import ./account_screen
 import ./dish_screens
 import ./dishes_screen
@@ -23,7 +23,8 @@ const config = site.Config {}
 view ErrorPage(error: CallError) at else in Doorway {
   // If a session has just ended, the layout is already offering a sign-in.
   if error.kind is :signed_out and not Server.session_ended {
-    <SignInForm/>
+    // This takes the place of the Shell, which was refused, so it needs a frame of its own.
+    <Porch><SignInForm/></Porch>
   } else {
     <h1>{error.message}</h1>
     <a href="/">"Go to the meals"</a>

@@ -113,7 +113,9 @@ view SettingFields(units: Measures, in_use: [Temperature], edit settings: Draft<
           <Icon name={icons.plus}/>
           "Another temperature"
         </button>
-        if not @offered.is_empty() { <span class="muted">"Already in use:"</span> }
+      </div>
+      <div class="row choices" hidden={@offered.is_empty()}>
+        <span class="muted">"Already in use:"</span>
         for heat in @offered key heat {
           <button
             type="button"

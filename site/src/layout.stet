@@ -26,7 +26,9 @@ view Layout(children: view()) {
 }
 
 // Goes around the screens that need no account.
-pub view Doorway(children: view()) in Layout {
+pub view Doorway(children: view()) in Layout { <Porch>children()</Porch> }
+
+pub view Porch(children: view()) {
   <main class="flow narrow doorway">
     <Brand/>
     children()
@@ -76,11 +78,8 @@ view Brand() {
 
 // An input and its label. If what's typed is refused, Stet puts the reason after the label, inside
 // the div.
-pub view Field(label: Str, hint: Str = "", ...input) {
+pub view Field(label: Str, ...input) {
   <div>
     <label>{label} <input .../></label>
-    if not hint.is_empty() {
-      <small class="muted">{hint}</small>
-    }
   </div>
 }

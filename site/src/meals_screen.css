@@ -2,7 +2,7 @@
 .meals:empty { display: none }
 .card { position: relative; display: flex; align-items: start; gap: 1rem }
 .card > div:last-child { display: grid; gap: .25rem; min-width: 0 }
-h3 { font-size: 1.25rem; overflow-wrap: anywhere }
+h3 { margin: 0; font-size: 1.25rem; overflow-wrap: anywhere }
 
 /* A leaf from a wall calendar. */
 .leaf { flex: none; display: grid; width: 3.5rem; overflow: hidden; border: 1px solid var(--border); border-radius: var(--radius); text-align: center }

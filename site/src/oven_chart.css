@@ -5,6 +5,7 @@ h3 { align-self: center; font-size: 1.1rem; overflow-wrap: anywhere }
 .name { padding-block: .3rem; line-height: 1.3; overflow-wrap: anywhere }
 .name .badge { margin-inline-start: .4rem }
 .name small { display: block }
+.name .span { display: none }
 
 .marks { position: relative; height: 1.4rem; color: var(--muted-foreground); font-size: .8rem }
 .marks span { position: absolute; translate: -50%; white-space: nowrap }
@@ -28,6 +29,7 @@ h3 { align-self: center; font-size: 1.1rem; overflow-wrap: anywhere }
 
 @media (max-width: 48rem) {
   .line { grid-template-columns: 1fr }
+  .name .span { display: block }
   .track { min-height: 1.9rem }
   .name { padding-block: .5rem .1rem }
   .marks span:nth-child(even), .marks span:nth-last-child(2):not(:first-child) { display: none }

@@ -81,6 +81,7 @@ view DishLine(meal: MealView, it: Baking, axis: Axis, hue: Int) {
       <span>{it.dish.recipe.name}</span>
       if it.dish.is_mine { <span class="badge primary">"Yours"</span> }
       <small class="muted">"{it.dish.cook} · {@setting}"</small>
+      <small class="muted span">{words.span(meal, @bake)}</small>
     </div>
     <div class="track">
       <div class="waiting" style.left="{axis.position(@bake.comes_out)}%"></div>

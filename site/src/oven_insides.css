@@ -10,4 +10,5 @@
 
 @media (max-width: 48rem) {
   .inside { grid-template-columns: minmax(0, 1fr) }
+  .racks { grid-template-columns: 1fr 1fr; gap: .75rem }
 }

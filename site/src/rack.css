@@ -6,3 +6,7 @@
 .small-rack { flex: none; width: min(4.5rem, calc(3.5rem * var(--shape))); box-shadow: 0 3px 0 var(--input); background: none }
 .small-rack .pan { border-color: var(--input); border-radius: 3px }
 .small-rack .pan.chosen { border-color: var(--primary); background: var(--primary) }
+
+@media (max-width: 48rem) {
+  .pan { font-size: .7rem }
+}

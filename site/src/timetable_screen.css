@@ -12,8 +12,8 @@
 }
 
 @media print {
-  .filter, button { display: none }
+  .filter { display: none }
   .timetable { padding: 0; border: 0; box-shadow: none }
   .slot { grid-template-columns: 6rem minmax(0, 1fr); padding-block: .35rem }
-  .timetable ol { gap: .2rem }
+  .timetable ol { gap: .5rem }
 }
