@@ -3,6 +3,7 @@
 import server/members
 import server/saved_state
 import server/store
+import ./changes
 import ./meal { Meal }
 import ./roles { Role }
 
@@ -45,78 +46,39 @@ pub State is saved_state.Stored {
     only_own_name = names.all_changes(before.names, (member_id, _, _) => member_id == tx.user_id)
     tx.guard_rule("only a steward can set someone else's name", only_own_name or is_steward)
 
-    same_setup = meals.all_changes(before.meals, (_, was, now) => {
-      was?.setup == now?.setup and was?.is_fixed == now?.is_fixed
-    })
-
+    setup = meals.all_changes(before.meals, (_, was, now) => changes.keeps_setup(was, now))
     kept_setup =
-      tx.keeps_rule("only a steward sets up a meal or fixes its plan", is_steward or same_setup)
+      tx.keeps_rule("only a steward sets up a meal or fixes its plan", is_steward or setup)
     proved require kept_setup
 
-    // Deleting a whole meal takes its dishes with it.
-    only_own_dishes = meals.all_changes(before.meals, (_, was, now) => {
-      changed = now else return true
-      previous = was else return changed.dishes.size == 0
-      has_others_dishes(changed, previous, tx.user_id)
-        and has_others_dishes(previous, changed, tx.user_id)
-    })
+    own = meals.all_changes(
+      before.meals,
+      (_, was, now) => changes.keeps_others_dishes(was, now, tx.user_id),
+    )
+    kept_own = tx.keeps_rule("only its cook adds, changes or withdraws a dish", own)
+    proved require kept_own
 
-    kept_own_dishes =
-      tx.keeps_rule("only its cook adds, changes or withdraws a dish", only_own_dishes)
-    proved require kept_own_dishes
-
-    same_set_aside = meals.all_changes(before.meals, (_, was, now) => {
-      (some(previous), some(changed)) = (was, now) else return true
-      changed.dishes.all((id, it) => it.is_set_aside == previous.is_set_aside(id))
-    })
-
-    kept_aside = tx.keeps_rule("only a steward sets a dish aside", is_steward or same_set_aside)
+    aside = meals.all_changes(before.meals, (_, was, now) => changes.keeps_set_aside(was, now))
+    kept_aside = tx.keeps_rule("only a steward sets a dish aside", is_steward or aside)
     proved require kept_aside
 
-    nobody_pushed_out = meals.all_changes(before.meals, (_, was, now) => {
-      (some(previous), some(changed)) = (was, now) else return true
-      previous.setup != changed.setup or keeps_others_places(previous, changed, tx.user_id)
-    })
-
-    kept_places = tx.keeps_rule("no cook pushes another's dish out of the plan", nobody_pushed_out)
+    places = meals.all_changes(
+      before.meals,
+      (_, was, now) => changes.keeps_others_places(was, now, tx.user_id),
+    )
+    kept_places = tx.keeps_rule("no cook pushes another's dish out of the plan", places)
     proved require kept_places
 
-    stays_fixed = meals.all_changes(before.meals, (_, was, now) => {
-      (some(previous), some(changed)) = (was, now) else return true
-      is_same = previous.setup == changed.setup
-        and previous.dishes == changed.dishes
-        and previous.plan == changed.plan
-      is_same or not (previous.is_fixed or changed.is_fixed)
-    })
-
-    kept_fixed = tx.keeps_rule("a plan doesn't change as it's fixed, or while it is", stays_fixed)
+    fixed = meals.all_changes(before.meals, (_, was, now) => changes.keeps_fixed_plan(was, now))
+    kept_fixed = tx.keeps_rule("a plan doesn't change as it's fixed, or while it is", fixed)
     proved require kept_fixed
 
-    only_cooks_tick = meals.all_changes(before.meals, (_, was, now) => {
-      (some(previous), some(changed)) = (was, now) else return true
-      previous.ticks == changed.ticks or is_steward or previous.has_cook(tx.user_id)
-    })
-
-    kept_ticks = tx.keeps_rule("only a meal's cooks and stewards tick its steps", only_cooks_tick)
+    ticks = meals.all_changes(
+      before.meals,
+      (_, was, now) => changes.is_ticked_by_cook(was, now, tx.user_id),
+    )
+    kept_ticks =
+      tx.keeps_rule("only a meal's cooks and stewards tick its steps", is_steward or ticks)
     proved require kept_ticks
   }
-}
-
-// Whether `one` has each of `other`'s dishes as its cook wrote it, apart from this user's.
-fn has_others_dishes(one: Meal, other: Meal, user_id: Str) -> Bool {
-  other.dishes.all((id, it) => {
-    it.cook_id == user_id
-      or (one.dishes.get(id) is some(same)
-        and same.cook_id == it.cook_id
-        and same.recipe == it.recipe)
-  })
-}
-
-fn keeps_others_places(previous: Meal, changed: Meal, user_id: Str) -> Bool {
-  previous.dishes.all((id, it) => {
-    it.cook_id == user_id
-      or not previous.plan.has(id)
-      or changed.plan.has(id)
-      or changed.is_set_aside(id)
-  })
 }
