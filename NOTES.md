@@ -1,8 +1,8 @@
 # Notes
 
 ## Open questions
-- **May a fixed plan be reopened?** The brief doesn't say. A steward may, since ovens break and cooks fall ill. That clears the ticks, and cooks can change their dishes until it's fixed again.
-- **Which dish loses when there isn't room for all?** The one that asked last. A steward who wants it in can set other dishes aside.
+- **May a fixed plan be reopened?** The brief doesn't say. A steward may, since ovens break and cooks fall ill. That clears the ticks, and cooks can change their dishes until it's fixed again. The planner doesn't know what's already in an oven, so a change after the baking has begun may move those dishes too.
+- **Which dish loses when there isn't room for all?** The one that asks when the ovens are already full. When room opens up, waiting dishes are tried in the order that they were added. A steward who wants it in can set other dishes aside.
 - **May a steward change a cook's dish?** No. They can only set it aside, or delete the whole meal.
 - **Who may join?** Anyone with an email address, who then sees every meal. To have stewards invite each cook instead, change share/joining.stet.
 
@@ -21,5 +21,21 @@ The plan:
 - Pans never exceed the rack space: each lies within its rack, and no two are in the same place at once.
 - Dishes that are in an oven together bake at the same temperature, and the oven has time to preheat and to change its heat.
 - Nothing starts before the kitchen opens. Each dish is out in time to rest, and doesn't wait longer than its cook allows.
+- A dish that's set aside isn't baked.
 - Any dish that doesn't fit is named, with the reason.
 - Once a dish has a place, nothing that another cook does takes it out of the plan. Its oven, time and temperature may change until the plan is fixed.
+
+## Other rules
+- A meal has up to 8 ovens, each with a name of its own, and up to 60 dishes, not counting those set aside. A cook brings up to 12, each with one to six different temperatures.
+- A meal is in °C and cm, or in °F and inches. That's chosen when it's added, and nothing is converted.
+- Its times are by the time zone of the device that added it. The kitchen opens on the day of the meal, which is at most five years ahead.
+- A new meal can start with the ovens of the newest one that has the same measures.
+- Once the serving time has passed, no dish can be changed or set aside, and the plan can't be fixed or reopened. Steps can still be ticked, and a meal that was never fixed can be moved to a new date.
+- A plan with no dish in it can't be fixed. A fixed meal can't be deleted until it's reopened or served.
+- A pan is a rectangle, may be turned, and stays where it's put. A tall dish needs the rack above it taken out, so it never goes on the top one.
+- An oven stands empty while it preheats or changes its heat. Between dishes it's only switched off if it can stay off for 30 minutes.
+- The planner prefers a cook's first temperature, short waits, few turns of a dial and the middle rack.
+- A cook who changes their own dish can lose its place, and a steward who changes the kitchen can cost any dish its place.
+- A dish that's set aside stays so when its cook changes it. One that's brought back waits for room like any other.
+- Anyone who may tick a step may untick one. A step that's ticked twice keeps the first name.
+- While the plan is fixed, the timetable counts down to the next step once that's within three hours, by the device's clock.
