@@ -28,22 +28,38 @@ pub fn keeps_set_aside(was: read Meal?, now: read Meal?) -> Bool {
   after.dishes.all((id, it) => it.is_set_aside == before.is_set_aside(id))
 }
 
-// A steward can cost a dish its place, by changing the kitchen or by setting the dish aside.
-pub fn keeps_others_places(was: read Meal?, now: read Meal?, user_id: Str) -> Bool {
+// A dish can only lose its place if the kitchen changes, or the dish itself does, as when its cook
+// rewrites it or a steward sets it aside.
+pub fn keeps_places(was: read Meal?, now: read Meal?) -> Bool {
   (some(before), some(after)) = (was, now) else return true
-  if before.setup != after.setup { return true }
-  before.dishes.all((id, it) => {
-    it.cook_id == user_id or not before.plan.has(id) or after.plan.has(id) or after.is_set_aside(id)
-  })
+  if before.setup.kitchen != after.setup.kitchen { return true }
+  before.plan.all((id, _) => after.plan.has(id) or before.dishes.get(id) != after.dishes.get(id))
 }
 
+// The plan's order counts too, since it settles which of two steps in one minute a tick is on.
 pub fn keeps_fixed_plan(was: read Meal?, now: read Meal?) -> Bool {
   (some(before), some(after)) = (was, now) else return true
   if not before.is_fixed and not after.is_fixed { return true }
-  before.setup == after.setup and before.dishes == after.dishes and before.plan == after.plan
+  before.setup == after.setup
+    and before.dishes == after.dishes
+    and before.plan == after.plan
+    and before.plan.keys() == after.plan.keys()
+}
+
+pub fn keeps_fixed_meal(was: read Meal?, now: read Meal?, time: Moment) -> Bool {
+  (some(deleted), none) = (was, now) else return true
+  not deleted.is_fixed or time >= deleted.setup.serves_at
 }
 
 pub fn is_ticked_by_cook(was: read Meal?, now: read Meal?, user_id: Str) -> Bool {
   (some(before), some(after)) = (was, now) else return true
   before.ticks == after.ticks or before.has_cook(user_id)
+}
+
+pub fn keeps_names_on_ticks(was: read Meal?, now: read Meal?, user_id: Str) -> Bool {
+  after = now else return true
+  after.ticks.all((position, name) => match was?.ticks.get(position) {
+    some(first) => name == first
+    none => name == user_id
+  })
 }

@@ -62,16 +62,18 @@ pub State is saved_state.Stored {
     kept_aside = tx.keeps_rule("only a steward sets a dish aside", is_steward or aside)
     proved require kept_aside
 
-    places = meals.all_changes(
-      before.meals,
-      (_, was, now) => changes.keeps_others_places(was, now, tx.user_id),
-    )
-    kept_places = tx.keeps_rule("no cook pushes another's dish out of the plan", places)
+    places = meals.all_changes(before.meals, (_, was, now) => changes.keeps_places(was, now))
+    kept_places = tx.keeps_rule("a dish keeps its place until it or the kitchen changes", places)
     proved require kept_places
 
     fixed = meals.all_changes(before.meals, (_, was, now) => changes.keeps_fixed_plan(was, now))
     kept_fixed = tx.keeps_rule("a plan doesn't change as it's fixed, or while it is", fixed)
     proved require kept_fixed
+
+    stays =
+      meals.all_changes(before.meals, (_, was, now) => changes.keeps_fixed_meal(was, now, tx.now))
+    kept_stays = tx.keeps_rule("a fixed meal isn't deleted before it's served", stays)
+    proved require kept_stays
 
     ticks = meals.all_changes(
       before.meals,
@@ -80,5 +82,12 @@ pub State is saved_state.Stored {
     kept_ticks =
       tx.keeps_rule("only a meal's cooks and stewards tick its steps", is_steward or ticks)
     proved require kept_ticks
+
+    signed = meals.all_changes(
+      before.meals,
+      (_, was, now) => changes.keeps_names_on_ticks(was, now, tx.user_id),
+    )
+    kept_signed = tx.keeps_rule("a tick has the name of whoever made it first", signed)
+    proved require kept_signed
   }
 }

@@ -1,9 +1,12 @@
 // These tests break each rule in `State.rules` on purpose. The mutations never do, so nothing else
 // would notice if a rule were weakened or removed.
 import ../share/dish { Dish }
+import ../share/timetable
 import ./helpers { oven, recipe }
 import ./meal { Setup }
 import ./planner/samples { kitchen_of }
+
+const serving_time = Moment.epoch() + 24h
 
 fn sample_meal() -> Meal {
   setup = Setup {
@@ -11,7 +14,7 @@ fn sample_meal() -> Meal {
     note: "",
     measures: :metric,
     zone: "UTC",
-    serves_at: Moment.epoch() + 24h,
+    serves_at: serving_time,
     kitchen: kitchen_of([oven()]),
   }
 
@@ -25,16 +28,16 @@ fn with_pie(cook_id: Str, minutes: Int = 40) -> Meal {
 fn fixed(saved: Meal) -> Meal { Meal { ..saved, is_fixed: true } }
 
 // Returns whether the rules let this person turn one meal into another. Sam is the steward.
-fn may_change(user_id: Str, was: Meal?, now: Meal?) -> Bool {
+fn may_change(user_id: Str, was: Meal?, now: Meal?, time: Moment = Moment.epoch()) -> Bool {
   var before = State {}, after = State {}
   if was is some(saved) { before.meals.put("1", saved) }
   if now is some(saved) { after.meals.put("1", saved) }
-  is_allowed(user_id, before, after)
+  is_allowed(user_id, before, after, time: time)
 }
 
-fn is_allowed(user_id: Str, before: State, after: State) -> Bool {
+fn is_allowed(user_id: Str, before: State, after: State, time: Moment = Moment.epoch()) -> Bool {
   role: Role = if user_id == "sam" { :steward } else { :cook }
-  var tx = saved_state.fake_tx(user_id, Moment.epoch(), role.rank()), changed = copy after
+  var tx = saved_state.fake_tx(user_id, time, role.rank()), changed = copy after
   saved_state.run_rules(before, changed, edit tx)
   tx.broken_rule is none
 }
@@ -73,17 +76,38 @@ test "only a steward sets a dish aside" {
   expect may_change(user_id, aside, was) == (user_id == "sam")
 }
 
-test "no cook pushes another's dish out of the plan" {
-  expect with_pie("ann").plan.has(1)
-  expect not may_change(each("bo", "sam"), with_pie("ann"), Meal { ..with_pie("ann"), plan: Map() })
+fn unplanned(saved: Meal) -> Meal { Meal { ..saved, plan: Map() } }
+
+test "a dish keeps its place until it or the kitchen changes" {
+  was = with_pie("ann")
+  expect was.plan.has(1)
+  expect not may_change(each("ann", "bo", "sam"), was, unplanned(was))
+  expect may_change("ann", was, unplanned(with_pie("ann", minutes: 50)))
+}
+
+test "of a meal's setup, only a change to the kitchen can cost a dish its place" {
+  was = with_pie("ann")
+  setup = each(
+    Setup { ..was.setup, title: "Dinner" },
+    Setup { ..was.setup, note: "Bring gloves." },
+    Setup { ..was.setup, serves_at: serving_time + 1h },
+    Setup { ..was.setup, kitchen: kitchen_of([oven(racks: 1)]) },
+    Setup { ..was.setup, kitchen: kitchen_of([oven()], minutes_open: 60) },
+  )
+
+  expect may_change("sam", was, was.with_setup(setup))
+  expect may_change("sam", was, unplanned(was.with_setup(setup)))
+    == (setup.kitchen != was.setup.kitchen)
 }
 
 test "a plan doesn't change as it's fixed, or while it is" {
   was = with_pie("sam")
+  var moved = copy was.plan
+  moved[1].spot.rack = 1
   changed = each(
     with_pie("sam", minutes: 50),
     sample_meal(),
-    Meal { ..was, plan: Map() },
+    Meal { ..was, plan: moved },
     was.with_setup(Setup { ..was.setup, serves_at: was.setup.serves_at + 1h }),
   )
 
@@ -92,9 +116,34 @@ test "a plan doesn't change as it's fixed, or while it is" {
   expect not may_change("sam", was, fixed(changed))
 }
 
+test "a fixed plan's dishes stay in order, since a tick is known by its step's position" {
+  was = with_pie("ann").with_dish(2, with_pie("ann").dishes[1])
+  swapped = Meal { ..was, plan: Map.of(was.plan.keys().reversed(), id => (id, was.plan[id])) }
+  expect timetable.steps(was.setup.kitchen, swapped.plan)
+    != timetable.steps(was.setup.kitchen, was.plan)
+  expect not may_change("sam", fixed(was), fixed(swapped))
+}
+
+test "a fixed meal isn't deleted before it's served" {
+  was = with_pie("ann")
+  expect may_change("sam", was, none)
+  expect not may_change("sam", fixed(was), none, time: serving_time - 1ms)
+  expect may_change("sam", fixed(was), none, time: serving_time)
+}
+
+fn ticked_by(user_id: Str, saved: Meal) -> Meal {
+  Meal { ..saved, ticks: Map.of([0], position => (position, Text(user_id))) }
+}
+
 test "only a meal's cooks and stewards tick its steps" {
   (was, user_id) = (fixed(with_pie("ann")), each("ann", "bo", "sam"))
-  ticked = Meal { ..was, ticks: Map.of([0], position => (position, Text(user_id))) }
+  ticked = ticked_by(user_id, was)
   expect may_change(user_id, was, ticked) == (user_id != "bo")
   expect may_change(user_id, ticked, was) == (user_id != "bo")
+}
+
+test "a tick has the name of whoever made it first" {
+  (was, user_id, name) = (fixed(with_pie("ann")), each("ann", "sam"), each("ann", "sam"))
+  expect may_change(user_id, was, ticked_by(name, was)) == (name == user_id)
+  expect may_change(user_id, ticked_by("ann", was), ticked_by(name, was)) == (name == "ann")
 }
