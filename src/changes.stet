@@ -36,14 +36,41 @@ pub fn keeps_places(was: read Meal?, now: read Meal?) -> Bool {
   before.plan.all((id, _) => after.plan.has(id) or before.dishes.get(id) != after.dishes.get(id))
 }
 
-// The plan's order counts too, since it settles which of two steps in one minute a tick is on.
 pub fn keeps_fixed_plan(was: read Meal?, now: read Meal?) -> Bool {
   (some(before), some(after)) = (was, now) else return true
-  if not before.is_fixed and not after.is_fixed { return true }
+  (not before.is_fixed and not after.is_fixed) or is_same_plan(before, after)
+}
+
+// Fixing a plan, deleting a meal and ticking a step all go by the revision that the person saw.
+pub fn counts_revisions(was: read Meal?, now: read Meal?) -> Bool {
+  (some(before), some(after)) = (was, now) else return true
+  after.revision > before.revision
+    or (after.revision == before.revision and is_same_plan(before, after))
+}
+
+// The plan's order counts too, since it settles which of two steps in one minute a tick is on.
+fn is_same_plan(before: Meal, after: Meal) -> Bool {
   before.setup == after.setup
     and before.dishes == after.dishes
     and before.plan == after.plan
     and before.plan.keys() == after.plan.keys()
+}
+
+pub fn keeps_served_meal(was: read Meal?, now: read Meal?, time: Moment) -> Bool {
+  (some(before), some(after)) = (was, now) else return true
+  time < before.setup.serves_at
+    or (before.dishes == after.dishes and before.is_fixed == after.is_fixed)
+}
+
+pub fn fixes_some_dish(was: read Meal?, now: read Meal?) -> Bool {
+  after = now else return true
+  was?.is_fixed == true or not after.is_fixed or after.plan.size > 0
+}
+
+// The numbers that were typed would mean something else in other measures or another zone.
+pub fn keeps_measures(was: read Meal?, now: read Meal?) -> Bool {
+  (some(before), some(after)) = (was, now) else return true
+  before.setup.measures == after.setup.measures and before.setup.zone == after.setup.zone
 }
 
 pub fn keeps_fixed_meal(was: read Meal?, now: read Meal?, time: Moment) -> Bool {

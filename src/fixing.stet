@@ -7,6 +7,12 @@ import ./state { State }
 
 // `revision` is the one that the steward saw, since any dish's change can move all the others.
 export mutation fix(steward: Staff, edit db: State, edit tx: Tx, id: Text, revision: Seen<Int>) {
+  claim if succeeds {
+    (old db).meals.row(id) is some(was)
+      and was.revision == revision.value
+      and db.meals.row(id)?.is_fixed == true
+  }
+
   saved = access.meal_to_arrange(db, steward, id, tx.now)
   revision.check_unchanged(
     saved.revision,

@@ -75,6 +75,23 @@ pub State is saved_state.Stored {
     kept_stays = tx.keeps_rule("a fixed meal isn't deleted before it's served", stays)
     proved require kept_stays
 
+    counted = meals.all_changes(before.meals, (_, was, now) => changes.counts_revisions(was, now))
+    kept_counted = tx.keeps_rule("each change to a meal's plan is a new revision", counted)
+    proved require kept_counted
+
+    served =
+      meals.all_changes(before.meals, (_, was, now) => changes.keeps_served_meal(was, now, tx.now))
+    kept_served = tx.keeps_rule("a served meal keeps its dishes, and stays fixed or open", served)
+    proved require kept_served
+
+    bakes = meals.all_changes(before.meals, (_, was, now) => changes.fixes_some_dish(was, now))
+    kept_bakes = tx.keeps_rule("an empty plan isn't fixed", bakes)
+    proved require kept_bakes
+
+    units = meals.all_changes(before.meals, (_, was, now) => changes.keeps_measures(was, now))
+    kept_units = tx.keeps_rule("a meal keeps its measures and its time zone", units)
+    proved require kept_units
+
     ticks = meals.all_changes(
       before.meals,
       (_, was, now) => changes.is_ticked_by_cook(was, now, tx.user_id),

@@ -27,8 +27,13 @@ fn with_pie(cook_id: Str, minutes: Int = 40) -> Meal {
 
 fn fixed(saved: Meal) -> Meal { Meal { ..saved, is_fixed: true } }
 
-// Returns whether the rules let this person turn one meal into another. Sam is the steward.
+// Returns whether the rules let this person turn one meal into another, as a later revision of it.
+// Sam is the steward.
 fn may_change(user_id: Str, was: Meal?, now: Meal?, time: Moment = Moment.epoch()) -> Bool {
+  may_save(user_id, was, now.map(it => Meal { ..it, revision: 99 }), time: time)
+}
+
+fn may_save(user_id: Str, was: Meal?, now: Meal?, time: Moment = Moment.epoch()) -> Bool {
   var before = State {}, after = State {}
   if was is some(saved) { before.meals.put("1", saved) }
   if now is some(saved) { after.meals.put("1", saved) }
@@ -56,8 +61,8 @@ test "only a steward sets up a meal or fixes its plan" {
   expect may_change(user_id, none, sample_meal()) == (user_id == "sam")
   expect may_change(user_id, sample_meal(), later) == (user_id == "sam")
   expect may_change(user_id, sample_meal(), none) == (user_id == "sam")
-  expect may_change(user_id, sample_meal(), fixed(sample_meal())) == (user_id == "sam")
-  expect may_change(user_id, fixed(sample_meal()), sample_meal()) == (user_id == "sam")
+  expect may_change(user_id, with_pie("ann"), fixed(with_pie("ann"))) == (user_id == "sam")
+  expect may_change(user_id, fixed(with_pie("ann")), with_pie("ann")) == (user_id == "sam")
 }
 
 test "only its cook adds, changes or withdraws a dish" {
@@ -129,6 +134,45 @@ test "a fixed meal isn't deleted before it's served" {
   expect may_change("sam", was, none)
   expect not may_change("sam", fixed(was), none, time: serving_time - 1ms)
   expect may_change("sam", fixed(was), none, time: serving_time)
+}
+
+test "each change to a meal's plan is a new revision" {
+  was = with_pie("sam")
+  var moved = copy was
+  moved.plan[1].spot.rack = 1
+  changed = each(
+    moved,
+    was.with_dish(1, Dish { ..was.dishes[1], recipe: recipe("Tart", [(180, 40)]) }),
+    was.with_setup(Setup { ..was.setup, serves_at: serving_time + 1h }),
+  )
+
+  expect may_save("sam", was, Meal { ..changed, revision: was.revision + 1 })
+  expect not may_save("sam", was, Meal { ..changed, revision: was.revision })
+  expect not may_save("sam", Meal { ..was, revision: was.revision + 1 }, was)
+}
+
+test "a served meal keeps its dishes, and stays fixed or open" {
+  (was, time) = (with_pie("sam"), each(serving_time - 1ms, serving_time))
+  aside = was.with_dish(1, Dish { ..was.dishes[1], is_set_aside: true })
+  changed = each(with_pie("sam", minutes: 50), sample_meal(), aside, fixed(was))
+  expect may_change("sam", was, changed, time: time) == (time < serving_time)
+  expect may_change("sam", changed, was, time: time) == (time < serving_time)
+
+  next_week = was.with_setup(Setup { ..was.setup, serves_at: serving_time + 168h })
+  expect may_change("sam", was, next_week, time: time)
+  expect may_change("sam", fixed(was), ticked_by("sam", fixed(was)), time: time)
+}
+
+test "an empty plan isn't fixed" {
+  expect not may_change("sam", sample_meal(), fixed(sample_meal()))
+  expect not may_change("sam", none, fixed(sample_meal()))
+  expect not may_change("sam", unplanned(with_pie("ann")), fixed(unplanned(with_pie("ann"))))
+}
+
+test "a meal keeps its measures and its time zone" {
+  was = sample_meal()
+  setup = each(Setup { ..was.setup, measures: :us }, Setup { ..was.setup, zone: "Asia/Tokyo" })
+  expect not may_change("sam", was, was.with_setup(setup))
 }
 
 fn ticked_by(user_id: Str, saved: Meal) -> Meal {

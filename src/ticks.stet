@@ -11,6 +11,17 @@ pub data StepId { meal_id: Text, revision: Int, position: Int }
 
 // If two people tick a step, it keeps the name of the first.
 export mutation set(user: User, edit db: State, step: StepId, is_done: Bool) {
+  // It only lands on the timetable that was seen, and changes no other step's tick.
+  claim if succeeds {
+    (old db).meals.row(step.meal_id) is some(was)
+      and db.meals.row(step.meal_id) is some(now)
+      and was.revision == step.revision
+      and now.ticks.has(step.position) == is_done
+      and every other: Int {
+        other == step.position or now.ticks.get(other) == was.ticks.get(other)
+      }
+  }
+
   saved = access.meal_to_tick(db, user, step.meal_id)
   step_count = timetable.steps(saved.setup.kitchen, saved.plan).size
   if step.revision != saved.revision or step.position < 0 or step.position >= step_count {
