@@ -12,7 +12,8 @@ import server/earlier_pages
 import server/http
 import server/saved_state
 import ./people
-import ./planner/promises  // so that they are proved
+import ./planner/following  // so that its claims are proved
+import ./planner/promises   // and these
 import ./routes
 import ./state { database }
 
