@@ -12,8 +12,7 @@ import server/earlier_pages
 import server/http
 import server/saved_state
 import ./people
-import ./planner/following  // so that its claims are proved
-import ./planner/promises   // and these
+import ./planner/promises  // so that they are proved
 import ./routes
 import ./state { database }
 

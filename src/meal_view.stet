@@ -5,10 +5,12 @@ import ../share/kitchen { Oven }
 import ../share/measures { Measures }
 import ../share/outcome { Outcome }
 import ../share/timetable { Heat, Step }
+import ../share/timetable_rules
 import ./access
 import ./account
 import ./details { Details }
 import ./meal { Meal, Stage }
+import ./planner/following
 import ./planner/reasons
 import ./state { State }
 
@@ -38,6 +40,14 @@ pub data MealView {
 }
 
 export query of(user: User, db: State, now: Now, id: Text) -> MealView {
+  claim if succeeds {
+    db.meals.row(id) is some(it)
+      and result.id == id
+      and shows_setup(it, result)
+      and shows_dishes(it, result.dishes)
+      and shows_steps(db, it, result.steps)
+  }
+
   saved = access.meal(db, user, id)
   setup = saved.setup
   MealView {
@@ -62,13 +72,40 @@ export query of(user: User, db: State, now: Now, id: Text) -> MealView {
   }
 }
 
-fn listed_dishes(db: State, user: User, saved: Meal) -> List<ListedDish> {
-  // Each dish is shown, either as the plan bakes it or as left out.
-  claim saved.dishes.all((id, dish) => {
-    result.any(
+// The page needs these to turn a step into words and a time, and to say which plan was seen.
+spec fn shows_setup(saved: Meal, shown: MealView) -> Bool {
+  shown.revision == saved.revision
+    and shown.serves_at == saved.setup.serves_at
+    and shown.zone == saved.setup.zone
+    and shown.measures == saved.setup.measures
+    and shown.ovens.size == saved.setup.kitchen.ovens.size
+    and every id, oven in saved.setup.kitchen.ovens {
+      shown.ovens.any(it => it.id == id and it.oven == oven)
+    }
+}
+
+// Each dish is shown once, either as the plan bakes it or as left out.
+spec fn shows_dishes(saved: Meal, shown: [ListedDish]) -> Bool {
+  shown.size == saved.dishes.size and every id, dish in saved.dishes {
+    shown.any(
       it => it.id == id and it.recipe == dish.recipe and it.outcome.bake() == saved.plan.get(id)
     )
-  })
+  }
+}
+
+// The steps carry out the saved plan, and each has its own tick.
+spec fn shows_steps(db: State, saved: Meal, shown: [ListedStep]) -> Bool {
+  timetable_rules.carries_out(saved.setup.kitchen, saved.plan, shown.map(it => it.step))
+    and every position, it in shown {
+      it.position == position and match saved.ticks.get(position) {
+        some(user_id) => it.done_by == some(db.names.row(user_id) else "")
+        none => it.done_by is none
+      }
+    }
+}
+
+fn listed_dishes(db: State, user: User, saved: Meal) -> List<ListedDish> {
+  claim shows_dishes(saved, result)
 
   var found = List<ListedDish>()
   for id, dish in saved.dishes {
@@ -85,6 +122,9 @@ fn listed_dishes(db: State, user: User, saved: Meal) -> List<ListedDish> {
 }
 
 fn listed_steps(db: State, saved: Meal) -> List<ListedStep> {
+  claim shows_steps(db, saved, result)
+
+  proof following.a_sound_plan_can_be_carried_out(saved.setup.kitchen, saved.dishes, saved.plan)
   var found = List<ListedStep>()
   for position, step in timetable.steps(saved.setup.kitchen, saved.plan) {
     done_by = saved.ticks.get(position).map(user_id => account.name_of(db, user_id))
