@@ -13,6 +13,9 @@ pub fn free_spot(oven: Oven, pan: Pan, others: [Spot], wide_first: Bool) -> Spot
       and others.all(other => soundness.are_clear(spot, other))
   }
 
+  // A pan that isn't tall always finds a place in an empty oven, if it's small enough.
+  claim if others.is_empty() and not pan.is_tall { (result is not none) == holds(oven, pan) }
+
   (short, long) = (min(pan.width, pan.depth), max(pan.width, pan.depth))
   (width, depth) = if wide_first { (long, short) } else { (short, long) }
   for rack in racks_to_try(oven, pan) {
@@ -25,6 +28,11 @@ pub fn free_spot(oven: Oven, pan: Pan, others: [Spot], wide_first: Bool) -> Spot
   }
 
   none
+}
+
+pub spec fn holds(oven: Oven, pan: Pan) -> Bool {
+  (pan.width <= oven.width and pan.depth <= oven.depth)
+    or (pan.depth <= oven.width and pan.width <= oven.depth)
 }
 
 // The middle of an oven bakes most evenly, but a tall dish is least in the way at the bottom.

@@ -1,17 +1,66 @@
 // Saying why a dish isn't in the plan.
-import /share/dish { Dish, Pan }
-import /share/kitchen { Kitchen }
+import /share/dish { Dish, Pan, Recipe, Setting }
+import /share/kitchen { Kitchen, Oven }
 import /share/outcome { Outcome, Reason }
-import /share/plan { Plan }
+import /share/plan { Bake, Plan }
 import ./advice
 import ./racks
+import ./soundness
 
 pub fn outcome_for(kitchen: Kitchen, plan: Plan, id: Int, dish: Dish) -> Outcome {
+  claim result.bake() == plan.get(id)
+  claim if result is :left_out(why) { is_true_of(kitchen, dish, why) }
+
   if plan.get(id) is some(bake) { :baked(bake) } else { :left_out(reason(kitchen, plan, dish)) }
+}
+
+// Each reason names a need that no oven meets, though one meets all those before it.
+spec fn is_true_of(kitchen: Kitchen, dish: Dish, why: Reason) -> Bool {
+  (recipe, ovens) = (dish.recipe, kitchen.ovens)
+  dish.is_set_aside == (why is :set_aside) and match why {
+    :set_aside => true
+    :no_ovens => ovens.size == 0
+    :too_big => ovens.size > 0 and not ovens.any((_, it) => racks.holds(it, recipe.pan))
+    :too_tall => ovens.any((_, it) => racks.holds(it, recipe.pan))
+      and not ovens.any((_, it) => takes(it, recipe.pan))
+    :too_hot =>
+      ovens.any((_, it) => takes(it, recipe.pan)) and not can_bake_within(kitchen, recipe, none)
+    :too_long(minutes) => minutes > 0
+      and can_bake_within(kitchen, recipe, kitchen.minutes_open + minutes)
+      and not can_bake_within(kitchen, recipe, kitchen.minutes_open + minutes - 1)
+    :no_room(_) => can_bake_within(kitchen, recipe, kitchen.minutes_open)
+  }
+}
+
+spec fn takes(oven: Oven, pan: Pan) -> Bool {
+  racks.holds(oven, pan) and (oven.racks >= 2 or not pan.is_tall)
+}
+
+// Whether an empty oven could go from cold to a rested dish in that many minutes, or in any.
+spec fn can_bake_within(kitchen: Kitchen, recipe: Recipe, minutes: Int?) -> Bool {
+  any _, oven in kitchen.ovens {
+    takes(oven, recipe.pan) and any it in recipe.settings {
+      it.temperature <= oven.hottest
+        and if minutes is some(limit) { minutes_for(oven, recipe, it) <= limit }
+    }
+  }
+}
+
+// No cook is told that their dish is impossible, if some plan could bake it.
+pub proof fn only_lack_of_room_keeps_out_a_bakeable_dish(
+  kitchen: Kitchen,
+  dish: Dish,
+  why: Reason,
+  bake: Bake,
+) {
+  require is_true_of(kitchen, dish, why) and soundness.suits(kitchen, dish, bake)
+  claim why is :no_room(_)
 }
 
 // Narrows the ovens down by each thing that the dish needs, and names the first that none has.
 fn reason(kitchen: Kitchen, plan: Plan, dish: Dish) -> Reason {
+  claim is_true_of(kitchen, dish, result)
+
   recipe = dish.recipe
   if dish.is_set_aside { return :set_aside }
   if kitchen.ovens.size == 0 { return :no_ovens }
@@ -24,13 +73,41 @@ fn reason(kitchen: Kitchen, plan: Plan, dish: Dish) -> Reason {
   tall_enough = wide_enough.filter(it => not recipe.pan.is_tall or it.racks > 1)
   if tall_enough.is_empty() { return :too_tall }
 
-  minutes_needed = tall_enough.flat_map(oven => {
-    recipe.settings
-      .filter(it => it.temperature <= oven.hottest)
-      .map(it => oven.preheat_minutes + it.minutes + recipe.rest_minutes)
-  })
+  prove every it in tall_enough {
+    takes(it, recipe.pan) and any _, oven in kitchen.ovens { oven == it }
+  }
 
-  least = minutes_needed.min() else return :too_hot
+  prove every _, oven in kitchen.ovens { not takes(oven, recipe.pan) or tall_enough.has(oven) }
+  least = least_minutes(tall_enough, recipe) else return :too_hot
   if least > kitchen.minutes_open { return :too_long(least - kitchen.minutes_open) }
   :no_room(advice.for_dish(kitchen, plan, dish))
+}
+
+fn least_minutes(ovens: [Oven], recipe: Recipe) -> Int? {
+  claim every oven in ovens {
+    every it in recipe.settings {
+      it.temperature > oven.hottest
+        or (result is some(least) and least <= minutes_for(oven, recipe, it))
+    }
+  }
+
+  claim if result is some(least) {
+    any oven in ovens {
+      any it in recipe.settings {
+        it.temperature <= oven.hottest and least == minutes_for(oven, recipe, it)
+      }
+    }
+  }
+
+  ovens
+    .flat_map(oven => {
+      recipe.settings
+        .filter(it => it.temperature <= oven.hottest)
+        .map(it => oven.preheat_minutes + it.minutes + recipe.rest_minutes)
+    })
+    .min()
+}
+
+spec fn minutes_for(oven: Oven, recipe: Recipe, setting: Setting) -> Int {
+  oven.preheat_minutes + setting.minutes + recipe.rest_minutes
 }
