@@ -32,4 +32,5 @@ test "a tall dish takes away the rack above it" {
   expect load(1, [tall]).is_empty()
   expect load(2, [tall, half, half]) == [(2, 0, 0), (2, 30, 0)]
   expect load(2, [half, half, half, tall]).size == 3
+  expect load(3, [tall, tall, half]) == [(3, 0, 0), (3, 30, 0), (1, 0, 0)]
 }
