@@ -45,6 +45,12 @@ test "each of a dish's temperatures is on the dial, and is listed once" {
   })
 }
 
+test "the dial runs from 50 to 300 °C, or from 150 to 575 °F" {
+  (units, lowest, highest) = each((Measures.metric, 50, 300), (Measures.us, 150, 575))
+  expect units.check_temperature(each(lowest, highest)) succeeds
+  expect units.check_temperature(each(lowest - 1, highest + 1)) fails _
+}
+
 test "a cook brings up to twelve dishes, and a meal takes sixty" {
   play(() => {
     steward = signed_in("admin")

@@ -66,7 +66,8 @@ test "a meal needs a steward, a time that's still to come and a known zone" {
 test "a new meal can start with the last one's ovens, if they're in the same measures" {
   play(() => {
     steward = signed_in("admin")
-    _ = add_supper(steward, racks: 3)
+    _ = (add_supper(steward, racks: 1), add_supper(steward, racks: 3))
+    expect shown(steward, add_meal(steward)).ovens.is_empty()
     in_inches = steward.send(Server.meals.add("UTC", :us, true, supper()))
     expect shown(steward, in_inches).ovens.is_empty()
 

@@ -4,6 +4,7 @@ import time
 import server/scenarios { wait }
 import /share/dish { Pan, Recipe }
 import ../account { signed_in }
+import ../fixing
 import ../helpers { add_supper, bring, busy_supper, fix_plan, recipe }
 import ../main { play }
 
@@ -84,5 +85,21 @@ test "on the day, it counts down to the next step that isn't done" {
       "Turn Range to 200 °C",
       "1 earlier step isn't ticked off.",
     ]
+  })
+}
+
+test "the countdown begins three hours before the first step, and only for a fixed plan" {
+  play(() => {
+    supper = busy_supper()
+    fix_plan(supper.steward, supper.id)
+    wait(time.parse("2027-03-06T13:04:10Z").map(it => it - Clock.now()) else never)
+    tab = supper.ann.open_tab("/meals/{supper.id}/timetable")
+    expect tab.count(css(".up-next")) == 0
+    wait(1m)
+    expect tab.texts(css(".up-next h2")) == ["In 3 h, at 4:05 PM"]
+
+    supper.steward.send(Server.fixing.reopen(supper.id))
+    wait(15s)
+    expect tab.count(css(".up-next")) == 0
   })
 }
