@@ -1,14 +1,15 @@
 import calls { Edit, Seen }
 import server/access_test { Customer }
-import server/scenarios { TestClient, anonymous }
+import server/scenarios { Reply, TestClient, anonymous, checkpoint }
 import server/two_worlds
-import ./account { joined, signed_in }
+import ./account { joined, mailed_code, signed_in }
 import ./dishes
-import ./helpers { add_supper, bring, fix_plan, oven, recipe, shown, supper }
+import ./helpers { add_supper, bring, fix_plan, oven, pie, recipe, shown, supper }
 import ./main { play }
 import ./meals
 import ./ovens
 import ./people { invited }
+import ./reset
 import ./ticks { StepId }
 
 // This fails if a user can see or change what's another's, or use what's only for staff. It finds
@@ -44,6 +45,49 @@ test "only a steward can tell what a member's email address is" with scenarios {
   })
 }
 
+// A cook's name is beside their dishes and their ticks, so that's where their address could slip
+// in.
+// Signing in is left to the test above, since here the outsiders would copy Ann's own password.
+test "a meal doesn't give away its cooks' email addresses" with scenarios {
+  set_time_limit(5m)
+  two_worlds.run(
+    play,
+    worlds => {
+      (admin, (bo, _)) = (signed_in("admin"), invited("bo"))
+      (open_id, fixed_id) = (add_supper(admin), add_supper(admin))
+      _ = bring(bo, fixed_id, pie())
+      _ = worlds.secretly_either(
+        owner: admin,
+        outsiders: [bo, anonymous()],
+        () => cook_as_ann(admin, "ann", open_id, fixed_id),
+        () => cook_as_ann(admin, "amy", open_id, fixed_id),
+      )
+
+      // Ann's is the first dish of the open meal, after its oven.
+      _ = bo.post_call(Server.dishes.update(open_id, 2, Edit.of(pie(), pie())))
+      _ = bo.post_call(Server.dishes.withdraw(open_id, 2, Seen.of(pie())))
+      _ = bo.post_call(Server.ticks.set(first_step(bo, fixed_id), true))
+      for outsider in [bo, anonymous()] { try_to_set_up(outsider, open_id) }
+    },
+    except: ["POST /_calls/account/sign_in"],
+  )
+}
+
+fn cook_as_ann(admin: TestClient, mailbox: Str, open_id: Str, fixed_id: Str) -> Reply {
+  since = checkpoint()
+  admin.send(Server.people.invite("Ann", "{mailbox}@example.com", :cook))
+  anonymous().send(Server.reset.set_password(mailed_code(mailbox, since), "a-password"))
+  ann = signed_in(mailbox)
+  expect bring(ann, open_id, pie()) == 2
+  _ = bring(ann, fixed_id, pie())
+  fix_plan(admin, fixed_id)
+  ann.post_call(Server.ticks.set(first_step(ann, fixed_id), true))
+}
+
+fn first_step(client: TestClient, meal_id: Str) -> StepId {
+  StepId { meal_id, revision: shown(client, meal_id).revision, position: 0 }
+}
+
 fn try_to_set_up(outsider: TestClient, meal_id: Str) {
   _ = outsider.post_call(Server.meals.add("UTC", :metric, false, supper()))
   _ = outsider.post_call(Server.meals.update(meal_id, Edit.of(supper(), supper(serves: "19:00"))))
@@ -56,6 +100,9 @@ const only_for_admins = """
   /_calls/people/* except /_calls/people/list /_calls/people/invite /_calls/people/withdraw
   /_calls/people/set_disabled
   """
+
+const only_for_members =
+  "/_calls/* except /_calls/account/join /_calls/account/sign_in /_calls/reset/* /_calls/sign_out"
 
 // This is called for each of two users, on one server. If the test can't make an export work, it
 // prints a line to add here, and a release waits for that.
@@ -74,16 +121,20 @@ fn set_up_users(name: Str) -> Customer {
       "/_calls/ovens/*", "/_calls/fixing/*", "/_calls/dishes/set_aside",
       "/_calls/dishes/bring_back",
     ],
-    refused: [(signed_out, "/_calls/account/my_name"), (clerk, only_for_admins)],
+    refused: [
+      (signed_out, only_for_members),
+      (anonymous(), only_for_members),
+      (clerk, only_for_admins),
+    ],
     leavers: [(leaver, admin.new_call(Server.people.set_disabled(leaver_id, true)))],
   }
 }
 
 // The test can't make up a call that names a dish, so it copies these.
 fn cook_for(user: TestClient, meal_id: Str, name: Str) {
-  (pie, tart) = (recipe("Pie of {name}", [(180, 40)]), recipe("Tart of {name}", [(180, 30)]))
-  _ = user.send(Server.dishes.update(meal_id, bring(user, meal_id, pie), Edit.of(pie, tart)))
-  user.send(Server.dishes.withdraw(meal_id, bring(user, meal_id, pie), Seen.of(pie)))
+  (flan, tart) = (recipe("Flan of {name}", [(180, 40)]), recipe("Tart of {name}", [(180, 30)]))
+  _ = user.send(Server.dishes.update(meal_id, bring(user, meal_id, flan), Edit.of(flan, tart)))
+  user.send(Server.dishes.withdraw(meal_id, bring(user, meal_id, flan), Seen.of(flan)))
 }
 
 // Nor can it make up a call that has to agree with what the caller saw.
@@ -92,6 +143,5 @@ fn run_a_meal(user: TestClient, admin: TestClient, name: Str) {
   admin.send(Server.dishes.set_aside(meal_id, bring(user, meal_id, buns), Seen.of(buns)))
   _ = bring(user, meal_id, recipe("Bread of {name}", [(220, 30)]))
   fix_plan(admin, meal_id)
-  step = StepId { meal_id, revision: shown(user, meal_id).revision, position: 0 }
-  user.send(Server.ticks.set(step, true))
+  user.send(Server.ticks.set(first_step(user, meal_id), true))
 }
