@@ -37,7 +37,8 @@ pub fn Details.times(self, zone_name: Str, now: Moment) -> (Moment, MinutesOpen)
     fail calls.invalid("That serving time has already passed.", field: "date")
   }
 
-  if @date.year > time.date(now).year + 5 {
+  today = hall.to_local(now).date
+  if (@date.year - 5, @date.month, @date.day) > (today.year, today.month, today.day) {
     fail calls.invalid("That's more than five years away. Check the year.", field: "date")
   }
 

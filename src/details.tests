@@ -14,8 +14,8 @@ test "a time that comes twice, when the clocks go back, is the first of the two"
   expect minutes_open == 390
 }
 
-test "a meal is at most five calendar years ahead" {
+test "a meal is at most five years ahead" {
   now = time.parse("2027-03-01T09:00:00Z") else never
-  expect supper(date: "2032-12-31").times("UTC", now) succeeds
-  expect supper(date: "2033-01-01").times("UTC", now) fails e and e.message.contains("five years")
+  expect supper(date: "2032-03-01").times("UTC", now) succeeds
+  expect supper(date: "2032-03-02").times("UTC", now) fails e and e.message.contains("five years")
 }
