@@ -1,5 +1,6 @@
 // What `State.rules` asks about a change to one meal. `was` is none for a new meal, and `now` is
-// none for one that's deleted. `user_id` is whoever made the change.
+// none for one that's deleted. `user_id` is whoever made the change. These use none of the
+// mutations' helpers, since a slip in one would then be in its rule too.
 import ./meal { Meal }
 
 pub fn keeps_setup(was: read Meal?, now: read Meal?) -> Bool {
@@ -25,7 +26,7 @@ fn has_others_dishes(one: Meal, other: Meal, user_id: Str) -> Bool {
 
 pub fn keeps_set_aside(was: read Meal?, now: read Meal?) -> Bool {
   (some(before), some(after)) = (was, now) else return true
-  after.dishes.all((id, it) => it.is_set_aside == before.is_set_aside(id))
+  after.dishes.all((id, it) => it.is_set_aside == (before.dishes.get(id)?.is_set_aside else false))
 }
 
 // A dish can only lose its place if the kitchen changes, or the dish itself does, as when its cook
@@ -80,7 +81,7 @@ pub fn keeps_fixed_meal(was: read Meal?, now: read Meal?, time: Moment) -> Bool 
 
 pub fn is_ticked_by_cook(was: read Meal?, now: read Meal?, user_id: Str) -> Bool {
   (some(before), some(after)) = (was, now) else return true
-  before.ticks == after.ticks or before.has_cook(user_id)
+  before.ticks == after.ticks or before.dishes.any((_, it) => it.cook_id == user_id)
 }
 
 pub fn keeps_names_on_ticks(was: read Meal?, now: read Meal?, user_id: Str) -> Bool {

@@ -39,8 +39,6 @@ pub data Meal {
 
 pub fn Meal.has_cook(self, user_id: Str) -> Bool { @dishes.any((_, it) => it.cook_id == user_id) }
 
-pub fn Meal.is_set_aside(self, dish_id: Int) -> Bool { @dishes.get(dish_id)?.is_set_aside == true }
-
 // A dish or an oven takes its id from the revision that adds it, so no id is used twice.
 pub fn Meal.next_id(self) -> Int { @revision + 1 }
 

@@ -1,4 +1,5 @@
-import /share/kitchen { RackCount }
+import /share/dish { Keeps }
+import /share/kitchen { RackCount, longest_day }
 import /share/plan { Offset }
 import /src/helpers { oven, pie }
 import ./samples { bake, dishes_of, kitchen_of }
@@ -43,4 +44,15 @@ test "two dishes share an oven only at one heat, and in different places" {
   expect not get_along(kitchen, first, each(bake(180, -40, 0, left: 29), bake(180, -79, -39)))
   expect not get_along(kitchen, first, each(bake(200, -30, 0, rack: 2), bake(200, -79, -49)))
   expect not get_along(kitchen, first, Bake { ..bake(180, -40, 0, rack: 2), is_alone: true })
+}
+
+// The rules and their promises both take the minutes from this table.
+test "a dish keeps for as long as its label tells the cook" {
+  expect Keeps.all.map(it => "{it.label}: {it.minutes}") == [
+    "Up to 10 min: 10",
+    "Up to 30 min: 30",
+    "Up to an hour: 60",
+    "Up to 2 hours: 120",
+    "All day: {longest_day}",
+  ]
 }
