@@ -84,11 +84,14 @@ spec fn shows_setup(saved: Meal, shown: MealView) -> Bool {
     }
 }
 
-// Each dish is shown once, either as the plan bakes it or as left out.
+// Each dish is shown once, either as the plan bakes it or as left out, for a true reason.
 spec fn shows_dishes(saved: Meal, shown: [ListedDish]) -> Bool {
   shown.size == saved.dishes.size and every id, dish in saved.dishes {
     shown.any(
-      it => it.id == id and it.recipe == dish.recipe and it.outcome.bake() == saved.plan.get(id)
+      it => it.id == id
+        and it.recipe == dish.recipe
+        and it.outcome.bake() == saved.plan.get(id)
+        and if it.outcome is :left_out(why) { reasons.is_true_of(saved.setup.kitchen, dish, why) }
     )
   }
 }

@@ -15,7 +15,7 @@ pub fn outcome_for(kitchen: Kitchen, plan: Plan, id: Int, dish: Dish) -> Outcome
 }
 
 // Each reason names a need that no oven meets, though one meets all those before it.
-spec fn is_true_of(kitchen: Kitchen, dish: Dish, why: Reason) -> Bool {
+pub spec fn is_true_of(kitchen: Kitchen, dish: Dish, why: Reason) -> Bool {
   (recipe, ovens) = (dish.recipe, kitchen.ovens)
   dish.is_set_aside == (why is :set_aside) and match why {
     :set_aside => true
