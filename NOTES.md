@@ -12,9 +12,9 @@ Who may see and do what:
 - A cook sees every meal, with its ovens, dishes, plan and cooks' names. Only stewards see email addresses. Nothing else is secret, so no table is private.
 - Only a steward adds or deletes a meal, sets its times, lists its ovens, sets a dish aside, or fixes or reopens its plan. An admin is a steward who also gives out roles. Stewards can bring dishes too.
 - Only its cook adds, changes or withdraws a dish.
-- While a plan is fixed, its dishes, ovens and times don't change.
+- While a plan is fixed, its dishes, ovens and times don't change. A fixed meal can't be deleted until it's reopened or served.
 - A steward fixes only the plan that they were looking at.
-- Only a steward or a cook with a dish in the meal ticks off its steps, and only once the plan is fixed.
+- Only a steward or a cook with a dish in the meal ticks off its steps, and only once the plan is fixed. A tick has the name of whoever made it, and a step that's ticked twice keeps the first name.
 
 The plan:
 - A dish bakes only at a temperature that its cook listed, for the time that they gave with it, in an oven that gets that hot.
@@ -23,7 +23,12 @@ The plan:
 - Nothing starts before the kitchen opens. Each dish is out in time to rest, and doesn't wait longer than its cook allows.
 - A dish that's set aside isn't baked.
 - Any dish that doesn't fit is named, with the reason.
-- Once a dish has a place, nothing that another cook does takes it out of the plan. Its oven, time and temperature may change until the plan is fixed.
+- Once a dish has a place, only a change to that dish or to the kitchen takes it out of the plan. The kitchen is the ovens, and how long they're open for. The dish's oven, time and temperature may change until the plan is fixed.
+
+The timetable:
+- Each planned dish goes in once and comes out once, at the plan's times.
+- The dial is at a dish's temperature, with time to have got there, before it goes in, and stays there until it's out.
+- No oven is left on.
 
 ## Other rules
 - A meal has up to 8 ovens, each with a name of its own, and up to 60 dishes, not counting those set aside. A cook brings up to 12, each with one to six different temperatures.
@@ -31,11 +36,11 @@ The plan:
 - Its times are by the time zone of the device that added it. The kitchen opens on the day of the meal, which is at most five years ahead.
 - A new meal can start with the ovens of the newest one that has the same measures.
 - Once the serving time has passed, no dish can be changed or set aside, and the plan can't be fixed or reopened. Steps can still be ticked, and a meal that was never fixed can be moved to a new date.
-- A plan with no dish in it can't be fixed. A fixed meal can't be deleted until it's reopened or served.
+- A plan with no dish in it can't be fixed.
 - A pan is a rectangle, may be turned, and stays where it's put. A tall dish needs the rack above it taken out, so it never goes on the top one.
 - An oven stands empty while it preheats or changes its heat. Between dishes it's only switched off if it can stay off for 30 minutes.
 - The planner prefers a cook's first temperature, short waits, few turns of a dial and the middle rack.
 - A cook who changes their own dish can lose its place, and a steward who changes the kitchen can cost any dish its place.
 - A dish that's set aside stays so when its cook changes it. One that's brought back waits for room like any other.
-- Anyone who may tick a step may untick one. A step that's ticked twice keeps the first name.
+- Anyone who may tick a step may untick one.
 - While the plan is fixed, the timetable counts down to the next step once that's within three hours, by the device's clock.

@@ -9,7 +9,7 @@ It's written in Stet. Its tests and `stet run --watch` need Node 22.15 or later.
 
 Open http://127.0.0.1:8081, sign in as that admin, and plan a meal. Cooks create their own accounts with a mailed code, which `stet run` prints. Under People, stewards invite or disable cooks, and admins give out roles and can demote or disable each other. The server also starts with no settings, but then has nobody who can plan a meal.
 
-    stet test       # checks the code and runs its tests. With --scripts, it also opens the built app in Chromium
+    stet test       # checks the code and runs its tests. With --scripts, it also runs the built app, which needs Chromium and Python 3
     stet prove      # proves the claims
     stet accept     # records the stored types, after they change
     stet release    # writes a release of the server, with the page in it, to out/
@@ -17,26 +17,48 @@ Open http://127.0.0.1:8081, sign in as that admin, and plan a meal. Cooks create
 NOTES.md has the rules and the open questions, and AGENTS.md says where things are in the code.
 
 ## What's proved
-Of every plan that the planner makes (src/planner/), which is checked again whenever a meal is saved:
-- A dish bakes only at a temperature that its cook listed, for the time that goes with it, in an oven that gets that hot.
-- No pan hangs off its rack, and no two are in the same place at once. Nothing is on the rack above a tall dish.
+Of every plan that the planner makes (src/planner/promises.stet):
+- A dish bakes only at a temperature that its cook listed, for the time that goes with it, in an oven that gets that hot. One that's set aside isn't baked.
+- Each pan is given room of its own shape. None hangs off its rack, and no two are in the same place at once. Nothing is on the rack above a tall dish.
 - Dishes that are in an oven together share its temperature, and one that bakes alone has no company.
 - There's time to preheat after the kitchen opens, and to change the heat between dishes. Each dish is out in time to rest, and waits no longer than its cook allows.
 
+Of every such plan's timetable (share/timetable_rules.stet and src/planner/following.stet):
+- Each planned dish goes in once and comes out once, at the plan's times and in its oven. No other dish is moved.
+- Before a dish goes in, the dial is set to its temperature and the oven has had time to get there. The dial isn't touched again until the dish is out.
+- A cold oven is preheated, no dial is set above its oven's top heat, and no oven is left on. One that's switched off stays off for at least 30 minutes.
+- The steps are in order, between the kitchen's opening and the meal. No pan goes where another has yet to come out.
+
+Of what the server sends to a meal's screens (src/meal_view.stet):
+- The steps are such a timetable of the saved plan, each with its own tick. The ovens, the serving time and the revision are the saved ones.
+- Every dish is listed once, either as the plan bakes it or as left out.
+- A dish is only called too big, too tall, too hot or too long if that's so, and then no plan could bake it. One that has "no room" could be baked in an empty kitchen.
+
 Of every change that the server can save (src/state.stet):
 - Only its cook adds, changes or withdraws a dish, unless a steward deletes the whole meal.
-- Only a steward sets up a meal, sets a dish aside, or fixes or reopens a plan.
-- While a plan is fixed, its dishes, ovens and times don't change.
-- A dish that has a place keeps one, whatever other cooks do.
-- Only a steward, or a cook with a dish in the meal, ticks off its steps.
+- Only a steward adds, sets up or deletes a meal, sets a dish aside, or fixes or reopens a plan. A meal's measures and time zone never change.
+- While a plan is fixed, its dishes, ovens and times don't change, and the meal can't be deleted until it's served. An empty plan can't be fixed.
+- Once the serving time has passed, a meal's dishes don't change, and it isn't fixed or reopened.
+- A dish that has a place keeps one, unless that dish, the ovens or the time that the kitchen is open for changes.
+- Only a steward, or a cook with a dish in the meal, ticks off its steps. A tick has the name of whoever made it first.
+- Each change to a meal's setup, dishes or plan is a new revision. Fixing a plan and ticking a step only succeed on the revision that the page sent.
 
-The list of dishes that the server sends to the page has every dish, either as the plan bakes it or as left out. The proofs take Stet's own libraries on trust, such as its store and its sign-in.
+The proofs stop at the server's reply, and say nothing of a call that panics. They take Stet's own libraries on trust, such as its store and its sign-in. The rules about changes don't cover rows that another release saved.
+
+## What's checked as it runs
+- That a meal's plan is sound, and that only a fixed plan has ticks, whenever a meal is made or read back.
+- The rules about changes above, once more at each save.
+- That only a steward sets someone else's name. That one isn't proved.
 
 ## What's only tested
-- **That a dish gets a place when there is one.** A planner that left every dish out would pass the proofs about plans. The search is compared with an exhaustive one on small meals, but it doesn't try every arrangement, so in a crowded kitchen it can miss one.
-- **The timetable,** including when each dial is turned. Generated meals are acted out from it, step by step, in a model kitchen.
-- The reason and the advice for a dish that's left out, and all that the screens show.
-- Dates, time zones and clock changes, and what's refused once a meal has been served.
+- **That a dish gets a place when there is one.** A planner that left every dish out would pass the proofs about plans. The search doesn't try every arrangement, so in a crowded kitchen it can miss one, and "no room" only means that it found none. These tests fail if it gets worse:
+  - On 300 small meals it misses nothing that an exhaustive search finds. 100 of them have two ovens, pans of many sizes, and dishes that are tall or bake alone.
+  - When a finished plan's dishes are added to a new meal in another order, some are left out in 2 of 30 meals that began with 12 dishes, and 6 of 30 that began with 20.
+  - Of 320 pans that exactly fill the racks of two ovens, it leaves out 8.
+- **That a valid request is accepted.** A server that refused everything would pass the proofs about changes. Random requests are compared with a plain model of NOTES.md.
+- **All that the screens show,** including the wording and the clock time of each step, when to move a rack, the chart of the ovens' heats, and which revision the page sends.
+- That an oven isn't on for longer than it needs to be, which of several sound plans is chosen, and the advice for a dish that's left out.
+- Dates, time zones and clock changes, the limits on ovens and dishes, and how quickly the largest meal is planned.
 - That a visitor sees nothing, and that only stewards see email addresses.
 - Screens that are out of date, people acting at once, lost replies and restarts.
 
