@@ -1,7 +1,7 @@
 // What the scenes share. A scene starts on Monday 2027-03-01, just after 09:00 UTC.
 import calls { Seen }
 import time
-import server/scenarios { TestClient }
+import server/scenarios { TestClient, wait }
 import ../share/dish { Keeps, Pan, Recipe, Setting }
 import ../share/kitchen { Oven }
 import ./account { joined, signed_in }
@@ -97,4 +97,9 @@ pub fn busy_feast() -> Supper {
   for i, it in samples.feast() { _ = bring(cooks[i % cooks.size], id, it) }
   _ = bring(cooks[0], id, recipe("Cheese soufflé", [(195, 25)], keeps: :barely))
   Supper { id, steward, ann: cooks[0], bo: cooks[1] }
+}
+
+// Waits until a time, such as "16:00:30", on the day of a `supper`.
+pub fn wait_until(clock: Str) {
+  wait((time.parse("2027-03-06T{clock}Z") else panic("that's not a time")) - Clock.now())
 }
