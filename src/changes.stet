@@ -37,6 +37,33 @@ pub fn keeps_places(was: read Meal?, now: read Meal?) -> Bool {
   before.plan.all((id, _) => after.plan.has(id) or before.dishes.get(id) != after.dishes.get(id))
 }
 
+pub fn plans_ahead(was: read Meal?, now: read Meal?, time: Moment) -> Bool {
+  after = now else return true
+  after.plan.all((id, it) => was?.plan.get(id) == it or not has_passed(after, it.goes_in, time))
+}
+
+// Moving the meal moves its whole plan, so that's left out.
+pub fn keeps_started_dishes(was: read Meal?, now: read Meal?, time: Moment) -> Bool {
+  (some(before), some(after)) = (was, now) else return true
+  if before.setup.serves_at != after.setup.serves_at { return true }
+  before.plan.all((id, it) => {
+    not has_passed(before, it.goes_in, time)
+      or after.plan.get(id) == it
+      or is_upset(before, after, id, it.oven_id)
+  })
+}
+
+fn has_passed(saved: Meal, minute: Int, time: Moment) -> Bool {
+  saved.setup.serves_at.ms() + 60_000 * minute < time.ms()
+}
+
+// Whether the change is to this dish or to its oven, or leaves the kitchen open for less time.
+fn is_upset(before: Meal, after: Meal, dish_id: Int, oven_id: Int) -> Bool {
+  before.dishes.get(dish_id) != after.dishes.get(dish_id)
+    or before.setup.kitchen.ovens.get(oven_id) != after.setup.kitchen.ovens.get(oven_id)
+    or after.setup.kitchen.minutes_open < before.setup.kitchen.minutes_open
+}
+
 pub fn keeps_fixed_plan(was: read Meal?, now: read Meal?) -> Bool {
   (some(before), some(after)) = (was, now) else return true
   (not before.is_fixed and not after.is_fixed) or is_same_plan(before, after)

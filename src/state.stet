@@ -66,6 +66,17 @@ pub State is saved_state.Stored {
     kept_places = tx.keeps_rule("a dish keeps its place until it or the kitchen changes", places)
     proved require kept_places
 
+    ahead = meals.all_changes(before.meals, (_, was, now) => changes.plans_ahead(was, now, tx.now))
+    kept_ahead = tx.keeps_rule("no dish is given a time that has passed", ahead)
+    proved require kept_ahead
+
+    started = meals.all_changes(
+      before.meals,
+      (_, was, now) => changes.keeps_started_dishes(was, now, tx.now),
+    )
+    kept_started = tx.keeps_rule("a dish that has gone in isn't moved for another", started)
+    proved require kept_started
+
     fixed = meals.all_changes(before.meals, (_, was, now) => changes.keeps_fixed_plan(was, now))
     kept_fixed = tx.keeps_rule("a plan doesn't change as it's fixed, or while it is", fixed)
     proved require kept_fixed

@@ -2,7 +2,7 @@
 // would notice if a rule were weakened or removed.
 import ../share/dish { Dish }
 import ../share/timetable
-import ./helpers { oven, recipe }
+import ./helpers { oven, pie, recipe }
 import ./meal { Setup }
 import ./planner/samples { kitchen_of }
 
@@ -105,6 +105,31 @@ test "of a meal's setup, only a change to the kitchen can cost a dish its place"
     == (setup.kitchen != was.setup.kitchen)
 }
 
+// The pie goes in 40 minutes before the meal.
+const pie_time = serving_time - 40m
+
+test "no dish is given a time that has passed" {
+  time = each(pie_time, pie_time + 1ms)
+  expect may_change("ann", sample_meal(), with_pie("ann"), time: time) == (time == pie_time)
+  expect may_change("ann", with_pie("ann", minutes: 30), with_pie("ann"), time: time)
+    == (time == pie_time)
+  expect may_change("sam", with_pie("ann"), fixed(with_pie("ann")), time: time)
+}
+
+test "a dish that has gone in isn't moved for another" {
+  (was, time) = (with_pie("ann"), each(pie_time, pie_time + 1ms))
+  baking = was.with_dish(1, Dish { cook_id: "ann", recipe: pie() })
+  var later = copy baking
+  later.plan[1] = samples.bake(200, -30, 0)
+  expect may_change(each("ann", "sam"), baking, later, time: time) == (time == pie_time)
+  expect may_change("ann", was, later, time: time)
+
+  later.setup.kitchen = kitchen_of([oven(), oven(name: "Spare")], minutes_open: 300)
+  expect may_change("sam", baking, later, time: time) == (time == pie_time)
+  later.setup.kitchen = kitchen_of([oven(racks: 3)])
+  expect may_change("sam", baking, later, time: time)
+}
+
 test "a plan doesn't change as it's fixed, or while it is" {
   was = with_pie("sam")
   var moved = copy was.plan
@@ -151,10 +176,15 @@ test "each change to a meal's plan is a new revision" {
   expect not may_save("sam", Meal { ..was, revision: was.revision + 1 }, was)
 }
 
+// The pizza is too hot for the oven, so changing it asks for no time that has passed.
+fn with_pizza(minutes: Int) -> Meal {
+  with_pie("sam").with_dish(2, Dish { cook_id: "sam", recipe: recipe("Pizza", [(280, minutes)]) })
+}
+
 test "a served meal keeps its dishes, and stays fixed or open" {
-  (was, time) = (with_pie("sam"), each(serving_time - 1ms, serving_time))
-  aside = was.with_dish(1, Dish { ..was.dishes[1], is_set_aside: true })
-  changed = each(with_pie("sam", minutes: 50), sample_meal(), aside, fixed(was))
+  (was, time) = (with_pizza(8), each(serving_time - 1ms, serving_time))
+  aside = was.with_dish(2, Dish { ..was.dishes[2], is_set_aside: true })
+  changed = each(with_pizza(9), with_pie("sam"), aside, fixed(was))
   expect may_change("sam", was, changed, time: time) == (time < serving_time)
   expect may_change("sam", changed, was, time: time) == (time < serving_time)
 

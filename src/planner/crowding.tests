@@ -1,27 +1,11 @@
 // How often the search misses room that's known to be there, in meals that are too large to try
 // every arrangement of. Each limit is what it misses today, so lower one if the search gets better.
 import random { Rng }
-import /share/dish { Keeps, Pan, Recipe }
+import /share/dish { Pan }
 import /share/kitchen { Oven }
 import /src/helpers { recipe }
-import ./samples { hall_ovens, kitchen_of }
+import ./samples { drawn_recipe, hall_ovens, kitchen_of }
 import ./search { planned }
-
-const pan_sizes: List<(Int, Int)> = [(40, 30), (33, 23), (24, 24), (24, 13), (44, 33), (20, 20)]
-
-fn drawn_recipe(edit dice: Rng) -> Recipe {
-  (usual, minutes) = (160 + 20 * dice.below(4), 20 + 5 * dice.below(12))
-  others = dice.sample([(usual - 20, minutes + 10), (usual + 20, minutes - 5)], dice.below(3))
-  (width, depth) = pan_sizes[dice.below(pan_sizes.size)]
-  made = recipe(
-    "Dish",
-    [(usual, minutes)] + others,
-    pan: Pan { width, depth, is_tall: dice.below(8) == 0 },
-    keeps: Keeps.all[dice.below(4)],
-    rest_minutes: 10 * dice.below(3),
-  )
-  Recipe { ..made, bakes_alone: dice.below(12) == 0 }
-}
 
 // Plans a meal, and then adds the dishes that got a place to a new one, in another order. Returns
 // how many those are, and how many of them are left out the second time.

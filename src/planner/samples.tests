@@ -1,5 +1,6 @@
 // What the planner's tests share.
-import /share/dish { Dish, Pan, Recipe }
+import random { Rng }
+import /share/dish { Dish, Keeps, Pan, Recipe }
 import /share/kitchen { Kitchen, Oven }
 import /share/plan { Bake, Spot }
 import /src/helpers { recipe }
@@ -53,4 +54,20 @@ pub fn feast() -> List<Recipe> {
     recipe("Plum crumble", [(180, 40), (190, 35)], pan: round, keeps: :two_hours),
     Recipe { ..recipe("Pecan tart", [(175, 45)], pan: round, keeps: :all_day), bakes_alone: true },
   ]
+}
+
+const pan_sizes: List<(Int, Int)> = [(40, 30), (33, 23), (24, 24), (24, 13), (44, 33), (20, 20)]
+
+pub fn drawn_recipe(edit dice: Rng) -> Recipe {
+  (usual, minutes) = (160 + 20 * dice.below(4), 20 + 5 * dice.below(12))
+  others = dice.sample([(usual - 20, minutes + 10), (usual + 20, minutes - 5)], dice.below(3))
+  (width, depth) = pan_sizes[dice.below(pan_sizes.size)]
+  made = recipe(
+    "Dish",
+    [(usual, minutes)] + others,
+    pan: Pan { width, depth, is_tall: dice.below(8) == 0 },
+    keeps: Keeps.all[dice.below(4)],
+    rest_minutes: 10 * dice.below(3),
+  )
+  Recipe { ..made, bakes_alone: dice.below(12) == 0 }
 }

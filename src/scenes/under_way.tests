@@ -1,13 +1,20 @@
 // Changes to a meal after its kitchen has opened.
 import calls { Edit, Seen }
-import server/scenarios
+import random
+import server/scenarios { wait }
+import /share/timetable { Step }
+import ../account { joined, signed_in }
+import ../dishes
 import ../fixing
 import ../helpers {
-  Supper, baking, bring, busy_feast, busy_supper, fix_plan, recipe, shown, supper, wait_until,
+  Supper, add_meal, baking, bring, busy_feast, busy_supper, fix_plan, oven, recipe, shown, supper,
+  wait_until,
 }
 import ../main { play }
+import ../meal_view { MealView }
 import ../meals
 import ../ovens
+import ../planner/samples { drawn_recipe, hall_ovens }
 
 with scenarios
 
@@ -42,5 +49,53 @@ test "a meal that's brought forward leaves out what there's no longer time for" 
     wait_until("15:00:00")
     _ = steward.send(Server.meals.update(id, Edit.of(supper(), supper(serves: "16:00"))))
     expect baking(steward, id) == [("Roast", 200, -40, 0), ("Pie", 200, -30, 0)]
+  })
+}
+
+// The steps that were due before that minute, apart from those of the oven that broke.
+fn past(meal: MealView, minute: Int, broken_id: Int?) -> List<Step> {
+  meal.steps.map(it => it.step).filter(it => it.minute < minute and it.oven_id != broken_id)
+}
+
+// Cooks who have followed the timetable so far can then go on with the new one. That takes in the
+// dials, so no dish is put in an oven that has been switched off, or that's on its way to another
+// heat.
+test "whatever is changed during the day, the steps that were due stay as they were" {
+  set_time_limit(2m)
+  var dice = random.new(each(0..12))
+  play(() => {
+    (steward, cooks) = (signed_in("admin"), ["ann", "bo", "cy"].map(name => joined(name)))
+    id = add_meal(steward)
+    for it in hall_ovens() { steward.send(Server.ovens.add(id, it)) }
+    for _ in 0..3 + dice.below(8) { _ = bring(steward, id, drawn_recipe(edit dice)) }
+    wait_until("14:00:30")
+    var minute = -239
+    for turn in 0..30 {
+      (was, cook) = (shown(steward, id), cooks[turn % 3])
+      var broken_id: Int? = none
+      match dice.below(10) {
+        0 if was.ovens.size > 1 => {
+          broken = was.ovens[dice.below(was.ovens.size)]
+          steward.send(Server.ovens.remove(id, broken.id, Seen.of(broken.oven)))
+          broken_id = broken.id
+        }
+        1 if was.ovens.size < 3 => steward.send(Server.ovens.add(id, oven(name: "Spare {turn}")))
+        2 | 3 => {
+          // No oven is on yet for a dish that's this far off.
+          far_off =
+            was.dishes.filter(it => it.outcome.bake() is some(b) and b.goes_in > minute + 50)
+          if dice.choice(far_off) is some(it) {
+            steward.send(Server.dishes.set_aside(id, it.id, Seen.of(it.recipe)))
+          }
+        }
+        else => _ = bring(cook, id, drawn_recipe(edit dice))
+      }
+
+      expect past(shown(steward, id), minute, broken_id) == past(was, minute, broken_id)
+      pause = 1 + dice.below(13)
+      if minute + pause > 0 { break }
+      wait(1m * pause)
+      minute += pause
+    }
   })
 }
