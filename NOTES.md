@@ -1,7 +1,8 @@
 # Notes
 
 ## Open questions
-- **May a fixed plan be reopened?** The brief doesn't say. A steward may, since ovens break and cooks fall ill. That clears the ticks, and cooks can change their dishes until it's fixed again. The planner doesn't know what's already in an oven, so a change after the baking has begun may move those dishes too.
+- **May a fixed plan be reopened?** The brief doesn't say. A steward may, since ovens break and cooks fall ill. That clears the ticks, and cooks can change their dishes until it's fixed again.
+- **How should the planner know what's really in an oven?** It goes by the clock, and takes every step that's due as done, since ticks are optional. If nobody has begun, a steward can move the kitchen's opening to the present to plan afresh. Two changes still upset a dish that's in: moving the serving time shifts its times with the rest, and a change to the dish or its oven that its bake no longer suits plans it again as if it were raw. The alternative is to keep ticks when a plan is reopened, and go by those.
 - **Which dish loses when there isn't room for all?** The one that asks when the ovens are already full. When room opens up, waiting dishes are tried in the order that they were added. A steward who wants it in can set other dishes aside.
 - **May a steward change a cook's dish?** No. They can only set it aside, or delete the whole meal.
 - **Who may join?** Anyone with an email address, who then sees every meal. To have stewards invite each cook instead, change share/joining.stet.
@@ -23,7 +24,8 @@ The plan:
 - Nothing starts before the kitchen opens. Each dish is out in time to rest, and doesn't wait longer than its cook allows.
 - A dish that's set aside isn't baked.
 - Any dish that doesn't fit is named, with the reason.
-- Once a dish has a place, only a change to that dish or to the kitchen takes it out of the plan. The kitchen is the ovens, and how long they're open for. The dish's oven, time and temperature may change until the plan is fixed.
+- Once a dish has a place, only a change to that dish or to the kitchen takes it out of the plan. The kitchen is the ovens, and how long they're open for, which bringing the meal forward on the day can shorten. The dish's oven, time and temperature may change until the plan is fixed.
+- No dish is given a time that has passed, and one that has gone in isn't moved for another. The steps that were due stay as they were, unless the change is to their dish, their oven or the meal's times.
 
 The timetable:
 - Each planned dish goes in once and comes out once, at the plan's times.
@@ -38,7 +40,7 @@ The timetable:
 - Once the serving time has passed, no dish can be changed or set aside, and the plan can't be fixed or reopened. Steps can still be ticked, and a meal that was never fixed can be moved to a new date.
 - A plan with no dish in it can't be fixed.
 - A pan is a rectangle, may be turned, and stays where it's put. A tall dish needs the rack above it taken out, so it never goes on the top one.
-- An oven stands empty while it preheats or changes its heat. Between dishes it's only switched off if it can stay off for 30 minutes.
+- An oven stands empty while it preheats or changes its heat. Between dishes it's only switched off if it can stay off for 30 minutes, so a late dish may have to wait that out.
 - The planner prefers a cook's first temperature, short waits, few turns of a dial and the middle rack.
 - A cook who changes their own dish can lose its place, and a steward who changes the kitchen can cost any dish its place.
 - A dish that's set aside stays so when its cook changes it. One that's brought back waits for room like any other.

@@ -32,14 +32,15 @@ Of every such plan's timetable (share/timetable_rules.stet and src/planner/follo
 Of what the server sends to a meal's screens (src/meal_view.stet):
 - The steps are such a timetable of the saved plan, each with its own tick. The ovens, the serving time and the revision are the saved ones.
 - Every dish is listed once, either as the plan bakes it or as left out.
-- A dish is only called too big, too tall, too hot or too long if that's so, and then no plan could bake it. One that has "no room" could be baked in an empty kitchen.
+- A dish is only called too big, too tall, too hot or too long if that's so, and then no plan could bake it. One that has "no room" could be baked in an empty kitchen, starting when it opens.
 
 Of every change that the server can save (src/state.stet):
 - Only its cook adds, changes or withdraws a dish, unless a steward deletes the whole meal.
 - Only a steward adds, sets up or deletes a meal, sets a dish aside, or fixes or reopens a plan. A meal's measures and time zone never change.
 - While a plan is fixed, its dishes, ovens and times don't change, and the meal can't be deleted until it's served. An empty plan can't be fixed.
 - Once the serving time has passed, a meal's dishes don't change, and it isn't fixed or reopened.
-- A dish that has a place keeps one, unless that dish, the ovens or the time that the kitchen is open for changes.
+- A dish that has a place keeps one, unless that dish, the ovens or the time that the kitchen is open for changes, or the meal is brought forward so that its kitchen is open already.
+- No dish is given a time that has passed. One that's past its time to go in stays as it is, unless the change is to that dish or its oven, or shortens the kitchen's hours. Neither covers a change of the serving time, which moves the whole plan.
 - Only a steward, or a cook with a dish in the meal, ticks off its steps. A tick has the name of whoever made it first.
 - Each change to a meal's setup, dishes or plan is a new revision. Fixing a plan and ticking a step only succeed on the revision that the page sent.
 
@@ -58,6 +59,7 @@ The proofs stop at the server's reply, and say nothing of a call that panics. Th
 - **That a valid request is accepted.** A server that refused everything would pass the proofs about changes. Random requests are compared with a plain model of NOTES.md.
 - **All that the screens show,** including the wording and the clock time of each step, when to move a rack, the chart of the ovens' heats, and which revision the page sends.
 - That an oven isn't on for longer than it needs to be, which of several sound plans is chosen, and the advice for a dish that's left out.
+- That a change on the day leaves time to heat an oven, and doesn't alter a turn of a dial that was already due. That bringing a meal forward leaves out the dishes that it's too late for.
 - Dates, time zones and clock changes, the limits on ovens and dishes, and how quickly the largest meal is planned.
 - That a visitor sees nothing, and that only stewards see email addresses.
 - Screens that are out of date, people acting at once, lost replies and restarts.

@@ -3,7 +3,8 @@ import ./dish { Keeps }
 import ./plan { Bake }
 
 // What would get a dish into the plan as it stands: a longer wait, or one of these temperatures.
-pub data Advice { keeps: Keeps? = none, temperatures: List<Int> = [] }
+// `is_too_late` says that no oven can now be ready soon enough, even with no other dish in the way.
+pub data Advice { keeps: Keeps? = none, temperatures: List<Int> = [], is_too_late: Bool = false }
 
 // `too_long` has how many minutes earlier the kitchen would have to open.
 pub type Reason =

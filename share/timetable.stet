@@ -8,7 +8,7 @@ import ./timetable_rules {
 part proofs/timetable
 
 // An oven is only switched off if it would then stay off for this long.
-const least_minutes_off = 30
+pub const least_minutes_off = 30
 
 // A stretch of time for which an oven's dial stays at one temperature. The dial is turned at
 // `set_at`, the first dish goes in at `ready_at`, and the last comes out at `ends_at`.

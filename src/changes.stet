@@ -30,10 +30,12 @@ pub fn keeps_set_aside(was: read Meal?, now: read Meal?) -> Bool {
 }
 
 // A dish can only lose its place if the kitchen changes, or the dish itself does, as when its cook
-// rewrites it or a steward sets it aside.
-pub fn keeps_places(was: read Meal?, now: read Meal?) -> Bool {
+// rewrites it or a steward sets it aside. Bringing a meal forward can leave the kitchen less time.
+pub fn keeps_places(was: read Meal?, now: read Meal?, time: Moment) -> Bool {
   (some(before), some(after)) = (was, now) else return true
   if before.setup.kitchen != after.setup.kitchen { return true }
+  is_open_already = has_passed(after, -after.setup.kitchen.minutes_open, time)
+  if after.setup.serves_at < before.setup.serves_at and is_open_already { return true }
   before.plan.all((id, _) => after.plan.has(id) or before.dishes.get(id) != after.dishes.get(id))
 }
 

@@ -17,7 +17,7 @@ export mutation add(edit db: State, edit tx: Tx, meal_id: Text, recipe: Recipe) 
   check_share(saved, tx.user_id)
   check_settings(recipe, saved.setup.measures)
   id = saved.next_id()
-  db.meals.put(meal_id, saved.with_dish(id, Dish { cook_id: tx.user_id, recipe }))
+  db.meals.put(meal_id, saved.with_dish(id, Dish { cook_id: tx.user_id, recipe }, tx.now))
   id
 }
 
@@ -32,14 +32,14 @@ export mutation update(
   own = access.own_dish(saved, tx.user_id, id)
   recipe = change.over(own.recipe)
   check_settings(recipe, saved.setup.measures)
-  db.meals.put(meal_id, saved.with_dish(id, Dish { ..own, recipe }))
+  db.meals.put(meal_id, saved.with_dish(id, Dish { ..own, recipe }, tx.now))
   recipe
 }
 
 export mutation withdraw(edit db: State, edit tx: Tx, meal_id: Text, id: Int, seen: Seen<Recipe>) {
   saved = access.meal_to_cook_for(db, tx, meal_id)
   seen.check_unchanged(access.own_dish(saved, tx.user_id, id).recipe)
-  db.meals.put(meal_id, saved.without_dish(id))
+  db.meals.put(meal_id, saved.without_dish(id, tx.now))
 }
 
 export mutation set_aside(
@@ -53,7 +53,7 @@ export mutation set_aside(
   saved = access.meal_to_arrange(db, steward, meal_id, tx.now)
   found = access.any_dish(saved, id)
   seen.check_unchanged(found.recipe)
-  db.meals.put(meal_id, saved.with_dish(id, Dish { ..found, is_set_aside: true }))
+  db.meals.put(meal_id, saved.with_dish(id, Dish { ..found, is_set_aside: true }, tx.now))
 }
 
 export mutation bring_back(steward: Staff, edit db: State, edit tx: Tx, meal_id: Text, id: Int) {
@@ -61,7 +61,7 @@ export mutation bring_back(steward: Staff, edit db: State, edit tx: Tx, meal_id:
   found = access.any_dish(saved, id)
   if not found.is_set_aside { return }
   check_room(saved)
-  db.meals.put(meal_id, saved.with_dish(id, Dish { ..found, is_set_aside: false }))
+  db.meals.put(meal_id, saved.with_dish(id, Dish { ..found, is_set_aside: false }, tx.now))
 }
 
 // Dishes that are set aside don't count, so a steward can clear a meal that has been filled with

@@ -2,7 +2,7 @@
 import ../share/dish { Dish }
 import ../share/kitchen { Kitchen }
 import ../share/measures { Measures }
-import ../share/plan { Plan }
+import ../share/plan { Bake, Plan }
 import ./planner/search
 import ./planner/soundness
 
@@ -20,6 +20,15 @@ pub data Setup {
   zone: Text,
   serves_at: Moment,
   kitchen: Kitchen,
+}
+
+// The first of the plan's minutes that hasn't passed.
+pub fn Setup.minute_at(self, now: Moment) -> Int { (now.ms() - @serves_at.ms()).ceil_div(60_000) }
+
+// Whether a cold oven would have had to be switched on already, for this bake.
+fn Setup.is_behind(self, bake: Bake, now: Moment) -> Bool {
+  @kitchen.ovens.get(bake.oven_id) is some(oven)
+    and bake.goes_in - oven.preheat_minutes < @minute_at(now)
 }
 
 // A meal can't be made, saved or read back with a plan that doesn't suit its kitchen and dishes.
@@ -42,22 +51,34 @@ pub fn Meal.has_cook(self, user_id: Str) -> Bool { @dishes.any((_, it) => it.coo
 // A dish or an oven takes its id from the revision that adds it, so no id is used twice.
 pub fn Meal.next_id(self) -> Int { @revision + 1 }
 
-pub fn Meal.with_setup(self, setup: Setup) -> Meal { @replanned(setup, @dishes) }
+// An earlier serving time or a slower oven can leave it too late to start a dish as planned.
+pub fn Meal.with_setup(self, setup: Setup, now: Moment) -> Meal {
+  var earlier = copy @plan
+  earlier.retain((_, bake) => @setup.is_behind(bake, now) or not setup.is_behind(bake, now))
+  prove every id, bake in earlier {
+    if setup.kitchen.ovens.get(bake.oven_id) == @setup.kitchen.ovens.get(bake.oven_id)
+        and setup.kitchen.minutes_open >= @setup.kitchen.minutes_open {
+      search.still_stands(setup.kitchen, @dishes, earlier, id)
+    }
+  }
 
-pub fn Meal.with_dish(self, id: Int, dish: Dish) -> Meal {
+  @replanned(setup, @dishes, earlier, now)
+}
+
+pub fn Meal.with_dish(self, id: Int, dish: Dish, now: Moment) -> Meal {
   var dishes = copy @dishes
   dishes[id] = dish
-  @replanned(@setup, dishes)
+  @replanned(@setup, dishes, @plan, now)
 }
 
-pub fn Meal.without_dish(self, id: Int) -> Meal {
+pub fn Meal.without_dish(self, id: Int, now: Moment) -> Meal {
   var dishes = copy @dishes
   dishes.retain((other_id, _) => other_id != id)
-  @replanned(@setup, dishes)
+  @replanned(@setup, dishes, @plan, now)
 }
 
-fn Meal.replanned(self, setup: Setup, dishes: Map<Int, Dish>) -> Meal {
-  plan = search.replan(setup.kitchen, dishes, @plan)
+fn Meal.replanned(self, setup: Setup, dishes: Map<Int, Dish>, earlier: Plan, now: Moment) -> Meal {
+  plan = search.replan(setup.kitchen, dishes, earlier, minute: setup.minute_at(now))
   Meal { ..self, setup, dishes, plan, revision: @revision + 1 }
 }
 

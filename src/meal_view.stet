@@ -11,6 +11,7 @@ import ./account
 import ./details { Details }
 import ./meal { Meal, Stage }
 import ./planner/following
+import ./planner/progress { Progress }
 import ./planner/reasons
 import ./state { State }
 
@@ -63,7 +64,7 @@ export query of(user: User, db: State, now: Now, id: Text) -> MealView {
       oven,
       heats: timetable.heats(saved.plan, oven_id, oven),
     }),
-    dishes: listed_dishes(db, user, saved),
+    dishes: listed_dishes(db, user, saved, now),
     steps: listed_steps(db, saved),
     why_closed: access.why_closed(saved, now).map(reason => Text(reason)),
     may_manage: access.is_steward(user),
@@ -107,9 +108,10 @@ spec fn shows_steps(db: State, saved: Meal, shown: [ListedStep]) -> Bool {
     }
 }
 
-fn listed_dishes(db: State, user: User, saved: Meal) -> List<ListedDish> {
+fn listed_dishes(db: State, user: User, saved: Meal, now: Moment) -> List<ListedDish> {
   claim shows_dishes(saved, result)
 
+  so_far = Progress(saved.setup.kitchen, saved.plan, saved.setup.minute_at(now))
   var found = List<ListedDish>()
   for id, dish in saved.dishes {
     found.push(ListedDish {
@@ -117,7 +119,7 @@ fn listed_dishes(db: State, user: User, saved: Meal) -> List<ListedDish> {
       recipe: dish.recipe,
       cook: account.name_of(db, dish.cook_id),
       is_mine: access.is_own(dish, user.id),
-      outcome: reasons.outcome_for(saved.setup.kitchen, saved.plan, id, dish),
+      outcome: reasons.outcome_for(saved.setup.kitchen, so_far, saved.plan, id, dish),
     })
   }
 

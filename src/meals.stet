@@ -92,7 +92,7 @@ export mutation update(
   (serves_at, minutes_open) = typed.times(saved.setup.zone, tx.now)
   kitchen = Kitchen { ..saved.setup.kitchen, minutes_open }
   setup = Setup { ..saved.setup, title: typed.title, note: typed.note, serves_at, kitchen }
-  db.meals.put(id, saved.with_setup(setup))
+  db.meals.put(id, saved.with_setup(setup, tx.now))
   Details(setup)
 }
 

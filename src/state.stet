@@ -62,7 +62,8 @@ pub State is saved_state.Stored {
     kept_aside = tx.keeps_rule("only a steward sets a dish aside", is_steward or aside)
     proved require kept_aside
 
-    places = meals.all_changes(before.meals, (_, was, now) => changes.keeps_places(was, now))
+    places =
+      meals.all_changes(before.meals, (_, was, now) => changes.keeps_places(was, now, tx.now))
     kept_places = tx.keeps_rule("a dish keeps its place until it or the kitchen changes", places)
     proved require kept_places
 

@@ -6,7 +6,8 @@ import ./helpers { oven, pie, recipe }
 import ./meal { Setup }
 import ./planner/samples { kitchen_of }
 
-const serving_time = Moment.epoch() + 24h
+const day_before = Moment.epoch()
+const serving_time = day_before + 24h
 
 fn sample_meal() -> Meal {
   setup = Setup {
@@ -22,25 +23,25 @@ fn sample_meal() -> Meal {
 }
 
 fn with_pie(cook_id: Str, minutes: Int = 40) -> Meal {
-  sample_meal().with_dish(1, Dish { cook_id, recipe: recipe("Pie", [(180, minutes)]) })
+  sample_meal().with_dish(1, Dish { cook_id, recipe: recipe("Pie", [(180, minutes)]) }, day_before)
 }
 
 fn fixed(saved: Meal) -> Meal { Meal { ..saved, is_fixed: true } }
 
 // Returns whether the rules let this person turn one meal into another, as a later revision of it.
 // Sam is the steward.
-fn may_change(user_id: Str, was: Meal?, now: Meal?, time: Moment = Moment.epoch()) -> Bool {
+fn may_change(user_id: Str, was: Meal?, now: Meal?, time: Moment = day_before) -> Bool {
   may_save(user_id, was, now.map(it => Meal { ..it, revision: 99 }), time: time)
 }
 
-fn may_save(user_id: Str, was: Meal?, now: Meal?, time: Moment = Moment.epoch()) -> Bool {
+fn may_save(user_id: Str, was: Meal?, now: Meal?, time: Moment = day_before) -> Bool {
   var before = State {}, after = State {}
   if was is some(saved) { before.meals.put("1", saved) }
   if now is some(saved) { after.meals.put("1", saved) }
   is_allowed(user_id, before, after, time: time)
 }
 
-fn is_allowed(user_id: Str, before: State, after: State, time: Moment = Moment.epoch()) -> Bool {
+fn is_allowed(user_id: Str, before: State, after: State, time: Moment = day_before) -> Bool {
   role: Role = if user_id == "sam" { :steward } else { :cook }
   var tx = saved_state.fake_tx(user_id, time, role.rank()), changed = copy after
   saved_state.run_rules(before, changed, edit tx)
@@ -76,7 +77,7 @@ test "only its cook adds, changes or withdraws a dish" {
 
 test "only a steward sets a dish aside" {
   (was, user_id) = (with_pie("ann"), each("ann", "bo", "sam"))
-  aside = was.with_dish(1, Dish { ..was.dishes[1], is_set_aside: true })
+  aside = was.with_dish(1, Dish { ..was.dishes[1], is_set_aside: true }, day_before)
   expect may_change(user_id, was, aside) == (user_id == "sam")
   expect may_change(user_id, aside, was) == (user_id == "sam")
 }
@@ -100,9 +101,15 @@ test "of a meal's setup, only a change to the kitchen can cost a dish its place"
     Setup { ..was.setup, kitchen: kitchen_of([oven()], minutes_open: 60) },
   )
 
-  expect may_change("sam", was, was.with_setup(setup))
-  expect may_change("sam", was, unplanned(was.with_setup(setup)))
+  expect may_change("sam", was, was.with_setup(setup, day_before))
+  expect may_change("sam", was, unplanned(was.with_setup(setup, day_before)))
     == (setup.kitchen != was.setup.kitchen)
+}
+
+test "bringing a meal forward can only cost a dish its place once the kitchen is open" {
+  (was, time) = (with_pie("ann"), each(serving_time - 5h, serving_time - 5h + 1ms))
+  forward = was.with_setup(Setup { ..was.setup, serves_at: serving_time - 1h }, day_before)
+  expect may_change("sam", was, unplanned(forward), time: time) == (time > serving_time - 5h)
 }
 
 // The pie goes in 40 minutes before the meal.
@@ -118,7 +125,7 @@ test "no dish is given a time that has passed" {
 
 test "a dish that has gone in isn't moved for another" {
   (was, time) = (with_pie("ann"), each(pie_time, pie_time + 1ms))
-  baking = was.with_dish(1, Dish { cook_id: "ann", recipe: pie() })
+  baking = was.with_dish(1, Dish { cook_id: "ann", recipe: pie() }, day_before)
   var later = copy baking
   later.plan[1] = samples.bake(200, -30, 0)
   expect may_change(each("ann", "sam"), baking, later, time: time) == (time == pie_time)
@@ -138,7 +145,7 @@ test "a plan doesn't change as it's fixed, or while it is" {
     with_pie("sam", minutes: 50),
     sample_meal(),
     Meal { ..was, plan: moved },
-    was.with_setup(Setup { ..was.setup, serves_at: was.setup.serves_at + 1h }),
+    was.with_setup(Setup { ..was.setup, serves_at: was.setup.serves_at + 1h }, day_before),
   )
 
   expect may_change("sam", was, changed)
@@ -147,7 +154,7 @@ test "a plan doesn't change as it's fixed, or while it is" {
 }
 
 test "a fixed plan's dishes stay in order, since a tick is known by its step's position" {
-  was = with_pie("ann").with_dish(2, with_pie("ann").dishes[1])
+  was = with_pie("ann").with_dish(2, with_pie("ann").dishes[1], day_before)
   swapped = Meal { ..was, plan: Map.of(was.plan.keys().reversed(), id => (id, was.plan[id])) }
   expect timetable.steps(was.setup.kitchen, swapped.plan)
     != timetable.steps(was.setup.kitchen, was.plan)
@@ -167,8 +174,8 @@ test "each change to a meal's plan is a new revision" {
   moved.plan[1].spot.rack = 1
   changed = each(
     moved,
-    was.with_dish(1, Dish { ..was.dishes[1], recipe: recipe("Tart", [(180, 40)]) }),
-    was.with_setup(Setup { ..was.setup, serves_at: serving_time + 1h }),
+    was.with_dish(1, Dish { ..was.dishes[1], recipe: recipe("Tart", [(180, 40)]) }, day_before),
+    was.with_setup(Setup { ..was.setup, serves_at: serving_time + 1h }, day_before),
   )
 
   expect may_save("sam", was, Meal { ..changed, revision: was.revision + 1 })
@@ -178,17 +185,18 @@ test "each change to a meal's plan is a new revision" {
 
 // The pizza is too hot for the oven, so changing it asks for no time that has passed.
 fn with_pizza(minutes: Int) -> Meal {
-  with_pie("sam").with_dish(2, Dish { cook_id: "sam", recipe: recipe("Pizza", [(280, minutes)]) })
+  with_pie("sam")
+    .with_dish(2, Dish { cook_id: "sam", recipe: recipe("Pizza", [(280, minutes)]) }, day_before)
 }
 
 test "a served meal keeps its dishes, and stays fixed or open" {
   (was, time) = (with_pizza(8), each(serving_time - 1ms, serving_time))
-  aside = was.with_dish(2, Dish { ..was.dishes[2], is_set_aside: true })
+  aside = was.with_dish(2, Dish { ..was.dishes[2], is_set_aside: true }, day_before)
   changed = each(with_pizza(9), with_pie("sam"), aside, fixed(was))
   expect may_change("sam", was, changed, time: time) == (time < serving_time)
   expect may_change("sam", changed, was, time: time) == (time < serving_time)
 
-  next_week = was.with_setup(Setup { ..was.setup, serves_at: serving_time + 168h })
+  next_week = was.with_setup(Setup { ..was.setup, serves_at: serving_time + 168h }, day_before)
   expect may_change("sam", was, next_week, time: time)
   expect may_change("sam", fixed(was), ticked_by("sam", fixed(was)), time: time)
 }
@@ -202,7 +210,7 @@ test "an empty plan isn't fixed" {
 test "a meal keeps its measures and its time zone" {
   was = sample_meal()
   setup = each(Setup { ..was.setup, measures: :us }, Setup { ..was.setup, zone: "Asia/Tokyo" })
-  expect not may_change("sam", was, was.with_setup(setup))
+  expect not may_change("sam", was, was.with_setup(setup, day_before))
 }
 
 fn ticked_by(user_id: Str, saved: Meal) -> Meal {

@@ -29,6 +29,7 @@ fn what_fixing_means(meal: MealView, now: Moment) -> Text {
   if not names.is_empty() { text += " {locale.list(names)} won't be baked." }
   if baking.first_on(meal) is some(minute) and words.moment(meal, minute) < now {
     text += " Its first step was due at {words.clock(meal, minute)}, which has already passed."
+    text += " If nobody has begun, first change the kitchen's opening to the present time."
   }
 
   text
@@ -36,12 +37,20 @@ fn what_fixing_means(meal: MealView, now: Moment) -> Text {
 
 pub view ReopenButton(meal: MealView) {
   fn reopen() {
-    detail =
-      "Cooks can change their dishes again, so any dish's time may move. Any ticks are cleared."
+    detail = what_reopening_means(meal, Clock.now())
     if await dialog.confirm("Reopen the plan?", detail: detail, accept: "Reopen it") {
       await Server.fixing.reopen(meal.id)
     }
   }
 
   <button on.click={await reopen()}><Icon name={icons.lock_open}/>"Reopen the plan"</button>
+}
+
+fn what_reopening_means(meal: MealView, now: Moment) -> Text {
+  var text: Text = "Cooks can change their dishes again, so times may move. Any ticks are cleared."
+  if baking.first_on(meal) is some(minute) and words.moment(meal, minute) < now {
+    text += " Dishes that have been started keep their times, but moving the meal moves those too."
+  }
+
+  text
 }

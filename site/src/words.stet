@@ -50,6 +50,7 @@ pub fn reason(why: Reason) -> Text {
 
 pub fn advice(units: Measures, given: Advice) -> List<Text> {
   var lines = List<Text>()
+  if given.is_too_late { lines.push("It's now too late to have it ready in time.") }
   if given.keeps is some(keeps) {
     lines.push("There's room if it can wait {keeps.label.lower_ascii()}.")
   }

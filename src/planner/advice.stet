@@ -4,30 +4,32 @@ import /share/kitchen { Kitchen, Temperature }
 import /share/outcome { Advice }
 import /share/plan { Plan }
 import ./placing
+import ./progress { Progress }
 
-pub fn for_dish(kitchen: Kitchen, plan: Plan, dish: Dish) -> Advice {
+pub fn for_dish(kitchen: Kitchen, so_far: Progress, plan: Plan, dish: Dish) -> Advice {
   Advice {
-    keeps: wait_needed(kitchen, plan, dish),
-    temperatures: heats_with_room(kitchen, plan, dish),
+    keeps: wait_needed(kitchen, so_far, plan, dish),
+    temperatures: heats_with_room(kitchen, so_far, plan, dish),
+    is_too_late: placing.best_fit(kitchen, so_far, dish, Plan()) is none,
   }
 }
 
-fn wait_needed(kitchen: Kitchen, plan: Plan, dish: Dish) -> Keeps? {
+fn wait_needed(kitchen: Kitchen, so_far: Progress, plan: Plan, dish: Dish) -> Keeps? {
   var patient = copy dish
   for keeps in Keeps.all {
     if keeps.minutes <= dish.recipe.keeps.minutes { continue }
     patient.recipe.keeps = keeps
-    if placing.best_fit(kitchen, patient, plan) is not none { return keeps }
+    if placing.best_fit(kitchen, so_far, patient, plan) is not none { return keeps }
   }
 
   none
 }
 
-fn heats_with_room(kitchen: Kitchen, plan: Plan, dish: Dish) -> List<Int> {
+fn heats_with_room(kitchen: Kitchen, so_far: Progress, plan: Plan, dish: Dish) -> List<Int> {
   var found = List<Int>()
   for temperature in Set.of(plan.values().map(bake => bake.temperature)) {
     recipe = moved_to(dish.recipe, temperature) else continue
-    if placing.best_fit(kitchen, Dish { ..dish, recipe }, plan) is not none {
+    if placing.best_fit(kitchen, so_far, Dish { ..dish, recipe }, plan) is not none {
       found.push(temperature)
     }
   }

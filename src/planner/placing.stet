@@ -3,29 +3,41 @@ import /share/dish { Dish, Recipe, Setting }
 import /share/kitchen { Kitchen, Oven }
 import /share/plan { Bake, Plan }
 import ./costs
+import ./progress { Progress }
 import ./racks
 import ./soundness
 
 // A way to bake a dish that's worth a try. `choice` is the position of one of its settings.
 pub data Opening { oven_id: Int, choice: Int, comes_out: Int, cost: Int, wide_first: Bool = false }
 
+// Whether the dish could still be baked in this way, without moving any other.
+pub spec fn is_gap(kitchen: Kitchen, so_far: Progress, dish: Dish, plan: Plan, bake: Bake) -> Bool {
+  soundness.can_join(kitchen, dish, plan, bake) and bake.goes_in >= so_far.soonest(bake.oven_id)
+}
+
 // Returns the cheapest of the openings that the dish fits in.
-pub fn first_fit(kitchen: Kitchen, dish: Dish, plan: Plan, tried: [Opening]) -> Bake? {
-  claim if result is some(bake) { soundness.can_join(kitchen, dish, plan, bake) }
+pub fn first_fit(
+  kitchen: Kitchen,
+  so_far: Progress,
+  dish: Dish,
+  plan: Plan,
+  tried: [Opening],
+) -> Bake? {
+  claim if result is some(bake) { is_gap(kitchen, so_far, dish, plan, bake) }
 
   for opening in tried.sorted_by(it => it.cost) {
-    if fit(kitchen, dish, plan, opening) is some(bake) { return bake }
+    if fit(kitchen, so_far, dish, plan, opening) is some(bake) { return bake }
   }
 
   none
 }
 
-pub fn best_fit(kitchen: Kitchen, dish: Dish, plan: Plan) -> Bake? {
-  first_fit(kitchen, dish, plan, openings(kitchen, dish.recipe, plan))
+pub fn best_fit(kitchen: Kitchen, so_far: Progress, dish: Dish, plan: Plan) -> Bake? {
+  first_fit(kitchen, so_far, dish, plan, openings(kitchen, dish.recipe, plan))
 }
 
-fn fit(kitchen: Kitchen, dish: Dish, plan: Plan, opening: Opening) -> Bake? {
-  claim if result is some(bake) { soundness.can_join(kitchen, dish, plan, bake) }
+fn fit(kitchen: Kitchen, so_far: Progress, dish: Dish, plan: Plan, opening: Opening) -> Bake? {
+  claim if result is some(bake) { is_gap(kitchen, so_far, dish, plan, bake) }
 
   if dish.is_set_aside { return none }
   recipe = dish.recipe
@@ -35,6 +47,7 @@ fn fit(kitchen: Kitchen, dish: Dish, plan: Plan, opening: Opening) -> Bake? {
   goes_in = comes_out - minutes
   (earliest, latest) = times_to_come_out(kitchen, oven, recipe, minutes)
   if temperature > oven.hottest or comes_out < earliest or comes_out > latest { return none }
+  if goes_in < so_far.soonest(oven_id) { return none }
 
   in_oven = bakes_in(plan, oven_id)
   is_wrong_heat = in_oven.any(other => {

@@ -11,7 +11,8 @@ fn placed(
   var plan = Plan()
   for i, other in others { plan[i] = other }
   kitchen = kitchen_of([oven(racks: racks)], minutes_open: minutes_open)
-  found = try best_fit(kitchen, Dish { cook_id: "ann", recipe: added }, plan)
+  found =
+    try best_fit(kitchen, progress.before_opening(), Dish { cook_id: "ann", recipe: added }, plan)
   (found.temperature, found.goes_in, found.comes_out)
 }
 

@@ -4,14 +4,19 @@ import /share/kitchen { Kitchen, Oven }
 import /share/outcome { Outcome, Reason }
 import /share/plan { Bake, Plan }
 import ./advice
+import ./progress { Progress }
 import ./racks
 import ./soundness
 
-pub fn outcome_for(kitchen: Kitchen, plan: Plan, id: Int, dish: Dish) -> Outcome {
+pub fn outcome_for(kitchen: Kitchen, so_far: Progress, plan: Plan, id: Int, dish: Dish) -> Outcome {
   claim result.bake() == plan.get(id)
   claim if result is :left_out(why) { is_true_of(kitchen, dish, why) }
 
-  if plan.get(id) is some(bake) { :baked(bake) } else { :left_out(reason(kitchen, plan, dish)) }
+  if plan.get(id) is some(bake) {
+    :baked(bake)
+  } else {
+    :left_out(reason(kitchen, so_far, plan, dish))
+  }
 }
 
 // Each reason names a need that no oven meets, though one meets all those before it.
@@ -58,7 +63,7 @@ pub proof fn only_lack_of_room_keeps_out_a_bakeable_dish(
 }
 
 // Narrows the ovens down by each thing that the dish needs, and names the first that none has.
-fn reason(kitchen: Kitchen, plan: Plan, dish: Dish) -> Reason {
+fn reason(kitchen: Kitchen, so_far: Progress, plan: Plan, dish: Dish) -> Reason {
   claim is_true_of(kitchen, dish, result)
 
   recipe = dish.recipe
@@ -80,7 +85,7 @@ fn reason(kitchen: Kitchen, plan: Plan, dish: Dish) -> Reason {
   prove every _, oven in kitchen.ovens { not takes(oven, recipe.pan) or tall_enough.has(oven) }
   least = least_minutes(tall_enough, recipe) else return :too_hot
   if least > kitchen.minutes_open { return :too_long(least - kitchen.minutes_open) }
-  :no_room(advice.for_dish(kitchen, plan, dish))
+  :no_room(advice.for_dish(kitchen, so_far, plan, dish))
 }
 
 fn least_minutes(ovens: [Oven], recipe: Recipe) -> Int? {

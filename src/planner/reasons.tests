@@ -4,7 +4,7 @@ import /src/helpers { oven, pie, recipe }
 import ./samples { kitchen_of }
 
 fn why(left: Recipe, ovens: [Oven], minutes_open: Int = 240) -> Reason {
-  reason(kitchen_of(ovens, minutes_open: minutes_open), Plan(), Dish {
+  reason(kitchen_of(ovens, minutes_open: minutes_open), progress.before_opening(), Plan(), Dish {
     cook_id: "ann",
     recipe: left,
   })

@@ -5,10 +5,11 @@
 // order. It doesn't try every arrangement, so in a crowded kitchen it can miss one.
 import random { Rng }
 import /share/dish { Dish }
-import /share/kitchen { Kitchen }
+import /share/kitchen { Kitchen, longest_day }
 import /share/plan { Plan }
 import ./costs
 import ./placing { Opening }
+import ./progress { Progress }
 import ./soundness { is_sound }
 
 // These limit the work for one change. The waiting dishes share the rounds for making room.
@@ -21,38 +22,65 @@ const most_lifted = 5
 // does.
 type Mood = plain | packing | restless
 
-pub fn replan(kitchen: Kitchen, dishes: Map<Int, Dish>, earlier: Plan) -> Plan {
+// `minute` is the present, in the plan's minutes.
+pub fn replan(
+  kitchen: Kitchen,
+  dishes: Map<Int, Dish>,
+  earlier: Plan,
+  minute: Int = -longest_day,
+) -> Plan {
   claim is_sound(kitchen, dishes, result)
   claim earlier.all((id, _) => result.has(id) or not still_stands(kitchen, dishes, earlier, id))
-
-  var plan = copy earlier, dice = random.new(1)
-  plan.retain((id, _) => still_stands(kitchen, dishes, earlier, id))
-  waiting = queue(kitchen, dishes, earlier, plan)
-  spec kept = plan
-  for id in waiting {
-    invariant builds_on(kitchen, dishes, kept, plan)
-
-    rounds = min(rounds_to_make_room / waiting.size, most_rounds_for_a_dish * (plan.size + 1))
-    if not place(kitchen, dishes, edit plan, id, edit dice, :plain) {
-      plan = with_room_for(kitchen, dishes, plan, id, rounds, edit dice)
+  claim every id, bake in result { earlier.get(id) == bake or bake.goes_in >= minute }
+  claim every id, bake in earlier {
+    if bake.goes_in < minute and still_stands(kitchen, dishes, earlier, id) {
+      result.get(id) == bake
     }
   }
 
-  tidy(kitchen, dishes, edit plan, edit dice)
+  var plan = copy earlier, dice = random.new(1)
+  plan.retain((id, _) => still_stands(kitchen, dishes, earlier, id))
+  so_far = Progress(kitchen, plan, minute)
+  waiting = queue(kitchen, so_far, dishes, earlier, plan)
+  spec kept = plan
+  for id in waiting {
+    invariant builds_on(kitchen, so_far, dishes, kept, plan)
+
+    rounds = min(rounds_to_make_room / waiting.size, most_rounds_for_a_dish * (plan.size + 1))
+    if not place(kitchen, so_far, dishes, edit plan, id, edit dice, :plain) {
+      plan = with_room_for(kitchen, so_far, dishes, plan, id, rounds, edit dice)
+    }
+  }
+
+  tidy(kitchen, so_far, dishes, edit plan, edit dice)
 
   // Tidying may have opened a gap.
   for id in waiting {
-    invariant builds_on(kitchen, dishes, kept, plan)
+    invariant builds_on(kitchen, so_far, dishes, kept, plan)
 
-    _ = place(kitchen, dishes, edit plan, id, edit dice, :plain)
+    _ = place(kitchen, so_far, dishes, edit plan, id, edit dice, :plain)
   }
 
   plan
 }
 
-// Each move of the search keeps the plan sound, and keeps a place for every dish that had one.
-spec fn builds_on(kitchen: Kitchen, dishes: Map<Int, Dish>, before: Plan, after: Plan) -> Bool {
-  is_sound(kitchen, dishes, after) and every id, _ in before { after.has(id) }
+// Each move of the search keeps the plan sound, keeps a place for every dish that had one, and
+// leaves the past as it was.
+spec fn builds_on(
+  kitchen: Kitchen,
+  so_far: Progress,
+  dishes: Map<Int, Dish>,
+  before: Plan,
+  after: Plan,
+) -> Bool {
+  is_sound(kitchen, dishes, after)
+    and (every id, _ in before { after.has(id) })
+    and has_same_past(so_far.minute, before, after)
+}
+
+spec fn has_same_past(minute: Int, before: Plan, after: Plan) -> Bool {
+  (every id, bake in before { bake.goes_in >= minute or after.get(id) == bake })
+    and every id, bake in after { bake.goes_in >= minute or before.get(id) == bake }
 }
 
 pub fn still_stands(kitchen: Kitchen, dishes: Map<Int, Dish>, earlier: Plan, id: Int) -> Bool {
@@ -64,10 +92,18 @@ pub fn still_stands(kitchen: Kitchen, dishes: Map<Int, Dish>, earlier: Plan, id:
 
 // The dishes that need a place, and could have one in an empty kitchen. Those that have just lost
 // theirs come first, and otherwise they're in the order that they were added.
-fn queue(kitchen: Kitchen, dishes: Map<Int, Dish>, earlier: Plan, kept: Plan) -> List<Int> {
+fn queue(
+  kitchen: Kitchen,
+  so_far: Progress,
+  dishes: Map<Int, Dish>,
+  earlier: Plan,
+  kept: Plan,
+) -> List<Int> {
   var ids = List<Int>()
   for id, dish in dishes {
-    if not kept.has(id) and placing.best_fit(kitchen, dish, Plan()) is not none { ids.push(id) }
+    if not kept.has(id) and placing.best_fit(kitchen, so_far, dish, Plan()) is not none {
+      ids.push(id)
+    }
   }
 
   ids.sorted_by(id => (not earlier.has(id), id))
@@ -76,6 +112,7 @@ fn queue(kitchen: Kitchen, dishes: Map<Int, Dish>, earlier: Plan, kept: Plan) ->
 // Gives a dish a place if it has none, and returns whether it now has one.
 fn place(
   kitchen: Kitchen,
+  so_far: Progress,
   dishes: Map<Int, Dish>,
   edit plan: Plan,
   id: Int,
@@ -83,14 +120,14 @@ fn place(
   mood: Mood,
 ) -> Bool {
   proved require is_sound(kitchen, dishes, plan)
-  claim builds_on(kitchen, dishes, old plan, plan) and result == plan.has(id)
+  claim builds_on(kitchen, so_far, dishes, old plan, plan) and result == plan.has(id)
 
   if plan.has(id) { return true }
   dish = dishes.get(id) else return false
   var openings = placing.openings(kitchen, dish.recipe, plan)
   if mood is :packing { pack_late(edit openings, edit dice) }
   if mood is :restless { shake(edit openings, edit dice) }
-  plan[id] = placing.first_fit(kitchen, dish, plan, openings) else return false
+  plan[id] = placing.first_fit(kitchen, so_far, dish, plan, openings) else return false
   true
 }
 
@@ -113,6 +150,7 @@ fn shake(edit openings: List<Opening>, edit dice: Rng) {
 // Returns a plan that has the newcomer too, or else the same plan.
 fn with_room_for(
   kitchen: Kitchen,
+  so_far: Progress,
   dishes: Map<Int, Dish>,
   plan: Plan,
   newcomer: Int,
@@ -120,28 +158,34 @@ fn with_room_for(
   edit dice: Rng,
 ) -> Plan {
   proved require is_sound(kitchen, dishes, plan)
-  claim builds_on(kitchen, dishes, plan, result)
+  claim builds_on(kitchen, so_far, dishes, plan, result)
 
   var tried = copy plan
   for _ in 0..rounds {
-    invariant builds_on(kitchen, dishes, plan, tried)
+    invariant builds_on(kitchen, so_far, dishes, plan, tried)
 
-    tried = reshuffled(kitchen, dishes, tried, newcomer, edit dice) else continue
+    tried = reshuffled(kitchen, so_far, dishes, tried, newcomer, edit dice) else continue
     if tried.has(newcomer) { return tried }
   }
 
   plan
 }
 
-fn tidy(kitchen: Kitchen, dishes: Map<Int, Dish>, edit plan: Plan, edit dice: Rng) {
+fn tidy(
+  kitchen: Kitchen,
+  so_far: Progress,
+  dishes: Map<Int, Dish>,
+  edit plan: Plan,
+  edit dice: Rng,
+) {
   proved require is_sound(kitchen, dishes, plan)
-  claim builds_on(kitchen, dishes, old plan, plan)
+  claim builds_on(kitchen, so_far, dishes, old plan, plan)
 
   var lowest = costs.of_plan(kitchen, dishes, plan)
   for _ in 0..rounds_to_tidy_a_dish * plan.size {
-    invariant builds_on(kitchen, dishes, old plan, plan)
+    invariant builds_on(kitchen, so_far, dishes, old plan, plan)
 
-    tried = reshuffled(kitchen, dishes, plan, none, edit dice) else continue
+    tried = reshuffled(kitchen, so_far, dishes, plan, none, edit dice) else continue
     cost = costs.of_plan(kitchen, dishes, tried)
     if cost < lowest { (plan, lowest) = (tried, cost) }
   }
@@ -151,15 +195,16 @@ fn tidy(kitchen: Kitchen, dishes: Map<Int, Dish>, edit plan: Plan, edit dice: Rn
 // if one that had a place is left without.
 fn reshuffled(
   kitchen: Kitchen,
+  so_far: Progress,
   dishes: Map<Int, Dish>,
   plan: Plan,
   newcomer: Int?,
   edit dice: Rng,
 ) -> Plan? {
   proved require is_sound(kitchen, dishes, plan)
-  claim if result is some(after) { builds_on(kitchen, dishes, plan, after) }
+  claim if result is some(after) { builds_on(kitchen, so_far, dishes, plan, after) }
 
-  var lifted = choose_to_lift(plan, edit dice), tried = copy plan
+  var lifted = choose_to_lift(so_far, plan, edit dice), tried = copy plan
   tried.retain((id, _) => not lifted.has(id))
   if newcomer is some(id) {
     lifted.insert(dice.below(2) * dice.below(lifted.size + 1), id)
@@ -167,10 +212,12 @@ fn reshuffled(
 
   mood = Mood.all[dice.below(Mood.all.size)]
   for at, id in lifted {
-    invariant is_sound(kitchen, dishes, tried)
+    invariant is_sound(kitchen, dishes, tried) and has_same_past(so_far.minute, plan, tried)
     invariant every other, _ in plan { tried.has(other) or lifted[at..].has(other) }
 
-    if not place(kitchen, dishes, edit tried, id, edit dice, mood) and plan.has(id) { return none }
+    if not place(kitchen, so_far, dishes, edit tried, id, edit dice, mood) and plan.has(id) {
+      return none
+    }
   }
 
   tried
@@ -178,8 +225,10 @@ fn reshuffled(
 
 // Chooses either a few dishes from anywhere, or else all that one oven bakes at one heat and a few
 // more, since a heat is only freed when all of its dishes move.
-fn choose_to_lift(plan: Plan, edit dice: Rng) -> List<Int> {
-  var ids = plan.keys()
+fn choose_to_lift(so_far: Progress, plan: Plan, edit dice: Rng) -> List<Int> {
+  claim every id in result { plan.get(id) is some(bake) and not so_far.has_started(bake) }
+
+  var ids = plan.keys().filter(id => not so_far.has_started(plan[id]))
   dice.shuffle(edit ids)
   first = plan[ids.first() else return []]
   var lifted = List<Int>()

@@ -1,7 +1,9 @@
 // Changes to a meal after its kitchen has opened.
 import calls { Edit, Seen }
-import random
+import random { Rng }
+import test_tabs { css }
 import server/scenarios { wait }
+import /share/dish { Recipe }
 import /share/timetable { Step }
 import ../account { joined, signed_in }
 import ../dishes
@@ -33,13 +35,16 @@ test "when an oven breaks at four, the turkey in the other one keeps its time" {
   })
 }
 
-test "a dish that would have had to go in already is left out, and a quicker one isn't" {
+test "a dish that would have had to go in already is left out, and a quicker one isn't"
+    with test_tabs {
   play(() => {
     Supper { id, ann, .. } = busy_supper()
     wait_until("17:25:30")
     _ = bring(ann, id, recipe("Gratin", [(200, 35)]))
     _ = bring(ann, id, recipe("Rolls", [(200, 34)]))
     expect baking(ann, id)[3..] == [("Rolls", 200, -34, 0)]
+    expect ann.open_tab("/meals/{id}").texts(css(".advice"))
+      == ["It's now too late to have it ready in time."]
   })
 }
 
@@ -52,6 +57,29 @@ test "a meal that's brought forward leaves out what there's no longer time for" 
   })
 }
 
+test "a steward who is behind is told how to plan again from now, and that works" with test_tabs {
+  play(() => {
+    Supper { id, steward, .. } = busy_supper()
+    fix_plan(steward, id)
+    wait_until("16:30:00")
+    tab = steward.open_tab("/meals/{id}")
+    tab.click("Reopen the plan")
+    expect tab.has_text(css("dialog"), "moving the meal moves those too")
+    tab.click("Reopen it")
+    tab.click("Fix the plan")
+    expect tab.has_text(css("dialog"), "change the kitchen's opening to the present time")
+
+    later = supper(opens: "16:35", serves: "18:30")
+    _ = steward.send(Server.meals.update(id, Edit.of(supper(), later)))
+    expect baking(steward, id).size == 3 and shown(steward, id).steps[0].step.minute == -115
+  })
+}
+
+// Long rests spread the dishes through the day, so that ovens are switched off between them.
+fn drawn_dish(edit dice: Rng) -> Recipe {
+  Recipe { ..drawn_recipe(edit dice), rest_minutes: 25 * dice.below(7) }
+}
+
 // The steps that were due before that minute, apart from those of the oven that broke.
 fn past(meal: MealView, minute: Int, broken_id: Int?) -> List<Step> {
   meal.steps.map(it => it.step).filter(it => it.minute < minute and it.oven_id != broken_id)
@@ -62,12 +90,12 @@ fn past(meal: MealView, minute: Int, broken_id: Int?) -> List<Step> {
 // heat.
 test "whatever is changed during the day, the steps that were due stay as they were" {
   set_time_limit(2m)
-  var dice = random.new(each(0..12))
+  var dice = random.new(each(0..24))
   play(() => {
     (steward, cooks) = (signed_in("admin"), ["ann", "bo", "cy"].map(name => joined(name)))
     id = add_meal(steward)
     for it in hall_ovens() { steward.send(Server.ovens.add(id, it)) }
-    for _ in 0..3 + dice.below(8) { _ = bring(steward, id, drawn_recipe(edit dice)) }
+    for _ in 0..3 + dice.below(8) { _ = bring(steward, id, drawn_dish(edit dice)) }
     wait_until("14:00:30")
     var minute = -239
     for turn in 0..30 {
@@ -88,7 +116,7 @@ test "whatever is changed during the day, the steps that were due stay as they w
             steward.send(Server.dishes.set_aside(id, it.id, Seen.of(it.recipe)))
           }
         }
-        else => _ = bring(cook, id, drawn_recipe(edit dice))
+        else => _ = bring(cook, id, drawn_dish(edit dice))
       }
 
       expect past(shown(steward, id), minute, broken_id) == past(was, minute, broken_id)
