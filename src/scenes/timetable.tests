@@ -5,7 +5,7 @@ import server/scenarios { wait }
 import /share/dish { Pan, Recipe }
 import ../account { signed_in }
 import ../fixing
-import ../helpers { add_supper, bring, busy_supper, fix_plan, recipe }
+import ../helpers { add_supper, bring, busy_supper, fix_plan, recipe, wait_until }
 import ../main { play }
 
 with scenarios, test_tabs
@@ -100,6 +100,24 @@ test "the countdown begins three hours before the first step, and only for a fix
 
     supper.steward.send(Server.fixing.reopen(supper.id))
     wait(15s)
+    expect tab.count(css(".up-next")) == 0
+  })
+}
+
+test "the countdown calls for the dishes that come out as the meal is served" {
+  play(() => {
+    supper = busy_supper()
+    fix_plan(supper.steward, supper.id)
+    wait_until("17:59:10")
+    tab = supper.bo.open_tab("/meals/{supper.id}/timetable")
+    tab.click("Only my dishes")
+    tab.click("Put Roast in Range at 5:20 PM")
+    expect tab.texts(css(".up-next > *")) == ["In 1 min, at 6:00 PM", "Take Roast out of Range"]
+    wait(1m)
+    expect tab.texts(css(".up-next > *")) == ["Now, at 6:00 PM", "Take Roast out of Range"]
+    wait(1m)
+    expect tab.texts(css(".up-next > *")) == ["Overdue", "1 earlier step isn't ticked off."]
+    tab.click("Take Roast out of Range at 6:00 PM")
     expect tab.count(css(".up-next")) == 0
   })
 }
