@@ -1,12 +1,14 @@
 // What the timetable says, against lists that were worked out by hand.
+import random
 import test_tabs { css }
 import time
 import server/scenarios { wait }
 import /share/dish { Pan, Recipe }
 import ../account { signed_in }
 import ../fixing
-import ../helpers { add_supper, bring, busy_supper, fix_plan, recipe, wait_until }
+import ../helpers { add_supper, bring, busy_supper, fix_plan, recipe, shown, wait_until }
 import ../main { play }
+import ../ticks { StepId }
 
 with scenarios, test_tabs
 
@@ -119,5 +121,46 @@ test "the countdown calls for the dishes that come out as the meal is served" {
     expect tab.texts(css(".up-next > *")) == ["Overdue", "1 earlier step isn't ticked off."]
     tab.click("Take Roast out of Range at 6:00 PM")
     expect tab.count(css(".up-next")) == 0
+  })
+}
+
+// Which steps get ticked is drawn. The screen is read as each is due, and just before and after.
+test "a step that isn't ticked is called for when it's due, and counted once it's late" {
+  set_time_limit(2m)
+  var dice = random.new(each(0..4))
+  play(() => {
+    supper = busy_supper()
+    fix_plan(supper.steward, supper.id)
+    meal = shown(supper.ann, supper.id)
+    var to_do = List<Int>()
+    for it in meal.steps {
+      if dice.below(3) == 0 {
+        to_do.push(it.step.minute)
+      } else {
+        step = StepId { meal_id: meal.id, revision: meal.revision, position: it.position }
+        supper.ann.send(Server.ticks.set(step, true))
+      }
+    }
+
+    wait_until("16:00:00")
+    tab = supper.ann.open_tab("/meals/{supper.id}/timetable")
+    near_steps = meal.steps.flat_map(it => [-1, 0, 1].map(off => it.step.minute + off))
+    for minute in Set.of(near_steps + [180, 181]) {
+      wait(meal.serves_at + 1m * minute + 30s - Clock.now())
+
+      // Three hours after the meal, it's over.
+      late = to_do.count(it => it < minute <= 180)
+      expect tab.count(css(".up-next.due p")) == to_do.count(it => it == minute)
+      expect tab.texts(css(".up-next small")).map(it => it.cut(' ').0.to_int())
+        == [some(late)].filter(it => it != 0)
+    }
+  })
+}
+
+test "a meal that was never fixed has no countdown as it's served" {
+  play(() => {
+    supper = busy_supper()
+    wait_until("18:00:10")
+    expect supper.ann.open_tab("/meals/{supper.id}/timetable").count(css(".up-next")) == 0
   })
 }
