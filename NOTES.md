@@ -45,4 +45,4 @@ The timetable:
 - A cook who changes their own dish can lose its place, and a steward who changes the kitchen can cost any dish its place.
 - A dish that's set aside stays so when its cook changes it. One that's brought back waits for room like any other.
 - Anyone who may tick a step may untick one.
-- While the plan is fixed, the timetable counts down to the next step once that's within three hours, by the device's clock.
+- While the plan is fixed, the timetable counts down to the next step once that's within three hours, by the device's clock. It says how many steps are overdue, until three hours after the meal.

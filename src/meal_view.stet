@@ -22,11 +22,12 @@ pub data ListedDish { key id: Int, recipe: Recipe, cook: Text, is_mine: Bool, ou
 // `done_by` is the name of whoever ticked it off.
 pub data ListedStep { key position: Int, step: Step, done_by: Text? }
 
-// `why_closed` is none while cooks can change their dishes.
+// `why_closed` is none while cooks can change their dishes. A served meal may be fixed or not.
 pub data MealView {
   id: Text,
   revision: Int,
   stage: Stage,
+  is_fixed: Bool,
   details: Details,
   measures: Measures,
   zone: Text,
@@ -55,6 +56,7 @@ export query of(user: User, db: State, now: Now, id: Text) -> MealView {
     id,
     revision: saved.revision,
     stage: saved.stage(now),
+    is_fixed: saved.is_fixed,
     details: Details(setup),
     measures: setup.measures,
     zone: setup.zone,

@@ -133,7 +133,7 @@ fn Model.act(edit self, client: TestClient, who: Int, action: Action, at: Int, e
 }
 
 fn Model.check(self, who: Int, seen: MealView) {
-  expect seen.details == @details
+  expect seen.details == @details and seen.is_fixed == @is_fixed
   expect seen.stage == if @is_served { :served } else if @is_fixed { :fixed } else { :open }
   expect seen.dishes.map(it => (it.id, it.cook, it.is_mine, it.recipe, it.outcome is :baked(_)))
     == @dishes.map(it => (it.id, names[it.cook], it.cook == who, it.recipe, not it.is_set_aside))

@@ -16,7 +16,7 @@ view TimetableScreen(id: Text, edit only_mine: Bool = false) at "/meals/{id}/tim
   <MealFrame meal={@meal}>
     <button on.click={Window.print()}><Icon name={icons.printer}/>"Print"</button>
   </MealFrame>
-  if @meal.stage is :fixed { <UpNext meal={@meal} steps={@steps}/> }
+  if @meal.is_fixed { <UpNext meal={@meal} steps={@steps}/> }
   <LeftOut meal={@meal}/>
   if @meal.steps.is_empty() {
     <p class="empty">"The timetable appears here once a dish has a place."</p>

@@ -3,7 +3,7 @@ import ../../src/meal_view { ListedStep, MealView }
 import ./instructions
 import ./words
 
-// The countdown appears once the next step is this near.
+// The countdown appears once the next step is this near, and goes this long after the meal.
 const minutes_of_notice = 180
 
 pub view UpNext(meal: MealView, steps: [ListedStep]) {
@@ -19,16 +19,20 @@ pub view UpNext(meal: MealView, steps: [ListedStep]) {
     }
   }
 
-  due = @to_do.first_where(it => it.minute >= @minute)?.minute else return
+  next = @to_do.first_where(it => 0 <= it.minute - @minute <= minutes_of_notice)?.minute
 
-  if due - @minute > minutes_of_notice { return }
-  <div class="up-next" class.due={due == @minute} role="status">
-    <h2>
-      if due == @minute { "Now" } else { "In {words.length(due - @minute)}" }
-      ", at {words.clock(meal, due)}"
-    </h2>
-    for i, step in @to_do.filter(it => it.minute == due) key i {
-      <p>{instructions.title(meal, step)}</p>
+  if @minute > minutes_of_notice or (next is none and @late == 0) { return }
+  <div class="up-next" class.due={next == @minute} role="status">
+    if next is some(due) {
+      <h2>
+        if due == @minute { "Now" } else { "In {words.length(due - @minute)}" }
+        ", at {words.clock(meal, due)}"
+      </h2>
+      for i, step in @to_do.filter(it => it.minute == due) key i {
+        <p>{instructions.title(meal, step)}</p>
+      }
+    } else {
+      <h2>"Overdue"</h2>
     }
     if @late > 0 {
       <small>"{@late.with_noun("earlier step isn't", "earlier steps aren't")} ticked off."</small>
