@@ -10,6 +10,7 @@ import ./helpers {
 import ./main { play }
 import ./meals
 import ./ovens
+import ./ticks { StepId }
 
 with scenarios
 
@@ -132,5 +133,25 @@ test "the steward is warned if the plan should already have begun" with test_tab
       css("dialog"),
       "Its first step was due at 4:05 PM, which has already passed.",
     )
+  })
+}
+
+test "a reopening that arrives late doesn't undo a newer plan, or clear its ticks" with test_tabs {
+  play(() => {
+    Supper { id, steward, ann, .. } = busy_supper()
+    fix_plan(steward, id)
+    (slow, quick) = (steward.open_tab("/meals/{id}"), signed_in("admin").open_tab("/meals/{id}"))
+    slow.click("Reopen the plan")
+    slow.set_network(:late_request(10s))
+    slow.click("Reopen it")
+
+    quick.click("Reopen the plan")
+    quick.click("Reopen it")
+    steward.send(Server.ovens.add(id, oven(name: "Spare")))
+    fix_plan(steward, id)
+    first = StepId { meal_id: id, revision: shown(ann, id).revision, position: 0 }
+    ann.send(Server.ticks.set(first, true))
+    wait(1m)
+    expect shown(ann, id).is_fixed and shown(ann, id).steps[0].done_by == "ann"
   })
 }
