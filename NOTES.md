@@ -14,7 +14,7 @@ Who may see and do what:
 - Only a steward adds or deletes a meal, sets its times, lists its ovens, sets a dish aside, or fixes or reopens its plan. An admin is a steward who also gives out roles. Stewards can bring dishes too.
 - Only its cook adds, changes or withdraws a dish.
 - While a plan is fixed, its dishes, ovens and times don't change. A fixed meal can't be deleted until it's reopened or served.
-- A steward fixes only the plan that they were looking at.
+- A steward fixes or reopens only the plan that they were looking at.
 - Only a steward or a cook with a dish in the meal ticks off its steps, and only once the plan is fixed. A tick has the name of whoever made it, and a step that's ticked twice keeps the first name.
 
 The plan:

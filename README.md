@@ -42,7 +42,7 @@ Of every change that the server can save (src/state.stet):
 - A dish that has a place keeps one, unless that dish, the ovens or the time that the kitchen is open for changes, or the meal is brought forward so that its kitchen is open already.
 - No dish is given a time that has passed. One that's past its time to go in stays as it is, unless the change is to that dish or its oven, or shortens the kitchen's hours. Neither covers a change of the serving time, which moves the whole plan.
 - Only a steward, or a cook with a dish in the meal, ticks off its steps. A tick has the name of whoever made it first.
-- Each change to a meal's setup, dishes or plan is a new revision. Fixing a plan and ticking a step only succeed on the revision that the page sent.
+- Each change to a meal's setup, dishes or plan is a new revision. Fixing a plan, reopening it and ticking a step only succeed on the revision that the page sent.
 
 The proofs stop at the server's reply, and say nothing of a call that panics. They take Stet's own libraries on trust, such as its store and its sign-in. The rules about changes don't cover rows that another release saved.
 

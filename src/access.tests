@@ -141,7 +141,8 @@ fn cook_for(user: TestClient, meal_id: Str, name: Str) {
 fn run_a_meal(user: TestClient, admin: TestClient, name: Str) {
   (meal_id, buns) = (add_supper(admin), recipe("Buns of {name}", [(200, 15)]))
   admin.send(Server.dishes.set_aside(meal_id, bring(user, meal_id, buns), Seen.of(buns)))
-  _ = bring(user, meal_id, recipe("Bread of {name}", [(220, 30)]))
+  bread = recipe("Bread of {name}", [(220, 30)])
+  admin.send(Server.dishes.bring_back(meal_id, bring(user, meal_id, bread), Seen.of(bread)))
   fix_plan(admin, meal_id)
   user.send(Server.ticks.set(first_step(user, meal_id), true))
 }

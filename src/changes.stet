@@ -71,7 +71,7 @@ pub fn keeps_fixed_plan(was: read Meal?, now: read Meal?) -> Bool {
   (not before.is_fixed and not after.is_fixed) or is_same_plan(before, after)
 }
 
-// Fixing a plan, deleting a meal and ticking a step all go by the revision that the person saw.
+// Fixing or reopening a plan, deleting a meal and ticking a step go by the revision that was seen.
 pub fn counts_revisions(was: read Meal?, now: read Meal?) -> Bool {
   (some(before), some(after)) = (was, now) else return true
   after.revision > before.revision

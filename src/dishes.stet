@@ -56,9 +56,17 @@ export mutation set_aside(
   db.meals.put(meal_id, saved.with_dish(id, Dish { ..found, is_set_aside: true }, tx.now))
 }
 
-export mutation bring_back(steward: Staff, edit db: State, edit tx: Tx, meal_id: Text, id: Int) {
+export mutation bring_back(
+  steward: Staff,
+  edit db: State,
+  edit tx: Tx,
+  meal_id: Text,
+  id: Int,
+  seen: Seen<Recipe>,
+) {
   saved = access.meal_to_arrange(db, steward, meal_id, tx.now)
   found = access.any_dish(saved, id)
+  seen.check_unchanged(found.recipe)
   if not found.is_set_aside { return }
   check_room(saved)
   db.meals.put(meal_id, saved.with_dish(id, Dish { ..found, is_set_aside: false }, tx.now))

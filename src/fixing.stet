@@ -25,8 +25,15 @@ export mutation fix(steward: Staff, edit db: State, edit tx: Tx, id: Text, revis
   db.meals.put(id, Meal { ..saved, is_fixed: true })
 }
 
-export mutation reopen(steward: Staff, edit db: State, edit tx: Tx, id: Text) {
+// `revision` is the one that the steward saw, so a plan that's been fixed since keeps its ticks.
+export mutation reopen(steward: Staff, edit db: State, edit tx: Tx, id: Text, revision: Seen<Int>) {
+  claim if succeeds { (old db).meals.row(id)?.revision == revision.value }
+
   saved = access.meal_to_manage(db, steward, id)
   access.check_not_served(saved, tx.now)
+  revision.check_unchanged(
+    saved.revision,
+    message: "The plan has just changed. Look it over first.",
+  )
   db.meals.put(id, Meal { ..saved, is_fixed: false, ticks: Map() })
 }

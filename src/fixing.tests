@@ -5,7 +5,7 @@ import server/scenarios { kill, start, wait }
 import ./account { signed_in }
 import ./dishes
 import ./helpers {
-  Supper, add_supper, baking, bring, busy_supper, fix_plan, oven, pie, shown, supper,
+  Supper, add_supper, baking, bring, busy_supper, fix_plan, oven, pie, reopen_plan, shown, supper,
 }
 import ./main { play }
 import ./meals
@@ -43,7 +43,7 @@ test "nothing in a fixed plan changes, even after a restart, until it's reopened
     }
 
     expect baking(ann, id) == planned
-    steward.send(Server.fixing.reopen(id))
+    reopen_plan(steward, id)
     _ = bring(ann, id, pie())
   })
 }
@@ -54,10 +54,10 @@ test "a cook can't fix or reopen a plan, and nor can anyone once it's served" {
     expect fix_plan(ann, id) fails e and e.kind is :forbidden
     expect fix_plan(steward, add_supper(steward)) fails e and e.message.contains("nothing to fix")
     fix_plan(steward, id)
-    expect ann.send(Server.fixing.reopen(id)) fails e and e.kind is :forbidden
+    expect reopen_plan(ann, id) fails e and e.kind is :forbidden
 
     wait(24h * 6)
-    expect steward.send(Server.fixing.reopen(id)) fails e and e.message.contains("been served")
+    expect reopen_plan(steward, id) fails e and e.message.contains("been served")
     steward.send(Server.meals.delete(id, Seen.of(shown(steward, id).revision)))
   })
 }

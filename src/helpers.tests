@@ -71,6 +71,10 @@ pub fn fix_plan(steward: TestClient, id: Str) {
   steward.send(Server.fixing.fix(id, Seen.of(shown(steward, id).revision)))
 }
 
+pub fn reopen_plan(steward: TestClient, id: Str) {
+  steward.send(Server.fixing.reopen(id, Seen.of(shown(steward, id).revision)))
+}
+
 pub data Supper { id: Text, steward: TestClient, ann: TestClient, bo: TestClient }
 
 // A meal whose best plan is plain to see. Ann's cake goes in at 4:20 and comes out at 5:10, since

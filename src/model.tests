@@ -99,7 +99,7 @@ fn Model.act(edit self, client: TestClient, who: Int, action: Action, at: Int, e
       @dishes[at].is_set_aside = true
     }
     :bring_back => {
-      client.send(Server.dishes.bring_back(@id, dish_id))
+      client.send(Server.dishes.bring_back(@id, dish_id, Seen.of(seen)))
       @dishes[at].is_set_aside = false
     }
     :move => {
@@ -112,7 +112,7 @@ fn Model.act(edit self, client: TestClient, who: Int, action: Action, at: Int, e
       @is_fixed = true
     }
     :reopen => {
-      client.send(Server.fixing.reopen(@id))
+      client.send(Server.fixing.reopen(@id, Seen.of(step.revision)))
       @is_fixed = false
       @ticks.clear()
     }

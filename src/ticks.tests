@@ -2,8 +2,7 @@ import tasks
 import test_tabs { css }
 import server/scenarios { TestClient, kill, start, wait }
 import ./account { joined }
-import ./fixing
-import ./helpers { Supper, bring, busy_supper, fix_plan, pie, shown }
+import ./helpers { Supper, bring, busy_supper, fix_plan, pie, reopen_plan, shown }
 import ./main { play }
 
 with scenarios
@@ -33,7 +32,7 @@ test "a tick has its first ticker's name, and lasts until it's undone or the pla
     start([])
     expect ticked(bo, id) == [(0, "ann"), (2, "Admin")]
 
-    steward.send(Server.fixing.reopen(id))
+    reopen_plan(steward, id)
     fix_plan(steward, id)
     expect ticked(bo, id).is_empty()
   })
@@ -59,7 +58,7 @@ test "a tick from an old timetable doesn't land on a step of the new one" {
     Supper { id, steward, ann, .. } = busy_supper()
     fix_plan(steward, id)
     stale = step_id(ann, id, 5)
-    steward.send(Server.fixing.reopen(id))
+    reopen_plan(steward, id)
     _ = bring(ann, id, pie())
     fix_plan(steward, id)
     expect ann.send(Server.ticks.set(stale, true)) fails e and e.message.contains("has changed")

@@ -21,7 +21,7 @@ pub view AsideButton(meal: MealView, dish: ListedDish) {
     <button
       class="small"
       aria-label="Bring back {dish.recipe.name}"
-      on.click={await Server.dishes.bring_back(meal.id, dish.id)}
+      on.click={await Server.dishes.bring_back(meal.id, dish.id, @decision.seen)}
     >
       "Bring back"
     </button>

@@ -36,10 +36,12 @@ fn what_fixing_means(meal: MealView, now: Moment) -> Text {
 }
 
 pub view ReopenButton(meal: MealView) {
+  live decision = calls.deciding_on(meal.revision)
+
   fn reopen() {
     detail = what_reopening_means(meal, Clock.now())
     if await dialog.confirm("Reopen the plan?", detail: detail, accept: "Reopen it") {
-      await Server.fixing.reopen(meal.id)
+      await Server.fixing.reopen(meal.id, @decision.seen)
     }
   }
 

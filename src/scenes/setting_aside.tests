@@ -43,13 +43,15 @@ test "only a steward brings a dish back, and not once the plan is fixed" {
     setting_aside = Server.dishes.set_aside(id, ham, Seen.of(roast("Ham")))
     expect ann.send(setting_aside) fails e and e.kind is :forbidden
     steward.send(setting_aside)
-    expect ann.send(Server.dishes.bring_back(id, ham)) fails e and e.kind is :forbidden
+    expect ann.send(Server.dishes.bring_back(id, ham, Seen.of(roast("Ham")))) fails e
+      and e.kind is :forbidden
     _ = ann.send(Server.dishes.update(id, ham, Edit.of(roast("Ham"), roast("Gammon"))))
     expect steward.send(setting_aside) fails e and e.code == "changed_elsewhere"
     expect shown(ann, id).dishes[0].outcome == :left_out(:set_aside)
 
     fix_plan(steward, id)
-    expect steward.send(Server.dishes.bring_back(id, ham)) fails e and e.message.contains("Reopen")
+    expect steward.send(Server.dishes.bring_back(id, ham, Seen.of(roast("Gammon")))) fails e
+      and e.message.contains("Reopen")
     expect steward.send(Server.dishes.set_aside(id, turkey, Seen.of(roast("Turkey")))) fails e
       and e.message.contains("Reopen")
   })
@@ -67,7 +69,7 @@ test "a dish that's set aside doesn't count toward a full meal" {
     steward.send(Server.dishes.set_aside(id, 1, Seen.of(roast("Ham"))))
     expect bring(signed_in("a"), id, roast("Turkey")) fails e and e.message.contains("up to 12")
     _ = bring(steward, id, roast("Turkey"))
-    expect steward.send(Server.dishes.bring_back(id, 1)) fails e
+    expect steward.send(Server.dishes.bring_back(id, 1, Seen.of(roast("Ham")))) fails e
       and e.message.contains("has 60 dishes")
   })
 }

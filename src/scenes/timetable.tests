@@ -5,8 +5,9 @@ import time
 import server/scenarios { wait }
 import /share/dish { Pan, Recipe }
 import ../account { signed_in }
-import ../fixing
-import ../helpers { add_supper, bring, busy_supper, fix_plan, recipe, shown, wait_until }
+import ../helpers {
+  add_supper, bring, busy_supper, fix_plan, recipe, reopen_plan, shown, wait_until,
+}
 import ../main { play }
 import ../ticks { StepId }
 
@@ -100,7 +101,7 @@ test "the countdown begins three hours before the first step, and only for a fix
     wait(1m)
     expect tab.texts(css(".up-next h2")) == ["In 3 h, at 4:05 PM"]
 
-    supper.steward.send(Server.fixing.reopen(supper.id))
+    reopen_plan(supper.steward, supper.id)
     wait(15s)
     expect tab.count(css(".up-next")) == 0
   })

@@ -7,10 +7,9 @@ import /share/dish { Recipe }
 import /share/timetable { Step }
 import ../account { joined, signed_in }
 import ../dishes
-import ../fixing
 import ../helpers {
-  Supper, add_meal, baking, bring, busy_feast, busy_supper, fix_plan, oven, recipe, shown, supper,
-  wait_until,
+  Supper, add_meal, baking, bring, busy_feast, busy_supper, fix_plan, oven, recipe, reopen_plan,
+  shown, supper, wait_until,
 }
 import ../main { play }
 import ../meal_view { MealView }
@@ -28,7 +27,7 @@ test "when an oven breaks at four, the turkey in the other one keeps its time" {
     started = baking(steward, id).filter(it => it.2 < -120)
     expect started.map(it => it.0) == ["Roast turkey"]
 
-    steward.send(Server.fixing.reopen(id))
+    reopen_plan(steward, id)
     broken = shown(steward, id).ovens[1]
     steward.send(Server.ovens.remove(id, broken.id, Seen.of(broken.oven)))
     expect baking(steward, id).filter(it => it.2 < -120) == started
