@@ -34,3 +34,10 @@ test "a tall dish takes away the rack above it" {
   expect load(2, [half, half, half, tall]).size == 3
   expect load(3, [tall, tall, half]) == [(3, 0, 0), (3, 30, 0), (1, 0, 0)]
 }
+
+test "a pan goes to the right of one pan and in front of another" {
+  narrow = Spot { rack: 1, left: 0, back: 0, width: 15, depth: 40, is_tall: false }
+  square = Spot { ..narrow, left: 30, width: 30, depth: 30 }
+  found = free_spot(oven(racks: 1), Pan { width: 45, depth: 10 }, [narrow, square], false)
+  expect found == Spot { ..narrow, left: 15, back: 30, width: 45, depth: 10 }
+}
