@@ -7,10 +7,9 @@ import ./soundness
 // `others` are the pans that will be in the oven at any time while this one is. The pan is tried
 // both ways round, and `wide_first` says which way to begin with.
 pub fn free_spot(oven: Oven, pan: Pan, others: [Spot], wide_first: Bool) -> Spot? {
-  claim if result is some(spot) {
-    soundness.is_shape_of(pan, spot)
-      and soundness.is_on_rack(oven, spot)
-      and others.all(other => soundness.are_clear(spot, other))
+  claim match result {
+    some(spot) => is_free(oven, pan, others, spot)
+    none => every spot: Spot { not is_free(oven, pan, others, spot) }
   }
 
   // A pan that isn't tall always finds a place in an empty oven, if it's small enough.
@@ -28,6 +27,12 @@ pub fn free_spot(oven: Oven, pan: Pan, others: [Spot], wide_first: Bool) -> Spot
   }
 
   none
+}
+
+pub spec fn is_free(oven: Oven, pan: Pan, others: [Spot], spot: Spot) -> Bool {
+  soundness.is_shape_of(pan, spot)
+    and soundness.is_on_rack(oven, spot)
+    and others.all(other => soundness.are_clear(spot, other))
 }
 
 pub spec fn holds(oven: Oven, pan: Pan) -> Bool {

@@ -6,7 +6,7 @@
 import random { Rng }
 import /share/dish { Dish }
 import /share/kitchen { Kitchen, longest_day }
-import /share/plan { Plan }
+import /share/plan { Bake, Plan }
 import ./costs
 import ./placing { Opening }
 import ./progress { Progress }
@@ -35,6 +35,13 @@ pub fn replan(
   claim every id, bake in earlier {
     if bake.goes_in < minute and still_stands(kitchen, dishes, earlier, id) {
       result.get(id) == bake
+    }
+  }
+
+  // Until the kitchen opens, a dish is only left out if others would have to move for it.
+  claim if minute <= -kitchen.minutes_open {
+    every id, dish in dishes {
+      result.has(id) or every bake: Bake { not soundness.can_join(kitchen, dish, result, bake) }
     }
   }
 
