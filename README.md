@@ -22,6 +22,7 @@ Of every plan that the planner makes (src/planner/promises.stet):
 - Each pan is given room of its own shape. None hangs off its rack, and no two are in the same place at once. Nothing is on the rack above a tall dish.
 - Dishes that are in an oven together share its temperature, and one that bakes alone has no company.
 - There's time to preheat after the kitchen opens, and to change the heat between dishes. Each dish is out in time to rest, and waits no longer than its cook allows.
+- Until the kitchen opens, a dish is only left out if the plan has no gap for it: no oven, temperature, time and spot where it could bake without moving another dish (src/planner/search.stet).
 
 Of every such plan's timetable (share/timetable_rules.stet and src/planner/following.stet):
 - Each planned dish goes in once and comes out once, at the plan's times and in its oven. No other dish is moved.
@@ -52,7 +53,7 @@ The proofs stop at the server's reply, and say nothing of a call that panics. Th
 - That only a steward sets someone else's name. That one isn't proved.
 
 ## What's only tested
-- **That a dish gets a place when there is one.** A planner that left every dish out would pass the proofs about plans. The search doesn't try every arrangement, so in a crowded kitchen it can miss one, and "no room" only means that it found none. These tests fail if it gets worse:
+- **That other dishes are moved to make room, when they could be.** The search doesn't try every arrangement, so in a crowded kitchen it can miss one, and "no room" only means that it found none. These tests fail if it gets worse:
   - On 300 small meals it misses nothing that an exhaustive search finds. 100 of them have two ovens, pans of many sizes, and dishes that are tall or bake alone.
   - When a finished plan's dishes are added to a new meal in another order, some are left out in 2 of 30 meals that began with 12 dishes, and 6 of 30 that began with 20.
   - Of 320 pans that exactly fill the racks of two ovens, it leaves out 8.

@@ -7,6 +7,8 @@ import ./progress { Progress }
 import ./racks
 import ./soundness
 
+part proofs/placing
+
 // A way to bake a dish that's worth a try. `choice` is the position of one of its settings.
 pub data Opening { oven_id: Int, choice: Int, comes_out: Int, cost: Int, wide_first: Bool = false }
 
@@ -15,29 +17,67 @@ pub spec fn is_gap(kitchen: Kitchen, so_far: Progress, dish: Dish, plan: Plan, b
   soundness.can_join(kitchen, dish, plan, bake) and bake.goes_in >= so_far.soonest(bake.oven_id)
 }
 
-// Returns the cheapest of the openings that the dish fits in.
+pub spec fn has_no_gap(kitchen: Kitchen, so_far: Progress, dish: Dish, plan: Plan) -> Bool {
+  if takes_time(plan) {
+    every bake: Bake { not is_gap(kitchen, so_far, dish, plan, bake) }
+  }
+}
+
+// This is so of every sound plan.
+spec fn takes_time(plan: Plan) -> Bool {
+  every _, it in plan { it.goes_in < it.comes_out }
+}
+
+// Returns the cheapest of the openings that the dish fits in. Unless `is_thorough`, its pan is only
+// tried in corners, which packs a rack better.
 pub fn first_fit(
   kitchen: Kitchen,
   so_far: Progress,
   dish: Dish,
   plan: Plan,
   tried: [Opening],
+  is_thorough: Bool = false,
 ) -> Bake? {
   claim if result is some(bake) { is_gap(kitchen, so_far, dish, plan, bake) }
+  claim if is_thorough and result is none {
+    every opening in tried { leads_nowhere(kitchen, so_far, dish, plan, opening) }
+  }
 
   for opening in tried.sorted_by(it => it.cost) {
-    if fit(kitchen, so_far, dish, plan, opening) is some(bake) { return bake }
+    if fit(kitchen, so_far, dish, plan, opening, is_thorough) is some(bake) { return bake }
   }
 
   none
 }
 
 pub fn best_fit(kitchen: Kitchen, so_far: Progress, dish: Dish, plan: Plan) -> Bake? {
-  first_fit(kitchen, so_far, dish, plan, openings(kitchen, dish.recipe, plan))
+  claim match result {
+    some(bake) => is_gap(kitchen, so_far, dish, plan, bake)
+    none => has_no_gap(kitchen, so_far, dish, plan)
+  }
+
+  tried = openings(kitchen, dish.recipe, plan)
+  prove every bake: Bake {
+    if is_gap(kitchen, so_far, dish, plan, bake) {
+      tried.any(it => can_wait_for(kitchen, dish.recipe, plan, bake, it))
+    }
+  } by {
+    a_gap_has_an_opening(kitchen, dish, plan, tried, bake)
+  }
+
+  first_fit(kitchen, so_far, dish, plan, tried, is_thorough: true)
 }
 
-fn fit(kitchen: Kitchen, so_far: Progress, dish: Dish, plan: Plan, opening: Opening) -> Bake? {
+fn fit(
+  kitchen: Kitchen,
+  so_far: Progress,
+  dish: Dish,
+  plan: Plan,
+  opening: Opening,
+  is_thorough: Bool,
+) -> Bake? {
   claim if result is some(bake) { is_gap(kitchen, so_far, dish, plan, bake) }
+  claim if is_thorough and result is none { leads_nowhere(kitchen, so_far, dish, plan, opening) }
 
   if dish.is_set_aside { return none }
   recipe = dish.recipe
@@ -57,7 +97,24 @@ fn fit(kitchen: Kitchen, so_far: Progress, dish: Dish, plan: Plan, opening: Open
   if is_wrong_heat { return none }
   company = in_oven.filter(other => is_near(other, goes_in, comes_out, 0))
   if company.any(other => recipe.bakes_alone or other.is_alone) { return none }
-  spot = try racks.free_spot(oven, recipe.pan, company.map(other => other.spot), wide_first)
+  others = company.map(other => other.spot)
+  prove every bake: Bake {
+    if takes_time(plan)
+        and is_gap(kitchen, so_far, dish, plan, bake)
+        and can_wait_for(kitchen, recipe, plan, bake, opening) {
+      racks.is_free(oven, recipe.pan, others, bake.spot)
+    }
+  } by {
+    prove every it in company { soundness.are_clear(bake.spot, it.spot) }
+  }
+
+  found = if is_thorough {
+    racks.free_spot(oven, recipe.pan, others, wide_first)
+  } else {
+    racks.corner_spot(oven, recipe.pan, others, wide_first)
+  }
+
+  spot = try found
   Bake { oven_id, temperature, goes_in, comes_out, is_alone: recipe.bakes_alone, spot }
 }
 
@@ -78,12 +135,29 @@ fn times_to_come_out(kitchen: Kitchen, oven: Oven, recipe: Recipe, minutes: Int)
 
 // Lists each oven, setting and time that's worth a try.
 pub fn openings(kitchen: Kitchen, recipe: Recipe, plan: Plan) -> List<Opening> {
+  claim every id, _ in kitchen.ovens {
+    are_listed(kitchen, recipe, plan, result, id, recipe.settings.size)
+  }
+
   var found = List<Opening>()
   for oven_id, oven in kitchen.ovens {
+    invariant every id, _ in kitchen.ovens {
+      _rest.has(id) or are_listed(kitchen, recipe, plan, found, id, recipe.settings.size)
+    }
+
     in_oven = bakes_in(plan, oven_id)
     for choice, setting in recipe.settings {
+      invariant are_listed(kitchen, recipe, plan, found, oven_id, choice)
+
       (earliest, latest) = times_to_come_out(kitchen, oven, recipe, setting.minutes)
-      for comes_out in likely_times(oven, setting, in_oven, latest) {
+      times = likely_times(oven, setting, in_oven, latest)
+      spec before = found
+      for comes_out in times {
+        invariant every it in before { found.has(it) }
+        invariant every time in times {
+          _rest.has(time) or is_listed(kitchen, recipe, found, oven_id, choice, time)
+        }
+
         if comes_out < earliest or comes_out > latest { continue }
         cost =
           costs.to_cook(recipe, choice, comes_out) + costs.of_joining(in_oven, setting, comes_out)
@@ -98,6 +172,9 @@ pub fn openings(kitchen: Kitchen, recipe: Recipe, plan: Plan) -> List<Opening> {
 // A dish that fits at some time can be moved later, until it's up against the meal or another
 // dish. So those are the times to try, along with coming out beside a dish at the same heat.
 fn likely_times(oven: Oven, setting: Setting, in_oven: [Bake], latest: Int) -> Set<Int> {
+  claim result.has(latest)
+    and in_oven.all(it => result.has(just_before(oven, setting.temperature, it)))
+
   var times = Set.of([latest])
   for other in in_oven {
     if other.temperature == setting.temperature {

@@ -11,6 +11,12 @@ pub type Progress { pub readonly minute: Int = -longest_day, ready_at: Map<Int, 
 pub fn before_opening() -> Progress { Progress {} }
 
 pub fn Progress.new(kitchen: Kitchen, plan: Plan, minute: Int) -> Progress {
+  claim result.minute == minute
+  claim if minute <= -kitchen.minutes_open {
+    every id: Int { result.soonest(id) == minute }
+  }
+
+  if minute <= -kitchen.minutes_open { return Progress { minute } }
   var ready_at = Map<Int, Int>()
   for id, oven in kitchen.ovens { ready_at[id] = next_ready(plan, id, oven, minute) }
   Progress { minute, ready_at }

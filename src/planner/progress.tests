@@ -11,7 +11,7 @@ fn soonest_at(minute: Int) -> Int {
 }
 
 test "a cold oven has to preheat, and one that was switched off first stays off for half an hour" {
-  expect [-240, -215, -169, -140, -120].map(soonest_at) == [-225, -200, -125, -125, -105]
+  expect [-239, -215, -169, -140, -120].map(soonest_at) == [-224, -200, -125, -125, -105]
 }
 
 test "an oven that's on takes a dish at once, or along with the one that it's being heated for" {

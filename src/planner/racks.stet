@@ -4,6 +4,8 @@ import /share/kitchen { Oven }
 import /share/plan { Spot }
 import ./soundness
 
+part proofs/racks
+
 // `others` are the pans that will be in the oven at any time while this one is. The pan is tried
 // both ways round, and `wide_first` says which way to begin with.
 pub fn free_spot(oven: Oven, pan: Pan, others: [Spot], wide_first: Bool) -> Spot? {
@@ -15,6 +17,13 @@ pub fn free_spot(oven: Oven, pan: Pan, others: [Spot], wide_first: Bool) -> Spot
   // A pan that isn't tall always finds a place in an empty oven, if it's small enough.
   claim if others.is_empty() and not pan.is_tall { (result is not none) == holds(oven, pan) }
 
+  corner_spot(oven, pan, others, wide_first) else any_spot(oven, pan, others)
+}
+
+// A corner leaves the most room for other pans.
+pub fn corner_spot(oven: Oven, pan: Pan, others: [Spot], wide_first: Bool) -> Spot? {
+  claim if result is some(spot) { is_free(oven, pan, others, spot) }
+
   (short, long) = (min(pan.width, pan.depth), max(pan.width, pan.depth))
   (width, depth) = if wide_first { (long, short) } else { (short, long) }
   for rack in racks_to_try(oven, pan) {
@@ -22,6 +31,23 @@ pub fn free_spot(oven: Oven, pan: Pan, others: [Spot], wide_first: Bool) -> Spot
     if not is_usable(oven, spot, others) { continue }
     if slide(oven, spot, others) is some(found) { return found }
     if slide(oven, Spot { ..spot, width: depth, depth: width }, others) is some(found) {
+      return found
+    }
+  }
+
+  none
+}
+
+fn any_spot(oven: Oven, pan: Pan, others: [Spot]) -> Spot? {
+  Pan { width, depth, is_tall } = pan
+  for rack in 1..oven.racks + 1 {
+    invariant every it: Spot { not (it.rack < rack and is_free(oven, pan, others, it)) }
+
+    spot = Spot { rack, left: 0, back: 0, width, depth, is_tall }
+    if not is_usable(oven, spot, others) { continue }
+    neighbors = others.filter(other => other.rack == rack)
+    if leftmost_gap(oven, spot, neighbors) is some(found) { return found }
+    if leftmost_gap(oven, Spot { ..spot, width: depth, depth: width }, neighbors) is some(found) {
       return found
     }
   }
@@ -80,6 +106,49 @@ fn corners(neighbors: [Spot]) -> List<(Int, Int)> {
 
   found.sort()
   found
+}
+
+// A pan that fits anywhere can be pushed left until it's up against the side or another pan, so
+// those are the places to try.
+fn leftmost_gap(oven: Oven, start: Spot, neighbors: [Spot]) -> Spot? {
+  claim match result {
+    some(spot) => is_gap_for(oven, start, neighbors, spot)
+    none => every spot: Spot { not is_gap_for(oven, start, neighbors, spot) }
+  }
+
+  lefts = ([0] + neighbors.map(other => other.left + other.width)).sorted()
+  for at, left in lefts {
+    invariant every tried in lefts[..at] { is_full_at(oven, start, neighbors, tried) }
+
+    if slide_forward(oven, start, neighbors, left) is some(spot) { return spot }
+  }
+
+  prove every spot: Spot { not is_gap_for(oven, start, neighbors, spot) } by {
+    pushed_left(oven, start, neighbors, lefts, spot)
+  }
+
+  none
+}
+
+// Moves a pan toward the door, past each one that's in its way.
+fn slide_forward(oven: Oven, start: Spot, neighbors: [Spot], left: Int) -> Spot? {
+  require left >= 0
+  claim match result {
+    some(spot) => is_gap_for(oven, start, neighbors, spot)
+    none => is_full_at(oven, start, neighbors, left)
+  }
+
+  if left > oven.width - start.width { return none }
+  var back = 0
+  while back <= oven.depth - start.depth {
+    invariant back >= 0 and every passed in 0..back { is_taken(start, neighbors, left, passed) }
+
+    spot = Spot { ..start, left, back }
+    in_the_way = neighbors.first_where(other => overlap(spot, other)) else return spot
+    back = in_the_way.back + in_the_way.depth
+  }
+
+  none
 }
 
 fn overlap(one: Spot, other: Spot) -> Bool {

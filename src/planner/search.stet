@@ -56,16 +56,23 @@ pub fn replan(
     rounds = min(rounds_to_make_room / waiting.size, most_rounds_for_a_dish * (plan.size + 1))
     if not place(kitchen, so_far, dishes, edit plan, id, edit dice, :plain) {
       plan = with_room_for(kitchen, so_far, dishes, plan, id, rounds, edit dice)
+      fill_a_gap(kitchen, so_far, dishes, edit plan, id)
     }
   }
 
   tidy(kitchen, so_far, dishes, edit plan, edit dice)
 
   // Tidying may have opened a gap.
-  for id in waiting {
+  for at, id in waiting {
     invariant builds_on(kitchen, so_far, dishes, kept, plan)
+    invariant every tried in waiting[..at] { is_settled(kitchen, so_far, dishes, plan, tried) }
 
-    _ = place(kitchen, so_far, dishes, edit plan, id, edit dice, :plain)
+    fill_a_gap(kitchen, so_far, dishes, edit plan, id)
+  }
+
+  prove has_same_past(minute, kept, plan)
+  prove every id, dish in dishes {
+    plan.has(id) or placing.has_no_gap(kitchen, so_far, dish, plan)
   }
 
   plan
@@ -106,6 +113,10 @@ fn queue(
   earlier: Plan,
   kept: Plan,
 ) -> List<Int> {
+  claim every id, dish in dishes {
+    kept.has(id) or result.has(id) or placing.has_no_gap(kitchen, so_far, dish, Plan())
+  }
+
   var ids = List<Int>()
   for id, dish in dishes {
     if not kept.has(id) and placing.best_fit(kitchen, so_far, dish, Plan()) is not none {
@@ -136,6 +147,36 @@ fn place(
   if mood is :restless { shake(edit openings, edit dice) }
   plan[id] = placing.first_fit(kitchen, so_far, dish, plan, openings) else return false
   true
+}
+
+// The last resort for a dish that has no place, since an odd gap can waste the room around it.
+fn fill_a_gap(
+  kitchen: Kitchen,
+  so_far: Progress,
+  dishes: Map<Int, Dish>,
+  edit plan: Plan,
+  id: Int,
+) {
+  proved require is_sound(kitchen, dishes, plan)
+  claim builds_on(kitchen, so_far, dishes, old plan, plan)
+    and is_settled(kitchen, so_far, dishes, plan, id)
+  claim every other, bake in old plan { plan.get(other) == bake }
+
+  if plan.has(id) { return }
+  dish = dishes.get(id) else return
+  plan[id] = placing.best_fit(kitchen, so_far, dish, plan) else return
+}
+
+spec fn is_settled(
+  kitchen: Kitchen,
+  so_far: Progress,
+  dishes: Map<Int, Dish>,
+  plan: Plan,
+  id: Int,
+) -> Bool {
+  if not plan.has(id) and dishes.get(id) is some(dish) {
+    placing.has_no_gap(kitchen, so_far, dish, plan)
+  }
 }
 
 // Favors one setting and one oven at random, and in those the latest time, which wastes least.

@@ -75,3 +75,11 @@ test "a whole feast fits in two ovens, whichever dish is added first" {
   dice.shuffle(edit recipes)
   expect planned(kitchen_of(hall_ovens(), minutes_open: 300), recipes).size == recipes.size
 }
+
+test "a dish that no shuffle finds a corner for takes an odd gap" {
+  sizes: List<(Int, Int)> = [(15, 15), (30, 30), (20, 25), (20, 25), (35, 10), (35, 10)]
+  recipes = sizes.map(
+    ((width, depth)) => recipe("Bake", [(180, 60)], pan: Pan { width, depth }, keeps: :barely)
+  )
+  expect planned(kitchen_of([oven(racks: 1)]), recipes).has(6)
+}
