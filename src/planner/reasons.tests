@@ -24,3 +24,8 @@ test "an oven that's hot enough is no help if the pan doesn't go in it" {
   small = Oven { ..oven(), width: 20, hottest: 300 }
   expect why(recipe("Pizza", [(260, 10)]), [small, oven()]) is :too_hot
 }
+
+test "a tall dish isn't called too hot, if an oven that holds its pan gets hot enough" {
+  tall = recipe("Loaf", [(260, 30)], pan: Pan { width: 30, depth: 40, is_tall: true })
+  expect why(tall, [Oven { ..oven(racks: 1), hottest: 300 }, oven()]) is :too_tall
+}
