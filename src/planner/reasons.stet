@@ -19,17 +19,19 @@ pub fn outcome_for(kitchen: Kitchen, so_far: Progress, plan: Plan, id: Int, dish
   }
 }
 
-// Each reason names a need that no oven meets, though one meets all those before it.
+// Each reason names a need that no oven meets, though one meets all those before it. Keep these in
+// step with the sentences in site/src/words.stet.
 pub spec fn is_true_of(kitchen: Kitchen, dish: Dish, why: Reason) -> Bool {
   (recipe, ovens) = (dish.recipe, kitchen.ovens)
   dish.is_set_aside == (why is :set_aside) and match why {
     :set_aside => true
     :no_ovens => ovens.size == 0
     :too_big => ovens.size > 0 and not ovens.any((_, it) => racks.holds(it, recipe.pan))
-    :too_tall => ovens.any((_, it) => racks.holds(it, recipe.pan))
-      and not ovens.any((_, it) => takes(it, recipe.pan))
-    :too_hot =>
-      ovens.any((_, it) => takes(it, recipe.pan)) and not can_bake_within(kitchen, recipe, none)
+    :too_hot => ovens.any((_, it) => racks.holds(it, recipe.pan))
+      and not ovens.any((_, it) => is_big_and_hot(it, recipe))
+    :too_tall => recipe.pan.is_tall
+      and ovens.any((_, it) => is_big_and_hot(it, recipe))
+      and not ovens.any((_, it) => is_big_and_hot(it, recipe) and it.racks >= 2)
     :too_long(minutes) => minutes > 0
       and can_bake_within(kitchen, recipe, kitchen.minutes_open + minutes)
       and not can_bake_within(kitchen, recipe, kitchen.minutes_open + minutes - 1)
@@ -37,16 +39,19 @@ pub spec fn is_true_of(kitchen: Kitchen, dish: Dish, why: Reason) -> Bool {
   }
 }
 
+spec fn is_big_and_hot(oven: Oven, recipe: Recipe) -> Bool {
+  racks.holds(oven, recipe.pan) and recipe.settings.any(it => it.temperature <= oven.hottest)
+}
+
 spec fn takes(oven: Oven, pan: Pan) -> Bool {
   racks.holds(oven, pan) and (oven.racks >= 2 or not pan.is_tall)
 }
 
-// Whether an empty oven could go from cold to a rested dish in that many minutes, or in any.
-spec fn can_bake_within(kitchen: Kitchen, recipe: Recipe, minutes: Int?) -> Bool {
+// Whether an empty oven could go from cold to a rested dish in that many minutes.
+spec fn can_bake_within(kitchen: Kitchen, recipe: Recipe, minutes: Int) -> Bool {
   any _, oven in kitchen.ovens {
     takes(oven, recipe.pan) and any it in recipe.settings {
-      it.temperature <= oven.hottest
-        and if minutes is some(limit) { minutes_for(oven, recipe, it) <= limit }
+      it.temperature <= oven.hottest and minutes_for(oven, recipe, it) <= minutes
     }
   }
 }
