@@ -41,7 +41,7 @@ pub fn reason(why: Reason) -> Text {
     :set_aside => "A steward has set it aside."
     :no_ovens => "No ovens are listed yet."
     :too_big => "Its pan is bigger than any oven's racks."
-    :too_tall => "It's tall, and no oven that holds its pan has a second rack to take out."
+    :too_tall => "It's tall, and no oven that's big and hot enough has a second rack to take out."
     :too_hot => "No oven that holds its pan gets hot enough."
     :too_long(minutes) => "The kitchen would have to open {length(minutes)} earlier."
     :no_room(_) => "No room was found at its temperatures, close enough to the meal."

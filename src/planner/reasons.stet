@@ -80,15 +80,21 @@ fn reason(kitchen: Kitchen, so_far: Progress, plan: Plan, dish: Dish) -> Reason 
     kitchen.ovens.values().filter(it => racks.free_spot(it, flat, [], false) is not none)
   if wide_enough.is_empty() { return :too_big }
 
-  tall_enough = wide_enough.filter(it => not recipe.pan.is_tall or it.racks > 1)
+  hot_enough = wide_enough.filter(oven => recipe.settings.any(it => it.temperature <= oven.hottest))
+  if hot_enough.is_empty() { return :too_hot }
+
+  tall_enough = hot_enough.filter(it => not recipe.pan.is_tall or it.racks > 1)
   if tall_enough.is_empty() { return :too_tall }
 
   prove every it in tall_enough {
     takes(it, recipe.pan) and any _, oven in kitchen.ovens { oven == it }
   }
 
-  prove every _, oven in kitchen.ovens { not takes(oven, recipe.pan) or tall_enough.has(oven) }
-  least = least_minutes(tall_enough, recipe) else return :too_hot
+  prove every _, oven in kitchen.ovens {
+    not (takes(oven, recipe.pan) and is_big_and_hot(oven, recipe)) or tall_enough.has(oven)
+  }
+
+  least = least_minutes(tall_enough, recipe) else panic("each of these ovens gets hot enough")
   if least > kitchen.minutes_open { return :too_long(least - kitchen.minutes_open) }
   :no_room(advice.for_dish(kitchen, so_far, plan, dish))
 }
