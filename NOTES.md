@@ -24,7 +24,7 @@ The plan:
 - Nothing starts before the kitchen opens. Each dish is out in time to rest, and doesn't wait longer than its cook allows.
 - A dish that's set aside isn't baked.
 - Any dish that doesn't fit is named, with the reason.
-- Once a dish has a place, only a change to that dish or to the kitchen takes it out of the plan. The kitchen is the ovens, and how long they're open for, which bringing the meal forward on the day can shorten. The dish's oven, time and temperature may change until the plan is fixed.
+- Once a dish has a place, only a change to that dish or its oven, or less time in the kitchen, takes it out of the plan. Bringing the meal forward on the day can leave less time. The dish's oven, time and temperature may change until the plan is fixed.
 - No dish is given a time that has passed, and one that has gone in isn't moved for another. The steps that were due stay as they were, unless the change is to their dish, their oven or the meal's times.
 
 The timetable:
@@ -42,7 +42,7 @@ The timetable:
 - A pan is a rectangle, may be turned, and stays where it's put. A tall dish needs the rack above it taken out, so it never goes on the top one.
 - An oven stands empty while it preheats or changes its heat. Between dishes it's only switched off if it can stay off for 30 minutes, so a late dish may have to wait that out.
 - The planner prefers a cook's first temperature, short waits, few turns of a dial and the middle rack.
-- A cook who changes their own dish can lose its place, and a steward who changes the kitchen can cost any dish its place.
+- A cook who changes their own dish can lose its place, and a steward who changes an oven or shortens the hours can cost a dish its place.
 - A dish that's set aside stays so when its cook changes it. One that's brought back waits for room like any other.
 - Anyone who may tick a step may untick one.
 - While the plan is fixed, the timetable counts down to the next step once that's within three hours, by the device's clock. It says how many steps are overdue, until three hours after the meal.

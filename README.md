@@ -40,7 +40,7 @@ Of every change that the server can save (src/state.stet):
 - Only a steward adds, sets up or deletes a meal, sets a dish aside, or fixes or reopens a plan. A meal's measures and time zone never change.
 - While a plan is fixed, its dishes, ovens and times don't change, and the meal can't be deleted until it's served. An empty plan can't be fixed.
 - Once the serving time has passed, a meal's dishes don't change, and it isn't fixed or reopened.
-- A dish that has a place keeps one, unless that dish, the ovens or the time that the kitchen is open for changes, or the meal is brought forward so that its kitchen is open already.
+- A dish that has a place keeps one, unless that dish or its own oven changes, the kitchen's hours are shortened, or the meal is brought forward so that its kitchen is open already.
 - No dish is given a time that has passed. One that's past its time to go in stays as it is, unless the change is to that dish or its oven, or shortens the kitchen's hours. Neither covers a change of the serving time, which moves the whole plan.
 - Only a steward, or a cook with a dish in the meal, ticks off its steps. A tick has the name of whoever made it first.
 - Each change to a meal's setup, dishes or plan is a new revision. Fixing a plan, reopening it and ticking a step only succeed on the revision that the page sent.

@@ -29,14 +29,12 @@ pub fn keeps_set_aside(was: read Meal?, now: read Meal?) -> Bool {
   after.dishes.all((id, it) => it.is_set_aside == (before.dishes.get(id)?.is_set_aside else false))
 }
 
-// A dish can only lose its place if the kitchen changes, or the dish itself does, as when its cook
-// rewrites it or a steward sets it aside. Bringing a meal forward can leave the kitchen less time.
+// Bringing a meal forward on the day can leave the kitchen less time, as opening later does.
 pub fn keeps_places(was: read Meal?, now: read Meal?, time: Moment) -> Bool {
   (some(before), some(after)) = (was, now) else return true
-  if before.setup.kitchen != after.setup.kitchen { return true }
   is_open_already = has_passed(after, -after.setup.kitchen.minutes_open, time)
   if after.setup.serves_at < before.setup.serves_at and is_open_already { return true }
-  before.plan.all((id, _) => after.plan.has(id) or before.dishes.get(id) != after.dishes.get(id))
+  before.plan.all((id, it) => after.plan.has(id) or is_upset(before, after, id, it.oven_id))
 }
 
 pub fn plans_ahead(was: read Meal?, now: read Meal?, time: Moment) -> Bool {

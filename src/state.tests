@@ -84,26 +84,28 @@ test "only a steward sets a dish aside" {
 
 fn unplanned(saved: Meal) -> Meal { Meal { ..saved, plan: Map() } }
 
-test "a dish keeps its place until it or the kitchen changes" {
+test "a dish keeps its place until it changes" {
   was = with_pie("ann")
   expect was.plan.has(1)
   expect not may_change(each("ann", "bo", "sam"), was, unplanned(was))
   expect may_change("ann", was, unplanned(with_pie("ann", minutes: 50)))
 }
 
-test "of a meal's setup, only a change to the kitchen can cost a dish its place" {
+test "of a meal's setup, only its own oven or shorter hours can cost a dish its place" {
   was = with_pie("ann")
-  setup = each(
-    Setup { ..was.setup, title: "Dinner" },
-    Setup { ..was.setup, note: "Bring gloves." },
-    Setup { ..was.setup, serves_at: serving_time + 1h },
-    Setup { ..was.setup, kitchen: kitchen_of([oven(racks: 1)]) },
-    Setup { ..was.setup, kitchen: kitchen_of([oven()], minutes_open: 60) },
+  (setup, may_cost_it) = each(
+    (Setup { ..was.setup, title: "Dinner" }, false),
+    (Setup { ..was.setup, note: "Bring gloves." }, false),
+    (Setup { ..was.setup, serves_at: serving_time + 1h }, false),
+    (Setup { ..was.setup, kitchen: kitchen_of([oven(), oven(name: "Spare")]) }, false),
+    (Setup { ..was.setup, kitchen: kitchen_of([oven()], minutes_open: 241) }, false),
+    (Setup { ..was.setup, kitchen: kitchen_of([oven(racks: 1)]) }, true),
+    (Setup { ..was.setup, kitchen: kitchen_of([oven()], minutes_open: 60) }, true),
   )
 
-  expect may_change("sam", was, was.with_setup(setup, day_before))
-  expect may_change("sam", was, unplanned(was.with_setup(setup, day_before)))
-    == (setup.kitchen != was.setup.kitchen)
+  changed = was.with_setup(setup, day_before)
+  expect may_change("sam", was, changed)
+  expect may_change("sam", was, unplanned(changed)) == may_cost_it
 }
 
 test "bringing a meal forward can only cost a dish its place once the kitchen is open" {
