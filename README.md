@@ -36,14 +36,14 @@ Of what the server sends to a meal's screens (src/meal_view.stet):
 - A dish is only called too big, too tall, too hot or too long if that's so, and then no plan could bake it. One that has "no room" could be baked in an empty kitchen, starting when it opens.
 
 Of every change that the server can save (src/state.stet):
-- Only its cook adds, changes or withdraws a dish, unless a steward deletes the whole meal.
+- Only its cook adds, changes or withdraws a dish, unless a steward deletes the whole meal. A dish is saved just as its cook sent it.
 - Only a steward adds, sets up or deletes a meal, sets a dish aside, or fixes or reopens a plan. A meal's measures and time zone never change.
 - While a plan is fixed, its dishes, ovens and times don't change, and the meal can't be deleted until it's served. An empty plan can't be fixed.
 - Once the serving time has passed, a meal's dishes don't change, and it isn't fixed or reopened.
 - A dish that has a place keeps one, unless that dish or its own oven changes, the kitchen's hours are shortened, or the meal is brought forward so that its kitchen is open already.
 - No dish is given a time that has passed. One that's past its time to go in stays as it is, unless the change is to that dish or its oven, or shortens the kitchen's hours. Neither covers a change of the serving time, which moves the whole plan.
 - Only a steward, or a cook with a dish in the meal, ticks off its steps. A tick has the name of whoever made it first.
-- Each change to a meal's setup, dishes or plan is a new revision. Fixing a plan, reopening it and ticking a step only succeed on the revision that the page sent.
+- Each change to a meal's setup, dishes or plan is a new revision. Fixing a plan, reopening it, ticking a step and deleting a meal only succeed on the revision that the page sent.
 
 The proofs stop at the server's reply, and say nothing of a call that panics. They take Stet's own libraries on trust, such as its store and its sign-in. The rules about changes don't cover rows that another release saved.
 

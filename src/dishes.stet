@@ -12,6 +12,8 @@ const max_dishes = 60
 const max_dishes_per_cook = 12
 
 export mutation add(edit db: State, edit tx: Tx, meal_id: Text, recipe: Recipe) -> Int {
+  claim if succeeds { db.meals.row(meal_id)?.dishes.get(result)?.recipe == recipe }
+
   saved = access.meal_to_cook_for(db, tx, meal_id)
   check_room(saved)
   check_share(saved, tx.user_id)
@@ -28,6 +30,13 @@ export mutation update(
   id: Int,
   change: Edit<Recipe>,
 ) -> Recipe {
+  claim if succeeds {
+    db.meals.row(meal_id)?.dishes.get(id)?.recipe == result
+      and (old db).meals.row(meal_id)?.dishes.get(id) is some(was)
+      and change.over(was.recipe) returns typed
+      and typed == result
+  }
+
   saved = access.meal_to_cook_for(db, tx, meal_id)
   own = access.own_dish(saved, tx.user_id, id)
   recipe = change.over(own.recipe)

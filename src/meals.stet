@@ -98,6 +98,8 @@ export mutation update(
 
 // `revision` is the one that the steward saw, so a dish that has just been added isn't lost unseen.
 export mutation delete(steward: Staff, edit db: State, edit tx: Tx, id: Text, revision: Seen<Int>) {
+  claim if succeeds { (old db).meals.row(id)?.revision == revision.value }
+
   saved = access.meal_to_delete(db, steward, id, tx.now)
   revision.check_unchanged(saved.revision)
   db.meals.remove(id)
