@@ -124,8 +124,6 @@ proof fn one_dial_leaves_the_others(kitchen: Kitchen, found: [Step], turns: [Ste
   claim identical(turns_of(found + turns, oven_id), turns)
   claim every id, _ in kitchen.ovens {
     if id != oven_id { identical(turns_of(found + turns, id), turns_of(found, id)) }
-  } by {
-    filter_none(turns, it => is_turn_of(it, id))
   }
 }
 

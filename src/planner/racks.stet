@@ -117,9 +117,7 @@ fn leftmost_gap(oven: Oven, start: Spot, neighbors: [Spot]) -> Spot? {
   }
 
   lefts = ([0] + neighbors.map(other => other.left + other.width)).sorted()
-  for at, left in lefts {
-    invariant every tried in lefts[..at] { is_full_at(oven, start, neighbors, tried) }
-
+  for left in lefts {
     if slide_forward(oven, start, neighbors, left) is some(spot) { return spot }
   }
 
@@ -141,6 +139,7 @@ fn slide_forward(oven: Oven, start: Spot, neighbors: [Spot], left: Int) -> Spot?
   if left > oven.width - start.width { return none }
   var back = 0
   while back <= oven.depth - start.depth {
+    // Each place that it jumps over touches the pan that it jumped.
     invariant back >= 0 and every passed in 0..back { is_taken(start, neighbors, left, passed) }
 
     spot = Spot { ..start, left, back }

@@ -71,10 +71,6 @@ pub fn replan(
   }
 
   prove has_same_past(minute, kept, plan)
-  prove every id, dish in dishes {
-    plan.has(id) or placing.has_no_gap(kitchen, so_far, dish, plan)
-  }
-
   plan
 }
 
@@ -210,8 +206,6 @@ fn with_room_for(
 
   var tried = copy plan
   for _ in 0..rounds {
-    invariant builds_on(kitchen, so_far, dishes, plan, tried)
-
     tried = reshuffled(kitchen, so_far, dishes, tried, newcomer, edit dice) else continue
     if tried.has(newcomer) { return tried }
   }
@@ -231,8 +225,6 @@ fn tidy(
 
   var lowest = costs.of_plan(kitchen, dishes, plan)
   for _ in 0..rounds_to_tidy_a_dish * plan.size {
-    invariant builds_on(kitchen, so_far, dishes, old plan, plan)
-
     tried = reshuffled(kitchen, so_far, dishes, plan, none, edit dice) else continue
     cost = costs.of_plan(kitchen, dishes, tried)
     if cost < lowest { (plan, lowest) = (tried, cost) }

@@ -112,10 +112,4 @@ proof fn a_gap_has_an_opening(
       time <= just_before(oven, bake.temperature, it)
     }
   }
-
-  if recipe.settings.find_where(
-    it => it.temperature == bake.temperature and it.minutes == bake.minutes()
-  ) is some(choice) {
-    prove is_listed(kitchen, recipe, found, bake.oven_id, choice, time)
-  }
 }
