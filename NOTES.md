@@ -4,7 +4,10 @@
 - **May a fixed plan be reopened?** The brief doesn't say. A steward may, since ovens break and cooks fall ill. That clears the ticks, and cooks can change their dishes until it's fixed again.
 - **How should the planner know what's really in an oven?** It goes by the clock, and takes every step that's due as done, since ticks are optional. If nobody has begun, a steward can move the kitchen's opening to the present to plan afresh. Two changes still upset a dish that's in: moving the serving time shifts its times with the rest, and a change to the dish or its oven that its bake no longer suits plans it again as if it were raw. The alternative is to keep ticks when a plan is reopened, and go by those.
 - **Which dish loses when there isn't room for all?** The one that asks when the ovens are already full. When room opens up, waiting dishes are tried in the order that they were added. A steward who wants it in can set other dishes aside.
-- **May a steward change a cook's dish?** No. They can only set it aside, or delete the whole meal.
+- **Should a cook be warned before a change costs their dish its place?** They aren't. If a slip such as 600 minutes for 60 lets a waiting dish in, correcting it doesn't win the place back. The alternative is to ask before saving such a change.
+- **May a steward change a cook's dish?** No. They can only set it aside, or delete the whole meal. Its cook can then add the same dish again, and that one takes any room that's free. The alternative is to stop a cook from adding dishes while one of theirs is set aside.
+- **May a tall dish go in an oven with one rack?** No, since it has no rack above to take out, so a turkey is refused by a one-rack oven however high that is. The alternative is to ask the steward whether each oven's top rack takes a tall dish.
+- **May the kitchen open the day before?** No, so a ten-hour roast for a breakfast is told that the kitchen would have to open earlier than a steward can set. The alternative is a date for the opening.
 - **Who may join?** Anyone with an email address, who then sees every meal. To have stewards invite each cook instead, change share/joining.stet.
 
 ## Rules that always hold
@@ -42,7 +45,6 @@ The timetable:
 - A pan is a rectangle, may be turned, and stays where it's put. A tall dish needs the rack above it taken out, so it never goes on the top one.
 - An oven stands empty while it preheats or changes its heat. Between dishes it's only switched off if it can stay off for 30 minutes, so a late dish may have to wait that out.
 - The planner prefers a cook's first temperature, short waits, few turns of a dial and the middle rack.
-- A cook who changes their own dish can lose its place, and a steward who changes an oven or shortens the hours can cost a dish its place.
 - A dish that's set aside stays so when its cook changes it. One that's brought back waits for room like any other.
 - Anyone who may tick a step may untick one.
 - While the plan is fixed, the timetable counts down to the next step once that's within three hours, by the device's clock. It says how many steps are overdue, until three hours after the meal.

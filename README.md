@@ -41,7 +41,7 @@ Of every change that the server can save (src/state.stet):
 - While a plan is fixed, its dishes, ovens and times don't change, and the meal can't be deleted until it's served. An empty plan can't be fixed.
 - Once the serving time has passed, a meal's dishes don't change, and it isn't fixed or reopened.
 - A dish that has a place keeps one, unless that dish or its own oven changes, the kitchen's hours are shortened, or the meal is brought forward so that its kitchen is open already.
-- No dish is given a time that has passed. One that's past its time to go in stays as it is, unless the change is to that dish or its oven, or shortens the kitchen's hours. Neither covers a change of the serving time, which moves the whole plan.
+- No dish is given a time that has passed. One that's past its time to go in stays as it is, unless the change is to that dish or its oven, or shortens the kitchen's hours. Neither covers a change of the serving time, which moves the whole plan, along with any dish that's in an oven.
 - Only a steward, or a cook with a dish in the meal, ticks off its steps. A tick has the name of whoever made it first.
 - Each change to a meal's setup, dishes or plan is a new revision. Fixing a plan, reopening it, ticking a step and deleting a meal only succeed on the revision that the page sent.
 
@@ -49,7 +49,7 @@ The proofs stop at the server's reply, and say nothing of a call that panics. Th
 
 ## What's checked as it runs
 - That a meal's plan is sound, and that only a fixed plan has ticks, whenever a meal is made or read back.
-- The rules about changes above, once more at each save.
+- The rules about changes that are in `State.rules`, once more at each save. That's all of those above, but for what a request sent.
 - That only a steward sets someone else's name. That one isn't proved.
 
 ## What's only tested
@@ -60,8 +60,8 @@ The proofs stop at the server's reply, and say nothing of a call that panics. Th
 - **That a valid request is accepted.** A server that refused everything would pass the proofs about changes. Random requests are compared with a plain model of NOTES.md.
 - **All that the screens show,** including the wording and the clock time of each step, when to move a rack, the chart of the ovens' heats, and which revision the page sends.
 - That an oven isn't on for longer than it needs to be, which of several sound plans is chosen, and the advice for a dish that's left out.
-- That a change on the day leaves time to heat an oven, and doesn't alter a turn of a dial that was already due. That bringing a meal forward leaves out the dishes that it's too late for.
-- Dates, time zones and clock changes, the limits on ovens and dishes, and how quickly the largest meal is planned.
+- That once the kitchen is open, a dish gets a place if there's still time for it. That a change then leaves time to heat an oven, and doesn't alter a turn of a dial that was already due. That bringing a meal forward leaves out the dishes that it's too late for.
+- Dates, time zones and clock changes, the limits on ovens and dishes, and how quickly the largest meal is planned. That's about 0.2 s for a change, and up to a second if one rack holds fifty tiny pans.
 - That a visitor sees nothing, and that only stewards see email addresses.
 - Screens that are out of date, people acting at once, lost replies and restarts.
 

@@ -29,7 +29,7 @@ pub fn keeps_set_aside(was: read Meal?, now: read Meal?) -> Bool {
   after.dishes.all((id, it) => it.is_set_aside == (before.dishes.get(id)?.is_set_aside else false))
 }
 
-// Bringing a meal forward on the day can leave the kitchen less time, as opening later does.
+// Bringing a meal forward on the day can cost any dish its place, since it leaves less time.
 pub fn keeps_places(was: read Meal?, now: read Meal?, time: Moment) -> Bool {
   (some(before), some(after)) = (was, now) else return true
   is_open_already = has_passed(after, -after.setup.kitchen.minutes_open, time)

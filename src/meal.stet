@@ -55,6 +55,8 @@ pub fn Meal.next_id(self) -> Int { @revision + 1 }
 pub fn Meal.with_setup(self, setup: Setup, now: Moment) -> Meal {
   var earlier = copy @plan
   earlier.retain((_, bake) => @setup.is_behind(bake, now) or not setup.is_behind(bake, now))
+
+  // The saved rules need this: a bake is only upset by its own oven, or by shorter hours.
   prove every id, bake in earlier {
     if setup.kitchen.ovens.get(bake.oven_id) == @setup.kitchen.ovens.get(bake.oven_id)
         and setup.kitchen.minutes_open >= @setup.kitchen.minutes_open {

@@ -50,6 +50,7 @@ pub fn first_fit(
   none
 }
 
+// Returns none only if the plan has no gap for the dish at all.
 pub fn best_fit(kitchen: Kitchen, so_far: Progress, dish: Dish, plan: Plan) -> Bake? {
   claim match result {
     some(bake) => is_gap(kitchen, so_far, dish, plan, bake)

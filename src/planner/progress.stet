@@ -5,10 +5,10 @@ import /share/plan { Bake, Plan }
 import /share/timetable
 
 // `minute` is the present, in the plan's minutes. `ready_at` has when each oven can next take a
-// dish. With the defaults, the kitchen has yet to open.
-pub type Progress { pub readonly minute: Int = -longest_day, ready_at: Map<Int, Int> = Map() }
+// dish, once the kitchen is open.
+pub type Progress { pub readonly minute: Int, ready_at: Map<Int, Int> = Map() }
 
-pub fn before_opening() -> Progress { Progress {} }
+pub fn before_opening() -> Progress { Progress { minute: -longest_day } }
 
 pub fn Progress.new(kitchen: Kitchen, plan: Plan, minute: Int) -> Progress {
   claim result.minute == minute

@@ -22,7 +22,7 @@ const most_lifted = 5
 // does.
 type Mood = plain | packing | restless
 
-// `minute` is the present, in the plan's minutes.
+// `minute` is the present, in the plan's minutes. By default the kitchen has yet to open.
 pub fn replan(
   kitchen: Kitchen,
   dishes: Map<Int, Dish>,
