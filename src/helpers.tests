@@ -1,5 +1,5 @@
 // What the scenes share. A scene starts on Monday 2027-03-01, just after 09:00 UTC.
-import calls { Seen }
+import calls { Edit, Seen }
 import time
 import server/scenarios { TestClient, wait }
 import ../share/dish { Keeps, Pan, Recipe, Setting }
@@ -65,6 +65,16 @@ pub fn baking(client: TestClient, meal_id: Str) -> List<(Text, Int, Int, Int)> {
 
 pub fn bring(cook: TestClient, meal_id: Str, dish: Recipe) -> Int {
   cook.send(Server.dishes.add(meal_id, dish))
+}
+
+pub fn change_dish(cook: TestClient, meal_id: Str, name: Str, typed: Recipe) {
+  dish = shown(cook, meal_id).dishes.first_where(it => it.recipe.name == name)
+    else panic("there's no such dish")
+  _ = cook.send(Server.dishes.update(meal_id, dish.id, Edit.of(dish.recipe, typed)))
+}
+
+pub fn change_details(steward: TestClient, id: Str, typed: Details) {
+  _ = steward.send(Server.meals.update(id, Edit.of(shown(steward, id).details, typed)))
 }
 
 pub fn fix_plan(steward: TestClient, id: Str) {

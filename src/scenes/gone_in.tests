@@ -1,0 +1,119 @@
+// Changes to a meal once one of its dishes has gone in.
+import calls { Edit }
+import server/scenarios
+import /share/dish { Pan, Recipe }
+import /share/kitchen { Oven }
+import ../account { joined, signed_in }
+import ../helpers {
+  Supper, add_supper, baking, bring, change_details, change_dish, oven, recipe, shown, supper,
+  wait_until,
+}
+import ../main { play }
+import ../ovens
+
+with scenarios
+
+fn roast(minutes: Int = 60) -> Recipe {
+  recipe("Roast", [(180, minutes)], keeps: :an_hour, rest_minutes: 30)
+}
+
+fn cake() -> Recipe { recipe("Cake", [(160, 30)], keeps: :two_hours) }
+
+fn supper_of(anns: Recipe, bos: Recipe) -> Supper {
+  (steward, ann, bo) = (signed_in("admin"), joined("ann"), joined("bo"))
+  id = add_supper(steward)
+  _ = (bring(ann, id, anns), bring(bo, id, bos))
+  Supper { id, steward, ann, bo }
+}
+
+// Ann's roast is in from 16:30 to 17:30, and Bo's pie from 17:40 to 18:00.
+fn roast_and_pie(clock: Str) -> Supper {
+  made = supper_of(roast(), recipe("Pie", [(180, 20)]))
+  expect baking(made.ann, made.id) == [("Roast", 180, -90, -30), ("Pie", 180, -20, 0)]
+  wait_until(clock)
+  made
+}
+
+// Ann's cake is in from 16:10 to 16:40, and Bo's joint from 16:50 to 18:00.
+fn cake_and_joint(clock: Str) -> Supper {
+  made = supper_of(cake(), recipe("Joint", [(200, 70)], keeps: :barely))
+  expect baking(made.ann, made.id) == [("Cake", 160, -110, -80), ("Joint", 200, -70, 0)]
+  wait_until(clock)
+  made
+}
+
+fn change_range(meal: Supper, changed: Oven) {
+  range = shown(meal.steward, meal.id).ovens[0]
+  _ = meal.steward.send(Server.ovens.update(meal.id, range.id, Edit.of(range.oven, changed)))
+}
+
+test "a change that a bake no longer suits is refused, while the dish is in and once it's out" {
+  clock = each("16:50:00", "17:35:00")
+  play(() => {
+    meal = roast_and_pie(clock)
+    Supper { id, steward, ann, .. } = meal
+    (before, why) = (shown(ann, id), "Roast went in at 16:30")
+    for typed in [
+      roast(minutes: 20),
+      Recipe { ..roast(), rest_minutes: 31 },
+      Recipe { ..roast(), rest_minutes: 0, keeps: :barely },
+      Recipe { ..roast(), pan: Pan { width: 60, depth: 40 } },
+    ] {
+      expect change_dish(ann, id, "Roast", typed) fails e and e.message.contains(why)
+    }
+
+    expect change_range(meal, Oven { ..oven(), hottest: 170 }) fails e and e.message.contains(why)
+    for opens in ["16:16", "16:40", "16:49"] {
+      expect change_details(steward, id, supper(opens: opens)) fails e and e.message.contains(why)
+    }
+
+    expect shown(ann, id) == before
+  })
+}
+
+test "a change that a bake still suits is accepted, and its times stay" {
+  play(() => {
+    meal = roast_and_pie("16:50:00")
+    Supper { id, steward, ann, .. } = meal
+    before = shown(ann, id)
+    change_dish(ann, id, "Roast", Recipe { ..roast(), bakes_alone: true })
+    change_dish(ann, id, "Roast", Recipe { ..roast(), keeps: :two_hours })
+    change_dish(ann, id, "Roast", Recipe { ..roast(), name: "Beef" })
+    change_range(meal, Oven { ..oven(), hottest: 180 })
+    change_details(steward, id, supper(opens: "16:15"))
+    expect baking(ann, id)[0] == ("Beef", 180, -90, -30) and shown(ann, id).steps == before.steps
+    expect shown(ann, id).dishes[0].outcome == before.dishes[0].outcome
+  })
+}
+
+test "a dish that has yet to go in can still be given another time" {
+  play(() => {
+    Supper { id, ann, .. } = roast_and_pie("16:00:00")
+    change_dish(ann, id, "Roast", roast(minutes: 20))
+    expect baking(ann, id)[0] == ("Roast", 180, -50, -30)
+  })
+}
+
+test "a dish that's in can't ask for the oven to itself, if another is to join it" {
+  play(() => {
+    Supper { id, ann, .. } = supper_of(roast(), recipe("Beans", [(180, 60)], keeps: :barely))
+    wait_until("16:40:00")
+    expect change_dish(ann, id, "Roast", Recipe { ..roast(), bakes_alone: true }) fails e
+      and e.message.contains("Roast went in at 16:30")
+  })
+}
+
+test "if an oven is slower to change its heat, the dish that's in stays and the next gives way" {
+  play(() => {
+    meal = cake_and_joint("16:30:00")
+    change_range(meal, Oven { ..oven(), change_minutes: 11 })
+    expect baking(meal.ann, meal.id) == [("Cake", 160, -110, -80)]
+  })
+}
+
+test "an oven can't be made too slow for two dishes that have both gone in" {
+  play(() => {
+    expect change_range(cake_and_joint("17:00:00"), Oven { ..oven(), change_minutes: 11 }) fails e
+      and e.message.contains("went in at")
+  })
+}
