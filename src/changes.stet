@@ -45,13 +45,22 @@ pub fn plans_ahead(was: read Meal?, now: read Meal?, time: Moment) -> Bool {
 // Moving the meal moves its whole plan, so that's left out.
 pub fn keeps_started_dishes(was: read Meal?, now: read Meal?, time: Moment) -> Bool {
   (some(before), some(after)) = (was, now) else return true
-  if before.setup.serves_at != after.setup.serves_at { return true }
+  if before.setup.serves_at != after.setup.serves_at or not has_begun(after, time) { return true }
   before.plan.all((id, it) => {
     not has_passed(before, it.goes_in, time)
       or after.plan.get(id) == it
-      or is_upset(before, after, id, it.oven_id)
+      or not is_wanted(after, id)
+      or not after.setup.kitchen.ovens.has(it.oven_id)
   })
 }
+
+// Nobody has begun in a kitchen that opens in the current minute, or later.
+fn has_begun(saved: Meal, time: Moment) -> Bool {
+  saved.setup.serves_at.ms() + 60_000 * (1 - saved.setup.kitchen.minutes_open) <= time.ms()
+}
+
+// Whether the dish is neither withdrawn nor set aside.
+fn is_wanted(saved: Meal, id: Int) -> Bool { saved.dishes.get(id)?.is_set_aside == false }
 
 fn has_passed(saved: Meal, minute: Int, time: Moment) -> Bool {
   saved.setup.serves_at.ms() + 60_000 * minute < time.ms()

@@ -76,7 +76,7 @@ pub State is saved_state.Stored {
       before.meals,
       (_, was, now) => changes.keeps_started_dishes(was, now, tx.now),
     )
-    kept_started = tx.keeps_rule("a dish that has gone in isn't moved for another", started)
+    kept_started = tx.keeps_rule("a dish that has gone in keeps its bake", started)
     proved require kept_started
 
     fixed = meals.all_changes(before.meals, (_, was, now) => changes.keeps_fixed_plan(was, now))

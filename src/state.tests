@@ -125,18 +125,27 @@ test "no dish is given a time that has passed" {
   expect may_change("sam", with_pie("ann"), fixed(with_pie("ann")), time: time)
 }
 
-test "a dish that has gone in isn't moved for another" {
+test "a dish that has gone in keeps its bake" {
   (was, time) = (with_pie("ann"), each(pie_time, pie_time + 1ms))
   baking = was.with_dish(1, Dish { cook_id: "ann", recipe: pie() }, day_before)
   var later = copy baking
   later.plan[1] = samples.bake(200, -30, 0)
   expect may_change(each("ann", "sam"), baking, later, time: time) == (time == pie_time)
-  expect may_change("ann", was, later, time: time)
+  expect may_change("ann", was, later, time: time) == (time == pie_time)
 
-  later.setup.kitchen = kitchen_of([oven(), oven(name: "Spare")], minutes_open: 300)
+  later.setup.kitchen = each(
+    kitchen_of([oven(), oven(name: "Spare")], minutes_open: 300),
+    kitchen_of([oven(racks: 3)]),
+    kitchen_of([oven()], minutes_open: 45),
+  )
   expect may_change("sam", baking, later, time: time) == (time == pie_time)
-  later.setup.kitchen = kitchen_of([oven(racks: 3)])
-  expect may_change("sam", baking, later, time: time)
+}
+
+test "a dish that has gone in is only planned again if the kitchen opens this minute, or later" {
+  (was, time) = (with_pie("ann"), each(serving_time - 29m - 1ms, serving_time - 29m))
+  var late = unplanned(was)
+  late.setup.kitchen.minutes_open = 30
+  expect may_change("sam", was, late, time: time) == (time < serving_time - 29m)
 }
 
 test "a plan doesn't change as it's fixed, or while it is" {
