@@ -21,6 +21,7 @@ The plan:
 - A dish that's set aside isn't baked.
 - Any dish that doesn't fit is named, with the reason.
 - Once a dish has a place, only a change to that dish or its oven, or less time in the kitchen, takes it out of the plan. Bringing the meal forward on the day can leave less time. The dish's oven, time and temperature may change until the plan is fixed.
+- A change to a dish that has gone in, to its oven or to the opening is refused if its bake no longer suits it. The refusal says which dish, and when it went in.
 - No dish is given a time that has passed, and one that has gone in isn't moved for another. The steps that were due stay as they were, unless the change is to their dish, their oven or the meal's times.
 
 The timetable:
@@ -34,6 +35,7 @@ The timetable:
 - First come keeps its place: the dish that's left out is the one that asks when the ovens are full. When room opens up, waiting dishes are tried in the order that they were added.
 - The search needn't find room that takes rearranging other dishes.
 - The planner goes by the clock, and not by ticks. A dish has gone in once its time to go in has passed, and still counts as that when it has come out.
+- A dish that has gone in can't change its pan, and can only be made to bake alone if the plan gives it no company.
 - A meal has up to 8 ovens, each with a name of its own, and up to 60 dishes, not counting those set aside. A cook brings up to 12, each with one to six different temperatures.
 - A meal is in °C and cm, or in °F and inches. That's chosen when it's added, and nothing is converted.
 - Its times are by the time zone of the device that added it. The kitchen opens on the day of the meal, which is at most five years ahead.

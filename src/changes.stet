@@ -1,6 +1,7 @@
 // What `State.rules` asks about a change to one meal. `was` is none for a new meal, and `now` is
 // none for one that's deleted. `user_id` is whoever made the change. These use none of the
 // mutations' helpers, since a slip in one would then be in its rule too.
+import ../share/plan { Bake }
 import ./meal { Meal }
 
 pub fn keeps_setup(was: read Meal?, now: read Meal?) -> Bool {
@@ -39,7 +40,10 @@ pub fn keeps_places(was: read Meal?, now: read Meal?, time: Moment) -> Bool {
 
 pub fn plans_ahead(was: read Meal?, now: read Meal?, time: Moment) -> Bool {
   after = now else return true
-  after.plan.all((id, it) => was?.plan.get(id) == it or not has_passed(after, it.goes_in, time))
+  after.plan.all(
+    (id, it) => (was is some(before) and has_same_bake(before, after, id))
+      or not has_passed(after, it.goes_in, time)
+  )
 }
 
 // Moving the meal moves its whole plan, so that's left out.
@@ -48,10 +52,16 @@ pub fn keeps_started_dishes(was: read Meal?, now: read Meal?, time: Moment) -> B
   if before.setup.serves_at != after.setup.serves_at or not has_begun(after, time) { return true }
   before.plan.all((id, it) => {
     not has_passed(before, it.goes_in, time)
-      or after.plan.get(id) == it
+      or has_same_bake(before, after, id)
       or not is_wanted(after, id)
       or not after.setup.kitchen.ovens.has(it.oven_id)
   })
+}
+
+// Whether the dish has the same oven, spot, temperature and times in both.
+fn has_same_bake(before: Meal, after: Meal, id: Int) -> Bool {
+  (some(was), some(now)) = (before.plan.get(id), after.plan.get(id)) else return false
+  now == Bake { ..was, is_alone: now.is_alone }
 }
 
 // Nobody has begun in a kitchen that opens in the current minute, or later.

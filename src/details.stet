@@ -16,7 +16,7 @@ pub data Details {
 }
 
 pub fn Details.new(setup: Setup) -> Details {
-  hall = tzdata.load(setup.zone) else panic("a meal is only saved with a zone that's known")
+  hall = saved_zone(setup)
   serving = hall.to_local(setup.serves_at)
   opening = hall.to_local(setup.serves_at - 1m * setup.kitchen.minutes_open)
   Details {
@@ -46,6 +46,16 @@ pub fn Details.times(self, zone_name: Str, now: Moment) -> (Moment, MinutesOpen)
     else fail calls.invalid("The kitchen has to open before the meal is served.", field: "opens")
 
   (serves_at, minutes_open)
+}
+
+// What the hall's clock shows at that moment, as in 16:30.
+pub fn hall_time(setup: Setup, moment: Moment) -> Text {
+  shown = saved_zone(setup).to_local(moment).time
+  "{shown.hour.zero_pad(2)}:{shown.minute.zero_pad(2)}"
+}
+
+fn saved_zone(setup: Setup) -> Zone {
+  tzdata.load(setup.zone) else panic("a meal is only saved with a zone that's known")
 }
 
 fn hall_zone(name: Str) -> Zone {

@@ -5,6 +5,7 @@ import ../share/measures { Measures }
 import ../share/plan { Bake, Plan }
 import ./planner/search
 import ./planner/soundness
+import ./under_way
 
 // A form shows the message that follows each `where`.
 pub type Title = Text
@@ -25,10 +26,11 @@ pub data Setup {
 // The first of the plan's minutes that hasn't passed.
 pub fn Setup.minute_at(self, now: Moment) -> Int { (now.ms() - @serves_at.ms()).ceil_div(60_000) }
 
-// Whether a cold oven would have had to be switched on already, for this bake.
-fn Setup.is_behind(self, bake: Bake, now: Moment) -> Bool {
-  @kitchen.ovens.get(bake.oven_id) is some(oven)
-    and bake.goes_in - oven.preheat_minutes < @minute_at(now)
+pub fn Setup.moment_of(self, minute: Int) -> Moment { @serves_at + 1m * minute }
+
+// Nobody has begun in a kitchen that opens in the current minute, or later.
+fn Setup.has_begun(self, now: Moment) -> Bool {
+  (now.ms() - @serves_at.ms()).floor_div(60_000) > -@kitchen.minutes_open
 }
 
 // A meal can't be made, saved or read back with a plan that doesn't suit its kitchen and dishes.
@@ -51,26 +53,20 @@ pub fn Meal.has_cook(self, user_id: Str) -> Bool { @dishes.any((_, it) => it.coo
 // A dish or an oven takes its id from the revision that adds it, so no id is used twice.
 pub fn Meal.next_id(self) -> Int { @revision + 1 }
 
-// An earlier serving time or a slower oven can leave it too late to start a dish as planned.
+// This is still so once the dish has come out.
+pub fn Meal.has_gone_in(self, bake: Bake, now: Moment) -> Bool {
+  bake.goes_in < @setup.minute_at(now)
+}
+
 pub fn Meal.with_setup(self, setup: Setup, now: Moment) -> Meal {
-  var earlier = copy @plan
-  earlier.retain((_, bake) => @setup.is_behind(bake, now) or not setup.is_behind(bake, now))
-
-  // The saved rules need this: a bake is only upset by its own oven, or by shorter hours.
-  prove every id, bake in earlier {
-    if setup.kitchen.ovens.get(bake.oven_id) == @setup.kitchen.ovens.get(bake.oven_id)
-        and setup.kitchen.minutes_open >= @setup.kitchen.minutes_open {
-      search.still_stands(setup.kitchen, @dishes, earlier, id)
-    }
-  }
-
-  @replanned(setup, @dishes, earlier, now)
+  if not setup.has_begun(now) { return @replanned(setup, @dishes, @plan, now) }
+  @replanned(setup, @dishes, under_way.plan_for_setup(self, setup, now), now)
 }
 
 pub fn Meal.with_dish(self, id: Int, dish: Dish, now: Moment) -> Meal {
   var dishes = copy @dishes
   dishes[id] = dish
-  @replanned(@setup, dishes, @plan, now)
+  @replanned(@setup, dishes, under_way.plan_for_dish(self, dishes, id, now), now)
 }
 
 pub fn Meal.without_dish(self, id: Int, now: Moment) -> Meal {
@@ -80,7 +76,13 @@ pub fn Meal.without_dish(self, id: Int, now: Moment) -> Meal {
 }
 
 fn Meal.replanned(self, setup: Setup, dishes: Map<Int, Dish>, earlier: Plan, now: Moment) -> Meal {
-  plan = search.replan(setup.kitchen, dishes, earlier, minute: setup.minute_at(now))
+  plan = search.replan(
+    setup.kitchen,
+    dishes,
+    earlier,
+    minute: setup.minute_at(now),
+    had_places: @plan.keys(),
+  )
   Meal { ..self, setup, dishes, plan, revision: @revision + 1 }
 }
 

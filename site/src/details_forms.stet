@@ -8,6 +8,7 @@ import ../../src/details { Details }
 import ../../src/meal_view { MealView }
 import ../../src/meals
 import ./layout { Field }
+import ./words
 
 pub view DetailsSection(meal: MealView) {
   live decision = calls.deciding_on(meal.revision)
@@ -57,7 +58,7 @@ view DetailsEditor(meal: MealView, on.close) {
       edits={edit @draft}
       key={meal.id}
       on.submit={
-        await Server.meals.update(meal.id, form)
+        await Server.meals.update(meal.id, form) catch e { fail words.with_local_time(e) }
         await on.close()
       }
     >

@@ -9,6 +9,7 @@ import ../../src/meal_view { ListedDish, MealView }
 import ./baking
 import ./dish_fields { DishFields }
 import ./layout { Shell }
+import ./words
 
 view NewDishScreen(id: Text) at "/meals/{id}/new-dish" in Shell {
   live meal = await Server.meal_view.of(id)
@@ -63,7 +64,7 @@ view DishEditor(meal: MealView, listed: ListedDish) {
     edits={edit @draft}
     key={listed.id}
     on.submit={
-      await Server.dishes.update(meal.id, listed.id, form)
+      await Server.dishes.update(meal.id, listed.id, form) catch e { fail words.with_local_time(e) }
       leave(meal.id)
     }
   >

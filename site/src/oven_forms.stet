@@ -6,6 +6,7 @@ import ../../share/measures { Measures }
 import ../../src/meal_view { ListedOven, MealView }
 import ../../src/ovens
 import ./layout { Field }
+import ./words
 
 // A household oven, for the steward to correct.
 table usual_oven(units: Measures, name: Str) -> Oven {
@@ -41,7 +42,9 @@ pub view OvenEditor(meal: MealView, listed: ListedOven, on.close) {
       edits={edit @draft}
       key={listed.id}
       on.submit={
-        await Server.ovens.update(meal.id, listed.id, form)
+        await Server.ovens.update(meal.id, listed.id, form) catch e {
+          fail words.with_local_time(e)
+        }
         await on.close()
       }
     >

@@ -1,5 +1,8 @@
 // How a plan is put into words, which is the same on every screen.
+import calls { CallError }
+import json
 import locale
+import time
 import ../../share/dish { Recipe }
 import ../../share/measures { Measures }
 import ../../share/outcome { Advice, Reason }
@@ -12,6 +15,18 @@ pub fn moment(meal: MealView, minute: Int) -> Moment { meal.serves_at + 1m * min
 // A minute of the plan, by the hall's clock.
 pub fn clock(meal: MealView, minute: Int) -> Text {
   locale.moment_time(moment(meal, minute), zone: meal.zone)
+}
+
+// The server writes a refusal's time as 16:30, whatever the reader is used to.
+pub fn with_local_time(refusal: CallError) -> CallError {
+  // The refusal's own template is none here, but the reply still has it.
+  body = json.try_decode<calls.RefusalBody>(refusal.reply else return refusal)
+  var template = copy (body?.template else return refusal)
+  for edit value in template.values {
+    if value.0 == "time" and time.TimeOfDay.parse(value.1) is some(it) { value.1 = locale.time(it) }
+  }
+
+  CallError { ..refusal, message: template.filled() }
 }
 
 pub fn oven_name(meal: MealView, id: Int) -> Text { baking.oven(meal, id).name }

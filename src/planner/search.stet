@@ -23,11 +23,13 @@ const most_lifted = 5
 type Mood = plain | packing | restless
 
 // `minute` is the present, in the plan's minutes. By default the kitchen has yet to open.
+// `had_places` may add dishes whose bakes the change has already taken out of `earlier`.
 pub fn replan(
   kitchen: Kitchen,
   dishes: Map<Int, Dish>,
   earlier: Plan,
   minute: Int = -longest_day,
+  had_places: [Int] = [],
 ) -> Plan {
   claim is_sound(kitchen, dishes, result)
   claim earlier.all((id, _) => result.has(id) or not still_stands(kitchen, dishes, earlier, id))
@@ -48,7 +50,7 @@ pub fn replan(
   var plan = copy earlier, dice = random.new(1)
   plan.retain((id, _) => still_stands(kitchen, dishes, earlier, id))
   so_far = Progress(kitchen, plan, minute)
-  waiting = queue(kitchen, so_far, dishes, earlier, plan)
+  waiting = queue(kitchen, so_far, dishes, earlier.keys() + had_places, plan)
   spec kept = plan
   for id in waiting {
     invariant builds_on(kitchen, so_far, dishes, kept, plan)
@@ -106,7 +108,7 @@ fn queue(
   kitchen: Kitchen,
   so_far: Progress,
   dishes: Map<Int, Dish>,
-  earlier: Plan,
+  had_places: [Int],
   kept: Plan,
 ) -> List<Int> {
   claim every id, dish in dishes {
@@ -120,7 +122,7 @@ fn queue(
     }
   }
 
-  ids.sorted_by(id => (not earlier.has(id), id))
+  ids.sorted_by(id => (not had_places.has(id), id))
 }
 
 // Gives a dish a place if it has none, and returns whether it now has one.

@@ -1,5 +1,6 @@
 // Changes to a meal once one of its dishes has gone in.
 import calls { Edit }
+import test_tabs { css }
 import server/scenarios
 import /share/dish { Pan, Recipe }
 import /share/kitchen { Oven }
@@ -115,5 +116,23 @@ test "an oven can't be made too slow for two dishes that have both gone in" {
   play(() => {
     expect change_range(cake_and_joint("17:00:00"), Oven { ..oven(), change_minutes: 11 }) fails e
       and e.message.contains("went in at")
+  })
+}
+
+test "each form says which dish has gone in, by the reader's kind of clock" with test_tabs {
+  (who, screen, opener, field, typed, button) = each(
+    ("ann", "", "Change Roast", "Minutes 1", "20", "Save"),
+    ("admin", "/kitchen", "Edit Range", "Hottest (°C)", "170", "Save the oven"),
+    ("admin", "/kitchen", "Change the details", "Kitchen opens", "16:40", "Save"),
+  )
+
+  play(() => {
+    id = roast_and_pie("16:50:00").id
+    tab = signed_in(who).open_tab("/meals/{id}{screen}")
+    tab.click(opener)
+    tab.type(field, typed)
+    tab.click(button)
+    expect tab.texts(css(".form-error"))
+      == ["Roast went in at 4:30 PM, and its bake doesn't suit that change."]
   })
 }
