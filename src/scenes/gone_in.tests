@@ -6,8 +6,8 @@ import /share/dish { Pan, Recipe }
 import /share/kitchen { Oven }
 import ../account { joined, signed_in }
 import ../helpers {
-  Supper, add_supper, baking, bring, change_details, change_dish, oven, recipe, shown, supper,
-  wait_until,
+  Supper, add_supper, baking, bring, change_details, change_dish, fix_plan, oven, recipe,
+  reopen_plan, shown, supper, wait_until,
 }
 import ../main { play }
 import ../ovens
@@ -134,5 +134,69 @@ test "each form says which dish has gone in, by the reader's kind of clock" with
     tab.click(button)
     expect tab.texts(css(".form-error"))
       == ["Roast went in at 4:30 PM, and its bake doesn't suit that change."]
+  })
+}
+
+test "moving the meal leaves a dish that's in as it is, and takes the others along" {
+  is_fixed = each(false, true)
+  play(() => {
+    Supper { id, steward, ann, .. } = roast_and_pie("12:00:00")
+    spot = shown(ann, id).dishes[0].outcome.bake()?.spot
+    if is_fixed { fix_plan(steward, id) }
+    wait_until("16:50:00")
+    if is_fixed { reopen_plan(steward, id) }
+    change_details(steward, id, supper(serves: "18:30"))
+    if is_fixed { fix_plan(steward, id) }
+    expect baking(ann, id) == [("Roast", 180, -120, -60), ("Pie", 180, -20, 0)]
+    expect shown(ann, id).dishes[0].outcome.bake()?.spot == spot
+  })
+}
+
+test "a meal only moves as far as a dish that's in can rest and wait" {
+  play(() => {
+    Supper { id, steward, ann, .. } = roast_and_pie("16:50:00")
+    before = shown(ann, id)
+    expect change_details(steward, id, supper(serves: "19:01")) fails e
+      and e.message
+        == "Roast has gone in, and would wait too long. The meal can be no later than 19:00."
+    expect change_details(steward, id, supper(serves: "17:50")) fails e
+      and e.message
+        == "Roast has gone in, and wouldn't be out and rested. The meal can be no earlier than 18:00."
+    expect shown(ann, id) == before
+
+    change_details(steward, id, supper(serves: "19:00"))
+    expect baking(ann, id)[0] == ("Roast", 180, -150, -90)
+    change_dish(ann, id, "Roast", Recipe { ..roast(), keeps: :two_hours })
+    change_details(steward, id, supper(serves: "19:01"))
+    expect baking(ann, id)[0] == ("Roast", 180, -151, -91)
+  })
+}
+
+test "the serving time that's offered suits every dish that has gone in" {
+  play(() => {
+    Supper { id, steward, .. } = cake_and_joint("17:00:00")
+    expect change_details(steward, id, supper(serves: "19:00")) fails e
+      and e.message.starts_with("Joint")
+      and e.message.contains("18:10")
+    change_details(steward, id, supper(serves: "18:10"))
+  })
+}
+
+test "a time that has passed isn't offered, and the meal can still have a new date" {
+  play(() => {
+    Supper { id, steward, .. } = roast_and_pie("18:30:00")
+    expect change_details(steward, id, supper(serves: "20:00")) fails e
+      and e.message.starts_with("Pie has gone in, and could only wait until 18:30. If nobody has")
+    change_details(steward, id, supper(date: "2027-03-07"))
+    expect baking(steward, id) == [("Roast", 180, -90, -30), ("Pie", 180, -20, 0)]
+  })
+}
+
+test "moving the opening to the current minute starts every dish again" {
+  clock = each("16:50:00", "16:50:50")
+  play(() => {
+    Supper { id, steward, .. } = roast_and_pie(clock)
+    change_details(steward, id, supper(opens: "16:50", serves: "19:30"))
+    expect baking(steward, id) == [("Roast", 180, -90, -30), ("Pie", 180, -20, 0)]
   })
 }
