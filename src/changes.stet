@@ -1,7 +1,6 @@
 // What `State.rules` asks about a change to one meal. `was` is none for a new meal, and `now` is
 // none for one that's deleted. `user_id` is whoever made the change. These use none of the
 // mutations' helpers, since a slip in one would then be in its rule too.
-import ../share/plan { Bake }
 import ./meal { Meal }
 
 pub fn keeps_setup(was: read Meal?, now: read Meal?) -> Bool {
@@ -46,10 +45,10 @@ pub fn plans_ahead(was: read Meal?, now: read Meal?, time: Moment) -> Bool {
   )
 }
 
-// Moving the meal moves its whole plan, so that's left out.
+// Only starting again, or losing its oven, undoes a bake that has gone in.
 pub fn keeps_started_dishes(was: read Meal?, now: read Meal?, time: Moment) -> Bool {
   (some(before), some(after)) = (was, now) else return true
-  if before.setup.serves_at != after.setup.serves_at or not has_begun(after, time) { return true }
+  if not has_begun(after, time) { return true }
   before.plan.all((id, it) => {
     not has_passed(before, it.goes_in, time)
       or has_same_bake(before, after, id)
@@ -58,23 +57,28 @@ pub fn keeps_started_dishes(was: read Meal?, now: read Meal?, time: Moment) -> B
   })
 }
 
-// Whether the dish has the same oven, spot, temperature and times in both.
+// Whether the dish has the same oven, spot, temperature and clock times in both.
 fn has_same_bake(before: Meal, after: Meal, id: Int) -> Bool {
   (some(was), some(now)) = (before.plan.get(id), after.plan.get(id)) else return false
-  now == Bake { ..was, is_alone: now.is_alone }
+  (now.oven_id, now.spot, now.temperature) == (was.oven_id, was.spot, was.temperature)
+    and clock(after, now.goes_in) == clock(before, was.goes_in)
+    and clock(after, now.comes_out) == clock(before, was.comes_out)
 }
 
 // Nobody has begun in a kitchen that opens in the current minute, or later.
 fn has_begun(saved: Meal, time: Moment) -> Bool {
-  saved.setup.serves_at.ms() + 60_000 * (1 - saved.setup.kitchen.minutes_open) <= time.ms()
+  clock(saved, 1 - saved.setup.kitchen.minutes_open) <= time.ms()
 }
 
 // Whether the dish is neither withdrawn nor set aside.
 fn is_wanted(saved: Meal, id: Int) -> Bool { saved.dishes.get(id)?.is_set_aside == false }
 
 fn has_passed(saved: Meal, minute: Int, time: Moment) -> Bool {
-  saved.setup.serves_at.ms() + 60_000 * minute < time.ms()
+  clock(saved, minute) < time.ms()
 }
+
+// When one of the plan's minutes begins, in milliseconds.
+fn clock(saved: Meal, minute: Int) -> Int { saved.setup.serves_at.ms() + 60_000 * minute }
 
 // Whether the change is to this dish or to its oven, or leaves the kitchen open for less time.
 fn is_upset(before: Meal, after: Meal, dish_id: Int, oven_id: Int) -> Bool {

@@ -1,6 +1,7 @@
 // These tests break each rule in `State.rules` on purpose. The mutations never do, so nothing else
 // would notice if a rule were weakened or removed.
 import ../share/dish { Dish }
+import ../share/plan { Bake }
 import ../share/timetable
 import ./helpers { oven, pie, recipe }
 import ./meal { Setup }
@@ -139,6 +140,17 @@ test "a dish that has gone in keeps its bake" {
     kitchen_of([oven()], minutes_open: 45),
   )
   expect may_change("sam", baking, later, time: time) == (time == pie_time)
+}
+
+test "moving a meal neither moves a dish that has gone in, nor takes one into the past" {
+  (was, time) = (with_pie("ann"), each(pie_time, pie_time + 1ms))
+  later = Meal { ..was, setup: Setup { ..was.setup, serves_at: serving_time + 10m } }
+  expect may_change("sam", was, later, time: time) == (time == pie_time)
+  expect may_change("sam", later, was, time: time) == (time == pie_time)
+
+  var held = copy later
+  held.plan[1] = Bake { ..was.plan[1], goes_in: -50, comes_out: -10 }
+  expect may_change("sam", was, held, time: time) and may_change("sam", held, was, time: time)
 }
 
 test "a dish that has gone in is only planned again if the kitchen opens this minute, or later" {
