@@ -21,6 +21,9 @@ The plan:
 - A dish that's set aside isn't baked.
 - Any dish that doesn't fit is named, with the reason.
 - Once a dish has a place, only a change to that dish or its oven, or less time in the kitchen, takes it out of the plan. Bringing the meal forward on the day can leave less time. The dish's oven, time and temperature may change until the plan is fixed.
+- Short of starting again or losing its oven, a dish that has gone in keeps its oven, spot, temperature and clock times. The others move with the meal.
+- A move of the meal is refused if a dish that has gone in would wait too long, or not have rested. The refusal names that dish, and the nearest serving time that suits them all.
+- There are two ways to start again. A dish that's withdrawn and added again, or set aside and brought back, counts as raw. So does every dish, if the opening is moved to the current minute or later.
 - A change to a dish that has gone in, to its oven or to the opening is refused if its bake no longer suits it. The refusal says which dish, and when it went in.
 - No dish is given a time that has passed, and one that has gone in isn't moved for another. The steps that were due stay as they were, unless the change is to their dish, their oven or the meal's times.
 

@@ -1,5 +1,6 @@
 // A plan says where, when and how hot each dish bakes. Its times are minutes from the serving time,
-// so -45 is three quarters of an hour before the meal, and moving the meal moves the whole plan.
+// so -45 is three quarters of an hour before the meal, and a bake moves with the meal until it
+// has gone in.
 import ./kitchen { Length, RackCount, Temperature, longest_day, longest_side }
 
 pub type Minute = Int where -longest_day <= it <= longest_day
@@ -31,3 +32,8 @@ pub type Plan = Map<Int, Bake>
 pub fn Bake.minutes(self) -> Int { @comes_out - @goes_in }
 
 pub fn Bake.is_in_at(self, minute: Int) -> Bool { @goes_in <= minute < @comes_out }
+
+// Returns none if that's more than a day from the meal.
+pub fn Bake.moved_by(self, minutes: Int) -> Bake? {
+  Bake { ..self, goes_in: try Minute.of(@goes_in + minutes), comes_out: try Minute.of(@comes_out + minutes) }
+}

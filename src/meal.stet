@@ -60,6 +60,7 @@ pub fn Meal.has_gone_in(self, bake: Bake, now: Moment) -> Bool {
 
 pub fn Meal.with_setup(self, setup: Setup, now: Moment) -> Meal {
   if not setup.has_begun(now) { return @replanned(setup, @dishes, @plan, now) }
+  under_way.check_serving_time(self, setup.serves_at, now)
   @replanned(setup, @dishes, under_way.plan_for_setup(self, setup, now), now)
 }
 

@@ -8,6 +8,11 @@ import ./meal { Meal, Setup }
 import ./planner/search { still_stands }
 import ./planner/soundness { clashes_with_none }
 
+const not_suited = `{dish} went in at {time}, and its bake doesn't suit that change.`
+const not_rested = `{dish} has gone in, and wouldn't be out and rested. The meal can be no earlier than {time}.`
+const would_wait = `{dish} has gone in, and would wait too long. The meal can be no later than {time}.`
+const has_waited = `{dish} has gone in, and could only wait until {time}. If nobody has begun, move the opening to the present.`
+
 // `dishes` differs from the meal's own only in the dish that has this id.
 pub fn plan_for_dish(saved: Meal, dishes: Map<Int, Dish>, id: Int, now: Moment) -> Plan {
   var plan = copy saved.plan
@@ -36,15 +41,55 @@ pub fn plan_for_setup(saved: Meal, setup: Setup, now: Moment) -> Plan {
   plan
 }
 
-// The bakes that have gone in, apart from those whose oven is being removed.
+// The bakes that have gone in, at their clock times, apart from those whose oven is being removed.
 fn held_bakes(saved: Meal, setup: Setup, now: Moment) -> Plan {
-  var held = copy saved.plan
-  held.retain((_, bake) => saved.has_gone_in(bake, now) and setup.kitchen.ovens.has(bake.oven_id))
+  delay = minutes_between(saved.setup.serves_at, setup.serves_at)
+  var held = Plan()
+  for id, bake in saved.plan {
+    if saved.has_gone_in(bake, now) and setup.kitchen.ovens.has(bake.oven_id) {
+      held[id] = bake.moved_by(-delay) else fail unsuited(saved, id)
+    }
+  }
+
   for id, _ in held {
     if not still_stands(setup.kitchen, saved.dishes, held, id) { fail unsuited(saved, id) }
   }
 
   held
+}
+
+fn minutes_between(one: Moment, other: Moment) -> Int {
+  require (other.ms() - one.ms()) % 60_000 == 0  // A meal is served on the minute.
+
+  (other.ms() - one.ms()) / 60_000
+}
+
+// The first and the last serving time that suit a dish.
+data Window { id: Int, earliest: Moment, latest: Moment }
+
+fn Window.new(saved: Meal, id: Int, out_at: Moment) -> Window {
+  recipe = saved.dishes[id].recipe
+  earliest = out_at + 1m * recipe.rest_minutes
+  Window { id, earliest, latest: earliest + 1m * recipe.keeps.minutes }
+}
+
+// Names the dish that gives least, so that the time on offer suits all the others too.
+pub fn check_serving_time(saved: Meal, serves_at: Moment, now: Moment) {
+  var windows = List<Window>()
+  for id, bake in saved.plan {
+    if saved.has_gone_in(bake, now) {
+      windows.push(Window(saved, id, saved.setup.moment_of(bake.comes_out)))
+    }
+  }
+
+  if windows.max_by(it => it.earliest) is some(last) and serves_at < last.earliest {
+    fail refusal(saved, not_rested, last.id, last.earliest)
+  }
+
+  if windows.min_by(it => it.latest) is some(first) and serves_at > first.latest {
+    sentence = if first.latest > now { would_wait } else { has_waited }
+    fail refusal(saved, sentence, first.id, first.latest)
+  }
 }
 
 // Whether a cold oven would have had to be switched on already, for this bake.
@@ -55,7 +100,7 @@ fn is_behind(setup: Setup, bake: Bake, now: Moment) -> Bool {
 
 fn unsuited(saved: Meal, id: Int) -> CallError {
   went_in = saved.setup.moment_of(saved.plan[id].goes_in)
-  refusal(saved, `{dish} went in at {time}, and its bake doesn't suit that change.`, id, went_in)
+  refusal(saved, not_suited, id, went_in)
 }
 
 // The time is sent apart from the sentence, so that the page can write it as it does the others.

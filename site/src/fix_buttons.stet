@@ -51,7 +51,7 @@ pub view ReopenButton(meal: MealView) {
 fn what_reopening_means(meal: MealView, now: Moment) -> Text {
   var text: Text = "Cooks can change their dishes again, so times may move. Any ticks are cleared."
   if baking.first_on(meal) is some(minute) and words.moment(meal, minute) < now {
-    text += " Dishes that have been started keep their times, but moving the meal moves those too."
+    text += " Dishes that have gone in keep their times, even if the meal is moved."
   }
 
   text

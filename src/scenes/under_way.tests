@@ -63,7 +63,7 @@ test "a steward who is behind is told how to plan again from now, and that works
     wait_until("16:30:00")
     tab = steward.open_tab("/meals/{id}")
     tab.click("Reopen the plan")
-    expect tab.has_text(css("dialog"), "moving the meal moves those too")
+    expect tab.has_text(css("dialog"), "keep their times, even if the meal is moved")
     tab.click("Reopen it")
     tab.click("Fix the plan")
     expect tab.has_text(css("dialog"), "change the kitchen's opening to the present time")
