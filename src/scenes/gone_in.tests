@@ -18,7 +18,7 @@ fn roast(minutes: Int = 60) -> Recipe {
   recipe("Roast", [(180, minutes)], keeps: :an_hour, rest_minutes: 30)
 }
 
-fn cake() -> Recipe { recipe("Cake", [(160, 30)], keeps: :two_hours) }
+pub fn cake() -> Recipe { recipe("Cake", [(160, 30)], keeps: :two_hours) }
 
 fn supper_of(anns: Recipe, bos: Recipe) -> Supper {
   (steward, ann, bo) = (signed_in("admin"), joined("ann"), joined("bo"))
@@ -36,7 +36,7 @@ fn roast_and_pie(clock: Str) -> Supper {
 }
 
 // Ann's cake is in from 16:10 to 16:40, and Bo's joint from 16:50 to 18:00.
-fn cake_and_joint(clock: Str) -> Supper {
+pub fn cake_and_joint(clock: Str) -> Supper {
   made = supper_of(cake(), recipe("Joint", [(200, 70)], keeps: :barely))
   expect baking(made.ann, made.id) == [("Cake", 160, -110, -80), ("Joint", 200, -70, 0)]
   wait_until(clock)
