@@ -1,6 +1,7 @@
 // What `State.rules` asks about a change to one meal. `was` is none for a new meal, and `now` is
 // none for one that's deleted. `user_id` is whoever made the change. These use none of the
 // mutations' helpers, since a slip in one would then be in its rule too.
+import ../share/dish { Recipe }
 import ./meal { Meal }
 
 pub fn keeps_setup(was: read Meal?, now: read Meal?) -> Bool {
@@ -54,6 +55,35 @@ pub fn keeps_started_dishes(was: read Meal?, now: read Meal?, time: Moment) -> B
       or has_same_bake(before, after, id)
       or not is_wanted(after, id)
       or not after.setup.kitchen.ovens.has(it.oven_id)
+  })
+}
+
+// A dish that has gone in stays in the plan or is stranded, until someone asks for it to be baked
+// again. No other dish is stranded.
+pub fn bakes_once(was: read Meal?, now: read Meal?, time: Moment) -> Bool {
+  (some(before), some(after)) = (was, now) else return true
+  after.dishes.all((id, dish) => {
+    starts_again = dish.is_set_aside or not has_begun(after, time)
+    if before.stranded.get(id) is some(it) {
+      starts_again or after.stranded.get(id) == it or has_new_settings(before, after, id)
+    } else if before.plan.get(id) is some(bake) and has_passed(before, bake.goes_in, time) {
+      starts_again or after.plan.has(id) or after.stranded.has(id)
+    } else {
+      not after.stranded.has(id)
+    }
+  })
+}
+
+fn has_new_settings(before: Meal, after: Meal, id: Int) -> Bool {
+  before.dishes.get(id) is some(was)
+    and after.dishes.get(id) is some(now)
+    and (lists_more(was.recipe, now.recipe) or lists_more(now.recipe, was.recipe))
+}
+
+// Whether `one` has a temperature and time that `other` lacks.
+fn lists_more(one: Recipe, other: Recipe) -> Bool {
+  one.settings.any(extra => {
+    other.settings.all(it => it.temperature != extra.temperature or it.minutes != extra.minutes)
   })
 }
 

@@ -33,9 +33,16 @@ fn Setup.has_begun(self, now: Moment) -> Bool {
   (now.ms() - @serves_at.ms()).floor_div(60_000) > -@kitchen.minutes_open
 }
 
+// What's kept of a bake that had gone in when its oven was removed.
+pub data Stranded { went_in: Moment, minutes: Int, minutes_had: Int }
+
+pub fn Stranded.is_baked(self) -> Bool { @minutes_had == @minutes }
+
+pub fn Stranded.came_out(self) -> Moment { @went_in + 1m * @minutes_had }
+
 // A meal can't be made, saved or read back with a plan that doesn't suit its kitchen and dishes.
 // `revision` goes up with each change to those. `ticks` has who did each step that's done, by its
-// position in the timetable.
+// position in the timetable. `stranded` is by dish id.
 pub data Meal {
   setup: Setup,
   dishes: Map<Int, Dish> = Map(),
@@ -43,10 +50,12 @@ pub data Meal {
   revision: Int = 0,
   is_fixed: Bool = false,
   ticks: Map<Int, Text> = Map(),
+  stranded: Map<Int, Stranded> = Map(),
 }
   where soundness.is_sound(setup.kitchen, dishes, plan)
     and dishes.all((id, _) => id <= revision)
     and (is_fixed or ticks.size == 0)
+    and stranded.all((id, _) => dishes.has(id) and not plan.has(id))
 
 pub fn Meal.has_cook(self, user_id: Str) -> Bool { @dishes.any((_, it) => it.cook_id == user_id) }
 

@@ -79,6 +79,10 @@ pub State is saved_state.Stored {
     kept_started = tx.keeps_rule("a dish that has gone in keeps its bake", started)
     proved require kept_started
 
+    once = meals.all_changes(before.meals, (_, was, now) => changes.bakes_once(was, now, tx.now))
+    kept_once = tx.keeps_rule("no dish is baked again unless someone asks", once)
+    proved require kept_once
+
     fixed = meals.all_changes(before.meals, (_, was, now) => changes.keeps_fixed_plan(was, now))
     kept_fixed = tx.keeps_rule("a plan doesn't change as it's fixed, or while it is", fixed)
     proved require kept_fixed

@@ -4,7 +4,7 @@ import ../share/dish { Dish }
 import ../share/plan { Bake }
 import ../share/timetable
 import ./helpers { oven, pie, recipe }
-import ./meal { Setup }
+import ./meal { Setup, Stranded }
 import ./planner/samples { kitchen_of }
 
 const day_before = Moment.epoch()
@@ -158,6 +158,29 @@ test "a dish that has gone in is only planned again if the kitchen opens this mi
   var late = unplanned(was)
   late.setup.kitchen.minutes_open = 30
   expect may_change("sam", was, late, time: time) == (time < serving_time - 29m)
+}
+
+fn with_stranded_pie(saved: Meal) -> Meal {
+  var made = unplanned(saved)
+  made.stranded[1] = Stranded { went_in: pie_time, minutes: 40, minutes_had: 0 }
+  made
+}
+
+test "a dish is stranded just if it had gone in when it lost its oven" {
+  (was, time) = (with_pie("ann"), each(pie_time, pie_time + 1ms))
+  var bare = unplanned(was)
+  bare.setup.kitchen = kitchen_of([])
+  expect may_change("sam", was, bare, time: time) == (time == pie_time)
+  expect may_change("sam", was, with_stranded_pie(bare), time: time) == (time > pie_time)
+}
+
+test "no dish is baked again unless someone asks" {
+  was = with_stranded_pie(with_pie("ann"))
+  var renamed = with_pie("ann")
+  renamed.dishes[1].recipe.name = "Tart"
+  changed = each(with_pie("ann"), unplanned(with_pie("ann")), renamed)
+  expect not may_change("ann", was, changed, time: pie_time)
+  expect may_change("ann", was, with_pie("ann", minutes: 30), time: pie_time)
 }
 
 test "a plan doesn't change as it's fixed, or while it is" {
