@@ -23,6 +23,7 @@ The plan:
 - Once a dish has a place, only a change to that dish or its oven, or less time in the kitchen, takes it out of the plan. Bringing the meal forward on the day can leave less time. The dish's oven, time and temperature may change until the plan is fixed.
 - Short of starting again or losing its oven, a dish that has gone in keeps its oven, spot, temperature and clock times. The others move with the meal.
 - A move of the meal is refused if a dish that has gone in would wait too long, or not have rested. The refusal names that dish, and the nearest serving time that suits them all.
+- No dish is baked a second time unless somebody asked for that. If its oven is removed, a dish that had come out is listed as already baked, and one that was inside is named with the minutes that it had. Neither has steps until its cook changes its temperatures or baking times.
 - There are two ways to start again. A dish that's withdrawn and added again, or set aside and brought back, counts as raw. So does every dish, if the opening is moved to the current minute or later.
 - A change to a dish that has gone in, to its oven or to the opening is refused if its bake no longer suits it. The refusal says which dish, and when it went in.
 - No dish is given a time that has passed, and one that has gone in isn't moved for another. The steps that were due stay as they were, unless the change is to their dish, their oven or the meal's times.
@@ -39,6 +40,7 @@ The timetable:
 - The search needn't find room that takes rearranging other dishes.
 - The planner goes by the clock, and not by ticks. A dish has gone in once its time to go in has passed, and still counts as that when it has come out.
 - A dish that has gone in can't change its pan, and can only be made to bake alone if the plan gives it no company.
+- A dish that's listed as already baked still has to rest and not wait too long, whether the meal moves or its cook changes those. One that was cut short doesn't. Putting a dish's temperatures in another order doesn't count as changing them.
 - A meal has up to 8 ovens, each with a name of its own, and up to 60 dishes, not counting those set aside. A cook brings up to 12, each with one to six different temperatures.
 - A meal is in °C and cm, or in °F and inches. That's chosen when it's added, and nothing is converted.
 - Its times are by the time zone of the device that added it. The kitchen opens on the day of the meal, which is at most five years ahead.

@@ -6,7 +6,8 @@ import ./plan { Bake }
 // `is_too_late` says that no oven can now be ready soon enough, even with no other dish in the way.
 pub data Advice { keeps: Keeps? = none, temperatures: List<Int> = [], is_too_late: Bool = false }
 
-// `too_long` has how many minutes earlier the kitchen would have to open.
+// `too_long` has how many minutes earlier the kitchen would have to open. `cut_short` is for a dish
+// that was inside when its oven was removed.
 pub type Reason =
   | set_aside
   | no_ovens
@@ -15,12 +16,14 @@ pub type Reason =
   | too_hot
   | too_long(minutes: Int)
   | no_room(Advice)
+  | cut_short(minutes_had: Int, minutes: Int)
 
-pub type Outcome = baked(Bake) | left_out(Reason)
+// `already_baked` is for a dish that had come out when its oven was removed.
+pub type Outcome = baked(Bake) | already_baked(came_out: Moment) | left_out(Reason)
 
 pub fn Outcome.bake(self) -> Bake? {
   match self {
     :baked(bake) => bake
-    :left_out(_) => none
+    :already_baked(_) | :left_out(_) => none
   }
 }

@@ -68,32 +68,32 @@ pub fn Meal.has_gone_in(self, bake: Bake, now: Moment) -> Bool {
 }
 
 pub fn Meal.with_setup(self, setup: Setup, now: Moment) -> Meal {
-  if not setup.has_begun(now) { return @replanned(setup, @dishes, @plan, now) }
+  if not setup.has_begun(now) { return @replanned(setup, @dishes, Map(), @plan, now) }
   under_way.check_serving_time(self, setup.serves_at, now)
-  @replanned(setup, @dishes, under_way.plan_for_setup(self, setup, now), now)
+  stranded = under_way.stranded_for_setup(self, setup, now)
+  @replanned(setup, @dishes, stranded, under_way.plan_for_setup(self, setup, now), now)
 }
 
 pub fn Meal.with_dish(self, id: Int, dish: Dish, now: Moment) -> Meal {
-  var dishes = copy @dishes
+  var dishes = copy @dishes, stranded = copy @stranded
   dishes[id] = dish
-  @replanned(@setup, dishes, under_way.plan_for_dish(self, dishes, id, now), now)
+  if not under_way.stays_stranded(self, id, dish) { _ = stranded.swap_remove(id) }
+  @replanned(@setup, dishes, stranded, under_way.plan_for_dish(self, dishes, id, now), now)
 }
 
 pub fn Meal.without_dish(self, id: Int, now: Moment) -> Meal {
-  var dishes = copy @dishes
+  var dishes = copy @dishes, stranded = copy @stranded
   dishes.retain((other_id, _) => other_id != id)
-  @replanned(@setup, dishes, @plan, now)
+  _ = stranded.swap_remove(id)
+  @replanned(@setup, dishes, stranded, @plan, now)
 }
 
-fn Meal.replanned(self, setup: Setup, dishes: Map<Int, Dish>, earlier: Plan, now: Moment) -> Meal {
-  plan = search.replan(
-    setup.kitchen,
-    dishes,
-    earlier,
-    minute: setup.minute_at(now),
-    had_places: @plan.keys(),
-  )
-  Meal { ..self, setup, dishes, plan, revision: @revision + 1 }
+fn Meal.replanned(self, setup: Setup, dishes: Map<Int, Dish>, stranded: Map<Int, Stranded>, earlier: Plan, now: Moment) -> Meal {
+  var to_bake = copy dishes
+  to_bake.retain((id, _) => not stranded.has(id))
+  minute = setup.minute_at(now)
+  plan = search.replan(setup.kitchen, to_bake, earlier, minute: minute, had_places: @plan.keys())
+  Meal { ..self, setup, dishes, plan, stranded, revision: @revision + 1 }
 }
 
 pub type Stage = open | fixed | served

@@ -1,6 +1,6 @@
 // All that a meal's screens show.
 import server/backend { Now, User }
-import ../share/dish { Recipe }
+import ../share/dish { Dish, Recipe }
 import ../share/kitchen { Oven }
 import ../share/measures { Measures }
 import ../share/outcome { Outcome }
@@ -87,15 +87,29 @@ spec fn shows_setup(saved: Meal, shown: MealView) -> Bool {
     }
 }
 
-// Each dish is shown once, either as the plan bakes it or as left out, for a true reason.
+// Each dish is shown once, as the plan bakes it, as already baked, or as left out for a true
+// reason.
 spec fn shows_dishes(saved: Meal, shown: [ListedDish]) -> Bool {
   shown.size == saved.dishes.size and every id, dish in saved.dishes {
     shown.any(
       it => it.id == id
         and it.recipe == dish.recipe
         and it.outcome.bake() == saved.plan.get(id)
-        and if it.outcome is :left_out(why) { reasons.is_true_of(saved.setup.kitchen, dish, why) }
+        and is_true_outcome(saved, id, dish, it.outcome)
     )
+  }
+}
+
+spec fn is_true_outcome(saved: Meal, id: Int, dish: Dish, outcome: Outcome) -> Bool {
+  match outcome {
+    :baked(_) => not saved.stranded.has(id)
+    :already_baked(_) => saved.stranded.get(id) is some(it) and it.minutes_had == it.minutes
+    :left_out(:cut_short(had, minutes)) => saved.stranded.get(id) is some(it)
+      and had == it.minutes_had
+      and minutes == it.minutes
+      and had != minutes
+    :left_out(why) =>
+      not saved.stranded.has(id) and reasons.is_true_of(saved.setup.kitchen, dish, why)
   }
 }
 
@@ -121,11 +135,19 @@ fn listed_dishes(db: State, user: User, saved: Meal, now: Moment) -> List<Listed
       recipe: dish.recipe,
       cook: account.name_of(db, dish.cook_id),
       is_mine: access.is_own(dish, user.id),
-      outcome: reasons.outcome_for(saved.setup.kitchen, so_far, saved.plan, id, dish),
+      outcome: outcome_for(saved, so_far, id, dish),
     })
   }
 
   found
+}
+
+fn outcome_for(saved: Meal, so_far: Progress, id: Int, dish: Dish) -> Outcome {
+  match saved.stranded.get(id) {
+    some(it) if it.is_baked() => :already_baked(it.came_out())
+    some(it) => :left_out(:cut_short(it.minutes_had, it.minutes))
+    none => reasons.outcome_for(saved.setup.kitchen, so_far, saved.plan, id, dish)
+  }
 }
 
 fn listed_steps(db: State, saved: Meal) -> List<ListedStep> {

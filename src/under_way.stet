@@ -1,10 +1,10 @@
 // What's left of a plan after a change on the day, for the planner to start from. A dish that has
 // gone in keeps its bake, and a change that doesn't suit that is refused.
 import calls { CallError }
-import ../share/dish { Dish }
+import ../share/dish { Dish, Recipe }
 import ../share/plan { Bake, Plan }
 import ./details
-import ./meal { Meal, Setup }
+import ./meal { Meal, Setup, Stranded }
 import ./planner/search { still_stands }
 import ./planner/soundness { clashes_with_none }
 
@@ -64,11 +64,43 @@ fn minutes_between(one: Moment, other: Moment) -> Int {
   (other.ms() - one.ms()) / 60_000
 }
 
+// Adds the dishes that had gone into an oven that's being removed.
+pub fn stranded_for_setup(saved: Meal, setup: Setup, now: Moment) -> Map<Int, Stranded> {
+  var stranded = copy saved.stranded
+  for id, bake in saved.plan {
+    if saved.has_gone_in(bake, now) and not setup.kitchen.ovens.has(bake.oven_id) {
+      (went_in, minutes) = (saved.setup.moment_of(bake.goes_in), bake.minutes())
+      minutes_had = min((now - went_in).ms() / 60_000, minutes)
+      stranded[id] = Stranded { went_in, minutes, minutes_had }
+    }
+  }
+
+  stranded
+}
+
+// A stranded dish is only baked again if it's set aside first, or is given new settings.
+pub fn stays_stranded(saved: Meal, id: Int, changed: Dish) -> Bool {
+  stranded = saved.stranded.get(id) else return false
+  if changed.is_set_aside or settings_of(changed.recipe) != settings_of(saved.dishes[id].recipe) {
+    return false
+  }
+
+  window = Window(id, changed.recipe, stranded.came_out())
+  if stranded.is_baked() and not (window.earliest <= saved.setup.serves_at <= window.latest) {
+    fail refusal(saved, not_suited, id, stranded.went_in)
+  }
+
+  true
+}
+
+fn settings_of(recipe: Recipe) -> Set<(Int, Int)> {
+  Set.of(recipe.settings.map(it => (Int(it.temperature), Int(it.minutes))))
+}
+
 // The first and the last serving time that suit a dish.
 data Window { id: Int, earliest: Moment, latest: Moment }
 
-fn Window.new(saved: Meal, id: Int, out_at: Moment) -> Window {
-  recipe = saved.dishes[id].recipe
+fn Window.new(id: Int, recipe: Recipe, out_at: Moment) -> Window {
   earliest = out_at + 1m * recipe.rest_minutes
   Window { id, earliest, latest: earliest + 1m * recipe.keeps.minutes }
 }
@@ -78,8 +110,12 @@ pub fn check_serving_time(saved: Meal, serves_at: Moment, now: Moment) {
   var windows = List<Window>()
   for id, bake in saved.plan {
     if saved.has_gone_in(bake, now) {
-      windows.push(Window(saved, id, saved.setup.moment_of(bake.comes_out)))
+      windows.push(Window(id, saved.dishes[id].recipe, saved.setup.moment_of(bake.comes_out)))
     }
+  }
+
+  for id, it in saved.stranded {
+    if it.is_baked() { windows.push(Window(id, saved.dishes[id].recipe, it.came_out())) }
   }
 
   if windows.max_by(it => it.earliest) is some(last) and serves_at < last.earliest {

@@ -68,6 +68,11 @@ view DishEditor(meal: MealView, listed: ListedDish) {
       leave(meal.id)
     }
   >
+    if listed.outcome is :already_baked(_) | :left_out(:cut_short(_, _)) {
+      <p class="alert">
+        "This dish has been in an oven. If you change its temperatures or baking times, it's planned as a new dish, for all the minutes that you give."
+      </p>
+    }
     <DishFields units={meal.measures} in_use={baking.temperatures(meal)} recipe={edit @draft}/>
     <footer>
       <button type="button" class="ghost" disabled={@is_closed} on.click={await withdraw()}>

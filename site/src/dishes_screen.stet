@@ -76,6 +76,10 @@ view Baking(meal: MealView, listed: ListedDish) {
         <span>{words.span(meal, bake)}</span>
         <small class="muted">"{words.oven_name(meal, bake.oven_id)}, rack {bake.spot.rack}"</small>
       }
+      :already_baked(came_out) => {
+        <span>"Already baked"</span>
+        <small class="muted">{words.already_baked(meal, came_out)}</small>
+      }
       :left_out(why) => {
         <span class="danger">"Not in the plan"</span>
         <small class="muted">{words.reason(why)}</small>

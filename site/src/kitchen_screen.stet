@@ -66,7 +66,7 @@ view OvenCard(meal: MealView, listed: ListedOven) {
           class="small ghost"
           aria-label="Remove {@oven.name}"
           on.click={
-            detail = "Its dishes move to the other ovens, if there's room."
+            detail = "Its dishes move to the other ovens, if there's room. Any that has already gone in isn't baked again."
             if await dialog.confirm(
               "Remove {@oven.name}?",
               detail: detail,

@@ -30,6 +30,7 @@ view PlanScreen(id: Text) at "/meals/{id}" in Shell {
     <Figures meal={@meal}/>
   }
   <LeftOut meal={@meal}/>
+  <AlreadyBaked meal={@meal}/>
   if not @mine.is_empty() {
     <hgroup>
       <h2>"Your dishes"</h2>
@@ -57,10 +58,11 @@ view PlanScreen(id: Text) at "/meals/{id}" in Shell {
 
 view Figures(meal: MealView) {
   live first_on = baking.first_on(meal)
+  live fitting = meal.dishes.size - baking.left_out(meal).size
 
   <dl class="stats">
     <div>
-      <dt>"Dishes that fit"</dt><dd>"{baking.in_order(meal).size} of {meal.dishes.size}"</dd>
+      <dt>"Dishes that fit"</dt><dd>"{@fitting} of {meal.dishes.size}"</dd>
     </div>
     <div>
       <dt>"First oven on"</dt><dd>{@first_on.map(it => words.clock(meal, it)) else "Not yet"}</dd>
@@ -94,6 +96,12 @@ pub view LeftOut(meal: MealView) {
                   <p class="advice"><Icon name={icons.lightbulb}/>{line}</p>
                 }
               }
+              if why is :cut_short(_, _) and meal.stage is :open {
+                <p class="advice">
+                  <Icon name={icons.lightbulb}/>
+                  "If its cook changes its temperatures or times, it's planned as a new dish."
+                </p>
+              }
             </div>
             <div class="row">
               if why is :set_aside { <AsideButton meal={meal} dish={dish}/> }
@@ -104,6 +112,22 @@ pub view LeftOut(meal: MealView) {
       </ul>
     </div>
   }
+}
+
+pub view AlreadyBaked(meal: MealView) {
+  if not meal.dishes.any(it => it.outcome is :already_baked(_)) { return }
+  <div class="already-baked card" role="group" aria-label="Already baked">
+    <h2><Icon name={icons.circle_check}/>"Already baked"</h2>
+    <ul>
+      for dish in meal.dishes {
+        :already_baked(came_out) = dish.outcome else continue
+        <li>
+          <b>"{dish.recipe.name}, from {dish.cook}"</b>
+          <p>{words.already_baked(meal, came_out)}</p>
+        </li>
+      }
+    </ul>
+  </div>
 }
 
 view OwnDish(meal: MealView, dish: ListedDish, bake: Bake) {

@@ -4,7 +4,7 @@ import ../../src/meal_view { ListedStep, MealView }
 import ./instructions
 import ./layout { Shell }
 import ./meal_frame { MealFrame }
-import ./plan_screen { LeftOut }
+import ./plan_screen { AlreadyBaked, LeftOut }
 import ./step_line { StepLine }
 import ./up_next { UpNext }
 import ./words
@@ -18,6 +18,7 @@ view TimetableScreen(id: Text, edit only_mine: Bool = false) at "/meals/{id}/tim
   </MealFrame>
   if @meal.is_fixed { <UpNext meal={@meal} steps={@steps}/> }
   <LeftOut meal={@meal}/>
+  <AlreadyBaked meal={@meal}/>
   if @meal.steps.is_empty() {
     <p class="empty">"The timetable appears here once a dish has a place."</p>
   } else {

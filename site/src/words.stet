@@ -60,7 +60,13 @@ pub fn reason(why: Reason) -> Text {
     :too_hot => "No oven that holds its pan gets hot enough."
     :too_long(minutes) => "The kitchen would have to open {length(minutes)} earlier."
     :no_room(_) => "No room was found at its temperatures, close enough to the meal."
+    :cut_short(had, minutes) =>
+      "It had {had} of its {minutes.with_noun("minute", "minutes")} when its oven was removed."
   }
+}
+
+pub fn already_baked(meal: MealView, came_out: Moment) -> Text {
+  "It came out at {locale.moment_time(came_out, zone: meal.zone)}, before its oven was removed."
 }
 
 pub fn advice(units: Measures, given: Advice) -> List<Text> {

@@ -9,7 +9,7 @@ import ./racks
 import ./soundness
 
 pub fn outcome_for(kitchen: Kitchen, so_far: Progress, plan: Plan, id: Int, dish: Dish) -> Outcome {
-  claim result.bake() == plan.get(id)
+  claim result.bake() == plan.get(id) and result is not :already_baked(_)
   claim if result is :left_out(why) { is_true_of(kitchen, dish, why) }
 
   if plan.get(id) is some(bake) {
@@ -36,6 +36,7 @@ pub spec fn is_true_of(kitchen: Kitchen, dish: Dish, why: Reason) -> Bool {
       and can_bake_within(kitchen, recipe, kitchen.minutes_open + minutes)
       and not can_bake_within(kitchen, recipe, kitchen.minutes_open + minutes - 1)
     :no_room(_) => can_bake_within(kitchen, recipe, kitchen.minutes_open)
+    :cut_short(_, _) => false  // The planner isn't asked about such a dish.
   }
 }
 
