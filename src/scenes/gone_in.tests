@@ -200,3 +200,17 @@ test "moving the opening to the current minute starts every dish again" {
     expect baking(steward, id) == [("Roast", 180, -90, -30), ("Pie", 180, -20, 0)]
   })
 }
+
+test "bringing the meal forward doesn't put a dish in an oven that has been switched off" {
+  play(() => {
+    Supper { id, steward, ann, .. } = roast_and_pie("16:50:00")
+    change_details(steward, id, supper(serves: "19:00"))
+    wait_until("17:45:00")
+
+    // The oven went off at 17:30. It stays off for half an hour, and is then hot at 18:15.
+    change_details(steward, id, supper(serves: "18:35"))
+    expect baking(ann, id)[1..] == [("Pie", 180, -20, 0)]
+    change_details(steward, id, supper(serves: "18:34"))
+    expect baking(ann, id).size == 1
+  })
+}
