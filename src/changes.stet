@@ -1,8 +1,11 @@
 // What `State.rules` asks about a change to one meal. `was` is none for a new meal, and `now` is
 // none for one that's deleted. `user_id` is whoever made the change. These use none of the
-// mutations' helpers, since a slip in one would then be in its rule too.
+// mutations' helpers, since a slip in one would then be in its rule too. Only `get_along` is shared,
+// as the definition of a clash.
 import ../share/dish { Recipe }
+import ../share/plan { Bake }
 import ./meal { Meal }
+import ./planner/soundness { get_along }
 
 pub fn keeps_setup(was: read Meal?, now: read Meal?) -> Bool {
   was?.setup == now?.setup and was?.is_fixed == now?.is_fixed
@@ -30,12 +33,50 @@ pub fn keeps_set_aside(was: read Meal?, now: read Meal?) -> Bool {
   after.dishes.all((id, it) => it.is_set_aside == (before.dishes.get(id)?.is_set_aside else false))
 }
 
-// Bringing a meal forward on the day can cost any dish its place, since it leaves less time.
+// A bake's minutes count from the serving time, so in `after` it has moved with the meal.
 pub fn keeps_places(was: read Meal?, now: read Meal?, time: Moment) -> Bool {
   (some(before), some(after)) = (was, now) else return true
-  is_open_already = has_passed(after, -after.setup.kitchen.minutes_open, time)
-  if after.setup.serves_at < before.setup.serves_at and is_open_already { return true }
-  before.plan.all((id, it) => after.plan.has(id) or is_upset(before, after, id, it.oven_id))
+  is_hurried = after.setup.serves_at < before.setup.serves_at and has_begun(after, time)
+  before.plan.all((id, bake) => {
+    after.plan.has(id)
+      or is_upset(before, after, id, bake.oven_id)
+      or preheats_at(after, bake) < -after.setup.kitchen.minutes_open
+      or (is_hurried and (is_too_soon(after, bake, time) or is_in_the_way(after, bake, time)))
+  })
+}
+
+// Whether the change is to this dish or to its oven.
+fn is_upset(before: Meal, after: Meal, dish_id: Int, oven_id: Int) -> Bool {
+  before.dishes.get(dish_id) != after.dishes.get(dish_id)
+    or before.setup.kitchen.ovens.get(oven_id) != after.setup.kitchen.ovens.get(oven_id)
+}
+
+fn preheats_at(saved: Meal, bake: Bake) -> Int {
+  bake.goes_in - saved.setup.kitchen.ovens[bake.oven_id].preheat_minutes
+}
+
+// An oven that's empty may have to stay off for half an hour after its last dish, and then preheat.
+fn is_too_soon(saved: Meal, bake: Bake, time: Moment) -> Bool {
+  is_in_use = saved.plan.any((_, it) => {
+    has_gone_into(saved, it, bake.oven_id, time) and not has_passed(saved, it.comes_out, time)
+  })
+
+  if is_in_use { return has_passed(saved, bake.goes_in, time) }
+  on_at = preheats_at(saved, bake)
+  has_passed(saved, on_at, time) or saved.plan.any((_, it) => {
+    has_gone_into(saved, it, bake.oven_id, time) and on_at < it.comes_out + 30
+  })
+}
+
+// Whether the bake clashes with one that has gone in.
+fn is_in_the_way(saved: Meal, bake: Bake, time: Moment) -> Bool {
+  saved.plan.any((_, it) => {
+    has_gone_into(saved, it, bake.oven_id, time) and not get_along(saved.setup.kitchen, bake, it)
+  })
+}
+
+fn has_gone_into(saved: Meal, bake: Bake, oven_id: Int, time: Moment) -> Bool {
+  bake.oven_id == oven_id and has_passed(saved, bake.goes_in, time)
 }
 
 pub fn plans_ahead(was: read Meal?, now: read Meal?, time: Moment) -> Bool {
@@ -109,13 +150,6 @@ fn has_passed(saved: Meal, minute: Int, time: Moment) -> Bool {
 
 // When one of the plan's minutes begins, in milliseconds.
 fn clock(saved: Meal, minute: Int) -> Int { saved.setup.serves_at.ms() + 60_000 * minute }
-
-// Whether the change is to this dish or to its oven, or leaves the kitchen open for less time.
-fn is_upset(before: Meal, after: Meal, dish_id: Int, oven_id: Int) -> Bool {
-  before.dishes.get(dish_id) != after.dishes.get(dish_id)
-    or before.setup.kitchen.ovens.get(oven_id) != after.setup.kitchen.ovens.get(oven_id)
-    or after.setup.kitchen.minutes_open < before.setup.kitchen.minutes_open
-}
 
 pub fn keeps_fixed_plan(was: read Meal?, now: read Meal?) -> Bool {
   (some(before), some(after)) = (was, now) else return true

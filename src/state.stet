@@ -64,8 +64,7 @@ pub State is saved_state.Stored {
 
     places =
       meals.all_changes(before.meals, (_, was, now) => changes.keeps_places(was, now, tx.now))
-    kept_places =
-      tx.keeps_rule("a dish keeps its place until it, its oven or the hours change", places)
+    kept_places = tx.keeps_rule("a dish keeps its place while its bake can still be done", places)
     proved require kept_places
 
     ahead = meals.all_changes(before.meals, (_, was, now) => changes.plans_ahead(was, now, tx.now))

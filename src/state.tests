@@ -92,7 +92,7 @@ test "a dish keeps its place until it changes" {
   expect may_change("ann", was, unplanned(with_pie("ann", minutes: 50)))
 }
 
-test "of a meal's setup, only its own oven or shorter hours can cost a dish its place" {
+test "of a meal's setup, only its own oven or too late an opening can cost a dish its place" {
   was = with_pie("ann")
   (setup, may_cost_it) = each(
     (Setup { ..was.setup, title: "Dinner" }, false),
@@ -101,7 +101,8 @@ test "of a meal's setup, only its own oven or shorter hours can cost a dish its 
     (Setup { ..was.setup, kitchen: kitchen_of([oven(), oven(name: "Spare")]) }, false),
     (Setup { ..was.setup, kitchen: kitchen_of([oven()], minutes_open: 241) }, false),
     (Setup { ..was.setup, kitchen: kitchen_of([oven(racks: 1)]) }, true),
-    (Setup { ..was.setup, kitchen: kitchen_of([oven()], minutes_open: 60) }, true),
+    (Setup { ..was.setup, kitchen: kitchen_of([oven()], minutes_open: 55) }, false),
+    (Setup { ..was.setup, kitchen: kitchen_of([oven()], minutes_open: 54) }, true),
   )
 
   changed = was.with_setup(setup, day_before)
@@ -109,10 +110,33 @@ test "of a meal's setup, only its own oven or shorter hours can cost a dish its 
   expect may_change("sam", was, unplanned(changed)) == may_cost_it
 }
 
-test "bringing a meal forward can only cost a dish its place once the kitchen is open" {
-  (was, time) = (with_pie("ann"), each(serving_time - 5h, serving_time - 5h + 1ms))
-  forward = was.with_setup(Setup { ..was.setup, serves_at: serving_time - 1h }, day_before)
-  expect may_change("sam", was, unplanned(forward), time: time) == (time > serving_time - 5h)
+// The kitchen opens when it did, and the plan's bakes move with the meal.
+fn brought_forward(saved: Meal, minutes: Int) -> Meal {
+  var made = copy saved
+  made.setup.serves_at -= 1m * minutes
+  made.setup.kitchen.minutes_open -= minutes
+  made
+}
+
+test "bringing a meal forward only costs a dish its place if it's too late to preheat for it" {
+  (was, time) = (with_pie("ann"), serving_time - each(3h, 65m, 65m - 1ms))
+  expect may_change("sam", was, unplanned(brought_forward(was, 10)), time: time)
+    == (time > serving_time - 65m)
+}
+
+// The first dish is in from -100 to -60, and the second was to go in at -40.
+test "or if it would clash with a dish that's in, or its oven has been emptied" {
+  (minutes, present, may_cost_it) = each((20, -65, false), (21, -65, true), (1, -59, true))
+  var was = with_pie("ann").with_dish(2, with_pie("ann").dishes[1], day_before)
+  was.dishes[1].recipe.keeps = :all_day
+  was = Meal {
+    ..was,
+    plan: Map.of([1, 2], id => (id, samples.bake(180, 60 * id - 160, 60 * id - 120))),
+  }
+
+  var forward = unplanned(brought_forward(was, minutes))
+  forward.plan[1] = samples.bake(180, minutes - 100, minutes - 60)
+  expect may_change("sam", was, forward, time: serving_time + 1m * present) == may_cost_it
 }
 
 // The pie goes in 40 minutes before the meal.

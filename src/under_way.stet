@@ -9,8 +9,13 @@ import ./planner/search { still_stands }
 import ./planner/soundness { clashes_with_none }
 
 const not_suited = `{dish} went in at {time}, and its bake doesn't suit that change.`
-const not_rested = `{dish} has gone in, and wouldn't be out and rested. The meal can be no earlier than {time}.`
-const would_wait = `{dish} has gone in, and would wait too long. The meal can be no later than {time}.`
+
+const not_rested =
+  `{dish} has gone in, and wouldn't be out and rested. The meal can be no earlier than {time}.`
+
+const would_wait =
+  `{dish} has gone in, and would wait too long. The meal can be no later than {time}.`
+
 const has_waited = `{dish} has gone in, and could only wait until {time}. If nobody has begun, move the opening to the present.`
 
 // `dishes` differs from the meal's own only in the dish that has this id.
@@ -115,7 +120,9 @@ pub fn check_serving_time(saved: Meal, serves_at: Moment, now: Moment) {
   }
 
   for id, it in saved.stranded {
-    if it.is_baked() { windows.push(Window(id, saved.dishes[id].recipe, it.came_out())) }
+    if it.is_baked() {
+      windows.push(Window(id, saved.dishes[id].recipe, it.came_out()))
+    }
   }
 
   if windows.max_by(it => it.earliest) is some(last) and serves_at < last.earliest {

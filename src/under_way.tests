@@ -1,0 +1,136 @@
+// Cooks follow a meal's timetable through a drawn day, in a model kitchen, while the meal is
+// changed around them. The model goes by clock times, and knows only the steps that were done.
+import random { Rng }
+import ../share/kitchen { Oven }
+import ../share/timetable
+import ./planner/samples { drawn_recipe, hall_ovens, kitchen_of }
+
+const opening = Moment.epoch() + 14h
+
+data Dial { temperature: Int, hot_at: Moment }
+data Baked { oven_id: Int, due_out: Moment, is_out: Bool = false }
+
+// `dials` has the ovens that are on, and `gone_in` is by dish id.
+data Day {
+  meal: Meal,
+  now: Moment,
+  dials: Map<Int, Dial> = Map(),
+  gone_in: Map<Int, Baked> = Map(),
+}
+
+fn Day.cook_until(edit self, later: Moment) {
+  for step in timetable.steps(@meal.setup.kitchen, @meal.plan) {
+    due = @meal.setup.serves_at + 1m * step.minute
+    if @now <= due < later { @carry_out(step, due) }
+  }
+
+  @now = later
+}
+
+fn Day.carry_out(edit self, step: timetable.Step, due: Moment) {
+  (oven_id, oven) = (step.oven_id, @meal.setup.kitchen.ovens[step.oven_id])
+  if step.chore is not :put_in(_) | :take_out(_) {
+    expect @gone_in.all((_, it) => it.is_out or it.oven_id != oven_id)
+  }
+
+  match step.chore {
+    :preheat(temperature) => @dials[oven_id] = Dial {
+      temperature,
+      hot_at: due + 1m * oven.preheat_minutes,
+    }
+    :turn_to(temperature) => {
+      expect @dials.has(oven_id)
+      @dials[oven_id] = Dial { temperature, hot_at: due + 1m * oven.change_minutes }
+    }
+    :switch_off => _ = @dials.swap_remove(oven_id)
+    :put_in(id) => {
+      dial = @dials.get(oven_id) else panic("the oven is off")
+      setting = @meal.dishes[id].recipe.settings.first_where(
+        it => it.temperature == dial.temperature
+      ) else panic("the oven is at the wrong heat")
+      expect dial.hot_at <= due and not @gone_in.has(id)
+      @gone_in[id] = Baked { oven_id, due_out: due + 1m * setting.minutes }
+    }
+    :take_out(id) => {
+      expect @gone_in.get(id) == Baked { oven_id, due_out: due }
+      @gone_in[id].is_out = true
+    }
+  }
+}
+
+fn Day.can_serve_at(self, time: Moment) -> Bool {
+  @gone_in.all((id, it) => {
+    recipe = @meal.dishes[id].recipe
+    is_cut_short = not it.is_out and not @meal.setup.kitchen.ovens.has(it.oven_id)
+    waits = (time - it.due_out).ms() / 60_000 - recipe.rest_minutes
+    is_cut_short or 0 <= waits <= recipe.keeps.minutes
+  })
+}
+
+// If the move is refused, the steward takes the time that's offered.
+fn Day.move_meal(edit self, minutes: Int) {
+  asked = @meal.setup.serves_at + 1m * minutes
+  if asked <= @now { return }
+  var nearest = asked
+  while not @can_serve_at(nearest) {
+    nearest += if minutes > 0 { -1m } else { 1m }
+  }
+
+  if nearest != asked {
+    expect @served_at(asked) fails e and e.message.contains("{nearest}"[11..16])
+  }
+
+  @meal = @served_at(nearest)
+}
+
+fn Day.served_at(self, serves_at: Moment) -> Meal {
+  var setup = Setup { ..@meal.setup, serves_at }
+  setup.kitchen.minutes_open = (serves_at - opening).ms() / 60_000
+  @meal.with_setup(setup, @now)
+}
+
+fn Day.replace_oven(edit self, edit dice: Rng) {
+  var setup = copy @meal.setup
+  broken_id = setup.kitchen.ovens.keys()[dice.below(2)]
+  spare = setup.kitchen.ovens.swap_remove(broken_id) else never
+  setup.kitchen.ovens[@meal.next_id()] = spare
+  @meal = @meal.with_setup(setup, @now)
+}
+
+// Long rests spread the dishes through the day, so that ovens are switched off between them.
+fn Day.add_dish(edit self, edit dice: Rng) {
+  recipe = Recipe { ..drawn_recipe(edit dice), rest_minutes: 25 * dice.below(6) }
+  @meal = @meal.with_dish(@meal.next_id(), Dish { cook_id: "ann", recipe }, @now)
+}
+
+test "however the meal moves, each dish is baked once, in a hot oven, for its cook's time" {
+  set_time_limit(2m)
+  var dice = random.new(each(0..150))
+  setup = Setup {
+    title: "Supper",
+    note: "",
+    measures: :metric,
+    zone: "UTC",
+    serves_at: opening + 4h,
+    kitchen: kitchen_of(hall_ovens()),
+  }
+
+  var day = Day { meal: Meal { setup, revision: 2 }, now: opening - 30s }
+  for _ in 0..2 + dice.below(7) { day.add_dish(edit dice) }
+  for _ in 0..30 {
+    day.cook_until(day.now + 1m * dice.below(20))
+    if day.now >= day.meal.setup.serves_at { break }
+    match dice.below(20) {
+      0 => day.replace_oven(edit dice)
+      1..=3 => day.add_dish(edit dice)
+      else => day.move_meal(dice.below(81) - 40)
+    }
+  }
+
+  day.cook_until(day.meal.setup.serves_at + 1h)
+  expect day.can_serve_at(day.meal.setup.serves_at)
+  expect day.meal.plan.all((id, _) => day.gone_in.get(id)?.is_out == true)
+  expect day.gone_in.all((id, it) => {
+    day.meal.plan.has(id) or day.meal.stranded.get(id)?.is_baked() == it.is_out
+  })
+}
