@@ -20,7 +20,7 @@ The plan:
 - Nothing starts before the kitchen opens. Each dish is out in time to rest, and doesn't wait longer than its cook allows.
 - A dish that's set aside isn't baked.
 - Any dish that doesn't fit is named, with the reason.
-- Once a dish has a place, only a change to that dish or its oven, or less time in the kitchen, takes it out of the plan. Bringing the meal forward on the day can leave less time. The dish's oven, time and temperature may change until the plan is fixed.
+- Once a dish has a place, only a change to that dish or its oven takes it out of the plan, or a change of times after which its bake, moved with the meal, starts too soon for its oven or clashes with one that has gone in. The dish's oven, time and temperature may change until the plan is fixed.
 - Short of starting again or losing its oven, a dish that has gone in keeps its oven, spot, temperature and clock times. The others move with the meal.
 - A move of the meal is refused if a dish that has gone in would wait too long, or not have rested. The refusal names that dish, and the nearest serving time that suits them all.
 - No dish is baked a second time unless somebody asked for that. If its oven is removed, a dish that had come out is listed as already baked, and one that was inside is named with the minutes that it had. Neither has steps until its cook changes its temperatures or baking times.
@@ -48,7 +48,7 @@ The timetable:
 - Once the serving time has passed, no dish can be changed or set aside, and the plan can't be fixed or reopened. Steps can still be ticked, and a meal that was never fixed can be moved to a new date.
 - A plan with no dish in it can't be fixed.
 - A pan is a rectangle, may be turned, and stays where it's put. A tall dish needs the rack above it taken out, so it never goes on the top one, or in an oven with one rack.
-- An oven stands empty while it preheats or changes its heat. Between dishes it's only switched off if it can stay off for 30 minutes, so a late dish may have to wait that out.
+- An oven stands empty while it preheats or changes its heat. Between dishes it's only switched off if it can stay off for 30 minutes, so a late dish may have to wait that out. So may one that's brought forward, if its oven is empty and isn't on for it or for a dish before it.
 - The planner prefers a cook's first temperature, short waits, few turns of a dial and the middle rack.
 - A dish that's set aside stays so when its cook changes it, but they may add it again. One that's brought back waits for room like any other.
 - Anyone who may tick a step may untick one.

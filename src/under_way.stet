@@ -3,6 +3,7 @@
 import calls { CallError }
 import ../share/dish { Dish, Recipe }
 import ../share/plan { Bake, Plan }
+import ../share/timetable { least_minutes_off }
 import ./details
 import ./meal { Meal, Setup, Stranded }
 import ./planner/search { still_stands }
@@ -38,7 +39,7 @@ pub fn plan_for_setup(saved: Meal, setup: Setup, now: Moment) -> Plan {
       plan[id] = same
     } else if not saved.has_gone_in(bake, now)
         and clashes_with_none(setup.kitchen, held, id, bake)
-        and (is_behind(saved.setup, bake, now) or not is_behind(setup, bake, now)) {
+        and not is_too_soon(saved, setup, held, bake, now) {
       plan[id] = bake
     }
   }
@@ -61,6 +62,39 @@ fn held_bakes(saved: Meal, setup: Setup, now: Moment) -> Plan {
   }
 
   held
+}
+
+// An earlier serving time or a slower oven can leave it too late to start a dish as planned.
+fn is_too_soon(saved: Meal, setup: Setup, held: Plan, bake: Bake, now: Moment) -> Bool {
+  oven = setup.kitchen.ovens.get(bake.oven_id) else return false
+  is_same_oven = saved.setup.kitchen.ovens.get(bake.oven_id) == oven
+  if is_same_oven and setup.serves_at >= saved.setup.serves_at { return false }
+
+  minute = setup.minute_at(now)
+  if held.any((_, it) => it.oven_id == bake.oven_id and it.comes_out >= minute) {
+    return bake.goes_in < minute
+  }
+
+  // After a shorter pause, the timetable would have no step to switch the oven on.
+  on_at = bake.goes_in - oven.preheat_minutes
+  can_preheat = on_at >= minute
+    and held.all((_, it) => it.oven_id != bake.oven_id or on_at - it.comes_out >= least_minutes_off)
+  not can_preheat and not is_heated_for(saved, setup, bake, now)
+}
+
+// Whether the oven is on already, and in time for this bake or for one that comes before it.
+fn is_heated_for(saved: Meal, setup: Setup, bake: Bake, now: Moment) -> Bool {
+  (oven, minute) = (saved.setup.kitchen.ovens[bake.oven_id], saved.setup.minute_at(now))
+  heats = timetable.heats(saved.plan, bake.oven_id, oven)
+  heat = heats.first_where(it => it.set_at < minute <= it.ends_at) else return false
+  hot_at = heat.set_at + if heat.is_from_cold { oven.preheat_minutes } else { oven.change_minutes }
+  soonest = max(setup.minute_at(now), setup.minute_at(saved.setup.moment_of(hot_at)))
+  saved.plan.any((id, first) => {
+    first.oven_id == bake.oven_id
+      and first.temperature == heat.temperature
+      and soonest <= first.goes_in <= bake.goes_in
+      and still_stands(setup.kitchen, saved.dishes, saved.plan, id)
+  })
 }
 
 fn minutes_between(one: Moment, other: Moment) -> Int {
@@ -133,12 +167,6 @@ pub fn check_serving_time(saved: Meal, serves_at: Moment, now: Moment) {
     sentence = if first.latest > now { would_wait } else { has_waited }
     fail refusal(saved, sentence, first.id, first.latest)
   }
-}
-
-// Whether a cold oven would have had to be switched on already, for this bake.
-fn is_behind(setup: Setup, bake: Bake, now: Moment) -> Bool {
-  setup.kitchen.ovens.get(bake.oven_id) is some(oven)
-    and bake.goes_in - oven.preheat_minutes < setup.minute_at(now)
 }
 
 fn unsuited(saved: Meal, id: Int) -> CallError {

@@ -32,3 +32,14 @@ test "a dish keeps its place when the meal is brought forward on the day" {
     expect shown(ann, id).dishes[0].outcome is :left_out(:no_room(_))
   })
 }
+
+test "a dish keeps its place if it's brought forward into an oven that's been left on for it" {
+  play(() => {
+    Supper { id, steward, ann, bo } = ham_and_lasagne()
+    _ = bring(bo, id, recipe("Buns", [(180, 20)], keeps: :all_day, rest_minutes: 80))
+    wait_until("16:44:30")
+    change_dish(bo, id, "Buns", recipe("Buns", [(180, 20)], keeps: :all_day))
+    change_details(steward, id, supper(serves: "17:45"))
+    expect baking(ann, id) == [("Lasagne", 180, -60, 0), ("Buns", 180, -85, -65)]
+  })
+}
