@@ -1,5 +1,6 @@
 // A dish that has a place, while another is waiting for it.
-import server/scenarios
+import test_tabs { BrowserTab, css }
+import server/scenarios { TestClient, wait }
 import /share/dish { Pan, Recipe }
 import ../account { joined, signed_in }
 import ../helpers {
@@ -41,5 +42,67 @@ test "a dish keeps its place if it's brought forward into an oven that's been le
     change_dish(bo, id, "Buns", recipe("Buns", [(180, 20)], keeps: :all_day))
     change_details(steward, id, supper(serves: "17:45"))
     expect baking(ann, id) == [("Lasagne", 180, -60, 0), ("Buns", 180, -85, -65)]
+  })
+}
+
+fn editor(cook: TestClient, meal_id: Str, name: Str) -> BrowserTab {
+  tab = cook.open_tab("/meals/{meal_id}")
+  tab.click("Change {name}")
+  tab
+}
+
+test "a cook is told why a change would leave their dish out, and is asked first" with test_tabs {
+  play(() => {
+    Supper { id, bo, .. } = ham_and_lasagne()
+    (before, tab) = (shown(bo, id), editor(bo, id, "Lasagne"))
+    tab.type("Minutes 1", "600")
+    tab.click("Save")
+    expect shown(bo, id) == before
+    expect tab.has_text(css("dialog"), "It would be too long for the kitchen's hours.")
+    tab.click("Keep editing")
+    expect shown(bo, id) == before and tab.value("Minutes 1") == "600"
+
+    tab.click("Save")
+    tab.click("Save anyway")
+    expect shown(bo, id).dishes[1].recipe == whole_rack("Lasagne", minutes: 600)
+    expect baking(bo, id) == [("Ham", 180, -60, 0)] and tab.address() == "/meals/{id}"
+  })
+}
+
+test "a change that costs no place is saved without asking" with test_tabs {
+  (who, name, minutes) = each(("bo", "Lasagne", 55), ("ann", "Ham", 600))
+  play(() => {
+    (id, cook) = (ham_and_lasagne().id, signed_in(who))
+    tab = editor(cook, id, name)
+    tab.type("Minutes 1", "{minutes}")
+    tab.click("Save")
+    expect shown(cook, id).dishes.any(it => it.recipe == whole_rack(name, minutes: minutes))
+    expect baking(cook, id).map(it => it.0) == ["Lasagne"] and tab.address() == "/meals/{id}"
+  })
+}
+
+test "a cook is asked if the room that their change needs goes while it's being sent"
+    with test_tabs {
+  play(() => {
+    (id, ann, bo) = (add_supper(signed_in("admin"), racks: 1), joined("ann"), joined("bo"))
+    _ = bring(ann, id, recipe("Beans", [(180, 60)], keeps: :barely))
+    tab = editor(ann, id, "Beans")
+    tab.type("Length (cm)", "60")
+    tab.set_network(:late_request(5s))
+    tab.click("Save")
+    _ = bring(bo, id, recipe("Leeks", [(180, 60)], keeps: :barely))
+    wait(20s)
+    expect baking(ann, id).size == 2 and tab.has_text(css("dialog"), "No room was found")
+  })
+}
+
+test "a cook is told if it's too late in the day for their change" with test_tabs {
+  play(() => {
+    Supper { id, bo, .. } = ham_and_lasagne()
+    wait_until("16:40:00")
+    tab = editor(bo, id, "Lasagne")
+    tab.type("Minutes 1", "70")
+    tab.click("Save")
+    expect tab.has_text(css("dialog"), "It would be too late to have it ready in time.")
   })
 }
