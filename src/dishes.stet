@@ -23,18 +23,24 @@ export mutation add(edit db: State, edit tx: Tx, meal_id: Text, recipe: Recipe) 
   id
 }
 
+// `may_lose_place` says that the cook has agreed to the dish being left out.
 export mutation update(
   edit db: State,
   edit tx: Tx,
   meal_id: Text,
   id: Int,
   change: Edit<Recipe>,
+  may_lose_place: Bool = false,
 ) -> Recipe {
   claim if succeeds {
     db.meals.row(meal_id)?.dishes.get(id)?.recipe == result
       and (old db).meals.row(meal_id)?.dishes.get(id) is some(was)
       and change.over(was.recipe) returns typed
       and typed == result
+  }
+
+  claim if succeeds and (old db).meals.row(meal_id)?.plan.has(id) == true {
+    may_lose_place or db.meals.row(meal_id)?.plan.has(id) == true
   }
 
   saved = access.meal_to_cook_for(db, tx, meal_id)
