@@ -21,6 +21,7 @@ The plan:
 - A dish that's set aside isn't baked.
 - Any dish that doesn't fit is named, with the reason.
 - Once a dish has a place, only a change to that dish or its oven takes it out of the plan, or a change of times after which its bake, moved with the meal, starts too soon for its oven or clashes with one that has gone in. The dish's oven, time and temperature may change until the plan is fixed.
+- A cook's own change never costs their dish its place unless they agreed. They're told why it would, and declining saves nothing.
 - Short of starting again or losing its oven, a dish that has gone in keeps its oven, spot, temperature and clock times. The others move with the meal.
 - A move of the meal is refused if a dish that has gone in would wait too long, or not have rested. The refusal names that dish, and the nearest serving time that suits them all.
 - No dish is baked a second time unless somebody asked for that. If its oven is removed, a dish that had come out is listed as already baked, and one that was inside is named with the minutes that it had. Neither has steps until its cook changes its temperatures or baking times.

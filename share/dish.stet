@@ -3,6 +3,9 @@ import ./kitchen { Length, Temperature }
 
 pub const max_settings = 6
 
+// The code of the refusal that asks a cook to agree to their dish being left out.
+pub const would_lose_place = "would_lose_place"
+
 pub type DishName = Text
   where not it.is_blank() and it.char_count() <= 60, "Name the dish, in up to 60 characters."
 

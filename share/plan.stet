@@ -35,5 +35,9 @@ pub fn Bake.is_in_at(self, minute: Int) -> Bool { @goes_in <= minute < @comes_ou
 
 // Returns none if that's more than a day from the meal.
 pub fn Bake.moved_by(self, minutes: Int) -> Bake? {
-  Bake { ..self, goes_in: try Minute.of(@goes_in + minutes), comes_out: try Minute.of(@comes_out + minutes) }
+  Bake {
+    ..self,
+    goes_in: try Minute.of(@goes_in + minutes),
+    comes_out: try Minute.of(@comes_out + minutes),
+  }
 }

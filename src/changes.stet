@@ -1,7 +1,7 @@
 // What `State.rules` asks about a change to one meal. `was` is none for a new meal, and `now` is
 // none for one that's deleted. `user_id` is whoever made the change. These use none of the
-// mutations' helpers, since a slip in one would then be in its rule too. Only `get_along` is shared,
-// as the definition of a clash.
+// mutations' helpers, since a slip in one would then be in its rule too. Only `get_along` is
+// shared, as the definition of a clash.
 import ../share/dish { Recipe }
 import ../share/plan { Bake }
 import ./meal { Meal }
@@ -144,9 +144,7 @@ fn has_begun(saved: Meal, time: Moment) -> Bool {
 // Whether the dish is neither withdrawn nor set aside.
 fn is_wanted(saved: Meal, id: Int) -> Bool { saved.dishes.get(id)?.is_set_aside == false }
 
-fn has_passed(saved: Meal, minute: Int, time: Moment) -> Bool {
-  clock(saved, minute) < time.ms()
-}
+fn has_passed(saved: Meal, minute: Int, time: Moment) -> Bool { clock(saved, minute) < time.ms() }
 
 // When one of the plan's minutes begins, in milliseconds.
 fn clock(saved: Meal, minute: Int) -> Int { saved.setup.serves_at.ms() + 60_000 * minute }

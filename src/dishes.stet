@@ -1,10 +1,13 @@
 // What a cook does with their own dishes, and what a steward does with anyone's.
 import calls { Edit, Seen }
 import server/backend { Staff, Tx }
-import ../share/dish { Dish, Recipe }
+import ../share/dish { Dish, Recipe, would_lose_place }
 import ../share/measures { Measures }
+import ../share/wording
 import ./access
 import ./meal { Meal }
+import ./planner/progress { Progress }
+import ./planner/reasons
 import ./state { State }
 
 // These keep planning quick, and stop one person from filling a meal.
@@ -47,8 +50,19 @@ export mutation update(
   own = access.own_dish(saved, tx.user_id, id)
   recipe = change.over(own.recipe)
   check_settings(recipe, saved.setup.measures)
-  db.meals.put(meal_id, saved.with_dish(id, Dish { ..own, recipe }, tx.now))
+  changed = saved.with_dish(id, Dish { ..own, recipe }, tx.now)
+  if saved.plan.has(id) and not changed.plan.has(id) and not may_lose_place {
+    fail calls.invalid(why_left_out(changed, id, tx.now)).with_code(would_lose_place)
+  }
+
+  db.meals.put(meal_id, changed)
   recipe
+}
+
+fn why_left_out(changed: Meal, id: Int, now: Moment) -> Text {
+  Meal { setup, dishes, plan, .. } = changed
+  so_far = Progress(setup.kitchen, plan, setup.minute_at(now))
+  wording.warning(reasons.reason(setup.kitchen, so_far, plan, dishes[id]))
 }
 
 export mutation withdraw(edit db: State, edit tx: Tx, meal_id: Text, id: Int, seen: Seen<Recipe>) {

@@ -88,7 +88,14 @@ pub fn Meal.without_dish(self, id: Int, now: Moment) -> Meal {
   @replanned(@setup, dishes, stranded, @plan, now)
 }
 
-fn Meal.replanned(self, setup: Setup, dishes: Map<Int, Dish>, stranded: Map<Int, Stranded>, earlier: Plan, now: Moment) -> Meal {
+fn Meal.replanned(
+  self,
+  setup: Setup,
+  dishes: Map<Int, Dish>,
+  stranded: Map<Int, Stranded>,
+  earlier: Plan,
+  now: Moment,
+) -> Meal {
   var to_bake = copy dishes
   to_bake.retain((id, _) => not stranded.has(id))
   minute = setup.minute_at(now)

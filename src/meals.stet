@@ -47,7 +47,9 @@ fn listed(id: Str, saved: Meal, user: User, now: Moment) -> ListedMeal {
     stage: saved.stage(now),
     dish_count: saved.dishes.size,
     my_dish_count: mine.size,
-    mine_left_out: mine.count(dish_id => not saved.plan.has(dish_id) and saved.stranded.get(dish_id)?.is_baked() != true),
+    mine_left_out: mine.count(
+      dish_id => not saved.plan.has(dish_id) and saved.stranded.get(dish_id)?.is_baked() != true
+    ),
   }
 }
 

@@ -1,7 +1,6 @@
 // Cooks follow a meal's timetable through a drawn day, in a model kitchen, while the meal is
 // changed around them. The model goes by clock times, and knows only the steps that were done.
 import random { Rng }
-import ../share/kitchen { Oven }
 import ../share/timetable
 import ./planner/samples { drawn_recipe, hall_ovens, kitchen_of }
 

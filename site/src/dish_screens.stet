@@ -1,9 +1,9 @@
 // Where a cook adds a dish, and where they change or withdraw one.
-import calls
+import calls { Edit }
 import editing { Draft }
 import router
 import widgets/dialog
-import ../../share/dish { Recipe }
+import ../../share/dish { Recipe, would_lose_place }
 import ../../src/dishes
 import ../../src/meal_view { ListedDish, MealView }
 import ./baking
@@ -49,6 +49,26 @@ view DishEditor(meal: MealView, listed: ListedDish) {
   live is_closed = meal.why_closed is not none
   var draft = Draft.of(listed.recipe)
 
+  fn save(change: Edit<Recipe>) {
+    await Server.dishes.update(meal.id, listed.id, change) catch e {
+      if e.code != would_lose_place { fail words.with_local_time(e) }
+      is_agreed = await dialog.confirm(
+        "Leave {listed.recipe.name} out of the plan?",
+        detail: "{e.message} If you save this, its place can go to another dish, and changing it back may not get it in again.",
+        accept: "Save anyway",
+        decline: "Keep editing",
+        is_destructive: true,
+      )
+
+      if not is_agreed { return }
+      await Server.dishes.update(meal.id, listed.id, change, may_lose_place: true) catch again {
+        fail words.with_local_time(again)
+      }
+    }
+
+    leave(meal.id)
+  }
+
   fn withdraw() {
     meal_id = copy meal.id
     question: Text = "Withdraw {listed.recipe.name}?"
@@ -59,15 +79,7 @@ view DishEditor(meal: MealView, listed: ListedDish) {
     }
   }
 
-  <form
-    class="card short-form"
-    edits={edit @draft}
-    key={listed.id}
-    on.submit={
-      await Server.dishes.update(meal.id, listed.id, form) catch e { fail words.with_local_time(e) }
-      leave(meal.id)
-    }
-  >
+  <form class="card short-form" edits={edit @draft} key={listed.id} on.submit={await save(form)}>
     if listed.outcome is :already_baked(_) | :left_out(:cut_short(_, _)) {
       <p class="alert">
         "This dish has been in an oven. If you change its temperatures or baking times, it's planned as a new dish, for all the minutes that you give."

@@ -1,6 +1,7 @@
 // Every dish in a meal, with what its cook asked for and what it was given.
 import fields
 import extra/data_table
+import ../../share/wording
 import ../../src/meal_view { ListedDish, MealView }
 import ./aside_button { AsideButton }
 import ./layout { Shell }
@@ -82,7 +83,7 @@ view Baking(meal: MealView, listed: ListedDish) {
       }
       :left_out(why) => {
         <span class="danger">"Not in the plan"</span>
-        <small class="muted">{words.reason(why)}</small>
+        <small class="muted">{wording.reason(why)}</small>
       }
     }
   </div>

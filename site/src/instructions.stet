@@ -1,6 +1,7 @@
 // A step of the timetable, in words.
 import ../../share/plan { Bake }
 import ../../share/timetable { Step }
+import ../../share/wording
 import ../../src/meal_view { MealView }
 import ./baking { Baking }
 import ./words
@@ -38,7 +39,7 @@ pub fn detail(meal: MealView, step: Step) -> Text {
     if bake.is_alone { parts.push("bakes alone") }
   } else {
     if dish.recipe.rest_minutes > 0 {
-      parts.push("rest for {words.length(dish.recipe.rest_minutes)}")
+      parts.push("rest for {wording.length(dish.recipe.rest_minutes)}")
     }
 
     if moves_a_rack(meal, step, bake) { parts.push("put the rack above back") }

@@ -1,6 +1,7 @@
 // A meal at a glance: what doesn't fit, the reader's own dishes, and what each oven is doing.
 import icons { Icon }
 import ../../share/plan { Bake }
+import ../../share/wording
 import ../../src/meal_view { ListedDish, MealView }
 import ./aside_button { AsideButton }
 import ./baking
@@ -90,7 +91,7 @@ pub view LeftOut(meal: MealView) {
           <li>
             <div>
               <b>"{dish.recipe.name}, from {dish.cook}"</b>
-              <p>{words.reason(why)}</p>
+              <p>{wording.reason(why)}</p>
               if why is :no_room(advice) and meal.stage is :open {
                 for line in words.advice(meal.measures, advice) {
                   <p class="advice"><Icon name={icons.lightbulb}/>{line}</p>

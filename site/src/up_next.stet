@@ -1,4 +1,5 @@
 // On the day, a countdown to the next steps that aren't done.
+import ../../share/wording
 import ../../src/meal_view { ListedStep, MealView }
 import ./instructions
 import ./words
@@ -25,7 +26,7 @@ pub view UpNext(meal: MealView, steps: [ListedStep]) {
   <div class="up-next" class.due={next == @minute} role="status">
     if next is some(due) {
       <h2>
-        if due == @minute { "Now" } else { "In {words.length(due - @minute)}" }
+        if due == @minute { "Now" } else { "In {wording.length(due - @minute)}" }
         ", at {words.clock(meal, due)}"
       </h2>
       for i, step in @to_do.filter(it => it.minute == due) key i {

@@ -5,8 +5,9 @@ import locale
 import time
 import ../../share/dish { Recipe }
 import ../../share/measures { Measures }
-import ../../share/outcome { Advice, Reason }
+import ../../share/outcome { Advice }
 import ../../share/plan { Bake }
+import ../../share/wording
 import ../../src/meal_view { MealView }
 import ./baking
 
@@ -35,34 +36,13 @@ pub fn span(meal: MealView, bake: Bake) -> Text {
   "{clock(meal, bake.goes_in)} to {clock(meal, bake.comes_out)}"
 }
 
-pub fn length(minutes: Int) -> Text {
-  if minutes <= 90 { return "{minutes} min" }
-  if minutes % 60 == 0 { "{minutes / 60} h" } else { "{minutes / 60} h {minutes % 60} min" }
-}
-
-expect [90, 91, 120].map(length) == ["90 min", "1 h 31 min", "2 h"]
-
 pub fn setting(units: Measures, temperature: Int, minutes: Int) -> Text {
-  "{length(minutes)} at {units.heat(temperature)}"
+  "{wording.length(minutes)} at {units.heat(temperature)}"
 }
 
 pub fn pan(units: Measures, recipe: Recipe) -> Text {
   size = units.area(recipe.pan.width, recipe.pan.depth)
   if recipe.pan.is_tall { "{size}, tall" } else { size }
-}
-
-pub fn reason(why: Reason) -> Text {
-  match why {
-    :set_aside => "A steward has set it aside."
-    :no_ovens => "No ovens are listed yet."
-    :too_big => "Its pan is bigger than any oven's racks."
-    :too_tall => "It's tall, and no oven that's big and hot enough has a second rack to take out."
-    :too_hot => "No oven that holds its pan gets hot enough."
-    :too_long(minutes) => "The kitchen would have to open {length(minutes)} earlier."
-    :no_room(_) => "No room was found at its temperatures, close enough to the meal."
-    :cut_short(had, minutes) =>
-      "It had {had} of its {minutes.with_noun("minute", "minutes")} when its oven was removed."
-  }
 }
 
 pub fn already_baked(meal: MealView, came_out: Moment) -> Text {

@@ -20,7 +20,7 @@ pub fn outcome_for(kitchen: Kitchen, so_far: Progress, plan: Plan, id: Int, dish
 }
 
 // Each reason names a need that no oven meets, though one meets all those before it. Keep these in
-// step with the sentences in site/src/words.stet.
+// step with the sentences in share/wording.stet.
 pub spec fn is_true_of(kitchen: Kitchen, dish: Dish, why: Reason) -> Bool {
   (recipe, ovens) = (dish.recipe, kitchen.ovens)
   dish.is_set_aside == (why is :set_aside) and match why {
@@ -69,7 +69,7 @@ pub proof fn only_lack_of_room_keeps_out_a_bakeable_dish(
 }
 
 // Narrows the ovens down by each thing that the dish needs, and names the first that none has.
-fn reason(kitchen: Kitchen, so_far: Progress, plan: Plan, dish: Dish) -> Reason {
+pub fn reason(kitchen: Kitchen, so_far: Progress, plan: Plan, dish: Dish) -> Reason {
   claim is_true_of(kitchen, dish, result)
 
   recipe = dish.recipe
