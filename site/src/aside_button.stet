@@ -10,7 +10,7 @@ pub view AsideButton(meal: MealView, dish: ListedDish) {
   fn set_aside() {
     question: Text = "Set {dish.recipe.name} aside?"
     detail: Text =
-      "It's left out of the plan until you bring it back, and its place can go to another dish."
+      "It's left out of the plan until you bring it back, and its place can go to another dish. Once it's brought back it counts as raw, even if it has gone in."
     if await dialog.confirm(question, detail: detail, accept: "Set it aside") {
       await Server.dishes.set_aside(meal.id, dish.id, @decision.seen)
     }
@@ -21,6 +21,7 @@ pub view AsideButton(meal: MealView, dish: ListedDish) {
     <button
       class="small"
       aria-label="Bring back {dish.recipe.name}"
+      data-tip="It counts as raw, and is planned for its full time."
       on.click={await Server.dishes.bring_back(meal.id, dish.id, @decision.seen)}
     >
       "Bring back"

@@ -64,6 +64,9 @@ view DetailsEditor(meal: MealView, on.close) {
     >
       <h2>"The meal's details"</h2>
       <DetailsFields details={edit @draft}/>
+      <p class="muted">
+        "On the day, dishes that have gone in keep their times. Moving the opening to the current minute or later means that nobody has begun, so every dish counts as raw."
+      </p>
       <footer>
         <button type="button" on.click={on.close()}>"Cancel"</button>
         <button class="primary">"Save"</button>

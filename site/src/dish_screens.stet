@@ -72,7 +72,7 @@ view DishEditor(meal: MealView, listed: ListedDish) {
   fn withdraw() {
     meal_id = copy meal.id
     question: Text = "Withdraw {listed.recipe.name}?"
-    detail = "Its place in the oven can then go to another dish."
+    detail = "Its place in the oven can then go to another dish. If you add it again, it counts as raw, even if it has gone in."
     if await dialog.confirm(question, detail: detail, accept: "Withdraw", is_destructive: true) {
       await Server.dishes.withdraw(meal_id, listed.id, @decision.seen)
       leave(meal_id)

@@ -29,7 +29,7 @@ fn what_fixing_means(meal: MealView, now: Moment) -> Text {
   if not names.is_empty() { text += " {locale.list(names)} won't be baked." }
   if baking.first_on(meal) is some(minute) and words.moment(meal, minute) < now {
     text += " Its first step was due at {words.clock(meal, minute)}, which has already passed."
-    text += " If nobody has begun, first change the kitchen's opening to the present time."
+    text += " If nobody has begun, first change the kitchen's opening to the present time, so that every dish counts as raw."
   }
 
   text
