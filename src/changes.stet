@@ -40,7 +40,7 @@ pub fn keeps_places(was: read Meal?, now: read Meal?, time: Moment) -> Bool {
   before.plan.all((id, bake) => {
     after.plan.has(id)
       or is_upset(before, after, id, bake.oven_id)
-      or preheats_at(after, bake) < -after.setup.kitchen.minutes_open
+      or is_before_opening(after, bake)
       or (is_hurried and (is_too_soon(after, bake, time) or is_in_the_way(after, bake, time)))
   })
 }
@@ -51,8 +51,9 @@ fn is_upset(before: Meal, after: Meal, dish_id: Int, oven_id: Int) -> Bool {
     or before.setup.kitchen.ovens.get(oven_id) != after.setup.kitchen.ovens.get(oven_id)
 }
 
-fn preheats_at(saved: Meal, bake: Bake) -> Int {
-  bake.goes_in - saved.setup.kitchen.ovens[bake.oven_id].preheat_minutes
+fn is_before_opening(saved: Meal, bake: Bake) -> Bool {
+  saved.setup.kitchen.ovens.get(bake.oven_id) is some(oven)
+    and bake.goes_in - oven.preheat_minutes < -saved.setup.kitchen.minutes_open
 }
 
 // An oven that's empty may have to stay off for half an hour after its last dish, and then preheat.
@@ -62,7 +63,8 @@ fn is_too_soon(saved: Meal, bake: Bake, time: Moment) -> Bool {
   })
 
   if is_in_use { return has_passed(saved, bake.goes_in, time) }
-  on_at = preheats_at(saved, bake)
+  oven = saved.setup.kitchen.ovens.get(bake.oven_id) else return false
+  on_at = bake.goes_in - oven.preheat_minutes
   has_passed(saved, on_at, time) or saved.plan.any((_, it) => {
     has_gone_into(saved, it, bake.oven_id, time) and on_at < it.comes_out + 30
   })

@@ -3,6 +3,7 @@ import ../share/dish { Dish }
 import ../share/kitchen { Kitchen }
 import ../share/measures { Measures }
 import ../share/plan { Bake, Plan }
+import ./changes
 import ./planner/search
 import ./planner/soundness
 import ./under_way
@@ -68,23 +69,64 @@ pub fn Meal.has_gone_in(self, bake: Bake, now: Moment) -> Bool {
 }
 
 pub fn Meal.with_setup(self, setup: Setup, now: Moment) -> Meal {
+  claim if succeeds { changes.keeps_places(self, result, now) }
+  claim if succeeds { changes.plans_ahead(self, result, now) }
+  claim if succeeds { changes.keeps_started_dishes(self, result, now) }
+  claim if succeeds { changes.bakes_once(self, result, now) }
+
+  // The saved rules need this: a bake is only upset by its own oven, or by a late opening.
+  prove every id, bake in @plan {
+    if @setup.kitchen.ovens.get(bake.oven_id) is some(oven)
+        and setup.kitchen.ovens.get(bake.oven_id) == oven
+        and bake.goes_in - oven.preheat_minutes >= -setup.kitchen.minutes_open {
+      search.still_stands(setup.kitchen, @dishes, @plan, id)
+    }
+  }
+
   if not setup.has_begun(now) { return @replanned(setup, @dishes, Map(), @plan, now) }
   under_way.check_serving_time(self, setup.serves_at, now)
   stranded = under_way.stranded_for_setup(self, setup, now)
-  @replanned(setup, @dishes, stranded, under_way.plan_for_setup(self, setup, now), now)
+  earlier = under_way.plan_for_setup(self, setup, now)
+  changed = @replanned(setup, @dishes, stranded, earlier, now)
+
+  // So what was said of the bakes that had gone in is true of the new plan too.
+  prove every id, bake in earlier {
+    bake.goes_in >= setup.minute_at(now) or changed.plan.get(id) == bake
+  }
+
+  changed
 }
 
 pub fn Meal.with_dish(self, id: Int, dish: Dish, now: Moment) -> Meal {
+  claim if succeeds { changes.keeps_places(self, result, now) }
+  claim if succeeds { changes.plans_ahead(self, result, now) }
+  claim if succeeds { changes.keeps_started_dishes(self, result, now) }
+  claim if succeeds { changes.bakes_once(self, result, now) }
+
   var dishes = copy @dishes, stranded = copy @stranded
   dishes[id] = dish
   if not under_way.stays_stranded(self, id, dish) { _ = stranded.swap_remove(id) }
-  @replanned(@setup, dishes, stranded, under_way.plan_for_dish(self, dishes, id, now), now)
+  earlier = under_way.plan_for_dish(self, dishes, id, now)
+  prove every other, bake in @plan {
+    other == id
+      or (earlier.get(other) == bake
+        and search.still_stands(@setup.kitchen, dishes, earlier, other)
+        and not stranded.has(other))
+  }
+
+  changed = @replanned(@setup, dishes, stranded, earlier, now)
+  prove every other, _ in @plan { other == id or changed.plan.has(other) }
+  changed
 }
 
 pub fn Meal.without_dish(self, id: Int, now: Moment) -> Meal {
   var dishes = copy @dishes, stranded = copy @stranded
   dishes.retain((other_id, _) => other_id != id)
   _ = stranded.swap_remove(id)
+  prove every other, _ in @plan {
+    other == id or search.still_stands(@setup.kitchen, dishes, @plan, other)
+  }
+
   @replanned(@setup, dishes, stranded, @plan, now)
 }
 
@@ -96,6 +138,16 @@ fn Meal.replanned(
   earlier: Plan,
   now: Moment,
 ) -> Meal {
+  claim every id, bake in earlier {
+    if search.still_stands(setup.kitchen, dishes, earlier, id) and not stranded.has(id) {
+      result.plan.has(id) and (bake.goes_in >= setup.minute_at(now) or result.plan.get(id) == bake)
+    }
+  }
+
+  claim every id, bake in result.plan {
+    earlier.get(id) == bake or bake.goes_in >= setup.minute_at(now)
+  }
+
   var to_bake = copy dishes
   to_bake.retain((id, _) => not stranded.has(id))
   minute = setup.minute_at(now)

@@ -143,6 +143,8 @@ fn listed_dishes(db: State, user: User, saved: Meal, now: Moment) -> List<Listed
 }
 
 fn outcome_for(saved: Meal, so_far: Progress, id: Int, dish: Dish) -> Outcome {
+  claim result.bake() == saved.plan.get(id) and is_true_outcome(saved, id, dish, result)
+
   match saved.stranded.get(id) {
     some(it) if it.is_baked() => :already_baked(it.came_out())
     some(it) => :left_out(:cut_short(it.minutes_had, it.minutes))

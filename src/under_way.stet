@@ -9,6 +9,8 @@ import ./meal { Meal, Setup, Stranded }
 import ./planner/search { still_stands }
 import ./planner/soundness { clashes_with_none }
 
+part proofs/under_way
+
 const not_suited = `{dish} went in at {time}, and its bake doesn't suit that change.`
 
 const not_rested =
@@ -21,6 +23,17 @@ const has_waited = `{dish} has gone in, and could only wait until {time}. If nob
 
 // `dishes` differs from the meal's own only in the dish that has this id.
 pub fn plan_for_dish(saved: Meal, dishes: Map<Int, Dish>, id: Int, now: Moment) -> Plan {
+  claim if succeeds {
+    every other, bake in saved.plan {
+      if dishes.get(other) == saved.dishes.get(other)
+          or (other == id
+            and saved.has_gone_in(bake, now)
+            and dishes.get(id)?.is_set_aside == false) {
+        still_stands(saved.setup.kitchen, dishes, result, other)
+      }
+    }
+  }
+
   var plan = copy saved.plan
   dish = dishes[id]
   if saved.plan.get(id) is some(bake) and saved.has_gone_in(bake, now) and not dish.is_set_aside {
@@ -32,12 +45,48 @@ pub fn plan_for_dish(saved: Meal, dishes: Map<Int, Dish>, id: Int, now: Moment) 
 }
 
 pub fn plan_for_setup(saved: Meal, setup: Setup, now: Moment) -> Plan {
+  claim if succeeds { holds_all(saved, setup, now, result) }
+  claim if succeeds {
+    every id, it in result {
+      it.goes_in >= setup.minute_at(now)
+        or (is_held(saved, setup, now, id, it)
+          and still_stands(setup.kitchen, saved.dishes, result, id))
+    }
+  }
+
+  claim if succeeds {
+    every id, bake in saved.plan {
+      if keeps_oven(saved, setup, bake)
+          and not saved.has_gone_in(bake, now)
+          and soundness.suits(setup.kitchen, saved.dishes[id], bake) {
+        still_stands(setup.kitchen, saved.dishes, result, id)
+          or is_hurried_out(saved, setup, now, result, bake)
+      }
+    }
+  }
+
   held = held_bakes(saved, setup, now)
   var plan = Plan()
   for id, bake in saved.plan {
+    invariant every other, it in held { _rest.has(other) or plan.get(other) == it }
+    invariant every other, it in plan {
+      held.get(other) == it
+        or (saved.plan.get(other) == it
+          and not held.has(other)
+          and it.goes_in >= setup.minute_at(now)
+          and clashes_with_none(setup.kitchen, held, other, it))
+    }
+
+    invariant every other, it in saved.plan {
+      _rest.has(other)
+        or plan.has(other)
+        or not keeps_oven(saved, setup, it)
+        or is_hurried_out(saved, setup, now, held, it)
+    }
+
     if held.get(id) is some(same) {
       plan[id] = same
-    } else if not saved.has_gone_in(bake, now)
+    } else if setup.kitchen.ovens.has(bake.oven_id)
         and clashes_with_none(setup.kitchen, held, id, bake)
         and not is_too_soon(saved, setup, held, bake, now) {
       plan[id] = bake
@@ -47,11 +96,29 @@ pub fn plan_for_setup(saved: Meal, setup: Setup, now: Moment) -> Plan {
   plan
 }
 
+fn keeps_oven(saved: Meal, setup: Setup, bake: Bake) -> Bool {
+  setup.kitchen.ovens.get(bake.oven_id) is some(oven)
+    and saved.setup.kitchen.ovens.get(bake.oven_id) == oven
+}
+
 // The bakes that have gone in, at their clock times, apart from those whose oven is being removed.
 fn held_bakes(saved: Meal, setup: Setup, now: Moment) -> Plan {
+  claim if succeeds {
+    holds_all(saved, setup, now, result)
+      and every id, it in result { is_held(saved, setup, now, id, it) }
+  }
+
   delay = minutes_between(saved.setup.serves_at, setup.serves_at)
   var held = Plan()
   for id, bake in saved.plan {
+    invariant every other, it in held { is_held(saved, setup, now, other, it) }
+    invariant every other, it in saved.plan {
+      _rest.has(other)
+        or held.has(other)
+        or not saved.has_gone_in(it, now)
+        or not setup.kitchen.ovens.has(it.oven_id)
+    }
+
     if saved.has_gone_in(bake, now) and setup.kitchen.ovens.has(bake.oven_id) {
       held[id] = bake.moved_by(-delay) else fail unsuited(saved, id)
     }
@@ -66,9 +133,14 @@ fn held_bakes(saved: Meal, setup: Setup, now: Moment) -> Plan {
 
 // An earlier serving time or a slower oven can leave it too late to start a dish as planned.
 fn is_too_soon(saved: Meal, setup: Setup, held: Plan, bake: Bake, now: Moment) -> Bool {
-  oven = setup.kitchen.ovens.get(bake.oven_id) else return false
-  is_same_oven = saved.setup.kitchen.ovens.get(bake.oven_id) == oven
-  if is_same_oven and setup.serves_at >= saved.setup.serves_at { return false }
+  claim result or saved.has_gone_in(bake, now) or bake.goes_in >= setup.minute_at(now)
+  claim if result
+      and keeps_oven(saved, setup, bake)
+      and held.all((_, it) => it.goes_in < setup.minute_at(now)) {
+    is_hurried_out(saved, setup, now, held, bake)
+  }
+
+  if keeps_oven(saved, setup, bake) and setup.serves_at >= saved.setup.serves_at { return false }
 
   minute = setup.minute_at(now)
   if held.any((_, it) => it.oven_id == bake.oven_id and it.comes_out >= minute) {
@@ -76,7 +148,7 @@ fn is_too_soon(saved: Meal, setup: Setup, held: Plan, bake: Bake, now: Moment) -
   }
 
   // After a shorter pause, the timetable would have no step to switch the oven on.
-  on_at = bake.goes_in - oven.preheat_minutes
+  on_at = bake.goes_in - setup.kitchen.ovens[bake.oven_id].preheat_minutes
   can_preheat = on_at >= minute
     and held.all((_, it) => it.oven_id != bake.oven_id or on_at - it.comes_out >= least_minutes_off)
   not can_preheat and not is_heated_for(saved, setup, bake, now)
@@ -84,6 +156,8 @@ fn is_too_soon(saved: Meal, setup: Setup, held: Plan, bake: Bake, now: Moment) -
 
 // Whether the oven is on already, and in time for this bake or for one that comes before it.
 fn is_heated_for(saved: Meal, setup: Setup, bake: Bake, now: Moment) -> Bool {
+  claim if result { bake.goes_in >= setup.minute_at(now) }
+
   (oven, minute) = (saved.setup.kitchen.ovens[bake.oven_id], saved.setup.minute_at(now))
   heats = timetable.heats(saved.plan, bake.oven_id, oven)
   heat = heats.first_where(it => it.set_at < minute <= it.ends_at) else return false
@@ -105,8 +179,20 @@ fn minutes_between(one: Moment, other: Moment) -> Int {
 
 // Adds the dishes that had gone into an oven that's being removed.
 pub fn stranded_for_setup(saved: Meal, setup: Setup, now: Moment) -> Map<Int, Stranded> {
+  claim every id, it in saved.stranded { result.get(id) == it }
+  claim every id: Int {
+    result.has(id) == (saved.stranded.has(id) or loses_its_oven(saved, setup, now, id))
+  }
+
   var stranded = copy saved.stranded
   for id, bake in saved.plan {
+    invariant every other, it in saved.stranded { stranded.get(other) == it }
+    invariant every other: Int {
+      stranded.has(other)
+        == (saved.stranded.has(other)
+          or (not _rest.has(other) and loses_its_oven(saved, setup, now, other)))
+    }
+
     if saved.has_gone_in(bake, now) and not setup.kitchen.ovens.has(bake.oven_id) {
       (went_in, minutes) = (saved.setup.moment_of(bake.goes_in), bake.minutes())
       minutes_had = min((now - went_in).ms() / 60_000, minutes)
@@ -120,7 +206,10 @@ pub fn stranded_for_setup(saved: Meal, setup: Setup, now: Moment) -> Map<Int, St
 // A stranded dish is only baked again if it's set aside first, or is given new settings.
 pub fn stays_stranded(saved: Meal, id: Int, changed: Dish) -> Bool {
   stranded = saved.stranded.get(id) else return false
-  if changed.is_set_aside or settings_of(changed.recipe) != settings_of(saved.dishes[id].recipe) {
+  was = saved.dishes[id].recipe
+  if changed.is_set_aside
+      or not has_settings_of(changed.recipe, was)
+      or not has_settings_of(was, changed.recipe) {
     return false
   }
 
@@ -132,8 +221,10 @@ pub fn stays_stranded(saved: Meal, id: Int, changed: Dish) -> Bool {
   true
 }
 
-fn settings_of(recipe: Recipe) -> Set<(Int, Int)> {
-  Set.of(recipe.settings.map(it => (Int(it.temperature), Int(it.minutes))))
+fn has_settings_of(one: Recipe, other: Recipe) -> Bool {
+  other.settings.all(wanted => {
+    one.settings.any(it => it.temperature == wanted.temperature and it.minutes == wanted.minutes)
+  })
 }
 
 // The first and the last serving time that suit a dish.

@@ -9,8 +9,7 @@ pub view AsideButton(meal: MealView, dish: ListedDish) {
 
   fn set_aside() {
     question: Text = "Set {dish.recipe.name} aside?"
-    detail: Text =
-      "It's left out of the plan until you bring it back, and its place can go to another dish. Once it's brought back it counts as raw, even if it has gone in."
+    detail: Text = "It's left out of the plan until you bring it back, and its place can go to another dish. Once it's brought back it counts as raw, even if it has gone in."
     if await dialog.confirm(question, detail: detail, accept: "Set it aside") {
       await Server.dishes.set_aside(meal.id, dish.id, @decision.seen)
     }

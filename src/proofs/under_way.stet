@@ -1,0 +1,45 @@
+// The terms in which under_way.stet says what the saved rules need of it.
+part of under_way
+
+// Whether `it` is that dish's bake, which has gone in, at the same clock times.
+spec fn is_held(saved: Meal, setup: Setup, now: Moment, id: Int, it: Bake) -> Bool {
+  delay = setup.serves_at.ms() - saved.setup.serves_at.ms()
+  saved.plan.get(id) is some(was)
+    and saved.has_gone_in(was, now)
+    and setup.kitchen.ovens.has(was.oven_id)
+    and it.goes_in < setup.minute_at(now)
+    and it == Bake { ..was, goes_in: it.goes_in, comes_out: it.comes_out }
+    and 60_000 * (was.goes_in - it.goes_in) == delay
+    and 60_000 * (was.comes_out - it.comes_out) == delay
+}
+
+spec fn holds_all(saved: Meal, setup: Setup, now: Moment, plan: Plan) -> Bool {
+  every id, was in saved.plan {
+    if saved.has_gone_in(was, now) and setup.kitchen.ovens.has(was.oven_id) {
+      plan.get(id) is some(it)
+        and is_held(saved, setup, now, id, it)
+        and still_stands(setup.kitchen, saved.dishes, plan, id)
+    }
+  }
+}
+
+// Whether the meal is brought so far forward that this bake can't follow those that have gone in.
+spec fn is_hurried_out(saved: Meal, setup: Setup, now: Moment, plan: Plan, bake: Bake) -> Bool {
+  oven = setup.kitchen.ovens.get(bake.oven_id) else return false
+  (minute, on_at) = (setup.minute_at(now), bake.goes_in - oven.preheat_minutes)
+  is_in_use =
+    plan.any((_, it) => it.oven_id == bake.oven_id and it.goes_in < minute <= it.comes_out)
+  is_cooling = plan.any(
+    (_, it) => it.oven_id == bake.oven_id and it.goes_in < minute and on_at < it.comes_out + 30
+  )
+  clashes =
+    plan.any((_, it) => it.goes_in < minute and not soundness.get_along(setup.kitchen, bake, it))
+  setup.serves_at < saved.setup.serves_at
+    and (clashes or bake.goes_in < minute or (not is_in_use and (on_at < minute or is_cooling)))
+}
+
+spec fn loses_its_oven(saved: Meal, setup: Setup, now: Moment, id: Int) -> Bool {
+  saved.plan.get(id) is some(it)
+    and saved.has_gone_in(it, now)
+    and not setup.kitchen.ovens.has(it.oven_id)
+}
