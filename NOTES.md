@@ -1,7 +1,8 @@
 # Notes
 
 ## Open questions
-None.
+- **Should a dish that's listed as already baked still limit the serving time?** It does, since it has gone in and would wait too long. Its cook can give it a longer wait, or a steward can set it aside.
+- **Should a dial step that's already due be able to change?** Withdrawing, changing or setting aside a dish that an oven is on for can move the next dish's dial step into the past, so that nobody is told to turn it in time. That dish keeps its place, as the rules require. The alternative is to save the dial steps that were due, and plan the rest from those.
 
 ## Rules that always hold
 Who may see and do what:

@@ -1,6 +1,6 @@
 # Community Ovens
 
-An oven planner for a shared hall kitchen. A steward lists the ovens and sets the serving time. Each cook enters a dish's pan, and the temperatures that it can take with a time for each. The app groups the dishes that can share a heat, works backward from the meal, and writes the timetable: what goes in and where on the rack, what comes out, and when to turn each dial. It names any dish that doesn't fit, and says what would help. Once the steward fixes the plan, the cooks follow it on their phones and tick off its steps, or print it.
+An oven planner for a shared hall kitchen. A steward lists the ovens and sets the serving time. Each cook enters a dish's pan, and the temperatures that it can take with a time for each. The app groups the dishes that can share a heat, works backward from the meal, and writes the timetable: what goes in and where on the rack, what comes out, and when to turn each dial. It names any dish that doesn't fit, and says what would help. Once the steward fixes the plan, the cooks follow it on their phones and tick off its steps, or print it. If something changes on the day, dishes that have gone in keep their times.
 
 ## Starting it
 It's written in Stet. Its tests and `stet run --watch` need Node 22.15 or later.
@@ -14,7 +14,7 @@ Open http://127.0.0.1:8081, sign in as that admin, and plan a meal. Cooks create
     stet accept     # records the stored types, after they change
     stet release    # writes a release of the server, with the page in it, to out/
 
-NOTES.md has the rules and the open questions, and AGENTS.md says where things are in the code.
+NOTES.md has the rules and any open questions, and AGENTS.md says where things are in the code.
 
 ## What's proved
 Of every plan that the planner makes (src/planner/promises.stet):
@@ -32,7 +32,7 @@ Of every such plan's timetable (share/timetable_rules.stet and src/planner/follo
 
 Of what the server sends to a meal's screens (src/meal_view.stet):
 - The steps are such a timetable of the saved plan, each with its own tick. The ovens, the serving time and the revision are the saved ones.
-- Every dish is listed once, either as the plan bakes it or as left out.
+- Every dish is listed once, as the plan bakes it, as already baked, or as left out.
 - A dish is only called too big, too tall, too hot or too long if that's so, and then no plan could bake it. One that has "no room" could be baked in an empty kitchen, starting when it opens.
 
 Of every change that the server can save (src/state.stet):
@@ -40,15 +40,18 @@ Of every change that the server can save (src/state.stet):
 - Only a steward adds, sets up or deletes a meal, sets a dish aside, or fixes or reopens a plan. A meal's measures and time zone never change.
 - While a plan is fixed, its dishes, ovens and times don't change, and the meal can't be deleted until it's served. An empty plan can't be fixed.
 - Once the serving time has passed, a meal's dishes don't change, and it isn't fixed or reopened.
-- A dish that has a place keeps one, unless that dish or its own oven changes, the kitchen's hours are shortened, or the meal is brought forward so that its kitchen is open already.
-- No dish is given a time that has passed. One that's past its time to go in stays as it is, unless the change is to that dish or its oven, or shortens the kitchen's hours. Neither covers a change of the serving time, which moves the whole plan, along with any dish that's in an oven.
+- A dish that has a place keeps one, unless that dish or its own oven changes, or its bake, moved with the meal, would need preheating before the kitchen opens. Bringing the meal forward on the day can also cost it that, but only if the bake would then start in the past, clash with one that has gone in, or find its oven empty with no time to stay off for 30 minutes after its last dish and then preheat.
+- A cook's change only costs their dish its place if the request says that they agreed (src/dishes.stet).
+- No dish is given a clock time that has passed.
+- A dish that has gone in keeps its oven, spot, temperature and clock times, unless its oven is removed or someone starts again. To start again is to withdraw it, set it aside, or move the opening to the current minute or later.
+- If its oven is removed, such a dish gets no other bake until someone starts again, or its cook changes its temperatures or baking times.
 - Only a steward, or a cook with a dish in the meal, ticks off its steps. A tick has the name of whoever made it first.
 - Each change to a meal's setup, dishes or plan is a new revision. Fixing a plan, reopening it, ticking a step and deleting a meal only succeed on the revision that the page sent.
 
 The proofs stop at the server's reply, and say nothing of a call that panics. They take Stet's own libraries on trust, such as its store and its sign-in. The rules about changes don't cover rows that another release saved.
 
 ## What's checked as it runs
-- That a meal's plan is sound, and that only a fixed plan has ticks, whenever a meal is made or read back.
+- That a meal's plan is sound, that it has no dish that's listed as already baked or cut short, and that only a fixed plan has ticks, whenever a meal is made or read back.
 - The rules about changes that are in `State.rules`, once more at each save. That's all of those above, but for what a request sent.
 - That only a steward sets someone else's name. That one isn't proved.
 
@@ -60,7 +63,8 @@ The proofs stop at the server's reply, and say nothing of a call that panics. Th
 - **That a valid request is accepted.** A server that refused everything would pass the proofs about changes. Random requests are compared with a plain model of NOTES.md.
 - **All that the screens show,** including the wording and the clock time of each step, when to move a rack, the chart of the ovens' heats, and which revision the page sends.
 - That an oven isn't on for longer than it needs to be, which of several sound plans is chosen, and the advice for a dish that's left out.
-- That once the kitchen is open, a dish gets a place if there's still time for it. That a change then leaves time to heat an oven, and doesn't alter a turn of a dial that was already due. That bringing a meal forward leaves out the dishes that it's too late for.
+- That once the kitchen is open, a dish gets a place if there's still time for it. That a change then leaves time to heat an oven, and doesn't alter a turn of a dial that was already due. That a dish which moves with the meal finds its oven hot, for which cooks follow 150 drawn days in a model kitchen, and that it keeps its place if an empty oven is still on for it.
+- Which dish and time a refusal names, how many minutes a dish had when its oven was removed, and that one that's already baked doesn't wait too long. That the page asks a cook before it sends their agreement.
 - Dates, time zones and clock changes, the limits on ovens and dishes, and how quickly the largest meal is planned. That's about 0.2 s for a change, and up to a second if one rack holds fifty tiny pans.
 - That a visitor sees nothing, and that only stewards see email addresses.
 - Screens that are out of date, people acting at once, lost replies and restarts.
