@@ -76,6 +76,11 @@ def fill_a_meal(steward, cooks, racks, opens):
     for number in range(60):
         cooks[number % 5]("dishes/add", meal_id=meal, recipe=drawn_recipe(dice))
 
+    steward("meals/update", id=meal, change={"was": details, "now": {**details, "serves": "18:05"}})
+    dish = cooks[0]("meal_view/of", id=meal)["dishes"][0]
+    change = {"was": dish["recipe"], "now": drawn_recipe(dice)}
+    cooks[0]("dishes/update", meal_id=meal, id=dish["id"], change=change, may_lose_place=True)
+
     broken = steward("meal_view/of", id=meal)["ovens"][0]
     steward("ovens/remove", meal_id=meal, id=broken["id"], seen=broken["oven"])
     shown = steward("meal_view/of", id=meal)
@@ -98,7 +103,7 @@ try:
         placed = fill_a_meal(steward, cooks, racks, opens)
         assert least_placed <= placed, f"only {placed} dishes have a place"
 
-    for route in ["dishes/add", "ovens/remove", "meal_view/of"]:
+    for route in ["dishes/add", "dishes/update", "meals/update", "ovens/remove", "meal_view/of"]:
         print(f"{route} took up to {slowest[route]:.2f} s")
         assert slowest[route] < MOST_SECONDS
 finally:
