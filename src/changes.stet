@@ -167,6 +167,7 @@ pub fn counts_revisions(was: read Meal?, now: read Meal?) -> Bool {
 fn is_same_plan(before: Meal, after: Meal) -> Bool {
   before.setup == after.setup
     and before.dishes == after.dishes
+    and before.stranded == after.stranded
     and before.plan == after.plan
     and before.plan.keys() == after.plan.keys()
 }

@@ -120,6 +120,8 @@ pub fn Meal.with_dish(self, id: Int, dish: Dish, now: Moment) -> Meal {
 }
 
 pub fn Meal.without_dish(self, id: Int, now: Moment) -> Meal {
+  claim changes.keeps_started_dishes(self, result, now)
+
   var dishes = copy @dishes, stranded = copy @stranded
   dishes.retain((other_id, _) => other_id != id)
   _ = stranded.swap_remove(id)
