@@ -17,6 +17,19 @@ data Day {
   gone_in: Map<Int, Baked> = Map(),
 }
 
+fn new_day() -> Day {
+  setup = Setup {
+    title: "Supper",
+    note: "",
+    measures: :metric,
+    zone: "UTC",
+    serves_at: opening + 4h,
+    kitchen: kitchen_of(hall_ovens()),
+  }
+
+  Day { meal: Meal { setup, revision: 2 }, now: opening - 30s }
+}
+
 fn Day.cook_until(edit self, later: Moment) {
   for step in timetable.steps(@meal.setup.kitchen, @meal.plan) {
     due = @meal.setup.serves_at + 1m * step.minute
@@ -105,16 +118,7 @@ fn Day.add_dish(edit self, edit dice: Rng) {
 test "however the meal moves, each dish is baked once, in a hot oven, for its cook's time" {
   set_time_limit(2m)
   var dice = random.new(each(0..150))
-  setup = Setup {
-    title: "Supper",
-    note: "",
-    measures: :metric,
-    zone: "UTC",
-    serves_at: opening + 4h,
-    kitchen: kitchen_of(hall_ovens()),
-  }
-
-  var day = Day { meal: Meal { setup, revision: 2 }, now: opening - 30s }
+  var day = new_day()
   for _ in 0..2 + dice.below(7) { day.add_dish(edit dice) }
   for _ in 0..30 {
     day.cook_until(day.now + 1m * dice.below(20))
@@ -132,4 +136,20 @@ test "however the meal moves, each dish is baked once, in a hot oven, for its co
   expect day.gone_in.all((id, it) => {
     day.meal.plan.has(id) or day.meal.stranded.get(id)?.is_baked() == it.is_out
   })
+}
+
+// A plan this full is seldom found again from scratch, even if its dishes are tried first.
+test "a crowded meal loses no dish by being brought forward, while there's time for them all" {
+  set_time_limit(2m)
+  var dice = random.new(each(0..10)), day = new_day()
+  for id in 3..23 {
+    dish = Dish { cook_id: "ann", recipe: drawn_recipe(edit dice) }
+    day.meal = day.meal.with_dish(id, dish, day.now)
+  }
+
+  day.move_meal(30)
+  day.cook_until(opening + 10m)
+  placed = day.meal.plan.keys()
+  day.move_meal(-5)
+  expect placed.all(id => day.meal.plan.has(id))
 }
