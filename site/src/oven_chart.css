@@ -19,12 +19,14 @@ h3 { align-self: center; font-size: 1.1rem; overflow-wrap: anywhere }
 .heat, .warming, .bar { --glow: oklch(calc(.6 + var(--hue) * .003) .15 var(--hue)) }
 .heat { justify-content: center; background: var(--glow); color: #2b1608; font-weight: 700 }
 .warming { background: repeating-linear-gradient(135deg, var(--glow) 0 2px, transparent 2px 6px) }
-.bar { container-type: inline-size; border: 1px solid var(--glow); border-radius: 6px; background: color-mix(in srgb, var(--glow) 30%, var(--card)) }
+.bar { container-type: inline-size; overflow: visible; border: 1px solid var(--glow); border-radius: 6px; background: color-mix(in srgb, var(--glow) 30%, var(--card)) }
 .bar span { padding-inline: .35rem }
 .waiting { right: 0; border-top: 2px dotted var(--input) }
 
+/* A short bar has its time beside it, on the side that has more room. */
 @container (max-width: 3.9rem) {
-  .bar span { display: none }
+  .bar span { position: absolute; right: calc(100% + 1px) }
+  .bar.early span { right: auto; left: calc(100% + 1px); background: var(--card) }
 }
 
 @media (max-width: 48rem) {

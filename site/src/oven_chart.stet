@@ -87,6 +87,7 @@ view DishLine(meal: MealView, it: Baking, axis: Axis, hue: Int) {
       <div class="waiting" style.left="{axis.position(@bake.comes_out)}%"></div>
       <div
         class="bar"
+        class.early={axis.position(@bake.goes_in) < 50.0}
         role="img"
         aria-label="{it.dish.recipe.name}, {words.span(meal, @bake)}"
         data-tip="{words.span(meal, @bake)}, rack {@bake.spot.rack}"

@@ -3,7 +3,7 @@ import test_tabs { css }
 import server/scenarios { wait }
 import /share/kitchen { Oven }
 import ../account { signed_in }
-import ../helpers { add_meal, bring, busy_supper, oven, pie, recipe }
+import ../helpers { add_meal, add_supper, bring, busy_supper, oven, pie, recipe }
 import ../main { play }
 import ../ovens
 
@@ -49,6 +49,22 @@ test "the chart draws each heat and each dish to scale" {
         box => (minutes(box.x - track.x, track.width), minutes(box.width, track.width))
       ) == expected
     }
+  })
+}
+
+test "a short bar shows its start time, at either end of the chart" {
+  width = each(1280, 360)
+  play(() => {
+    steward = signed_in("admin")
+    id = add_supper(steward)
+    _ = bring(steward, id, recipe("Buns", [(180, 14)], rest_minutes: 190))
+    _ = bring(steward, id, recipe("Rolls", [(180, 14)]))
+    tab = steward.open_tab("/meals/{id}")
+    tab.resize(width, 800)
+    expect tab.texts(css(".bar span")) == ["2:36 PM", "5:46 PM"]
+    track = tab.bounding_box(css(".dial"))
+    expect tab.bounding_boxes(css(".bar span"))
+      .all(it => it.width > 40.0 and track.x <= it.x and it.x + it.width <= track.x + track.width)
   })
 }
 
