@@ -1,55 +1,13 @@
 // What has to be done in the kitchen to carry out a plan, and when.
 import ./kitchen { Kitchen, Oven }
+import ./past { Past }
 import ./plan { Bake, Plan }
-import ./timetable_rules {
-  belongs, carries_out, is_turn_of, leaves_time, leaves_time_in, turns_of, works_the_dial,
-}
+import ./timetable_rules { belongs, carries_out, is_turn_of, leaves_time, turns_of, works_the_dial }
 
 part proofs/timetable
 
 // An oven is only switched off if it would then stay off for this long.
 pub const least_minutes_off = 30
-
-// A stretch of time for which an oven's dial stays at one temperature. The dial is turned at
-// `set_at`, the first dish goes in at `ready_at`, and the last comes out at `ends_at`.
-pub data Heat { temperature: Int, set_at: Int, ready_at: Int, ends_at: Int, is_from_cold: Bool }
-
-pub fn heats(plan: Plan, oven_id: Int, oven: Oven) -> List<Heat> {
-  claim if leaves_time_in(plan, oven_id, oven) { are_heats_of(plan, oven_id, oven, result) }
-
-  bakes = plan.values().filter(it => it.oven_id == oven_id).sorted_by(it => it.goes_in)
-  spec has_time = leaves_time_in(plan, oven_id, oven)
-  prove lists_bakes_in(plan, oven_id, bakes)
-  prove if has_time { are_spaced_in_order(oven, bakes) }
-  var found = List<Heat>()
-  for at, bake in bakes {
-    invariant every heat in found { is_needed(plan, oven_id, heat) }
-    invariant if has_time { follow_on(oven, found) and cover(found, bakes, at) }
-    invariant if has_time and found.last() is some(last) { leaves_room(oven, last, bakes, at) }
-
-    (temperature, ready_at, ends_at) = (bake.temperature, bake.goes_in, bake.comes_out)
-    preheat_at = ready_at - oven.preheat_minutes
-    match found.last() {
-      some(last) if preheat_at - last.ends_at < least_minutes_off => {
-        if last.temperature == temperature {
-          found[found.size - 1].ends_at = max(last.ends_at, ends_at)
-        } else {
-          found.push(Heat {
-            temperature,
-            set_at: last.ends_at,
-            ready_at,
-            ends_at,
-            is_from_cold: false,
-          })
-        }
-      }
-      else =>
-        found.push(Heat { temperature, set_at: preheat_at, ready_at, ends_at, is_from_cold: true })
-    }
-  }
-
-  found
-}
 
 pub type Chore =
   | take_out(dish_id: Int)
@@ -60,6 +18,17 @@ pub type Chore =
 
 pub data Step { minute: Int, oven_id: Int, chore: Chore }
 
+// Returns none for a step that doesn't set a dial to a heat.
+pub fn Step.temperature(self) -> Int? {
+  (:preheat(temperature) | :turn_to(temperature)) = @chore else return none
+  temperature
+}
+
+// When the oven reaches the heat that this step sets.
+pub fn Step.hot_at(self, oven: Oven) -> Int {
+  @minute + if @chore is :preheat(_) { oven.preheat_minutes } else { oven.change_minutes }
+}
+
 // Within one minute, dishes come out before a dial is turned, and go in after.
 table turn(chore: Chore) -> Int {
   :take_out(_)                              => 0
@@ -67,15 +36,16 @@ table turn(chore: Chore) -> Int {
   :put_in(_)                                => 2
 }
 
-pub fn steps(kitchen: Kitchen, plan: Plan) -> List<Step> {
-  claim if leaves_time(kitchen, plan) { carries_out(kitchen, plan, result) }
+pub fn steps(kitchen: Kitchen, plan: Plan, past: Past = Past {}) -> List<Step> {
+  claim if leaves_time(kitchen, plan, past) { carries_out(kitchen, plan, past, result) }
 
-  var found = all_dial_steps(kitchen, plan)
+  var found = all_dial_steps(kitchen, plan, past)
   spec dials = found
+  spec has_time = leaves_time(kitchen, plan, past)
   for dish_id, bake in plan {
-    invariant every step in found { belongs(kitchen, plan, step) }
+    invariant every step in found { not has_time or belongs(kitchen, plan, step) }
     invariant every id, _ in kitchen.ovens { identical(turns_of(found, id), turns_of(dials, id)) }
-    invariant every id, _ in plan { is_moved(found, id, Int(not _rest.has(id))) }
+    invariant every id, _ in plan { not has_time or is_moved(found, id, Int(not _rest.has(id))) }
 
     found.append(dish_steps(dish_id, bake))
   }
@@ -83,7 +53,7 @@ pub fn steps(kitchen: Kitchen, plan: Plan) -> List<Step> {
   spec unsorted = found
   found.sort_by(step => (step.minute, turn(step.chore), step.oven_id))
   prove timetable_rules.is_in_order(found)
-  proof sorting_keeps_the_dials_working(kitchen, plan, found, unsorted)
+  proof sorting_keeps_the_dials_working(kitchen, plan, past, found, unsorted)
   found
 }
 
@@ -94,65 +64,91 @@ fn dish_steps(dish_id: Int, bake: Bake) -> List<Step> {
   ]
 }
 
-fn all_dial_steps(kitchen: Kitchen, plan: Plan) -> List<Step> {
+fn all_dial_steps(kitchen: Kitchen, plan: Plan, past: Past) -> List<Step> {
+  spec has_time = leaves_time(kitchen, plan, past)
   claim every step in result {
-    is_turn_of(step, step.oven_id) and kitchen.ovens.has(step.oven_id)
+    not has_time or (is_turn_of(step, step.oven_id) and kitchen.ovens.has(step.oven_id))
   }
 
-  claim every id, _ in kitchen.ovens { is_dial_done(kitchen, plan, result, id) }
+  claim every id, _ in kitchen.ovens { is_dial_done(kitchen, plan, past, result, id) }
 
   var found = List<Step>()
   for oven_id, _ in kitchen.ovens {
     invariant every step in found {
-      is_turn_of(step, step.oven_id) and kitchen.ovens.has(step.oven_id)
+      not has_time or (is_turn_of(step, step.oven_id) and kitchen.ovens.has(step.oven_id))
     }
 
-    invariant every step in found { not _rest.has(step.oven_id) }
+    invariant every step in found { not has_time or not _rest.has(step.oven_id) }
     invariant every id, _ in kitchen.ovens {
-      _rest.has(id) or is_dial_done(kitchen, plan, found, id)
+      _rest.has(id) or is_dial_done(kitchen, plan, past, found, id)
     }
 
-    turns = dial_steps(kitchen, plan, oven_id)
-    proof one_dial_leaves_the_others(kitchen, found, turns, oven_id)
+    turns = dial_steps(kitchen, plan, past, oven_id)
+    proof if has_time { one_dial_leaves_the_others(kitchen, found, turns, oven_id) }
     found.append(turns)
   }
 
   found
 }
 
-fn dial_steps(kitchen: Kitchen, plan: Plan, oven_id: Int) -> List<Step> {
-  claim every step in result { is_turn_of(step, oven_id) }
-  claim if leaves_time(kitchen, plan) and kitchen.ovens.get(oven_id) is some(it) {
-    works_the_dial(kitchen, plan, oven_id, it, result)
+// All that's done to one oven's dial, beginning with what was due when the plan last changed.
+pub fn dial_steps(kitchen: Kitchen, plan: Plan, past: Past, oven_id: Int) -> List<Step> {
+  claim if leaves_time(kitchen, plan, past) and kitchen.ovens.get(oven_id) is some(it) {
+    (every step in result { is_turn_of(step, oven_id) })
+      and works_the_dial(kitchen, plan, past, oven_id, it, result)
   }
 
   oven = kitchen.ovens[oven_id]
-  in_order = heats(plan, oven_id, oven)
-  spec has_time = leaves_time(kitchen, plan)
-  prove if has_time { are_heats_of(plan, oven_id, oven, in_order) }
-  prove if has_time { are_within_limits(kitchen, oven, in_order) }
-  var found = List<Step>()
-  for i, heat in in_order {
-    invariant every step in found { is_turn_of(step, oven_id) }
-    invariant ends_before_heat(found, oven_id, in_order, i)
-    invariant if has_time { are_fair_turns(kitchen, oven, found) }
-    invariant if has_time { hold_heats_before(found, oven_id, in_order, i) }
+  bakes = plan.values().filter(it => it.oven_id == oven_id).sorted_by(it => it.goes_in)
+  var found = past.turns_of(oven_id), empty_at = past.minute
+  for bake in bakes {
+    if bake.goes_in >= past.minute { heat_for(edit found, oven, bake, empty_at) }
+    empty_at = max(empty_at, bake.comes_out)
+  }
 
-    found.push(heat.setting(oven_id))
-    if not is_still_on(in_order, i + 1) {
-      found.push(Step { minute: heat.ends_at, oven_id, chore: :switch_off })
-    }
+  if found.last() is some(last) and last.chore is not :switch_off {
+    found.push(Step { minute: empty_at, oven_id, chore: :switch_off })
   }
 
   found
 }
 
-fn Heat.setting(self, oven_id: Int) -> Step {
-  chore: Chore = if @is_from_cold { :preheat(@temperature) } else { :turn_to(@temperature) }
-  Step { minute: @set_at, oven_id, chore }
+// Adds the turns that get the oven ready for its next dish. The others are out at `empty_at`.
+fn heat_for(edit turns: List<Step>, oven: Oven, bake: Bake, empty_at: Int) {
+  Bake { oven_id, temperature, .. } = bake
+  preheat_at = bake.goes_in - oven.preheat_minutes
+  if turns.last() is some(last) and last.chore is not :switch_off {
+    if preheat_at - empty_at < least_minutes_off {
+      if last.temperature() != temperature {
+        minute = max(empty_at, last.hot_at(oven))
+        turns.push(Step { minute, oven_id, chore: :turn_to(temperature) })
+      }
+
+      return
+    }
+
+    turns.push(Step { minute: empty_at, oven_id, chore: :switch_off })
+  }
+
+  turns.push(Step { minute: preheat_at, oven_id, chore: :preheat(temperature) })
 }
 
-// Whether there's such a heat, and the oven is left on for it.
-fn is_still_on(in_order: [Heat], i: Int) -> Bool {
-  in_order.get(i) is some(heat) and not heat.is_from_cold
+// A stretch of time for which an oven's dial stays at one temperature. The dial is turned at
+// `set_at`, and again at `ends_at`. `ready_at` is when the first dish goes in, or if it has none,
+// when the oven stops heating.
+pub data Heat { temperature: Int, set_at: Int, ready_at: Int, ends_at: Int }
+
+pub fn heats(kitchen: Kitchen, plan: Plan, past: Past, oven_id: Int) -> List<Heat> {
+  turns = dial_steps(kitchen, plan, past, oven_id)
+  starts = plan.values().filter(it => it.oven_id == oven_id).map(it => Int(it.goes_in))
+  var found = List<Heat>()
+  for i, step in turns {
+    temperature = step.temperature() else continue
+    (set_at, ends_at) = (step.minute, turns[i + 1].minute)
+    ready_at = starts.filter(it => set_at < it < ends_at).min()
+      else min(step.hot_at(kitchen.ovens[oven_id]), ends_at)
+    found.push(Heat { temperature, set_at, ready_at, ends_at })
+  }
+
+  found
 }

@@ -1,9 +1,10 @@
 // What `State.rules` asks about a change to one meal. `was` is none for a new meal, and `now` is
 // none for one that's deleted. `user_id` is whoever made the change. These use none of the
-// mutations' helpers, since a slip in one would then be in its rule too. Only `get_along` is
-// shared, as the definition of a clash.
+// mutations' helpers, since a slip in one would then be in its rule too. Only `get_along` and
+// the timetable are shared, as the definitions of a clash and of the steps.
 import ../share/dish { Recipe }
 import ../share/plan { Bake }
+import ../share/timetable { Step }
 import ./meal { Meal }
 import ./planner/soundness { get_along }
 
@@ -36,7 +37,8 @@ pub fn keeps_set_aside(was: read Meal?, now: read Meal?) -> Bool {
 // A bake's minutes count from the serving time, so in `after` it has moved with the meal.
 pub fn keeps_places(was: read Meal?, now: read Meal?, time: Moment) -> Bool {
   (some(before), some(after)) = (was, now) else return true
-  is_hurried = after.setup.serves_at < before.setup.serves_at and has_begun(after, time)
+  is_hurried =
+    after.setup.serves_at < before.setup.serves_at and not is_restarted(before, after, time)
   before.plan.all((id, bake) => {
     after.plan.has(id)
       or is_upset(before, after, id, bake.oven_id)
@@ -56,18 +58,27 @@ fn is_before_opening(saved: Meal, bake: Bake) -> Bool {
     and bake.goes_in - oven.preheat_minutes < -saved.setup.kitchen.minutes_open
 }
 
-// An oven that's empty may have to stay off for half an hour after its last dish, and then preheat.
+// An oven that's on has to reach its heat, and then perhaps change it. One that's off may have to
+// stay off for half an hour, and then preheat.
 fn is_too_soon(saved: Meal, bake: Bake, time: Moment) -> Bool {
-  is_in_use = saved.plan.any((_, it) => {
-    has_gone_into(saved, it, bake.oven_id, time) and not has_passed(saved, it.comes_out, time)
-  })
-
-  if is_in_use { return has_passed(saved, bake.goes_in, time) }
   oven = saved.setup.kitchen.ovens.get(bake.oven_id) else return false
-  on_at = bake.goes_in - oven.preheat_minutes
-  has_passed(saved, on_at, time) or saved.plan.any((_, it) => {
-    has_gone_into(saved, it, bake.oven_id, time) and on_at < it.comes_out + 30
-  })
+  last = saved.past.turns.get(bake.oven_id)?.last()
+    else return has_passed(saved, bake.goes_in - oven.preheat_minutes, time)
+  (wait, heat) = match last.chore {
+    :preheat(heat) => (Int(oven.preheat_minutes), some(heat))
+    :turn_to(heat) => (Int(oven.change_minutes), some(heat))
+    else => (30, none)
+  }
+
+  heating = if heat is none {
+    oven.preheat_minutes
+  } else if heat == bake.temperature {
+    0
+  } else {
+    oven.change_minutes
+  }
+
+  has_passed(saved, bake.goes_in - heating, time) or bake.goes_in - heating < last.minute + wait
 }
 
 // Whether the bake clashes with one that has gone in.
@@ -99,6 +110,31 @@ pub fn keeps_started_dishes(was: read Meal?, now: read Meal?, time: Moment) -> B
       or not is_wanted(after, id)
       or not after.setup.kitchen.ovens.has(it.oven_id)
   })
+}
+
+// A change saves the dial steps that are due, at their clock times, for the rest to follow on from.
+pub fn keeps_due_turns(was: read Meal?, now: read Meal?, time: Moment) -> Bool {
+  (some(before), some(after)) = (was, now) else return true
+  if is_same_plan(before, after) or is_restarted(before, after, time) { return true }
+  has_passed(after, after.past.minute - 1, time)
+    and not has_passed(after, after.past.minute, time)
+    and after.setup.kitchen.ovens.all((id, _) => {
+      if not before.setup.kitchen.ovens.has(id) { return not after.past.turns.has(id) }
+      turns = timetable.dial_steps(before.setup.kitchen, before.plan, before.past, id)
+      after.past.turns.get(id) is some(kept)
+        and are_same_steps(
+          before,
+          turns.filter(it => has_passed(before, it.minute, time)),
+          after,
+          kept,
+        )
+    })
+}
+
+fn are_same_steps(before: Meal, due: [Step], after: Meal, kept: [Step]) -> Bool {
+  kept.size == due.size and every i in 0..due.size {
+    kept[i].chore == due[i].chore and clock(after, kept[i].minute) == clock(before, due[i].minute)
+  }
 }
 
 // A dish that has gone in stays in the plan or is stranded, until someone asks for it to be baked
@@ -143,6 +179,12 @@ fn has_begun(saved: Meal, time: Moment) -> Bool {
   clock(saved, 1 - saved.setup.kitchen.minutes_open) <= time.ms()
 }
 
+fn is_restarted(before: Meal, after: Meal, time: Moment) -> Bool {
+  opening(after) != opening(before) and not has_begun(after, time)
+}
+
+fn opening(saved: Meal) -> Int { clock(saved, -saved.setup.kitchen.minutes_open) }
+
 // Whether the dish is neither withdrawn nor set aside.
 fn is_wanted(saved: Meal, id: Int) -> Bool { saved.dishes.get(id)?.is_set_aside == false }
 
@@ -168,6 +210,7 @@ fn is_same_plan(before: Meal, after: Meal) -> Bool {
   before.setup == after.setup
     and before.dishes == after.dishes
     and before.stranded == after.stranded
+    and before.past == after.past
     and before.plan == after.plan
     and before.plan.keys() == after.plan.keys()
 }

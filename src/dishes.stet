@@ -61,7 +61,7 @@ export mutation update(
 
 fn why_left_out(changed: Meal, id: Int, now: Moment) -> Text {
   Meal { setup, dishes, plan, .. } = changed
-  so_far = Progress(setup.kitchen, plan, setup.minute_at(now))
+  so_far = Progress(setup.kitchen, plan, changed.past_at(now))
   wording.warning(reasons.reason(setup.kitchen, so_far, plan, dishes[id]))
 }
 

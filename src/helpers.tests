@@ -63,6 +63,26 @@ pub fn baking(client: TestClient, meal_id: Str) -> List<(Text, Int, Int, Int)> {
   })
 }
 
+// The timetable, as in "16:15 preheat 180" and "16:30 in Roast by ann".
+pub fn steps_shown(client: TestClient, meal_id: Str) -> List<Text> {
+  meal = shown(client, meal_id)
+  names = Map.of(meal.dishes, it => (it.id, it.recipe.name))
+  meal.steps.map(it => {
+    chore: Text = match it.step.chore {
+      :preheat(heat) => "preheat {heat}"
+      :turn_to(heat) => "turn {heat}"
+      :switch_off => "off"
+      :put_in(id) => "in {names[id]}"
+      :take_out(id) => "out {names[id]}"
+    }
+
+    ticked: Text = if it.done_by is some(name) { " by {name}" } else { "" }
+    "{clock_of(meal.serves_at + 1m * it.step.minute)} {chore}{ticked}"
+  })
+}
+
+pub fn clock_of(moment: Moment) -> Text { "{moment}"[11..16] }
+
 pub fn bring(cook: TestClient, meal_id: Str, dish: Recipe) -> Int {
   cook.send(Server.dishes.add(meal_id, dish))
 }

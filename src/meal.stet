@@ -2,7 +2,9 @@
 import ../share/dish { Dish }
 import ../share/kitchen { Kitchen }
 import ../share/measures { Measures }
+import ../share/past { Past }
 import ../share/plan { Bake, Plan }
+import ../share/timetable { Step }
 import ./changes
 import ./planner/search
 import ./planner/soundness
@@ -29,10 +31,7 @@ pub fn Setup.minute_at(self, now: Moment) -> Int { (now.ms() - @serves_at.ms()).
 
 pub fn Setup.moment_of(self, minute: Int) -> Moment { @serves_at + 1m * minute }
 
-// Nobody has begun in a kitchen that opens in the current minute, or later.
-fn Setup.has_begun(self, now: Moment) -> Bool {
-  (now.ms() - @serves_at.ms()).floor_div(60_000) > -@kitchen.minutes_open
-}
+pub fn Setup.opens_at(self) -> Moment { @moment_of(-@kitchen.minutes_open) }
 
 // What's kept of a bake that had gone in when its oven was removed.
 pub data Stranded { went_in: Moment, minutes: Int, minutes_had: Int }
@@ -43,7 +42,7 @@ pub fn Stranded.came_out(self) -> Moment { @went_in + 1m * @minutes_had }
 
 // A meal can't be made, saved or read back with a plan that doesn't suit its kitchen and dishes.
 // `revision` goes up with each change to those. `ticks` has who did each step that's done, by its
-// position in the timetable. `stranded` is by dish id.
+// position in the timetable. `stranded` is by dish id. `past` runs up to the last such change.
 pub data Meal {
   setup: Setup,
   dishes: Map<Int, Dish> = Map(),
@@ -52,11 +51,13 @@ pub data Meal {
   is_fixed: Bool = false,
   ticks: Map<Int, Text> = Map(),
   stranded: Map<Int, Stranded> = Map(),
+  past: Past = Past {},
 }
   where soundness.is_sound(setup.kitchen, dishes, plan)
     and dishes.all((id, _) => id <= revision)
     and (is_fixed or ticks.size == 0)
     and stranded.all((id, _) => dishes.has(id) and not plan.has(id))
+    and past.leads_to(setup.kitchen, plan)
 
 pub fn Meal.has_cook(self, user_id: Str) -> Bool { @dishes.any((_, it) => it.cook_id == user_id) }
 
@@ -68,11 +69,26 @@ pub fn Meal.has_gone_in(self, bake: Bake, now: Moment) -> Bool {
   bake.goes_in < @setup.minute_at(now)
 }
 
+pub fn Meal.steps(self) -> List<Step> { timetable.steps(@setup.kitchen, @plan, past: @past) }
+
+// The dial steps that have fallen due by now.
+pub fn Meal.past_at(self, now: Moment) -> Past {
+  minute = @setup.minute_at(now)
+  var turns = Map<Int, List<Step>>()
+  for id, _ in @setup.kitchen.ovens {
+    turns[id] =
+      timetable.dial_steps(@setup.kitchen, @plan, @past, id).filter(it => it.minute < minute)
+  }
+
+  Past { minute, turns }
+}
+
 pub fn Meal.with_setup(self, setup: Setup, now: Moment) -> Meal {
   claim if succeeds { changes.keeps_places(self, result, now) }
   claim if succeeds { changes.plans_ahead(self, result, now) }
   claim if succeeds { changes.keeps_started_dishes(self, result, now) }
   claim if succeeds { changes.bakes_once(self, result, now) }
+  claim if succeeds { changes.keeps_due_turns(self, result, now) }
 
   // The saved rules need this: a bake is only upset by its own oven, or by a late opening.
   prove every id, bake in @plan {
@@ -83,11 +99,17 @@ pub fn Meal.with_setup(self, setup: Setup, now: Moment) -> Meal {
     }
   }
 
-  if not setup.has_begun(now) { return @replanned(setup, @dishes, Map(), @plan, now) }
+  // Moving the opening to the current minute, or later, says that nobody has begun.
+  if setup.opens_at() != @setup.opens_at() and now < setup.opens_at() + 1m {
+    return @replanned(setup, @dishes, Map(), @plan, Past {}, now)
+  }
+
   under_way.check_serving_time(self, setup.serves_at, now)
   stranded = under_way.stranded_for_setup(self, setup, now)
-  earlier = under_way.plan_for_setup(self, setup, now)
-  changed = @replanned(setup, @dishes, stranded, earlier, now)
+  past = under_way.past_for_setup(self, setup, now)
+  earlier = under_way.plan_for_setup(self, setup, past, now)
+  under_way.check_opening(setup, past)
+  changed = @replanned(setup, @dishes, stranded, earlier, past, now)
 
   // So what was said of the bakes that had gone in is true of the new plan too.
   prove every id, bake in earlier {
@@ -102,6 +124,7 @@ pub fn Meal.with_dish(self, id: Int, dish: Dish, now: Moment) -> Meal {
   claim if succeeds { changes.plans_ahead(self, result, now) }
   claim if succeeds { changes.keeps_started_dishes(self, result, now) }
   claim if succeeds { changes.bakes_once(self, result, now) }
+  claim if succeeds { changes.keeps_due_turns(self, result, now) }
 
   var dishes = copy @dishes, stranded = copy @stranded
   dishes[id] = dish
@@ -114,13 +137,14 @@ pub fn Meal.with_dish(self, id: Int, dish: Dish, now: Moment) -> Meal {
         and not stranded.has(other))
   }
 
-  changed = @replanned(@setup, dishes, stranded, earlier, now)
+  changed = @replanned(@setup, dishes, stranded, earlier, @past_at(now), now)
   prove every other, _ in @plan { other == id or changed.plan.has(other) }
   changed
 }
 
 pub fn Meal.without_dish(self, id: Int, now: Moment) -> Meal {
   claim changes.keeps_started_dishes(self, result, now)
+  claim changes.keeps_due_turns(self, result, now)
 
   var dishes = copy @dishes, stranded = copy @stranded
   dishes.retain((other_id, _) => other_id != id)
@@ -129,7 +153,7 @@ pub fn Meal.without_dish(self, id: Int, now: Moment) -> Meal {
     other == id or search.still_stands(@setup.kitchen, dishes, @plan, other)
   }
 
-  @replanned(@setup, dishes, stranded, @plan, now)
+  @replanned(@setup, dishes, stranded, @plan, @past_at(now), now)
 }
 
 fn Meal.replanned(
@@ -138,6 +162,7 @@ fn Meal.replanned(
   dishes: Map<Int, Dish>,
   stranded: Map<Int, Stranded>,
   earlier: Plan,
+  past: Past,
   now: Moment,
 ) -> Meal {
   claim every id, bake in earlier {
@@ -152,9 +177,9 @@ fn Meal.replanned(
 
   var to_bake = copy dishes
   to_bake.retain((id, _) => not stranded.has(id))
-  minute = setup.minute_at(now)
-  plan = search.replan(setup.kitchen, to_bake, earlier, minute: minute, had_places: @plan.keys())
-  Meal { ..self, setup, dishes, plan, stranded, revision: @revision + 1 }
+  so_far = Past { ..past, minute: setup.minute_at(now) }
+  plan = search.replan(setup.kitchen, to_bake, earlier, past: so_far, had_places: @plan.keys())
+  Meal { ..self, setup, dishes, plan, stranded, past, revision: @revision + 1 }
 }
 
 pub type Stage = open | fixed | served

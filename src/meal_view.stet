@@ -64,7 +64,7 @@ export query of(user: User, db: State, now: Now, id: Text) -> MealView {
     ovens: setup.kitchen.ovens.map((oven_id, oven) => ListedOven {
       id: oven_id,
       oven,
-      heats: timetable.heats(saved.plan, oven_id, oven),
+      heats: timetable.heats(setup.kitchen, saved.plan, saved.past, oven_id),
     }),
     dishes: listed_dishes(db, user, saved, now),
     steps: listed_steps(db, saved),
@@ -115,7 +115,7 @@ spec fn is_true_outcome(saved: Meal, id: Int, dish: Dish, outcome: Outcome) -> B
 
 // The steps carry out the saved plan, and each has its own tick.
 spec fn shows_steps(db: State, saved: Meal, shown: [ListedStep]) -> Bool {
-  timetable_rules.carries_out(saved.setup.kitchen, saved.plan, shown.map(it => it.step))
+  timetable_rules.carries_out(saved.setup.kitchen, saved.plan, saved.past, shown.map(it => it.step))
     and every position, it in shown {
       it.position == position and match saved.ticks.get(position) {
         some(user_id) => it.done_by == some(db.names.row(user_id) else "")
@@ -127,7 +127,7 @@ spec fn shows_steps(db: State, saved: Meal, shown: [ListedStep]) -> Bool {
 fn listed_dishes(db: State, user: User, saved: Meal, now: Moment) -> List<ListedDish> {
   claim shows_dishes(saved, result)
 
-  so_far = Progress(saved.setup.kitchen, saved.plan, saved.setup.minute_at(now))
+  so_far = Progress(saved.setup.kitchen, saved.plan, saved.past_at(now))
   var found = List<ListedDish>()
   for id, dish in saved.dishes {
     found.push(ListedDish {
@@ -155,9 +155,11 @@ fn outcome_for(saved: Meal, so_far: Progress, id: Int, dish: Dish) -> Outcome {
 fn listed_steps(db: State, saved: Meal) -> List<ListedStep> {
   claim shows_steps(db, saved, result)
 
-  proof following.a_sound_plan_can_be_carried_out(saved.setup.kitchen, saved.dishes, saved.plan)
+  proof following.a_sound_plan_can_be_carried_out(
+    saved.setup.kitchen, saved.dishes, saved.plan, saved.past,
+  )
   var found = List<ListedStep>()
-  for position, step in timetable.steps(saved.setup.kitchen, saved.plan) {
+  for position, step in saved.steps() {
     done_by = saved.ticks.get(position).map(user_id => account.name_of(db, user_id))
     found.push(ListedStep { position, step, done_by })
   }

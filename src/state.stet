@@ -122,5 +122,12 @@ pub State is saved_state.Stored {
     )
     kept_signed = tx.keeps_rule("a tick has the name of whoever made it first", signed)
     proved require kept_signed
+
+    due = meals.all_changes(
+      before.meals,
+      (_, was, now) => changes.keeps_due_turns(was, now, tx.now),
+    )
+    kept_due = tx.keeps_rule("a dial step that was due doesn't change", due)
+    proved require kept_due
   }
 }

@@ -30,23 +30,35 @@ fn with_pie(cook_id: Str, minutes: Int = 40) -> Meal {
 fn fixed(saved: Meal) -> Meal { Meal { ..saved, is_fixed: true } }
 
 // Returns whether the rules let this person turn one meal into another, as a later revision of it.
-// Sam is the steward.
+// Sam is the steward. A meal that's made by hand lacks the dial steps that were due, so this leaves
+// out the rule about those, which is the last.
 fn may_change(user_id: Str, was: Meal?, now: Meal?, time: Moment = day_before) -> Bool {
-  may_save(user_id, was, now.map(it => Meal { ..it, revision: 99 }), time: time)
+  broken = rule_broken_by(user_id, was, now.map(it => Meal { ..it, revision: 99 }), time)
+  broken?.contains(dial_rule) != false
 }
 
+const dial_rule = "a dial step that was due doesn't change"
+
 fn may_save(user_id: Str, was: Meal?, now: Meal?, time: Moment = day_before) -> Bool {
+  rule_broken_by(user_id, was, now, time) is none
+}
+
+fn rule_broken_by(user_id: Str, was: Meal?, now: Meal?, time: Moment) -> Text? {
   var before = State {}, after = State {}
   if was is some(saved) { before.meals.put("1", saved) }
   if now is some(saved) { after.meals.put("1", saved) }
-  is_allowed(user_id, before, after, time: time)
+  broken_rule(user_id, before, after, time)
 }
 
-fn is_allowed(user_id: Str, before: State, after: State, time: Moment = day_before) -> Bool {
+fn is_allowed(user_id: Str, before: State, after: State) -> Bool {
+  broken_rule(user_id, before, after, day_before) is none
+}
+
+fn broken_rule(user_id: Str, before: State, after: State, time: Moment) -> Text? {
   role: Role = if user_id == "sam" { :steward } else { :cook }
   var tx = saved_state.fake_tx(user_id, time, role.rank()), changed = copy after
   saved_state.run_rules(before, changed, edit tx)
-  tx.broken_rule is none
+  (tx.broken_rule?.text()).map(line => copy Str(line))
 }
 
 test "only a steward can set someone else's name" {
@@ -124,19 +136,29 @@ test "bringing a meal forward only costs a dish its place if it's too late to pr
     == (time > serving_time - 65m)
 }
 
-// The first dish is in from -100 to -60, and the second was to go in at -40.
-test "or if it would clash with a dish that's in, or its oven has been emptied" {
-  (minutes, present, may_cost_it) = each((20, -65, false), (21, -65, true), (1, -59, true))
+// The second dish was to go in at -40. If the first is out by -100, the oven is switched off then.
+test "or if it would clash with a dish that's in, or its oven can't be ready" {
+  (first_out, minutes, present, may_cost_it) = each(
+    (-60, 20, -65, false),
+    (-60, 21, -65, true),
+    (-60, 19, -59, false),
+    (-60, 20, -59, true),
+    (-100, 15, -99, false),
+    (-100, 16, -99, true),
+  )
+
   var was = with_pie("ann").with_dish(2, with_pie("ann").dishes[1], day_before)
   was.dishes[1].recipe.keeps = :all_day
   was = Meal {
     ..was,
-    plan: Map.of([1, 2], id => (id, samples.bake(180, 60 * id - 160, 60 * id - 120))),
+    plan: Map.of([(1, first_out), (2, 0)], ((id, out)) => (id, samples.bake(180, out - 40, out))),
   }
 
   var forward = unplanned(brought_forward(was, minutes))
-  forward.plan[1] = samples.bake(180, minutes - 100, minutes - 60)
-  expect may_change("sam", was, forward, time: serving_time + 1m * present) == may_cost_it
+  forward.plan[1] = samples.bake(180, minutes + first_out - 40, minutes + first_out)
+  time = serving_time + 1m * present
+  forward.past = was.past_at(time).for_delay(-minutes)
+  expect may_change("sam", was, forward, time: time) == may_cost_it
 }
 
 // The pie goes in 40 minutes before the meal.
@@ -184,6 +206,22 @@ test "a dish that has gone in is only planned again if the kitchen opens this mi
   expect may_change("sam", was, late, time: time) == (time < serving_time - 29m)
 }
 
+test "a dial step that was due doesn't change" {
+  (was, time) = (with_pie("ann"), pie_time - 5m)
+  withdrawn = was.without_dish(1, time)
+  expect may_save("ann", was, withdrawn, time: time)
+
+  var forgetful = copy withdrawn
+  match each(0..4) {
+    0 => forgetful.past.turns[1] = []
+    1 => forgetful.past.turns[1][0].minute -= 1
+    2 => forgetful.past.turns[1][0].chore = :preheat(190)
+    else => forgetful.past.minute -= 1
+  }
+
+  expect rule_broken_by("ann", was, forgetful, time)?.contains(dial_rule) == true
+}
+
 fn with_stranded_pie(saved: Meal) -> Meal {
   var made = unplanned(saved)
   made.stranded[1] = Stranded { went_in: pie_time, minutes: 40, minutes_had: 0 }
@@ -193,6 +231,7 @@ fn with_stranded_pie(saved: Meal) -> Meal {
 test "a dish is stranded just if it had gone in when it lost its oven" {
   (was, time) = (with_pie("ann"), each(pie_time, pie_time + 1ms))
   var bare = unplanned(was)
+  bare.past.turns.clear()
   bare.setup.kitchen = kitchen_of([])
   expect may_change("sam", was, bare, time: time) == (time == pie_time)
   expect may_change("sam", was, with_stranded_pie(bare), time: time) == (time > pie_time)

@@ -1,7 +1,6 @@
 // Ticking off a fixed plan's steps, so that everyone in the kitchen can see what's been done.
 import calls
 import server/backend { Tx, User }
-import ../share/timetable
 import ./access
 import ./meal { Meal }
 import ./state { State }
@@ -23,7 +22,7 @@ export mutation set(user: User, edit db: State, step: StepId, is_done: Bool) {
   }
 
   saved = access.meal_to_tick(db, user, step.meal_id)
-  step_count = timetable.steps(saved.setup.kitchen, saved.plan).size
+  step_count = saved.steps().size
   if step.revision != saved.revision or step.position < 0 or step.position >= step_count {
     fail calls.invalid("The timetable has changed. Look it over, and tick the step again.")
   }

@@ -2,8 +2,8 @@
 // gone in keeps its bake, and a change that doesn't suit that is refused.
 import calls { CallError }
 import ../share/dish { Dish, Recipe }
+import ../share/past { Past }
 import ../share/plan { Bake, Plan }
-import ../share/timetable { least_minutes_off }
 import ./details
 import ./meal { Meal, Setup, Stranded }
 import ./planner/search { still_stands }
@@ -20,6 +20,8 @@ const would_wait =
   `{dish} has gone in, and would wait too long. The meal can be no later than {time}.`
 
 const has_waited = `{dish} has gone in, and could only wait until {time}. If nobody has begun, move the opening to the present.`
+
+const was_switched_on = `{oven} was switched on at {time}, so the kitchen can't open later than that. If nobody has begun, move the opening to the present.`
 
 // `dishes` differs from the meal's own only in the dish that has this id.
 pub fn plan_for_dish(saved: Meal, dishes: Map<Int, Dish>, id: Int, now: Moment) -> Plan {
@@ -44,7 +46,24 @@ pub fn plan_for_dish(saved: Meal, dishes: Map<Int, Dish>, id: Int, now: Moment) 
   plan
 }
 
-pub fn plan_for_setup(saved: Meal, setup: Setup, now: Moment) -> Plan {
+// The dial steps that were due, at their clock times, apart from those of an oven that's removed.
+pub fn past_for_setup(saved: Meal, setup: Setup, now: Moment) -> Past {
+  var past = saved.past_at(now).for_delay(minutes_between(saved.setup.serves_at, setup.serves_at))
+  past.turns.retain((id, _) => setup.kitchen.ovens.has(id))
+  past
+}
+
+pub fn check_opening(setup: Setup, past: Past) {
+  first = past.turns.values().filter_map(it => it.first()).min_by(it => it.minute) else return
+  if first.minute < -setup.kitchen.minutes_open {
+    fail calls.invalid(was_switched_on)
+      .with_value("time", details.hall_time(setup, setup.moment_of(first.minute)))
+      .with_value("oven", setup.kitchen.ovens[first.oven_id].name)
+  }
+}
+
+pub fn plan_for_setup(saved: Meal, setup: Setup, past: Past, now: Moment) -> Plan {
+  proved require past.minute == setup.minute_at(now)
   claim if succeeds { holds_all(saved, setup, now, result) }
   claim if succeeds {
     every id, it in result {
@@ -60,7 +79,7 @@ pub fn plan_for_setup(saved: Meal, setup: Setup, now: Moment) -> Plan {
           and not saved.has_gone_in(bake, now)
           and soundness.suits(setup.kitchen, saved.dishes[id], bake) {
         still_stands(setup.kitchen, saved.dishes, result, id)
-          or is_hurried_out(saved, setup, now, result, bake)
+          or is_hurried_out(saved, setup, past, result, bake)
       }
     }
   }
@@ -81,14 +100,14 @@ pub fn plan_for_setup(saved: Meal, setup: Setup, now: Moment) -> Plan {
       _rest.has(other)
         or plan.has(other)
         or not keeps_oven(saved, setup, it)
-        or is_hurried_out(saved, setup, now, held, it)
+        or is_hurried_out(saved, setup, past, held, it)
     }
 
     if held.get(id) is some(same) {
       plan[id] = same
     } else if setup.kitchen.ovens.has(bake.oven_id)
         and clashes_with_none(setup.kitchen, held, id, bake)
-        and not is_too_soon(saved, setup, held, bake, now) {
+        and not is_too_soon(saved, setup, past, bake) {
       plan[id] = bake
     }
   }
@@ -132,43 +151,10 @@ fn held_bakes(saved: Meal, setup: Setup, now: Moment) -> Plan {
 }
 
 // An earlier serving time or a slower oven can leave it too late to start a dish as planned.
-fn is_too_soon(saved: Meal, setup: Setup, held: Plan, bake: Bake, now: Moment) -> Bool {
-  claim result or saved.has_gone_in(bake, now) or bake.goes_in >= setup.minute_at(now)
-  claim if result
-      and keeps_oven(saved, setup, bake)
-      and held.all((_, it) => it.goes_in < setup.minute_at(now)) {
-    is_hurried_out(saved, setup, now, held, bake)
-  }
-
+fn is_too_soon(saved: Meal, setup: Setup, past: Past, bake: Bake) -> Bool {
   if keeps_oven(saved, setup, bake) and setup.serves_at >= saved.setup.serves_at { return false }
-
-  minute = setup.minute_at(now)
-  if held.any((_, it) => it.oven_id == bake.oven_id and it.comes_out >= minute) {
-    return bake.goes_in < minute
-  }
-
-  // After a shorter pause, the timetable would have no step to switch the oven on.
-  on_at = bake.goes_in - setup.kitchen.ovens[bake.oven_id].preheat_minutes
-  can_preheat = on_at >= minute
-    and held.all((_, it) => it.oven_id != bake.oven_id or on_at - it.comes_out >= least_minutes_off)
-  not can_preheat and not is_heated_for(saved, setup, bake, now)
-}
-
-// Whether the oven is on already, and in time for this bake or for one that comes before it.
-fn is_heated_for(saved: Meal, setup: Setup, bake: Bake, now: Moment) -> Bool {
-  claim if result { bake.goes_in >= setup.minute_at(now) }
-
-  (oven, minute) = (saved.setup.kitchen.ovens[bake.oven_id], saved.setup.minute_at(now))
-  heats = timetable.heats(saved.plan, bake.oven_id, oven)
-  heat = heats.first_where(it => it.set_at < minute <= it.ends_at) else return false
-  hot_at = heat.set_at + if heat.is_from_cold { oven.preheat_minutes } else { oven.change_minutes }
-  soonest = max(setup.minute_at(now), setup.minute_at(saved.setup.moment_of(hot_at)))
-  saved.plan.any((id, first) => {
-    first.oven_id == bake.oven_id
-      and first.temperature == heat.temperature
-      and soonest <= first.goes_in <= bake.goes_in
-      and still_stands(setup.kitchen, saved.dishes, saved.plan, id)
-  })
+  oven = setup.kitchen.ovens[bake.oven_id]
+  bake.goes_in < past.readiness(bake.oven_id, oven).at(bake.temperature)
 }
 
 fn minutes_between(one: Moment, other: Moment) -> Int {

@@ -1,20 +1,28 @@
 // Cooks follow a meal's timetable through a drawn day, in a model kitchen, while the meal is
 // changed around them. The model goes by clock times, and knows only the steps that were done.
 import random { Rng }
-import ../share/timetable
+import ../share/kitchen { Oven }
+import ../share/timetable { Chore, Step }
 import ./planner/samples { drawn_recipe, hall_ovens, kitchen_of }
 
 const opening = Moment.epoch() + 14h
 
-data Dial { temperature: Int, hot_at: Moment }
+data Dial { temperature: Int, set_at: Moment, is_from_cold: Bool }
 data Baked { oven_id: Int, due_out: Moment, is_out: Bool = false }
 
-// `dials` has the ovens that are on, and `gone_in` is by dish id.
+// `dials` has the ovens that are on, and `gone_in` is by dish id. `turns` has each dial step that
+// was done.
 data Day {
   meal: Meal,
   now: Moment,
   dials: Map<Int, Dial> = Map(),
   gone_in: Map<Int, Baked> = Map(),
+  turns: List<(Moment, Int, Chore)> = [],
+}
+
+// An oven's heating times can be corrected, so this goes by the latest.
+fn Dial.hot_at(self, oven: Oven) -> Moment {
+  @set_at + 1m * if @is_from_cold { oven.preheat_minutes } else { oven.change_minutes }
 }
 
 fn new_day() -> Day {
@@ -31,28 +39,35 @@ fn new_day() -> Day {
 }
 
 fn Day.cook_until(edit self, later: Moment) {
-  for step in timetable.steps(@meal.setup.kitchen, @meal.plan) {
+  var listed = List<(Moment, Int, Chore)>()
+  for step in @meal.steps() {
     due = @meal.setup.serves_at + 1m * step.minute
+    if due < later and step.chore is not :put_in(_) | :take_out(_) {
+      listed.push((due, step.oven_id, step.chore))
+    }
+
     if @now <= due < later { @carry_out(step, due) }
   }
 
+  expect listed == @turns.filter(it => @meal.setup.kitchen.ovens.has(it.1))
   @now = later
 }
 
-fn Day.carry_out(edit self, step: timetable.Step, due: Moment) {
+fn Day.carry_out(edit self, step: Step, due: Moment) {
   (oven_id, oven) = (step.oven_id, @meal.setup.kitchen.ovens[step.oven_id])
   if step.chore is not :put_in(_) | :take_out(_) {
     expect @gone_in.all((_, it) => it.is_out or it.oven_id != oven_id)
+    @turns.push((due, oven_id, step.chore))
   }
 
   match step.chore {
-    :preheat(temperature) => @dials[oven_id] = Dial {
-      temperature,
-      hot_at: due + 1m * oven.preheat_minutes,
+    :preheat(temperature) => {
+      expect not @dials.has(oven_id)
+      @dials[oven_id] = Dial { temperature, set_at: due, is_from_cold: true }
     }
     :turn_to(temperature) => {
-      expect @dials.has(oven_id)
-      @dials[oven_id] = Dial { temperature, hot_at: due + 1m * oven.change_minutes }
+      expect @dials.get(oven_id) is some(dial) and dial.hot_at(oven) <= due
+      @dials[oven_id] = Dial { temperature, set_at: due, is_from_cold: false }
     }
     :switch_off => _ = @dials.swap_remove(oven_id)
     :put_in(id) => {
@@ -60,7 +75,7 @@ fn Day.carry_out(edit self, step: timetable.Step, due: Moment) {
       setting = @meal.dishes[id].recipe.settings.first_where(
         it => it.temperature == dial.temperature
       ) else panic("the oven is at the wrong heat")
-      expect dial.hot_at <= due and not @gone_in.has(id)
+      expect dial.hot_at(oven) <= due and not @gone_in.has(id)
       @gone_in[id] = Baked { oven_id, due_out: due + 1m * setting.minutes }
     }
     :take_out(id) => {
@@ -109,15 +124,37 @@ fn Day.replace_oven(edit self, edit dice: Rng) {
   @meal = @meal.with_setup(setup, @now)
 }
 
+fn Day.change_oven(edit self, edit dice: Rng) {
+  var setup = copy @meal.setup
+  id = setup.kitchen.ovens.keys()[dice.below(2)]
+  setup.kitchen.ovens[id].preheat_minutes = 1 + dice.below(40)
+  setup.kitchen.ovens[id].change_minutes = 1 + dice.below(60)
+  @meal = @meal.with_setup(setup, @now) catch e {
+    expect e.message.contains("went in at")
+    return
+  }
+}
+
+// Withdraws a dish, or gives one that hasn't gone in another recipe.
+fn Day.upset_dish(edit self, edit dice: Rng) {
+  id = copy (dice.choice(@meal.dishes.keys()) else return)
+  if @gone_in.has(id) or dice.below(2) == 0 {
+    @meal = @meal.without_dish(id, @now)
+    _ = @gone_in.swap_remove(id)
+  } else {
+    @meal = @meal.with_dish(id, Dish { cook_id: "ann", recipe: drawn_recipe(edit dice) }, @now)
+  }
+}
+
 // Long rests spread the dishes through the day, so that ovens are switched off between them.
 fn Day.add_dish(edit self, edit dice: Rng) {
   recipe = Recipe { ..drawn_recipe(edit dice), rest_minutes: 25 * dice.below(6) }
   @meal = @meal.with_dish(@meal.next_id(), Dish { cook_id: "ann", recipe }, @now)
 }
 
-test "however the meal moves, each dish is baked once, in a hot oven, for its cook's time" {
+test "whatever changes, each dish is baked once, in a hot oven, for its cook's time" {
   set_time_limit(2m)
-  var dice = random.new(each(0..150))
+  var dice = random.new(each(0..300))
   var day = new_day()
   for _ in 0..2 + dice.below(7) { day.add_dish(edit dice) }
   for _ in 0..30 {
@@ -125,12 +162,15 @@ test "however the meal moves, each dish is baked once, in a hot oven, for its co
     if day.now >= day.meal.setup.serves_at { break }
     match dice.below(20) {
       0 => day.replace_oven(edit dice)
-      1..=3 => day.add_dish(edit dice)
+      1..=3 | 8 | 9 => day.add_dish(edit dice)
+      4..=6 => day.upset_dish(edit dice)
+      7 => day.change_oven(edit dice)
       else => day.move_meal(dice.below(81) - 40)
     }
   }
 
   day.cook_until(day.meal.setup.serves_at + 1h)
+  expect day.dials.all((id, _) => not day.meal.setup.kitchen.ovens.has(id))
   expect day.can_serve_at(day.meal.setup.serves_at)
   expect day.meal.plan.all((id, _) => day.gone_in.get(id)?.is_out == true)
   expect day.gone_in.all((id, it) => {

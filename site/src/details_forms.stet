@@ -65,7 +65,7 @@ view DetailsEditor(meal: MealView, on.close) {
       <h2>"The meal's details"</h2>
       <DetailsFields details={edit @draft}/>
       <p class="muted">
-        "On the day, dishes that have gone in keep their times. Moving the opening to the current minute or later means that nobody has begun, so every dish counts as raw."
+        "On the day, dishes that have gone in keep their times. Moving the opening to the current minute or later means that nobody has begun, so every dish counts as raw and every oven as cold. Switch off any that's on."
       </p>
       <footer>
         <button type="button" on.click={on.close()}>"Cancel"</button>

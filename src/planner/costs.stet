@@ -1,6 +1,7 @@
 // How the planner chooses among sound plans. A cost is in points, and lower is better.
 import /share/dish { Dish, Recipe, Setting }
 import /share/kitchen { Kitchen }
+import /share/past { Past }
 import /share/plan { Bake, Plan }
 import /share/timetable
 import ./racks
@@ -12,9 +13,11 @@ const for_the_longest_wait = 30
 
 pub fn of_plan(kitchen: Kitchen, dishes: Map<Int, Dish>, plan: Plan) -> Int {
   var total = 0
-  for oven_id, oven in kitchen.ovens {
-    for heat in timetable.heats(plan, oven_id, oven) {
-      total += per_turn_of_a_dial + (heat.ends_at - heat.set_at) / oven_minutes_per_point
+  for oven_id, _ in kitchen.ovens {
+    turns = timetable.dial_steps(kitchen, plan, Past {}, oven_id)
+    for i, turn in turns {
+      if turn.chore is :switch_off { continue }
+      total += per_turn_of_a_dial + (turns[i + 1].minute - turn.minute) / oven_minutes_per_point
     }
   }
 

@@ -1,15 +1,23 @@
 // What the timetable of a sound plan means for cooks who follow it from top to bottom.
 import /share/dish { Dish }
 import /share/kitchen { Kitchen }
+import /share/past { Past }
 import /share/plan { Plan }
 import /share/timetable { Step }
 import /share/timetable_rules { carries_out, leaves_time, turns_of }
 import ./soundness { is_sound }
 
-pub proof fn a_sound_plan_can_be_carried_out(kitchen: Kitchen, dishes: Map<Int, Dish>, plan: Plan) {
-  require is_sound(kitchen, dishes, plan)
-  claim leaves_time(kitchen, plan)
-  claim if timetable.steps(kitchen, plan) returns steps { carries_out(kitchen, plan, steps) }
+pub proof fn a_sound_plan_can_be_carried_out(
+  kitchen: Kitchen,
+  dishes: Map<Int, Dish>,
+  plan: Plan,
+  past: Past,
+) {
+  require is_sound(kitchen, dishes, plan) and past.leads_to(kitchen, plan)
+  claim leaves_time(kitchen, plan, past)
+  claim if timetable.steps(kitchen, plan, past: past) returns steps {
+    carries_out(kitchen, plan, past, steps)
+  }
 }
 
 // The rest go by where a step is in the list, and by what the cook wrote. Their claims use none of
@@ -17,10 +25,13 @@ pub proof fn a_sound_plan_can_be_carried_out(kitchen: Kitchen, dishes: Map<Int, 
 pub proof fn a_dish_goes_in_and_later_comes_out(
   kitchen: Kitchen,
   plan: Plan,
+  past: Past,
   steps: [Step],
   id: Int,
 ) {
-  require leaves_time(kitchen, plan) and carries_out(kitchen, plan, steps) and plan.has(id)
+  require leaves_time(kitchen, plan, past)
+    and carries_out(kitchen, plan, past, steps)
+    and plan.has(id)
   claim any out in 0..steps.size {
     steps[out].chore == :take_out(id) and any put in 0..out { steps[put].chore == :put_in(id) }
   }
@@ -34,29 +45,34 @@ spec fn is_at_the_dial(step: Step, oven_id: Int) -> Bool {
 
 // Look back from where a dish comes out, to the last time that anyone touched its oven's dial. They
 // set one of the cook's temperatures, the oven had got there before the dish went in, and the dish
-// has had the time that goes with it.
+// has had the time that goes with it. A dish that went in before the last change was given its
+// oven's heating time by the timetable that it went in under.
 pub proof fn a_dish_is_baked_as_its_cook_said(
   kitchen: Kitchen,
   dishes: Map<Int, Dish>,
   plan: Plan,
+  past: Past,
   steps: [Step],
   id: Int,
   put: Int,
   out: Int,
 ) {
-  require is_sound(kitchen, dishes, plan) and carries_out(kitchen, plan, steps)
+  require is_sound(kitchen, dishes, plan) and carries_out(kitchen, plan, past, steps)
   require steps.get(put)?.chore == some(:put_in(id))
     and steps.get(out)?.chore == some(:take_out(id))
   claim dishes.get(id) is some(dish)
     and steps[put].oven_id == steps[out].oven_id
     and kitchen.ovens.get(steps[put].oven_id) is some(oven)
     and steps[..out].last_where(it => is_at_the_dial(it, steps[put].oven_id)) is some(turn)
+    and turn.minute < steps[put].minute
     and dish.recipe.settings.any(it => {
       steps[out].minute - steps[put].minute == it.minutes and match turn.chore {
-        :preheat(heat) =>
-          heat == it.temperature and steps[put].minute - turn.minute >= oven.preheat_minutes
-        :turn_to(heat) =>
-          heat == it.temperature and steps[put].minute - turn.minute >= oven.change_minutes
+        :preheat(heat) => heat == it.temperature
+          and (steps[put].minute < past.minute
+            or steps[put].minute - turn.minute >= oven.preheat_minutes)
+        :turn_to(heat) => heat == it.temperature
+          and (steps[put].minute < past.minute
+            or steps[put].minute - turn.minute >= oven.change_minutes)
         else => false
       }
     })
@@ -69,7 +85,7 @@ pub proof fn a_dish_is_baked_as_its_cook_said(
   }
 
   prove every i in 1..turns.size {
-    if timetable_rules.holds_heat_for(oven, bake, turns[i - 1], turns[i]) {
+    if timetable_rules.holds_heat_for(past, oven, bake, turns[i - 1], turns[i]) {
       steps[..out].last_where(it => is_at_the_dial(it, bake.oven_id)) == turns[i - 1]
     }
   } by {
@@ -87,13 +103,14 @@ pub proof fn a_dish_is_baked_as_its_cook_said(
 pub proof fn dishes_only_meet_as_planned(
   kitchen: Kitchen,
   plan: Plan,
+  past: Past,
   steps: [Step],
   ids: (Int, Int),
   put: Int,
   joins: Int,
   out: Int,
 ) {
-  require carries_out(kitchen, plan, steps) and 0 <= put < joins < out < steps.size
+  require carries_out(kitchen, plan, past, steps) and 0 <= put < joins < out < steps.size
   require steps[put].chore == :put_in(ids.0) and steps[out].chore == :take_out(ids.0)
   require steps[joins].chore == :put_in(ids.1)
   claim plan.get(ids.0) is some(one)
@@ -101,8 +118,14 @@ pub proof fn dishes_only_meet_as_planned(
     and one.goes_in <= other.goes_in < one.comes_out
 }
 
-pub proof fn no_oven_is_left_on(kitchen: Kitchen, plan: Plan, steps: [Step], oven_id: Int) {
-  require carries_out(kitchen, plan, steps)
+pub proof fn no_oven_is_left_on(
+  kitchen: Kitchen,
+  plan: Plan,
+  past: Past,
+  steps: [Step],
+  oven_id: Int,
+) {
+  require carries_out(kitchen, plan, past, steps)
   claim if steps.last_where(it => is_at_the_dial(it, oven_id)) is some(turn) {
     turn.chore is :switch_off
   }
@@ -114,11 +137,12 @@ pub proof fn no_oven_is_left_on(kitchen: Kitchen, plan: Plan, steps: [Step], ove
 pub proof fn a_cold_oven_is_preheated(
   kitchen: Kitchen,
   plan: Plan,
+  past: Past,
   steps: [Step],
   oven_id: Int,
   at: Int,
 ) {
-  require carries_out(kitchen, plan, steps) and 0 <= at < steps.size
+  require carries_out(kitchen, plan, past, steps) and 0 <= at < steps.size
   require steps[at].chore is :turn_to(_) and steps[at].oven_id == oven_id
   claim steps[..at].last_where(it => is_at_the_dial(it, oven_id)) is some(turn)
     and turn.chore is not :switch_off

@@ -14,7 +14,8 @@ pub data Opening { oven_id: Int, choice: Int, comes_out: Int, cost: Int, wide_fi
 
 // Whether the dish could still be baked in this way, without moving any other.
 pub spec fn is_gap(kitchen: Kitchen, so_far: Progress, dish: Dish, plan: Plan, bake: Bake) -> Bool {
-  soundness.can_join(kitchen, dish, plan, bake) and bake.goes_in >= so_far.soonest(bake.oven_id)
+  soundness.can_join(kitchen, dish, plan, bake)
+    and bake.goes_in >= so_far.soonest(bake.oven_id, bake.temperature)
 }
 
 pub spec fn has_no_gap(kitchen: Kitchen, so_far: Progress, dish: Dish, plan: Plan) -> Bool {
@@ -88,7 +89,7 @@ fn fit(
   goes_in = comes_out - minutes
   (earliest, latest) = times_to_come_out(kitchen, oven, recipe, minutes)
   if temperature > oven.hottest or comes_out < earliest or comes_out > latest { return none }
-  if goes_in < so_far.soonest(oven_id) { return none }
+  if goes_in < so_far.soonest(oven_id, temperature) { return none }
 
   in_oven = bakes_in(plan, oven_id)
   is_wrong_heat = in_oven.any(other => {

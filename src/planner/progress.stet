@@ -1,44 +1,53 @@
 // How far the kitchen has got by the time that a meal is changed. Its cooks are taken to have
-// followed the timetable, so the planner leaves alone the steps that are already due.
-import /share/kitchen { Kitchen, Oven, longest_day }
+// followed the timetable, so the planner goes on from the steps that are already due.
+import /share/kitchen { Kitchen, longest_day }
+import /share/past { Past, Readiness }
 import /share/plan { Bake, Plan }
 import /share/timetable
 
-// `minute` is the present, in the plan's minutes. `ready_at` has when each oven can next take a
-// dish, once the kitchen is open.
-pub type Progress { pub readonly minute: Int, ready_at: Map<Int, Int> = Map() }
+// `minute` is the present, in the plan's minutes. Once the kitchen is open, `ready` has how soon
+// each oven can take a dish, and `on_for` has when the dish that it's on for goes in.
+pub type Progress {
+  pub readonly minute: Int,
+  ready: Map<Int, Readiness> = Map(),
+  on_for: Map<Int, Int> = Map(),
+}
 
 pub fn before_opening() -> Progress { Progress { minute: -longest_day } }
 
-pub fn Progress.new(kitchen: Kitchen, plan: Plan, minute: Int) -> Progress {
-  claim result.minute == minute
-  claim if minute <= -kitchen.minutes_open {
-    every id: Int { result.soonest(id) == minute }
+pub fn Progress.new(kitchen: Kitchen, plan: Plan, past: Past) -> Progress {
+  claim result.minute == past.minute
+  claim if past.minute <= -kitchen.minutes_open {
+    every id: Int {
+      every temperature: Int { result.soonest(id, temperature) == past.minute }
+    }
   }
 
-  if minute <= -kitchen.minutes_open { return Progress { minute } }
-  var ready_at = Map<Int, Int>()
-  for id, oven in kitchen.ovens { ready_at[id] = next_ready(plan, id, oven, minute) }
-  Progress { minute, ready_at }
+  if past.minute <= -kitchen.minutes_open { return Progress { minute: past.minute } }
+  var ready = Map<Int, Readiness>(), on_for = Map<Int, Int>()
+  for id, oven in kitchen.ovens {
+    ready[id] = past.readiness(id, oven)
+    if next_in_present_heat(kitchen, plan, past, id) is some(minute) { on_for[id] = minute }
+  }
+
+  Progress { minute: past.minute, ready, on_for }
 }
 
-// The first minute at which a dish can be newly put in that oven.
-pub fn Progress.soonest(self, oven_id: Int) -> Int {
-  if @ready_at.get(oven_id) is some(ready_at) { max(@minute, ready_at) } else { @minute }
+// The first minute at which a dish can be newly put in that oven, at that heat.
+pub fn Progress.soonest(self, oven_id: Int, temperature: Int) -> Int {
+  if @ready.get(oven_id) is some(it) { max(@minute, it.at(temperature)) } else { @minute }
 }
 
 // Whether the dish has gone in, or its oven is being heated for it.
-pub fn Progress.has_started(self, bake: Bake) -> Bool { bake.goes_in <= @soonest(bake.oven_id) }
+pub fn Progress.has_started(self, bake: Bake) -> Bool {
+  bake.goes_in <= @soonest(bake.oven_id, bake.temperature)
+    or @on_for.get(bake.oven_id) == bake.goes_in
+}
 
-fn next_ready(plan: Plan, oven_id: Int, oven: Oven, minute: Int) -> Int {
-  heat = timetable.heats(plan, oven_id, oven).last_where(it => it.set_at < minute)
-    else return minute + oven.preheat_minutes
-
-  // With a shorter pause, the timetable would say that the oven was never switched off.
-  if heat.ends_at < minute {
-    return max(minute, heat.ends_at + timetable.least_minutes_off) + oven.preheat_minutes
-  }
-
-  unfinished = plan.values().filter(it => it.oven_id == oven_id and it.comes_out >= minute)
-  unfinished.map(it => it.goes_in).min() else panic("a heat ends as one of its dishes comes out")
+fn next_in_present_heat(kitchen: Kitchen, plan: Plan, past: Past, oven_id: Int) -> Int? {
+  heat = try timetable.heats(kitchen, plan, past, oven_id).last_where(it => it.set_at < past.minute)
+  plan.values()
+    .filter(it => it.oven_id == oven_id and past.minute <= it.comes_out <= heat.ends_at)
+    .map(it => Int(it.goes_in))
+    .min()
 }

@@ -5,7 +5,8 @@
 // order. It doesn't try every arrangement, so in a crowded kitchen it can miss one.
 import random { Rng }
 import /share/dish { Dish }
-import /share/kitchen { Kitchen, longest_day }
+import /share/kitchen { Kitchen }
+import /share/past { Past }
 import /share/plan { Bake, Plan }
 import ./costs
 import ./placing { Opening }
@@ -22,26 +23,26 @@ const most_lifted = 5
 // does.
 type Mood = plain | packing | restless
 
-// `minute` is the present, in the plan's minutes. By default the kitchen has yet to open.
+// `past` runs up to the present. By default the kitchen has yet to open.
 // `had_places` may add dishes whose bakes the change has already taken out of `earlier`.
 pub fn replan(
   kitchen: Kitchen,
   dishes: Map<Int, Dish>,
   earlier: Plan,
-  minute: Int = -longest_day,
+  past: Past = Past {},
   had_places: [Int] = [],
 ) -> Plan {
   claim is_sound(kitchen, dishes, result)
   claim earlier.all((id, _) => result.has(id) or not still_stands(kitchen, dishes, earlier, id))
-  claim every id, bake in result { earlier.get(id) == bake or bake.goes_in >= minute }
+  claim every id, bake in result { earlier.get(id) == bake or bake.goes_in >= past.minute }
   claim every id, bake in earlier {
-    if bake.goes_in < minute and still_stands(kitchen, dishes, earlier, id) {
+    if bake.goes_in < past.minute and still_stands(kitchen, dishes, earlier, id) {
       result.get(id) == bake
     }
   }
 
   // Until the kitchen opens, a dish is only left out if others would have to move for it.
-  claim if minute <= -kitchen.minutes_open {
+  claim if past.minute <= -kitchen.minutes_open {
     every id, dish in dishes {
       result.has(id) or every bake: Bake { not soundness.can_join(kitchen, dish, result, bake) }
     }
@@ -49,7 +50,7 @@ pub fn replan(
 
   var plan = copy earlier, dice = random.new(1)
   plan.retain((id, _) => still_stands(kitchen, dishes, earlier, id))
-  so_far = Progress(kitchen, plan, minute)
+  so_far = Progress(kitchen, plan, past)
   waiting = queue(kitchen, so_far, dishes, earlier.keys() + had_places, plan)
   spec kept = plan
   for id in waiting {
@@ -72,7 +73,7 @@ pub fn replan(
     fill_a_gap(kitchen, so_far, dishes, edit plan, id)
   }
 
-  prove has_same_past(minute, kept, plan)
+  prove has_same_past(past.minute, kept, plan)
   plan
 }
 

@@ -23,19 +23,14 @@ spec fn holds_all(saved: Meal, setup: Setup, now: Moment, plan: Plan) -> Bool {
   }
 }
 
-// Whether the meal is brought so far forward that this bake can't follow those that have gone in.
-spec fn is_hurried_out(saved: Meal, setup: Setup, now: Moment, plan: Plan, bake: Bake) -> Bool {
+// Whether the meal is brought so far forward that this bake can't follow what has been done.
+spec fn is_hurried_out(saved: Meal, setup: Setup, past: Past, plan: Plan, bake: Bake) -> Bool {
   oven = setup.kitchen.ovens.get(bake.oven_id) else return false
-  (minute, on_at) = (setup.minute_at(now), bake.goes_in - oven.preheat_minutes)
-  is_in_use =
-    plan.any((_, it) => it.oven_id == bake.oven_id and it.goes_in < minute <= it.comes_out)
-  is_cooling = plan.any(
-    (_, it) => it.oven_id == bake.oven_id and it.goes_in < minute and on_at < it.comes_out + 30
+  clashes = plan.any(
+    (_, it) => it.goes_in < past.minute and not soundness.get_along(setup.kitchen, bake, it)
   )
-  clashes =
-    plan.any((_, it) => it.goes_in < minute and not soundness.get_along(setup.kitchen, bake, it))
   setup.serves_at < saved.setup.serves_at
-    and (clashes or bake.goes_in < minute or (not is_in_use and (on_at < minute or is_cooling)))
+    and (clashes or bake.goes_in < past.readiness(bake.oven_id, oven).at(bake.temperature))
 }
 
 spec fn loses_its_oven(saved: Meal, setup: Setup, now: Moment, id: Int) -> Bool {

@@ -14,7 +14,7 @@ import ../ovens
 
 with scenarios
 
-fn roast(minutes: Int = 60) -> Recipe {
+pub fn roast(minutes: Int = 60) -> Recipe {
   recipe("Roast", [(180, minutes)], keeps: :an_hour, rest_minutes: 30)
 }
 
@@ -28,7 +28,7 @@ fn supper_of(anns: Recipe, bos: Recipe) -> Supper {
 }
 
 // Ann's roast is in from 16:30 to 17:30, and Bo's pie from 17:40 to 18:00.
-fn roast_and_pie(clock: Str) -> Supper {
+pub fn roast_and_pie(clock: Str) -> Supper {
   made = supper_of(roast(), recipe("Pie", [(180, 20)]))
   expect baking(made.ann, made.id) == [("Roast", 180, -90, -30), ("Pie", 180, -20, 0)]
   wait_until(clock)
@@ -43,7 +43,7 @@ pub fn cake_and_joint(clock: Str) -> Supper {
   made
 }
 
-fn change_range(meal: Supper, changed: Oven) {
+pub fn change_range(meal: Supper, changed: Oven) {
   range = shown(meal.steward, meal.id).ovens[0]
   _ = meal.steward.send(Server.ovens.update(meal.id, range.id, Edit.of(range.oven, changed)))
 }
