@@ -38,5 +38,10 @@ pub data Recipe {
   bakes_alone: Bool = false,
 } where 1 <= settings.size <= max_settings, "List from one to six temperatures."
 
+// How much too long the dish waits, if it comes out this many minutes before the meal.
+pub fn Recipe.minutes_over(self, minutes_before: Int) -> Int {
+  max(0, minutes_before - @rest_minutes - @keeps.minutes)
+}
+
 // A dish that a steward has set aside is kept out of the plan.
 pub data Dish { cook_id: Text, recipe: Recipe, is_set_aside: Bool = false }

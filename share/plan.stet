@@ -17,6 +17,7 @@ pub data Spot {
   is_tall: Bool,
 }
 
+// `minutes_over` is how much longer the dish waits than its cook allows, as a steward agreed.
 pub data Bake {
   oven_id: Int,
   temperature: Temperature,
@@ -24,6 +25,7 @@ pub data Bake {
   comes_out: Minute,
   is_alone: Bool,
   spot: Spot,
+  minutes_over: Int = 0,
 }
 
 // By dish id. A dish that isn't here has been left out.

@@ -153,6 +153,12 @@ pub fn bakes_once(was: read Meal?, now: read Meal?, time: Moment) -> Bool {
   })
 }
 
+// No planned dish is put further over its wait. A sound plan has the true figure in each bake.
+pub fn keeps_waits(was: read Meal?, now: read Meal?) -> Bool {
+  after = now else return true
+  after.plan.all((id, it) => it.minutes_over <= (was?.plan.get(id)?.minutes_over else 0))
+}
+
 fn has_new_settings(before: Meal, after: Meal, id: Int) -> Bool {
   before.dishes.get(id) is some(was)
     and after.dishes.get(id) is some(now)

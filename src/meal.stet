@@ -69,6 +69,14 @@ pub fn Meal.has_gone_in(self, bake: Bake, now: Moment) -> Bool {
   bake.goes_in < @setup.minute_at(now)
 }
 
+// How much longer a dish waits than its cook allows, whether it's in the plan or already baked.
+pub fn Meal.minutes_over(self, id: Int) -> Int {
+  if @plan.get(id) is some(bake) { return bake.minutes_over }
+  stranded = @stranded.get(id) else return 0
+  if not stranded.is_baked() { return 0 }
+  @dishes[id].recipe.minutes_over(-@setup.minute_at(stranded.came_out()))
+}
+
 pub fn Meal.steps(self) -> List<Step> { timetable.steps(@setup.kitchen, @plan, past: @past) }
 
 // The dial steps that have fallen due by now.
@@ -89,6 +97,7 @@ pub fn Meal.with_setup(self, setup: Setup, now: Moment) -> Meal {
   claim if succeeds { changes.keeps_started_dishes(self, result, now) }
   claim if succeeds { changes.bakes_once(self, result, now) }
   claim if succeeds { changes.keeps_due_turns(self, result, now) }
+  claim if succeeds { changes.keeps_waits(self, result) }
 
   // The saved rules need this: a bake is only upset by its own oven, or by a late opening.
   prove every id, bake in @plan {
@@ -125,6 +134,7 @@ pub fn Meal.with_dish(self, id: Int, dish: Dish, now: Moment) -> Meal {
   claim if succeeds { changes.keeps_started_dishes(self, result, now) }
   claim if succeeds { changes.bakes_once(self, result, now) }
   claim if succeeds { changes.keeps_due_turns(self, result, now) }
+  claim if succeeds { changes.keeps_waits(self, result) }
 
   var dishes = copy @dishes, stranded = copy @stranded
   dishes[id] = dish
@@ -145,6 +155,7 @@ pub fn Meal.with_dish(self, id: Int, dish: Dish, now: Moment) -> Meal {
 pub fn Meal.without_dish(self, id: Int, now: Moment) -> Meal {
   claim changes.keeps_started_dishes(self, result, now)
   claim changes.keeps_due_turns(self, result, now)
+  claim changes.keeps_waits(self, result)
 
   var dishes = copy @dishes, stranded = copy @stranded
   dishes.retain((other_id, _) => other_id != id)
@@ -172,7 +183,7 @@ fn Meal.replanned(
   }
 
   claim every id, bake in result.plan {
-    earlier.get(id) == bake or bake.goes_in >= setup.minute_at(now)
+    earlier.get(id) == bake or (bake.goes_in >= setup.minute_at(now) and bake.minutes_over == 0)
   }
 
   var to_bake = copy dishes

@@ -17,7 +17,15 @@ import ./state { State }
 
 pub data ListedOven { key id: Int, oven: Oven, heats: List<Heat> }
 
-pub data ListedDish { key id: Int, recipe: Recipe, cook: Text, is_mine: Bool, outcome: Outcome }
+// `minutes_over` is how much longer it waits than its cook allows.
+pub data ListedDish {
+  key id: Int,
+  recipe: Recipe,
+  cook: Text,
+  is_mine: Bool,
+  outcome: Outcome,
+  minutes_over: Int,
+}
 
 // `done_by` is the name of whoever ticked it off.
 pub data ListedStep { key position: Int, step: Step, done_by: Text? }
@@ -96,8 +104,17 @@ spec fn shows_dishes(saved: Meal, shown: [ListedDish]) -> Bool {
         and it.recipe == dish.recipe
         and it.outcome.bake() == saved.plan.get(id)
         and is_true_outcome(saved, id, dish, it.outcome)
+        and it.minutes_over == max(0, minutes_waited(saved, id, dish) - dish.recipe.keeps.minutes)
     )
   }
+}
+
+// From when the dish has rested until the meal.
+spec fn minutes_waited(saved: Meal, id: Int, dish: Dish) -> Int {
+  if saved.plan.get(id) is some(bake) { return -bake.comes_out - dish.recipe.rest_minutes }
+  it = saved.stranded.get(id) else return 0
+  if it.minutes_had != it.minutes { return 0 }
+  -saved.setup.minute_at(it.came_out()) - dish.recipe.rest_minutes
 }
 
 spec fn is_true_outcome(saved: Meal, id: Int, dish: Dish, outcome: Outcome) -> Bool {
@@ -136,6 +153,7 @@ fn listed_dishes(db: State, user: User, saved: Meal, now: Moment) -> List<Listed
       cook: account.name_of(db, dish.cook_id),
       is_mine: access.is_own(dish, user.id),
       outcome: outcome_for(saved, so_far, id, dish),
+      minutes_over: saved.minutes_over(id),
     })
   }
 

@@ -82,6 +82,10 @@ pub State is saved_state.Stored {
     kept_once = tx.keeps_rule("no dish is baked again unless someone asks", once)
     proved require kept_once
 
+    waits = meals.all_changes(before.meals, (_, was, now) => changes.keeps_waits(was, now))
+    kept_waits = tx.keeps_rule("only a delay puts a dish further over its wait", waits)
+    proved require kept_waits
+
     fixed = meals.all_changes(before.meals, (_, was, now) => changes.keeps_fixed_plan(was, now))
     kept_fixed = tx.keeps_rule("a plan doesn't change as it's fixed, or while it is", fixed)
     proved require kept_fixed

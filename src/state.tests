@@ -222,6 +222,18 @@ test "a dial step that was due doesn't change" {
   expect rule_broken_by("ann", was, forgetful, time)?.contains(dial_rule) == true
 }
 
+// The pie can wait for half an hour.
+fn with_pie_over(minutes_over: Int) -> Meal {
+  var made = with_pie("ann")
+  made.plan[1] = Bake { ..samples.bake(180, -70 - minutes_over, -30 - minutes_over), minutes_over }
+  made
+}
+
+test "no change to an open plan puts a dish further over its wait" {
+  (was, now) = (each(0, 5), each(0, 4, 5, 6))
+  expect may_change("sam", with_pie_over(was), with_pie_over(now)) == (now <= was)
+}
+
 fn with_stranded_pie(saved: Meal) -> Meal {
   var made = unplanned(saved)
   made.stranded[1] = Stranded { went_in: pie_time, minutes: 40, minutes_had: 0 }

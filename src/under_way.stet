@@ -38,12 +38,20 @@ pub fn plan_for_dish(saved: Meal, dishes: Map<Int, Dish>, id: Int, now: Moment) 
 
   var plan = copy saved.plan
   dish = dishes[id]
-  if saved.plan.get(id) is some(bake) and saved.has_gone_in(bake, now) and not dish.is_set_aside {
-    plan[id] = Bake { ..bake, is_alone: dish.recipe.bakes_alone }
-    if not still_stands(saved.setup.kitchen, dishes, plan, id) { fail unsuited(saved, id) }
+  if saved.plan.get(id) is some(bake) and not dish.is_set_aside {
+    plan[id] = no_further_over(bake, dish.recipe)
+    if saved.has_gone_in(bake, now) {
+      plan[id].is_alone = dish.recipe.bakes_alone
+      if not still_stands(saved.setup.kitchen, dishes, plan, id) { fail unsuited(saved, id) }
+    }
   }
 
   plan
+}
+
+// A wait that was agreed shrinks with the dish's. If that would grow, the bake no longer suits it.
+fn no_further_over(bake: Bake, recipe: Recipe) -> Bake {
+  Bake { ..bake, minutes_over: min(bake.minutes_over, recipe.minutes_over(-bake.comes_out)) }
 }
 
 // The dial steps that were due, at their clock times, apart from those of an oven that's removed.
@@ -139,7 +147,8 @@ fn held_bakes(saved: Meal, setup: Setup, now: Moment) -> Plan {
     }
 
     if saved.has_gone_in(bake, now) and setup.kitchen.ovens.has(bake.oven_id) {
-      held[id] = bake.moved_by(-delay) else fail unsuited(saved, id)
+      moved = bake.moved_by(-delay) else fail unsuited(saved, id)
+      held[id] = no_further_over(moved, saved.dishes[id].recipe)
     }
   }
 
@@ -199,7 +208,7 @@ pub fn stays_stranded(saved: Meal, id: Int, changed: Dish) -> Bool {
     return false
   }
 
-  window = Window(id, changed.recipe, stranded.came_out())
+  window = Window(saved, id, changed.recipe, stranded.came_out())
   if stranded.is_baked() and not (window.earliest <= saved.setup.serves_at <= window.latest) {
     fail refusal(saved, not_suited, id, stranded.went_in)
   }
@@ -213,12 +222,12 @@ fn has_settings_of(one: Recipe, other: Recipe) -> Bool {
   })
 }
 
-// The first and the last serving time that suit a dish.
+// The first and the last serving time that suit a dish, and put it no further over its wait.
 data Window { id: Int, earliest: Moment, latest: Moment }
 
-fn Window.new(id: Int, recipe: Recipe, out_at: Moment) -> Window {
+fn Window.new(saved: Meal, id: Int, recipe: Recipe, out_at: Moment) -> Window {
   earliest = out_at + 1m * recipe.rest_minutes
-  Window { id, earliest, latest: earliest + 1m * recipe.keeps.minutes }
+  Window { id, earliest, latest: earliest + 1m * (recipe.keeps.minutes + saved.minutes_over(id)) }
 }
 
 // Names the dish that gives least, so that the time on offer suits all the others too.
@@ -226,13 +235,15 @@ pub fn check_serving_time(saved: Meal, serves_at: Moment, now: Moment) {
   var windows = List<Window>()
   for id, bake in saved.plan {
     if saved.has_gone_in(bake, now) {
-      windows.push(Window(id, saved.dishes[id].recipe, saved.setup.moment_of(bake.comes_out)))
+      windows.push(
+        Window(saved, id, saved.dishes[id].recipe, saved.setup.moment_of(bake.comes_out))
+      )
     }
   }
 
   for id, it in saved.stranded {
     if it.is_baked() {
-      windows.push(Window(id, saved.dishes[id].recipe, it.came_out()))
+      windows.push(Window(saved, id, saved.dishes[id].recipe, it.came_out()))
     }
   }
 

@@ -3,6 +3,7 @@
 import random { Rng }
 import ../share/kitchen { Oven }
 import ../share/timetable { Chore, Step }
+import ./helpers
 import ./planner/samples { drawn_recipe, hall_ovens, kitchen_of }
 
 const opening = Moment.epoch() + 14h
@@ -192,4 +193,46 @@ test "a crowded meal loses no dish by being brought forward, while there's time 
   placed = day.meal.plan.keys()
   day.move_meal(-5)
   expect placed.all(id => day.meal.plan.has(id))
+}
+
+// Roast went in at 16:30, and waits 15 minutes too long for a meal at 19:15.
+fn day_with_roast_over() -> Day {
+  var day = new_day()
+  day.meal = day.served_at(opening + 5h + 15m)
+  recipe = helpers.recipe("Roast", [(180, 60)], keeps: :an_hour, rest_minutes: 30)
+  day.meal = Meal {
+    ..day.meal,
+    revision: 3,
+    dishes: Map.of([3], id => (id, Dish { cook_id: "ann", recipe })),
+    plan: Map.of([3], id => (id, Bake { ..samples.bake(180, -165, -105), minutes_over: 15 })),
+  }
+
+  day.cook_until(opening + 4h)
+  day
+}
+
+test "a wait that was agreed can shrink but not grow, even once the dish's oven is removed" {
+  var day = day_with_roast_over(), dice = random.new(0)
+  if each(false, true) {
+    while day.meal.plan.has(3) { day.replace_oven(edit dice) }
+  }
+
+  expect day.meal.minutes_over(3) == 15
+  expect day.served_at(opening + 5h + 16m) fails e and e.message.contains("19:15")
+  day.meal = day.served_at(opening + 5h + 10m)
+  expect day.meal.minutes_over(3) == 10
+  expect day.served_at(opening + 5h + 11m) fails e and e.message.contains("19:10")
+
+  var roast = copy day.meal.dishes[3]
+  roast.recipe.rest_minutes = 29
+  expect day.meal.with_dish(3, roast, day.now) fails e and e.message.contains("went in at 16:30")
+  roast.recipe.rest_minutes = 31
+  expect day.meal.with_dish(3, roast, day.now).minutes_over(3) == 9
+}
+
+test "starting again gives a dish that was over its wait a better time" {
+  day = day_with_roast_over()
+  tomorrow = Setup { ..day.meal.setup, serves_at: day.meal.setup.serves_at + 24h }
+  bake = day.meal.with_setup(tomorrow, day.now).plan[3]
+  expect (bake.comes_out, bake.minutes_over) == (-30, 0)
 }

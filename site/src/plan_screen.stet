@@ -30,6 +30,7 @@ view PlanScreen(id: Text) at "/meals/{id}" in Shell {
   } else {
     <Figures meal={@meal}/>
   }
+  <WaitingTooLong meal={@meal}/>
   <LeftOut meal={@meal}/>
   <AlreadyBaked meal={@meal}/>
   if not @mine.is_empty() {
@@ -113,6 +114,26 @@ pub view LeftOut(meal: MealView) {
       </ul>
     </div>
   }
+}
+
+pub view WaitingTooLong(meal: MealView) {
+  live dishes = meal.dishes.filter(it => it.minutes_over > 0)
+
+  if @dishes.is_empty() { return }
+  <div class="too-long" role="group" aria-label="Waiting too long">
+    <h2>
+      <Icon name={icons.hourglass}/>
+      "{@dishes.size.with_noun("dish waits", "dishes wait")} too long"
+    </h2>
+    <ul>
+      for dish in @dishes {
+        <li>
+          <b>"{dish.recipe.name}, from {dish.cook}"</b>
+          <p>"It waits {words.over(dish.minutes_over)}."</p>
+        </li>
+      }
+    </ul>
+  </div>
 }
 
 pub view AlreadyBaked(meal: MealView) {

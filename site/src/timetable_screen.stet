@@ -4,7 +4,7 @@ import ../../src/meal_view { ListedStep, MealView }
 import ./instructions
 import ./layout { Shell }
 import ./meal_frame { MealFrame }
-import ./plan_screen { AlreadyBaked, LeftOut }
+import ./plan_screen { AlreadyBaked, LeftOut, WaitingTooLong }
 import ./step_line { StepLine }
 import ./up_next { UpNext }
 import ./words
@@ -17,6 +17,7 @@ view TimetableScreen(id: Text, edit only_mine: Bool = false) at "/meals/{id}/tim
     <button on.click={Window.print()}><Icon name={icons.printer}/>"Print"</button>
   </MealFrame>
   if @meal.is_fixed { <UpNext meal={@meal} steps={@steps}/> }
+  <WaitingTooLong meal={@meal}/>
   <LeftOut meal={@meal}/>
   <AlreadyBaked meal={@meal}/>
   if @meal.steps.is_empty() {

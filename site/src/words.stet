@@ -49,6 +49,8 @@ pub fn already_baked(meal: MealView, came_out: Moment) -> Text {
   "It came out at {locale.moment_time(came_out, zone: meal.zone)}, before its oven was removed."
 }
 
+pub fn over(minutes: Int) -> Text { "{wording.length(minutes)} longer than its cook allows" }
+
 pub fn advice(units: Measures, given: Advice) -> List<Text> {
   var lines = List<Text>()
   if given.is_too_late { lines.push("It's now too late to have it ready in time.") }

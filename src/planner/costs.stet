@@ -10,6 +10,7 @@ const per_turn_of_a_dial = 20
 const oven_minutes_per_point = 3
 const per_step_down_the_settings = 6
 const for_the_longest_wait = 30
+const for_waiting_too_long = 1000
 
 pub fn of_plan(kitchen: Kitchen, dishes: Map<Int, Dish>, plan: Plan) -> Int {
   var total = 0
@@ -26,6 +27,7 @@ pub fn of_plan(kitchen: Kitchen, dishes: Map<Int, Dish>, plan: Plan) -> Int {
     choice = recipe.settings.find_where(it => it.temperature == bake.temperature)
       else panic("a sound plan only uses listed temperatures")
     total += to_cook(recipe, choice, bake.comes_out)
+    if bake.minutes_over > 0 { total += for_waiting_too_long }
     total += racks.distance_from_best(kitchen.ovens[bake.oven_id], recipe.pan, bake.spot.rack)
   }
 

@@ -19,7 +19,8 @@ pub proof fn a_dish_bakes_as_its_cook_said(
         it.temperature == bake.temperature and bake.goes_in + it.minutes == bake.comes_out
       })
       and bake.comes_out <= -dish.recipe.rest_minutes
-      and -bake.comes_out <= dish.recipe.rest_minutes + dish.recipe.keeps.minutes
+      and -bake.comes_out
+        <= dish.recipe.rest_minutes + dish.recipe.keeps.minutes + bake.minutes_over
       and bake.spot.width * bake.spot.depth == dish.recipe.pan.width * dish.recipe.pan.depth
   }
 }

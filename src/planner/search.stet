@@ -34,7 +34,10 @@ pub fn replan(
 ) -> Plan {
   claim is_sound(kitchen, dishes, result)
   claim earlier.all((id, _) => result.has(id) or not still_stands(kitchen, dishes, earlier, id))
-  claim every id, bake in result { earlier.get(id) == bake or bake.goes_in >= past.minute }
+  claim every id, bake in result {
+    earlier.get(id) == bake or (bake.goes_in >= past.minute and bake.minutes_over == 0)
+  }
+
   claim every id, bake in earlier {
     if bake.goes_in < past.minute and still_stands(kitchen, dishes, earlier, id) {
       result.get(id) == bake
@@ -78,7 +81,7 @@ pub fn replan(
 }
 
 // Each move of the search keeps the plan sound, keeps a place for every dish that had one, and
-// leaves the past as it was.
+// leaves the past as it was. It has no dish wait too long that didn't already.
 spec fn builds_on(
   kitchen: Kitchen,
   so_far: Progress,
@@ -93,7 +96,9 @@ spec fn builds_on(
 
 spec fn has_same_past(minute: Int, before: Plan, after: Plan) -> Bool {
   (every id, bake in before { bake.goes_in >= minute or after.get(id) == bake })
-    and every id, bake in after { bake.goes_in >= minute or before.get(id) == bake }
+    and every id, bake in after {
+      (bake.goes_in >= minute and bake.minutes_over == 0) or before.get(id) == bake
+    }
 }
 
 pub fn still_stands(kitchen: Kitchen, dishes: Map<Int, Dish>, earlier: Plan, id: Int) -> Bool {

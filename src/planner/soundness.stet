@@ -10,7 +10,9 @@ pub fn is_sound(kitchen: Kitchen, dishes: Map<Int, Dish>, plan: Plan) -> Bool {
 }
 
 pub spec fn can_join(kitchen: Kitchen, dish: Dish, plan: Plan, bake: Bake) -> Bool {
-  suits(kitchen, dish, bake) and plan.all((_, other) => get_along(kitchen, bake, other))
+  suits(kitchen, dish, bake)
+    and bake.minutes_over == 0
+    and plan.all((_, other) => get_along(kitchen, bake, other))
 }
 
 // Whether this would be a good way to bake the dish, if it had the kitchen to itself.
@@ -25,7 +27,8 @@ pub fn suits(kitchen: Kitchen, dish: Dish, bake: Bake) -> Bool {
 
 fn follows(recipe: Recipe, bake: Bake) -> Bool {
   recipe.settings.any(it => it.temperature == bake.temperature and it.minutes == bake.minutes())
-    and -recipe.keeps.minutes <= bake.comes_out + recipe.rest_minutes <= 0
+    and bake.comes_out + recipe.rest_minutes <= 0
+    and bake.minutes_over == max(0, -bake.comes_out - recipe.rest_minutes - recipe.keeps.minutes)
     and bake.is_alone == recipe.bakes_alone
     and is_shape_of(recipe.pan, bake.spot)
 }

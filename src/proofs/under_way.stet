@@ -8,7 +8,9 @@ spec fn is_held(saved: Meal, setup: Setup, now: Moment, id: Int, it: Bake) -> Bo
     and saved.has_gone_in(was, now)
     and setup.kitchen.ovens.has(was.oven_id)
     and it.goes_in < setup.minute_at(now)
-    and it == Bake { ..was, goes_in: it.goes_in, comes_out: it.comes_out }
+    and it
+      == Bake { ..was, goes_in: it.goes_in, comes_out: it.comes_out, minutes_over: it.minutes_over }
+    and it.minutes_over <= was.minutes_over
     and 60_000 * (was.goes_in - it.goes_in) == delay
     and 60_000 * (was.comes_out - it.comes_out) == delay
 }

@@ -94,7 +94,7 @@ proof fn a_gap_has_an_opening(
   found: [Opening],
   bake: Bake,
 ) {
-  require soundness.suits(kitchen, dish, bake)
+  require soundness.suits(kitchen, dish, bake) and bake.minutes_over == 0
   require are_listed(kitchen, dish.recipe, plan, found, bake.oven_id, dish.recipe.settings.size)
   claim found.any(it => can_wait_for(kitchen, dish.recipe, plan, bake, it))
 
