@@ -18,6 +18,8 @@ pub type Chore =
 
 pub data Step { minute: Int, oven_id: Int, chore: Chore }
 
+pub fn Step.is_at_a_dial(self) -> Bool { @chore is not :put_in(_) | :take_out(_) }
+
 // Returns none for a step that doesn't set a dial to a heat.
 pub fn Step.temperature(self) -> Int? {
   (:preheat(temperature) | :turn_to(temperature)) = @chore else return none

@@ -33,6 +33,16 @@ pub fn meal_to_arrange(db: State, steward: Staff, id: Str, now: Moment) -> Meal 
   saved
 }
 
+pub fn meal_to_delay(db: State, steward: Staff, id: Str, now: Moment) -> Meal {
+  saved = meal_to_manage(db, steward, id)
+  check_not_served(saved, now)
+  if not saved.is_fixed {
+    fail calls.forbidden("The plan isn't fixed. Fix it first, or change the meal's details.")
+  }
+
+  saved
+}
+
 pub fn meal_to_delete(db: State, steward: Staff, id: Str, now: Moment) -> Meal {
   saved = meal_to_manage(db, steward, id)
   if saved.stage(now) is :fixed { fail calls.forbidden(reopen_first) }

@@ -3,6 +3,7 @@ import server/access_test { Customer }
 import server/scenarios { Reply, TestClient, anonymous, checkpoint }
 import server/two_worlds
 import ./account { joined, mailed_code, signed_in }
+import ./delays { Effect, late_meal, put_back }
 import ./dishes
 import ./helpers { add_supper, bring, fix_plan, oven, pie, recipe, shown, supper }
 import ./main { play }
@@ -93,6 +94,8 @@ fn try_to_set_up(outsider: TestClient, meal_id: Str) {
   _ = outsider.post_call(Server.meals.update(meal_id, Edit.of(supper(), supper(serves: "19:00"))))
   _ = outsider.post_call(Server.ovens.add(meal_id, oven(name: "Spare")))
   _ = outsider.post_call(Server.ovens.update(meal_id, 1, Edit.of(oven(), oven(racks: 3))))
+  seen = Seen.of(Effect { serves_at: Moment.epoch(), moved: [], over: [] })
+  _ = outsider.post_call(Server.delays.agree(meal_id, late_meal("18:10"), seen))
 }
 
 // List what a lower role may use after `except`, so that a route that's added later is refused too.
@@ -118,7 +121,7 @@ fn set_up_users(name: Str) -> Customer {
     staff: [copy admin, copy clerk],  // They may see every user's data.
     staff_only: [
       "/_calls/people/*", "/_calls/meals/add", "/_calls/meals/update", "/_calls/meals/delete",
-      "/_calls/ovens/*", "/_calls/fixing/*", "/_calls/dishes/set_aside",
+      "/_calls/ovens/*", "/_calls/fixing/*", "/_calls/delays/*", "/_calls/dishes/set_aside",
       "/_calls/dishes/bring_back",
     ],
     refused: [
@@ -143,6 +146,8 @@ fn run_a_meal(user: TestClient, admin: TestClient, name: Str) {
   admin.send(Server.dishes.set_aside(meal_id, bring(user, meal_id, buns), Seen.of(buns)))
   bread = recipe("Bread of {name}", [(220, 30)])
   admin.send(Server.dishes.bring_back(meal_id, bring(user, meal_id, bread), Seen.of(bread)))
+  _ = admin.send(Server.ovens.update(meal_id, 1, Edit.of(oven(), oven(racks: 3))))
   fix_plan(admin, meal_id)
+  _ = put_back(admin, meal_id, late_meal("18:10"))
   user.send(Server.ticks.set(first_step(user, meal_id), true))
 }

@@ -153,10 +153,12 @@ pub fn bakes_once(was: read Meal?, now: read Meal?, time: Moment) -> Bool {
   })
 }
 
-// No planned dish is put further over its wait. A sound plan has the true figure in each bake.
+// Only a delay puts a planned dish further over its wait. A sound plan's bakes have the true
+// figure.
 pub fn keeps_waits(was: read Meal?, now: read Meal?) -> Bool {
   after = now else return true
-  after.plan.all((id, it) => it.minutes_over <= (was?.plan.get(id)?.minutes_over else 0))
+  was?.is_fixed == true
+    or after.plan.all((id, it) => it.minutes_over <= (was?.plan.get(id)?.minutes_over else 0))
 }
 
 fn has_new_settings(before: Meal, after: Meal, id: Int) -> Bool {
@@ -199,9 +201,37 @@ fn has_passed(saved: Meal, minute: Int, time: Moment) -> Bool { clock(saved, min
 // When one of the plan's minutes begins, in milliseconds.
 fn clock(saved: Meal, minute: Int) -> Int { saved.setup.serves_at.ms() + 60_000 * minute }
 
-pub fn keeps_fixed_plan(was: read Meal?, now: read Meal?) -> Bool {
+pub fn keeps_fixed_plan(was: read Meal?, now: read Meal?, time: Moment) -> Bool {
   (some(before), some(after)) = (was, now) else return true
-  (not before.is_fixed and not after.is_fixed) or is_same_plan(before, after)
+  (not before.is_fixed and not after.is_fixed)
+    or is_same_plan(before, after)
+    or is_delay(before, after, time)
+}
+
+pub fn delays_nothing(was: read Meal?, now: read Meal?) -> Bool {
+  (some(before), some(after)) = (was, now) else return true
+  not before.is_fixed or is_same_plan(before, after)
+}
+
+// Only the times change, and none gets earlier. Each dish has the place and the minutes that it
+// had.
+pub fn is_delay(before: Meal, after: Meal, time: Moment) -> Bool {
+  (was, now) = (before.setup, after.setup)
+  before.is_fixed
+    and after.is_fixed
+    and time < was.serves_at <= now.serves_at
+    and opening(before) == opening(after)
+    and (was.title, was.note) == (now.title, now.note)
+    and was.kitchen.ovens == now.kitchen.ovens
+    and before.dishes == after.dishes
+    and before.stranded == after.stranded
+    and before.plan.keys() == after.plan.keys()
+    and before.plan.all((id, it) => {
+      after.plan.get(id) is some(later)
+        and (later.oven_id, later.spot, later.temperature) == (it.oven_id, it.spot, it.temperature)
+        and later.comes_out - later.goes_in == it.comes_out - it.goes_in
+        and clock(after, later.goes_in) >= clock(before, it.goes_in)
+    })
 }
 
 // Fixing or reopening a plan, deleting a meal and ticking a step go by the revision that was seen.
@@ -250,8 +280,25 @@ pub fn is_ticked_by_cook(was: read Meal?, now: read Meal?, user_id: Str) -> Bool
 
 pub fn keeps_names_on_ticks(was: read Meal?, now: read Meal?, user_id: Str) -> Bool {
   after = now else return true
+  if was is some(before) and after.ticks.size > 0 and not is_same_plan(before, after) {
+    return has_only_old_ticks(before, after)
+  }
+
   after.ticks.all((position, name) => match was?.ticks.get(position) {
     some(first) => name == first
     none => name == user_id
+  })
+}
+
+// A delay moves steps to other positions. Each tick is then on the chore that it was on.
+pub fn has_only_old_ticks(before: Meal, after: Meal) -> Bool {
+  (old_steps, new_steps) = (before.steps(), after.steps())
+  after.ticks.all((position, name) => {
+    new_steps.get(position) is some(step) and before.ticks.any((old_position, first) => {
+      name == first
+        and old_steps.get(old_position) is some(it)
+        and it.oven_id == step.oven_id
+        and it.chore == step.chore
+    })
   })
 }

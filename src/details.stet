@@ -54,6 +54,17 @@ pub fn hall_time(setup: Setup, moment: Moment) -> Text {
   "{shown.hour.zero_pad(2)}:{shown.minute.zero_pad(2)}"
 }
 
+// When the hall's clock shows that time, on the day of the meal. `field` is where it was typed.
+pub fn on_the_day(setup: Setup, clock: time.TimeOfDay, field: Str) -> Moment {
+  hall = saved_zone(setup)
+  moment_of(hall, hall.to_local(setup.serves_at).date, clock, field)
+}
+
+pub fn is_on_the_day(setup: Setup, moment: Moment) -> Bool {
+  hall = saved_zone(setup)
+  hall.to_local(moment).date == hall.to_local(setup.serves_at).date
+}
+
 fn saved_zone(setup: Setup) -> Zone {
   tzdata.load(setup.zone) else panic("a meal is only saved with a zone that's known")
 }

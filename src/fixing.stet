@@ -1,4 +1,4 @@
-// Fixing a meal's plan, so that nothing in it changes, and reopening it.
+// Fixing a meal's plan, so that only a delay changes it, and reopening it.
 import calls { Seen }
 import server/backend { Staff, Tx }
 import ./access
@@ -35,5 +35,5 @@ export mutation reopen(steward: Staff, edit db: State, edit tx: Tx, id: Text, re
     saved.revision,
     message: "The plan has just changed. Look it over first.",
   )
-  db.meals.put(id, Meal { ..saved, is_fixed: false, ticks: Map() })
+  db.meals.put(id, Meal { ..saved, is_fixed: false, ticks: Map(), fixed_for: none })
 }

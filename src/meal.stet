@@ -43,6 +43,7 @@ pub fn Stranded.came_out(self) -> Moment { @went_in + 1m * @minutes_had }
 // A meal can't be made, saved or read back with a plan that doesn't suit its kitchen and dishes.
 // `revision` goes up with each change to those. `ticks` has who did each step that's done, by its
 // position in the timetable. `stranded` is by dish id. `past` runs up to the last such change.
+// `fixed_for` is the serving time that the plan was fixed with, once it has been delayed.
 pub data Meal {
   setup: Setup,
   dishes: Map<Int, Dish> = Map(),
@@ -52,10 +53,11 @@ pub data Meal {
   ticks: Map<Int, Text> = Map(),
   stranded: Map<Int, Stranded> = Map(),
   past: Past = Past {},
+  fixed_for: Moment? = none,
 }
   where soundness.is_sound(setup.kitchen, dishes, plan)
     and dishes.all((id, _) => id <= revision)
-    and (is_fixed or ticks.size == 0)
+    and (is_fixed or (ticks.size == 0 and fixed_for is none))
     and stranded.all((id, _) => dishes.has(id) and not plan.has(id))
     and past.leads_to(setup.kitchen, plan)
 

@@ -31,6 +31,7 @@ pub data ListedDish {
 pub data ListedStep { key position: Int, step: Step, done_by: Text? }
 
 // `why_closed` is none while cooks can change their dishes. A served meal may be fixed or not.
+// `put_back_from` is the serving time that the plan was fixed with, if the meal is now later.
 pub data MealView {
   id: Text,
   revision: Int,
@@ -40,6 +41,7 @@ pub data MealView {
   measures: Measures,
   zone: Text,
   serves_at: Moment,
+  put_back_from: Moment?,
   ovens: List<ListedOven>,
   dishes: List<ListedDish>,
   steps: List<ListedStep>,
@@ -69,6 +71,7 @@ export query of(user: User, db: State, now: Now, id: Text) -> MealView {
     measures: setup.measures,
     zone: setup.zone,
     serves_at: setup.serves_at,
+    put_back_from: if saved.fixed_for != setup.serves_at { saved.fixed_for } else { none },
     ovens: setup.kitchen.ovens.map((oven_id, oven) => ListedOven {
       id: oven_id,
       oven,

@@ -3,6 +3,7 @@ import server/backend
 import server/http
 import ./account
 import ./account_mail
+import ./delays
 import ./dishes
 import ./fixing
 import ./meal_view
@@ -23,6 +24,7 @@ pub fn config() -> http.Config {
 // A file's add_routes serves its queries and mutations.
 pub fn add(edit router: backend.Router) {
   account.add_routes(edit router)
+  delays.add_routes(edit router)
   dishes.add_routes(edit router)
   fixing.add_routes(edit router)
   meal_view.add_routes(edit router)

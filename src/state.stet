@@ -86,9 +86,14 @@ pub State is saved_state.Stored {
     kept_waits = tx.keeps_rule("only a delay puts a dish further over its wait", waits)
     proved require kept_waits
 
-    fixed = meals.all_changes(before.meals, (_, was, now) => changes.keeps_fixed_plan(was, now))
-    kept_fixed = tx.keeps_rule("a plan doesn't change as it's fixed, or while it is", fixed)
+    fixed =
+      meals.all_changes(before.meals, (_, was, now) => changes.keeps_fixed_plan(was, now, tx.now))
+    kept_fixed = tx.keeps_rule("only a delay changes a plan as it's fixed, or while it is", fixed)
     proved require kept_fixed
+
+    prompt = meals.all_changes(before.meals, (_, was, now) => changes.delays_nothing(was, now))
+    kept_prompt = tx.keeps_rule("only a steward delays a plan", is_steward or prompt)
+    proved require kept_prompt
 
     stays =
       meals.all_changes(before.meals, (_, was, now) => changes.keeps_fixed_meal(was, now, tx.now))

@@ -274,6 +274,32 @@ test "a plan doesn't change as it's fixed, or while it is" {
   expect not may_change("sam", was, fixed(changed))
 }
 
+test "only a steward delays a plan, and that changes nothing but its times" {
+  was = fixed(with_pie("ann"))
+  later = brought_forward(was, -10)
+  expect may_change("sam", was, later) and not may_change("ann", was, later)
+  expect not may_change("sam", later, was)
+  expect not may_change("sam", was, later, time: serving_time)
+
+  var more = copy later
+  match each(0..5) {
+    0 => more.plan[1].spot.rack = 1
+    1 => more.plan[1] = Bake { ..was.plan[1], goes_in: -51, comes_out: -11 }
+    2 => more.setup.kitchen.minutes_open -= 1
+    3 => more.setup.kitchen.ovens[1].hottest = 200
+    else => more.setup.title = "Dinner"
+  }
+
+  expect not may_change("sam", was, more)
+}
+
+test "a delay leaves a tick on its chore, with its name" {
+  was = ticked_by("ann", fixed(with_pie("ann")))
+  (position, name) = (each(0, 1), each("ann", "sam"))
+  later = Meal { ..brought_forward(was, -10), ticks: Map.of([position], it => (it, Text(name))) }
+  expect may_change("sam", was, later) == (position == 0 and name == "ann")
+}
+
 test "a fixed plan's dishes stay in order, since a tick is known by its step's position" {
   was = with_pie("ann").with_dish(2, with_pie("ann").dishes[1], day_before)
   swapped = Meal { ..was, plan: Map.of(was.plan.keys().reversed(), id => (id, was.plan[id])) }

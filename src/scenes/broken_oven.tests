@@ -13,7 +13,7 @@ import ./gone_in { cake, cake_and_joint }
 
 with scenarios, test_tabs
 
-fn replace_range(meal: Supper) {
+pub fn replace_range(meal: Supper) {
   range = shown(meal.steward, meal.id).ovens[0]
   meal.steward.send(Server.ovens.add(meal.id, oven(name: "Spare")))
   meal.steward.send(Server.ovens.remove(meal.id, range.id, Seen.of(range.oven)))

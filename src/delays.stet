@@ -1,0 +1,87 @@
+// What a steward does when the kitchen runs late. They're shown a delay's effect, and then agree.
+import calls { Seen }
+import time
+import server/backend { Now, Staff, Tx }
+import ./access
+import ./details
+import ./meal { Meal }
+import ./running_late
+import ./state { State }
+
+// `time` is by the hall's clock, on the day of the meal.
+pub data Delay { time: time.TimeOfDay }
+
+pub data Moved { key id: Int, name: Text, goes_in: Moment, comes_out: Moment }
+pub data Over { key id: Int, name: Text, minutes_over: Int }
+
+// `over` has every dish that would then wait too long, even one that does already.
+pub data Effect { serves_at: Moment, moved: List<Moved>, over: List<Over> }
+
+export query effect(steward: Staff, db: State, now: Now, meal_id: Text, delay: Delay) -> Effect {
+  saved = access.meal_to_delay(db, steward, meal_id, now)
+  effect_of(saved, delayed(saved, delay, now))
+}
+
+// The clock alone can change a delay's effect, so this goes by that, and not by the revision.
+export mutation agree(
+  steward: Staff,
+  edit db: State,
+  edit tx: Tx,
+  meal_id: Text,
+  delay: Delay,
+  seen: Seen<Effect>,
+) {
+  claim if succeeds {
+    (old db).meals.row(meal_id) is some(was)
+      and db.meals.row(meal_id) is some(now)
+      and tells_of(seen.value, was, now)
+  }
+
+  saved = access.meal_to_delay(db, steward, meal_id, tx.now)
+  changed = delayed(saved, delay, tx.now)
+  seen.check_unchanged(
+    effect_of(saved, changed),
+    message: "That would now turn out differently, so nothing was saved. Look it over again.",
+  )
+  db.meals.put(meal_id, changed)
+}
+
+fn delayed(saved: Meal, delay: Delay, now: Moment) -> Meal {
+  running_late.with_late_meal(saved, details.on_the_day(saved.setup, delay.time, "time"), now)
+}
+
+fn effect_of(saved: Meal, changed: Meal) -> Effect {
+  claim tells_of(result, saved, changed)
+
+  var moved = List<Moved>(), over = List<Over>()
+  for id, bake in changed.plan {
+    goes_in = changed.setup.moment_of(bake.goes_in)
+    if goes_in != saved.setup.moment_of(saved.plan[id].goes_in) {
+      comes_out = changed.setup.moment_of(bake.comes_out)
+      moved.push(Moved { id, name: changed.dishes[id].recipe.name, goes_in, comes_out })
+    }
+  }
+
+  for id, dish in changed.dishes {
+    minutes_over = changed.minutes_over(id)
+    if minutes_over > 0 { over.push(Over { id, name: dish.recipe.name, minutes_over }) }
+  }
+
+  Effect { serves_at: changed.setup.serves_at, moved: moved.sorted_by(it => it.goes_in), over }
+}
+
+// Whether it has the new serving time, each dish that moves, and each that waits too long.
+spec fn tells_of(effect: Effect, was: Meal, now: Meal) -> Bool {
+  effect.serves_at == now.setup.serves_at
+    and (every id, bake in now.plan {
+      was.plan.get(id) is some(earlier)
+        and (now.setup.moment_of(bake.goes_in) == was.setup.moment_of(earlier.goes_in)
+          or effect.moved.any(
+            it => it.id == id and it.goes_in == now.setup.moment_of(bake.goes_in)
+          ))
+    })
+    and every id, _ in now.dishes {
+      now.minutes_over(id) <= 0
+        or effect.over.any(it => it.id == id and it.minutes_over == now.minutes_over(id))
+    }
+}

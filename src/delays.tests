@@ -1,0 +1,168 @@
+// The meals are those of scenes/gone_in.tests, with their plans fixed.
+import tasks
+import server/scenarios { TestClient, kill, start }
+import /share/dish { Recipe }
+import ./helpers {
+  Supper, baking, change_details, change_dish, clock_of, fix_plan, reopen_plan, shown, steps_shown,
+  supper, wait_until,
+}
+import ./main { play }
+import ./scenes/broken_oven { replace_range }
+import ./scenes/gone_in { cake_and_joint, roast, roast_and_pie }
+import ./ticks { StepId }
+
+with scenarios
+
+pub fn fixed_at(meal: Supper, clock: Str) -> Supper {
+  fix_plan(meal.steward, meal.id)
+  wait_until(clock)
+  meal
+}
+
+pub fn roast_at(clock: Str) -> Supper { fixed_at(roast_and_pie("12:00:00"), clock) }
+
+pub fn late_meal(clock: Str) -> Delay {
+  Delay { time: time.TimeOfDay.parse(clock) else panic("that's not a time") }
+}
+
+// Agrees to the delay, and returns what was shown.
+pub fn put_back(steward: TestClient, id: Str, delay: Delay) -> List<Text> {
+  seen = steward.send(Server.delays.effect(id, delay))
+  steward.send(Server.delays.agree(id, delay, Seen.of(seen)))
+  in_words(seen)
+}
+
+fn in_words(seen: Effect) -> List<Text> {
+  var lines: List<Text> = ["meal {clock_of(seen.serves_at)}"]
+  for it in seen.moved {
+    lines.push("{it.name} {clock_of(it.goes_in)}-{clock_of(it.comes_out)}")
+  }
+
+  for it in seen.over { lines.push("{it.name} {it.minutes_over} over") }
+  lines
+}
+
+pub fn tick(client: TestClient, meal_id: Str, positions: [Int]) {
+  revision = shown(client, meal_id).revision
+  for position in positions {
+    client.send(Server.ticks.set(StepId { meal_id, revision, position }, true))
+  }
+}
+
+fn minutes_over(meal: Supper) -> List<Int> {
+  shown(meal.bo, meal.id).dishes.map(it => it.minutes_over)
+}
+
+test "a late meal can keep a dish waiting, and once it's reopened that wait can only shrink" {
+  play(() => {
+    meal = roast_at("16:50:00")
+    Supper { id, steward, ann, .. } = meal
+    expect put_back(steward, id, late_meal("19:15"))
+      == ["meal 19:15", "Pie 18:55-19:15", "Roast 15 over"]
+    steps = steps_shown(ann, id)
+    expect steps == [
+      "16:15 preheat 180", "16:30 in Roast", "17:30 out Roast", "17:30 off", "18:40 preheat 180",
+      "18:55 in Pie", "19:15 out Pie", "19:15 off",
+    ]
+    expect shown(ann, id).details == supper(serves: "19:15") and minutes_over(meal) == [15, 0]
+
+    reopen_plan(steward, id)
+    expect steps_shown(ann, id) == steps and shown(ann, id).put_back_from is none
+    change_dish(ann, id, "Roast", Recipe { ..roast(), name: "Beef" })
+    expect change_details(steward, id, supper(serves: "19:20")) fails e
+      and e.message.starts_with("Beef")
+      and e.message.contains("19:15")
+    expect minutes_over(meal) == [15, 0]
+    change_details(steward, id, supper(serves: "19:10"))
+    expect minutes_over(meal) == [10, 0]
+    change_dish(ann, id, "Beef", Recipe { ..roast(), keeps: :two_hours })
+    expect minutes_over(meal) == [0, 0] and baking(ann, id)[0] == ("Roast", 180, -160, -100)
+  })
+}
+
+test "a dish that's already baked is named if the meal keeps it waiting" {
+  play(() => {
+    meal = cake_and_joint("16:45:00")
+    replace_range(meal)
+    change_details(meal.steward, meal.id, supper(serves: "18:30"))
+    fix_plan(meal.steward, meal.id)
+    expect put_back(meal.steward, meal.id, late_meal("18:47"))
+      == ["meal 18:47", "Joint 17:37-18:47", "Cake 7 over"]
+    expect minutes_over(meal) == [7, 0]
+  })
+}
+
+test "ticks stay on their steps, as a heat is split in two and the server restarts" {
+  play(() => {
+    Supper { id, steward, ann, bo } = roast_at("16:50:00")
+    tick(ann, id, [0, 1])
+    tick(bo, id, [3, 5])
+    _ = put_back(steward, id, late_meal("19:15"))
+    kill()
+    start([])
+    expect steps_shown(ann, id).filter(it => it.contains(" by ")) == [
+      "16:15 preheat 180 by ann",
+      "16:30 in Roast by ann",
+      "18:55 in Pie by bo",
+      "19:15 off by bo",
+    ]
+  })
+}
+
+test "a preheating that's ticked early keeps its tick, but a second one isn't given it" {
+  (clock, dial) = each(
+    ("16:14:00", ["18:15 preheat 180 by ann", "18:30 in Roast", "19:30 out Roast"][..]),
+    ("16:19:30", ["16:15 preheat 180 by ann", "16:20 off", "18:15 preheat 180"][..]),
+  )
+
+  play(() => {
+    Supper { id, steward, ann, .. } = roast_at(clock)
+    tick(ann, id, [0])
+    _ = put_back(steward, id, late_meal("20:00"))
+    expect steps_shown(ann, id)[..3] == dial.map(it => Text(it))
+  })
+}
+
+// Expects both the question and the answer to be refused, and nothing to change.
+fn expect_refused(meal: Supper, who: TestClient, delay: Delay, why: Str) {
+  before = shown(meal.bo, meal.id)
+  seen = Seen.of(Effect { serves_at: before.serves_at, moved: [], over: [] })
+  expect who.send(Server.delays.effect(meal.id, delay)) fails e and e.message.contains(why)
+  expect who.send(Server.delays.agree(meal.id, delay, seen)) fails e and e.message.contains(why)
+  expect shown(meal.bo, meal.id) == before
+}
+
+test "a meal is only put back by a steward, to a later time, while it's fixed and not served" {
+  play(() => {
+    meal = roast_at("16:45:00")
+    Supper { id, steward, ann, .. } = meal
+    expect ann.send(Server.delays.effect(id, late_meal("18:30"))) fails e and e.kind is :forbidden
+    expect_refused(meal, steward, late_meal("18:00"), "already at 18:00")
+    expect_refused(meal, steward, late_meal("17:55"), "already at 18:00")
+    reopen_plan(steward, id)
+    expect_refused(meal, steward, late_meal("18:30"), "isn't fixed")
+    fix_plan(steward, id)
+    wait_until("18:01:00")
+    expect_refused(meal, steward, late_meal("18:30"), "already been served")
+  })
+}
+
+test "if two stewards agree to different delays at once, the meal ends up at the later" {
+  play(() => {
+    simulate(only: [], () => {
+      Supper { id, steward, ann, .. } = roast_at("16:50:00")
+      delays = [late_meal("18:10"), late_meal("18:30")]
+      seen = delays.map(it => Seen.of(steward.send(Server.delays.effect(id, it))))
+      step = StepId { meal_id: id, revision: shown(ann, id).revision, position: 1 }
+      statuses = tasks.map_index(3, i => {
+        if i == 2 { return ann.post_call(Server.ticks.set(step, true)).status() }
+        steward.post_call(Server.delays.agree(id, delays[i], seen[i])).status()
+      })
+
+      expect statuses.all(it => it < 500) and statuses[1] < 300
+      expect baking(ann, id) == [("Roast", 180, -120, -60), ("Pie", 180, -20, 0)]
+      expect steps_shown(ann, id).has("16:30 in Roast by ann") == (statuses[2] < 300)
+      expect shown(ann, id).put_back_from.map(clock_of) == "18:00"
+    })
+  })
+}
