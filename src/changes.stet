@@ -95,18 +95,31 @@ fn has_gone_into(saved: Meal, bake: Bake, oven_id: Int, time: Moment) -> Bool {
 pub fn plans_ahead(was: read Meal?, now: read Meal?, time: Moment) -> Bool {
   after = now else return true
   after.plan.all(
-    (id, it) => (was is some(before) and has_same_bake(before, after, id))
+    (id, it) => (was is some(before)
+        and (has_same_bake(before, after, id) or is_late_dish(before, after, id, time)))
       or not has_passed(after, it.goes_in, time)
   )
 }
 
-// Only starting again, or losing its oven, undoes a bake that has gone in.
+// Whether this is the one dish of a fixed plan that had gone in and is moved. It isn't yet due out.
+fn is_late_dish(before: Meal, after: Meal, id: Int, time: Moment) -> Bool {
+  before.is_fixed
+    and before.plan.get(id) is some(bake)
+    and has_passed(before, bake.goes_in, time)
+    and not has_passed(before, bake.comes_out, time)
+    and before.plan.all((other, it) => {
+      other == id or not has_passed(before, it.goes_in, time) or has_same_bake(before, after, other)
+    })
+}
+
+// Only starting again, losing its oven or running late undoes a bake that has gone in.
 pub fn keeps_started_dishes(was: read Meal?, now: read Meal?, time: Moment) -> Bool {
   (some(before), some(after)) = (was, now) else return true
   if not has_begun(after, time) { return true }
   before.plan.all((id, it) => {
     not has_passed(before, it.goes_in, time)
       or has_same_bake(before, after, id)
+      or is_late_dish(before, after, id, time)
       or not is_wanted(after, id)
       or not after.setup.kitchen.ovens.has(it.oven_id)
   })

@@ -8,8 +8,8 @@ import ./meal { Meal }
 import ./running_late
 import ./state { State }
 
-// `time` is by the hall's clock, on the day of the meal.
-pub data Delay { time: time.TimeOfDay }
+// When a dish goes in, or with no dish, when the meal is served. It's by the hall's clock.
+pub data Delay { dish_id: Int?, time: time.TimeOfDay }
 
 pub data Moved { key id: Int, name: Text, goes_in: Moment, comes_out: Moment }
 pub data Over { key id: Int, name: Text, minutes_over: Int }
@@ -47,7 +47,11 @@ export mutation agree(
 }
 
 fn delayed(saved: Meal, delay: Delay, now: Moment) -> Meal {
-  running_late.with_late_meal(saved, details.on_the_day(saved.setup, delay.time, "time"), now)
+  moment = details.on_the_day(saved.setup, delay.time, "time")
+  match delay.dish_id {
+    some(id) => running_late.with_late_dish(saved, id, moment, now)
+    none => running_late.with_late_meal(saved, moment, now)
+  }
 }
 
 fn effect_of(saved: Meal, changed: Meal) -> Effect {

@@ -2,13 +2,14 @@
 import tasks
 import server/scenarios { TestClient, kill, start }
 import /share/dish { Recipe }
+import /share/kitchen { Oven }
 import ./helpers {
-  Supper, baking, change_details, change_dish, clock_of, fix_plan, reopen_plan, shown, steps_shown,
-  supper, wait_until,
+  Supper, baking, change_details, change_dish, clock_of, fix_plan, oven, reopen_plan, shown,
+  steps_shown, supper, wait_until,
 }
 import ./main { play }
 import ./scenes/broken_oven { replace_range }
-import ./scenes/gone_in { cake_and_joint, roast, roast_and_pie }
+import ./scenes/gone_in { cake_and_joint, change_range, roast, roast_and_pie }
 import ./ticks { StepId }
 
 with scenarios
@@ -22,8 +23,11 @@ pub fn fixed_at(meal: Supper, clock: Str) -> Supper {
 pub fn roast_at(clock: Str) -> Supper { fixed_at(roast_and_pie("12:00:00"), clock) }
 
 pub fn late_meal(clock: Str) -> Delay {
-  Delay { time: time.TimeOfDay.parse(clock) else panic("that's not a time") }
+  Delay { dish_id: none, time: time.TimeOfDay.parse(clock) else panic("that's not a time") }
 }
+
+// Ann's dish comes first, after the oven.
+pub fn late_dish(clock: Str, id: Int = 2) -> Delay { Delay { ..late_meal(clock), dish_id: id } }
 
 // Agrees to the delay, and returns what was shown.
 pub fn put_back(steward: TestClient, id: Str, delay: Delay) -> List<Text> {
@@ -144,6 +148,90 @@ test "a meal is only put back by a steward, to a later time, while it's fixed an
     fix_plan(steward, id)
     wait_until("18:01:00")
     expect_refused(meal, steward, late_meal("18:30"), "already been served")
+  })
+}
+
+test "a dish only counts as gone in once its new time has passed" {
+  play(() => {
+    Supper { id, steward, ann, .. } = roast_at("16:35:00")
+    expect put_back(steward, id, late_dish("16:50"))
+      == ["meal 18:20", "Roast 16:50-17:50", "Pie 18:00-18:20"]
+    expect steps_shown(ann, id).filter(it => it.contains("preheat")) == ["16:15 preheat 180"]
+    wait_until("16:45:00")
+    _ = put_back(steward, id, late_meal("18:30"))
+    expect steps_shown(ann, id) == [
+      "16:15 preheat 180", "17:00 in Roast", "18:00 out Roast", "18:10 in Pie", "18:30 out Pie",
+      "18:30 off",
+    ]
+    expect shown(ann, id).put_back_from.map(clock_of) == "18:00"
+  })
+}
+
+test "a late dish pushes the next one along, and the turn of the dial between them" {
+  play(() => {
+    Supper { id, steward, ann, .. } = fixed_at(cake_and_joint("12:00:00"), "16:20:00")
+    expect put_back(steward, id, late_dish("16:15"))[0] == "meal 18:05"
+    expect steps_shown(ann, id) == [
+      "15:55 preheat 160", "16:15 in Cake", "16:45 out Cake", "16:45 turn 200", "16:55 in Joint",
+      "18:05 out Joint", "18:05 off",
+    ]
+  })
+}
+
+test "a late dish that's in nobody's way moves nothing else" {
+  play(() => {
+    Supper { id, steward, .. } = fixed_at(cake_and_joint("12:00:00"), "16:20:00")
+    expect put_back(steward, id, late_meal("18:30")) == ["meal 18:30", "Joint 17:20-18:30"]
+    wait_until("16:21:00")
+    expect put_back(steward, id, late_dish("16:18")) == ["meal 18:30", "Cake 16:18-16:48"]
+  })
+}
+
+test "a meal isn't said to be put back if only a dish was" {
+  play(() => {
+    meal = cake_and_joint("12:00:00")
+    change_dish(meal.bo, meal.id, "Joint", helpers.recipe("Joint", [(160, 70)]))
+    change_dish(meal.ann, meal.id, "Cake", helpers.recipe("Cake", [(160, 30)], keeps: :two_hours))
+    wait_until("17:35:00")
+    change_details(meal.steward, meal.id, supper(serves: "18:20"))
+    fix_plan(meal.steward, meal.id)
+    expect put_back(meal.steward, meal.id, late_dish("17:33")) == ["meal 18:20", "Cake 17:33-18:03"]
+    expect shown(meal.ann, meal.id).put_back_from is none
+  })
+}
+
+test "a dish is only given a later time until it's due out, and the meal stays on its day" {
+  play(() => {
+    meal = roast_at("16:45:00")
+    Supper { id, steward, ann, .. } = meal
+    seen = Seen.of(steward.send(Server.delays.effect(id, late_dish("16:42"))))
+    expect ann.send(Server.delays.agree(id, late_dish("16:42"), seen)) fails e
+      and e.kind is :forbidden
+    expect_refused(meal, steward, late_dish("16:30"), "Roast already goes in at 16:30")
+    expect_refused(meal, steward, late_dish("22:30"), "on the next day")
+    expect_refused(meal, steward, late_dish("16:42", id: 9), "isn't in the plan")
+    reopen_plan(steward, id)
+    expect_refused(meal, steward, late_dish("16:42"), "isn't fixed")
+    fix_plan(steward, id)
+    if each(true, false) {
+      expect put_back(steward, id, late_dish("22:29"))[0] == "meal 23:59"
+      return
+    }
+
+    wait_until("17:31:00")
+    expect_refused(meal, steward, late_dish("17:35"), "Roast was due out at 17:30")
+    wait_until("18:01:00")
+    expect_refused(meal, steward, late_dish("18:05", id: 3), "already been served")
+  })
+}
+
+test "a late dish isn't put in an oven that has turned out to be too slow for it" {
+  play(() => {
+    meal = roast_and_pie("16:32:00")
+    change_range(meal, Oven { ..oven(), preheat_minutes: 30 })
+    fix_plan(meal.steward, meal.id)
+    expect_refused(meal, meal.steward, late_dish("16:44"), "won't be hot for Roast until 16:45")
+    expect put_back(meal.steward, meal.id, late_dish("16:45"))[0] == "meal 18:15"
   })
 }
 

@@ -1,13 +1,17 @@
 // Putting back a plan that's fixed. Nothing is planned again: each dish keeps its oven, spot and
 // temperature, and only goes in later.
-import calls
+import calls { CallError }
 import ../share/kitchen { Kitchen, MinutesOpen }
 import ../share/plan { Bake, Plan }
 import ./details
 import ./meal { Meal, Setup }
+import ./planner/soundness
 import ./same_steps
 
 const meal_not_later = `The meal is already at {time}. Give a later time on the same day.`
+const dish_not_later = `{dish} already goes in at {time}. Give a later time on the same day.`
+const was_due_out = `{dish} was due out at {time}, so it can't be given a later time.`
+const not_hot = `The oven won't be hot for {dish} until {time}.`
 
 pub fn with_late_meal(saved: Meal, serves_at: Moment, now: Moment) -> Meal {
   if serves_at <= saved.setup.serves_at {
@@ -15,15 +19,78 @@ pub fn with_late_meal(saved: Meal, serves_at: Moment, now: Moment) -> Meal {
       .with_value("time", details.hall_time(saved.setup, saved.setup.serves_at))
   }
 
-  delayed(saved, saved.setup.minute_at(serves_at), now)
+  delayed(saved, saved.setup.minute_at(serves_at), Map(), now)
 }
 
-// Puts the meal back by this many minutes.
-fn delayed(saved: Meal, minutes: Int, now: Moment) -> Meal {
+pub fn with_late_dish(saved: Meal, id: Int, time: Moment, now: Moment) -> Meal {
+  bake = saved.plan.get(id) else fail calls.invalid("That dish isn't in the plan.")
+  (present, goes_in) = (saved.setup.minute_at(now), saved.setup.minute_at(time))
+  if bake.comes_out < present { fail refusal(saved, was_due_out, id, bake.comes_out) }
+  if goes_in <= bake.goes_in { fail refusal(saved, dish_not_later, id, bake.goes_in) }
+
+  // This only happens if the oven was found to be slower after the dish was to have gone in.
+  oven = saved.setup.kitchen.ovens[bake.oven_id]
+  hot_at = saved.past_at(now).readiness(bake.oven_id, oven).at(bake.temperature)
+  if present <= goes_in < hot_at { fail refusal(saved, not_hot, id, hot_at) }
+
+  pushed = pushed_by(saved, id, goes_in - bake.goes_in, now)
+  var minutes = 0
+  for other_id, later_by in pushed {
+    rested_at =
+      saved.plan[other_id].comes_out + later_by + saved.dishes[other_id].recipe.rest_minutes
+    minutes = max(minutes, rested_at)
+  }
+
+  delayed(saved, minutes, pushed, now)
+}
+
+// How many minutes later the late dish goes in, and each that has to make way, by dish id. Moving
+// with the meal needs no more than this, since the meal is never later by more than that dish is.
+fn pushed_by(saved: Meal, late_id: Int, minutes: Int, now: Moment) -> Map<Int, Int> {
+  claim result.get(late_id) == minutes
+  claim every id, _ in result {
+    id == late_id or (saved.plan.get(id) is some(it) and not saved.has_gone_in(it, now))
+  }
+
+  var pushed = Map<Int, Int>()
+  pushed[late_id] = minutes
+  for id in saved.plan.keys().sorted_by(it => saved.plan[it].goes_in) {
+    bake = saved.plan[id]
+    if id == late_id or saved.has_gone_in(bake, now) { continue }
+    var later_by = 0
+    for first_id, first_later_by in pushed {
+      slack = slack_between(saved.setup.kitchen, saved.plan[first_id], bake) else continue
+      later_by = max(later_by, first_later_by - slack)
+    }
+
+    if later_by > 0 { pushed[id] = later_by }
+  }
+
+  pushed
+}
+
+// How much later `first` can be before `next` has to move, or none if it never has to.
+fn slack_between(kitchen: Kitchen, first: Bake, next: Bake) -> Int? {
+  if first.oven_id != next.oven_id or next.goes_in < first.goes_in { return none }
+  gap = next.goes_in - first.comes_out
+  if first.temperature != next.temperature {
+    return gap - kitchen.ovens[next.oven_id].change_minutes
+  }
+
+  if first.is_alone or next.is_alone or not soundness.are_clear(first.spot, next.spot) {
+    return gap
+  }
+
+  none
+}
+
+// Puts the meal back by this many minutes, and each dish in `pushed` by at least its own.
+fn delayed(saved: Meal, minutes: Int, pushed: Map<Int, Int>, now: Moment) -> Meal {
   setup = served_later(saved.setup, minutes)
   var plan = Plan()
   for id, bake in saved.plan {
-    later_by = if saved.has_gone_in(bake, now) { 0 } else { minutes }
+    with_meal = if saved.has_gone_in(bake, now) { 0 } else { minutes }
+    later_by = max(with_meal, pushed.get(id) else 0)
     moved = bake.moved_by(later_by - minutes) else panic("it's still within the kitchen's hours")
     minutes_over = saved.dishes[id].recipe.minutes_over(-moved.comes_out)
     plan[id] = Bake { ..moved, minutes_over }
@@ -51,4 +118,10 @@ fn served_later(setup: Setup, minutes: Int) -> Setup {
   minutes_open = MinutesOpen.of(setup.kitchen.minutes_open + minutes)
     else panic("the kitchen opens on the day of the meal")
   Setup { ..setup, serves_at, kitchen: Kitchen { ..setup.kitchen, minutes_open } }
+}
+
+fn refusal(saved: Meal, sentence: Str, id: Int, minute: Int) -> CallError {
+  calls.invalid(sentence, field: "time")
+    .with_value("time", details.hall_time(saved.setup, saved.setup.moment_of(minute)))
+    .with_value("dish", saved.dishes[id].recipe.name)
 }

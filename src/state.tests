@@ -293,6 +293,16 @@ test "only a steward delays a plan, and that changes nothing but its times" {
   expect not may_change("sam", was, more)
 }
 
+test "a delay moves only one dish that has gone in, and only until it's due out" {
+  var was = fixed(with_pie("ann").with_dish(2, with_pie("ann").dishes[1], day_before))
+  for id in [1, 2] { was.plan[id] = samples.bake(180, -60, -20, rack: id) }
+  (count, time) = (each(1, 2), serving_time - each(20m, 20m - 1ms))
+  var later = copy was
+  for id in 1..=count { later.plan[id] = samples.bake(180, -55, -15, rack: id) }
+  expect may_change("sam", was, later, time: time) == (count == 1 and time == serving_time - 20m)
+  expect not may_change("ann", was, later, time: time)
+}
+
 test "a delay leaves a tick on its chore, with its name" {
   was = ticked_by("ann", fixed(with_pie("ann")))
   (position, name) = (each(0, 1), each("ann", "sam"))
