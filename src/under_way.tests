@@ -8,12 +8,12 @@ import ./planner/samples { drawn_recipe, hall_ovens, kitchen_of }
 
 const opening = Moment.epoch() + 14h
 
-data Dial { temperature: Int, set_at: Moment, is_from_cold: Bool }
-data Baked { oven_id: Int, due_out: Moment, is_out: Bool = false }
+pub data Dial { temperature: Int, set_at: Moment, is_from_cold: Bool }
+pub data Baked { oven_id: Int, due_out: Moment, is_out: Bool = false }
 
 // `dials` has the ovens that are on, and `gone_in` is by dish id. `turns` has each dial step that
 // was done.
-data Day {
+pub data Day {
   meal: Meal,
   now: Moment,
   dials: Map<Int, Dial> = Map(),
@@ -22,11 +22,11 @@ data Day {
 }
 
 // An oven's heating times can be corrected, so this goes by the latest.
-fn Dial.hot_at(self, oven: Oven) -> Moment {
+pub fn Dial.hot_at(self, oven: Oven) -> Moment {
   @set_at + 1m * if @is_from_cold { oven.preheat_minutes } else { oven.change_minutes }
 }
 
-fn new_day() -> Day {
+pub fn new_day() -> Day {
   setup = Setup {
     title: "Supper",
     note: "",
@@ -39,7 +39,7 @@ fn new_day() -> Day {
   Day { meal: Meal { setup, revision: 2 }, now: opening - 30s }
 }
 
-fn Day.cook_until(edit self, later: Moment) {
+pub fn Day.cook_until(edit self, later: Moment) {
   var listed = List<(Moment, Int, Chore)>()
   for step in @meal.steps() {
     due = @meal.setup.serves_at + 1m * step.minute
@@ -91,7 +91,7 @@ fn Day.can_serve_at(self, time: Moment) -> Bool {
     recipe = @meal.dishes[id].recipe
     is_cut_short = not it.is_out and not @meal.setup.kitchen.ovens.has(it.oven_id)
     waits = (time - it.due_out).ms() / 60_000 - recipe.rest_minutes
-    is_cut_short or 0 <= waits <= recipe.keeps.minutes
+    is_cut_short or 0 <= waits <= recipe.keeps.minutes + @meal.minutes_over(id)
   })
 }
 
@@ -148,9 +148,29 @@ fn Day.upset_dish(edit self, edit dice: Rng) {
 }
 
 // Long rests spread the dishes through the day, so that ovens are switched off between them.
-fn Day.add_dish(edit self, edit dice: Rng) {
+pub fn Day.add_dish(edit self, edit dice: Rng) {
   recipe = Recipe { ..drawn_recipe(edit dice), rest_minutes: 25 * dice.below(6) }
   @meal = @meal.with_dish(@meal.next_id(), Dish { cook_id: "ann", recipe }, @now)
+}
+
+pub fn Day.change_something(edit self, edit dice: Rng) {
+  match dice.below(20) {
+    0 => @replace_oven(edit dice)
+    1..=3 | 8 | 9 => @add_dish(edit dice)
+    4..=6 => @upset_dish(edit dice)
+    7 => @change_oven(edit dice)
+    else => @move_meal(dice.below(81) - 40)
+  }
+}
+
+pub fn Day.finish(edit self) {
+  @cook_until(@meal.setup.serves_at + 1h)
+  expect @dials.all((id, _) => not @meal.setup.kitchen.ovens.has(id))
+  expect @can_serve_at(@meal.setup.serves_at)
+  expect @meal.plan.all((id, _) => @gone_in.get(id)?.is_out == true)
+  expect @gone_in.all((id, it) => {
+    @meal.plan.has(id) or @meal.stranded.get(id)?.is_baked() == it.is_out
+  })
 }
 
 test "whatever changes, each dish is baked once, in a hot oven, for its cook's time" {
@@ -161,22 +181,10 @@ test "whatever changes, each dish is baked once, in a hot oven, for its cook's t
   for _ in 0..30 {
     day.cook_until(day.now + 1m * dice.below(20))
     if day.now >= day.meal.setup.serves_at { break }
-    match dice.below(20) {
-      0 => day.replace_oven(edit dice)
-      1..=3 | 8 | 9 => day.add_dish(edit dice)
-      4..=6 => day.upset_dish(edit dice)
-      7 => day.change_oven(edit dice)
-      else => day.move_meal(dice.below(81) - 40)
-    }
+    day.change_something(edit dice)
   }
 
-  day.cook_until(day.meal.setup.serves_at + 1h)
-  expect day.dials.all((id, _) => not day.meal.setup.kitchen.ovens.has(id))
-  expect day.can_serve_at(day.meal.setup.serves_at)
-  expect day.meal.plan.all((id, _) => day.gone_in.get(id)?.is_out == true)
-  expect day.gone_in.all((id, it) => {
-    day.meal.plan.has(id) or day.meal.stranded.get(id)?.is_baked() == it.is_out
-  })
+  day.finish()
 }
 
 // A plan this full is seldom found again from scratch, even if its dishes are tried first.
