@@ -33,6 +33,10 @@ pub fn meal_to_arrange(db: State, steward: Staff, id: Str, now: Moment) -> Meal 
   saved
 }
 
+pub fn may_delay(saved: Meal, user: User, now: Moment) -> Bool {
+  is_steward(user) and saved.stage(now) is :fixed
+}
+
 pub fn meal_to_delay(db: State, steward: Staff, id: Str, now: Moment) -> Meal {
   saved = meal_to_manage(db, steward, id)
   check_not_served(saved, now)

@@ -71,6 +71,10 @@ pub fn Meal.has_gone_in(self, bake: Bake, now: Moment) -> Bool {
   bake.goes_in < @setup.minute_at(now)
 }
 
+pub fn Meal.was_due_out(self, bake: Bake, now: Moment) -> Bool {
+  bake.comes_out < @setup.minute_at(now)
+}
+
 // How much longer a dish waits than its cook allows, whether it's in the plan or already baked.
 pub fn Meal.minutes_over(self, id: Int) -> Int {
   if @plan.get(id) is some(bake) { return bake.minutes_over }

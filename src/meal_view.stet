@@ -25,6 +25,7 @@ pub data ListedDish {
   is_mine: Bool,
   outcome: Outcome,
   minutes_over: Int,
+  may_delay: Bool,
 }
 
 // `done_by` is the name of whoever ticked it off.
@@ -49,6 +50,7 @@ pub data MealView {
   may_manage: Bool,
   may_set_up: Bool,
   may_tick: Bool,
+  may_delay: Bool,
 }
 
 export query of(user: User, db: State, now: Now, id: Text) -> MealView {
@@ -83,6 +85,7 @@ export query of(user: User, db: State, now: Now, id: Text) -> MealView {
     may_manage: access.is_steward(user),
     may_set_up: access.is_steward(user) and not saved.is_fixed,
     may_tick: access.why_not_tick(saved, user) is none,
+    may_delay: access.may_delay(saved, user, now),
   }
 }
 
@@ -157,6 +160,9 @@ fn listed_dishes(db: State, user: User, saved: Meal, now: Moment) -> List<Listed
       is_mine: access.is_own(dish, user.id),
       outcome: outcome_for(saved, so_far, id, dish),
       minutes_over: saved.minutes_over(id),
+      may_delay: access.may_delay(saved, user, now)
+        and saved.plan.get(id) is some(bake)
+        and not saved.was_due_out(bake, now),
     })
   }
 

@@ -25,7 +25,7 @@ pub fn with_late_meal(saved: Meal, serves_at: Moment, now: Moment) -> Meal {
 pub fn with_late_dish(saved: Meal, id: Int, time: Moment, now: Moment) -> Meal {
   bake = saved.plan.get(id) else fail calls.invalid("That dish isn't in the plan.")
   (present, goes_in) = (saved.setup.minute_at(now), saved.setup.minute_at(time))
-  if bake.comes_out < present { fail refusal(saved, was_due_out, id, bake.comes_out) }
+  if saved.was_due_out(bake, now) { fail refusal(saved, was_due_out, id, bake.comes_out) }
   if goes_in <= bake.goes_in { fail refusal(saved, dish_not_later, id, bake.goes_in) }
 
   // This only happens if the oven was found to be slower after the dish was to have gone in.

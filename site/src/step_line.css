@@ -2,6 +2,7 @@
 .what { flex: 1; padding-top: .25rem; overflow-wrap: anywhere }
 .what b { margin-inline-end: .25rem; font-weight: 600 }
 .what small { display: block }
+.what button { margin-top: .4rem }
 .sign { display: grid; flex: none; place-items: center; width: 2rem; height: 2rem; border-radius: 50%; background: var(--muted); color: var(--muted-foreground) }
 .sign.in { background: var(--primary-soft); color: var(--primary-text) }
 .sign.out { background: var(--success-soft); color: var(--success) }

@@ -8,7 +8,7 @@ import ./instructions
 import ./rack { Rack }
 import ./words
 
-pub view StepLine(meal: MealView, listed: ListedStep) {
+pub view StepLine(meal: MealView, listed: ListedStep, on.late: Int) {
   live id = StepId { meal_id: meal.id, revision: meal.revision, position: listed.position }
   live is_done = Server.ticks.set.pending_for(@id)?.is_done else (listed.done_by is not none)
   live title = instructions.title(meal, listed.step)
@@ -21,6 +21,13 @@ pub view StepLine(meal: MealView, listed: ListedStep) {
       if instructions.is_mine(meal, listed.step) { " " <span class="badge primary">"Yours"</span> }
       if not @detail.is_empty() { <small class="muted">{@detail}</small> }
       if listed.done_by is some(name) { <small class="done-by success">"Done by {name}"</small> }
+      if listed.step.chore is :put_in(dish_id)
+          and baking.find(meal, dish_id) is some(it)
+          and it.dish.may_delay {
+        <button class="small" aria-label="{it.dish.recipe.name} is late" on.click={on.late(it.id)}>
+          <Icon name={icons.clock}/>"It's late"
+        </button>
+      }
     </div>
     if listed.step.chore is :put_in(dish_id) and baking.find(meal, dish_id) is some(it) {
       pans = baking.on_rack_of(meal, it.bake, it.bake.goes_in)

@@ -1,5 +1,6 @@
 // Each button that decides something is pressed on a slow network, and what it's about changes
-// before the request arrives. Add a row here for a new one.
+// before the request arrives. Add a row here for a new one. A delay, which is asked for in two
+// steps, has its test in running_late.tests.
 import calls { Edit }
 import test_tabs
 import server/scenarios { wait }

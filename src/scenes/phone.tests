@@ -20,5 +20,12 @@ test "every screen of a busy meal fits on a phone, even with a long name in it" 
         expect not tab.overflows_horizontally(css("html"))
       }
     }
+
+    tab.visit("/meals/{feast.id}/timetable")
+    tab.click("{"W".repeat(60)} is late")
+    tab.type("Time to go in", "18:00")
+    expect not tab.overflows_horizontally(css("dialog"))
+    tab.click("See what changes")
+    expect tab.is_visible("Agree") and not tab.overflows_horizontally(css("dialog"))
   })
 }

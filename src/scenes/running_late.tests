@@ -1,0 +1,136 @@
+// Delays, as a steward makes them from the timetable and as the cooks then see them.
+import test_tabs { BrowserTab, css }
+import server/scenarios { kill, start, wait }
+import ../delays { late_meal, put_back, roast_at, tick }
+import ../helpers { Supper, baking, change_dish, reopen_plan, shown, steps_shown, wait_until }
+import ../main { play }
+import ./gone_in { roast }
+
+with scenarios, test_tabs
+
+fn ask(tab: BrowserTab, button: Str, time: Str) {
+  tab.click(button)
+  tab.type(css("dialog input"), time)
+  tab.click("See what changes")
+}
+
+fn effect(tab: BrowserTab) -> List<Text> { tab.texts(css(".effect p, .effect b, .effect span")) }
+
+test "a steward says when a dish really went in, and everyone's timetable follows" {
+  play(() => {
+    Supper { id, steward, ann, bo } = roast_at("16:45:00")
+    tick(ann, id, [0, 1])
+    (tab, bos) = (steward.open_tab("/meals/{id}/timetable"), bo.open_tab("/meals/{id}/timetable"))
+    expect not bos.is_visible("Roast is late") and not bos.is_visible("Put the meal back")
+    before = shown(ann, id)
+    ask(tab, "Roast is late", "16:42")
+    expect effect(tab) == [
+      "The meal would be at 6:12 PM.",
+      "Roast",
+      "4:42 PM to 5:42 PM",
+      "Pie",
+      "5:52 PM to 6:12 PM",
+    ]
+    tab.click("Leave it as it is")
+    expect shown(ann, id) == before and bos.count(css(".put-back")) == 0
+
+    ask(tab, "Roast is late", "16:42")
+    tab.click("Agree")
+    wait(15s)
+    expect tab.count(css("dialog")) == 0
+    for is_restarted in [false, true] {
+      if is_restarted {
+        kill()
+        start([])
+        bos.reload()
+      }
+
+      expect steps_shown(ann, id) == [
+        "16:15 preheat 180 by ann", "16:42 in Roast by ann", "17:42 out Roast", "17:52 in Pie",
+        "18:12 out Pie", "18:12 off",
+      ]
+      expect bos.texts(css(".put-back")) == ["The meal has been put back from 6:00 PM to 6:12 PM."]
+      expect bos.texts(css(".up-next h2")) == ["In 57 min, at 5:42 PM"]
+      expect change_dish(bo, id, "Pie", roast()) fails e and e.kind is :forbidden
+    }
+  })
+}
+
+test "a dish that would wait too long is named first, then on the plan and the printed timetable" {
+  play(() => {
+    Supper { id, steward, .. } = roast_at("16:50:00")
+    tab = steward.open_tab("/meals/{id}/timetable")
+    ask(tab, "Put the meal back", "19:15")
+    expect effect(tab) == [
+      "The meal would be at 7:15 PM.",
+      "Roast would wait 15 min longer than its cook allows.",
+      "Pie",
+      "6:55 PM to 7:15 PM",
+    ]
+    tab.click("Agree")
+    named: List<Text> = ["Roast, from ann", "It waits 15 min longer than its cook allows."]
+    tab.set_printing(true)
+    expect tab.is_visible("The meal has been put back from 6:00 PM to 7:15 PM.")
+    expect tab.texts(css(".too-long b, .too-long p")) == named and tab.is_visible(named[1])
+    tab.set_printing(false)
+    tab.click("Plan")
+    expect tab.texts(css(".too-long b, .too-long p")) == named
+    expect tab.texts(css(".heat")) == ["180°", "180°"]
+  })
+}
+
+test "if a dish goes in while the steward thinks, nothing is saved and they're asked again" {
+  play(() => {
+    Supper { id, steward, ann, .. } = roast_at("16:29:00")
+    (before, tab) = (baking(ann, id), steward.open_tab("/meals/{id}/timetable"))
+    ask(tab, "Put the meal back", "18:30")
+    expect tab.texts(css(".effect b")) == ["Roast", "Pie"]
+    wait_until("16:31:00")
+    tab.click("Agree")
+    expect baking(ann, id) == before and shown(ann, id).put_back_from is none
+    expect tab.has_text(css("dialog"), "nothing was saved")
+    expect effect(tab) == ["The meal would be at 6:30 PM.", "Pie", "6:10 PM to 6:30 PM"]
+    tab.click("Agree")
+    expect baking(ann, id) == [("Roast", 180, -120, -60), ("Pie", 180, -20, 0)]
+  })
+}
+
+test "a refusal gives its reason by the reader's kind of clock, whenever it comes" {
+  play(() => {
+    Supper { id, steward, .. } = roast_at("17:29:00")
+    tab = steward.open_tab("/meals/{id}/timetable")
+    ask(tab, "Roast is late", "16:30")
+    expect tab.has_text(css("dialog"), "Roast already goes in at 4:30 PM.")
+    tab.type("Time to go in", "16:35")
+    tab.click("See what changes")
+    wait_until("17:31:00")
+    tab.click("Agree")
+    expect tab.has_text(css("dialog"), "Roast was due out at 5:30 PM")
+
+    tab.reload()
+    expect tab.is_visible("Pie is late") and not tab.is_visible("Roast is late")
+    reopen_plan(steward, id)
+    tab.reload()
+    expect not tab.is_visible("Pie is late") and not tab.is_visible("Put the meal back")
+  })
+}
+
+test "an answer that arrives late is saved once, unless another delay has overtaken it" {
+  (is_lost, is_overtaken) = each((false, true), (false, false), (true, false))
+  play(() => {
+    Supper { id, steward, ann, .. } = roast_at("16:45:00")
+    tab = steward.open_tab("/meals/{id}/timetable")
+    ask(tab, "Roast is late", "16:42")
+    tab.set_network(if is_lost { :lost_reply(1) } else { :late_request(10s) })
+    tab.click("Agree")
+    if is_overtaken { _ = put_back(steward, id, late_meal("18:30")) }
+    wait(1m)
+    expect steps_shown(ann, id)[1] == if is_overtaken { "16:30 in Roast" } else { "16:42 in Roast" }
+    expect effect(tab)
+      == if is_overtaken {
+        ["The meal would stay at 6:30 PM.", "Roast", "4:42 PM to 5:42 PM"]
+      } else {
+        []
+      }
+  })
+}
