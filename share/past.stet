@@ -12,6 +12,14 @@ pub fn Past.turns_of(self, oven_id: Int) -> List<Step> { @turns.get(oven_id) els
 
 // The same clock times, for a meal that's served this much later.
 pub fn Past.for_delay(self, minutes: Int) -> Past {
+  claim result.minute == @minute - minutes
+    and every id: Int { result.turns.has(id) == @turns.has(id) }
+  claim every id, due in @turns {
+    result.turns.get(id) is some(kept) and kept.size == due.size and every i in 0..due.size {
+      kept[i].chore == due[i].chore and kept[i].minute == due[i].minute - minutes
+    }
+  }
+
   var turns = Map<Int, List<Step>>()
   for id, due in @turns {
     turns[id] = due.map(it => Step { ..it, minute: it.minute - minutes })

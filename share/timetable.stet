@@ -103,8 +103,30 @@ pub fn dial_steps(kitchen: Kitchen, plan: Plan, past: Past, oven_id: Int) -> Lis
   oven = kitchen.ovens[oven_id]
   bakes = plan.values().filter(it => it.oven_id == oven_id).sorted_by(it => it.goes_in)
   var found = past.turns_of(oven_id), empty_at = past.minute
-  for bake in bakes {
+  spec has_time = leaves_time(kitchen, plan, past)
+  prove lists_bakes_in(plan, oven_id, bakes)
+  prove if has_time { are_spaced_in_order(oven, bakes) }
+  prove if has_time {
+    every it in bakes { is_in_hours(kitchen, oven, it) }
+  }
+
+  for at, bake in bakes {
+    invariant if has_time { are_fair_turns(kitchen, past, oven_id, oven, found) }
+    invariant if has_time { is_emptied(past, oven, found, empty_at) }
+    invariant every it in bakes[..at] {
+      not has_time or (it.comes_out <= empty_at and has_heat(past, oven, found, it))
+    }
+
+    invariant every it in bakes[at..] {
+      not has_time or can_come_next(past, oven, found, empty_at, it)
+    }
+
+    spec before = found
     if bake.goes_in >= past.minute { heat_for(edit found, oven, bake, empty_at) }
+    proof if has_time {
+      one_more_dish(kitchen, past, oven, bakes, at, before, found, empty_at)
+    }
+
     empty_at = max(empty_at, bake.comes_out)
   }
 
@@ -117,6 +139,8 @@ pub fn dial_steps(kitchen: Kitchen, plan: Plan, past: Past, oven_id: Int) -> Lis
 
 // Adds the turns that get the oven ready for its next dish. The others are out at `empty_at`.
 fn heat_for(edit turns: List<Step>, oven: Oven, bake: Bake, empty_at: Int) {
+  claim are_added_for(oven, bake, empty_at, old turns, turns)
+
   Bake { oven_id, temperature, .. } = bake
   preheat_at = bake.goes_in - oven.preheat_minutes
   if turns.last() is some(last) and last.chore is not :switch_off {

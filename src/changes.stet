@@ -3,10 +3,13 @@
 // mutations' helpers, since a slip in one would then be in its rule too. Only `get_along` and
 // the timetable are shared, as the definitions of a clash and of the steps.
 import ../share/dish { Recipe }
+import ../share/past { Past }
 import ../share/plan { Bake }
 import ../share/timetable { Step }
-import ./meal { Meal }
+import ./meal { Meal, Setup }
 import ./planner/soundness { get_along }
+
+part proofs/changes
 
 pub fn keeps_setup(was: read Meal?, now: read Meal?) -> Bool {
   was?.setup == now?.setup and was?.is_fixed == now?.is_fixed
@@ -128,25 +131,29 @@ pub fn keeps_started_dishes(was: read Meal?, now: read Meal?, time: Moment) -> B
 // A change saves the dial steps that are due, at their clock times, for the rest to follow on from.
 pub fn keeps_due_turns(was: read Meal?, now: read Meal?, time: Moment) -> Bool {
   (some(before), some(after)) = (was, now) else return true
-  if is_same_plan(before, after) or is_restarted(before, after, time) { return true }
-  has_passed(after, after.past.minute - 1, time)
-    and not has_passed(after, after.past.minute, time)
-    and after.setup.kitchen.ovens.all((id, _) => {
-      if not before.setup.kitchen.ovens.has(id) { return not after.past.turns.has(id) }
-      turns = timetable.dial_steps(before.setup.kitchen, before.plan, before.past, id)
-      after.past.turns.get(id) is some(kept)
-        and are_same_steps(
-          before,
-          turns.filter(it => has_passed(before, it.minute, time)),
-          after,
-          kept,
-        )
+  is_same_plan(before, after)
+    or is_restarted(before, after, time)
+    or has_due_turns(before, time, after.setup, after.past)
+}
+
+fn has_due_turns(before: Meal, time: Moment, setup: Setup, past: Past) -> Bool {
+  0 <= setup.serves_at.ms() + 60_000 * past.minute - time.ms() < 60_000
+    and setup.kitchen.ovens.all((id, _) => {
+      if not before.setup.kitchen.ovens.has(id) { return not past.turns.has(id) }
+      due = due_turns(before, time, id)
+      past.turns.get(id) is some(kept) and are_same_steps(before.setup, due, setup, kept)
     })
 }
 
-fn are_same_steps(before: Meal, due: [Step], after: Meal, kept: [Step]) -> Bool {
+fn due_turns(saved: Meal, time: Moment, oven_id: Int) -> List<Step> {
+  timetable.dial_steps(saved.setup.kitchen, saved.plan, saved.past, oven_id)
+    .filter(it => has_passed(saved, it.minute, time))
+}
+
+fn are_same_steps(was: Setup, due: [Step], now: Setup, kept: [Step]) -> Bool {
+  delay = now.serves_at.ms() - was.serves_at.ms()
   kept.size == due.size and every i in 0..due.size {
-    kept[i].chore == due[i].chore and clock(after, kept[i].minute) == clock(before, due[i].minute)
+    kept[i].chore == due[i].chore and 60_000 * (due[i].minute - kept[i].minute) == delay
   }
 }
 
@@ -200,7 +207,7 @@ fn has_begun(saved: Meal, time: Moment) -> Bool {
   clock(saved, 1 - saved.setup.kitchen.minutes_open) <= time.ms()
 }
 
-fn is_restarted(before: Meal, after: Meal, time: Moment) -> Bool {
+pub fn is_restarted(before: Meal, after: Meal, time: Moment) -> Bool {
   opening(after) != opening(before) and not has_begun(after, time)
 }
 
@@ -232,7 +239,8 @@ pub fn is_delay(before: Meal, after: Meal, time: Moment) -> Bool {
   (was, now) = (before.setup, after.setup)
   before.is_fixed
     and after.is_fixed
-    and time < was.serves_at <= now.serves_at
+    and time < was.serves_at
+    and clock(before, 0) <= clock(after, 0)
     and opening(before) == opening(after)
     and (was.title, was.note) == (now.title, now.note)
     and was.kitchen.ovens == now.kitchen.ovens
@@ -304,10 +312,18 @@ pub fn keeps_names_on_ticks(was: read Meal?, now: read Meal?, user_id: Str) -> B
 }
 
 // A delay moves steps to other positions. Each tick is then on the chore that it was on.
-pub fn has_only_old_ticks(before: Meal, after: Meal) -> Bool {
-  (old_steps, new_steps) = (before.steps(), after.steps())
-  after.ticks.all((position, name) => {
-    new_steps.get(position) is some(step) and before.ticks.any((old_position, first) => {
+fn has_only_old_ticks(before: Meal, after: Meal) -> Bool {
+  are_old_ticks(before.ticks, before.steps(), after.ticks, after.steps())
+}
+
+pub fn are_old_ticks(
+  old_ticks: Map<Int, Text>,
+  old_steps: [Step],
+  ticks: Map<Int, Text>,
+  steps: [Step],
+) -> Bool {
+  ticks.all((position, name) => {
+    steps.get(position) is some(step) and old_ticks.any((old_position, first) => {
       name == first
         and old_steps.get(old_position) is some(it)
         and it.oven_id == step.oven_id

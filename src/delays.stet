@@ -2,6 +2,7 @@
 import calls { Seen }
 import time
 import server/backend { Now, Staff, Tx }
+import ../share/plan { Bake }
 import ./access
 import ./details
 import ./meal { Meal }
@@ -59,6 +60,10 @@ fn effect_of(saved: Meal, changed: Meal) -> Effect {
 
   var moved = List<Moved>(), over = List<Over>()
   for id, bake in changed.plan {
+    invariant every other, it in changed.plan {
+      _rest.has(other) or tells_of_move(moved, saved, changed, other, it)
+    }
+
     goes_in = changed.setup.moment_of(bake.goes_in)
     if goes_in != saved.setup.moment_of(saved.plan[id].goes_in) {
       comes_out = changed.setup.moment_of(bake.comes_out)
@@ -67,6 +72,10 @@ fn effect_of(saved: Meal, changed: Meal) -> Effect {
   }
 
   for id, dish in changed.dishes {
+    invariant every other, _ in changed.dishes {
+      _rest.has(other) or tells_of_wait(over, changed, other)
+    }
+
     minutes_over = changed.minutes_over(id)
     if minutes_over > 0 { over.push(Over { id, name: dish.recipe.name, minutes_over }) }
   }
@@ -77,15 +86,18 @@ fn effect_of(saved: Meal, changed: Meal) -> Effect {
 // Whether it has the new serving time, each dish that moves, and each that waits too long.
 spec fn tells_of(effect: Effect, was: Meal, now: Meal) -> Bool {
   effect.serves_at == now.setup.serves_at
-    and (every id, bake in now.plan {
-      was.plan.get(id) is some(earlier)
-        and (now.setup.moment_of(bake.goes_in) == was.setup.moment_of(earlier.goes_in)
-          or effect.moved.any(
-            it => it.id == id and it.goes_in == now.setup.moment_of(bake.goes_in)
-          ))
-    })
-    and every id, _ in now.dishes {
-      now.minutes_over(id) <= 0
-        or effect.over.any(it => it.id == id and it.minutes_over == now.minutes_over(id))
-    }
+    and (every id, bake in now.plan { tells_of_move(effect.moved, was, now, id, bake) })
+    and every id, _ in now.dishes { tells_of_wait(effect.over, now, id) }
+}
+
+spec fn tells_of_move(moved: [Moved], was: Meal, now: Meal, id: Int, bake: Bake) -> Bool {
+  goes_in = now.setup.serves_at.ms() + 60_000 * bake.goes_in
+  was.plan.get(id) is some(earlier)
+    and (goes_in == was.setup.serves_at.ms() + 60_000 * earlier.goes_in
+      or moved.any(it => it.id == id and it.goes_in.ms() == goes_in))
+}
+
+spec fn tells_of_wait(over: [Over], now: Meal, id: Int) -> Bool {
+  minutes = now.true_minutes_over(id)
+  minutes == 0 or over.any(it => it.id == id and it.minutes_over == minutes)
 }

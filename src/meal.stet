@@ -27,11 +27,20 @@ pub data Setup {
 }
 
 // The first of the plan's minutes that hasn't passed.
-pub fn Setup.minute_at(self, now: Moment) -> Int { (now.ms() - @serves_at.ms()).ceil_div(60_000) }
+pub fn Setup.minute_at(self, now: Moment) -> Int {
+  claim 0 <= @serves_at.ms() + 60_000 * result - now.ms() < 60_000
 
-pub fn Setup.moment_of(self, minute: Int) -> Moment { @serves_at + 1m * minute }
+  (now.ms() - @serves_at.ms()).ceil_div(60_000)
+}
 
-pub fn Setup.opens_at(self) -> Moment { @moment_of(-@kitchen.minutes_open) }
+pub fn Setup.moment_of(self, minute: Int) -> Moment {
+  claim result.ms() == @serves_at.ms() + 60_000 * minute
+
+  Moment.checked_from_ms(@serves_at.ms() + 60_000 * minute)
+    else panic("a meal is within five years")
+}
+
+fn Setup.opening_ms(self) -> Int { @serves_at.ms() - 60_000 * @kitchen.minutes_open }
 
 // What's kept of a bake that had gone in when its oven was removed.
 pub data Stranded { went_in: Moment, minutes: Int, minutes_had: Int }
@@ -77,16 +86,31 @@ pub fn Meal.was_due_out(self, bake: Bake, now: Moment) -> Bool {
 
 // How much longer a dish waits than its cook allows, whether it's in the plan or already baked.
 pub fn Meal.minutes_over(self, id: Int) -> Int {
+  claim result == @true_minutes_over(id)
+
   if @plan.get(id) is some(bake) { return bake.minutes_over }
   stranded = @stranded.get(id) else return 0
   if not stranded.is_baked() { return 0 }
-  @dishes[id].recipe.minutes_over(-@setup.minute_at(stranded.came_out()))
+  @dishes[id].recipe.minutes_over(-@setup.minute_at(stranded.went_in) - stranded.minutes)
+}
+
+// The same, from the dish's times and what its cook wrote.
+pub spec fn Meal.true_minutes_over(self, id: Int) -> Int {
+  recipe = @dishes.get(id)?.recipe else return 0
+  allowed = recipe.rest_minutes + recipe.keeps.minutes
+  if @plan.get(id) is some(bake) { return max(0, -bake.comes_out - allowed) }
+  it = @stranded.get(id) else return 0
+  if it.minutes_had != it.minutes { return 0 }
+  max(0, (@setup.serves_at.ms() - it.went_in.ms()).floor_div(60_000) - it.minutes - allowed)
 }
 
 pub fn Meal.steps(self) -> List<Step> { timetable.steps(@setup.kitchen, @plan, past: @past) }
 
 // The dial steps that have fallen due by now.
 pub fn Meal.past_at(self, now: Moment) -> Past {
+  claim changes.saves_due_turns(self, now, @setup, result)
+  claim every id, _ in result.turns { @setup.kitchen.ovens.has(id) }
+
   minute = @setup.minute_at(now)
   var turns = Map<Int, List<Step>>()
   for id, _ in @setup.kitchen.ovens {
@@ -102,7 +126,11 @@ pub fn Meal.with_setup(self, setup: Setup, now: Moment) -> Meal {
   claim if succeeds { changes.plans_ahead(self, result, now) }
   claim if succeeds { changes.keeps_started_dishes(self, result, now) }
   claim if succeeds { changes.bakes_once(self, result, now) }
-  claim if succeeds { changes.keeps_due_turns(self, result, now) }
+  claim if succeeds {
+    changes.is_restarted(self, result, now)
+      or changes.saves_due_turns(self, now, result.setup, result.past)
+  }
+
   claim if succeeds { changes.keeps_waits(self, result) }
 
   // The saved rules need this: a bake is only upset by its own oven, or by a late opening.
@@ -115,7 +143,7 @@ pub fn Meal.with_setup(self, setup: Setup, now: Moment) -> Meal {
   }
 
   // Moving the opening to the current minute, or later, says that nobody has begun.
-  if setup.opens_at() != @setup.opens_at() and now < setup.opens_at() + 1m {
+  if setup.opening_ms() != @setup.opening_ms() and now.ms() < setup.opening_ms() + 60_000 {
     return @replanned(setup, @dishes, Map(), @plan, Past {}, now)
   }
 
@@ -124,6 +152,10 @@ pub fn Meal.with_setup(self, setup: Setup, now: Moment) -> Meal {
   past = under_way.past_for_setup(self, setup, now)
   earlier = under_way.plan_for_setup(self, setup, past, now)
   under_way.check_opening(setup, past)
+  prove every id, it in earlier {
+    @plan.get(id) is some(was) and it.minutes_over <= was.minutes_over
+  }
+
   changed = @replanned(setup, @dishes, stranded, earlier, past, now)
 
   // So what was said of the bakes that had gone in is true of the new plan too.
@@ -139,7 +171,10 @@ pub fn Meal.with_dish(self, id: Int, dish: Dish, now: Moment) -> Meal {
   claim if succeeds { changes.plans_ahead(self, result, now) }
   claim if succeeds { changes.keeps_started_dishes(self, result, now) }
   claim if succeeds { changes.bakes_once(self, result, now) }
-  claim if succeeds { changes.keeps_due_turns(self, result, now) }
+  claim if succeeds {
+    changes.saves_due_turns(self, now, result.setup, result.past)
+  }
+
   claim if succeeds { changes.keeps_waits(self, result) }
 
   var dishes = copy @dishes, stranded = copy @stranded
@@ -160,7 +195,7 @@ pub fn Meal.with_dish(self, id: Int, dish: Dish, now: Moment) -> Meal {
 
 pub fn Meal.without_dish(self, id: Int, now: Moment) -> Meal {
   claim changes.keeps_started_dishes(self, result, now)
-  claim changes.keeps_due_turns(self, result, now)
+  claim changes.saves_due_turns(self, now, result.setup, result.past)
   claim changes.keeps_waits(self, result)
 
   var dishes = copy @dishes, stranded = copy @stranded

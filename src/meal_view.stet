@@ -110,17 +110,9 @@ spec fn shows_dishes(saved: Meal, shown: [ListedDish]) -> Bool {
         and it.recipe == dish.recipe
         and it.outcome.bake() == saved.plan.get(id)
         and is_true_outcome(saved, id, dish, it.outcome)
-        and it.minutes_over == max(0, minutes_waited(saved, id, dish) - dish.recipe.keeps.minutes)
+        and it.minutes_over == saved.true_minutes_over(id)
     )
   }
-}
-
-// From when the dish has rested until the meal.
-spec fn minutes_waited(saved: Meal, id: Int, dish: Dish) -> Int {
-  if saved.plan.get(id) is some(bake) { return -bake.comes_out - dish.recipe.rest_minutes }
-  it = saved.stranded.get(id) else return 0
-  if it.minutes_had != it.minutes { return 0 }
-  -saved.setup.minute_at(it.came_out()) - dish.recipe.rest_minutes
 }
 
 spec fn is_true_outcome(saved: Meal, id: Int, dish: Dish, outcome: Outcome) -> Bool {

@@ -3,10 +3,13 @@
 import calls { CallError }
 import ../share/kitchen { Kitchen, MinutesOpen }
 import ../share/plan { Bake, Plan }
+import ./changes
 import ./details
 import ./meal { Meal, Setup }
 import ./planner/soundness
 import ./same_steps
+
+part proofs/running_late
 
 const meal_not_later = `The meal is already at {time}. Give a later time on the same day.`
 const dish_not_later = `{dish} already goes in at {time}. Give a later time on the same day.`
@@ -14,15 +17,48 @@ const was_due_out = `{dish} was due out at {time}, so it can't be given a later 
 const not_hot = `The oven won't be hot for {dish} until {time}.`
 
 pub fn with_late_meal(saved: Meal, serves_at: Moment, now: Moment) -> Meal {
-  if serves_at <= saved.setup.serves_at {
+  claim if succeeds { is_put_back(saved, result, now) }
+  claim if succeeds {
+    minutes_put_back(saved, result) > 0 and is_minute_of(result, 0, serves_at)
+  }
+
+  claim if succeeds {
+    every id, bake in saved.plan {
+      minutes_later(saved, result, id)
+        == if saved.has_gone_in(bake, now) { 0 } else { minutes_put_back(saved, result) }
+    }
+  }
+
+  minutes = saved.setup.minute_at(serves_at)
+  if minutes <= 0 {
     fail calls.invalid(meal_not_later, field: "time")
       .with_value("time", details.hall_time(saved.setup, saved.setup.serves_at))
   }
 
-  delayed(saved, saved.setup.minute_at(serves_at), Map(), now)
+  delayed(saved, minutes, Map(), now)
 }
 
 pub fn with_late_dish(saved: Meal, id: Int, time: Moment, now: Moment) -> Meal {
+  claim if succeeds { is_put_back(saved, result, now) }
+  claim if succeeds {
+    minutes_later(saved, result, id) > 0
+      and result.plan.get(id) is some(it)
+      and is_minute_of(result, it.goes_in, time)
+  }
+
+  claim if succeeds {
+    saved.plan.get(id) is some(late)
+      and not saved.was_due_out(late, now)
+      and every other, it in saved.plan {
+        other == id
+          or if saved.has_gone_in(it, now) {
+            minutes_later(saved, result, other) == 0
+          } else {
+            minutes_later(saved, result, other) >= minutes_put_back(saved, result)
+          }
+      }
+  }
+
   bake = saved.plan.get(id) else fail calls.invalid("That dish isn't in the plan.")
   (present, goes_in) = (saved.setup.minute_at(now), saved.setup.minute_at(time))
   if saved.was_due_out(bake, now) { fail refusal(saved, was_due_out, id, bake.comes_out) }
@@ -36,6 +72,8 @@ pub fn with_late_dish(saved: Meal, id: Int, time: Moment, now: Moment) -> Meal {
   pushed = pushed_by(saved, id, goes_in - bake.goes_in, now)
   var minutes = 0
   for other_id, later_by in pushed {
+    invariant 0 <= minutes <= goes_in - bake.goes_in
+
     rested_at =
       saved.plan[other_id].comes_out + later_by + saved.dishes[other_id].recipe.rest_minutes
     minutes = max(minutes, rested_at)
@@ -48,6 +86,10 @@ pub fn with_late_dish(saved: Meal, id: Int, time: Moment, now: Moment) -> Meal {
 // with the meal needs no more than this, since the meal is never later by more than that dish is.
 fn pushed_by(saved: Meal, late_id: Int, minutes: Int, now: Moment) -> Map<Int, Int> {
   claim result.get(late_id) == minutes
+  claim if minutes > 0 {
+    every _, later_by in result { later_by <= minutes }
+  }
+
   claim every id, _ in result {
     id == late_id or (saved.plan.get(id) is some(it) and not saved.has_gone_in(it, now))
   }
@@ -55,10 +97,19 @@ fn pushed_by(saved: Meal, late_id: Int, minutes: Int, now: Moment) -> Map<Int, I
   var pushed = Map<Int, Int>()
   pushed[late_id] = minutes
   for id in saved.plan.keys().sorted_by(it => saved.plan[it].goes_in) {
+    invariant pushed.get(late_id) == minutes
+    invariant every other, it in pushed {
+      (minutes <= 0 or it <= minutes)
+        and (other == late_id
+          or (saved.plan.get(other) is some(bake) and not saved.has_gone_in(bake, now)))
+    }
+
     bake = saved.plan[id]
     if id == late_id or saved.has_gone_in(bake, now) { continue }
     var later_by = 0
     for first_id, first_later_by in pushed {
+      invariant minutes <= 0 or later_by <= minutes
+
       slack = slack_between(saved.setup.kitchen, saved.plan[first_id], bake) else continue
       later_by = max(later_by, first_later_by - slack)
     }
@@ -71,7 +122,13 @@ fn pushed_by(saved: Meal, late_id: Int, minutes: Int, now: Moment) -> Map<Int, I
 
 // How much later `first` can be before `next` has to move, or none if it never has to.
 fn slack_between(kitchen: Kitchen, first: Bake, next: Bake) -> Int? {
-  if first.oven_id != next.oven_id or next.goes_in < first.goes_in { return none }
+  claim if result is some(slack)
+      and soundness.get_along(kitchen, first, next)
+      and next.goes_in < next.comes_out {
+    slack >= 0
+  }
+
+  if first.oven_id != next.oven_id or next.goes_in <= first.goes_in { return none }
   gap = next.goes_in - first.comes_out
   if first.temperature != next.temperature {
     return gap - kitchen.ovens[next.oven_id].change_minutes
@@ -86,9 +143,32 @@ fn slack_between(kitchen: Kitchen, first: Bake, next: Bake) -> Int? {
 
 // Puts the meal back by this many minutes, and each dish in `pushed` by at least its own.
 fn delayed(saved: Meal, minutes: Int, pushed: Map<Int, Int>, now: Moment) -> Meal {
+  proved require minutes >= 0
+  claim if succeeds {
+    is_put_back(saved, result, now) and minutes_put_back(saved, result) == minutes
+  }
+
+  claim if succeeds {
+    every id, bake in saved.plan {
+      minutes_later(saved, result, id)
+        == max(if saved.has_gone_in(bake, now) { 0 } else { minutes }, pushed.get(id) else 0)
+    }
+  }
+
   setup = served_later(saved.setup, minutes)
   var plan = Plan()
   for id, bake in saved.plan {
+    invariant plan.keys() + _rest.keys() == saved.plan.keys()
+    invariant every other, _ in plan { not _rest.has(other) }
+    invariant every other, was in saved.plan {
+      _rest.has(other)
+        or (plan.get(other) is some(it)
+          and (it.oven_id, it.spot, it.temperature) == (was.oven_id, was.spot, was.temperature)
+          and it.comes_out - it.goes_in == was.comes_out - was.goes_in
+          and it.goes_in + minutes - was.goes_in
+            == max(if saved.has_gone_in(was, now) { 0 } else { minutes }, pushed.get(other) else 0))
+    }
+
     with_meal = if saved.has_gone_in(bake, now) { 0 } else { minutes }
     later_by = max(with_meal, pushed.get(id) else 0)
     moved = bake.moved_by(later_by - minutes) else panic("it's still within the kitchen's hours")
@@ -96,11 +176,14 @@ fn delayed(saved: Meal, minutes: Int, pushed: Map<Int, Int>, now: Moment) -> Mea
     plan[id] = Bake { ..moved, minutes_over }
   }
 
+  due = saved.past_at(now)
+  past = due.for_delay(minutes)
+  proof changes.due_turns_keep_their_clock_times(saved, now, due, minutes, setup, past)
   changed = Meal {
     ..saved,
     setup,
     plan,
-    past: saved.past_at(now).for_delay(minutes),
+    past,
     revision: saved.revision + 1,
     fixed_for: saved.fixed_for else saved.setup.serves_at,
   }

@@ -1,12 +1,17 @@
 // Which of a timetable's steps are still there after a delay. A tick is saved by its step's
 // position, which the delay may change.
 import ../share/timetable { Step }
+import ./changes
 import ./meal { Meal }
 
 // `due_at` is none for a step that isn't due yet. `dishes` are those that a turn of a dial is for.
 data Job { step: Step, due_at: Moment?, dishes: List<Int> }
 
 pub fn carried_ticks(before: Meal, after: Meal, now: Moment) -> Map<Int, Text> {
+  claim if before.steps() returns old_steps and after.steps() returns steps {
+    changes.are_old_ticks(before.ticks, old_steps, result, steps)
+  }
+
   (old_jobs, new_jobs) = (jobs(before, now), jobs(after, now))
   var ticks = Map<Int, Text>()
   for position, user_id in before.ticks {
@@ -25,7 +30,7 @@ fn jobs(saved: Meal, now: Moment) -> List<Job> {
     time = saved.setup.moment_of(step.minute)
     Job {
       step,
-      due_at: if time < now { time } else { none },
+      due_at: if step.minute < saved.setup.minute_at(now) { time } else { none },
       dishes: baked_for(saved, steps, step),
     }
   })

@@ -4,6 +4,7 @@ import calls { CallError }
 import ../share/dish { Dish, Recipe }
 import ../share/past { Past }
 import ../share/plan { Bake, Plan }
+import ./changes
 import ./details
 import ./meal { Meal, Setup, Stranded }
 import ./planner/search { still_stands }
@@ -56,8 +57,12 @@ fn no_further_over(bake: Bake, recipe: Recipe) -> Bake {
 
 // The dial steps that were due, at their clock times, apart from those of an oven that's removed.
 pub fn past_for_setup(saved: Meal, setup: Setup, now: Moment) -> Past {
-  var past = saved.past_at(now).for_delay(minutes_between(saved.setup.serves_at, setup.serves_at))
+  claim result.minute == setup.minute_at(now) and changes.saves_due_turns(saved, now, setup, result)
+
+  (due, delay) = (saved.past_at(now), minutes_between(saved.setup.serves_at, setup.serves_at))
+  var past = due.for_delay(delay)
   past.turns.retain((id, _) => setup.kitchen.ovens.has(id))
+  proof changes.due_turns_keep_their_clock_times(saved, now, due, delay, setup, past)
   past
 }
 
@@ -73,6 +78,12 @@ pub fn check_opening(setup: Setup, past: Past) {
 pub fn plan_for_setup(saved: Meal, setup: Setup, past: Past, now: Moment) -> Plan {
   proved require past.minute == setup.minute_at(now)
   claim if succeeds { holds_all(saved, setup, now, result) }
+  claim if succeeds {
+    every id, it in result {
+      saved.plan.get(id) is some(was) and it.minutes_over <= was.minutes_over
+    }
+  }
+
   claim if succeeds {
     every id, it in result {
       it.goes_in >= setup.minute_at(now)

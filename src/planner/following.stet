@@ -80,6 +80,7 @@ pub proof fn a_dish_is_baked_as_its_cook_said(
   bake = plan[id]
   oven = kitchen.ovens[bake.oven_id]
   turns = turns_of(steps, bake.oven_id)
+  prove steps[put].minute == bake.goes_in and steps[out].minute == bake.comes_out
   prove every j in 0..turns.size {
     every i in 0..j { turns[i].minute < turns[j].minute }
   }
@@ -96,6 +97,12 @@ pub proof fn a_dish_is_baked_as_its_cook_said(
       }
     }
   }
+
+  prove steps[..out].last_where(it => is_at_the_dial(it, bake.oven_id)) is some(turn)
+    and timetable_rules.sets_heat_for(past, oven, bake, turn)
+  prove dishes[id].recipe.settings.any(
+    it => it.temperature == bake.temperature and it.minutes == bake.comes_out - bake.goes_in
+  )
 }
 
 // If one dish goes in while the list has another still inside, then the plan has both in at that
