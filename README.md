@@ -1,6 +1,6 @@
 # Community Ovens
 
-An oven planner for a shared hall kitchen. A steward lists the ovens and sets the serving time. Each cook enters a dish's pan, and the temperatures that it can take with a time for each. The app groups the dishes that can share a heat, works backward from the meal, and writes the timetable: what goes in and where on the rack, what comes out, and when to turn each dial. It names any dish that doesn't fit, and says what would help. Once the steward fixes the plan, the cooks follow it on their phones and tick off its steps, or print it. If something changes on the day, dishes that have gone in keep their times.
+An oven planner for a shared hall kitchen. A steward lists the ovens and sets the serving time. Each cook enters a dish's pan, and the temperatures that it can take with a time for each. The app groups the dishes that can share a heat, works backward from the meal, and writes the timetable: what goes in and where on the rack, what comes out, and when to turn each dial. It names any dish that doesn't fit, and says what would help. Once the steward fixes the plan, the cooks follow it on their phones and tick off its steps, or print it. If a dish or the meal runs late, a steward gives its new time on the timetable, sees what would move, and agrees, while the plan stays fixed. Whatever else changes on the day, dishes that have gone in keep their times, and so do the dial steps that were due.
 
 ## Starting it
 It's written in Stet. Its tests and `stet run --watch` need Node 22.15 or later.
@@ -21,37 +21,43 @@ Of every plan that the planner makes (src/planner/promises.stet):
 - A dish bakes only at a temperature that its cook listed, for the time that goes with it, in an oven that gets that hot. One that's set aside isn't baked.
 - Each pan is given room of its own shape. None hangs off its rack, and no two are in the same place at once. Nothing is on the rack above a tall dish.
 - Dishes that are in an oven together share its temperature, and one that bakes alone has no company.
-- There's time to preheat after the kitchen opens, and to change the heat between dishes. Each dish is out in time to rest, and waits no longer than its cook allows.
+- There's time to preheat after the kitchen opens, and to change the heat between dishes. Each dish is out in time to rest, and waits no longer than its cook allows, plus any minutes that a steward agreed to in a delay. The planner adds none.
 - Until the kitchen opens, a dish is only left out if the plan has no gap for it: no oven, temperature, time and spot where it could bake without moving another dish (src/planner/search.stet).
 
-Of every such plan's timetable (share/timetable_rules.stet and src/planner/following.stet):
+Of every saved meal's timetable (share/timetable_rules.stet and src/planner/following.stet):
 - Each planned dish goes in once and comes out once, at the plan's times and in its oven. No other dish is moved.
-- Before a dish goes in, the dial is set to its temperature and the oven has had time to get there. The dial isn't touched again until the dish is out.
-- A cold oven is preheated, no dial is set above its oven's top heat, and no oven is left on. One that's switched off stays off for at least 30 minutes.
+- The dial steps that were due at the last change are all there, and no other is at a time that had passed.
+- Before a dish goes in, the dial is set to its temperature, and it isn't touched again until the dish is out. For each dish that was still to go in at the last change, the oven has had time to get there.
+- A cold oven is preheated, no step that was still to come sets a dial above its oven's top heat, and no oven is left on. One that's switched off stays off for at least 30 minutes.
 - The steps are in order, between the kitchen's opening and the meal. No pan goes where another has yet to come out.
 
 Of what the server sends to a meal's screens (src/meal_view.stet):
 - The steps are such a timetable of the saved plan, each with its own tick. The ovens, the serving time and the revision are the saved ones.
-- Every dish is listed once, as the plan bakes it, as already baked, or as left out.
+- Every dish is listed once, as the plan bakes it, as already baked, or as left out, with the true minutes by which it waits too long.
 - A dish is only called too big, too tall, too hot or too long if that's so, and then no plan could bake it. One that has "no room" could be baked in an empty kitchen, starting when it opens.
 
 Of every change that the server can save (src/state.stet):
 - Only its cook adds, changes or withdraws a dish, unless a steward deletes the whole meal. A dish is saved just as its cook sent it.
-- Only a steward adds, sets up or deletes a meal, sets a dish aside, or fixes or reopens a plan. A meal's measures and time zone never change.
-- While a plan is fixed, its dishes, ovens and times don't change, and the meal can't be deleted until it's served. An empty plan can't be fixed.
+- Only a steward adds, sets up or deletes a meal, sets a dish aside, or fixes, delays or reopens a plan. A meal's measures and time zone never change.
+- While a plan is fixed, only a delay changes it, and the meal can't be deleted until it's served. An empty plan can't be fixed.
+- A delay comes before the serving time, and only makes times later. The opening, the ovens and the dishes stay. Each planned dish keeps its oven, spot, temperature and whole baking time, and one that was left out stays out.
+- A late dish or meal gets the time that was given. The other dishes that have gone in stay, and the rest move at least as far as the meal (src/running_late.stet).
+- A delay is only saved if the request has its serving time, each dish that moves and each that would wait too long (src/delays.stet). No change to an open plan puts a planned dish further over its wait.
+- Each change keeps the dial steps that were due, at their clock times, unless their oven is removed or the opening is moved to the current minute or later.
 - Once the serving time has passed, a meal's dishes don't change, and it isn't fixed or reopened.
-- A dish that has a place keeps one, unless that dish or its own oven changes, or its bake, moved with the meal, would need preheating before the kitchen opens. Bringing the meal forward on the day can also cost it that, but only if the bake would then start in the past, clash with one that has gone in, or find its oven empty with no time to stay off for 30 minutes after its last dish and then preheat.
+- A dish that has a place keeps one, unless that dish or its own oven changes, or its bake, moved with the meal, would need preheating before the kitchen opens. Bringing the meal forward on the day can also cost it that, but only if the bake would then start in the past, clash with one that has gone in, or come before its oven could be ready. One that's on has to reach its heat and perhaps change it, and one that's off has to stay off for 30 minutes and then preheat.
 - A cook's change only costs their dish its place if the request says that they agreed (src/dishes.stet).
-- No dish is given a clock time that has passed.
-- A dish that has gone in keeps its oven, spot, temperature and clock times, unless its oven is removed or someone starts again. To start again is to withdraw it, set it aside, or move the opening to the current minute or later.
+- No dish is given a clock time that has passed, apart from a late one that had gone in.
+- A dish that has gone in keeps its oven, spot, temperature and clock times, unless its oven is removed, someone starts again, or it's the one late dish of a delay and isn't yet due out. To start again is to withdraw it, set it aside, or move the opening to the current minute or later.
 - If its oven is removed, such a dish gets no other bake until someone starts again, or its cook changes its temperatures or baking times.
-- Only a steward, or a cook with a dish in the meal, ticks off its steps. A tick has the name of whoever made it first.
+- Only a steward, or a cook with a dish in the meal, ticks off its steps. A tick has the name of whoever made it first. After a delay, each tick is one that was there, on the same chore at the same oven.
 - Each change to a meal's setup, dishes or plan is a new revision. Fixing a plan, reopening it, ticking a step and deleting a meal only succeed on the revision that the page sent.
 
 The proofs stop at the server's reply, and say nothing of a call that panics. They take Stet's own libraries on trust, such as its store and its sign-in. The rules about changes don't cover rows that another release saved.
 
 ## What's checked as it runs
 - That a meal's plan is sound, that it has no dish that's listed as already baked or cut short, and that only a fixed plan has ticks, whenever a meal is made or read back.
+- At the same times, that the saved dial steps gave each dish that had gone in its heat, and leave time to heat its oven for each of the others. The timetable's proofs start from that, so a change that broke it would fail, and save nothing.
 - The rules about changes that are in `State.rules`, once more at each save. That's all of those above, but for what a request sent.
 - That only a steward sets someone else's name. That one isn't proved.
 
@@ -61,10 +67,11 @@ The proofs stop at the server's reply, and say nothing of a call that panics. Th
   - When a finished plan's dishes are added to a new meal in another order, some are left out in 2 of 30 meals that began with 12 dishes, and 6 of 30 that began with 20.
   - Of 320 pans that exactly fill the racks of two ovens, it leaves out 8.
 - **That a valid request is accepted.** A server that refused everything would pass the proofs about changes. Random requests are compared with a plain model of NOTES.md.
+- **That a delay moves things no further than it must,** keeps the order of dishes that can't share, and loses no tick from a step that's still there. Delays on 200 drawn days are compared with a slow model, and cooks then follow them. Which delays are refused, and the time that a meal is said to be put back from, are only tested too.
 - **All that the screens show,** including the wording and the clock time of each step, when to move a rack, the chart of the ovens' heats, and which revision the page sends.
-- That an oven isn't on for longer than it needs to be, which of several sound plans is chosen, and the advice for a dish that's left out.
-- That once the kitchen is open, a dish gets a place if there's still time for it. That a change then leaves time to heat an oven, and doesn't alter a turn of a dial that was already due. That a dish which moves with the meal finds its oven hot, for which cooks follow 150 drawn days in a model kitchen, and that it keeps its place if an empty oven is still on for it.
-- Which dish and time a refusal names, how many minutes a dish had when its oven was removed, and that one that's already baked doesn't wait too long. That the page asks a cook before it sends their agreement.
+- That an oven isn't on for longer than it needs to be, or goes off at once when it's no longer needed. Also which of several sound plans is chosen, and the advice for a dish that's left out.
+- That once the kitchen is open, a dish gets a place if there's still time for it. That a change then passes the check on its dial steps, for which cooks follow 300 drawn days in a model kitchen.
+- Which dish and time a refusal names, how many minutes a dish had when its oven was removed, and that no change to an open plan puts one that's already baked further over its wait. That the page asks a cook or a steward before it sends their agreement.
 - Dates, time zones and clock changes, the limits on ovens and dishes, and how quickly the largest meal is planned. That's about 0.2 s for a change, and up to a second if one rack holds fifty tiny pans.
 - That a visitor sees nothing, and that only stewards see email addresses.
 - Screens that are out of date, people acting at once, lost replies and restarts.

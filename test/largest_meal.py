@@ -62,6 +62,23 @@ def drawn_recipe(dice):
         "bakes_alone": dice.random() < 0.1}
 
 
+def run_late(steward, meal, shown):
+    """Fixes the plan and ticks every step. Then its first dish is late, and so is the meal."""
+    steward("fixing/fix", id=meal, revision=shown["revision"])
+    for it in shown["steps"]:
+        step = {"meal_id": meal, "revision": shown["revision"], "position": it["position"]}
+        steward("ticks/set", step=step, is_done=True)
+
+    first = next(it["step"]["chore"] for it in shown["steps"] if "put_in" in it["step"]["chore"])
+    for delay in [{"dish_id": first["put_in"], "time": "18:00"}, {"time": "23:59"}]:
+        seen = steward("delays/effect", meal_id=meal, delay=delay)
+        steward("delays/agree", meal_id=meal, delay=delay, seen=seen)
+
+    moves = [
+        it for it in steward("meal_view/of", id=meal)["steps"] if "put_in" in it["step"]["chore"]]
+    assert len(moves) == len(seen["moved"]) and all(it["done_by"] for it in moves)
+
+
 def fill_a_meal(steward, cooks, racks, opens):
     """Returns how many of its 60 dishes have a place, once one of its 8 ovens has broken."""
     details = {
@@ -85,6 +102,7 @@ def fill_a_meal(steward, cooks, racks, opens):
     steward("ovens/remove", meal_id=meal, id=broken["id"], seen=broken["oven"])
     shown = steward("meal_view/of", id=meal)
     assert len(shown["dishes"]) == 60
+    run_late(steward, meal, shown)
     return sum("baked" in dish["outcome"] for dish in shown["dishes"])
 
 
@@ -103,7 +121,9 @@ try:
         placed = fill_a_meal(steward, cooks, racks, opens)
         assert least_placed <= placed, f"only {placed} dishes have a place"
 
-    for route in ["dishes/add", "dishes/update", "meals/update", "ovens/remove", "meal_view/of"]:
+    for route in [
+            "dishes/add", "dishes/update", "meals/update", "ovens/remove", "meal_view/of",
+            "ticks/set", "delays/effect", "delays/agree"]:
         print(f"{route} took up to {slowest[route]:.2f} s")
         assert slowest[route] < MOST_SECONDS
 finally:
