@@ -6,6 +6,7 @@ import time
 import server/scenarios { TestClient, kill, start, wait }
 import ../share/dish { Pan, Recipe }
 import ./account { joined, signed_in }
+import ./delays { late_meal, put_back }
 import ./details { Details }
 import ./dishes
 import ./fixing
@@ -27,6 +28,7 @@ type Action =
   | bring_back
   | move
   | fix
+  | delay
   | reopen
   | tick
   | untick
@@ -68,6 +70,7 @@ fn Model.allows(self, who: Int, action: Action, dish: ModelDish?) -> Bool {
     :set_aside | :bring_back => is_steward and is_open and dish is not none
     :move => is_steward and not @is_fixed
     :fix => is_steward and is_open and @dishes.any(it => not it.is_set_aside)
+    :delay => is_steward and @is_fixed and not @is_served
     :reopen => is_steward and not @is_served
     :tick | :untick => @is_fixed and (is_steward or @dishes.any(it => it.cook == who))
     :delete => is_steward and (@is_served or not @is_fixed)
@@ -111,6 +114,11 @@ fn Model.act(edit self, client: TestClient, who: Int, action: Action, at: Int, e
       client.send(Server.fixing.fix(@id, Seen.of(step.revision)))
       @is_fixed = true
     }
+    :delay => {
+      later = helpers.clock_of(shown(client, @id).serves_at + 1m * (1 + dice.below(9)))
+      _ = put_back(client, @id, late_meal(later))
+      @details.serves = late_meal(later).time
+    }
     :reopen => {
       client.send(Server.fixing.reopen(@id, Seen.of(step.revision)))
       @is_fixed = false
@@ -139,6 +147,7 @@ fn Model.check(self, who: Int, seen: MealView) {
     == @dishes.map(it => (it.id, names[it.cook], it.cook == who, it.recipe, not it.is_set_aside))
   expect seen.steps.all(it => it.done_by == @ticks.get(it.position).map(i => names[i]))
   expect seen.may_manage == (who == 0) and seen.may_set_up == @allows(who, :move, none)
+  expect seen.may_delay == @allows(who, :delay, none)
   expect seen.may_tick == @allows(who, :tick, none)
   expect (seen.why_closed is none) == (not @is_fixed and not @is_served)
 }
