@@ -278,6 +278,7 @@ fn choose_to_lift(so_far: Progress, plan: Plan, edit dice: Rng) -> List<Int> {
 
   var ids = plan.keys().filter(id => not so_far.has_started(plan[id]))
   dice.shuffle(edit ids)
+  prove every id in ids { plan.get(id) is some(bake) and not so_far.has_started(bake) }
   first = plan[ids.first() else return []]
   var lifted = List<Int>()
   if dice.below(2) == 0 {
@@ -288,6 +289,8 @@ fn choose_to_lift(so_far: Progress, plan: Plan, edit dice: Rng) -> List<Int> {
   }
 
   for id in ids[..min(ids.size, 1 + dice.below(most_lifted))] {
+    invariant every it in lifted { ids.has(it) }
+
     if not lifted.has(id) { lifted.push(id) }
   }
 
