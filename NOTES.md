@@ -44,7 +44,7 @@ The timetable:
 - Each planned dish goes in once and comes out once, at the plan's times.
 - The dial is at a dish's temperature, with time to have got there, before it goes in, and stays there until it's out.
 - A dial step that was due never changes, unless its oven is removed or the opening is moved to the current minute or later. The steps to come follow on from it.
-- Whatever changes, cooks who do each step as it falls due put every dish into an oven that's at its heat, and leave none of the meal's ovens on. One that's on, and is no longer needed, gets a step to switch it off at once.
+- Whatever changes, cooks who do each step as it falls due put every dish into an oven that's at its heat, and leave none of the meal's ovens on. One that's on, and is no longer needed, gets a step to switch it off at once. Starting the day again takes every oven to be cold.
 
 ## Other rules
 - Anyone with an email address may join.
