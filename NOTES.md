@@ -1,8 +1,7 @@
 # Notes
 
 ## Open questions
-- **Should starting the day again tell cooks to switch off the ovens that were on?** Moving the opening to the current minute or later means that nobody has begun, so every oven counts as cold, and one that the new plan doesn't use has no step. The form that moves the opening says to switch them off.
-- **Should the opening be able to move past a dial step that was due, and still be in the past?** It's refused, since that step never changes and nothing starts before the kitchen opens.
+- **Should a dish be offered for a meal that's in the other measures?** It isn't, and a request for it is refused. Nothing is converted, so its 200 °F would be baked at 200 °C, which its cook never listed, and its 13-inch pan would get 13 cm of rack. The cook types it in once for each kind of measures.
 
 ## Rules that always hold
 Who may see and do what:
@@ -10,6 +9,8 @@ Who may see and do what:
 - A cook sees every meal, with its ovens, dishes, plan and cooks' names. Only stewards see email addresses. Nothing else is secret, so no table is private.
 - Only a steward adds or deletes a meal, sets its times, lists its ovens, sets a dish aside, or fixes, delays or reopens its plan. An admin is a steward who also gives out roles. Stewards can bring dishes too.
 - Only its cook adds, changes or withdraws a dish. A steward can only set it aside, or delete the whole meal.
+- A cook is only offered their own dishes, and can bring no other again. That goes for a steward too.
+- A dish that's brought again is separate from the one that it came from. Adding, changing or removing one never changes the other, or the other's meal.
 - While a plan is fixed, its dishes and ovens don't change, and only a delay changes its times. A fixed meal can't be deleted until it's reopened or served.
 - A steward fixes or reopens only the plan that they were looking at.
 - Only a steward or a cook with a dish in the meal ticks off its steps, and only once the plan is fixed. A tick has the name of whoever made it, and a step that's ticked twice keeps the first name.
@@ -43,8 +44,8 @@ A delay:
 The timetable:
 - Each planned dish goes in once and comes out once, at the plan's times.
 - The dial is at a dish's temperature, with time to have got there, before it goes in, and stays there until it's out.
-- A dial step that was due never changes, unless its oven is removed or the opening is moved to the current minute or later. The steps to come follow on from it.
-- Whatever changes, cooks who do each step as it falls due put every dish into an oven that's at its heat, and leave none of the meal's ovens on. One that's on, and is no longer needed, gets a step to switch it off at once. Starting the day again takes every oven to be cold.
+- A dial step that was due never changes, unless its oven is removed or the opening is moved to the current minute or later. The steps to come follow on from it. So the opening can't move past such a step and stay in the past.
+- Whatever changes, cooks who do each step as it falls due put every dish into an oven that's at its heat, and leave none of the meal's ovens on. One that's on, and is no longer needed, gets a step to switch it off at once. Starting the day again takes every oven to be cold, and the form that moves the opening says to switch them off.
 
 ## Other rules
 - Anyone with an email address may join.
@@ -56,6 +57,9 @@ The timetable:
 - A dish that has gone in can't change its pan, and can only be made to bake alone if the plan gives it no company.
 - A dish that's listed as already baked still has to rest and not wait too long, whether the meal moves or its cook changes those. One that was cut short doesn't. Putting a dish's temperatures in another order doesn't count as changing them.
 - A meal has up to 8 ovens, each with a name of its own, and up to 60 dishes, not counting those set aside. A cook brings up to 12, each with one to six different temperatures.
+- Above the form for adding a dish, a cook is offered up to 20 of their dishes from other meals in the same measures, served or still to come. That takes in any that were left out or set aside. The latest meal comes first, by serving time, or the newer of two at the same time. A meal's dishes are in the order that they were added.
+- A name is offered once, and not if the cook has a dish of that name in this meal, even one that's set aside. Names are compared without their case, or any spaces around them.
+- "Bring it again" adds all that the cook entered for that dish, as a new dish that isn't set aside. It's refused, with the reason, whenever the form would be. So it is if the dish has changed or gone since it was shown, or the cook now has one of that name in this meal.
 - A meal is in °C and cm, or in °F and inches. That's chosen when it's added, and nothing is converted.
 - Its times are by the time zone of the device that added it. The kitchen opens on the day of the meal, which is at most five years ahead.
 - A new meal can start with the ovens of the newest one that has the same measures.
