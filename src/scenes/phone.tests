@@ -1,7 +1,7 @@
 import test_tabs { css }
 import server/scenarios
 import /share/dish { Recipe }
-import ../helpers { bring, busy_feast, fix_plan, pie }
+import ../helpers { Supper, bring, busy_feast, busy_supper, fix_plan, pie }
 import ../main { play }
 
 with scenarios, test_tabs
@@ -27,5 +27,28 @@ test "every screen of a busy meal fits on a phone, even with a long name in it" 
     expect not tab.overflows_horizontally(css("dialog"))
     tab.click("See what changes")
     expect tab.is_visible("Agree") and not tab.overflows_horizontally(css("dialog"))
+  })
+}
+
+test "the times of the dishes that a delay would move stay in one column, beside their names" {
+  set_time_limit(120s)
+  play(() => {
+    Supper { id, steward, ann, .. } = busy_supper()
+    for name in ["Sage and onion stuffing", "Tomatoes stuffed with rice, herbs and pine nuts"] {
+      _ = bring(ann, id, Recipe { ..pie(), name })
+    }
+
+    fix_plan(steward, id)
+    tab = steward.open_tab("/meals/{id}/timetable")
+    tab.resize(360, 740)
+    tab.click("Put the meal back")
+    tab.type("New serving time", "18:30")
+    tab.click("See what changes")
+    (names, times) = (tab.bounding_boxes(css(".effect b")), tab.bounding_boxes(css(".effect span")))
+    expect times.size == 5
+    for i, it in times {
+      expect (it.x + it.width - times[0].x - times[0].width).abs() < 1.0
+      expect it.x >= names[i].x + names[i].width
+    }
   })
 }
