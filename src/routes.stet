@@ -8,6 +8,7 @@ import ./dishes
 import ./fixing
 import ./meal_view
 import ./meals
+import ./offers
 import ./ovens
 import ./people
 import ./reset
@@ -29,6 +30,7 @@ pub fn add(edit router: backend.Router) {
   fixing.add_routes(edit router)
   meal_view.add_routes(edit router)
   meals.add_routes(edit router)
+  offers.add_routes(edit router)
   ovens.add_routes(edit router)
   people.add_routes(edit router)
   reset.add_routes(edit router)
