@@ -2,7 +2,8 @@
 // user themselves. An export that takes `Staff` is only for stewards and admins.
 import calls
 import server/backend { Staff, Tx, User }
-import ../share/dish { Dish }
+import ../share/dish { Dish, Recipe }
+import ../share/measures { Measures }
 import ./meal { Meal }
 import ./roles { Role }
 import ./state { State }
@@ -95,6 +96,19 @@ pub fn own_dish(saved: Meal, user_id: Str, id: Int) -> Dish {
   found = any_dish(saved, id)
   if not is_own(found, user_id) { fail calls.forbidden("Only its cook can change a dish.") }
   found
+}
+
+// The recipe comes with the measures that it's in. Its meal may be at any stage.
+pub fn recipe_to_bring_again(db: State, tx: Tx, meal_id: Str, id: Int) -> (Recipe, Measures) {
+  saved = db.meals.get(meal_id) else fail calls.not_found(
+    "That dish has gone, since the meal that it was for has been deleted."
+  )
+  found = any_dish(saved, id)
+  if not is_own(found, tx.user_id) {
+    fail calls.forbidden("Only its cook can bring a dish again.")
+  }
+
+  (found.recipe, saved.setup.measures)
 }
 
 fn saved_meal(db: State, id: Str) -> Meal {

@@ -8,6 +8,7 @@ import ./dishes
 import ./helpers { add_supper, bring, fix_plan, oven, pie, recipe, shown, supper }
 import ./main { play }
 import ./meals
+import ./offers { Source, first_offer, take_up }
 import ./ovens
 import ./people { invited }
 import ./reset
@@ -23,6 +24,7 @@ test "each route keeps users apart" with scenarios {
     :shared("/_calls/meals/list"),
     :shared("/_calls/meal_view/of"),
     :shared("/_calls/dishes/add"),
+    :shared_input("POST /_calls/offers/bring_again", "to_meal_id"),  // Anyone cooks for any meal.
     :shared_input("POST /_calls/ticks/set", "position"),  // Every timetable counts from 0.
   ])
 }
@@ -67,6 +69,8 @@ test "a meal doesn't give away its cooks' email addresses" with scenarios {
       // Ann's is the first dish of the open meal, after its oven.
       _ = bo.post_call(Server.dishes.update(open_id, 2, Edit.of(pie(), pie())))
       _ = bo.post_call(Server.dishes.withdraw(open_id, 2, Seen.of(pie())))
+      anns = Source { meal_id: open_id, dish_id: 2 }
+      _ = bo.post_call(Server.offers.bring_again(open_id, anns, Seen.of(pie())))
       _ = bo.post_call(Server.ticks.set(first_step(bo, fixed_id), true))
       for outsider in [bo, anonymous()] { try_to_set_up(outsider, open_id) }
     },
@@ -115,6 +119,8 @@ fn set_up_users(name: Str) -> Customer {
   ((clerk, _), (leaver, leaver_id)) =
     (invited("clerk-{name}", :steward), invited("left-{name}", :steward))
   cook_for(user, add_supper(admin), name)
+  next_id = add_supper(admin)
+  _ = take_up(user, next_id, first_offer(user, next_id))
   run_a_meal(user, admin, name)
   Customer {
     people: [user],

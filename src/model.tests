@@ -10,10 +10,11 @@ import ./delays { late_meal, put_back }
 import ./details { Details }
 import ./dishes
 import ./fixing
-import ./helpers { oven, recipe, shown, supper }
+import ./helpers { add_meal, bring, oven, recipe, shown, supper }
 import ./main { play }
 import ./meal_view { MealView }
 import ./meals
+import ./offers { Source }
 import ./ovens
 import ./ticks { StepId }
 
@@ -22,6 +23,8 @@ const names: List<Text> = ["Admin", "ann", "bo"]
 
 type Action =
   | bring
+  | bring_again
+  | bring_anothers
   | rewrite
   | withdraw
   | set_aside
@@ -36,14 +39,25 @@ type Action =
 
 data ModelDish { id: Int, cook: Int, recipe: Recipe, is_set_aside: Bool = false }
 
-// Its oven has room for all of its dishes, so each is baked unless it's set aside.
+// Its oven has room for all of its dishes, so each is baked unless it's set aside. `sources`
+// has where each cook's scones are.
 data Model {
   id: Text,
+  sources: List<Source>,
   details: Details,
   dishes: List<ModelDish> = [],
   is_fixed: Bool = false,
   is_served: Bool = false,
   ticks: Map<Int, Int> = Map(),
+}
+
+// Each of the three has brought this to another meal.
+fn scones() -> Recipe {
+  recipe("Scones", [(180, 25)], pan: Pan { width: 5, depth: 5 })
+}
+
+fn Model.has_scones(self, who: Int) -> Bool {
+  @dishes.any(it => it.cook == who and it.recipe.name == "Scones")
 }
 
 fn details_for_tomorrow(edit dice: Rng) -> Details {
@@ -55,17 +69,19 @@ fn details_for_tomorrow(edit dice: Rng) -> Details {
   }
 }
 
-fn new_meal(steward: TestClient, edit dice: Rng) -> Model {
+fn new_meal(steward: TestClient, sources: [Source], edit dice: Rng) -> Model {
   details = details_for_tomorrow(edit dice)
   id = steward.send(Server.meals.add("UTC", :metric, false, details))
   steward.send(Server.ovens.add(id, oven()))
-  Model { id, details }
+  Model { id, sources, details }
 }
 
 fn Model.allows(self, who: Int, action: Action, dish: ModelDish?) -> Bool {
   (is_steward, is_open) = (who == 0, not @is_fixed and not @is_served)
   match action {
     :bring => is_open and @dishes.count(it => it.cook == who) < 12
+    :bring_again => is_open and @dishes.count(it => it.cook == who) < 12 and not @has_scones(who)
+    :bring_anothers => false
     :rewrite | :withdraw => is_open and dish?.cook == who
     :set_aside | :bring_back => is_steward and is_open and dish is not none
     :move => is_steward and not @is_fixed
@@ -89,6 +105,11 @@ fn Model.act(edit self, client: TestClient, who: Int, action: Action, at: Int, e
       cook: who,
       recipe: fresh,
     })
+    :bring_again | :bring_anothers => {
+      source = @sources[if action is :bring_again { who } else { (who + 1 + dice.below(2)) % 3 }]
+      id = client.send(Server.offers.bring_again(@id, source, Seen.of(scones())))
+      @dishes.push(ModelDish { id, cook: who, recipe: scones() })
+    }
     :rewrite => {
       _ = client.send(Server.dishes.update(@id, dish_id, Edit.of(seen, fresh)))
       @dishes[at].recipe = fresh
@@ -135,7 +156,7 @@ fn Model.act(edit self, client: TestClient, who: Int, action: Action, at: Int, e
     :delete => {
       client.send(Server.meals.delete(@id, Seen.of(step.revision)))
       expect shown(client, @id) fails e and e.kind is :not_found
-      self = new_meal(client, edit dice)
+      self = new_meal(client, @sources, edit dice)
     }
   }
 }
@@ -157,8 +178,11 @@ test "the server accepts just what the notes allow, and shows what came of it" w
   var dice = random.new(each(0..8))
   play(() => {
     clients = [signed_in("admin"), joined("ann"), joined("bo")]
-    var model = new_meal(clients[0], edit dice)
-    for _ in 0..250 {
+    other_id = add_meal(clients[0])
+    sources =
+      clients.map(it => Source { meal_id: other_id, dish_id: bring(it, other_id, scones()) })
+    var model = new_meal(clients[0], sources, edit dice)
+    for _ in 0..290 {
       // A meal is seldom deleted, so that it has time to fill.
       (who, action) = (dice.below(3), Action.all[dice.below(Action.all.size)])
       if action is :delete and not model.is_served and dice.below(4) > 0 { continue }

@@ -1,8 +1,10 @@
 // The dishes that a cook has entered for other meals, which they can bring again.
+import calls { Seen }
 import unicode
-import server/backend { User }
+import server/backend { Tx, User }
 import ../share/dish { Recipe }
 import ./access
+import ./dishes
 import ./meal { Meal }
 import ./state { State }
 
@@ -33,6 +35,33 @@ export query list(user: User, db: State, meal_id: Text) -> List<Offer> {
   }
 
   found
+}
+
+// Returns the new dish's id.
+export mutation bring_again(
+  edit db: State,
+  edit tx: Tx,
+  to_meal_id: Text,
+  source: Source,
+  seen: Seen<Recipe>,
+) -> Int {
+  saved = access.meal_to_cook_for(db, tx, to_meal_id)
+  (recipe, units) = access.recipe_to_bring_again(db, tx, source.meal_id, source.dish_id)
+  seen.check_unchanged(
+    recipe,
+    message: "{seen.value.name} has changed since it was shown, so it wasn't added. Look it over again.",
+  )
+  if units != saved.setup.measures {
+    fail calls.invalid(
+      "{recipe.name} is in {units.degrees} and {units.length}, and this meal isn't. Type it in again."
+    )
+  }
+
+  if own_names(saved, tx.user_id).has(unicode.name_key(recipe.name)) {
+    fail calls.invalid("You already have a dish called {recipe.name} in this meal.")
+  }
+
+  dishes.add(edit db, edit tx, to_meal_id, recipe)
 }
 
 fn own_names(saved: Meal, cook_id: Str) -> Set<Text> {

@@ -1,11 +1,12 @@
-import calls { Seen }
+import tasks
 import server/scenarios { TestClient, anonymous }
 import ../share/dish { Pan }
 import ../share/measures { Measures }
 import ./account { joined, signed_in }
 import ./details { Details }
-import ./dishes
-import ./helpers { add_supper, bring, change_dish, oven, pie, recipe, supper, wait_until }
+import ./helpers {
+  add_supper, baking, bring, change_dish, fix_plan, oven, pie, recipe, shown, supper, wait_until,
+}
 import ./main { play }
 import ./meals
 import ./ovens
@@ -54,6 +55,33 @@ pub fn offered(cook: TestClient, meal_id: Str) -> List<Text> {
   cook.send(Server.offers.list(meal_id)).map(it => "{it.recipe.name}, {it.meal_title}")
 }
 
+pub fn first_offer(cook: TestClient, meal_id: Str) -> Offer {
+  cook.send(Server.offers.list(meal_id))[0]
+}
+
+pub fn take_up(cook: TestClient, meal_id: Str, offer: Offer) -> Int {
+  cook.send(Server.offers.bring_again(meal_id, offer.source, Seen.of(offer.recipe)))
+}
+
+pub fn delete_meal(steward: TestClient, id: Str) {
+  steward.send(Server.meals.delete(id, Seen.of(shown(steward, id).revision)))
+}
+
+pub fn recipes(client: TestClient, meal_id: Str) -> List<Recipe> {
+  shown(client, meal_id).dishes.map(it => it.recipe)
+}
+
+// Also checks that nothing was saved.
+fn refusal(cook: TestClient, meal_id: Str, offer: Offer) -> Text {
+  before = shown(cook, meal_id)
+  _ = take_up(cook, meal_id, offer) catch e {
+    expect shown(cook, meal_id) == before
+    return e.message
+  }
+
+  panic("it was accepted")
+}
+
 test "the latest meal comes first, a name is offered once, and a withdrawn dish isn't" {
   play(() => {
     Seasons { autumn, winter, spring, ann, .. } = seasons_to_come()
@@ -64,7 +92,7 @@ test "the latest meal comes first, a name is offered once, and a withdrawn dish 
     serve_autumn_and_winter()
     expect offered(ann, spring)
       == ["Roast, Winter supper", "Bread, Winter supper", "Tart, Autumn supper"]
-    expect ann.send(Server.offers.list(spring))[0].recipe == roast()
+    expect first_offer(ann, spring).recipe == roast()
   })
 }
 
@@ -105,7 +133,7 @@ test "twenty are offered at most, and names that are passed over don't count tow
   })
 }
 
-test "a dish in the other measures isn't offered, and doesn't hide one of the same name" {
+test "a dish in the other measures can't be brought again, and doesn't hide one of its name" {
   play(() => {
     Seasons { spring, steward, ann, .. } = seasons()
     (july, november) = (
@@ -115,5 +143,122 @@ test "a dish in the other measures isn't offered, and doesn't hide one of the sa
     _ = bring(ann, july, recipe("Roast", [(225, 200)], pan: Pan { width: 13, depth: 9 }))
     expect offered(ann, spring) == ["Roast, Winter supper"]
     expect offered(ann, november) == ["Roast, The Fourth"]
+
+    // 225 is on both dials, so nothing else would stop it.
+    expect refusal(ann, spring, first_offer(ann, november))
+      == "Roast is in °F and in, and this meal isn't. Type it in again."
+  })
+}
+
+test "a dish that's brought again can be changed, and outlasts the meal that it came from" {
+  play(() => {
+    Seasons { winter, spring, steward, ann, .. } = seasons()
+    before = shown(ann, winter)
+    _ = take_up(ann, spring, first_offer(ann, spring))
+    change_dish(ann, spring, "Roast", roast(minutes: 70))
+    expect shown(ann, winter) == before and recipes(ann, winter) == [roast()]
+    delete_meal(steward, winter)
+    expect recipes(ann, spring) == [roast(minutes: 70)]
+    expect baking(ann, spring) == [("Roast", 200, -75, -30)]  // That now saves 25 minutes.
+  })
+}
+
+test "changing or withdrawing the first dish leaves the one that was brought again as it is" {
+  play(() => {
+    Seasons { winter, spring, ann, .. } = seasons_to_come()
+    offer = first_offer(ann, spring)
+    _ = take_up(ann, spring, offer)
+    before = shown(ann, spring)
+    change_dish(ann, winter, "Roast", pie())
+    ann.send(Server.dishes.withdraw(winter, offer.source.dish_id, Seen.of(pie())))
+    expect shown(ann, spring) == before
+  })
+}
+
+test "only its cook brings a dish again, and not even the steward" {
+  play(() => {
+    Seasons { spring, steward, ann, bo, .. } = seasons()
+    offer = first_offer(ann, spring)
+    for other in [bo, steward] {
+      expect refusal(other, spring, offer) == "Only its cook can bring a dish again."
+    }
+
+    expect take_up(anonymous(), spring, offer) fails e and e.kind is :signed_out
+  })
+}
+
+test "a dish that was set aside is brought again as any other, and is named if it doesn't fit" {
+  play(() => {
+    Seasons { winter, spring, steward, ann, .. } = seasons_to_come()
+    pizza = recipe("Pizza", [(280, 8)])
+    steward.send(Server.dishes.set_aside(winter, bring(ann, winter, pizza), Seen.of(pizza)))
+    serve_autumn_and_winter()
+    expect offered(ann, spring) == ["Roast, Winter supper", "Pizza, Winter supper"]
+    _ = take_up(ann, spring, ann.send(Server.offers.list(spring))[1])
+    expect shown(ann, spring).dishes.map(it => (it.recipe, it.outcome))
+      == [(pizza, :left_out(:too_hot))]
+    expect shown(ann, winter).dishes[1].outcome == :left_out(:set_aside)
+  })
+}
+
+table Upset | reason: Str {
+  fixed     | "The steward has fixed the plan, so dishes can't be changed."
+  served    | "This meal has already been served."
+  twelve    | "A cook can bring up to 12 dishes to one meal."
+  sixty     | "This meal already has 60 dishes, which is the most."
+  same_name | "You already have a dish called Roast in this meal."
+  changed   | "Roast has changed since it was shown, so it wasn't added. Look it over again."
+  withdrawn | "That dish has been withdrawn."
+  deleted   | "That dish has gone, since the meal that it was for has been deleted."
+}
+
+test "an offer that can no longer be taken up is refused with the reason, and nothing is saved" {
+  upset = each(Upset.all)
+  play(() => {
+    Seasons { winter, spring, steward, ann, bo, .. } = seasons_to_come()
+    offer = first_offer(ann, spring)
+    match upset {
+      :fixed => {
+        _ = bring(bo, spring, pie())
+        fix_plan(steward, spring)
+      }
+      :served => wait_until("18:00:00")
+      :twelve => for _ in 0..12 { _ = bring(ann, spring, pie()) }
+      :sixty => for cook in [steward, bo, joined("cy"), joined("di"), joined("ed")] {
+        for _ in 0..12 { _ = bring(cook, spring, pie()) }
+      }
+      :same_name => _ = bring(ann, spring, recipe("roast", [(160, 90)]))
+      :changed => change_dish(ann, winter, "Roast", Recipe { ..roast(), bakes_alone: false })
+      :withdrawn => ann.send(Server.dishes.withdraw(winter, offer.source.dish_id, Seen.of(roast())))
+      :deleted => delete_meal(steward, winter)
+    }
+
+    expect refusal(ann, spring, offer) == upset.reason
+  })
+}
+
+test "two taps that race with a change to the dish add it once at most, and as it was shown" {
+  play(() => {
+    simulate(only: [], () => {
+      Seasons { winter, spring, ann, .. } = seasons_to_come()
+      offer = first_offer(ann, spring)
+      were_added = tasks.map_index(3, i => {
+        if i == 2 {
+          change_dish(ann, winter, "Roast", roast(minutes: 70))
+          return false
+        }
+
+        _ = take_up(ann, spring, offer) catch e {
+          expect e.message == Upset.same_name.reason or e.message == Upset.changed.reason
+          return false
+        }
+
+        true
+      })
+
+      added = were_added.count(it => it)
+      expect added <= 1 and recipes(ann, spring) == List.filled(added, roast())
+      expect recipes(ann, winter) == [roast(minutes: 70)]
+    })
   })
 }
