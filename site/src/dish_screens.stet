@@ -6,16 +6,20 @@ import widgets/dialog
 import ../../share/dish { Recipe, would_lose_place }
 import ../../src/dishes
 import ../../src/meal_view { ListedDish, MealView }
+import ../../src/offers
 import ./baking
 import ./dish_fields { DishFields }
 import ./layout { Shell }
+import ./offer_list { OfferList }
 import ./words
 
 view NewDishScreen(id: Text) at "/meals/{id}/new-dish" in Shell {
   live meal = await Server.meal_view.of(id)
+  live offered = await Server.offers.list(id)
   var draft = Draft<Recipe>.blank().preset((edit new) => new.settings.add().id.set(0))
 
   <Heading meal={@meal} title="Add a dish"/>
+  <OfferList meal={@meal} offered={@offered} on.added={leave(id)}/>
   <form
     class="card short-form"
     edits={edit @draft}

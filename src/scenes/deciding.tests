@@ -1,6 +1,7 @@
 // Each button that decides something is pressed on a slow network, and what it's about changes
 // before the request arrives. Add a row here for a new one. A delay, which is asked for in two
-// steps, has its test in running_late.tests.
+// steps, has its test in running_late.tests. Bringing a dish again, which takes two meals, has its
+// tests in bringing_again.tests.
 import calls { Edit }
 import test_tabs
 import server/scenarios { wait }

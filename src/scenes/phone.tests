@@ -1,8 +1,9 @@
 import test_tabs { css }
 import server/scenarios
 import /share/dish { Recipe }
-import ../helpers { Supper, bring, busy_feast, busy_supper, fix_plan, pie }
+import ../helpers { Supper, bring, busy_feast, busy_supper, fix_plan, pie, recipe }
 import ../main { play }
+import ../offers { Seasons, add_named, seasons }
 
 with scenarios, test_tabs
 
@@ -50,5 +51,19 @@ test "the times of the dishes that a delay would move stay in one column, beside
       expect (it.x + it.width - times[0].x - times[0].width).abs() < 1.0
       expect it.x >= names[i].x + names[i].width
     }
+  })
+}
+
+test "the dishes to bring again fit on a phone, even with long names and six temperatures" {
+  set_time_limit(120s)
+  play(() => {
+    Seasons { spring, steward, ann, .. } = seasons()
+    id = add_named(steward, "W".repeat(80), "2027-03-20")
+    _ = bring(ann, id, recipe("W".repeat(60), List.filled_by(6, i => (150 + 10 * i, 715 - i))))
+    tab = ann.open_tab("/meals/{spring}/new-dish")
+    tab.resize(360, 740)
+    expect tab.count(css(".offers li")) == 2 and not tab.overflows_horizontally(css("html"))
+    expect not tab.overflows_horizontally(css(".offers small", showing: "From WW"))
+    expect tab.bounding_box(css(".offers")).y < tab.bounding_box(css("main form")).y
   })
 }
