@@ -16,6 +16,7 @@ const max_dishes_per_cook = 12
 
 export mutation add(edit db: State, edit tx: Tx, meal_id: Text, recipe: Recipe) -> Int {
   claim if succeeds { db.meals.row(meal_id)?.dishes.get(result)?.recipe == recipe }
+  claim db.meals.differs_only_at((old db).meals, meal_id)
 
   saved = access.meal_to_cook_for(db, tx, meal_id)
   check_room(saved)
@@ -46,6 +47,8 @@ export mutation update(
     may_lose_place or db.meals.row(meal_id)?.plan.has(id) == true
   }
 
+  claim db.meals.differs_only_at((old db).meals, meal_id)
+
   saved = access.meal_to_cook_for(db, tx, meal_id)
   own = access.own_dish(saved, tx.user_id, id)
   recipe = change.over(own.recipe)
@@ -66,6 +69,8 @@ fn why_left_out(changed: Meal, id: Int, now: Moment) -> Text {
 }
 
 export mutation withdraw(edit db: State, edit tx: Tx, meal_id: Text, id: Int, seen: Seen<Recipe>) {
+  claim db.meals.differs_only_at((old db).meals, meal_id)
+
   saved = access.meal_to_cook_for(db, tx, meal_id)
   seen.check_unchanged(access.own_dish(saved, tx.user_id, id).recipe)
   db.meals.put(meal_id, saved.without_dish(id, tx.now))
@@ -79,6 +84,8 @@ export mutation set_aside(
   id: Int,
   seen: Seen<Recipe>,
 ) {
+  claim db.meals.differs_only_at((old db).meals, meal_id)
+
   saved = access.meal_to_arrange(db, steward, meal_id, tx.now)
   found = access.any_dish(saved, id)
   seen.check_unchanged(found.recipe)
@@ -93,6 +100,8 @@ export mutation bring_back(
   id: Int,
   seen: Seen<Recipe>,
 ) {
+  claim db.meals.differs_only_at((old db).meals, meal_id)
+
   saved = access.meal_to_arrange(db, steward, meal_id, tx.now)
   found = access.any_dish(saved, id)
   seen.check_unchanged(found.recipe)

@@ -101,6 +101,7 @@ export mutation update(
 // `revision` is the one that the steward saw, so a dish that has just been added isn't lost unseen.
 export mutation delete(steward: Staff, edit db: State, edit tx: Tx, id: Text, revision: Seen<Int>) {
   claim if succeeds { (old db).meals.row(id)?.revision == revision.value }
+  claim db.meals.differs_only_at((old db).meals, id)
 
   saved = access.meal_to_delete(db, steward, id, tx.now)
   revision.check_unchanged(saved.revision)
