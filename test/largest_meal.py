@@ -79,6 +79,16 @@ def run_late(steward, meal, shown):
     assert len(moves) == len(seen["moved"]) and all(it["done_by"] for it in moves)
 
 
+def bring_again(steward, cook, meal, details, recipe):
+    """Enters the dish for a later meal, and brings it to this one from there."""
+    later = steward(
+        "meals/add", zone="UTC", measures="metric", reuses_ovens=False,
+        details={**details, "date": str(datetime.date.today() + datetime.timedelta(days=8))})
+    cook("dishes/add", meal_id=later, recipe={**recipe, "name": "Last dish"})
+    [offer] = cook("offers/list", meal_id=meal)
+    cook("offers/bring_again", to_meal_id=meal, source=offer["source"], seen=offer["recipe"])
+
+
 def fill_a_meal(steward, cooks, racks, opens):
     """Returns how many of its 60 dishes have a place, once one of its 8 ovens has broken."""
     details = {
@@ -90,8 +100,9 @@ def fill_a_meal(steward, cooks, racks, opens):
         steward("ovens/add", meal_id=meal, oven=oven)
 
     dice = random.Random(1)
-    for number in range(60):
+    for number in range(59):
         cooks[number % 5]("dishes/add", meal_id=meal, recipe=drawn_recipe(dice))
+    bring_again(steward, cooks[4], meal, details, drawn_recipe(dice))
 
     steward("meals/update", id=meal, change={"was": details, "now": {**details, "serves": "18:05"}})
     dish = cooks[0]("meal_view/of", id=meal)["dishes"][0]
@@ -123,7 +134,7 @@ try:
 
     for route in [
             "dishes/add", "dishes/update", "meals/update", "ovens/remove", "meal_view/of",
-            "ticks/set", "delays/effect", "delays/agree"]:
+            "ticks/set", "delays/effect", "delays/agree", "offers/list", "offers/bring_again"]:
         print(f"{route} took up to {slowest[route]:.2f} s")
         assert slowest[route] < MOST_SECONDS
 finally:
