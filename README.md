@@ -1,6 +1,6 @@
 # Community Ovens
 
-An oven planner for a shared hall kitchen. A steward lists the ovens and sets the serving time. Each cook enters a dish's pan, and the temperatures that it can take with a time for each. The app groups the dishes that can share a heat, works backward from the meal, and writes the timetable: what goes in and where on the rack, what comes out, and when to turn each dial. It names any dish that doesn't fit, and says what would help. Once the steward fixes the plan, the cooks follow it on their phones and tick off its steps, or print it. If a dish or the meal runs late, a steward gives its new time on the timetable, sees what would move, and agrees, while the plan stays fixed. Whatever else changes on the day, dishes that have gone in keep their times, and so do the dial steps that were due.
+An oven planner for a shared hall kitchen. A steward lists the ovens and sets the serving time. Each cook enters a dish's pan, and the temperatures that it can take with a time for each, or brings one of their dishes from another meal again with one tap. The app groups the dishes that can share a heat, works backward from the meal, and writes the timetable: what goes in and where on the rack, what comes out, and when to turn each dial. It names any dish that doesn't fit, and says what would help. Once the steward fixes the plan, the cooks follow it on their phones and tick off its steps, or print it. If a dish or the meal runs late, a steward gives its new time on the timetable, sees what would move, and agrees, while the plan stays fixed. Whatever else changes on the day, dishes that have gone in keep their times, and so do the dial steps that were due.
 
 ## Starting it
 It's written in Stet. Its tests and `stet run --watch` need Node 22.15 or later.
@@ -36,6 +36,11 @@ Of what the server sends to a meal's screens (src/meal_view.stet):
 - Every dish is listed once, as the plan bakes it, as already baked, or as left out, with the true minutes by which it waits too long.
 - A dish is only called too big, too tall, too hot or too long if that's so, and then no plan could bake it. One that has "no room" could be baked in an empty kitchen, starting when it opens.
 
+Of bringing a dish again (src/offers.stet):
+- A cook is offered 20 dishes at most. Each is their own, just as it's saved in another meal that has the same measures, and comes with that meal's title.
+- Only such a dish can be brought again, and only if it's still as the request says it was shown. It's saved as a new dish of theirs that's the same in all that they entered, and isn't set aside.
+- Adding a dish, bringing one again, changing it, withdrawing it, setting it aside, bringing it back or deleting its meal changes no other meal (also src/dishes.stet and src/meals.stet).
+
 Of every change that the server can save (src/state.stet):
 - Only its cook adds, changes or withdraws a dish, unless a steward deletes the whole meal. A dish is saved just as its cook sent it.
 - Only a steward adds, sets up or deletes a meal, sets a dish aside, or fixes, delays or reopens a plan. A meal's measures and time zone never change.
@@ -68,6 +73,7 @@ The proofs stop at the server's reply, and say nothing of a call that panics. Th
   - Of 320 pans that exactly fill the racks of two ovens, it leaves out 8.
 - **That a valid request is accepted.** A server that refused everything would pass the proofs about changes. Random requests are compared with a plain model of NOTES.md.
 - **That a delay moves things no further than it must,** keeps the order of dishes that can't share, and loses no tick from a step that's still there. Delays on 200 drawn days are compared with a slow model, and cooks then follow them. Which delays are refused, and the time that a meal is said to be put back from, are only tested too.
+- **Which of a cook's dishes are offered, and in what order.** That takes in that none is missed, and that a name is offered once and not if they have it in this meal. The offers are compared with a slow model through 800 random changes. That a tap is refused for a name that they already have, and the reason that each refusal gives, are only tested too.
 - **All that the screens show,** including the wording and the clock time of each step, when to move a rack, the chart of the ovens' heats, and which revision the page sends.
 - That an oven isn't on for longer than it needs to be, or goes off at once when it's no longer needed. Also which of several sound plans is chosen, and the advice for a dish that's left out.
 - That once the kitchen is open, a dish gets a place if there's still time for it. That a change then passes the check on its dial steps, for which cooks follow 300 drawn days in a model kitchen.
@@ -77,7 +83,7 @@ The proofs stop at the server's reply, and say nothing of a call that panics. Th
 - Screens that are out of date, people acting at once, lost replies and restarts.
 
 ## The page's parts
-It uses Stet's look, data_table, dialog, toasts, tooltips, avatar and icons. It leaves out tabs, because each part of a meal has an address of its own and is reached by a link. It leaves out menus and combobox, because each choice is from a few fixed ones, and zoomable, because the chart and the racks are drawn to fit the screen.
+It uses Stet's look, data_table, dialog, toasts, tooltips, avatar and icons. It leaves out tabs, because each part of a meal has an address of its own and is reached by a link. It leaves out menus and combobox, because each choice is from a few fixed ones, and zoomable, because the chart and the racks are drawn to fit the screen. The dishes to bring again are in the look's list and not in a data_table, because they're a few choices in a fixed order, with nothing to sort or search.
 
 ## Putting it online
 Stet's pages are experimental, and `stet doc KNOWN.pages` lists their known bugs.
