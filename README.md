@@ -17,54 +17,74 @@ Open http://127.0.0.1:8081, sign in as that admin, and plan a meal. Cooks create
 NOTES.md has the rules and any open questions, and AGENTS.md says where things are in the code.
 
 ## What's proved
-Of every plan that the planner makes (src/planner/promises.stet):
+The app goes by the clock, and not by ticks. So a dish has *gone in* once its time to go in has passed, and a step *was due* once its time has passed. To *start the day again* is to move the kitchen's opening to the current minute or later.
+
+The planner runs after each change to an open meal's details, ovens or dishes. Of every plan that it makes (src/planner/promises.stet and search.stet):
 - A dish bakes only at a temperature that its cook listed, for the time that goes with it, in an oven that gets that hot. One that's set aside isn't baked.
 - Each pan is given room of its own shape. None hangs off its rack, and no two are in the same place at once. Nothing is on the rack above a tall dish.
 - Dishes that are in an oven together share its temperature, and one that bakes alone has no company.
-- There's time to preheat after the kitchen opens, and to change the heat between dishes. Each dish is out in time to rest, and waits no longer than its cook allows, plus any minutes that a steward agreed to in a delay. The planner adds none.
-- Until the kitchen opens, a dish is only left out if the plan has no gap for it: no oven, temperature, time and spot where it could bake without moving another dish (src/planner/search.stet).
+- There's time to preheat after the kitchen opens, and to change the heat between dishes.
+- Each dish is out in time to rest. It waits no longer than its cook allows, unless a steward agreed to that in a delay.
+- Until the kitchen opens, the planner only leaves a dish out if there's no gap where it could bake without moving another. That it's handed every waiting dish is only tested.
+
+A delay doesn't run the planner, and nor does reopening. A delayed plan is checked against the first five rules before it's saved. The last one can fail: a dish that a delay made room for stays out, even once the plan is reopened, until the meal's next change (see REVIEWS.md).
 
 Of every saved meal's timetable (share/timetable_rules.stet and src/planner/following.stet):
-- Each planned dish goes in once and comes out once, at the plan's times and in its oven. No other dish is moved.
-- The dial steps that were due at the last change are all there, and no other is at a time that had passed.
-- Before a dish goes in, the dial is set to its temperature, and it isn't touched again until the dish is out. For each dish that was still to go in at the last change, the oven has had time to get there.
-- A cold oven is preheated, no step that was still to come sets a dial above its oven's top heat, and no oven is left on. One that's switched off stays off for at least 30 minutes.
+- Each planned dish goes in once and comes out once, at the plan's times and in its oven. No other dish has a step.
+- Before a dish goes in, the dial is set to its temperature, and it isn't touched again until the dish is out.
+- A cold oven is preheated. One that's switched off stays off for at least 30 minutes, and each oven's last step switches it off.
+- Each dish that was still to go in when the meal last changed has an oven that's had time to heat. No step that was still to come then is above its oven's top heat.
+- The dial steps that were due at that change are all there, and no other dial step is put in the past.
 - The steps are in order, between the kitchen's opening and the meal. No pan goes where another has yet to come out.
 
+These only cover the dishes and ovens that the plan has now. No step takes out a dish that was withdrawn or set aside while it was inside. None switches off an oven that was removed, or that was on when the day was started again.
+
 Of what the server sends to a meal's screens (src/meal_view.stet):
-- The steps are such a timetable of the saved plan, each with its own tick. The ovens, the serving time and the revision are the saved ones.
-- Every dish is listed once, as the plan bakes it, as already baked, or as left out, with the true minutes by which it waits too long.
-- A dish is only called too big, too tall, too hot or too long if that's so, and then no plan could bake it. One that has "no room" could be baked in an empty kitchen, starting when it opens.
+- The steps are that timetable, each with its own tick. The ovens and the serving time are the saved ones.
+- Every dish is listed once: as the plan bakes it, as already baked, or as left out. If it waits too long, the minutes over are right.
+- A dish is only called too big, too tall, too hot or too long if that's so, and then no plan could bake it.
+- A dish that has "no room" could be baked in an empty kitchen, starting when it opens. That doesn't prove that the ovens are full.
 
 Of bringing a dish again (src/offers.stet):
 - A cook is offered 20 dishes at most. Each is their own, just as it's saved in another meal that has the same measures, and comes with that meal's title.
-- Only such a dish can be brought again, and only if it's still as the request says it was shown. It's saved as a new dish of theirs that's the same in all that they entered, and isn't set aside.
+- Only such a dish can be brought again, and only if it hasn't changed since it was shown. It's saved as a new dish of theirs that's the same in all that they entered, and isn't set aside.
 - Adding a dish, bringing one again, changing it, withdrawing it, setting it aside, bringing it back or deleting its meal changes no other meal (also src/dishes.stet and src/meals.stet).
 
-Of every change that the server can save (src/state.stet):
+Of who may change what (src/state.stet, and the claims in src/dishes.stet, fixing.stet, meals.stet and ticks.stet):
 - Only its cook adds, changes or withdraws a dish, unless a steward deletes the whole meal. A dish is saved just as its cook sent it.
 - Only a steward adds, sets up or deletes a meal, sets a dish aside, or fixes, delays or reopens a plan. A meal's measures and time zone never change.
 - While a plan is fixed, only a delay changes it, and the meal can't be deleted until it's served. An empty plan can't be fixed.
-- A delay comes before the serving time, and only makes times later. The opening, the ovens and the dishes stay. Each planned dish keeps its oven, spot, temperature and whole baking time, and one that was left out stays out.
-- A late dish or meal gets the time that was given. The other dishes that have gone in stay, and the rest move at least as far as the meal (src/running_late.stet).
-- A delay is only saved if the request has its serving time, each dish that moves and each that would wait too long (src/delays.stet). No change to an open plan puts a planned dish further over its wait.
-- Each change keeps the dial steps that were due, at their clock times, unless their oven is removed or the opening is moved to the current minute or later.
-- Once the serving time has passed, a meal's dishes don't change, and it isn't fixed or reopened.
-- A dish that has a place keeps one, unless that dish or its own oven changes, or its bake, moved with the meal, would need preheating before the kitchen opens. Bringing the meal forward on the day can also cost it that, but only if the bake would then start in the past, clash with one that has gone in, or come before its oven could be ready. One that's on has to reach its heat and perhaps change it, and one that's off has to stay off for 30 minutes and then preheat.
-- A cook's change only costs their dish its place if the request says that they agreed (src/dishes.stet).
-- No dish is given a clock time that has passed, apart from a late one that had gone in.
-- A dish that has gone in keeps its oven, spot, temperature and clock times, unless its oven is removed, someone starts again, or it's the one late dish of a delay and isn't yet due out. To start again is to withdraw it, set it aside, or move the opening to the current minute or later.
-- If its oven is removed, such a dish gets no other bake until someone starts again, or its cook changes its temperatures or baking times.
-- Only a steward, or a cook with a dish in the meal, ticks off its steps. A tick has the name of whoever made it first. After a delay, each tick is one that was there, on the same chore at the same oven.
-- Each change to a meal's setup, dishes or plan is a new revision. Fixing a plan, reopening it, ticking a step and deleting a meal only succeed on the revision that the page sent.
+- Once the serving time has passed, a meal's dishes don't change, and it isn't fixed or reopened. A steward can still delete it, or give a new date to one that isn't fixed.
+- Only a steward, or a cook with a dish in the meal, ticks off its steps. Ticking a step again keeps the first name.
+- Fixing a plan, reopening it, ticking a step and deleting a meal are refused if the meal's details, ovens, dishes or plan have changed since they were shown.
 
-The proofs stop at the server's reply, and say nothing of a call that panics. They take Stet's own libraries on trust, such as its store and its sign-in. The rules about changes don't cover rows that another release saved.
+Of what a change does to the plan (src/state.stet and dishes.stet):
+- A dish that has a place keeps one, though not always the same one. It can only be left out if:
+  - that dish or its own oven is changed or removed, or
+  - the meal's times change, and its oven would have to be preheated before the kitchen opens, or
+  - the meal is brought forward on the day, and the dish would clash with one that has gone in, or go in before its oven could be ready.
+- A cook's own change only costs their dish its place if they agreed.
+- No dish is given a time that has passed, unless it had gone in and a steward says that it was late.
+- A dish that has gone in keeps its oven, spot, temperature and clock times. That ends if it's withdrawn or set aside, its oven is removed, or the day is started again. A steward can also give it a later time, until it's due out.
+- If its oven is removed, such a dish isn't baked again unless somebody asks. They ask by changing its temperatures or baking times, withdrawing it, setting it aside or starting the day again.
+- A dial step that was due keeps its clock time, unless its oven is removed or the day is started again.
+- No change to an open plan puts a planned dish further over its wait.
+
+Of a delay (src/state.stet, running_late.stet and delays.stet):
+- It's made before the serving time, and only makes times later. The opening, the ovens and the dishes stay as they are.
+- Each planned dish keeps its oven, spot, temperature and whole baking time. One that was left out stays out.
+- The late dish or meal gets its new time. The other dishes that have gone in stay, and the rest move at least as far as the meal. That this is the dish and the time that the steward entered is only tested.
+- It's only saved if the steward agreed to its serving time, each dish that moves, and each that would wait too long.
+- It makes up no tick: each was already on a step that does the same thing at the same oven.
+
+The proofs stop at the server. What someone was shown, or agreed to, is whatever their page's request says. The proofs say nothing of a call that panics, and take Stet's own libraries on trust, such as its store and its sign-in. The rules about changes don't cover rows that another release saved.
 
 ## What's checked as it runs
-- That a meal's plan is sound, that it has no dish that's listed as already baked or cut short, and that only a fixed plan has ticks, whenever a meal is made or read back.
-- At the same times, that the saved dial steps gave each dish that had gone in its heat, and leave time to heat its oven for each of the others. The timetable's proofs start from that, so a change that broke it would fail, and save nothing.
-- The rules about changes that are in `State.rules`, once more at each save. That's all of those above, but for what a request sent.
-- That only a steward sets someone else's name. That one isn't proved.
+A change that failed one of these checks would save nothing.
+- Whenever a meal is made or read back: that its plan keeps the planner's first five rules, that it doesn't bake a dish that's listed as already baked or cut short, and that only a fixed plan has ticks.
+- At the same times: that the saved dial steps gave each dish that had gone in its heat, and leave time to heat its oven for each of the others. The timetable's proofs start from that.
+- At each save: the proved rules that are in `State.rules`, once more.
+- At each save: that only a steward sets someone else's name. That one isn't proved.
 
 ## What's only tested
 - **That other dishes are moved to make room, when they could be.** The search doesn't try every arrangement, so in a crowded kitchen it can miss one, and "no room" only means that it found none. These tests fail if it gets worse:
@@ -74,12 +94,12 @@ The proofs stop at the server's reply, and say nothing of a call that panics. Th
 - **That a valid request is accepted.** A server that refused everything would pass the proofs about changes. Random requests are compared with a plain model of NOTES.md.
 - **That a delay moves things no further than it must,** keeps the order of dishes that can't share, and loses no tick from a step that's still there. Delays on 200 drawn days are compared with a slow model, and cooks then follow them. Which delays are refused, and the time that a meal is said to be put back from, are only tested too.
 - **Which of a cook's dishes are offered, and in what order.** That takes in that none is missed, and that a name is offered once and not if they have it in this meal. The offers are compared with a slow model through 800 random changes. That a tap is refused for a name that they already have, and the reason that each refusal gives, are only tested too.
-- **All that the screens show,** including the wording and the clock time of each step, when to move a rack, the chart of the ovens' heats, and which revision the page sends.
+- **All that the screens show,** including the wording and the clock time of each step, when to move a rack, the chart of the ovens' heats, and that the page's requests truly say what it showed.
 - That an oven isn't on for longer than it needs to be, or goes off at once when it's no longer needed. Also which of several sound plans is chosen, and the advice for a dish that's left out.
 - That once the kitchen is open, a dish gets a place if there's still time for it. That a change then passes the check on its dial steps, for which cooks follow 300 drawn days in a model kitchen.
 - Which dish and time a refusal names, how many minutes a dish had when its oven was removed, and that no change to an open plan puts one that's already baked further over its wait. That the page asks a cook or a steward before it sends their agreement.
 - Dates, time zones and clock changes, the limits on ovens and dishes, and how quickly the largest meal is planned. That's about 0.2 s for a change, and up to a second if one rack holds fifty tiny pans.
-- That a visitor sees nothing, and that only stewards see email addresses.
+- That a visitor sees nothing, and that only stewards see email addresses. Who may give out roles, or invite or disable someone.
 - Screens that are out of date, people acting at once, lost replies and restarts.
 
 ## The page's parts
