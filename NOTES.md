@@ -1,7 +1,7 @@
 # Notes
 
 ## Open questions
-- **Should a dish be offered for a meal that's in the other measures?** It isn't, and a request for it is refused. Nothing is converted, so its 200 °F would be baked at 200 °C, which its cook never listed, and its 13-inch pan would get 13 cm of rack. The cook types it in once for each kind of measures.
+None.
 
 ## Rules that always hold
 Who may see and do what:
@@ -58,6 +58,7 @@ The timetable:
 - A dish that's listed as already baked still has to rest and not wait too long, whether the meal moves or its cook changes those. One that was cut short doesn't. Putting a dish's temperatures in another order doesn't count as changing them.
 - A meal has up to 8 ovens, each with a name of its own, and up to 60 dishes, not counting those set aside. A cook brings up to 12, each with one to six different temperatures.
 - Above the form for adding a dish, a cook is offered up to 20 of their dishes from other meals in the same measures, served or still to come. That takes in any that were left out or set aside. The latest meal comes first, by serving time, or the newer of two at the same time. A meal's dishes are in the order that they were added.
+- A dish isn't offered for a meal in the other measures, and a request for it is refused, since its numbers would mean something else there.
 - A name is offered once, and not if the cook has a dish of that name in this meal, even one that's set aside. Names are compared without their case, or any spaces around them.
 - "Bring it again" adds all that the cook entered for that dish, as a new dish that isn't set aside. It's refused, with the reason, whenever the form would be. So it is if the dish has changed or gone since it was shown, or the cook now has one of that name in this meal.
 - A meal is in °C and cm, or in °F and inches. That's chosen when it's added, and nothing is converted.
