@@ -20,10 +20,19 @@ pub fn roast(minutes: Int = 60) -> Recipe {
 
 pub fn cake() -> Recipe { recipe("Cake", [(160, 30)], keeps: :two_hours) }
 
-fn supper_of(anns: Recipe, bos: Recipe) -> Supper {
+pub fn supper_of(anns: Recipe, bos: Recipe) -> Supper {
   (steward, ann, bo) = (signed_in("admin"), joined("ann"), joined("bo"))
   id = add_supper(steward)
   _ = (bring(ann, id, anns), bring(bo, id, bos))
+  Supper { id, steward, ann, bo }
+}
+
+// Ann's roast is in from 16:30 to 17:30.
+pub fn only_roast(clock: Str) -> Supper {
+  (steward, ann, bo) = (signed_in("admin"), joined("ann"), joined("bo"))
+  id = add_supper(steward)
+  _ = bring(ann, id, Recipe { ..roast(), keeps: :half_an_hour })
+  wait_until(clock)
   Supper { id, steward, ann, bo }
 }
 
