@@ -173,6 +173,18 @@ pub fn bakes_once(was: read Meal?, now: read Meal?, time: Moment) -> Bool {
   })
 }
 
+pub spec fn loses_its_place(before: Meal, after: Meal, id: Int) -> Bool {
+  before.plan.has(id) and not after.plan.has(id)
+}
+
+pub spec fn is_raw_again(before: Meal, after: Meal, id: Int, time: Moment) -> Bool {
+  has_been_in(before, id, time) and not has_been_in(after, id, time)
+}
+
+spec fn has_been_in(saved: Meal, id: Int, time: Moment) -> Bool {
+  saved.stranded.has(id) or (saved.plan.get(id) is some(it) and has_passed(saved, it.goes_in, time))
+}
+
 // Only a delay puts a planned dish further over its wait. A sound plan's bakes have the true
 // figure.
 pub fn keeps_waits(was: read Meal?, now: read Meal?) -> Bool {

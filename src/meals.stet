@@ -4,6 +4,7 @@ import server/backend { Now, Staff, Tx, User }
 import ../share/kitchen { Kitchen, Oven }
 import ../share/measures { Measures }
 import ./access
+import ./changes
 import ./details { Details }
 import ./meal { Meal, Setup, Stage }
 import ./state { State }
@@ -89,6 +90,13 @@ export mutation update(
   id: Text,
   change: Edit<Details>,
 ) -> Details {
+  claim if succeeds {
+    (old db).meals.row(id) is some(was) and db.meals.row(id) is some(now) and every dish_id: Int {
+      not changes.loses_its_place(was, now, dish_id)
+        and not changes.is_raw_again(was, now, dish_id, tx.now)
+    }
+  }
+
   saved = access.meal_to_set_up(db, steward, id)
   typed = change.over(Details(saved.setup))
   (serves_at, minutes_open) = typed.times(saved.setup.zone, tx.now)
