@@ -25,6 +25,7 @@ The plan:
 - Any dish that doesn't fit is named, with the reason.
 - Once a dish has a place, only a change to that dish or its oven takes it out of the plan, or a change of times after which its bake, moved with the meal, starts too soon for its oven or clashes with one that has gone in. The dish's oven, time and temperature may change until the plan is fixed.
 - A cook's own change never costs their dish its place unless they agreed. They're told why it would, and declining saves nothing.
+- A change of date or times never costs a dish its place, or makes it count as raw, unless the steward agreed to that. They're asked first if it would, or if it would start the day again after a step was due. The question names each such dish, and declining saves nothing. If agreeing would now do something that they weren't told of, nothing is saved and they're asked again.
 - Short of starting again, losing its oven or being given a later time by a steward, a dish that has gone in keeps its oven, spot, temperature and clock times. The others move with the meal.
 - A move of an open meal is refused if a dish that has gone in would wait too long, or not have rested. That takes in one that's listed as already baked. The refusal names that dish, and the nearest serving time that suits them all.
 - In an open plan, a wait that was agreed blocks no change, unless that would put the dish further over than it is.
@@ -45,11 +46,12 @@ The timetable:
 - Each planned dish goes in once and comes out once, at the plan's times.
 - The dial is at a dish's temperature, with time to have got there, before it goes in, and stays there until it's out.
 - A dial step that was due never changes, unless its oven is removed or the opening is moved to the current minute or later. The steps to come follow on from it. So the opening can't move past such a step and stay in the past.
-- Whatever changes, cooks who do each step as it falls due put every dish into an oven that's at its heat, and leave none of the meal's ovens on. One that's on, and is no longer needed, gets a step to switch it off at once. Starting the day again takes every oven to be cold, and the form that moves the opening says to switch them off.
+- Whatever changes, cooks who do each step as it falls due put every dish into an oven that's at its heat, and leave none of the meal's ovens on. One that's on, and is no longer needed, gets a step to switch it off at once. Starting the day again takes every oven to be cold, so the steward is told to switch them off.
 
 ## Other rules
 - Anyone with an email address may join.
 - A steward may reopen a fixed plan. That clears the ticks, and cooks can change their dishes until it's fixed again. It keeps any delay's times, but the timetable stops saying that the meal was put back.
+- A steward's agreement to new times stands if less would now come of them. It doesn't cover a dish whose name has changed since they were asked.
 - The timetable of a meal that has been put back says so, with the time that it had when the plan was last fixed.
 - First come keeps its place: the dish that's left out is the one that asks when the ovens are full. When room opens up, waiting dishes are tried in the order that they were added.
 - The search needn't find room that takes rearranging other dishes.

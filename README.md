@@ -64,6 +64,7 @@ Of what a change does to the plan (src/state.stet and dishes.stet):
   - the meal's times change, and its oven would have to be preheated before the kitchen opens, or
   - the meal is brought forward on the day, and the dish would clash with one that has gone in, or go in before its oven could be ready.
 - A cook's own change only costs their dish its place if they agreed.
+- A change to a meal's date or times only costs a dish its place, or makes it count as raw, if the steward's agreement names that dish. It only starts the day again after a step was due if they agreed to that too (src/meals.stet and setbacks.stet).
 - No dish is given a time that has passed, unless it had gone in and a steward says that it was late.
 - A dish that has gone in keeps its oven, spot, temperature and clock times. That ends if it's withdrawn or set aside, its oven is removed, or the day is started again. A steward can also give it a later time, until it's due out.
 - If its oven is removed, such a dish isn't baked again unless somebody asks. They ask by changing its temperatures or baking times, withdrawing it, setting it aside or starting the day again.
@@ -97,7 +98,7 @@ A change that failed one of these checks would save nothing.
 - **All that the screens show,** including the wording and the clock time of each step, when to move a rack, the chart of the ovens' heats, and that the page's requests truly say what it showed.
 - That an oven isn't on for longer than it needs to be, or goes off at once when it's no longer needed. Also which of several sound plans is chosen, and the advice for a dish that's left out.
 - That once the kitchen is open, a dish gets a place if there's still time for it. That a change then passes the check on its dial steps, for which cooks follow 300 drawn days in a model kitchen.
-- Which dish and time a refusal names, how many minutes a dish had when its oven was removed, and that no change to an open plan puts one that's already baked further over its wait. That the page asks a cook or a steward before it sends their agreement.
+- Which dish and time a refusal names, how many minutes a dish had when its oven was removed, and that no change to an open plan puts one that's already baked further over its wait. That the page asks a cook or a steward before it sends their agreement, and that a steward is asked about no dish that their new times wouldn't set back.
 - Dates, time zones and clock changes, the limits on ovens and dishes, and how quickly the largest meal is planned. That's about 0.2 s for a change, and up to a second if one rack holds fifty tiny pans.
 - That a visitor sees nothing, and that only stewards see email addresses. Who may give out roles, or invite or disable someone.
 - Screens that are out of date, people acting at once, lost replies and restarts.

@@ -3,7 +3,7 @@ import ./kitchen { Length, Temperature }
 
 pub const max_settings = 6
 
-// The code of the refusal that asks a cook to agree to their dish being left out.
+// The code of the refusal that asks a cook or a steward to agree to a dish losing the bake it had.
 pub const would_lose_place = "would_lose_place"
 
 pub type DishName = Text

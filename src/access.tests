@@ -127,6 +127,7 @@ fn set_up_users(name: Str) -> Customer {
     staff: [copy admin, copy clerk],  // They may see every user's data.
     staff_only: [
       "/_calls/people/*", "/_calls/meals/add", "/_calls/meals/update", "/_calls/meals/delete",
+      "/_calls/meals/setback",
       "/_calls/ovens/*", "/_calls/fixing/*", "/_calls/delays/*", "/_calls/dishes/set_aside",
       "/_calls/dishes/bring_back",
     ],

@@ -181,6 +181,11 @@ pub spec fn is_raw_again(before: Meal, after: Meal, id: Int, time: Moment) -> Bo
   has_been_in(before, id, time) and not has_been_in(after, id, time)
 }
 
+pub spec fn forgets_no_due_step(before: Meal, after: Meal, time: Moment) -> Bool {
+  if not is_restarted(before, after, time) { return true }
+  if before.steps() returns steps { steps.all(it => not has_passed(before, it.minute, time)) }
+}
+
 spec fn has_been_in(saved: Meal, id: Int, time: Moment) -> Bool {
   saved.stranded.has(id) or (saved.plan.get(id) is some(it) and has_passed(saved, it.goes_in, time))
 }

@@ -2,7 +2,7 @@
 import calls { Edit, Seen }
 import time
 import server/scenarios { TestClient, wait }
-import ../share/dish { Keeps, Pan, Recipe, Setting }
+import ../share/dish { Keeps, Pan, Recipe, Setting, would_lose_place }
 import ../share/kitchen { Oven }
 import ./account { joined, signed_in }
 import ./details { Details }
@@ -95,6 +95,16 @@ pub fn change_dish(cook: TestClient, meal_id: Str, name: Str, typed: Recipe) {
 
 pub fn change_details(steward: TestClient, id: Str, typed: Details) {
   _ = steward.send(Server.meals.update(id, Edit.of(shown(steward, id).details, typed)))
+}
+
+// Changes the details, which has to need the steward's agreement, and returns what they were told.
+pub fn agree_to_details(steward: TestClient, id: Str, typed: Details) -> List<Text> {
+  expect change_details(steward, id, typed) fails e and e.code == would_lose_place
+  change = Edit.of(shown(steward, id).details, typed)
+  told = steward.send(Server.meals.setback(id, change))
+  _ = steward.send(Server.meals.update(id, change, agreed: told))
+  lines = told.raw.map(it => Text("{it.name} raw")) + told.left_out.map(it => Text("{it.name} out"))
+  if told.starts_again { lines + ["ovens off"] } else { lines }
 }
 
 pub fn fix_plan(steward: TestClient, id: Str) {

@@ -121,6 +121,11 @@ pub fn Meal.past_at(self, now: Moment) -> Past {
   Past { minute, turns }
 }
 
+// Moving the opening to the current minute, or later, says that nobody has begun.
+pub fn Meal.is_restarted_by(self, setup: Setup, now: Moment) -> Bool {
+  setup.opening_ms() != @setup.opening_ms() and now.ms() < setup.opening_ms() + 60_000
+}
+
 pub fn Meal.with_setup(self, setup: Setup, now: Moment) -> Meal {
   claim if succeeds { changes.keeps_places(self, result, now) }
   claim if succeeds { changes.plans_ahead(self, result, now) }
@@ -142,8 +147,7 @@ pub fn Meal.with_setup(self, setup: Setup, now: Moment) -> Meal {
     }
   }
 
-  // Moving the opening to the current minute, or later, says that nobody has begun.
-  if setup.opening_ms() != @setup.opening_ms() and now.ms() < setup.opening_ms() + 60_000 {
+  if @is_restarted_by(setup, now) {
     return @replanned(setup, @dishes, Map(), @plan, Past {}, now)
   }
 

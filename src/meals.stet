@@ -1,12 +1,13 @@
 // Listing meals, and what a steward does to a meal as a whole.
 import calls { Edit, Seen }
 import server/backend { Now, Staff, Tx, User }
+import ../share/dish { would_lose_place }
 import ../share/kitchen { Kitchen, Oven }
 import ../share/measures { Measures }
 import ./access
-import ./changes
 import ./details { Details }
 import ./meal { Meal, Setup, Stage }
+import ./setbacks { Setback }
 import ./state { State }
 
 pub data ListedMeal {
@@ -83,27 +84,49 @@ fn latest_ovens(db: State, measures: Measures) -> Map<Int, Oven> {
   Map()
 }
 
+// `agreed` is what the steward was told would come of the change, if they've been asked.
 export mutation update(
   steward: Staff,
   edit db: State,
   edit tx: Tx,
   id: Text,
   change: Edit<Details>,
+  agreed: Setback = Setback {},
 ) -> Details {
   claim if succeeds {
-    (old db).meals.row(id) is some(was) and db.meals.row(id) is some(now) and every dish_id: Int {
-      not changes.loses_its_place(was, now, dish_id)
-        and not changes.is_raw_again(was, now, dish_id, tx.now)
-    }
+    (old db).meals.row(id) is some(was)
+      and db.meals.row(id) is some(now)
+      and setbacks.tells_of(agreed, was, now, tx.now)
   }
 
   saved = access.meal_to_set_up(db, steward, id)
+  changed = with_details(saved, change, tx.now)
+  if not Setback(saved, changed, tx.now).is_within(agreed) {
+    fail calls.invalid("That would undo some of the plan, so it has to be agreed to first.")
+      .with_code(would_lose_place)
+  }
+
+  db.meals.put(id, changed)
+  Details(changed.setup)
+}
+
+export query setback(
+  steward: Staff,
+  db: State,
+  now: Now,
+  id: Text,
+  change: Edit<Details>,
+) -> Setback {
+  saved = access.meal_to_set_up(db, steward, id)
+  Setback(saved, with_details(saved, change, now), now)
+}
+
+fn with_details(saved: Meal, change: Edit<Details>, now: Moment) -> Meal {
   typed = change.over(Details(saved.setup))
-  (serves_at, minutes_open) = typed.times(saved.setup.zone, tx.now)
+  (serves_at, minutes_open) = typed.times(saved.setup.zone, now)
   kitchen = Kitchen { ..saved.setup.kitchen, minutes_open }
   setup = Setup { ..saved.setup, title: typed.title, note: typed.note, serves_at, kitchen }
-  db.meals.put(id, saved.with_setup(setup, tx.now))
-  Details(setup)
+  saved.with_setup(setup, now)
 }
 
 // `revision` is the one that the steward saw, so a dish that has just been added isn't lost unseen.

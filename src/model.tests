@@ -10,7 +10,7 @@ import ./delays { late_meal, put_back }
 import ./details { Details }
 import ./dishes
 import ./fixing
-import ./helpers { add_meal, bring, oven, recipe, shown, supper }
+import ./helpers { add_meal, agree_to_details, bring, oven, recipe, shown, supper }
 import ./main { play }
 import ./meal_view { MealView }
 import ./meals
@@ -128,7 +128,14 @@ fn Model.act(edit self, client: TestClient, who: Int, action: Action, at: Int, e
     }
     :move => {
       details = details_for_tomorrow(edit dice)
-      _ = client.send(Server.meals.update(@id, Edit.of(@details, details)))
+      raw = @dishes.filter(it => @is_served and not it.is_set_aside)
+      if @allows(who, :move, none) and not raw.is_empty() {
+        expect agree_to_details(client, @id, details)
+          == raw.map(it => Text("{it.recipe.name} raw")) + ["ovens off"]
+      } else {
+        _ = client.send(Server.meals.update(@id, Edit.of(@details, details)))
+      }
+
       (@details, @is_served) = (details, false)
     }
     :fix => {

@@ -104,7 +104,11 @@ def fill_a_meal(steward, cooks, racks, opens):
         cooks[number % 5]("dishes/add", meal_id=meal, recipe=drawn_recipe(dice))
     bring_again(steward, cooks[4], meal, details, drawn_recipe(dice))
 
-    steward("meals/update", id=meal, change={"was": details, "now": {**details, "serves": "18:05"}})
+    later = {**details, "serves": "18:05"}
+    steward("meals/update", id=meal, change={"was": details, "now": later})
+    slip = {"was": later, "now": {**later, "opens": "17:00"}}
+    told = steward("meals/setback", id=meal, change=slip)
+    assert told["left_out"] and not told["raw"]
     dish = cooks[0]("meal_view/of", id=meal)["dishes"][0]
     change = {"was": dish["recipe"], "now": drawn_recipe(dice)}
     cooks[0]("dishes/update", meal_id=meal, id=dish["id"], change=change, may_lose_place=True)
@@ -133,8 +137,9 @@ try:
         assert least_placed <= placed, f"only {placed} dishes have a place"
 
     for route in [
-            "dishes/add", "dishes/update", "meals/update", "ovens/remove", "meal_view/of",
-            "ticks/set", "delays/effect", "delays/agree", "offers/list", "offers/bring_again"]:
+            "dishes/add", "dishes/update", "meals/update", "meals/setback", "ovens/remove",
+            "meal_view/of", "ticks/set", "delays/effect", "delays/agree", "offers/list",
+            "offers/bring_again"]:
         print(f"{route} took up to {slowest[route]:.2f} s")
         assert slowest[route] < MOST_SECONDS
 finally:

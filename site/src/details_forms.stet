@@ -1,12 +1,14 @@
 // A meal's name, times and note, and the steward's buttons for them.
-import calls
+import calls { Edit }
 import editing { Draft }
 import locale
 import router
 import widgets/dialog
+import ../../share/dish { would_lose_place }
 import ../../src/details { Details }
 import ../../src/meal_view { MealView }
 import ../../src/meals
+import ../../src/setbacks { Setback }
 import ./layout { Field }
 import ./words
 
@@ -53,14 +55,28 @@ pub view DetailsSection(meal: MealView) {
 view DetailsEditor(meal: MealView, on.close) {
   var draft = Draft.of(meal.details)
 
+  // The server refuses for as long as the change would do more than the steward was told.
+  fn save(change: Edit<Details>) {
+    var agreed = Setback {}
+    loop {
+      await Server.meals.update(meal.id, change, agreed: agreed) catch e {
+        if e.code != would_lose_place { fail e }
+        setback = await Server.meals.setback(meal.id, change)
+        if setback != Setback {} and not await asks(setback, agreed != Setback {}) { return }
+        agreed = setback
+        continue
+      }
+
+      await on.close()
+      return
+    }
+  }
+
   <dialog.Dialog class="form-dialog" aria-label="Change the details" on.close={on.close()}>
     <form
       edits={edit @draft}
       key={meal.id}
-      on.submit={
-        await Server.meals.update(meal.id, form) catch e { fail words.with_local_time(e) }
-        await on.close()
-      }
+      on.submit={await save(form) catch e { fail words.with_local_time(e) }}
     >
       <h2>"The meal's details"</h2>
       <DetailsFields details={edit @draft}/>
@@ -73,6 +89,34 @@ view DetailsEditor(meal: MealView, on.close) {
       </footer>
     </form>
   </dialog.Dialog>
+}
+
+fn asks(setback: Setback, is_asked_again: Bool) -> Bool {
+  var lines = List<Text>()
+  if is_asked_again {
+    lines.push("Things have changed since you were asked, so nothing was saved.")
+  }
+
+  if not setback.raw.is_empty() {
+    lines.push("{locale.list(setback.raw.map(it => it.name))} would count as raw.")
+  }
+
+  if not setback.left_out.is_empty() {
+    lines.push("{locale.list(setback.left_out.map(it => it.name))} would be left out of the plan.")
+  }
+
+  if setback.starts_again {
+    lines.push("The day would start again, so switch the ovens off if you save this.")
+  }
+
+  lines.push("Changing the times back may not undo it.")
+  await dialog.confirm(
+    "Change the meal's times?",
+    detail: lines.join(" "),
+    accept: "Save anyway",
+    decline: "Keep editing",
+    is_destructive: true,
+  )
 }
 
 pub view DetailsFields(edit details: Draft<Details>) {

@@ -5,7 +5,7 @@ import server/scenarios { kill, start }
 import /share/dish { Pan, Recipe, Setting }
 import ../dishes
 import ../helpers {
-  Supper, baking, bring, change_details, change_dish, oven, recipe, shown, supper,
+  Supper, agree_to_details, baking, bring, change_details, change_dish, oven, recipe, shown, supper,
 }
 import ../main { play }
 import ../ovens
@@ -131,7 +131,7 @@ test "each way of starting again plans a dish as raw, whether or not its oven wa
         steward.send(Server.dishes.set_aside(id, cake_id, seen))
         steward.send(Server.dishes.bring_back(id, cake_id, seen))
       }
-      :opened_now => change_details(steward, id, supper(opens: clock))
+      :opened_now => _ = agree_to_details(steward, id, supper(opens: clock))
     }
 
     expect baking(ann, id).any(it => it == ("Cake", 160, -30, 0))

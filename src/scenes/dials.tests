@@ -5,8 +5,8 @@ import /share/dish { Recipe }
 import /share/kitchen { Oven }
 import ../dishes
 import ../helpers {
-  Supper, baking, bring, change_details, change_dish, oven, recipe, shown, steps_shown, supper,
-  wait_until,
+  Supper, agree_to_details, baking, bring, change_details, change_dish, oven, recipe, shown,
+  steps_shown, supper, wait_until,
 }
 import ../main { play }
 import ./gone_in { cake, cake_and_joint, change_range, roast, roast_and_pie }
@@ -86,7 +86,7 @@ test "the opening only moves past a dial step that was due by starting again" {
     Supper { id, steward, .. } = roast_and_pie("16:20:00")
     expect change_details(steward, id, supper(opens: "16:16", serves: "18:30")) fails e
       and e.message.starts_with("Range was switched on at 16:15")
-    change_details(steward, id, supper(opens: "16:20", serves: "18:30"))
+    expect agree_to_details(steward, id, supper(opens: "16:20", serves: "18:30")) == ["ovens off"]
     expect steps_shown(steward, id)[..2] == ["16:45 preheat 180", "17:00 in Roast"]
   })
 }

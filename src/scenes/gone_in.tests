@@ -6,8 +6,8 @@ import /share/dish { Pan, Recipe }
 import /share/kitchen { Oven }
 import ../account { joined, signed_in }
 import ../helpers {
-  Supper, add_supper, baking, bring, change_details, change_dish, fix_plan, oven, recipe,
-  reopen_plan, shown, supper, wait_until,
+  Supper, add_supper, agree_to_details, baking, bring, change_details, change_dish, fix_plan, oven,
+  recipe, reopen_plan, shown, supper, wait_until,
 }
 import ../main { play }
 import ../ovens
@@ -196,7 +196,7 @@ test "a time that has passed isn't offered, and the meal can still have a new da
     Supper { id, steward, .. } = roast_and_pie("18:30:00")
     expect change_details(steward, id, supper(serves: "20:00")) fails e
       and e.message.starts_with("Pie has gone in, and could only wait until 18:30. If nobody has")
-    change_details(steward, id, supper(date: "2027-03-07"))
+    _ = agree_to_details(steward, id, supper(date: "2027-03-07"))
     expect baking(steward, id) == [("Roast", 180, -90, -30), ("Pie", 180, -20, 0)]
   })
 }
@@ -205,7 +205,8 @@ test "moving the opening to the current minute starts every dish again" {
   clock = each("16:50:00", "16:50:50")
   play(() => {
     Supper { id, steward, .. } = roast_and_pie(clock)
-    change_details(steward, id, supper(opens: "16:50", serves: "19:30"))
+    expect agree_to_details(steward, id, supper(opens: "16:50", serves: "19:30"))
+      == ["Roast raw", "ovens off"]
     expect baking(steward, id) == [("Roast", 180, -90, -30), ("Pie", 180, -20, 0)]
   })
 }
@@ -219,7 +220,7 @@ test "bringing the meal forward doesn't put a dish in an oven that has been swit
     // The oven went off at 17:30. It stays off for half an hour, and is then hot at 18:15.
     change_details(steward, id, supper(serves: "18:35"))
     expect baking(ann, id)[1..] == [("Pie", 180, -20, 0)]
-    change_details(steward, id, supper(serves: "18:34"))
+    expect agree_to_details(steward, id, supper(serves: "18:34")) == ["Pie out"]
     expect baking(ann, id).size == 1
   })
 }

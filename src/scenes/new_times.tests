@@ -1,12 +1,20 @@
 // A steward changes a meal's date or times, and is asked first if that would set a dish back.
+import calls { Edit, Seen }
+import tasks
 import test_tabs { BrowserTab, css }
 import server/scenarios
-import ../account { joined, signed_in }
+import ../dishes
+import ../meals
+import ../ovens
+import ../setbacks { Setback }
+import ./broken_oven { replace_range }
+import ../details { Details }
 import ../helpers {
-  Supper, add_supper, baking, bring, change_details, recipe, shown, steps_shown, supper, wait_until,
+  Supper, agree_to_details, change_dish, baking, bring, change_details, recipe, shown, steps_shown,
+  supper, wait_until,
 }
 import ../main { play }
-import ./gone_in { only_roast, roast, supper_of }
+import ./gone_in { cake_and_joint, only_roast, roast, roast_and_pie, supper_of }
 
 with scenarios, test_tabs
 
@@ -22,8 +30,8 @@ fn is_asked(tab: BrowserTab, words: Str) -> Bool {
   tab.is_visible("Save anyway") and tab.is_visible(words)
 }
 
-const switch_off = "This starts the day again, so switch the ovens off."
-const no_way_back = "Changing the times back may not undo that."
+const switch_off = "The day would start again, so switch the ovens off if you save this."
+const no_way_back = "Changing the times back may not undo it."
 const asked_again = "Things have changed since you were asked, so nothing was saved."
 
 test "a new date on the day is only saved once the steward agrees that Roast is raw" {
@@ -32,7 +40,7 @@ test "a new date on the day is only saved once the steward agrees that Roast is 
     Supper { id, steward, ann, .. } = meal
     (before, tab) = (shown(ann, id), save(meal, "Date", "2027-03-07"))
     expect shown(ann, id) == before
-    expect is_asked(tab, "Roast would count as raw. {switch_off}")
+    expect is_asked(tab, "Roast would count as raw. {switch_off} {no_way_back}")
     tab.click("Keep editing")
     expect change_details(steward, id, supper(date: "2027-03-07")) fails e and e.kind is :invalid
     expect shown(ann, id) == before and steps_shown(ann, id).has("17:30 out Roast")
@@ -60,5 +68,85 @@ test "a later opening names the dishes that it would leave out, and asks again i
     expect is_asked(tab, "{asked_again} Roast and Ham would be left out of the plan. {no_way_back}")
     tab.click("Save anyway")
     expect baking(ann, id) == [("Pie", 180, -20, 0)] and steps_shown(ann, id).has("17:40 in Pie")
+  })
+}
+
+test "starting again asks once a step was due, and names a dish once it has gone in" {
+  (clock, told) = each(
+    ("16:14:59", List<Text>()),
+    ("16:15:01", ["ovens off"]),
+    ("16:30:01", ["Roast raw", "ovens off"]),
+    ("18:30:00", ["Roast raw", "Pie raw", "ovens off"]),
+  )
+
+  play(() => {
+    Supper { id, steward, .. } = roast_and_pie(clock)
+    if told.is_empty() {
+      change_details(steward, id, supper(date: "2027-03-07"))
+    } else {
+      expect agree_to_details(steward, id, supper(date: "2027-03-07")) == told
+    }
+  })
+}
+
+test "a dish that was in an oven that's been removed is named too" {
+  clock = each("16:30:00", "16:45:00")
+  play(() => {
+    meal = cake_and_joint(clock)
+    replace_range(meal)
+    expect agree_to_details(meal.steward, meal.id, supper(date: "2027-03-07"))
+      == ["Cake raw", "ovens off"]
+  })
+}
+
+test "a dish that would be both raw and too late is named as both" {
+  play(() => {
+    Supper { id, steward, .. } = roast_and_pie("16:50:00")
+    expect agree_to_details(steward, id, supper(opens: "16:50"))
+      == ["Roast raw", "Roast out", "ovens off"]
+  })
+}
+
+type Meanwhile = preheats | goes_in | is_renamed | is_withdrawn
+
+test "an agreement only stands if no more would come of it than the steward was told" {
+  what = each(Meanwhile.all)
+  play(() => {
+    Supper { id, steward, ann, .. } =
+      roast_and_pie(if what is :goes_in { "16:20:00" } else { "16:00:00" })
+    change = Edit.of(supper(), supper(opens: "17:00"))
+    told = steward.send(Server.meals.setback(id, change))
+    match what {
+      :preheats => wait_until("16:16:00")
+      :goes_in => wait_until("16:31:00")
+      :is_renamed => change_dish(ann, id, "Roast", recipe("Ham", [(180, 90)]))
+      :is_withdrawn => ann.send(Server.dishes.withdraw(id, 2, Seen.of(roast())))
+    }
+
+    status = steward.post_call(Server.meals.update(id, change, agreed: told)).status()
+    expect (status, shown(ann, id).details)
+      == if what is :is_withdrawn { (200, supper(opens: "17:00")) } else { (400, supper()) }
+  })
+}
+
+test "a dish that's added as the opening is moved never loses a place that it was given" {
+  play(() => {
+    simulate(only: [], () => {
+      Supper { id, steward, bo, .. } = roast_and_pie("12:00:00")
+      change = Edit.of(supper(), supper(opens: "17:00"))
+      told = steward.send(Server.meals.setback(id, change))
+      statuses = tasks.map_index(2, i => {
+        if i == 0 {
+          return steward.post_call(Server.meals.update(id, change, agreed: told)).status()
+        }
+
+        bo.post_call(Server.dishes.add(id, recipe("Ham", [(180, 90)]))).status()
+      })
+
+      // Ham's id is the revision that added it.
+      was_first = shown(bo, id).dishes[2].id == 4
+      expect statuses == [if was_first { 400 } else { 200 }, 200]
+      expect baking(bo, id).size == if was_first { 3 } else { 1 }
+    })
   })
 }

@@ -1,5 +1,5 @@
 // Changes to a meal after its kitchen has opened.
-import calls { Edit, Seen }
+import calls { Seen }
 import random { Rng }
 import test_tabs { css }
 import server/scenarios { wait }
@@ -8,12 +8,11 @@ import /share/timetable { Step }
 import ../account { joined, signed_in }
 import ../dishes
 import ../helpers {
-  Supper, add_meal, baking, bring, busy_feast, busy_supper, fix_plan, oven, recipe, reopen_plan,
-  shown, supper, wait_until,
+  Supper, add_meal, agree_to_details, baking, bring, busy_feast, busy_supper, fix_plan, oven,
+  recipe, reopen_plan, shown, supper, wait_until,
 }
 import ../main { play }
 import ../meal_view { MealView }
-import ../meals
 import ../ovens
 import ../planner/samples { drawn_recipe, hall_ovens }
 
@@ -51,7 +50,7 @@ test "a meal that's brought forward leaves out what there's no longer time for" 
   play(() => {
     Supper { id, steward, .. } = busy_supper()
     wait_until("15:00:00")
-    _ = steward.send(Server.meals.update(id, Edit.of(supper(), supper(serves: "16:00"))))
+    expect agree_to_details(steward, id, supper(serves: "16:00")) == ["Cake out"]
     expect baking(steward, id) == [("Roast", 200, -40, 0), ("Pie", 200, -30, 0)]
   })
 }
@@ -69,7 +68,7 @@ test "a steward who is behind is told how to plan again from now, and that works
     expect tab.has_text(css("dialog"), "change the kitchen's opening to the present time")
 
     later = supper(opens: "16:35", serves: "18:30")
-    _ = steward.send(Server.meals.update(id, Edit.of(supper(), later)))
+    expect agree_to_details(steward, id, later) == ["Cake raw", "ovens off"]
     expect baking(steward, id).size == 3 and shown(steward, id).steps[0].step.minute == -115
   })
 }
