@@ -1,10 +1,13 @@
 // Delays, as a steward makes them from the timetable and as the cooks then see them.
 import test_tabs { BrowserTab, css }
 import server/scenarios { kill, start, wait }
-import ../delays { late_meal, put_back, roast_at, tick }
-import ../helpers { Supper, baking, change_dish, reopen_plan, shown, steps_shown, wait_until }
+import ../delays { fixed_at, late_dish, late_meal, put_back, roast_at, tick }
+import ../helpers {
+  Supper, baking, change_dish, reopen_plan, shown, steps_shown, supper, wait_until,
+}
 import ../main { play }
-import ./gone_in { roast }
+import ../ticks { StepId }
+import ./gone_in { only_roast, roast }
 
 with scenarios, test_tabs
 
@@ -132,5 +135,56 @@ test "an answer that arrives late is saved once, unless another delay has overta
       } else {
         []
       }
+  })
+}
+
+const is_ticked = "Roast is ticked as put in, but isn't due in until 4:30 PM, so this would move it. Try again once that time has passed, or untick it if it isn't in."
+
+// Ann puts Roast in two minutes early, and ticks that. A minute later, nothing else has happened.
+fn with_early_roast() -> Supper {
+  meal = fixed_at(only_roast("12:00:00"), "16:28:00")
+  tick(meal.ann, meal.id, [1])
+  wait_until("16:29:00")
+  meal
+}
+
+test "a meal isn't put back while that would move a dish that went in early" {
+  play(() => {
+    Supper { id, steward, ann, .. } = with_early_roast()
+    (before, tab) = (shown(ann, id), steward.open_tab("/meals/{id}/timetable"))
+    ask(tab, "Put the meal back", "18:30")
+    expect tab.texts(css(".form-error")) == [is_ticked] and shown(ann, id) == before
+
+    wait_until("16:31:00")
+    tab.click("See what changes")
+    tab.click("Agree")
+    expect shown(ann, id).details == supper(serves: "18:30")
+    expect steps_shown(ann, id)[1..3] == ["16:30 in Roast by ann", "17:30 out Roast"]
+  })
+}
+
+test "nor is it if the dish is ticked while the steward thinks" {
+  play(() => {
+    Supper { id, steward, ann, .. } = fixed_at(only_roast("12:00:00"), "16:28:00")
+    tab = steward.open_tab("/meals/{id}/timetable")
+    ask(tab, "Put the meal back", "18:30")
+    tick(ann, id, [1])
+    before = shown(ann, id)
+    tab.click("Agree")
+    expect tab.texts(css(".form-error")) == [is_ticked] and shown(ann, id) == before
+  })
+}
+
+test "a dish that's ticked can be late itself, and moves with the meal once it's unticked" {
+  is_unticked = each(false, true)
+  play(() => {
+    Supper { id, steward, ann, .. } = with_early_roast()
+    if is_unticked {
+      step = StepId { meal_id: id, revision: shown(ann, id).revision, position: 1 }
+      ann.send(Server.ticks.set(step, false))
+      expect put_back(steward, id, late_meal("18:30")) == ["meal 18:30", "Roast 17:00-18:00"]
+    } else {
+      expect put_back(steward, id, late_dish("16:40")) == ["meal 18:10", "Roast 16:40-17:40"]
+    }
   })
 }
