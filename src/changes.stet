@@ -272,6 +272,17 @@ pub fn is_delay(before: Meal, after: Meal, time: Moment) -> Bool {
     })
 }
 
+// A dish that's ticked as put in is in its oven, whatever the clock says.
+pub spec fn keeps_ticked_dishes(before: Meal, after: Meal, late_id: Int?) -> Bool {
+  if before.steps() returns steps {
+    every position, _ in before.ticks {
+      if steps.get(position) is some(step) and step.chore is :put_in(id) and late_id != id {
+        has_same_bake(before, after, id)
+      }
+    }
+  }
+}
+
 // Fixing or reopening a plan, deleting a meal and ticking a step go by the revision that was seen.
 pub fn counts_revisions(was: read Meal?, now: read Meal?) -> Bool {
   (some(before), some(after)) = (was, now) else return true

@@ -4,6 +4,7 @@ import time
 import server/backend { Now, Staff, Tx }
 import ../share/plan { Bake }
 import ./access
+import ./changes
 import ./details
 import ./meal { Meal }
 import ./running_late
@@ -36,6 +37,7 @@ export mutation agree(
     (old db).meals.row(meal_id) is some(was)
       and db.meals.row(meal_id) is some(now)
       and tells_of(seen.value, was, now)
+      and changes.keeps_ticked_dishes(was, now, delay.dish_id)
   }
 
   saved = access.meal_to_delay(db, steward, meal_id, tx.now)
