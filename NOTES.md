@@ -39,6 +39,7 @@ A delay:
 - A late dish gets its whole baking time, and only counts as gone in once its new time has passed. The meal is put back by the fewest minutes that let every dish be out and rested.
 - A delay never costs a dish its place, or a minute of its baking time. Every dish keeps its oven, spot and temperature, and one that was left out stays out.
 - The opening, and the other dishes that have gone in, keep their clock times. The rest move with the meal, and further only as far as they must to make way. Two that can't be in their oven together keep their order.
+- A delay moves no dish that's ticked as put in, except the late one. It's refused, naming the dish and its time to go in, and saying to try again once that has passed, or to untick it.
 - Each step that's still there keeps its tick, and the name on it.
 - The steward is first shown the new serving time, the dishes that would move and any that would wait too long. Nothing is saved unless they agree, and that's still the outcome.
 
@@ -74,6 +75,7 @@ The timetable:
 - The planner prefers a cook's first temperature, short waits, few turns of a dial and the middle rack.
 - A dish that's set aside stays so when its cook changes it, but they may add it again. One that's brought back waits for room like any other.
 - Anyone who may tick a step may untick one.
+- If a delay would move several dishes that are ticked as put in, its refusal names the one that's due in last.
 - After a delay, a dial step that wasn't yet due is still there if the same thing is done to that dial, for the same dish.
 - A dish that's over its wait, and then counts as raw again, is moved to a better time if room is found. Otherwise it keeps its place, and stays named.
 - While the plan is fixed, the timetable counts down to the next step once that's within three hours, by the device's clock. It says how many steps are overdue, until three hours after the meal.

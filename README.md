@@ -17,7 +17,7 @@ Open http://127.0.0.1:8081, sign in as that admin, and plan a meal. Cooks create
 NOTES.md has the rules and any open questions, and AGENTS.md says where things are in the code.
 
 ## What's proved
-The app goes by the clock, and not by ticks. So a dish has *gone in* once its time to go in has passed, and a step *was due* once its time has passed. To *start the day again* is to move the kitchen's opening to the current minute or later.
+The planner goes by the clock, and not by ticks. So a dish has *gone in* once its time to go in has passed, and a step *was due* once its time has passed. To *start the day again* is to move the kitchen's opening to the current minute or later.
 
 The planner runs after each change to an open meal's details, ovens or dishes. Of every plan that it makes (src/planner/promises.stet and search.stet):
 - A dish bakes only at a temperature that its cook listed, for the time that goes with it, in an oven that gets that hot. One that's set aside isn't baked.
@@ -75,6 +75,7 @@ Of a delay (src/state.stet, running_late.stet and delays.stet):
 - It's made before the serving time, and only makes times later. The opening, the ovens and the dishes stay as they are.
 - Each planned dish keeps its oven, spot, temperature and whole baking time. One that was left out stays out.
 - The late dish or meal gets its new time. The other dishes that have gone in stay, and the rest move at least as far as the meal. That this is the dish and the time that the steward entered is only tested.
+- It moves no dish that's ticked as put in, except the one that the steward said was late.
 - It's only saved if the steward agreed to its serving time, each dish that moves, and each that would wait too long.
 - It makes up no tick: each was already on a step that does the same thing at the same oven.
 

@@ -100,14 +100,14 @@ test "ticks stay on their steps, as a heat is split in two and the server restar
   play(() => {
     Supper { id, steward, ann, bo } = roast_at("16:50:00")
     tick(ann, id, [0, 1])
-    tick(bo, id, [3, 5])
+    tick(bo, id, [4, 5])
     _ = put_back(steward, id, late_meal("19:15"))
     kill()
     start([])
     expect steps_shown(ann, id).filter(it => it.contains(" by ")) == [
       "16:15 preheat 180 by ann",
       "16:30 in Roast by ann",
-      "18:55 in Pie by bo",
+      "19:15 out Pie by bo",
       "19:15 off by bo",
     ]
   })
@@ -178,6 +178,15 @@ test "a late dish pushes the next one along, and the turn of the dial between th
   })
 }
 
+test "a late dish doesn't push along one that's ticked as put in" {
+  play(() => {
+    meal = fixed_at(cake_and_joint("12:00:00"), "16:20:00")
+    tick(meal.bo, meal.id, [1, 4])
+    why = "Joint is ticked as put in, but isn't due in until 16:50"
+    expect_refused(meal, meal.steward, late_dish("16:15"), why)
+  })
+}
+
 test "a late dish that's in nobody's way moves nothing else" {
   play(() => {
     Supper { id, steward, .. } = fixed_at(cake_and_joint("12:00:00"), "16:20:00")
@@ -232,6 +241,24 @@ test "a late dish isn't put in an oven that has turned out to be too slow for it
     fix_plan(meal.steward, meal.id)
     expect_refused(meal, meal.steward, late_dish("16:44"), "won't be hot for Roast until 16:45")
     expect put_back(meal.steward, meal.id, late_dish("16:45"))[0] == "meal 18:15"
+  })
+}
+
+test "if a dish is ticked early just as the meal is put back, only one of the two goes through" {
+  play(() => {
+    simulate(only: [], () => {
+      Supper { id, steward, ann, .. } = roast_at("16:28:00")
+      seen = Seen.of(steward.send(Server.delays.effect(id, late_meal("18:30"))))
+      step = StepId { meal_id: id, revision: shown(ann, id).revision, position: 1 }
+      statuses = tasks.map_index(2, i => {
+        if i == 0 { return ann.post_call(Server.ticks.set(step, true)).status() }
+        steward.post_call(Server.delays.agree(id, late_meal("18:30"), seen)).status()
+      })
+
+      expect statuses.count(it => it < 300) == 1
+      expect steps_shown(ann, id)[1]
+        == if statuses[0] < 300 { "16:30 in Roast by ann" } else { "17:00 in Roast" }
+    })
   })
 }
 

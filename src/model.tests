@@ -60,6 +60,13 @@ fn Model.has_scones(self, who: Int) -> Bool {
   @dishes.any(it => it.cook == who and it.recipe.name == "Scones")
 }
 
+fn Model.may_delay(self, who: Int) -> Bool { who == 0 and @is_fixed and not @is_served }
+
+// The oven is preheated, and then all the dishes go in. None is due in yet.
+fn Model.has_ticked_a_dish_in(self) -> Bool {
+  @ticks.any((position, _) => 1 <= position <= @dishes.count(it => not it.is_set_aside))
+}
+
 fn details_for_tomorrow(edit dice: Rng) -> Details {
   Details {
     ..supper(opens: "1{dice.below(5)}:00"),
@@ -86,7 +93,7 @@ fn Model.allows(self, who: Int, action: Action, dish: ModelDish?) -> Bool {
     :set_aside | :bring_back => is_steward and is_open and dish is not none
     :move => is_steward and not @is_fixed
     :fix => is_steward and is_open and @dishes.any(it => not it.is_set_aside)
-    :delay => is_steward and @is_fixed and not @is_served
+    :delay => @may_delay(who) and not @has_ticked_a_dish_in()
     :reopen => is_steward and not @is_served
     :tick | :untick => @is_fixed and (is_steward or @dishes.any(it => it.cook == who))
     :delete => is_steward and (@is_served or not @is_fixed)
@@ -175,7 +182,7 @@ fn Model.check(self, who: Int, seen: MealView) {
     == @dishes.map(it => (it.id, names[it.cook], it.cook == who, it.recipe, not it.is_set_aside))
   expect seen.steps.all(it => it.done_by == @ticks.get(it.position).map(i => names[i]))
   expect seen.may_manage == (who == 0) and seen.may_set_up == @allows(who, :move, none)
-  expect seen.may_delay == @allows(who, :delay, none)
+  expect seen.may_delay == @may_delay(who)
   expect seen.may_tick == @allows(who, :tick, none)
   expect (seen.why_closed is none) == (not @is_fixed and not @is_served)
 }

@@ -16,8 +16,14 @@ const dish_not_later = `{dish} already goes in at {time}. Give a later time on t
 const was_due_out = `{dish} was due out at {time}, so it can't be given a later time.`
 const not_hot = `The oven won't be hot for {dish} until {time}.`
 
+const is_ticked = `{dish} is ticked as put in, but isn't due in until {time}, so this would move it. Try again once that time has passed, or untick it if it isn't in.`
+
 pub fn with_late_meal(saved: Meal, serves_at: Moment, now: Moment) -> Meal {
   claim if succeeds { is_put_back(saved, result, now) }
+  claim if succeeds and now < saved.setup.serves_at {
+    changes.keeps_ticked_dishes(saved, result, none)
+  }
+
   claim if succeeds {
     minutes_put_back(saved, result) > 0 and is_minute_of(result, 0, serves_at)
   }
@@ -35,11 +41,17 @@ pub fn with_late_meal(saved: Meal, serves_at: Moment, now: Moment) -> Meal {
       .with_value("time", details.hall_time(saved.setup, saved.setup.serves_at))
   }
 
-  delayed(saved, minutes, Map(), now)
+  changed = delayed(saved, minutes, Map(), now)
+  check_ticked_dishes(saved, changed, none)
+  changed
 }
 
 pub fn with_late_dish(saved: Meal, id: Int, time: Moment, now: Moment) -> Meal {
   claim if succeeds { is_put_back(saved, result, now) }
+  claim if succeeds and now < saved.setup.serves_at {
+    changes.keeps_ticked_dishes(saved, result, id)
+  }
+
   claim if succeeds {
     minutes_later(saved, result, id) > 0
       and result.plan.get(id) is some(it)
@@ -79,7 +91,26 @@ pub fn with_late_dish(saved: Meal, id: Int, time: Moment, now: Moment) -> Meal {
     minutes = max(minutes, rested_at)
   }
 
-  delayed(saved, minutes, pushed, now)
+  changed = delayed(saved, minutes, pushed, now)
+  check_ticked_dishes(saved, changed, id)
+  changed
+}
+
+// Names the one that's due in last, since once its time has passed, so have the others'.
+fn check_ticked_dishes(saved: Meal, changed: Meal, late_id: Int?) {
+  steps = saved.steps()
+  moved = saved.ticks.keys().filter_map(position => {
+    :put_in(id) = steps[position].chore else return none
+    is_moved = changed.setup.moment_of(changed.plan[id].goes_in)
+      != saved.setup.moment_of(saved.plan[id].goes_in)
+    if is_moved and late_id != id { some(id) } else { none }
+  })
+
+  last = moved.max_by(id => saved.plan[id].goes_in) else return
+  due_in = saved.setup.moment_of(saved.plan[last].goes_in)
+  fail calls.invalid(is_ticked)
+    .with_value("time", details.hall_time(saved.setup, due_in))
+    .with_value("dish", saved.dishes[last].recipe.name)
 }
 
 // How many minutes later the late dish goes in, and each that has to make way, by dish id. Moving

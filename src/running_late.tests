@@ -80,12 +80,34 @@ fn expect_as_modeled(day: Day, changed: Meal, minutes: Int, late: LateDish?) {
   expect lasting_ticks(changed, day.now) == lasting_ticks(was, day.now)
 }
 
+// Expects the delay to be refused while it would move a dish that's ticked as put in, and to name
+// the last of those. Its cook then unticks it.
+fn untick_early_dishes(edit day: Day, minutes: Int, late: LateDish?) {
+  starts = model_starts(day, minutes, late)
+  for position, step in reverse day.meal.steps() {
+    :put_in(id) = step.chore else continue
+    if not day.meal.ticks.has(position) or late?.0 == id or starts[id] == step.minute { continue }
+    due_in = helpers.clock_of(day.meal.setup.moment_of(step.minute))
+    expect put_back(day, minutes, late) fails e
+      and e.message.contains("isn't due in until {due_in}")
+    _ = day.meal.ticks.swap_remove(position)
+  }
+}
+
+fn put_back(day: Day, minutes: Int, late: LateDish?) -> Meal {
+  setup = day.meal.setup
+  match late {
+    some((id, goes_in)) => with_late_dish(day.meal, id, setup.moment_of(goes_in), day.now)
+    none => with_late_meal(day.meal, setup.moment_of(minutes), day.now)
+  }
+}
+
 fn delay_a_dish(edit day: Day, edit dice: Rng) {
   id = copy (dice.choice(day.meal.plan.keys()) else return)
   bake = copy day.meal.plan[id]
   goes_in = bake.goes_in + 1 + dice.below(40)
   time = day.meal.setup.moment_of(goes_in)
-  changed = with_late_dish(day.meal, id, time, day.now) catch e {
+  _ = with_late_dish(Meal { ..day.meal, ticks: Map() }, id, time, day.now) catch e {
     oven = day.meal.setup.kitchen.ovens[bake.oven_id]
     expect day.gone_in[id].is_out
       or (time >= day.now and day.dials[bake.oven_id].hot_at(oven) > time)
@@ -93,7 +115,10 @@ fn delay_a_dish(edit day: Day, edit dice: Rng) {
   }
 
   expect day.gone_in.get(id)?.is_out != true
-  expect_as_modeled(day, changed, model_minutes(day, (id, goes_in)), (id, goes_in))
+  minutes = model_minutes(day, (id, goes_in))
+  untick_early_dishes(edit day, minutes, (id, goes_in))
+  changed = put_back(day, minutes, (id, goes_in))
+  expect_as_modeled(day, changed, minutes, (id, goes_in))
   day.meal = changed
   if time < day.now {
     day.gone_in[id].due_out = time + 1m * bake.minutes()
@@ -103,7 +128,8 @@ fn delay_a_dish(edit day: Day, edit dice: Rng) {
 }
 
 fn delay_the_meal(edit day: Day, minutes: Int) {
-  changed = with_late_meal(day.meal, day.meal.setup.moment_of(minutes), day.now)
+  untick_early_dishes(edit day, minutes, none)
+  changed = put_back(day, minutes, none)
   expect_as_modeled(day, changed, minutes, none)
   day.meal = changed
 }

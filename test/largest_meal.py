@@ -63,11 +63,11 @@ def drawn_recipe(dice):
 
 
 def run_late(steward, meal, shown):
-    """Fixes the plan and ticks every step. Then its first dish is late, and so is the meal."""
+    """Fixes the plan and ticks all but the dishes' going in. Then one is late, and so is the meal."""
     steward("fixing/fix", id=meal, revision=shown["revision"])
     for it in shown["steps"]:
         step = {"meal_id": meal, "revision": shown["revision"], "position": it["position"]}
-        steward("ticks/set", step=step, is_done=True)
+        steward("ticks/set", step=step, is_done="put_in" not in it["step"]["chore"])
 
     first = next(it["step"]["chore"] for it in shown["steps"] if "put_in" in it["step"]["chore"])
     for delay in [{"dish_id": first["put_in"], "time": "18:00"}, {"time": "23:59"}]:
@@ -75,7 +75,7 @@ def run_late(steward, meal, shown):
         steward("delays/agree", meal_id=meal, delay=delay, seen=seen)
 
     moves = [
-        it for it in steward("meal_view/of", id=meal)["steps"] if "put_in" in it["step"]["chore"]]
+        it for it in steward("meal_view/of", id=meal)["steps"] if "take_out" in it["step"]["chore"]]
     assert len(moves) == len(seen["moved"]) and all(it["done_by"] for it in moves)
 
 
