@@ -11,13 +11,13 @@ import ./gone_in { only_roast, roast }
 
 with scenarios, test_tabs
 
-fn ask(tab: BrowserTab, button: Str, time: Str) {
+pub fn ask(tab: BrowserTab, button: Str, time: Str) {
   tab.click(button)
   tab.type(css("dialog input"), time)
   tab.click("See what changes")
 }
 
-fn effect(tab: BrowserTab) -> List<Text> { tab.texts(css(".effect p, .effect b, .effect span")) }
+pub fn effect(tab: BrowserTab) -> List<Text> { tab.texts(css(".effect p, .effect b, .effect span")) }
 
 test "a steward says when a dish really went in, and everyone's timetable follows" {
   play(() => {

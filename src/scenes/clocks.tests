@@ -1,0 +1,45 @@
+// A meal's times read as they were typed, whatever the reader's device believes about the clocks.
+import test_tabs { css, open_blank_tab }
+import server/scenarios
+import ../account { sign_in_by_form, signed_in }
+import ../helpers { bring, fix_plan, oven, supper }
+import ../main { play }
+import ../meals
+import ../ovens
+import ./gone_in { roast }
+import ./running_late { ask, effect }
+
+with scenarios, test_tabs
+
+// Chromium 156 and the server have different rules for Cuba's clocks this winter.
+test "in Havana, every screen has the meal at the time that was typed" {
+  device_zone = each("America/Havana", "Pacific/Kiritimati")
+  play(() => {
+    steward = signed_in("admin")
+    id = steward.send(Server.meals.add("America/Havana", :metric, false, supper()))
+    steward.send(Server.ovens.add(id, oven()))
+    _ = bring(steward, id, roast())
+    fix_plan(steward, id)
+    tab = open_blank_tab()
+    tab.set_time_zone(device_zone)
+    tab.visit("/")
+    sign_in_by_form(tab, "admin", "a-password")
+    heading = "Saturday, March 6, 2027 at 6:00 PM"
+    expect tab.texts(css("li .muted")) == [heading] and tab.texts(css(".leaf b")) == ["6"]
+
+    tab.click("Spring supper")
+    expect tab.is_visible(heading) and tab.texts(css(".stats dd"))[1] == "4:15 PM"
+    expect tab.texts(css(".own p"))[1] == "4:30 PM to 5:30 PM"
+    tab.click("Dishes")
+    expect tab.texts(css(".outcome span")) == ["4:30 PM to 5:30 PM"]
+    tab.click("Kitchen")
+    expect tab.texts(css(".stats dd")) == ["Mar 6, 2027", "2:00 PM", "6:00 PM"]
+    tab.click("Timetable")
+    expect tab.texts(css(".slot h2")) == ["4:15 PM", "4:30 PM", "5:30 PM", "6:00 PM"]
+
+    ask(tab, "Roast is late", "16:42")
+    expect effect(tab) == ["The meal would be at 6:12 PM.", "Roast", "4:42 PM to 5:42 PM"]
+    tab.click("Agree")
+    expect tab.texts(css(".put-back")) == ["The meal has been put back from 6:00 PM to 6:12 PM."]
+  })
+}
