@@ -1,6 +1,7 @@
 // The page. Each screen is a view with an address. To add one, write it in a file of its own and
 // import that file here.
 import calls { CallError }
+import locale
 import site
 import ./layout { Doorway, Porch }
 import ./account_screen
@@ -14,6 +15,17 @@ import ./plan_screen
 import ./reset_screens
 import ./sign_in { SignInForm }
 import ./timetable_screen
+
+// A browser's rules for a place's clocks can differ from the server's, which read the typed times.
+// So the page never asks it what a clock shows at some moment.
+claim never uses locale.moment_time
+claim never uses locale.local_date
+claim never uses locale.utc_offset
+claim never uses locale.moment_at
+
+// data_table has these two in its code for cells, though its one table here shows no moment that way.
+claim never uses locale.date_time except [dishes_screen.DishesScreen]
+claim never uses locale.moment_date except [dishes_screen.DishesScreen]
 
 // The page's settings, which an ordinary app leaves as they are.
 const config = site.Config {}
