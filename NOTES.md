@@ -44,6 +44,7 @@ A delay:
 - The steward is first shown the new serving time, the dishes that would move and any that would wait too long. Nothing is saved unless they agree, and that's still the outcome.
 
 The timetable:
+- Every date and time that's shown agrees with those typed, on any device, in any place.
 - Each planned dish goes in once and comes out once, at the plan's times.
 - The dial is at a dish's temperature, with time to have got there, before it goes in, and stays there until it's out.
 - A dial step that was due never changes, unless its oven is removed or the opening is moved to the current minute or later. The steps to come follow on from it. So the opening can't move past such a step and stay in the past.

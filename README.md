@@ -81,6 +81,11 @@ Of a delay (src/state.stet, running_late.stet and delays.stet):
 
 The proofs stop at the server. What someone was shown, or agreed to, is whatever their page's request says. The proofs say nothing of a call that panics, and take Stet's own libraries on trust, such as its store and its sign-in. The rules about changes don't cover rows that another release saved.
 
+## Clocks
+Times are read and shown by the server's rules for the hall's time zone, so they agree with those typed on any device. The compiler checks that the page doesn't ask the browser for its own rules (site/src/app.stet), apart from the Dishes table's unseen sorting and searching.
+
+The server's rules are those that came with Stet when it was built, and the app can't know whether they or a device's are right. If the server's are wrong for a place, its times still read as typed. But the countdown, and when a dish counts as gone in or the meal as served, are off by the difference, which is usually an hour. The server and Chromium 156 differ in this way about Havana in early 2027. A build with newer rules shows a meal that's already saved by those rules, so after upgrading, check the times of any coming meal in a place whose rules changed.
+
 ## What's checked as it runs
 A change that failed one of these checks would save nothing.
 - Whenever a meal is made or read back: that its plan keeps the planner's first five rules, that it doesn't bake a dish that's listed as already baked or cut short, and that only a fixed plan has ticks.
@@ -100,7 +105,8 @@ A change that failed one of these checks would save nothing.
 - That an oven isn't on for longer than it needs to be, or goes off at once when it's no longer needed. Also which of several sound plans is chosen, and the advice for a dish that's left out.
 - That once the kitchen is open, a dish gets a place if there's still time for it. That a change then passes the check on its dial steps, for which cooks follow 300 drawn days in a model kitchen.
 - Which dish and time a refusal names, how many minutes a dish had when its oven was removed, and that no change to an open plan puts one that's already baked further over its wait. That the page asks a cook or a steward before it sends their agreement, and that a steward is asked about no dish that their new times wouldn't set back.
-- Dates, time zones and clock changes, the limits on ovens and dishes, and how quickly the largest meal is planned. That's about 0.2 s for a change, and up to a second if one rack holds fifty tiny pans.
+- Dates, time zones and clock changes. Typed times are read back in every zone, on the days around its next two changes.
+- The limits on ovens and dishes, and how quickly the largest meal is planned. That's about 0.2 s for a change, and up to a second if one rack holds fifty tiny pans.
 - That a visitor sees nothing, and that only stewards see email addresses. Who may give out roles, or invite or disable someone.
 - Screens that are out of date, people acting at once, lost replies and restarts.
 

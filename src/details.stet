@@ -4,6 +4,7 @@ import calls
 import time
 import tzdata
 import zone { LocalTime, Zone }
+import ../share/hall_clock { HallClock, Offset }
 import ../share/kitchen { MinutesOpen }
 import ./meal { Note, Setup, Title }
 
@@ -52,6 +53,18 @@ pub fn Details.times(self, zone_name: Str, now: Moment) -> (Moment, MinutesOpen)
 pub fn hall_time(setup: Setup, moment: Moment) -> Text {
   shown = saved_zone(setup).to_local(moment).time
   "{shown.hour.zero_pad(2)}:{shown.minute.zero_pad(2)}"
+}
+
+// This runs from a week before the meal, which is longer than any dish can wait, to the next day.
+pub fn clock_for(setup: Setup) -> HallClock {
+  hall = saved_zone(setup)
+  var offsets = List<Offset>(), next = some(setup.serves_at - 7 * 24h)
+  while next is some(since) and since <= setup.serves_at + 25h {
+    offsets.push(Offset { since, seconds: hall.offset_at(since).seconds })
+    next = hall.next_change(since)
+  }
+
+  HallClock { offsets }
 }
 
 // When the hall's clock shows that time, on the day of the meal. `field` is where it was typed.

@@ -1,6 +1,7 @@
 // All that a meal's screens show.
 import server/backend { Now, User }
 import ../share/dish { Dish, Recipe }
+import ../share/hall_clock { HallClock }
 import ../share/kitchen { Oven }
 import ../share/measures { Measures }
 import ../share/outcome { Outcome }
@@ -41,6 +42,7 @@ pub data MealView {
   details: Details,
   measures: Measures,
   zone: Text,
+  clock: HallClock,
   serves_at: Moment,
   put_back_from: Moment?,
   ovens: List<ListedOven>,
@@ -72,6 +74,7 @@ export query of(user: User, db: State, now: Now, id: Text) -> MealView {
     details: Details(setup),
     measures: setup.measures,
     zone: setup.zone,
+    clock: details.clock_for(setup),
     serves_at: setup.serves_at,
     put_back_from: if saved.fixed_for != setup.serves_at { saved.fixed_for } else { none },
     ovens: setup.kitchen.ovens.map((oven_id, oven) => ListedOven {

@@ -1,5 +1,6 @@
 // Listing meals, and what a steward does to a meal as a whole.
 import calls { Edit, Seen }
+import time
 import server/backend { Now, Staff, Tx, User }
 import ../share/dish { would_lose_place }
 import ../share/kitchen { Kitchen, Oven }
@@ -13,8 +14,8 @@ import ./state { State }
 pub data ListedMeal {
   key id: Text,
   title: Text,
-  serves_at: Moment,
-  zone: Text,
+  date: time.Date,
+  serves: time.TimeOfDay,
   stage: Stage,
   dish_count: Int,
   my_dish_count: Int,
@@ -39,13 +40,13 @@ export query list(user: User, db: State, now: Now) -> MealList {
 }
 
 fn listed(id: Str, saved: Meal, user: User, now: Moment) -> ListedMeal {
-  Setup { title, serves_at, zone, .. } = saved.setup
+  Details { title, date, serves, .. } = Details(saved.setup)
   mine = saved.dishes.keys().filter(dish_id => access.is_own(saved.dishes[dish_id], user.id))
   ListedMeal {
     id,
     title,
-    serves_at,
-    zone,
+    date,
+    serves,
     stage: saved.stage(now),
     dish_count: saved.dishes.size,
     my_dish_count: mine.size,

@@ -15,6 +15,7 @@ import ./plan_screen
 import ./reset_screens
 import ./sign_in { SignInForm }
 import ./timetable_screen
+import ./words
 
 // A browser's rules for a place's clocks can differ from the server's, which read the typed times.
 // So the page never asks it what a clock shows at some moment.
@@ -24,7 +25,7 @@ claim never uses locale.utc_offset
 claim never uses locale.moment_at
 
 // data_table has these two in its code for cells, though its one table here shows no moment that way.
-claim never uses locale.date_time except [dishes_screen.DishesScreen]
+claim never uses locale.date_time except [dishes_screen.DishesScreen, words.date_and_time]
 claim never uses locale.moment_date except [dishes_screen.DishesScreen]
 
 // The page's settings, which an ordinary app leaves as they are.

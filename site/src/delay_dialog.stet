@@ -1,6 +1,5 @@
 // Where a steward gives a late dish or a late meal its new time, and agrees to what comes of it.
 import calls { Seen }
-import locale
 import time
 import widgets/dialog
 import widgets/toasts
@@ -77,7 +76,7 @@ fn effect_of(meal_id: Str, delay: Delay) -> Effect {
 }
 
 view Outcome(meal: MealView, effect: Effect) {
-  live serving = locale.moment_time(effect.serves_at, zone: meal.zone)
+  live serving = words.clock_at(meal, effect.serves_at)
 
   <div class="effect" role="status">
     <p class="serving">
@@ -98,9 +97,7 @@ view Outcome(meal: MealView, effect: Effect) {
         for it in effect.moved {
           <li>
             <b>{it.name}</b>
-            <span>
-              "{locale.moment_time(it.goes_in, zone: meal.zone)} to {locale.moment_time(it.comes_out, zone: meal.zone)}"
-            </span>
+            <span>"{words.clock_at(meal, it.goes_in)} to {words.clock_at(meal, it.comes_out)}"</span>
           </li>
         }
       </ul>

@@ -1,9 +1,9 @@
 // The heading, links and buttons that a meal's screens share.
 import icons { Icon }
-import locale
 import router
 import ../../src/meal_view { ListedDish, MealView }
 import ./stage_badge { StageBadge }
+import ./words
 
 pub view MealFrame(meal: MealView, children: view()) {
   live part = router.segments().get(2) else ""
@@ -13,7 +13,7 @@ pub view MealFrame(meal: MealView, children: view()) {
     <hgroup>
       <h1>{meal.details.title}</h1>
       <p class="row">
-        <span>{locale.date_time(meal.serves_at, :full, zone: meal.zone)}</span>
+        <span>{words.date_and_time(meal.details.date, meal.details.serves)}</span>
         <StageBadge stage={meal.stage}/>
       </p>
     </hgroup>

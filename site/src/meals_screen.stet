@@ -4,6 +4,7 @@ import locale
 import ../../src/meals { ListedMeal }
 import ./layout { Shell }
 import ./stage_badge { StageBadge }
+import ./words
 
 view MealsScreen() at "/" in Shell {
   live listed = await Server.meals.list()
@@ -42,15 +43,13 @@ view MealsScreen() at "/" in Shell {
 
 view MealCard(meal: ListedMeal) {
   <li class="card">
-    if locale.local_date(meal.serves_at, meal.zone) is some(day) {
-      <div class="leaf" aria-hidden="true">
-        <span>{locale.month_name(day.month, short: true)}</span>
-        <b>"{day.day}"</b>
-      </div>
-    }
+    <div class="leaf" aria-hidden="true">
+      <span>{locale.month_name(meal.date.month, short: true)}</span>
+      <b>"{meal.date.day}"</b>
+    </div>
     <div>
       <h3><a href="/meals/{meal.id}">{meal.title}</a></h3>
-      <p class="muted">{locale.date_time(meal.serves_at, :full, zone: meal.zone)}</p>
+      <p class="muted">{words.date_and_time(meal.date, meal.serves)}</p>
       <p class="row">
         <StageBadge stage={meal.stage}/>
         <span>

@@ -1,6 +1,5 @@
 // The timed list of what goes in, what comes out, and when to turn each dial.
 import icons { Icon }
-import locale
 import ../../src/meal_view { ListedStep, MealView }
 import ./delay_dialog { DelayDialog }
 import ./instructions
@@ -29,7 +28,7 @@ view TimetableScreen(id: Text, edit only_mine: Bool = false) at "/meals/{id}/tim
     <DelayDialog meal={@meal} dish_id={dish_id} on.close={@late = none}/>
   }
   if @meal.put_back_from is some(fixed_for) {
-    was = locale.moment_time(fixed_for, zone: @meal.zone)
+    was = words.clock_at(@meal, fixed_for)
     <p class="alert warning put-back" role="status">
       "The meal has been put back from {was} to {words.clock(@meal, 0)}."
     </p>

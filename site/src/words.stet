@@ -14,8 +14,13 @@ import ./baking
 pub fn moment(meal: MealView, minute: Int) -> Moment { meal.serves_at + 1m * minute }
 
 // A minute of the plan, by the hall's clock.
-pub fn clock(meal: MealView, minute: Int) -> Text {
-  locale.moment_time(moment(meal, minute), zone: meal.zone)
+pub fn clock(meal: MealView, minute: Int) -> Text { clock_at(meal, moment(meal, minute)) }
+
+pub fn clock_at(meal: MealView, at: Moment) -> Text { locale.time(meal.clock.time_at(at)) }
+
+// UTC's clocks never change, so this shows just the date and time that it's given.
+pub fn date_and_time(day: time.Date, of_day: time.TimeOfDay) -> Text {
+  locale.date_time(day.at(of_day), :full, zone: "UTC")
 }
 
 // The server writes a refusal's time as 16:30, whatever the reader is used to.
@@ -46,7 +51,7 @@ pub fn pan(units: Measures, recipe: Recipe) -> Text {
 }
 
 pub fn already_baked(meal: MealView, came_out: Moment) -> Text {
-  "It came out at {locale.moment_time(came_out, zone: meal.zone)}, before its oven was removed."
+  "It came out at {clock_at(meal, came_out)}, before its oven was removed."
 }
 
 pub fn over(minutes: Int) -> Text { "{wording.length(minutes)} longer than its cook allows" }

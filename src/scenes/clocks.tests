@@ -43,3 +43,15 @@ test "in Havana, every screen has the meal at the time that was typed" {
     expect tab.texts(css(".put-back")) == ["The meal has been put back from 6:00 PM to 6:12 PM."]
   })
 }
+
+test "a timetable follows the hall's clock as it goes forward" {
+  play(() => {
+    steward = signed_in("admin")
+    typed = supper(date: "2027-03-28", opens: "00:30", serves: "04:00")
+    id = steward.send(Server.meals.add("Europe/Berlin", :metric, false, typed))
+    steward.send(Server.ovens.add(id, oven()))
+    _ = bring(steward, id, roast())
+    expect steward.open_tab("/meals/{id}/timetable").texts(css(".slot h2"))
+      == ["1:15 AM", "1:30 AM", "3:30 AM", "4:00 AM"]
+  })
+}
