@@ -1,9 +1,22 @@
 // Dishes that are left out of a fixed plan, once a delay has made room for them.
+import calls { Seen }
+import random
 import test_tabs { css }
 import server/scenarios
+import /share/dish { Dish }
+import /share/kitchen { Kitchen }
+import ../account { signed_in }
 import ../delays { late_meal, put_back }
-import ../helpers { Supper, baking, bring, fix_plan, recipe, reopen_plan, steps_shown }
+import ../dishes
+import ../helpers {
+  Supper, add_supper, baking, bring, change_details, clock_of, fix_plan, recipe, reopen_plan, shown,
+  steps_shown, supper,
+}
 import ../main { play }
+import ../meal_view { MealView }
+import ../planner/placing
+import ../planner/progress
+import ../planner/samples { drawn_recipe }
 import ./gone_in { roast_and_pie, supper_of }
 
 with scenarios, test_tabs
@@ -37,5 +50,48 @@ test "so does one that was too late on the day, and the dish that's gone in stay
     reopen_plan(steward, id)
     expect baking(ann, id)
       == [("Roast", 180, -120, -60), ("Pie", 180, -20, 0), ("Crumble", 180, -40, 0)]
+  })
+}
+
+// The dishes that are left out, though they could bake without moving another. `best_fit` is proved
+// to miss no such gap.
+fn with_gaps(meal: MealView) -> List<Int> {
+  hours_ms = meal.details.serves.ms_since_midnight() - meal.details.opens.ms_since_midnight()
+  ovens = Map.of(meal.ovens, it => (it.id, it.oven))
+  kitchen = Kitchen { minutes_open: hours_ms / 60_000, ovens }
+  plan =
+    Map.of(meal.dishes.filter_map(it => it.outcome.bake().map(bake => (it.id, bake))), it => it)
+  meal.dishes.filter(it => not plan.has(it.id)).filter_map(it => {
+    dish = Dish { cook_id: "", recipe: it.recipe }
+    placing.best_fit(kitchen, progress.before_opening(), dish, plan).map(_ => it.id)
+  })
+}
+
+test "whatever is done to a meal, an open plan has no gap for a dish that it leaves out" {
+  set_time_limit(2m)
+  var dice = random.new(each(0..8))
+  play(() => {
+    steward = signed_in("admin")
+    id = add_supper(steward, racks: 1)
+    change_details(steward, id, supper(opens: "17:00"))
+    _ = bring(steward, id, recipe("Rolls", [(180, 15)]))
+    for _ in 0..16 {
+      was = shown(steward, id)
+      match dice.below(6) {
+        0 if was.dishes.size > 1 => {
+          gone = was.dishes[1 + dice.below(was.dishes.size - 1)]
+          steward.send(Server.dishes.withdraw(id, gone.id, Seen.of(gone.recipe)))
+        }
+        1 | 2 => {
+          fix_plan(steward, id)
+          later = was.serves_at + 1m * dice.below(25)
+          if later > was.serves_at { _ = put_back(steward, id, late_meal(clock_of(later))) }
+          reopen_plan(steward, id)
+        }
+        else => if was.dishes.size < 12 { _ = bring(steward, id, drawn_recipe(edit dice)) }
+      }
+
+      expect with_gaps(shown(steward, id)).is_empty()
+    }
   })
 }
