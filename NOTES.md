@@ -52,7 +52,9 @@ The timetable:
 
 ## Other rules
 - Anyone with an email address may join.
-- A steward may reopen a fixed plan. That clears the ticks, and cooks can change their dishes until it's fixed again. It keeps any delay's times, but the timetable stops saying that the meal was put back.
+- A steward may reopen a fixed plan. That clears the ticks, and cooks can change their dishes until it's fixed again. The timetable stops saying that the meal was put back.
+- Reopening tries the waiting dishes, as any change does. If none gets a place, every time stays, as any delay left it.
+- While the plan is fixed, a dish that reopening would give a place stays out, and its only advice is to reopen. A screen checks that again once a minute.
 - A steward's agreement to new times stands if less would now come of them. It doesn't cover a dish whose name has changed since they were asked.
 - The timetable of a meal that has been put back says so, with the time that it had when the plan was last fixed.
 - First come keeps its place: the dish that's left out is the one that asks when the ovens are full. When room opens up, waiting dishes are tried in the order that they were added.

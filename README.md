@@ -27,7 +27,7 @@ The planner runs after each change to an open meal's details, ovens or dishes. O
 - Each dish is out in time to rest. It waits no longer than its cook allows, unless a steward agreed to that in a delay.
 - Until the kitchen opens, the planner only leaves a dish out if there's no gap where it could bake without moving another. That it's handed every waiting dish is only tested.
 
-A delay doesn't run the planner, and nor does reopening. A delayed plan is checked against the first five rules before it's saved. The last one can fail: a dish that a delay made room for stays out, even once the plan is reopened, until the meal's next change (see REVIEWS.md).
+A delay doesn't run the planner. A delayed plan is checked against the first five rules before it's saved, and a dish that it makes room for stays out until the plan is reopened. Reopening runs the planner, and keeps the old plan if no dish gets a place. That the old plan then has no gap is only tested.
 
 Of every saved meal's timetable (share/timetable_rules.stet and src/planner/following.stet):
 - Each planned dish goes in once and comes out once, at the plan's times and in its oven. No other dish has a step.
@@ -53,6 +53,7 @@ Of bringing a dish again (src/offers.stet):
 Of who may change what (src/state.stet, and the claims in src/dishes.stet, fixing.stet, meals.stet and ticks.stet):
 - Only its cook adds, changes or withdraws a dish, unless a steward deletes the whole meal. A dish is saved just as its cook sent it.
 - Only a steward adds, sets up or deletes a meal, sets a dish aside, or fixes, delays or reopens a plan. A meal's measures and time zone never change.
+- Reopening a plan only changes it if that gives a dish a place, and keeps to the rules below for any change.
 - While a plan is fixed, only a delay changes it, and the meal can't be deleted until it's served. An empty plan can't be fixed.
 - Once the serving time has passed, a meal's dishes don't change, and it isn't fixed or reopened. A steward can still delete it, or give a new date to one that isn't fixed.
 - Only a steward, or a cook with a dish in the meal, ticks off its steps. Ticking a step again keeps the first name.
@@ -102,7 +103,7 @@ A change that failed one of these checks would save nothing.
 - **That a delay moves things no further than it must,** keeps the order of dishes that can't share, and loses no tick from a step that's still there. Delays on 200 drawn days are compared with a slow model, and cooks then follow them. Which delays are refused, and the time that a meal is said to be put back from, are only tested too.
 - **Which of a cook's dishes are offered, and in what order.** That takes in that none is missed, and that a name is offered once and not if they have it in this meal. The offers are compared with a slow model through 800 random changes. That a tap is refused for a name that they already have, and the reason that each refusal gives, are only tested too.
 - **All that the screens show,** including the wording and the clock time of each step, when to move a rack, the chart of the ovens' heats, and that the page's requests truly say what it showed.
-- That an oven isn't on for longer than it needs to be, or goes off at once when it's no longer needed. Also which of several sound plans is chosen, and the advice for a dish that's left out.
+- That an oven isn't on for longer than it needs to be, or goes off at once when it's no longer needed. Also which of several sound plans is chosen, and the advice for a dish that's left out. On drawn meals, reopening places just the dishes that were told it would.
 - That once the kitchen is open, a dish gets a place if there's still time for it. That a change then passes the check on its dial steps, for which cooks follow 300 drawn days in a model kitchen.
 - Which dish and time a refusal names, how many minutes a dish had when its oven was removed, and that no change to an open plan puts one that's already baked further over its wait. That the page asks a cook or a steward before it sends their agreement, and that a steward is asked about no dish that their new times wouldn't set back.
 - Dates, time zones and clock changes. Typed times are read back in every zone, on the days around its next two changes.

@@ -23,6 +23,7 @@ test "each route keeps users apart" with scenarios {
     :shared("/_calls/reset/*"),
     :shared("/_calls/meals/list"),
     :shared("/_calls/meal_view/of"),
+    :shared("/_calls/fixing/placed_by_reopening"),
     :shared("/_calls/dishes/add"),
     :shared_input("POST /_calls/offers/bring_again", "to_meal_id"),  // Anyone cooks for any meal.
     :shared_input("POST /_calls/ticks/set", "position"),  // Every timetable counts from 0.
@@ -128,7 +129,8 @@ fn set_up_users(name: Str) -> Customer {
     staff_only: [
       "/_calls/people/*", "/_calls/meals/add", "/_calls/meals/update", "/_calls/meals/delete",
       "/_calls/meals/setback",
-      "/_calls/ovens/*", "/_calls/fixing/*", "/_calls/delays/*", "/_calls/dishes/set_aside",
+      "/_calls/ovens/*", "/_calls/fixing/fix", "/_calls/fixing/reopen", "/_calls/delays/*",
+      "/_calls/dishes/set_aside",
       "/_calls/dishes/bring_back",
     ],
     refused: [

@@ -107,6 +107,7 @@ pub fn plans_ahead(was: read Meal?, now: read Meal?, time: Moment) -> Bool {
 // Whether this is the one dish of a fixed plan that had gone in and is moved. It isn't yet due out.
 fn is_late_dish(before: Meal, after: Meal, id: Int, time: Moment) -> Bool {
   before.is_fixed
+    and after.is_fixed
     and before.plan.get(id) is some(bake)
     and has_passed(before, bake.goes_in, time)
     and not has_passed(before, bake.comes_out, time)
@@ -194,7 +195,7 @@ spec fn has_been_in(saved: Meal, id: Int, time: Moment) -> Bool {
 // figure.
 pub fn keeps_waits(was: read Meal?, now: read Meal?) -> Bool {
   after = now else return true
-  was?.is_fixed == true
+  (was?.is_fixed == true and after.is_fixed)
     or after.plan.all((id, it) => it.minutes_over <= (was?.plan.get(id)?.minutes_over else 0))
 }
 
@@ -243,6 +244,15 @@ pub fn keeps_fixed_plan(was: read Meal?, now: read Meal?, time: Moment) -> Bool 
   (not before.is_fixed and not after.is_fixed)
     or is_same_plan(before, after)
     or is_delay(before, after, time)
+    or is_reopened_for_a_dish(before, after)
+}
+
+fn is_reopened_for_a_dish(before: Meal, after: Meal) -> Bool {
+  not after.is_fixed
+    and before.setup == after.setup
+    and before.dishes == after.dishes
+    and before.stranded == after.stranded
+    and after.plan.any((id, _) => not before.plan.has(id))
 }
 
 pub fn delays_nothing(was: read Meal?, now: read Meal?) -> Bool {

@@ -1,6 +1,6 @@
 // Fixing a meal's plan, so that only a delay changes it, and reopening it.
 import calls { Seen }
-import server/backend { Staff, Tx }
+import server/backend { Now, Staff, Tx, User }
 import ./access
 import ./meal { Meal }
 import ./state { State }
@@ -35,5 +35,12 @@ export mutation reopen(steward: Staff, edit db: State, edit tx: Tx, id: Text, re
     saved.revision,
     message: "The plan has just changed. Look it over first.",
   )
-  db.meals.put(id, Meal { ..saved, is_fixed: false, ticks: Map(), fixed_for: none })
+  db.meals.put(id, saved.reopened(tx.now))
+}
+
+// The dishes that would get a place, if the plan were reopened now.
+export query placed_by_reopening(user: User, db: State, now: Now, id: Text) -> List<Int> {
+  saved = access.meal(db, user, id)
+  if saved.stage(now) is not :fixed { return [] }
+  saved.reopened(now).plan.keys().filter(dish_id => not saved.plan.has(dish_id))
 }

@@ -127,6 +127,11 @@ pub fn Meal.is_restarted_by(self, setup: Setup, now: Moment) -> Bool {
 }
 
 pub fn Meal.with_setup(self, setup: Setup, now: Moment) -> Meal {
+  claim if succeeds {
+    identical((result.setup, result.dishes, result.ticks), (setup, @dishes, @ticks))
+      and (result.revision, result.is_fixed) == (@revision + 1, @is_fixed)
+  }
+
   claim if succeeds { changes.keeps_places(self, result, now) }
   claim if succeeds { changes.plans_ahead(self, result, now) }
   claim if succeeds { changes.keeps_started_dishes(self, result, now) }
@@ -210,6 +215,13 @@ pub fn Meal.without_dish(self, id: Int, now: Moment) -> Meal {
   }
 
   @replanned(@setup, dishes, stranded, @plan, @past_at(now), now)
+}
+
+// A delay may have made room for the waiting dishes. If none gets a place, the plan stays as it is.
+pub fn Meal.reopened(self, now: Moment) -> Meal {
+  open = Meal { ..self, is_fixed: false, ticks: Map(), fixed_for: none }
+  tried = open.replanned(@setup, @dishes, @stranded, @plan, @past_at(now), now)
+  if tried.plan.any((id, _) => not @plan.has(id)) { tried } else { open }
 }
 
 fn Meal.replanned(

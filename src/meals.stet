@@ -101,7 +101,7 @@ export mutation update(
   }
 
   saved = access.meal_to_set_up(db, steward, id)
-  changed = with_details(saved, change, tx.now)
+  changed = saved.with_setup(edited(saved.setup, change, tx.now), tx.now)
   if not Setback(saved, changed, tx.now).is_within(agreed) {
     fail calls.invalid("That would undo some of the plan, so it has to be agreed to first.")
       .with_code(would_lose_place)
@@ -119,15 +119,14 @@ export query setback(
   change: Edit<Details>,
 ) -> Setback {
   saved = access.meal_to_set_up(db, steward, id)
-  Setback(saved, with_details(saved, change, now), now)
+  Setback(saved, saved.with_setup(edited(saved.setup, change, now), now), now)
 }
 
-fn with_details(saved: Meal, change: Edit<Details>, now: Moment) -> Meal {
-  typed = change.over(Details(saved.setup))
-  (serves_at, minutes_open) = typed.times(saved.setup.zone, now)
-  kitchen = Kitchen { ..saved.setup.kitchen, minutes_open }
-  setup = Setup { ..saved.setup, title: typed.title, note: typed.note, serves_at, kitchen }
-  saved.with_setup(setup, now)
+fn edited(setup: Setup, change: Edit<Details>, now: Moment) -> Setup {
+  typed = change.over(Details(setup))
+  (serves_at, minutes_open) = typed.times(setup.zone, now)
+  kitchen = Kitchen { ..setup.kitchen, minutes_open }
+  Setup { ..setup, title: typed.title, note: typed.note, serves_at, kitchen }
 }
 
 // `revision` is the one that the steward saw, so a dish that has just been added isn't lost unseen.

@@ -274,6 +274,22 @@ test "a plan doesn't change as it's fixed, or while it is" {
   expect not may_change("sam", was, fixed(changed))
 }
 
+test "a plan only changes as it's reopened if that gives a dish a place" {
+  both = with_pie("sam").with_dish(2, with_pie("sam").dishes[1], day_before)
+  var one = copy both, moved = copy both
+  _ = one.plan.swap_remove(2)
+  moved.plan[1].spot.rack = 1
+  expect may_change("sam", fixed(one), both) and not may_change("sam", fixed(one), fixed(both))
+  expect not may_change("sam", fixed(both), moved)
+
+  // Nor is that a delay, which could move a dish that has gone in, or keep one waiting.
+  (one.plan[1], moved.plan[2]) = (samples.bake(180, -60, -20), samples.bake(180, -40, 0, rack: 2))
+  expect may_change("sam", fixed(one), moved, time: serving_time - 60m)
+  expect not may_change("sam", fixed(one), moved, time: serving_time - 50m)
+  moved.plan[1] = with_pie_over(5).plan[1]
+  expect not may_change("sam", fixed(one), moved)
+}
+
 test "only a steward delays a plan, and that changes nothing but its times" {
   was = fixed(with_pie("ann"))
   later = brought_forward(was, -10)

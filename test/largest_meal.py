@@ -79,6 +79,15 @@ def run_late(steward, meal, shown):
     assert len(moves) == len(seen["moved"]) and all(it["done_by"] for it in moves)
 
 
+def reopen(steward, meal):
+    advised = steward("fixing/placed_by_reopening", id=meal)
+    was = steward("meal_view/of", id=meal)
+    steward("fixing/reopen", id=meal, revision=was["revision"])
+    pairs = zip(was["dishes"], steward("meal_view/of", id=meal)["dishes"])
+    assert sorted(advised) == [
+        now["id"] for it, now in pairs if ("baked" in it["outcome"]) != ("baked" in now["outcome"])]
+
+
 def bring_again(steward, cook, meal, details, recipe):
     """Enters the dish for a later meal, and brings it to this one from there."""
     later = steward(
@@ -118,6 +127,7 @@ def fill_a_meal(steward, cooks, racks, opens):
     shown = steward("meal_view/of", id=meal)
     assert len(shown["dishes"]) == 60
     run_late(steward, meal, shown)
+    reopen(steward, meal)
     return sum("baked" in dish["outcome"] for dish in shown["dishes"])
 
 
@@ -139,7 +149,7 @@ try:
     for route in [
             "dishes/add", "dishes/update", "meals/update", "meals/setback", "ovens/remove",
             "meal_view/of", "ticks/set", "delays/effect", "delays/agree", "offers/list",
-            "offers/bring_again"]:
+            "offers/bring_again", "fixing/placed_by_reopening", "fixing/reopen"]:
         print(f"{route} took up to {slowest[route]:.2f} s")
         assert slowest[route] < MOST_SECONDS
 finally:

@@ -24,7 +24,8 @@ claim never uses locale.local_date
 claim never uses locale.utc_offset
 claim never uses locale.moment_at
 
-// data_table has these two in its code for cells, though its one table here shows no moment that way.
+// data_table has these two in its code for cells, though its one table here shows no moment that
+// way.
 claim never uses locale.date_time except [dishes_screen.DishesScreen, words.date_and_time]
 claim never uses locale.moment_date except [dishes_screen.DishesScreen]
 

@@ -97,7 +97,9 @@ view Outcome(meal: MealView, effect: Effect) {
         for it in effect.moved {
           <li>
             <b>{it.name}</b>
-            <span>"{words.clock_at(meal, it.goes_in)} to {words.clock_at(meal, it.comes_out)}"</span>
+            <span>
+              "{words.clock_at(meal, it.goes_in)} to {words.clock_at(meal, it.comes_out)}"
+            </span>
           </li>
         }
       </ul>

@@ -1,11 +1,11 @@
 // Every dish in a meal, with what its cook asked for and what it was given.
 import fields
 import extra/data_table
-import ../../share/wording
 import ../../src/meal_view { ListedDish, MealView }
 import ./aside_button { AsideButton }
 import ./layout { Shell }
 import ./meal_frame { AddDishButton, ChangeButton, MealFrame }
+import ./reopening
 import ./words
 
 // What the table sorts and searches by.
@@ -28,6 +28,7 @@ fn Row.new(meal: MealView, listed: ListedDish) -> Row {
 view DishesScreen(id: Text) at "/meals/{id}/dishes" in Shell {
   live meal = await Server.meal_view.of(id)
   live rows = @meal.dishes.map(listed => Row(@meal, listed))
+  live prospects = reopening.prospects(@meal)
   live columns = [
     data_table.column("name", "Dish", cell_class: "wrap"),
     data_table.column("cook", "Cook", cell_class: "wrap"),
@@ -45,7 +46,11 @@ view DishesScreen(id: Text) at "/meals/{id}/dishes" in Shell {
       match field {
         "name" => <b>{row.name}</b>
         "settings" => <Settings meal={@meal} listed={listed}/>
-        "goes_in" => <Baking meal={@meal} listed={listed}/>
+        "goes_in" => <Baking
+          meal={@meal}
+          listed={listed}
+          would_place={@prospects.would_place(listed)}
+        />
         "actions" => {
           <div class="actions">
             <AsideButton meal={@meal} dish={listed}/>
@@ -70,7 +75,7 @@ view Settings(meal: MealView, listed: ListedDish) {
   </div>
 }
 
-view Baking(meal: MealView, listed: ListedDish) {
+view Baking(meal: MealView, listed: ListedDish, would_place: Bool) {
   <div class="outcome">
     match listed.outcome {
       :baked(bake) => {
@@ -83,7 +88,7 @@ view Baking(meal: MealView, listed: ListedDish) {
       }
       :left_out(why) => {
         <span class="danger">"Not in the plan"</span>
-        <small class="muted">{wording.reason(why)}</small>
+        <small class="muted">{reopening.reason(why, would_place)}</small>
       }
     }
   </div>

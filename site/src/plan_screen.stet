@@ -1,7 +1,6 @@
 // A meal at a glance: what doesn't fit, the reader's own dishes, and what each oven is doing.
 import icons { Icon }
 import ../../share/plan { Bake }
-import ../../share/wording
 import ../../src/meal_view { ListedDish, MealView }
 import ./aside_button { AsideButton }
 import ./baking
@@ -10,6 +9,7 @@ import ./layout { Shell }
 import ./meal_frame { AddDishButton, ChangeButton, MealFrame }
 import ./oven_chart { OvenChart }
 import ./oven_insides { OvenInsides }
+import ./reopening
 import ./words
 
 view PlanScreen(id: Text) at "/meals/{id}" in Shell {
@@ -79,6 +79,7 @@ view Figures(meal: MealView) {
 
 pub view LeftOut(meal: MealView) {
   live dishes = baking.left_out(meal)
+  live prospects = reopening.prospects(meal)
 
   if not @dishes.is_empty() {
     <div class="left-out" role="group" aria-label="Not in the plan">
@@ -92,7 +93,12 @@ pub view LeftOut(meal: MealView) {
           <li>
             <div>
               <b>"{dish.recipe.name}, from {dish.cook}"</b>
-              <p>{wording.reason(why)}</p>
+              <p>{reopening.reason(why, @prospects.would_place(dish))}</p>
+              if @prospects.would_place(dish) {
+                <p class="advice">
+                  <Icon name={icons.lightbulb}/>"Reopening the plan would give it a place."
+                </p>
+              }
               if why is :no_room(advice) and meal.stage is :open {
                 for line in words.advice(meal.measures, advice) {
                   <p class="advice"><Icon name={icons.lightbulb}/>{line}</p>

@@ -7,6 +7,7 @@ spec fn is_put_back(saved: Meal, changed: Meal, now: Moment) -> Bool {
     and changed.setup.serves_at.ms()
       == saved.setup.serves_at.ms() + 60_000 * minutes_put_back(saved, changed)
     and (changed.setup.measures, changed.setup.zone) == (saved.setup.measures, saved.setup.zone)
+    and identical((changed.dishes, changed.stranded), (saved.dishes, saved.stranded))
     and changed.revision > saved.revision
     and changes.saves_due_turns(saved, now, changed.setup, changed.past)
     and if saved.steps() returns old_steps and changed.steps() returns steps {

@@ -2,15 +2,16 @@
 import calls { Seen }
 import random
 import test_tabs { css }
-import server/scenarios
-import /share/dish { Dish }
+import server/scenarios { TestClient, wait }
+import /share/dish { Dish, Pan }
 import /share/kitchen { Kitchen }
 import ../account { signed_in }
 import ../delays { late_meal, put_back }
 import ../dishes
+import ../fixing
 import ../helpers {
   Supper, add_supper, baking, bring, change_details, clock_of, fix_plan, recipe, reopen_plan, shown,
-  steps_shown, supper,
+  steps_shown, supper, wait_until,
 }
 import ../main { play }
 import ../meal_view { MealView }
@@ -22,6 +23,7 @@ import ./gone_in { roast_and_pie, supper_of }
 with scenarios, test_tabs
 
 const would_fit = "Reopening the plan would give it a place."
+const no_room = "No room was found at its temperatures, close enough to the meal."
 
 test "a dish that a delay made time for is told to reopen the plan, and then gets a place" {
   play(() => {
@@ -53,6 +55,43 @@ test "so does one that was too late on the day, and the dish that's gone in stay
   })
 }
 
+test "of two dishes that want the same room, just the first is told, even if others have to move" {
+  play(() => {
+    whole_rack = Pan { width: 60, depth: 40 }
+    Supper { id, steward, ann, bo } = supper_of(
+      recipe("Pie", [(200, 20), (180, 30)], pan: whole_rack),
+      recipe("Turkey", [(180, 240)], pan: whole_rack),
+    )
+    _ = bring(ann, id, recipe("Goose", [(200, 240)], pan: whole_rack))
+    fix_plan(steward, id)
+    tab = bo.open_tab("/meals/{id}/timetable")
+    expect tab.count(css(".advice")) == 0
+    _ = put_back(steward, id, late_meal("19:00"))
+    wait(15s)
+    expect tab.texts(css(".left-out p")) == ["The plan was fixed without it.", would_fit, no_room]
+    tab.click("Dishes")
+    expect tab.texts(css(".outcome small"))
+      == [no_room, "Range, rack 2", "The plan was fixed without it."]
+    reopen_plan(steward, id)
+    expect baking(ann, id) == [("Pie", 180, -30, 0), ("Turkey", 180, -240, 0)]
+  })
+}
+
+test "the advice goes once it's too late, and reopening then moves nothing" {
+  play(() => {
+    Supper { id, steward, ann, .. } =
+      supper_of(recipe("Turkey", [(180, 240)]), recipe("Pie", [(180, 20)]))
+    fix_plan(steward, id)
+    _ = put_back(steward, id, late_meal("19:00"))
+    wait_until("14:44:00")
+    tab = ann.open_tab("/meals/{id}")
+    expect tab.texts(css(".advice")) == [would_fit]
+    wait_until("14:45:10")
+    expect tab.count(css(".advice")) == 0
+    expect_as_advised(steward, id)
+  })
+}
+
 // The dishes that are left out, though they could bake without moving another. `best_fit` is proved
 // to miss no such gap.
 fn with_gaps(meal: MealView) -> List<Int> {
@@ -65,6 +104,19 @@ fn with_gaps(meal: MealView) -> List<Int> {
     dish = Dish { cook_id: "", recipe: it.recipe }
     placing.best_fit(kitchen, progress.before_opening(), dish, plan).map(_ => it.id)
   })
+}
+
+// Reopens the plan. Just the dishes that were told so get places, and if none does, no step moves.
+fn expect_as_advised(steward: TestClient, id: Str) {
+  (was, advised) = (shown(steward, id), steward.send(Server.fixing.placed_by_reopening(id)))
+  reopen_plan(steward, id)
+  now = shown(steward, id)
+  expect now.dishes.map(it => it.outcome is :baked(_))
+    == was.dishes.map(it => it.outcome is :baked(_) or advised.has(it.id))
+  if advised.is_empty() {
+    expect now.steps == was.steps
+    expect now.dishes.map(it => it.outcome) == was.dishes.map(it => it.outcome)
+  }
 }
 
 test "whatever is done to a meal, an open plan has no gap for a dish that it leaves out" {
@@ -86,7 +138,7 @@ test "whatever is done to a meal, an open plan has no gap for a dish that it lea
           fix_plan(steward, id)
           later = was.serves_at + 1m * dice.below(25)
           if later > was.serves_at { _ = put_back(steward, id, late_meal(clock_of(later))) }
-          reopen_plan(steward, id)
+          expect_as_advised(steward, id)
         }
         else => if was.dishes.size < 12 { _ = bring(steward, id, drawn_recipe(edit dice)) }
       }

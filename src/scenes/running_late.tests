@@ -17,7 +17,9 @@ pub fn ask(tab: BrowserTab, button: Str, time: Str) {
   tab.click("See what changes")
 }
 
-pub fn effect(tab: BrowserTab) -> List<Text> { tab.texts(css(".effect p, .effect b, .effect span")) }
+pub fn effect(tab: BrowserTab) -> List<Text> {
+  tab.texts(css(".effect p, .effect b, .effect span"))
+}
 
 test "a steward says when a dish really went in, and everyone's timetable follows" {
   play(() => {
