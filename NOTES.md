@@ -75,7 +75,8 @@ The timetable:
 - A pan is a rectangle, may be turned, and stays where it's put. A tall dish needs the rack above it taken out, so it never goes on the top one, or in an oven with one rack.
 - An oven stands empty while it preheats or changes its heat. Between dishes it's only switched off if it can stay off for 30 minutes, so a late dish may have to wait that out. So may one that's brought forward. An oven that's still heating gets there before it's turned to another heat.
 - An oven's new heating times also apply to the heat that it's on its way to. A late dish is refused a time to come at which its oven wouldn't yet be hot.
-- The planner prefers a cook's first temperature, short waits, few turns of a dial and the middle rack.
+- After a change, a meal's only dish that's still to go in has the first of its temperatures that can be baked in time. That's so even if others have gone in, or its oven is heating for another temperature. A delay leaves its temperature, and so does a reopening that places no dish.
+- Among other dishes, sharing a heat, making room or a shorter wait may outweigh a favorite, but saving oven time alone may not. The planner also prefers few turns of a dial and the middle rack.
 - A dish that's set aside stays so when its cook changes it, but they may add it again. One that's brought back waits for room like any other.
 - Anyone who may tick a step may untick one.
 - If a delay would move several dishes that are ticked as put in, its refusal names the one that's due in last.

@@ -99,6 +99,7 @@ A change that failed one of these checks would save nothing.
   - On 300 small meals it misses nothing that an exhaustive search finds. 100 of them have two ovens, pans of many sizes, and dishes that are tall or bake alone.
   - When a finished plan's dishes are added to a new meal in another order, some are left out in 2 of 30 meals that began with 12 dishes, and 6 of 30 that began with 20.
   - Of 320 pans that exactly fill the racks of two ovens, it leaves out 8.
+- **That a dish gets its cook's favorite temperature.** On 100 drawn days, the only dish still to go in always has the first that there's time for. In 300 small meals, an exhaustive search finds no favorite that was given up just to save oven time. The planner can miss one that takes moving other dishes too, as it did in 2 of 6,000 such plans.
 - **That a valid request is accepted.** A server that refused everything would pass the proofs about changes. Random requests are compared with a plain model of NOTES.md.
 - **That a delay moves things no further than it must,** keeps the order of dishes that can't share, and loses no tick from a step that's still there. Delays on 200 drawn days are compared with a slow model, and cooks then follow them. Which delays are refused, and the time that a meal is said to be put back from, are only tested too.
 - **Which of a cook's dishes are offered, and in what order.** That takes in that none is missed, and that a name is offered once and not if they have it in this meal. The offers are compared with a slow model through 800 random changes. That a tap is refused for a name that they already have, and the reason that each refusal gives, are only tested too.

@@ -159,7 +159,7 @@ test "a dish that's brought again can be changed, and outlasts the meal that it 
     expect shown(ann, winter) == before and recipes(ann, winter) == [roast()]
     delete_meal(steward, winter)
     expect recipes(ann, spring) == [roast(minutes: 70)]
-    expect baking(ann, spring) == [("Roast", 200, -75, -30)]  // That now saves 25 minutes.
+    expect baking(ann, spring) == [("Roast", 180, -100, -30)]
   })
 }
 

@@ -12,33 +12,57 @@ const per_step_down_the_settings = 6
 const for_the_longest_wait = 30
 const for_waiting_too_long = 1000
 
-pub fn of_plan(kitchen: Kitchen, dishes: Map<Int, Dish>, plan: Plan) -> Int {
-  var total = 0
+// `steps_down` is how far down their cooks' lists the dishes' settings are, in all. The others are
+// in points.
+pub data Cost { steps_down: Int = 0, turns_and_waits: Int = 0, oven_time_and_racks: Int = 0 }
+
+// A favorite is only given up for fewer turns of a dial or shorter waits, however much else it
+// saves.
+pub fn Cost.is_below(self, other: Cost) -> Bool {
+  if @steps_down < other.steps_down and @turns_and_waits <= other.turns_and_waits { return true }
+  if @steps_down > other.steps_down and @turns_and_waits >= other.turns_and_waits { return false }
+  @total() < other.total()
+}
+
+fn Cost.total(self) -> Int {
+  @steps_down * per_step_down_the_settings + @turns_and_waits + @oven_time_and_racks
+}
+
+pub fn of_plan(kitchen: Kitchen, dishes: Map<Int, Dish>, plan: Plan) -> Cost {
+  var cost = Cost {}
   for oven_id, _ in kitchen.ovens {
     turns = timetable.dial_steps(kitchen, plan, Past {}, oven_id)
     for i, turn in turns {
       if turn.chore is :switch_off { continue }
-      total += per_turn_of_a_dial + (turns[i + 1].minute - turn.minute) / oven_minutes_per_point
+      cost.turns_and_waits += per_turn_of_a_dial
+      cost.oven_time_and_racks += (turns[i + 1].minute - turn.minute) / oven_minutes_per_point
     }
   }
 
   for id, bake in plan {
     recipe = dishes[id].recipe
-    choice = recipe.settings.find_where(it => it.temperature == bake.temperature)
+    cost.steps_down += recipe.settings.find_where(it => it.temperature == bake.temperature)
       else panic("a sound plan only uses listed temperatures")
-    total += to_cook(recipe, choice, bake.comes_out)
-    if bake.minutes_over > 0 { total += for_waiting_too_long }
-    total += racks.distance_from_best(kitchen.ovens[bake.oven_id], recipe.pan, bake.spot.rack)
+    cost.turns_and_waits += of_waiting(recipe, bake.comes_out)
+    if bake.minutes_over > 0 { cost.turns_and_waits += for_waiting_too_long }
+    cost.oven_time_and_racks += racks.distance_from_best(
+      kitchen.ovens[bake.oven_id],
+      recipe.pan,
+      bake.spot.rack,
+    )
   }
 
-  total
+  cost
 }
 
 // What a cook gives up, by a setting that isn't their first or by a dish that stands waiting.
 pub fn to_cook(recipe: Recipe, choice: Int, comes_out: Int) -> Int {
+  choice * per_step_down_the_settings + of_waiting(recipe, comes_out)
+}
+
+fn of_waiting(recipe: Recipe, comes_out: Int) -> Int {
   waits = -comes_out - recipe.rest_minutes
-  choice * per_step_down_the_settings
-    + (waits * for_the_longest_wait).ceil_div(recipe.keeps.minutes)
+  (waits * for_the_longest_wait).ceil_div(recipe.keeps.minutes)
 }
 
 // Roughly what one more bake adds to an oven's work. Sharing a heat that's already on adds little.

@@ -173,7 +173,7 @@ pub fn openings(kitchen: Kitchen, recipe: Recipe, plan: Plan) -> List<Opening> {
 
 // A dish that fits at some time can be moved later, until it's up against the meal or another
 // dish. So those are the times to try, along with coming out beside a dish at the same heat.
-fn likely_times(oven: Oven, setting: Setting, in_oven: [Bake], latest: Int) -> Set<Int> {
+pub fn likely_times(oven: Oven, setting: Setting, in_oven: [Bake], latest: Int) -> Set<Int> {
   claim result.has(latest)
     and in_oven.all(it => result.has(just_before(oven, setting.temperature, it)))
 

@@ -9,6 +9,7 @@ import /share/kitchen { Kitchen }
 import /share/past { Past }
 import /share/plan { Bake, Plan }
 import ./costs
+import ./favorites
 import ./placing { Opening }
 import ./progress { Progress }
 import ./soundness { is_sound }
@@ -68,12 +69,18 @@ pub fn replan(
 
   tidy(kitchen, so_far, dishes, edit plan, edit dice)
 
-  // Tidying may have opened a gap.
-  for at, id in waiting {
+  // Tidying may have opened a gap, and so may a favorite. This ends, as favorites only get better.
+  loop {
     invariant builds_on(kitchen, so_far, dishes, kept, plan)
-    invariant every tried in waiting[..at] { is_settled(kitchen, so_far, dishes, plan, tried) }
 
-    fill_a_gap(kitchen, so_far, dishes, edit plan, id)
+    for at, id in waiting {
+      invariant builds_on(kitchen, so_far, dishes, kept, plan)
+      invariant every tried in waiting[..at] { is_settled(kitchen, so_far, dishes, plan, tried) }
+
+      fill_a_gap(kitchen, so_far, dishes, edit plan, id)
+    }
+
+    plan = favorites.improved(kitchen, so_far, dishes, plan) else break
   }
 
   prove has_same_past(past.minute, kept, plan)
@@ -82,7 +89,7 @@ pub fn replan(
 
 // Each move of the search keeps the plan sound, keeps a place for every dish that had one, and
 // leaves the past as it was. It has no dish wait too long that didn't already.
-spec fn builds_on(
+pub spec fn builds_on(
   kitchen: Kitchen,
   so_far: Progress,
   dishes: Map<Int, Dish>,
@@ -94,7 +101,7 @@ spec fn builds_on(
     and has_same_past(so_far.minute, before, after)
 }
 
-spec fn has_same_past(minute: Int, before: Plan, after: Plan) -> Bool {
+pub spec fn has_same_past(minute: Int, before: Plan, after: Plan) -> Bool {
   (every id, bake in before { bake.goes_in >= minute or after.get(id) == bake })
     and every id, bake in after {
       (bake.goes_in >= minute and bake.minutes_over == 0) or before.get(id) == bake
@@ -235,7 +242,7 @@ fn tidy(
   for _ in 0..rounds_to_tidy_a_dish * plan.size {
     tried = reshuffled(kitchen, so_far, dishes, plan, none, edit dice) else continue
     cost = costs.of_plan(kitchen, dishes, tried)
-    if cost < lowest { (plan, lowest) = (tried, cost) }
+    if cost.is_below(lowest) { (plan, lowest) = (tried, cost) }
   }
 }
 
