@@ -9,7 +9,7 @@ import ../helpers {
 }
 import ../main { play }
 import ../ovens
-import ./gone_in { cake, cake_and_joint }
+import ./gone_in { cake, cake_and_joint, only_roast }
 
 with scenarios, test_tabs
 
@@ -83,6 +83,19 @@ test "a dish that had come out is listed as already baked, and stays so" {
     office = steward.open_tab("/meals/{id}")
     office.click("Fix the plan")
     expect office.has_text(css("dialog"), "as they are. Joint won't be baked.")
+  })
+}
+
+test "the plan has no first oven on, if the only dish was in one that's been removed" {
+  (clock, listed_as, fitting) =
+    each(("17:40:00", ".already-baked b", "1 of 1"), ("17:00:00", ".left-out b", "0 of 1"))
+  play(() => {
+    Supper { id, steward, ann, .. } = only_roast(clock)
+    steward.send(Server.ovens.remove(id, 1, Seen.of(oven())))
+    tab = ann.open_tab("/meals/{id}")
+    expect tab.texts(css(listed_as)) == ["Roast, from ann"]
+    expect tab.texts(css(".stats dt")) == ["Dishes that fit", "Ovens in use", "Times to set a dial"]
+    expect tab.texts(css(".stats dd")) == [fitting, "0 of 0", "0"]
   })
 }
 
