@@ -71,6 +71,7 @@ The timetable:
 - Its times are by the time zone of the device that added it. The kitchen opens on the day of the meal, which is at most five years ahead.
 - A new meal can start with the ovens of the newest one that has the same measures.
 - Once the serving time has passed, no dish can be changed or set aside, and the plan can't be fixed or reopened. Steps can still be ticked, and a meal that was never fixed can be moved to a new date.
+- The plan leaves out "First oven on" if no listed oven has a step, but a dish has been in one that's since been removed.
 - A plan with no dish in it can't be fixed.
 - A pan is a rectangle, may be turned, and stays where it's put. A tall dish needs the rack above it taken out, so it never goes on the top one, or in an oven with one rack.
 - An oven stands empty while it preheats or changes its heat. Between dishes it's only switched off if it can stay off for 30 minutes, so a late dish may have to wait that out. So may one that's brought forward. An oven that's still heating gets there before it's turned to another heat.

@@ -27,3 +27,8 @@ pub fn Outcome.bake(self) -> Bake? {
     :already_baked(_) | :left_out(_) => none
   }
 }
+
+// Whether the dish has been in an oven that was then removed.
+pub fn Outcome.has_lost_its_oven(self) -> Bool {
+  self is :already_baked(_) | :left_out(:cut_short(_, _))
+}

@@ -84,7 +84,7 @@ view DishEditor(meal: MealView, listed: ListedDish) {
   }
 
   <form class="card short-form" edits={edit @draft} key={listed.id} on.submit={await save(form)}>
-    if listed.outcome is :already_baked(_) | :left_out(:cut_short(_, _)) {
+    if listed.outcome.has_lost_its_oven() {
       <p class="alert">
         "This dish has been in an oven. If you change its temperatures or baking times, it's planned as a new dish, for all the minutes that you give."
       </p>

@@ -66,9 +66,11 @@ view Figures(meal: MealView) {
     <div>
       <dt>"Dishes that fit"</dt><dd>"{@fitting} of {meal.dishes.size}"</dd>
     </div>
-    <div>
-      <dt>"First oven on"</dt><dd>{@first_on.map(it => words.clock(meal, it)) else "Not yet"}</dd>
-    </div>
+    if @first_on is not none or not meal.dishes.any(it => it.outcome.has_lost_its_oven()) {
+      <div>
+        <dt>"First oven on"</dt><dd>{@first_on.map(it => words.clock(meal, it)) else "Not yet"}</dd>
+      </div>
+    }
     <div>
       <dt>"Ovens in use"</dt>
       <dd>"{meal.ovens.count(it => not it.heats.is_empty())} of {meal.ovens.size}"</dd>
