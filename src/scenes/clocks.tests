@@ -1,6 +1,6 @@
 // A meal's times read as they were typed, whatever the reader's device believes about the clocks.
 import test_tabs { css, open_blank_tab }
-import server/scenarios
+import server/scenarios { move_clock }
 import ../account { sign_in_by_form, signed_in }
 import ../helpers { bring, fix_plan, oven, supper }
 import ../main { play }
@@ -14,9 +14,11 @@ with scenarios, test_tabs
 // Chromium 156 and the server have different rules for Cuba's clocks this winter.
 test "in Havana, every screen has the meal at the time that was typed" {
   device_zone = each("America/Havana", "Pacific/Kiritimati")
+  (date, month, day) = each(("2027-01-16", "January", "16"), ("2027-03-06", "March", "6"))
   play(() => {
+    move_clock(-50 * 24h)
     steward = signed_in("admin")
-    id = steward.send(Server.meals.add("America/Havana", :metric, false, supper()))
+    id = steward.send(Server.meals.add("America/Havana", :metric, false, supper(date: date)))
     steward.send(Server.ovens.add(id, oven()))
     _ = bring(steward, id, roast())
     fix_plan(steward, id)
@@ -24,8 +26,8 @@ test "in Havana, every screen has the meal at the time that was typed" {
     tab.set_time_zone(device_zone)
     tab.visit("/")
     sign_in_by_form(tab, "admin", "a-password")
-    heading = "Saturday, March 6, 2027 at 6:00 PM"
-    expect tab.texts(css("li .muted")) == [heading] and tab.texts(css(".leaf b")) == ["6"]
+    heading: Text = "Saturday, {month} {day}, 2027 at 6:00 PM"
+    expect tab.texts(css("li .muted")) == [heading] and tab.texts(css(".leaf b")) == [day]
 
     tab.click("Spring supper")
     expect tab.is_visible(heading) and tab.texts(css(".stats dd"))[1] == "4:15 PM"
@@ -33,7 +35,7 @@ test "in Havana, every screen has the meal at the time that was typed" {
     tab.click("Dishes")
     expect tab.texts(css(".outcome span")) == ["4:30 PM to 5:30 PM"]
     tab.click("Kitchen")
-    expect tab.texts(css(".stats dd")) == ["Mar 6, 2027", "2:00 PM", "6:00 PM"]
+    expect tab.texts(css(".stats dd")) == ["{month[..3]} {day}, 2027", "2:00 PM", "6:00 PM"]
     tab.click("Timetable")
     expect tab.texts(css(".slot h2")) == ["4:15 PM", "4:30 PM", "5:30 PM", "6:00 PM"]
 
