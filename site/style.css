@@ -30,6 +30,7 @@ fieldset[name=code] { display: contents }
 .cards { display: grid; grid-template-columns: repeat(auto-fill, minmax(min(100%, 19rem), 1fr)); gap: 1rem; padding: 0; list-style: none }
 .cards:empty { display: none }
 dialog.form-dialog { width: 38rem }
+dialog p { overflow-wrap: anywhere }
 
 @media print {
   main button, main .button, .shell > header > .row { display: none }

@@ -150,3 +150,12 @@ test "a dish that's added as the opening is moved never loses a place that it wa
     })
   })
 }
+
+test "the question fits a phone, however long a dish's name is" {
+  play(() => {
+    meal = supper_of(recipe("W".repeat(60), [(180, 90)]), roast())
+    tab = save(meal, "Kitchen opens", "17:00")
+    tab.resize(360, 700)
+    expect not tab.overflows_horizontally(css("dialog", showing: "Save anyway"))
+  })
+}
