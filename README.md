@@ -1,6 +1,6 @@
 # Community Ovens
 
-An oven planner for a shared hall kitchen. A steward lists the ovens and sets the serving time. Each cook enters a dish's pan, and the temperatures that it can take with a time for each, or brings one of their dishes from another meal again with one tap. The app groups the dishes that can share a heat, works backward from the meal, and writes the timetable: what goes in and where on the rack, what comes out, and when to turn each dial. It names any dish that doesn't fit, and says what would help. Once the steward fixes the plan, the cooks follow it on their phones and tick off its steps, or print it. If a dish or the meal runs late, a steward gives its new time on the timetable, sees what would move, and agrees, while the plan stays fixed. Whatever else changes on the day, dishes that have gone in keep their times, and so do the dial steps that were due.
+An oven planner for a shared hall kitchen. A steward lists the ovens and sets the serving time. Each cook enters a dish's pan, and the temperatures that it can take with a time for each, or brings one of their dishes from another meal again with one tap. The app groups the dishes that can share a heat, works backward from the meal, and writes the timetable: what goes in and where on the rack, what comes out, and when to turn each dial. It names any dish that doesn't fit, and says what would help. Once the steward fixes the plan, the cooks follow it on their phones and tick off its steps, or print it. If a dish or the meal runs late, a steward gives its new time on the timetable, sees what would move, and agrees, while the plan stays fixed. A steward is asked first if a new date or time would cost a dish its place, or start the day again. Whatever else changes on the day, dishes that have gone in keep their times, and so do the dial steps that were due.
 
 ## Starting it
 It's written in Stet. Its tests and `stet run --watch` need Node 22.15 or later.
@@ -65,7 +65,7 @@ Of what a change does to the plan (src/state.stet and dishes.stet):
   - the meal's times change, and its oven would have to be preheated before the kitchen opens, or
   - the meal is brought forward on the day, and the dish would clash with one that has gone in, or go in before its oven could be ready.
 - A cook's own change only costs their dish its place if they agreed.
-- A change to a meal's date or times only costs a dish its place, or makes it count as raw, if the steward's agreement names that dish. It only starts the day again after a step was due if they agreed to that too (src/meals.stet and setbacks.stet).
+- A change to an open meal's date or times only costs a dish its place, or makes it count as raw, if the steward's agreement names that dish. It only starts the day again after a step was due if they agreed to that too (src/meals.stet and setbacks.stet).
 - No dish is given a time that has passed, unless it had gone in and a steward says that it was late.
 - A dish that has gone in keeps its oven, spot, temperature and clock times. That ends if it's withdrawn or set aside, its oven is removed, or the day is started again. A steward can also give it a later time, until it's due out.
 - If its oven is removed, such a dish isn't baked again unless somebody asks. They ask by changing its temperatures or baking times, withdrawing it, setting it aside or starting the day again.
@@ -83,7 +83,7 @@ Of a delay (src/state.stet, running_late.stet and delays.stet):
 The proofs stop at the server. What someone was shown, or agreed to, is whatever their page's request says. The proofs say nothing of a call that panics, and take Stet's own libraries on trust, such as its store and its sign-in. The rules about changes don't cover rows that another release saved.
 
 ## Clocks
-Times are read and shown by the server's rules for the hall's time zone, so they agree with those typed on any device. The compiler checks that the page doesn't ask the browser for its own rules (site/src/app.stet), apart from the Dishes table's unseen sorting and searching.
+Times are read and shown by the server's rules for the hall's time zone, so they agree with those typed on any device. The compiler checks that the page doesn't ask the browser for its own rules (site/src/app.stet), except that the Dishes screen is let off two calls that its table has. What that screen shows is only tested.
 
 The server's rules are those that came with Stet when it was built, and the app can't know whether they or a device's are right. If the server's are wrong for a place, its times still read as typed. But the countdown, and when a dish counts as gone in or the meal as served, are off by the difference, which is usually an hour. The server and Chromium 156 differ in this way about Havana in early 2027. A build with newer rules shows a meal that's already saved by those rules, so after upgrading, check the times of any coming meal in a place whose rules changed.
 

@@ -1,4 +1,5 @@
 # Reviews
+Both bugs below have since been mended. So have points 1 and 6 of the first review, and 1 and 3 of the second. The owner has left the other points as they are.
 
 ## 2027-01-09, at d8f5612
 One bug was found.
