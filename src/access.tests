@@ -3,9 +3,10 @@ import server/access_test { Customer }
 import server/scenarios { Reply, TestClient, anonymous, checkpoint }
 import server/two_worlds
 import ./account { joined, mailed_code, signed_in }
-import ./delays { Effect, late_meal, put_back }
+import ./delays { Effect }
 import ./dishes
-import ./helpers { add_supper, bring, fix_plan, oven, pie, recipe, shown, supper }
+import ./helpers/entries { oven, pie, recipe, supper }
+import ./helpers/requests { add_supper, bring, fix_plan, late_meal, put_back, shown }
 import ./main { play }
 import ./meals
 import ./offers { Source, first_offer, take_up }

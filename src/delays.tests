@@ -1,57 +1,19 @@
-// The meals are those of scenes/gone_in.tests, with their plans fixed.
 import tasks
 import server/scenarios { TestClient, kill, start }
 import /share/dish { Recipe }
 import /share/kitchen { Oven }
-import ./helpers {
-  Supper, baking, change_details, change_dish, clock_of, fix_plan, oven, reopen_plan, shown,
-  steps_shown, supper, wait_until,
+import ./helpers/entries { oven, recipe, roast, supper }
+import ./helpers/requests {
+  baking, change_details, change_dish, clock_of, fix_plan, late_dish, late_meal, put_back,
+  reopen_plan, shown, steps_shown, tick, wait_until,
+}
+import ./helpers/suppers {
+  Supper, cake_and_joint, change_range, fixed_at, replace_range, roast_and_pie, roast_at,
 }
 import ./main { play }
-import ./scenes/broken_oven { replace_range }
-import ./scenes/gone_in { cake_and_joint, change_range, roast, roast_and_pie }
 import ./ticks { StepId }
 
 with scenarios
-
-pub fn fixed_at(meal: Supper, clock: Str) -> Supper {
-  fix_plan(meal.steward, meal.id)
-  wait_until(clock)
-  meal
-}
-
-pub fn roast_at(clock: Str) -> Supper { fixed_at(roast_and_pie("12:00:00"), clock) }
-
-pub fn late_meal(clock: Str) -> Delay {
-  Delay { dish_id: none, time: time.TimeOfDay.parse(clock) else panic("that's not a time") }
-}
-
-// Ann's dish comes first, after the oven.
-pub fn late_dish(clock: Str, id: Int = 2) -> Delay { Delay { ..late_meal(clock), dish_id: id } }
-
-// Agrees to the delay, and returns what was shown.
-pub fn put_back(steward: TestClient, id: Str, delay: Delay) -> List<Text> {
-  seen = steward.send(Server.delays.effect(id, delay))
-  steward.send(Server.delays.agree(id, delay, Seen.of(seen)))
-  in_words(seen)
-}
-
-fn in_words(seen: Effect) -> List<Text> {
-  var lines: List<Text> = ["meal {clock_of(seen.serves_at)}"]
-  for it in seen.moved {
-    lines.push("{it.name} {clock_of(it.goes_in)}-{clock_of(it.comes_out)}")
-  }
-
-  for it in seen.over { lines.push("{it.name} {it.minutes_over} over") }
-  lines
-}
-
-pub fn tick(client: TestClient, meal_id: Str, positions: [Int]) {
-  revision = shown(client, meal_id).revision
-  for position in positions {
-    client.send(Server.ticks.set(StepId { meal_id, revision, position }, true))
-  }
-}
 
 fn minutes_over(meal: Supper) -> List<Int> {
   shown(meal.bo, meal.id).dishes.map(it => it.minutes_over)
@@ -199,8 +161,8 @@ test "a late dish that's in nobody's way moves nothing else" {
 test "a meal isn't said to be put back if only a dish was" {
   play(() => {
     meal = cake_and_joint("12:00:00")
-    change_dish(meal.bo, meal.id, "Joint", helpers.recipe("Joint", [(160, 70)]))
-    change_dish(meal.ann, meal.id, "Cake", helpers.recipe("Cake", [(160, 30)], keeps: :two_hours))
+    change_dish(meal.bo, meal.id, "Joint", recipe("Joint", [(160, 70)]))
+    change_dish(meal.ann, meal.id, "Cake", recipe("Cake", [(160, 30)], keeps: :two_hours))
     wait_until("17:35:00")
     change_details(meal.steward, meal.id, supper(serves: "18:20"))
     fix_plan(meal.steward, meal.id)

@@ -1,5 +1,5 @@
 import ../share/kitchen { Kitchen }
-import ./helpers { supper }
+import ./helpers/entries { supper }
 
 test "the kitchen is open for an hour less on the day that the clocks go forward" {
   now = time.parse("2027-03-01T09:00:00Z") else never

@@ -2,7 +2,8 @@ import tasks
 import server/scenarios { anonymous, kill, start, wait }
 import ../share/kitchen { Oven }
 import ./account { joined, signed_in }
-import ./helpers { add_supper, baking, bring, pie, recipe, shown }
+import ./helpers/entries { pie, recipe }
+import ./helpers/requests { add_supper, baking, bring, shown }
 import ./main { play }
 import ./ovens
 

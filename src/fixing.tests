@@ -4,9 +4,9 @@ import test_tabs { css }
 import server/scenarios { kill, start, wait }
 import ./account { signed_in }
 import ./dishes
-import ./helpers {
-  Supper, add_supper, baking, bring, busy_supper, fix_plan, oven, pie, reopen_plan, shown, supper,
-}
+import ./helpers/entries { oven, pie, supper }
+import ./helpers/requests { add_supper, baking, bring, fix_plan, reopen_plan, shown }
+import ./helpers/suppers { Supper, busy_supper }
 import ./main { play }
 import ./meals
 import ./ovens

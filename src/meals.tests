@@ -1,7 +1,9 @@
 import test_tabs { css, open_blank_tab }
 import server/scenarios { anonymous, wait }
 import ./account { joined, sign_in_by_form, signed_in }
-import ./helpers { add_meal, add_supper, busy_supper, oven, shown, supper }
+import ./helpers/entries { oven, supper }
+import ./helpers/requests { add_meal, add_supper, shown }
+import ./helpers/suppers { busy_supper }
 import ./main { play }
 import ./ovens
 

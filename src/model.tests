@@ -6,11 +6,13 @@ import time
 import server/scenarios { TestClient, kill, start, wait }
 import ../share/dish { Pan, Recipe }
 import ./account { joined, signed_in }
-import ./delays { late_meal, put_back }
 import ./details { Details }
 import ./dishes
 import ./fixing
-import ./helpers { add_meal, agree_to_details, bring, oven, recipe, shown, supper }
+import ./helpers/entries { oven, recipe, supper }
+import ./helpers/requests {
+  add_meal, agree_to_details, bring, clock_of, late_meal, put_back, shown,
+}
 import ./main { play }
 import ./meal_view { MealView }
 import ./meals
@@ -150,7 +152,7 @@ fn Model.act(edit self, client: TestClient, who: Int, action: Action, at: Int, e
       @is_fixed = true
     }
     :delay => {
-      later = helpers.clock_of(shown(client, @id).serves_at + 1m * (1 + dice.below(9)))
+      later = clock_of(shown(client, @id).serves_at + 1m * (1 + dice.below(9)))
       _ = put_back(client, @id, late_meal(later))
       @details.serves = late_meal(later).time
     }

@@ -4,9 +4,8 @@ import ../share/dish { Pan }
 import ../share/measures { Measures }
 import ./account { joined, signed_in }
 import ./details { Details }
-import ./helpers {
-  add_supper, baking, bring, change_dish, fix_plan, oven, pie, recipe, shown, supper, wait_until,
-}
+import ./helpers/entries { oven, pie, recipe, supper }
+import ./helpers/requests { add_supper, baking, bring, change_dish, fix_plan, shown, wait_until }
 import ./main { play }
 import ./meals
 import ./ovens
@@ -22,7 +21,8 @@ pub data Seasons {
   bo: TestClient,
 }
 
-pub fn roast(minutes: Int = 60) -> Recipe {
+// It has something other than the default in each field, so that a copy can't lose one unnoticed.
+pub fn tall_roast(minutes: Int = 60) -> Recipe {
   pan = Pan { width: 30, depth: 40, is_tall: true }
   typed = recipe("Roast", [(180, minutes), (200, 45)], pan: pan, keeps: :an_hour, rest_minutes: 30)
   Recipe { ..typed, bakes_alone: true }
@@ -39,7 +39,7 @@ pub fn seasons_to_come() -> Seasons {
   (steward, ann, bo) = (signed_in("admin"), joined("ann"), joined("bo"))
   (winter, spring) = (add_named(steward, "Winter supper", "2027-03-03"), add_supper(steward))
   autumn = add_named(steward, "Autumn supper", "2027-03-02")
-  _ = bring(ann, winter, roast())
+  _ = bring(ann, winter, tall_roast())
   Seasons { autumn, winter, spring, steward, ann, bo }
 }
 
@@ -92,7 +92,7 @@ test "the latest meal comes first, a name is offered once, and a withdrawn dish 
     serve_autumn_and_winter()
     expect offered(ann, spring)
       == ["Roast, Winter supper", "Bread, Winter supper", "Tart, Autumn supper"]
-    expect first_offer(ann, spring).recipe == roast()
+    expect first_offer(ann, spring).recipe == tall_roast()
   })
 }
 
@@ -101,8 +101,8 @@ test "nobody is offered another's dish, and another's dish doesn't hide their ow
     Seasons { spring, steward, ann, bo, .. } = seasons()
     expect offered(bo, spring).is_empty() and offered(steward, spring).is_empty()
     expect offered(anonymous(), spring) fails e and e.kind is :signed_out
-    _ = bring(bo, spring, roast())
-    _ = bring(bo, add_named(steward, "Summer supper", "2027-03-20"), roast())
+    _ = bring(bo, spring, tall_roast())
+    _ = bring(bo, add_named(steward, "Summer supper", "2027-03-20"), tall_roast())
     expect offered(ann, spring) == ["Roast, Winter supper"]
   })
 }
@@ -126,7 +126,7 @@ test "twenty are offered at most, and names that are passed over don't count tow
     for number in 1..=11 { _ = bring(ann, winter, recipe("Bun {number}", [(180, 20)])) }
     for number in 11..=22 { _ = bring(ann, autumn, recipe("bun {number}", [(180, 20)])) }
     change_dish(ann, winter, "Bun 2", recipe("Bun 2", [(180, 25)]))
-    _ = bring(ann, spring, roast())
+    _ = bring(ann, spring, tall_roast())
     expect offered(ann, spring) == List.filled_by(20, i => {
       if i < 11 { "Bun {i + 1}, Winter supper" } else { "bun {i + 1}, Autumn supper" }
     })
@@ -155,10 +155,10 @@ test "a dish that's brought again can be changed, and outlasts the meal that it 
     Seasons { winter, spring, steward, ann, .. } = seasons()
     before = shown(ann, winter)
     _ = take_up(ann, spring, first_offer(ann, spring))
-    change_dish(ann, spring, "Roast", roast(minutes: 70))
-    expect shown(ann, winter) == before and recipes(ann, winter) == [roast()]
+    change_dish(ann, spring, "Roast", tall_roast(minutes: 70))
+    expect shown(ann, winter) == before and recipes(ann, winter) == [tall_roast()]
     delete_meal(steward, winter)
-    expect recipes(ann, spring) == [roast(minutes: 70)]
+    expect recipes(ann, spring) == [tall_roast(minutes: 70)]
     expect baking(ann, spring) == [("Roast", 180, -100, -30)]
   })
 }
@@ -228,8 +228,9 @@ test "an offer that can no longer be taken up is refused with the reason, and no
         for _ in 0..12 { _ = bring(cook, spring, pie()) }
       }
       :same_name => _ = bring(ann, spring, recipe("roast", [(160, 90)]))
-      :changed => change_dish(ann, winter, "Roast", Recipe { ..roast(), bakes_alone: false })
-      :withdrawn => ann.send(Server.dishes.withdraw(winter, offer.source.dish_id, Seen.of(roast())))
+      :changed => change_dish(ann, winter, "Roast", Recipe { ..tall_roast(), bakes_alone: false })
+      :withdrawn =>
+        ann.send(Server.dishes.withdraw(winter, offer.source.dish_id, Seen.of(tall_roast())))
       :deleted => delete_meal(steward, winter)
     }
 
@@ -244,7 +245,7 @@ test "two taps that race with a change to the dish add it once at most, and as i
       offer = first_offer(ann, spring)
       were_added = tasks.map_index(3, i => {
         if i == 2 {
-          change_dish(ann, winter, "Roast", roast(minutes: 70))
+          change_dish(ann, winter, "Roast", tall_roast(minutes: 70))
           return false
         }
 
@@ -257,8 +258,8 @@ test "two taps that race with a change to the dish add it once at most, and as i
       })
 
       added = were_added.count(it => it)
-      expect added <= 1 and recipes(ann, spring) == List.filled(added, roast())
-      expect recipes(ann, winter) == [roast(minutes: 70)]
+      expect added <= 1 and recipes(ann, spring) == List.filled(added, tall_roast())
+      expect recipes(ann, winter) == [tall_roast(minutes: 70)]
     })
   })
 }

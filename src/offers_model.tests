@@ -7,7 +7,8 @@ import ../share/dish { Recipe }
 import ../share/measures { Measures }
 import ./account { joined, signed_in }
 import ./dishes
-import ./helpers { bring, recipe }
+import ./helpers/entries { recipe }
+import ./helpers/requests { bring }
 import ./main { play }
 import ./offers { Offer, Source }
 

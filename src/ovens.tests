@@ -1,7 +1,8 @@
 import test_tabs { css }
 import server/scenarios
 import ./account { joined, signed_in }
-import ./helpers { add_meal, add_supper, oven, shown }
+import ./helpers/entries { oven }
+import ./helpers/requests { add_meal, add_supper, shown }
 import ./main { play }
 
 with scenarios

@@ -3,7 +3,8 @@
 import random { Rng }
 import ../share/timetable { Chore }
 import ./changes
-import ./helpers
+import ./helpers/entries { oven }
+import ./helpers/requests { clock_of }
 import ./under_way { Day, new_day }
 
 // When each dish goes in, in the minutes of the plan before the delay.
@@ -14,7 +15,7 @@ type LateDish = (Int, Int)
 
 fn can_be_together(one: Bake, other: Bake) -> Bool {
   soundness.get_along(
-    Kitchen { minutes_open: 1, ovens: Map.of([one.oven_id], id => (id, helpers.oven())) },
+    Kitchen { minutes_open: 1, ovens: Map.of([one.oven_id], id => (id, oven())) },
     Bake { ..one, goes_in: 0, comes_out: 1 },
     Bake { ..other, goes_in: 0, comes_out: 1 },
   )
@@ -87,7 +88,7 @@ fn untick_early_dishes(edit day: Day, minutes: Int, late: LateDish?) {
   for position, step in reverse day.meal.steps() {
     :put_in(id) = step.chore else continue
     if not day.meal.ticks.has(position) or late?.0 == id or starts[id] == step.minute { continue }
-    due_in = helpers.clock_of(day.meal.setup.moment_of(step.minute))
+    due_in = clock_of(day.meal.setup.moment_of(step.minute))
     expect put_back(day, minutes, late) fails e
       and e.message.contains("isn't due in until {due_in}")
     _ = day.meal.ticks.swap_remove(position)

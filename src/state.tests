@@ -3,7 +3,7 @@
 import ../share/dish { Dish }
 import ../share/plan { Bake }
 import ../share/timetable
-import ./helpers { oven, pie, recipe }
+import ./helpers/entries { oven, pie, recipe }
 import ./meal { Setup, Stranded }
 import ./planner/samples { kitchen_of }
 

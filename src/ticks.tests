@@ -2,7 +2,9 @@ import tasks
 import test_tabs { css }
 import server/scenarios { TestClient, kill, start, wait }
 import ./account { joined }
-import ./helpers { Supper, bring, busy_supper, fix_plan, pie, reopen_plan, shown }
+import ./helpers/entries { pie }
+import ./helpers/requests { bring, fix_plan, reopen_plan, shown }
+import ./helpers/suppers { Supper, busy_supper }
 import ./main { play }
 
 with scenarios

@@ -3,7 +3,7 @@
 import random { Rng }
 import ../share/kitchen { Oven }
 import ../share/timetable { Chore, Step }
-import ./helpers
+import ./helpers/entries { recipe }
 import ./planner/samples { drawn_recipe, hall_ovens, kitchen_of }
 
 const opening = Moment.epoch() + 14h
@@ -207,7 +207,7 @@ test "a crowded meal loses no dish by being brought forward, while there's time 
 fn day_with_roast_over() -> Day {
   var day = new_day()
   day.meal = day.served_at(opening + 5h + 15m)
-  recipe = helpers.recipe("Roast", [(180, 60)], keeps: :an_hour, rest_minutes: 30)
+  recipe = recipe("Roast", [(180, 60)], keeps: :an_hour, rest_minutes: 30)
   day.meal = Meal {
     ..day.meal,
     revision: 3,

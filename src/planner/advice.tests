@@ -1,5 +1,5 @@
 import /share/dish { Pan }
-import /src/helpers { oven, recipe }
+import /src/helpers/entries { oven, recipe }
 import ./samples { bake, kitchen_of }
 
 // The oven is at 200 for the last 50 minutes, and at 160 from 100 to 60 minutes before the meal.

@@ -3,7 +3,7 @@
 import random { Rng }
 import /share/dish { Pan }
 import /share/kitchen { Oven }
-import /src/helpers { recipe }
+import /src/helpers/entries { recipe }
 import ./samples { drawn_recipe, hall_ovens, kitchen_of }
 import ./search { planned }
 

@@ -1,7 +1,7 @@
 // The search doesn't try everything, so this compares it with one that does, on small meals.
 import random { Rng }
 import /share/dish { Keeps, Recipe }
-import /src/helpers { oven, recipe }
+import /src/helpers/entries { oven, recipe }
 import ./samples { kitchen_of }
 import ./search { planned }
 

@@ -3,7 +3,7 @@
 import random { Rng }
 import /share/dish { Keeps, Pan, Recipe }
 import /share/kitchen { Oven }
-import /src/helpers { recipe }
+import /src/helpers/entries { recipe }
 import ./samples { kitchen_of }
 import ./search { planned }
 

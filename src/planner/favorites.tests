@@ -3,7 +3,7 @@ import random { Rng }
 import /share/dish { Dish, Keeps, Pan, Recipe }
 import /share/kitchen { Oven }
 import /share/plan { Plan }
-import /src/helpers { oven, recipe }
+import /src/helpers/entries { oven, recipe }
 import /src/under_way { Day, new_day }
 import ./placing
 import ./progress { Progress }

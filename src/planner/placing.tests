@@ -1,4 +1,4 @@
-import /src/helpers { oven, pie, recipe }
+import /src/helpers/entries { oven, pie, recipe }
 import ./samples { bake, kitchen_of }
 
 // Returns the temperature and the times that a dish gets in one oven, beside those bakes.

@@ -1,4 +1,4 @@
-import /src/helpers { oven }
+import /src/helpers/entries { oven }
 import ./samples { bake, kitchen_of }
 
 // The oven preheats from -215, is off from -170, preheats again from -115, and is turned at -60.

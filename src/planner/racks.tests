@@ -1,4 +1,4 @@
-import /src/helpers { oven }
+import /src/helpers/entries { oven }
 
 // Returns the rack, left and back of each pan that finds a place in a 60 × 40 oven.
 fn load(racks: Int, pans: [Pan]) -> List<(Int, Int, Int)> {

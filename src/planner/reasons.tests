@@ -1,6 +1,6 @@
 import /share/dish { Recipe }
 import /share/kitchen { Oven }
-import /src/helpers { oven, pie, recipe }
+import /src/helpers/entries { oven, pie, recipe }
 import ./samples { kitchen_of }
 
 fn why(left: Recipe, ovens: [Oven], minutes_open: Int = 240) -> Reason {

@@ -4,7 +4,7 @@ import /share/dish { Dish, Keeps, Pan, Recipe }
 import /share/kitchen { Kitchen, Oven }
 import /share/plan { Plan, Spot }
 import /share/timetable { Step }
-import /src/helpers { recipe }
+import /src/helpers/entries { recipe }
 import ./samples { dishes_of, feast, hall_ovens, kitchen_of }
 import ./search { planned, replan }
 

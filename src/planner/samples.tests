@@ -3,7 +3,7 @@ import random { Rng }
 import /share/dish { Dish, Keeps, Pan, Recipe }
 import /share/kitchen { Kitchen, Oven }
 import /share/plan { Bake, Spot }
-import /src/helpers { recipe }
+import /src/helpers/entries { recipe }
 
 // Ovens and dishes are numbered from 1.
 pub fn kitchen_of(ovens: [Oven], minutes_open: Int = 240) -> Kitchen {

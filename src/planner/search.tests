@@ -1,6 +1,6 @@
 import /share/dish { Pan, Recipe }
 import /share/kitchen { Oven }
-import /src/helpers { oven, pie, recipe }
+import /src/helpers/entries { oven, pie, recipe }
 import ./samples { dishes_of, feast, hall_ovens, kitchen_of }
 
 // Adds the dishes one at a time, as cooks would.

@@ -1,7 +1,7 @@
 import /share/dish { Keeps }
 import /share/kitchen { RackCount, longest_day }
 import /share/plan { Offset }
-import /src/helpers { oven, pie }
+import /src/helpers/entries { oven, pie }
 import ./samples { bake, dishes_of, kitchen_of }
 
 fn suits_pie(tried: Bake, kitchen: Kitchen = kitchen_of([oven()]), recipe: Recipe = pie()) -> Bool {

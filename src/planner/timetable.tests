@@ -1,6 +1,6 @@
 import /share/plan { Bake, Plan }
 import /share/timetable { Chore }
-import /src/helpers { oven }
+import /src/helpers/entries { oven }
 import ./samples { bake, kitchen_of }
 
 fn listed(bakes: [Bake]) -> List<(Int, Chore)> {

@@ -3,10 +3,11 @@ import calls { Seen }
 import test_tabs { BrowserTab, css }
 import server/scenarios { kill, start, wait }
 import ../dishes
-import ../helpers { baking, bring, change_dish, fix_plan, pie, recipe, shown }
+import ../helpers/entries { pie, recipe }
+import ../helpers/requests { baking, bring, change_dish, fix_plan, shown }
 import ../main { play }
 import ../offers {
-  Seasons, add_named, first_offer, recipes, roast, seasons, seasons_to_come,
+  Seasons, add_named, first_offer, recipes, tall_roast, seasons, seasons_to_come,
   serve_autumn_and_winter,
 }
 
@@ -122,7 +123,7 @@ test "a tap on a dish that has since gone says why, though its row goes too" {
     tab.click("Bring it again: Roast")
     tab.set_network(:ok)
     id = first_offer(ann, spring).source.dish_id
-    ann.send(Server.dishes.withdraw(winter, id, Seen.of(roast())))
+    ann.send(Server.dishes.withdraw(winter, id, Seen.of(tall_roast())))
     wait(12s)
     expect listed(tab).is_empty() and tab.is_visible("That dish has been withdrawn.")
     expect recipes(ann, spring).is_empty()
@@ -136,6 +137,6 @@ test "a dish is brought again once, whatever the network does" {
     tab.set_network(each(:lost_request(1), :lost_reply(1), :repeat(5s)))
     tab.click("Bring it again: Roast")
     wait(45s)
-    expect recipes(ann, spring) == [roast()] and tab.address() == "/meals/{spring}"
+    expect recipes(ann, spring) == [tall_roast()] and tab.address() == "/meals/{spring}"
   })
 }

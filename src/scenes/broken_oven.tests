@@ -4,20 +4,13 @@ import test_tabs { css }
 import server/scenarios { kill, start }
 import /share/dish { Pan, Recipe, Setting }
 import ../dishes
-import ../helpers {
-  Supper, agree_to_details, baking, bring, change_details, change_dish, oven, recipe, shown, supper,
-}
+import ../helpers/entries { cake, oven, recipe, supper }
+import ../helpers/requests { agree_to_details, baking, bring, change_details, change_dish, shown }
+import ../helpers/suppers { Supper, cake_and_joint, only_roast, replace_range }
 import ../main { play }
 import ../ovens
-import ./gone_in { cake, cake_and_joint, only_roast }
 
 with scenarios, test_tabs
-
-pub fn replace_range(meal: Supper) {
-  range = shown(meal.steward, meal.id).ovens[0]
-  meal.steward.send(Server.ovens.add(meal.id, oven(name: "Spare")))
-  meal.steward.send(Server.ovens.remove(meal.id, range.id, Seen.of(range.oven)))
-}
 
 fn broken_at(clock: Str) -> Supper {
   meal = cake_and_joint(clock)

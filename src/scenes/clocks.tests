@@ -2,12 +2,12 @@
 import test_tabs { css, open_blank_tab }
 import server/scenarios { move_clock }
 import ../account { sign_in_by_form, signed_in }
-import ../helpers { bring, fix_plan, oven, supper }
+import ../helpers/delay_dialog { ask, effect }
+import ../helpers/entries { oven, roast, supper }
+import ../helpers/requests { bring, fix_plan }
 import ../main { play }
 import ../meals
 import ../ovens
-import ./gone_in { roast }
-import ./running_late { ask, effect }
 
 with scenarios, test_tabs
 

@@ -2,7 +2,8 @@
 import test_tabs { BrowserTab, css }
 import server/scenarios { wait }
 import ../account { joined, signed_in }
-import ../helpers { add_supper, baking, bring, pie, recipe, shown }
+import ../helpers/entries { pie, recipe }
+import ../helpers/requests { add_supper, baking, bring, shown }
 import ../main { play }
 
 with scenarios, test_tabs

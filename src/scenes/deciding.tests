@@ -8,7 +8,9 @@ import server/scenarios { wait }
 import /share/dish { Recipe }
 import ../account { signed_in }
 import ../dishes
-import ../helpers { Supper, busy_supper, fix_plan, oven, shown }
+import ../helpers/entries { oven }
+import ../helpers/requests { fix_plan, shown }
+import ../helpers/suppers { Supper, busy_supper }
 import ../main { play }
 import ../meal_view
 import ../ovens

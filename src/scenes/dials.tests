@@ -4,12 +4,12 @@ import server/scenarios { kill, start }
 import /share/dish { Recipe }
 import /share/kitchen { Oven }
 import ../dishes
-import ../helpers {
-  Supper, agree_to_details, baking, bring, change_details, change_dish, oven, recipe, shown,
-  steps_shown, supper, wait_until,
+import ../helpers/entries { cake, oven, roast, supper }
+import ../helpers/requests {
+  agree_to_details, change_details, change_dish, shown, steps_shown, wait_until,
 }
+import ../helpers/suppers { Supper, cake_and_joint, change_range, roast_and_pie }
 import ../main { play }
-import ./gone_in { cake, cake_and_joint, change_range, roast, roast_and_pie }
 
 with scenarios
 

@@ -4,7 +4,8 @@ import server/scenarios
 import /share/dish { Recipe }
 import ../account { signed_in }
 import ../dishes
-import ../helpers { add_supper, baking, bring, change_details, recipe, supper, wait_until }
+import ../helpers/entries { recipe, supper }
+import ../helpers/requests { add_supper, baking, bring, change_details, wait_until }
 import ../main { play }
 
 with scenarios

@@ -5,57 +5,15 @@ import server/scenarios
 import /share/dish { Pan, Recipe }
 import /share/kitchen { Oven }
 import ../account { joined, signed_in }
-import ../helpers {
-  Supper, add_supper, agree_to_details, baking, bring, change_details, change_dish, fix_plan, oven,
-  recipe, reopen_plan, shown, supper, wait_until,
+import ../helpers/entries { oven, recipe, roast, supper }
+import ../helpers/requests {
+  agree_to_details, baking, change_details, change_dish, fix_plan, reopen_plan, shown, wait_until,
 }
+import ../helpers/suppers { Supper, cake_and_joint, change_range, roast_and_pie, supper_of }
 import ../main { play }
 import ../ovens
 
 with scenarios
-
-pub fn roast(minutes: Int = 60) -> Recipe {
-  recipe("Roast", [(180, minutes)], keeps: :an_hour, rest_minutes: 30)
-}
-
-pub fn cake() -> Recipe { recipe("Cake", [(160, 30)], keeps: :two_hours) }
-
-pub fn supper_of(anns: Recipe, bos: Recipe) -> Supper {
-  (steward, ann, bo) = (signed_in("admin"), joined("ann"), joined("bo"))
-  id = add_supper(steward)
-  _ = (bring(ann, id, anns), bring(bo, id, bos))
-  Supper { id, steward, ann, bo }
-}
-
-// Ann's roast is in from 16:30 to 17:30.
-pub fn only_roast(clock: Str) -> Supper {
-  (steward, ann, bo) = (signed_in("admin"), joined("ann"), joined("bo"))
-  id = add_supper(steward)
-  _ = bring(ann, id, Recipe { ..roast(), keeps: :half_an_hour })
-  wait_until(clock)
-  Supper { id, steward, ann, bo }
-}
-
-// Ann's roast is in from 16:30 to 17:30, and Bo's pie from 17:40 to 18:00.
-pub fn roast_and_pie(clock: Str) -> Supper {
-  made = supper_of(roast(), recipe("Pie", [(180, 20)]))
-  expect baking(made.ann, made.id) == [("Roast", 180, -90, -30), ("Pie", 180, -20, 0)]
-  wait_until(clock)
-  made
-}
-
-// Ann's cake is in from 16:10 to 16:40, and Bo's joint from 16:50 to 18:00.
-pub fn cake_and_joint(clock: Str) -> Supper {
-  made = supper_of(cake(), recipe("Joint", [(200, 70)], keeps: :barely))
-  expect baking(made.ann, made.id) == [("Cake", 160, -110, -80), ("Joint", 200, -70, 0)]
-  wait_until(clock)
-  made
-}
-
-pub fn change_range(meal: Supper, changed: Oven) {
-  range = shown(meal.steward, meal.id).ovens[0]
-  _ = meal.steward.send(Server.ovens.update(meal.id, range.id, Edit.of(range.oven, changed)))
-}
 
 test "a change that a bake no longer suits is refused, while the dish is in and once it's out" {
   clock = each("16:50:00", "17:35:00")

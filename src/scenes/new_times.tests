@@ -4,17 +4,15 @@ import tasks
 import test_tabs { BrowserTab, css }
 import server/scenarios
 import ../dishes
-import ../meals
-import ../ovens
-import ../setbacks { Setback }
-import ./broken_oven { replace_range }
-import ../details { Details }
-import ../helpers {
-  Supper, agree_to_details, change_dish, baking, bring, change_details, recipe, shown, steps_shown,
-  supper, wait_until,
+import ../helpers/entries { recipe, roast, supper }
+import ../helpers/requests {
+  agree_to_details, baking, bring, change_details, change_dish, shown, steps_shown, wait_until,
+}
+import ../helpers/suppers {
+  Supper, cake_and_joint, only_roast, replace_range, roast_and_pie, supper_of,
 }
 import ../main { play }
-import ./gone_in { cake_and_joint, only_roast, roast, roast_and_pie, supper_of }
+import ../meals
 
 with scenarios, test_tabs
 

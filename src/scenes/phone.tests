@@ -1,7 +1,9 @@
 import test_tabs { css }
 import server/scenarios
 import /share/dish { Recipe }
-import ../helpers { Supper, bring, busy_feast, busy_supper, fix_plan, pie, recipe }
+import ../helpers/entries { pie, recipe }
+import ../helpers/requests { bring, fix_plan }
+import ../helpers/suppers { Supper, busy_feast, busy_supper }
 import ../main { play }
 import ../offers { Seasons, add_named, seasons }
 

@@ -3,9 +3,11 @@ import test_tabs { BrowserTab, css }
 import server/scenarios { TestClient, wait }
 import /share/dish { Pan, Recipe }
 import ../account { joined, signed_in }
-import ../helpers {
-  Supper, add_supper, baking, bring, change_details, change_dish, recipe, shown, supper, wait_until,
+import ../helpers/entries { recipe, supper }
+import ../helpers/requests {
+  add_supper, baking, bring, change_details, change_dish, shown, wait_until,
 }
+import ../helpers/suppers { Supper }
 import ../main { play }
 
 with scenarios

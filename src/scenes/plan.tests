@@ -3,7 +3,9 @@ import test_tabs { css }
 import server/scenarios { wait }
 import /share/kitchen { Oven }
 import ../account { signed_in }
-import ../helpers { add_meal, add_supper, bring, busy_supper, oven, pie, recipe }
+import ../helpers/entries { oven, pie, recipe }
+import ../helpers/requests { add_meal, add_supper, bring }
+import ../helpers/suppers { busy_supper }
 import ../main { play }
 import ../ovens
 

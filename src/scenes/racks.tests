@@ -3,7 +3,9 @@ import test_tabs { BrowserTab, css }
 import server/scenarios
 import /share/dish { Pan }
 import ../account { signed_in }
-import ../helpers { add_supper, bring, busy_supper, recipe }
+import ../helpers/entries { recipe }
+import ../helpers/requests { add_supper, bring }
+import ../helpers/suppers { busy_supper }
 import ../main { play }
 
 with scenarios, test_tabs

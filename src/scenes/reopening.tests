@@ -6,19 +6,19 @@ import server/scenarios { TestClient, wait }
 import /share/dish { Dish, Pan }
 import /share/kitchen { Kitchen }
 import ../account { signed_in }
-import ../delays { late_meal, put_back }
 import ../dishes
 import ../fixing
-import ../helpers {
-  Supper, add_supper, baking, bring, change_details, clock_of, fix_plan, recipe, reopen_plan, shown,
-  steps_shown, supper, wait_until,
+import ../helpers/entries { recipe, supper }
+import ../helpers/requests {
+  add_supper, baking, bring, change_details, clock_of, fix_plan, late_meal, put_back, reopen_plan,
+  shown, steps_shown, wait_until,
 }
+import ../helpers/suppers { Supper, roast_and_pie, supper_of }
 import ../main { play }
 import ../meal_view { MealView }
 import ../planner/placing
 import ../planner/progress
 import ../planner/samples { drawn_recipe }
-import ./gone_in { roast_and_pie, supper_of }
 
 with scenarios, test_tabs
 

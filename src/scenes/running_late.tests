@@ -1,25 +1,17 @@
 // Delays, as a steward makes them from the timetable and as the cooks then see them.
 import test_tabs { BrowserTab, css }
 import server/scenarios { kill, start, wait }
-import ../delays { fixed_at, late_dish, late_meal, put_back, roast_at, tick }
-import ../helpers {
-  Supper, baking, change_dish, reopen_plan, shown, steps_shown, supper, wait_until,
+import ../helpers/delay_dialog { ask, effect }
+import ../helpers/entries { roast, supper }
+import ../helpers/requests {
+  baking, change_dish, late_dish, late_meal, put_back, reopen_plan, shown, steps_shown, tick,
+  wait_until,
 }
+import ../helpers/suppers { Supper, fixed_at, only_roast, roast_at }
 import ../main { play }
 import ../ticks { StepId }
-import ./gone_in { only_roast, roast }
 
 with scenarios, test_tabs
-
-pub fn ask(tab: BrowserTab, button: Str, time: Str) {
-  tab.click(button)
-  tab.type(css("dialog input"), time)
-  tab.click("See what changes")
-}
-
-pub fn effect(tab: BrowserTab) -> List<Text> {
-  tab.texts(css(".effect p, .effect b, .effect span"))
-}
 
 test "a steward says when a dish really went in, and everyone's timetable follows" {
   play(() => {

@@ -4,7 +4,8 @@ import server/scenarios { wait }
 import /share/dish { Pan, Recipe }
 import ../account { joined, signed_in }
 import ../dishes
-import ../helpers { add_meal, add_supper, baking, bring, fix_plan, recipe, shown }
+import ../helpers/entries { recipe }
+import ../helpers/requests { add_meal, add_supper, baking, bring, fix_plan, shown }
 import ../main { play }
 
 with scenarios

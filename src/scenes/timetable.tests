@@ -5,9 +5,9 @@ import time
 import server/scenarios { wait }
 import /share/dish { Pan, Recipe }
 import ../account { signed_in }
-import ../helpers {
-  add_supper, bring, busy_supper, fix_plan, recipe, reopen_plan, shown, wait_until,
-}
+import ../helpers/entries { recipe }
+import ../helpers/requests { add_supper, bring, fix_plan, reopen_plan, shown, wait_until }
+import ../helpers/suppers { busy_supper }
 import ../main { play }
 import ../ticks { StepId }
 

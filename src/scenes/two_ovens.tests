@@ -3,7 +3,8 @@ import server/scenarios
 import /share/dish { Pan }
 import /share/kitchen { Oven }
 import ../account { signed_in }
-import ../helpers { add_supper, bring, recipe }
+import ../helpers/entries { recipe }
+import ../helpers/requests { add_supper, bring }
 import ../main { play }
 import ../ovens
 

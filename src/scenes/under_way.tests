@@ -7,10 +7,11 @@ import /share/dish { Recipe }
 import /share/timetable { Step }
 import ../account { joined, signed_in }
 import ../dishes
-import ../helpers {
-  Supper, add_meal, agree_to_details, baking, bring, busy_feast, busy_supper, fix_plan, oven,
-  recipe, reopen_plan, shown, supper, wait_until,
+import ../helpers/entries { oven, recipe, supper }
+import ../helpers/requests {
+  add_meal, agree_to_details, baking, bring, fix_plan, reopen_plan, shown, wait_until,
 }
+import ../helpers/suppers { Supper, busy_feast, busy_supper }
 import ../main { play }
 import ../meal_view { MealView }
 import ../ovens

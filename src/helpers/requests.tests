@@ -1,35 +1,21 @@
-// What the scenes share. A scene starts on Monday 2027-03-01, just after 09:00 UTC.
+// Calls to the server, as the page would make them, and short ways to read what it then shows. A
+// scene starts on Monday 2027-03-01, just after 09:00 UTC.
 import calls { Edit, Seen }
 import time
 import server/scenarios { TestClient, wait }
-import ../share/dish { Keeps, Pan, Recipe, Setting, would_lose_place }
-import ../share/kitchen { Oven }
-import ./account { joined, signed_in }
-import ./details { Details }
-import ./dishes
-import ./fixing
-import ./meal_view { MealView }
-import ./meals
-import ./ovens
-import ./planner/samples
-
-// The kitchen opens at 14:00 for a meal at 18:00.
-pub fn supper(date: Str = "2027-03-06", opens: Str = "14:00", serves: Str = "18:00") -> Details {
-  Details {
-    title: "Spring supper",
-    date: time.Date.parse(date) else panic("that's not a date"),
-    opens: time.TimeOfDay.parse(opens) else panic("that's not a time"),
-    serves: time.TimeOfDay.parse(serves) else panic("that's not a time"),
-  }
-}
+import /share/dish { Recipe, would_lose_place }
+import ../delays { Delay, Effect }
+import ../details { Details }
+import ../dishes
+import ../fixing
+import ../meal_view { MealView }
+import ../meals
+import ../ovens
+import ../ticks { StepId }
+import ./entries { oven, supper }
 
 pub fn add_meal(steward: TestClient, date: Str = "2027-03-06") -> Text {
   steward.send(Server.meals.add("UTC", :metric, false, supper(date: date)))
-}
-
-// It takes 15 minutes to preheat, and 10 to change its heat.
-pub fn oven(name: Str = "Range", racks: Int = 2) -> Oven {
-  Oven { name, racks, width: 60, depth: 40, hottest: 250 }
 }
 
 // Adds a meal that has one oven.
@@ -40,21 +26,6 @@ pub fn add_supper(steward: TestClient, racks: Int = 2) -> Text {
 }
 
 pub fn shown(client: TestClient, id: Str) -> MealView { client.send(Server.meal_view.of(id)) }
-
-// Each setting is a temperature and its minutes. Two pans of the usual size fill a rack.
-pub fn recipe(
-  name: Str,
-  settings: [(Int, Int)],
-  pan: Pan = Pan { width: 30, depth: 40 },
-  keeps: Keeps = :half_an_hour,
-  rest_minutes: Int = 0,
-) -> Recipe {
-  listed =
-    settings.map(((temperature, minutes)) => Setting { id: temperature, temperature, minutes })
-  Recipe { name, pan, settings: listed, keeps, rest_minutes }
-}
-
-pub fn pie() -> Recipe { recipe("Pie", [(180, 40), (200, 30)]) }
 
 // The name of each dish that has a place, with its temperature and when it goes in and comes out.
 pub fn baking(client: TestClient, meal_id: Str) -> List<(Text, Int, Int, Int)> {
@@ -115,32 +86,35 @@ pub fn reopen_plan(steward: TestClient, id: Str) {
   steward.send(Server.fixing.reopen(id, Seen.of(shown(steward, id).revision)))
 }
 
-pub data Supper { id: Text, steward: TestClient, ann: TestClient, bo: TestClient }
-
-// A meal whose best plan is plain to see. Ann's cake goes in at 4:20 and comes out at 5:10, since
-// it keeps. The dial then goes from 160 to 200, for Bo's roast at 5:20 and Ann's pie at 5:30. Bo's
-// pizza needs more heat than the oven has.
-pub fn busy_supper() -> Supper {
-  (steward, ann, bo) = (signed_in("admin"), joined("ann"), joined("bo"))
-  id = add_supper(steward)
-  _ = bring(ann, id, recipe("Cake", [(160, 50)], keeps: :two_hours))
-  _ = bring(bo, id, recipe("Roast", [(200, 40)], keeps: :barely))
-  _ = bring(ann, id, Recipe { ..pie(), keeps: :barely })
-  _ = bring(bo, id, recipe("Pizza", [(280, 8)]))
-  Supper { id, steward, ann, bo }
+pub fn tick(client: TestClient, meal_id: Str, positions: [Int]) {
+  revision = shown(client, meal_id).revision
+  for position in positions {
+    client.send(Server.ticks.set(StepId { meal_id, revision, position }, true))
+  }
 }
 
-// A realistic meal to look at. Its last dish doesn't fit.
-pub fn busy_feast() -> Supper {
-  steward = signed_in("admin")
-  cooks = ["Maureen", "Tomasz", "Priya", "Kwame"].map(name => joined(name))
-  note = "The side door is open from one. Bring your own oven gloves, and label your pans."
-  typed = Details { ..supper(opens: "13:00"), note }
-  id = steward.send(Server.meals.add("UTC", :metric, false, typed))
-  for it in samples.hall_ovens() { steward.send(Server.ovens.add(id, it)) }
-  for i, it in samples.feast() { _ = bring(cooks[i % cooks.size], id, it) }
-  _ = bring(cooks[0], id, recipe("Cheese soufflé", [(195, 25)], keeps: :barely))
-  Supper { id, steward, ann: cooks[0], bo: cooks[1] }
+pub fn late_meal(clock: Str) -> Delay {
+  Delay { dish_id: none, time: time.TimeOfDay.parse(clock) else panic("that's not a time") }
+}
+
+// Ann's dish comes first, after the oven.
+pub fn late_dish(clock: Str, id: Int = 2) -> Delay { Delay { ..late_meal(clock), dish_id: id } }
+
+// Agrees to the delay, and returns what was shown.
+pub fn put_back(steward: TestClient, id: Str, delay: Delay) -> List<Text> {
+  seen = steward.send(Server.delays.effect(id, delay))
+  steward.send(Server.delays.agree(id, delay, Seen.of(seen)))
+  in_words(seen)
+}
+
+fn in_words(seen: Effect) -> List<Text> {
+  var lines: List<Text> = ["meal {clock_of(seen.serves_at)}"]
+  for it in seen.moved {
+    lines.push("{it.name} {clock_of(it.goes_in)}-{clock_of(it.comes_out)}")
+  }
+
+  for it in seen.over { lines.push("{it.name} {it.minutes_over} over") }
+  lines
 }
 
 // Waits until a time, such as "16:00:30", on the day of a `supper`.
