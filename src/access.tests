@@ -7,9 +7,10 @@ import ./delays { Effect }
 import ./dishes
 import ./helpers/entries { oven, pie, recipe, supper }
 import ./helpers/requests { add_supper, bring, fix_plan, late_meal, put_back, shown }
+import ./helpers/seasons { first_offer, take_up }
 import ./main { play }
 import ./meals
-import ./offers { Source, first_offer, take_up }
+import ./offers { Source }
 import ./ovens
 import ./people { invited }
 import ./reset

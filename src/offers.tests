@@ -1,74 +1,24 @@
 import tasks
 import server/scenarios { TestClient, anonymous }
 import ../share/dish { Pan }
-import ../share/measures { Measures }
 import ./account { joined, signed_in }
-import ./details { Details }
-import ./helpers/entries { oven, pie, recipe, supper }
-import ./helpers/requests { add_supper, baking, bring, change_dish, fix_plan, shown, wait_until }
+import ./helpers/entries { pie, recipe, tall_roast }
+import ./helpers/requests { baking, bring, change_dish, fix_plan, shown, wait_until }
+import ./helpers/seasons {
+  Seasons, add_named, first_offer, recipes, seasons, seasons_to_come, serve_autumn_and_winter,
+  take_up,
+}
 import ./main { play }
 import ./meals
-import ./ovens
 
 with scenarios
 
-pub data Seasons {
-  autumn: Text,
-  winter: Text,
-  spring: Text,
-  steward: TestClient,
-  ann: TestClient,
-  bo: TestClient,
-}
-
-// It has something other than the default in each field, so that a copy can't lose one unnoticed.
-pub fn tall_roast(minutes: Int = 60) -> Recipe {
-  pan = Pan { width: 30, depth: 40, is_tall: true }
-  typed = recipe("Roast", [(180, minutes), (200, 45)], pan: pan, keeps: :an_hour, rest_minutes: 30)
-  Recipe { ..typed, bakes_alone: true }
-}
-
-pub fn add_named(steward: TestClient, title: Str, date: Str, units: Measures = :metric) -> Text {
-  id = steward.send(Server.meals.add("UTC", units, false, Details { ..supper(date: date), title }))
-  steward.send(Server.ovens.add(id, oven()))
-  id
-}
-
-// Ann has brought Roast to Winter. The meals aren't added in the order that they're served.
-pub fn seasons_to_come() -> Seasons {
-  (steward, ann, bo) = (signed_in("admin"), joined("ann"), joined("bo"))
-  (winter, spring) = (add_named(steward, "Winter supper", "2027-03-03"), add_supper(steward))
-  autumn = add_named(steward, "Autumn supper", "2027-03-02")
-  _ = bring(ann, winter, tall_roast())
-  Seasons { autumn, winter, spring, steward, ann, bo }
-}
-
-pub fn serve_autumn_and_winter() { wait_until("09:00:00") }
-
-pub fn seasons() -> Seasons {
-  meals = seasons_to_come()
-  serve_autumn_and_winter()
-  meals
-}
-
-pub fn offered(cook: TestClient, meal_id: Str) -> List<Text> {
+fn offered(cook: TestClient, meal_id: Str) -> List<Text> {
   cook.send(Server.offers.list(meal_id)).map(it => "{it.recipe.name}, {it.meal_title}")
 }
 
-pub fn first_offer(cook: TestClient, meal_id: Str) -> Offer {
-  cook.send(Server.offers.list(meal_id))[0]
-}
-
-pub fn take_up(cook: TestClient, meal_id: Str, offer: Offer) -> Int {
-  cook.send(Server.offers.bring_again(meal_id, offer.source, Seen.of(offer.recipe)))
-}
-
-pub fn delete_meal(steward: TestClient, id: Str) {
+fn delete_meal(steward: TestClient, id: Str) {
   steward.send(Server.meals.delete(id, Seen.of(shown(steward, id).revision)))
-}
-
-pub fn recipes(client: TestClient, meal_id: Str) -> List<Recipe> {
-  shown(client, meal_id).dishes.map(it => it.recipe)
 }
 
 // Also checks that nothing was saved.

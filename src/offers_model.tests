@@ -9,6 +9,7 @@ import ./account { joined, signed_in }
 import ./dishes
 import ./helpers/entries { recipe }
 import ./helpers/requests { bring }
+import ./helpers/seasons { add_named, take_up }
 import ./main { play }
 import ./offers { Offer, Source }
 
@@ -50,7 +51,7 @@ test "each cook is offered what a slow model says, and can bring any of it again
       // With only four days to choose from, some meals are at the same time.
       (day, units) = (10 + dice.below(4), if number % 4 == 3 { Measures.us } else { :metric })
       title: Text = "Meal {number}"
-      id = offers.add_named(cooks[0], title, "2027-03-{day}", units: units)
+      id = add_named(cooks[0], title, "2027-03-{day}", units: units)
       meals.push(ModelMeal { id, title, day, units })
     }
 
@@ -79,7 +80,7 @@ test "each cook is offered what a slow model says, and can bring any of it again
         }
       } else if choice == 2 and not offered.is_empty() {
         offer = offered[dice.below(offered.size)]
-        id = offers.take_up(client, meal_id, offer)
+        id = take_up(client, meal_id, offer)
         entered.push(ModelDish { meal, cook, id, recipe: offer.recipe })
       } else {
         entered.push(ModelDish { meal, cook, id: bring(client, meal_id, fresh), recipe: fresh })

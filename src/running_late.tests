@@ -1,11 +1,11 @@
 // Delays on drawn days, against a slow model of NOTES.md that tries one minute after another. The
-// cooks of under_way.tests carry out whatever comes of them.
+// cooks of helpers/drawn_day.tests carry out whatever comes of them.
 import random { Rng }
 import ../share/timetable { Chore }
 import ./changes
+import ./helpers/drawn_day { Day, new_day }
 import ./helpers/entries { oven }
 import ./helpers/requests { clock_of }
-import ./under_way { Day, new_day }
 
 // When each dish goes in, in the minutes of the plan before the delay.
 type Starts = Map<Int, Int>

@@ -39,3 +39,10 @@ pub fn roast(minutes: Int = 60) -> Recipe {
 }
 
 pub fn cake() -> Recipe { recipe("Cake", [(160, 30)], keeps: :two_hours) }
+
+// It has something other than the default in each field, so that a copy can't lose one unnoticed.
+pub fn tall_roast(minutes: Int = 60) -> Recipe {
+  pan = Pan { width: 30, depth: 40, is_tall: true }
+  typed = recipe("Roast", [(180, minutes), (200, 45)], pan: pan, keeps: :an_hour, rest_minutes: 30)
+  Recipe { ..typed, bakes_alone: true }
+}

@@ -4,8 +4,7 @@ import random { Rng }
 import /share/dish { Pan }
 import /share/kitchen { Oven }
 import /src/helpers/entries { recipe }
-import ./samples { drawn_recipe, hall_ovens, kitchen_of }
-import ./search { planned }
+import ./samples { drawn_recipe, hall_ovens, kitchen_of, planned }
 
 // Plans a meal, and then adds the dishes that got a place to a new one, in another order. Returns
 // how many those are, and how many of them are left out the second time.

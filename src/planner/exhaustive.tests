@@ -2,8 +2,7 @@
 import random { Rng }
 import /share/dish { Keeps, Recipe }
 import /src/helpers/entries { oven, recipe }
-import ./samples { kitchen_of }
-import ./search { planned }
+import ./samples { kitchen_of, planned }
 
 // Every time is a multiple of ten minutes. The oven is ready 120 minutes before the meal, takes ten
 // to change its heat, and holds two pans.

@@ -4,8 +4,7 @@ import random { Rng }
 import /share/dish { Keeps, Pan, Recipe }
 import /share/kitchen { Oven }
 import /src/helpers/entries { recipe }
-import ./samples { kitchen_of }
-import ./search { planned }
+import ./samples { kitchen_of, planned }
 
 // Lengths are a few squares and times are multiples of ten minutes, so there are few places to try.
 const minutes_open = 80

@@ -3,12 +3,12 @@ import random { Rng }
 import /share/dish { Dish, Keeps, Pan, Recipe }
 import /share/kitchen { Oven }
 import /share/plan { Plan }
+import /src/helpers/drawn_day { Day, new_day }
 import /src/helpers/entries { oven, recipe }
-import /src/under_way { Day, new_day }
 import ./placing
 import ./progress { Progress }
-import ./samples { dishes_of, kitchen_of }
-import ./search { planned, replan }
+import ./samples { dishes_of, kitchen_of, planned }
+import ./search { replan }
 
 // Every time is a multiple of ten minutes, and the pans are too small to fill a rack.
 fn drawn_recipe(edit dice: Rng) -> Recipe {

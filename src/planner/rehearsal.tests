@@ -5,8 +5,8 @@ import /share/kitchen { Kitchen, Oven }
 import /share/plan { Plan, Spot }
 import /share/timetable { Step }
 import /src/helpers/entries { recipe }
-import ./samples { dishes_of, feast, hall_ovens, kitchen_of }
-import ./search { planned, replan }
+import ./samples { dishes_of, feast, hall_ovens, kitchen_of, planned }
+import ./search { replan }
 
 // Few values, so that dishes often want the same heat, time or place.
 type Few = Int where 0 <= it <= 3

@@ -2,8 +2,9 @@
 import random { Rng }
 import /share/dish { Dish, Keeps, Pan, Recipe }
 import /share/kitchen { Kitchen, Oven }
-import /share/plan { Bake, Spot }
+import /share/plan { Bake, Plan, Spot }
 import /src/helpers/entries { recipe }
+import ./search { replan }
 
 // Ovens and dishes are numbered from 1.
 pub fn kitchen_of(ovens: [Oven], minutes_open: Int = 240) -> Kitchen {
@@ -70,4 +71,11 @@ pub fn drawn_recipe(edit dice: Rng) -> Recipe {
     rest_minutes: 10 * dice.below(3),
   )
   Recipe { ..made, bakes_alone: dice.below(12) == 0 }
+}
+
+// Adds the dishes one at a time, as cooks would.
+pub fn planned(kitchen: Kitchen, recipes: [Recipe]) -> Plan {
+  var plan = Plan()
+  for count in 1..=recipes.size { plan = replan(kitchen, dishes_of(recipes[..count]), plan) }
+  plan
 }

@@ -1,14 +1,7 @@
 import /share/dish { Pan, Recipe }
 import /share/kitchen { Oven }
 import /src/helpers/entries { oven, pie, recipe }
-import ./samples { dishes_of, feast, hall_ovens, kitchen_of }
-
-// Adds the dishes one at a time, as cooks would.
-pub fn planned(kitchen: Kitchen, recipes: [Recipe]) -> Plan {
-  var plan = Plan()
-  for count in 1..=recipes.size { plan = replan(kitchen, dishes_of(recipes[..count]), plan) }
-  plan
-}
+import ./samples { dishes_of, feast, hall_ovens, kitchen_of, planned }
 
 fn times(plan: Plan, id: Int) -> (Int, Int, Int) {
   (plan[id].temperature, plan[id].goes_in, plan[id].comes_out)

@@ -3,13 +3,12 @@ import calls { Seen }
 import test_tabs { BrowserTab, css }
 import server/scenarios { kill, start, wait }
 import ../dishes
-import ../helpers/entries { pie, recipe }
+import ../helpers/entries { pie, recipe, tall_roast }
 import ../helpers/requests { baking, bring, change_dish, fix_plan, shown }
-import ../main { play }
-import ../offers {
-  Seasons, add_named, first_offer, recipes, tall_roast, seasons, seasons_to_come,
-  serve_autumn_and_winter,
+import ../helpers/seasons {
+  Seasons, add_named, first_offer, recipes, seasons, seasons_to_come, serve_autumn_and_winter,
 }
+import ../main { play }
 
 with scenarios, test_tabs
 

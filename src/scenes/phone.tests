@@ -3,9 +3,9 @@ import server/scenarios
 import /share/dish { Recipe }
 import ../helpers/entries { pie, recipe }
 import ../helpers/requests { bring, fix_plan }
+import ../helpers/seasons { Seasons, add_named, seasons }
 import ../helpers/suppers { Supper, busy_feast, busy_supper }
 import ../main { play }
-import ../offers { Seasons, add_named, seasons }
 
 with scenarios, test_tabs
 
