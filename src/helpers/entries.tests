@@ -46,3 +46,11 @@ pub fn tall_roast(minutes: Int = 60) -> Recipe {
   typed = recipe("Roast", [(180, minutes), (200, 45)], pan: pan, keeps: :an_hour, rest_minutes: 30)
   Recipe { ..typed, bakes_alone: true }
 }
+
+// It covers one of an `oven`'s racks.
+pub const rack_pan = Pan { width: 60, depth: 40 }
+
+// It fills a rack until the meal, so an oven with one rack has room for just one.
+pub fn whole_rack(name: Str, temperature: Int = 180, minutes: Int = 60) -> Recipe {
+  recipe(name, [(temperature, minutes)], pan: rack_pan, keeps: :barely)
+}

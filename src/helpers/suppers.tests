@@ -13,20 +13,20 @@ import ./requests { add_supper, baking, bring, fix_plan, shown, wait_until }
 
 pub data Supper { id: Text, steward: TestClient, ann: TestClient, bo: TestClient }
 
-pub fn supper_of(anns: Recipe, bos: Recipe) -> Supper {
+// Ann brings a dish, and then Bo may.
+pub fn supper_of(anns: Recipe, bos: Recipe?, racks: Int = 2) -> Supper {
   (steward, ann, bo) = (signed_in("admin"), joined("ann"), joined("bo"))
-  id = add_supper(steward)
-  _ = (bring(ann, id, anns), bring(bo, id, bos))
+  id = add_supper(steward, racks: racks)
+  _ = bring(ann, id, anns)
+  if bos is some(dish) { _ = bring(bo, id, dish) }
   Supper { id, steward, ann, bo }
 }
 
 // Ann's roast is in from 16:30 to 17:30.
 pub fn only_roast(clock: Str) -> Supper {
-  (steward, ann, bo) = (signed_in("admin"), joined("ann"), joined("bo"))
-  id = add_supper(steward)
-  _ = bring(ann, id, Recipe { ..roast(), keeps: :half_an_hour })
+  made = supper_of(Recipe { ..roast(), keeps: :half_an_hour }, none)
   wait_until(clock)
-  Supper { id, steward, ann, bo }
+  made
 }
 
 // Ann's roast is in from 16:30 to 17:30, and Bo's pie from 17:40 to 18:00.
@@ -49,13 +49,13 @@ pub fn cake_and_joint(clock: Str) -> Supper {
 // it keeps. The dial then goes from 160 to 200, for Bo's roast at 5:20 and Ann's pie at 5:30. Bo's
 // pizza needs more heat than the oven has.
 pub fn busy_supper() -> Supper {
-  (steward, ann, bo) = (signed_in("admin"), joined("ann"), joined("bo"))
-  id = add_supper(steward)
-  _ = bring(ann, id, recipe("Cake", [(160, 50)], keeps: :two_hours))
-  _ = bring(bo, id, recipe("Roast", [(200, 40)], keeps: :barely))
-  _ = bring(ann, id, Recipe { ..pie(), keeps: :barely })
-  _ = bring(bo, id, recipe("Pizza", [(280, 8)]))
-  Supper { id, steward, ann, bo }
+  made = supper_of(
+    recipe("Cake", [(160, 50)], keeps: :two_hours),
+    recipe("Roast", [(200, 40)], keeps: :barely),
+  )
+  _ = bring(made.ann, made.id, Recipe { ..pie(), keeps: :barely })
+  _ = bring(made.bo, made.id, recipe("Pizza", [(280, 8)]))
+  made
 }
 
 // A realistic meal to look at. Its last dish doesn't fit.

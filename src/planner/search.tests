@@ -1,6 +1,6 @@
 import /share/dish { Pan, Recipe }
 import /share/kitchen { Oven }
-import /src/helpers/entries { oven, pie, recipe }
+import /src/helpers/entries { oven, pie, recipe, whole_rack }
 import ./samples { dishes_of, feast, hall_ovens, kitchen_of, planned }
 
 fn times(plan: Plan, id: Int) -> (Int, Int, Int) {
@@ -32,9 +32,8 @@ test "a dish that keeps is moved earlier, for one that doesn't" {
 }
 
 test "a dish keeps its place, even though two later ones could have it" {
-  whole_rack = recipe("Ham", [(180, 60)], pan: Pan { width: 60, depth: 40 }, keeps: :barely)
   half = recipe("Beans", [(180, 60)], keeps: :barely)
-  (kitchen, recipes) = (kitchen_of([oven(racks: 1)]), [whole_rack, half, half, half])
+  (kitchen, recipes) = (kitchen_of([oven(racks: 1)]), [whole_rack("Ham"), half, half, half])
   plan = planned(kitchen, recipes)
   expect plan.keys() == [1]
 

@@ -3,27 +3,21 @@ import test_tabs { BrowserTab, css }
 import server/scenarios { TestClient, wait }
 import /share/dish { Pan, Recipe }
 import ../account { joined, signed_in }
-import ../helpers/entries { recipe, supper }
+import ../helpers/entries { recipe, supper, whole_rack }
 import ../helpers/requests {
   add_supper, baking, bring, change_details, change_dish, shown, wait_until,
 }
-import ../helpers/suppers { Supper }
+import ../helpers/suppers { Supper, supper_of }
 import ../main { play }
 
 with scenarios
 
-fn whole_rack(name: Str, temperature: Int = 180, minutes: Int = 60) -> Recipe {
-  recipe(name, [(temperature, minutes)], pan: Pan { width: 60, depth: 40 }, keeps: :barely)
-}
-
 // Bo's lasagne has the only rack. Ann's ham was added first, so it would win in a fresh plan.
 fn ham_and_lasagne() -> Supper {
-  (steward, ann, bo) = (signed_in("admin"), joined("ann"), joined("bo"))
-  id = add_supper(steward, racks: 1)
-  _ = (bring(ann, id, whole_rack("Ham", temperature: 280)), bring(bo, id, whole_rack("Lasagne")))
-  change_dish(ann, id, "Ham", whole_rack("Ham"))
-  expect baking(ann, id) == [("Lasagne", 180, -60, 0)]
-  Supper { id, steward, ann, bo }
+  made = supper_of(whole_rack("Ham", temperature: 280), whole_rack("Lasagne"), racks: 1)
+  change_dish(made.ann, made.id, "Ham", whole_rack("Ham"))
+  expect baking(made.ann, made.id) == [("Lasagne", 180, -60, 0)]
+  made
 }
 
 test "a dish keeps its place when the meal is brought forward on the day" {

@@ -8,7 +8,7 @@ import /share/kitchen { Kitchen }
 import ../account { signed_in }
 import ../dishes
 import ../fixing
-import ../helpers/entries { recipe, supper }
+import ../helpers/entries { rack_pan, recipe, supper }
 import ../helpers/requests {
   add_supper, baking, bring, change_details, clock_of, fix_plan, late_meal, put_back, reopen_plan,
   shown, steps_shown, wait_until,
@@ -57,12 +57,11 @@ test "so does one that was too late on the day, and the dish that's gone in stay
 
 test "of two dishes that want the same room, just the first is told, even if others have to move" {
   play(() => {
-    whole_rack = Pan { width: 60, depth: 40 }
     Supper { id, steward, ann, bo } = supper_of(
-      recipe("Pie", [(200, 20), (180, 30)], pan: whole_rack),
-      recipe("Turkey", [(180, 240)], pan: whole_rack),
+      recipe("Pie", [(200, 20), (180, 30)], pan: rack_pan),
+      recipe("Turkey", [(180, 240)], pan: rack_pan),
     )
-    _ = bring(ann, id, recipe("Goose", [(200, 240)], pan: whole_rack))
+    _ = bring(ann, id, recipe("Goose", [(200, 240)], pan: rack_pan))
     fix_plan(steward, id)
     tab = bo.open_tab("/meals/{id}/timetable")
     expect tab.count(css(".advice")) == 0

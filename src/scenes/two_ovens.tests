@@ -3,7 +3,7 @@ import server/scenarios
 import /share/dish { Pan }
 import /share/kitchen { Oven }
 import ../account { signed_in }
-import ../helpers/entries { recipe }
+import ../helpers/entries { rack_pan, recipe }
 import ../helpers/requests { add_supper, bring }
 import ../main { play }
 import ../ovens
@@ -18,9 +18,8 @@ test "each dish is shown in its own oven, and on its own rack" {
     steward.send(Server.ovens.add(id, stone))
 
     // The first two each fill one of the range's racks, and only the stone is hot enough for pizza.
-    whole_rack = Pan { width: 60, depth: 40 }
-    _ = bring(steward, id, recipe("Roast", [(180, 60)], pan: whole_rack))
-    _ = bring(steward, id, recipe("Gratin", [(180, 30)], pan: whole_rack))
+    _ = bring(steward, id, recipe("Roast", [(180, 60)], pan: rack_pan))
+    _ = bring(steward, id, recipe("Gratin", [(180, 30)], pan: rack_pan))
     _ = bring(steward, id, recipe("Pizza", [(280, 10)], pan: Pan { width: 30, depth: 30 }))
 
     tab = steward.open_tab("/meals/{id}")
