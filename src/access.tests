@@ -5,10 +5,14 @@ import server/two_worlds
 import ./account { joined, mailed_code, signed_in }
 import ./delays { Effect }
 import ./dishes
+import ./fixing
 import ./helpers/entries { oven, pie, recipe, supper }
-import ./helpers/requests { add_supper, bring, fix_plan, late_meal, put_back, shown }
+import ./helpers/requests {
+  add_supper, bring, dish_named, first_oven, fix_plan, late_meal, put_back, shown,
+}
 import ./helpers/seasons { first_offer, take_up }
 import ./main { play }
+import ./meal_view { MealView }
 import ./meals
 import ./offers { Source }
 import ./ovens
@@ -47,7 +51,8 @@ test "only a steward can tell what a member's email address is" with scenarios {
 
     // The test can't make up these calls, so it copies them.
     meal_id = add_supper(admin)
-    for outsider in [bo, anonymous()] { try_to_set_up(outsider, meal_id) }
+    meal = shown(admin, meal_id)
+    for outsider in [bo, anonymous()] { try_to_set_up(outsider, meal) }
   })
 }
 
@@ -69,13 +74,14 @@ test "a meal doesn't give away its cooks' email addresses" with scenarios {
         () => cook_as_ann(admin, "amy", open_id, fixed_id),
       )
 
-      // Ann's is the first dish of the open meal, after its oven.
-      _ = bo.post_call(Server.dishes.update(open_id, 2, Edit.of(pie(), pie())))
-      _ = bo.post_call(Server.dishes.withdraw(open_id, 2, Seen.of(pie())))
-      anns = Source { meal_id: open_id, dish_id: 2 }
+      dish_id = dish_named(admin, open_id, "Pie").id
+      _ = bo.post_call(Server.dishes.update(open_id, dish_id, Edit.of(pie(), pie())))
+      _ = bo.post_call(Server.dishes.withdraw(open_id, dish_id, Seen.of(pie())))
+      anns = Source { meal_id: open_id, dish_id }
       _ = bo.post_call(Server.offers.bring_again(open_id, anns, Seen.of(pie())))
       _ = bo.post_call(Server.ticks.set(first_step(bo, fixed_id), true))
-      for outsider in [bo, anonymous()] { try_to_set_up(outsider, open_id) }
+      meal = shown(admin, open_id)
+      for outsider in [bo, anonymous()] { try_to_set_up(outsider, meal) }
     },
     except: ["POST /_calls/account/sign_in"],
   )
@@ -86,7 +92,7 @@ fn cook_as_ann(admin: TestClient, mailbox: Str, open_id: Str, fixed_id: Str) -> 
   admin.send(Server.people.invite("Ann", "{mailbox}@example.com", :cook))
   anonymous().send(Server.reset.set_password(mailed_code(mailbox, since), "a-password"))
   ann = signed_in(mailbox)
-  expect bring(ann, open_id, pie()) == 2
+  _ = bring(ann, open_id, pie())
   _ = bring(ann, fixed_id, pie())
   fix_plan(admin, fixed_id)
   ann.post_call(Server.ticks.set(first_step(ann, fixed_id), true))
@@ -96,11 +102,13 @@ fn first_step(client: TestClient, meal_id: Str) -> StepId {
   StepId { meal_id, revision: shown(client, meal_id).revision, position: 0 }
 }
 
-fn try_to_set_up(outsider: TestClient, meal_id: Str) {
+fn try_to_set_up(outsider: TestClient, meal: MealView) {
+  (meal_id, oven_id) = (meal.id, meal.ovens[0].id)
   _ = outsider.post_call(Server.meals.add("UTC", :metric, false, supper()))
   _ = outsider.post_call(Server.meals.update(meal_id, Edit.of(supper(), supper(serves: "19:00"))))
   _ = outsider.post_call(Server.ovens.add(meal_id, oven(name: "Spare")))
-  _ = outsider.post_call(Server.ovens.update(meal_id, 1, Edit.of(oven(), oven(racks: 3))))
+  _ = outsider.post_call(Server.ovens.update(meal_id, oven_id, Edit.of(oven(), oven(racks: 3))))
+  _ = outsider.post_call(Server.fixing.fix(meal_id, Seen.of(meal.revision)))
   seen = Seen.of(Effect { serves_at: Moment.epoch(), moved: [], over: [] })
   _ = outsider.post_call(Server.delays.agree(meal_id, late_meal("18:10"), seen))
 }
@@ -157,7 +165,8 @@ fn run_a_meal(user: TestClient, admin: TestClient, name: Str) {
   admin.send(Server.dishes.set_aside(meal_id, bring(user, meal_id, buns), Seen.of(buns)))
   bread = recipe("Bread of {name}", [(220, 30)])
   admin.send(Server.dishes.bring_back(meal_id, bring(user, meal_id, bread), Seen.of(bread)))
-  _ = admin.send(Server.ovens.update(meal_id, 1, Edit.of(oven(), oven(racks: 3))))
+  oven_id = first_oven(admin, meal_id).id
+  _ = admin.send(Server.ovens.update(meal_id, oven_id, Edit.of(oven(), oven(racks: 3))))
   fix_plan(admin, meal_id)
   _ = put_back(admin, meal_id, late_meal("18:10"))
   user.send(Server.ticks.set(first_step(user, meal_id), true))

@@ -4,14 +4,14 @@ import /share/dish { Recipe }
 import /share/kitchen { Oven }
 import ./helpers/entries { oven, recipe, roast, supper }
 import ./helpers/requests {
-  baking, change_details, change_dish, clock_of, fix_plan, late_dish, late_meal, put_back,
-  reopen_plan, shown, steps_shown, tick, wait_until,
+  baking, change_details, change_dish, clock_of, dish_named, fix_plan, late_meal, put_back,
+  reopen_plan, shown, step_id, steps_shown, tick, ticked_steps, wait_until,
 }
 import ./helpers/suppers {
-  Supper, cake_and_joint, change_range, fixed_at, replace_range, roast_and_pie, roast_at,
+  Supper, cake_and_joint, change_range, fixed_at, late_dish, replace_range, roast_and_pie, roast_at,
 }
 import ./main { play }
-import ./ticks { StepId }
+import ./ticks
 
 with scenarios
 
@@ -61,12 +61,12 @@ test "a dish that's already baked is named if the meal keeps it waiting" {
 test "ticks stay on their steps, as a heat is split in two and the server restarts" {
   play(() => {
     Supper { id, steward, ann, bo } = roast_at("16:50:00")
-    tick(ann, id, [0, 1])
-    tick(bo, id, [4, 5])
+    for step in ["16:15 preheat 180", "16:30 in Roast"] { tick(ann, id, step) }
+    for step in ["18:00 out Pie", "18:00 off"] { tick(bo, id, step) }
     _ = put_back(steward, id, late_meal("19:15"))
     kill()
     start([])
-    expect steps_shown(ann, id).filter(it => it.contains(" by ")) == [
+    expect ticked_steps(ann, id) == [
       "16:15 preheat 180 by ann",
       "16:30 in Roast by ann",
       "19:15 out Pie by bo",
@@ -83,7 +83,7 @@ test "a preheating that's ticked early keeps its tick, but a second one isn't gi
 
   play(() => {
     Supper { id, steward, ann, .. } = roast_at(clock)
-    tick(ann, id, [0])
+    tick(ann, id, "16:15 preheat 180")
     _ = put_back(steward, id, late_meal("20:00"))
     expect steps_shown(ann, id)[..3] == dial.map(it => Text(it))
   })
@@ -115,8 +115,9 @@ test "a meal is only put back by a steward, to a later time, while it's fixed an
 
 test "a dish only counts as gone in once its new time has passed" {
   play(() => {
-    Supper { id, steward, ann, .. } = roast_at("16:35:00")
-    expect put_back(steward, id, late_dish("16:50"))
+    meal = roast_at("16:35:00")
+    Supper { id, steward, ann, .. } = meal
+    expect put_back(steward, id, late_dish(meal, "Roast", "16:50"))
       == ["meal 18:20", "Roast 16:50-17:50", "Pie 18:00-18:20"]
     expect steps_shown(ann, id).filter(it => it.contains("preheat")) == ["16:15 preheat 180"]
     wait_until("16:45:00")
@@ -131,8 +132,9 @@ test "a dish only counts as gone in once its new time has passed" {
 
 test "a late dish pushes the next one along, and the turn of the dial between them" {
   play(() => {
-    Supper { id, steward, ann, .. } = fixed_at(cake_and_joint("12:00:00"), "16:20:00")
-    expect put_back(steward, id, late_dish("16:15"))[0] == "meal 18:05"
+    meal = fixed_at(cake_and_joint("12:00:00"), "16:20:00")
+    Supper { id, steward, ann, .. } = meal
+    expect put_back(steward, id, late_dish(meal, "Cake", "16:15"))[0] == "meal 18:05"
     expect steps_shown(ann, id) == [
       "15:55 preheat 160", "16:15 in Cake", "16:45 out Cake", "16:45 turn 200", "16:55 in Joint",
       "18:05 out Joint", "18:05 off",
@@ -143,18 +145,20 @@ test "a late dish pushes the next one along, and the turn of the dial between th
 test "a late dish doesn't push along one that's ticked as put in" {
   play(() => {
     meal = fixed_at(cake_and_joint("12:00:00"), "16:20:00")
-    tick(meal.bo, meal.id, [1, 4])
+    for step in ["16:10 in Cake", "16:50 in Joint"] { tick(meal.bo, meal.id, step) }
     why = "Joint is ticked as put in, but isn't due in until 16:50"
-    expect_refused(meal, meal.steward, late_dish("16:15"), why)
+    expect_refused(meal, meal.steward, late_dish(meal, "Cake", "16:15"), why)
   })
 }
 
 test "a late dish that's in nobody's way moves nothing else" {
   play(() => {
-    Supper { id, steward, .. } = fixed_at(cake_and_joint("12:00:00"), "16:20:00")
+    meal = fixed_at(cake_and_joint("12:00:00"), "16:20:00")
+    Supper { id, steward, .. } = meal
     expect put_back(steward, id, late_meal("18:30")) == ["meal 18:30", "Joint 17:20-18:30"]
     wait_until("16:21:00")
-    expect put_back(steward, id, late_dish("16:18")) == ["meal 18:30", "Cake 16:18-16:48"]
+    expect put_back(steward, id, late_dish(meal, "Cake", "16:18"))
+      == ["meal 18:30", "Cake 16:18-16:48"]
   })
 }
 
@@ -166,7 +170,8 @@ test "a meal isn't said to be put back if only a dish was" {
     wait_until("17:35:00")
     change_details(meal.steward, meal.id, supper(serves: "18:20"))
     fix_plan(meal.steward, meal.id)
-    expect put_back(meal.steward, meal.id, late_dish("17:33")) == ["meal 18:20", "Cake 17:33-18:03"]
+    expect put_back(meal.steward, meal.id, late_dish(meal, "Cake", "17:33"))
+      == ["meal 18:20", "Cake 17:33-18:03"]
     expect shown(meal.ann, meal.id).put_back_from is none
   })
 }
@@ -175,24 +180,30 @@ test "a dish is only given a later time until it's due out, and the meal stays o
   play(() => {
     meal = roast_at("16:45:00")
     Supper { id, steward, ann, .. } = meal
-    seen = Seen.of(steward.send(Server.delays.effect(id, late_dish("16:42"))))
-    expect ann.send(Server.delays.agree(id, late_dish("16:42"), seen)) fails e
+    seen = Seen.of(steward.send(Server.delays.effect(id, late_dish(meal, "Roast", "16:42"))))
+    expect ann.send(Server.delays.agree(id, late_dish(meal, "Roast", "16:42"), seen)) fails e
       and e.kind is :forbidden
-    expect_refused(meal, steward, late_dish("16:30"), "Roast already goes in at 16:30")
-    expect_refused(meal, steward, late_dish("22:30"), "on the next day")
-    expect_refused(meal, steward, late_dish("16:42", id: 9), "isn't in the plan")
+    expect_refused(
+      meal,
+      steward,
+      late_dish(meal, "Roast", "16:30"),
+      "Roast already goes in at 16:30",
+    )
+    expect_refused(meal, steward, late_dish(meal, "Roast", "22:30"), "on the next day")
+    unknown = Delay { ..late_meal("16:42"), dish_id: dish_named(ann, id, "Pie").id + 1 }
+    expect_refused(meal, steward, unknown, "isn't in the plan")
     reopen_plan(steward, id)
-    expect_refused(meal, steward, late_dish("16:42"), "isn't fixed")
+    expect_refused(meal, steward, late_dish(meal, "Roast", "16:42"), "isn't fixed")
     fix_plan(steward, id)
     if each(true, false) {
-      expect put_back(steward, id, late_dish("22:29"))[0] == "meal 23:59"
+      expect put_back(steward, id, late_dish(meal, "Roast", "22:29"))[0] == "meal 23:59"
       return
     }
 
     wait_until("17:31:00")
-    expect_refused(meal, steward, late_dish("17:35"), "Roast was due out at 17:30")
+    expect_refused(meal, steward, late_dish(meal, "Roast", "17:35"), "Roast was due out at 17:30")
     wait_until("18:01:00")
-    expect_refused(meal, steward, late_dish("18:05", id: 3), "already been served")
+    expect_refused(meal, steward, late_dish(meal, "Pie", "18:05"), "already been served")
   })
 }
 
@@ -201,8 +212,13 @@ test "a late dish isn't put in an oven that has turned out to be too slow for it
     meal = roast_and_pie("16:32:00")
     change_range(meal, Oven { ..oven(), preheat_minutes: 30 })
     fix_plan(meal.steward, meal.id)
-    expect_refused(meal, meal.steward, late_dish("16:44"), "won't be hot for Roast until 16:45")
-    expect put_back(meal.steward, meal.id, late_dish("16:45"))[0] == "meal 18:15"
+    expect_refused(
+      meal,
+      meal.steward,
+      late_dish(meal, "Roast", "16:44"),
+      "won't be hot for Roast until 16:45",
+    )
+    expect put_back(meal.steward, meal.id, late_dish(meal, "Roast", "16:45"))[0] == "meal 18:15"
   })
 }
 
@@ -211,7 +227,7 @@ test "if a dish is ticked early just as the meal is put back, only one of the tw
     simulate(only: [], () => {
       Supper { id, steward, ann, .. } = roast_at("16:28:00")
       seen = Seen.of(steward.send(Server.delays.effect(id, late_meal("18:30"))))
-      step = StepId { meal_id: id, revision: shown(ann, id).revision, position: 1 }
+      step = step_id(ann, id, "16:30 in Roast")
       statuses = tasks.map_index(2, i => {
         if i == 0 { return ann.post_call(Server.ticks.set(step, true)).status() }
         steward.post_call(Server.delays.agree(id, late_meal("18:30"), seen)).status()
@@ -230,7 +246,7 @@ test "if two stewards agree to different delays at once, the meal ends up at the
       Supper { id, steward, ann, .. } = roast_at("16:50:00")
       delays = [late_meal("18:10"), late_meal("18:30")]
       seen = delays.map(it => Seen.of(steward.send(Server.delays.effect(id, it))))
-      step = StepId { meal_id: id, revision: shown(ann, id).revision, position: 1 }
+      step = step_id(ann, id, "16:30 in Roast")
       statuses = tasks.map_index(3, i => {
         if i == 2 { return ann.post_call(Server.ticks.set(step, true)).status() }
         steward.post_call(Server.delays.agree(id, delays[i], seen[i])).status()

@@ -5,12 +5,13 @@ import server/scenarios { kill, start, wait }
 import ./account { signed_in }
 import ./dishes
 import ./helpers/entries { oven, pie, supper }
-import ./helpers/requests { add_supper, baking, bring, fix_plan, reopen_plan, shown }
+import ./helpers/requests {
+  add_supper, baking, bring, fix_plan, reopen_plan, shown, steps_shown, tick,
+}
 import ./helpers/suppers { Supper, busy_supper }
 import ./main { play }
 import ./meals
 import ./ovens
-import ./ticks { StepId }
 
 with scenarios
 
@@ -149,8 +150,7 @@ test "a reopening that arrives late doesn't undo a newer plan, or clear its tick
     quick.click("Reopen it")
     steward.send(Server.ovens.add(id, oven(name: "Spare")))
     fix_plan(steward, id)
-    first = StepId { meal_id: id, revision: shown(ann, id).revision, position: 0 }
-    ann.send(Server.ticks.set(first, true))
+    tick(ann, id, steps_shown(ann, id)[0])
     wait(1m)
     expect shown(ann, id).is_fixed and shown(ann, id).steps[0].done_by == "ann"
   })

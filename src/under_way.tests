@@ -1,7 +1,7 @@
 // Changes to a meal on drawn days, which cooks follow in a model kitchen.
 import random
 import ./helpers/drawn_day { Day, new_day, opening }
-import ./helpers/entries { recipe }
+import ./helpers/entries { roast }
 import ./planner/samples { drawn_recipe }
 
 test "whatever changes, each dish is baked once, in a hot oven, for its cook's time" {
@@ -22,9 +22,9 @@ test "whatever changes, each dish is baked once, in a hot oven, for its cook's t
 test "a crowded meal loses no dish by being brought forward, while there's time for them all" {
   set_time_limit(2m)
   var dice = random.new(each(0..10)), day = new_day()
-  for id in 3..23 {
+  for _ in 0..20 {
     dish = Dish { cook_id: "ann", recipe: drawn_recipe(edit dice) }
-    day.meal = day.meal.with_dish(id, dish, day.now)
+    day.meal = day.meal.with_dish(day.meal.next_id(), dish, day.now)
   }
 
   day.move_meal(30)
@@ -34,16 +34,20 @@ test "a crowded meal loses no dish by being brought forward, while there's time 
   expect placed.all(id => day.meal.plan.has(id))
 }
 
+const roast_id = 3
+
 // Roast went in at 16:30, and waits 15 minutes too long for a meal at 19:15.
 fn day_with_roast_over() -> Day {
   var day = new_day()
   day.meal = day.served_at(opening + 5h + 15m)
-  recipe = recipe("Roast", [(180, 60)], keeps: :an_hour, rest_minutes: 30)
   day.meal = Meal {
     ..day.meal,
-    revision: 3,
-    dishes: Map.of([3], id => (id, Dish { cook_id: "ann", recipe })),
-    plan: Map.of([3], id => (id, Bake { ..samples.bake(180, -165, -105), minutes_over: 15 })),
+    revision: roast_id,
+    dishes: Map.of([roast_id], id => (id, Dish { cook_id: "ann", recipe: roast() })),
+    plan: Map.of(
+      [roast_id],
+      id => (id, Bake { ..samples.bake(180, -165, -105), minutes_over: 15 }),
+    ),
   }
 
   day.cook_until(opening + 4h)
@@ -53,25 +57,26 @@ fn day_with_roast_over() -> Day {
 test "a wait that was agreed can shrink but not grow, even once the dish's oven is removed" {
   var day = day_with_roast_over(), dice = random.new(0)
   if each(false, true) {
-    while day.meal.plan.has(3) { day.replace_oven(edit dice) }
+    while day.meal.plan.has(roast_id) { day.replace_oven(edit dice) }
   }
 
-  expect day.meal.minutes_over(3) == 15
+  expect day.meal.minutes_over(roast_id) == 15
   expect day.served_at(opening + 5h + 16m) fails e and e.message.contains("19:15")
   day.meal = day.served_at(opening + 5h + 10m)
-  expect day.meal.minutes_over(3) == 10
+  expect day.meal.minutes_over(roast_id) == 10
   expect day.served_at(opening + 5h + 11m) fails e and e.message.contains("19:10")
 
-  var roast = copy day.meal.dishes[3]
-  roast.recipe.rest_minutes = 29
-  expect day.meal.with_dish(3, roast, day.now) fails e and e.message.contains("went in at 16:30")
-  roast.recipe.rest_minutes = 31
-  expect day.meal.with_dish(3, roast, day.now).minutes_over(3) == 9
+  var dish = copy day.meal.dishes[roast_id]
+  dish.recipe.rest_minutes = 29
+  expect day.meal.with_dish(roast_id, dish, day.now) fails e
+    and e.message.contains("went in at 16:30")
+  dish.recipe.rest_minutes = 31
+  expect day.meal.with_dish(roast_id, dish, day.now).minutes_over(roast_id) == 9
 }
 
 test "starting again gives a dish that was over its wait a better time" {
   day = day_with_roast_over()
   tomorrow = Setup { ..day.meal.setup, serves_at: day.meal.setup.serves_at + 24h }
-  bake = day.meal.with_setup(tomorrow, day.now).plan[3]
+  bake = day.meal.with_setup(tomorrow, day.now).plan[roast_id]
   expect (bake.comes_out, bake.minutes_over) == (-30, 0)
 }

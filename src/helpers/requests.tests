@@ -8,7 +8,7 @@ import ../delays { Delay, Effect }
 import ../details { Details }
 import ../dishes
 import ../fixing
-import ../meal_view { MealView }
+import ../meal_view { ListedDish, ListedOven, MealView }
 import ../meals
 import ../ovens
 import ../ticks { StepId }
@@ -36,7 +36,14 @@ pub fn baking(client: TestClient, meal_id: Str) -> List<(Text, Int, Int, Int)> {
 
 // The timetable, as in "16:15 preheat 180" and "16:30 in Roast by ann".
 pub fn steps_shown(client: TestClient, meal_id: Str) -> List<Text> {
-  meal = shown(client, meal_id)
+  steps_in_words(shown(client, meal_id))
+}
+
+pub fn ticked_steps(client: TestClient, meal_id: Str) -> List<Text> {
+  steps_shown(client, meal_id).filter(it => it.contains(" by "))
+}
+
+fn steps_in_words(meal: MealView) -> List<Text> {
   names = Map.of(meal.dishes, it => (it.id, it.recipe.name))
   meal.steps.map(it => {
     chore: Text = match it.step.chore {
@@ -54,13 +61,22 @@ pub fn steps_shown(client: TestClient, meal_id: Str) -> List<Text> {
 
 pub fn clock_of(moment: Moment) -> Text { "{moment}"[11..16] }
 
+// The first dish that has this name.
+pub fn dish_named(client: TestClient, meal_id: Str, name: Str) -> ListedDish {
+  shown(client, meal_id).dishes.first_where(it => it.recipe.name == name)
+    else panic("there's no such dish")
+}
+
+pub fn first_oven(client: TestClient, meal_id: Str) -> ListedOven {
+  shown(client, meal_id).ovens[0]
+}
+
 pub fn bring(cook: TestClient, meal_id: Str, dish: Recipe) -> Int {
   cook.send(Server.dishes.add(meal_id, dish))
 }
 
 pub fn change_dish(cook: TestClient, meal_id: Str, name: Str, typed: Recipe) {
-  dish = shown(cook, meal_id).dishes.first_where(it => it.recipe.name == name)
-    else panic("there's no such dish")
+  dish = dish_named(cook, meal_id, name)
   _ = cook.send(Server.dishes.update(meal_id, dish.id, Edit.of(dish.recipe, typed)))
 }
 
@@ -86,19 +102,21 @@ pub fn reopen_plan(steward: TestClient, id: Str) {
   steward.send(Server.fixing.reopen(id, Seen.of(shown(steward, id).revision)))
 }
 
-pub fn tick(client: TestClient, meal_id: Str, positions: [Int]) {
-  revision = shown(client, meal_id).revision
-  for position in positions {
-    client.send(Server.ticks.set(StepId { meal_id, revision, position }, true))
-  }
+// `step` is as `steps_shown` writes it, without a name.
+pub fn step_id(client: TestClient, meal_id: Str, step: Str) -> StepId {
+  meal = shown(client, meal_id)
+  position = steps_in_words(meal).find_where(it => it.cut_text(" by ").0 == step)
+    else panic("there's no such step")
+  StepId { meal_id, revision: meal.revision, position }
+}
+
+pub fn tick(client: TestClient, meal_id: Str, step: Str, is_done: Bool = true) {
+  client.send(Server.ticks.set(step_id(client, meal_id, step), is_done))
 }
 
 pub fn late_meal(clock: Str) -> Delay {
   Delay { dish_id: none, time: time.TimeOfDay.parse(clock) else panic("that's not a time") }
 }
-
-// Ann's dish comes first, after the oven.
-pub fn late_dish(clock: Str, id: Int = 2) -> Delay { Delay { ..late_meal(clock), dish_id: id } }
 
 // Agrees to the delay, and returns what was shown.
 pub fn put_back(steward: TestClient, id: Str, delay: Delay) -> List<Text> {

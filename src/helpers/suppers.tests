@@ -4,12 +4,15 @@ import server/scenarios { TestClient }
 import /share/dish { Recipe }
 import /share/kitchen { Oven }
 import ../account { joined, signed_in }
+import ../delays { Delay }
 import ../details { Details }
 import ../meals
 import ../ovens
 import ../planner/samples
 import ./entries { cake, oven, pie, recipe, roast, supper }
-import ./requests { add_supper, baking, bring, fix_plan, shown, wait_until }
+import ./requests {
+  add_supper, baking, bring, dish_named, first_oven, fix_plan, late_meal, wait_until,
+}
 
 pub data Supper { id: Text, steward: TestClient, ann: TestClient, bo: TestClient }
 
@@ -80,12 +83,16 @@ pub fn fixed_at(meal: Supper, clock: Str) -> Supper {
 pub fn roast_at(clock: Str) -> Supper { fixed_at(roast_and_pie("12:00:00"), clock) }
 
 pub fn change_range(meal: Supper, changed: Oven) {
-  range = shown(meal.steward, meal.id).ovens[0]
+  range = first_oven(meal.steward, meal.id)
   _ = meal.steward.send(Server.ovens.update(meal.id, range.id, Edit.of(range.oven, changed)))
 }
 
 pub fn replace_range(meal: Supper) {
-  range = shown(meal.steward, meal.id).ovens[0]
+  range = first_oven(meal.steward, meal.id)
   meal.steward.send(Server.ovens.add(meal.id, oven(name: "Spare")))
   meal.steward.send(Server.ovens.remove(meal.id, range.id, Seen.of(range.oven)))
+}
+
+pub fn late_dish(meal: Supper, name: Str, clock: Str) -> Delay {
+  Delay { ..late_meal(clock), dish_id: dish_named(meal.steward, meal.id, name).id }
 }

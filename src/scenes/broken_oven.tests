@@ -5,7 +5,9 @@ import server/scenarios { kill, start }
 import /share/dish { Pan, Recipe, Setting }
 import ../dishes
 import ../helpers/entries { cake, oven, recipe, supper }
-import ../helpers/requests { agree_to_details, baking, bring, change_details, change_dish, shown }
+import ../helpers/requests {
+  agree_to_details, baking, bring, change_details, change_dish, first_oven, shown,
+}
 import ../helpers/suppers { Supper, cake_and_joint, only_roast, replace_range }
 import ../main { play }
 import ../ovens
@@ -84,7 +86,7 @@ test "the plan has no first oven on, if the only dish was in one that's been rem
     each(("17:40:00", ".already-baked b", "1 of 1"), ("17:00:00", ".left-out b", "0 of 1"))
   play(() => {
     Supper { id, steward, ann, .. } = only_roast(clock)
-    steward.send(Server.ovens.remove(id, 1, Seen.of(oven())))
+    steward.send(Server.ovens.remove(id, first_oven(ann, id).id, Seen.of(oven())))
     tab = ann.open_tab("/meals/{id}")
     expect tab.texts(css(listed_as)) == ["Roast, from ann"]
     expect tab.texts(css(".stats dt")) == ["Dishes that fit", "Ovens in use", "Times to set a dial"]

@@ -19,7 +19,7 @@ with scenarios, test_tabs
 
 // Ann presses the first, and a steward the rest.
 table Decision | screen: Str | button: Str         | answer: Str {
-  withdraw     | "/dishes/2" | "Withdraw the dish" | "Withdraw"
+  withdraw     | "/dishes"   | "Withdraw the dish" | "Withdraw"
   set_aside    | "/dishes"   | "Set aside Cake"    | "Set it aside"
   bring_back   | "/dishes"   | "Bring back Cake"   | ""
   fix          | ""          | "Fix the plan"      | "Fix it"
@@ -31,6 +31,7 @@ table Decision | screen: Str | button: Str         | answer: Str {
 fn press(meal: Supper, decision: Decision, is_slow: Bool) {
   who = if decision is :withdraw { "ann" } else { "admin" }
   tab = signed_in(who).open_tab("/meals/{meal.id}{decision.screen}")
+  if decision is :withdraw { tab.click("Change Cake") }
   if is_slow { tab.set_network(:late_request(10s)) }
   tab.click(decision.button)
   if not decision.answer.is_empty() { tab.click(decision.answer) }

@@ -185,7 +185,7 @@ test "bringing the meal forward doesn't put a dish in an oven that has been swit
 
 test "each way of starting again says what it does" with test_tabs {
   (who, screen, button) = each(
-    ("ann", "/dishes/2", "Withdraw the dish"),
+    ("ann", "", "Withdraw the dish"),
     ("admin", "/dishes", "Set aside Roast"),
     ("admin", "/kitchen", "Change the details"),
   )
@@ -193,6 +193,7 @@ test "each way of starting again says what it does" with test_tabs {
   play(() => {
     id = roast_and_pie("16:50:00").id
     tab = signed_in(who).open_tab("/meals/{id}{screen}")
+    if who == "ann" { tab.click("Change Roast") }
     tab.click(button)
     expect tab.has_text(css("dialog"), "counts as raw")
   })

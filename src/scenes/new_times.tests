@@ -6,7 +6,8 @@ import server/scenarios
 import ../dishes
 import ../helpers/entries { recipe, roast, supper }
 import ../helpers/requests {
-  agree_to_details, baking, bring, change_details, change_dish, shown, steps_shown, wait_until,
+  agree_to_details, baking, bring, change_details, change_dish, dish_named, shown, steps_shown,
+  wait_until,
 }
 import ../helpers/suppers {
   Supper, cake_and_joint, only_roast, replace_range, roast_and_pie, supper_of,
@@ -118,7 +119,9 @@ test "an agreement only stands if no more would come of it than the steward was 
       :preheats => wait_until("16:16:00")
       :goes_in => wait_until("16:31:00")
       :is_renamed => change_dish(ann, id, "Roast", recipe("Ham", [(180, 90)]))
-      :is_withdrawn => ann.send(Server.dishes.withdraw(id, 2, Seen.of(roast())))
+      :is_withdrawn => {
+        ann.send(Server.dishes.withdraw(id, dish_named(ann, id, "Roast").id, Seen.of(roast())))
+      }
     }
 
     status = steward.post_call(Server.meals.update(id, change, agreed: told)).status()
@@ -132,7 +135,7 @@ test "a dish that's added as the opening is moved never loses a place that it wa
     simulate(only: [], () => {
       Supper { id, steward, bo, .. } = roast_and_pie("12:00:00")
       change = Edit.of(supper(), supper(opens: "17:00"))
-      told = steward.send(Server.meals.setback(id, change))
+      (told, revision) = (steward.send(Server.meals.setback(id, change)), shown(bo, id).revision)
       statuses = tasks.map_index(2, i => {
         if i == 0 {
           return steward.post_call(Server.meals.update(id, change, agreed: told)).status()
@@ -142,7 +145,7 @@ test "a dish that's added as the opening is moved never loses a place that it wa
       })
 
       // Ham's id is the revision that added it.
-      was_first = shown(bo, id).dishes[2].id == 4
+      was_first = dish_named(bo, id, "Ham").id == revision + 1
       expect statuses == [if was_first { 400 } else { 200 }, 200]
       expect baking(bo, id).size == if was_first { 3 } else { 1 }
     })

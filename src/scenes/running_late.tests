@@ -4,10 +4,9 @@ import server/scenarios { kill, start, wait }
 import ../helpers/delay_dialog { ask, effect }
 import ../helpers/entries { roast, supper }
 import ../helpers/requests {
-  baking, change_dish, late_dish, late_meal, put_back, reopen_plan, shown, steps_shown, tick,
-  wait_until,
+  baking, change_dish, late_meal, put_back, reopen_plan, shown, steps_shown, tick, wait_until,
 }
-import ../helpers/suppers { Supper, fixed_at, only_roast, roast_at }
+import ../helpers/suppers { Supper, fixed_at, late_dish, only_roast, roast_at }
 import ../main { play }
 import ../ticks { StepId }
 
@@ -16,7 +15,7 @@ with scenarios, test_tabs
 test "a steward says when a dish really went in, and everyone's timetable follows" {
   play(() => {
     Supper { id, steward, ann, bo } = roast_at("16:45:00")
-    tick(ann, id, [0, 1])
+    for step in ["16:15 preheat 180", "16:30 in Roast"] { tick(ann, id, step) }
     (tab, bos) = (steward.open_tab("/meals/{id}/timetable"), bo.open_tab("/meals/{id}/timetable"))
     expect not bos.is_visible("Roast is late") and not bos.is_visible("Put the meal back")
     before = shown(ann, id)
@@ -137,7 +136,7 @@ const is_ticked = "Roast is ticked as put in, but isn't due in until 4:30 PM, so
 // Ann puts Roast in two minutes early, and ticks that. A minute later, nothing else has happened.
 fn with_early_roast() -> Supper {
   meal = fixed_at(only_roast("12:00:00"), "16:28:00")
-  tick(meal.ann, meal.id, [1])
+  tick(meal.ann, meal.id, "16:30 in Roast")
   wait_until("16:29:00")
   meal
 }
@@ -162,7 +161,7 @@ test "nor is it if the dish is ticked while the steward thinks" {
     Supper { id, steward, ann, .. } = fixed_at(only_roast("12:00:00"), "16:28:00")
     tab = steward.open_tab("/meals/{id}/timetable")
     ask(tab, "Put the meal back", "18:30")
-    tick(ann, id, [1])
+    tick(ann, id, "16:30 in Roast")
     before = shown(ann, id)
     tab.click("Agree")
     expect tab.texts(css(".form-error")) == [is_ticked] and shown(ann, id) == before
@@ -172,13 +171,14 @@ test "nor is it if the dish is ticked while the steward thinks" {
 test "a dish that's ticked can be late itself, and moves with the meal once it's unticked" {
   is_unticked = each(false, true)
   play(() => {
-    Supper { id, steward, ann, .. } = with_early_roast()
+    meal = with_early_roast()
+    Supper { id, steward, ann, .. } = meal
     if is_unticked {
-      step = StepId { meal_id: id, revision: shown(ann, id).revision, position: 1 }
-      ann.send(Server.ticks.set(step, false))
+      tick(ann, id, "16:30 in Roast", is_done: false)
       expect put_back(steward, id, late_meal("18:30")) == ["meal 18:30", "Roast 17:00-18:00"]
     } else {
-      expect put_back(steward, id, late_dish("16:40")) == ["meal 18:10", "Roast 16:40-17:40"]
+      expect put_back(steward, id, late_dish(meal, "Roast", "16:40"))
+        == ["meal 18:10", "Roast 16:40-17:40"]
     }
   })
 }

@@ -5,7 +5,7 @@ import /share/dish { Pan, Recipe }
 import ../account { joined, signed_in }
 import ../dishes
 import ../helpers/entries { whole_rack }
-import ../helpers/requests { add_meal, add_supper, baking, bring, fix_plan, shown }
+import ../helpers/requests { add_meal, add_supper, baking, bring, dish_named, fix_plan, shown }
 import ../helpers/suppers { Supper, supper_of }
 import ../main { play }
 
@@ -61,11 +61,12 @@ test "a dish that's set aside doesn't count toward a full meal" {
     }
 
     expect bring(steward, id, whole_rack("Turkey")) fails e and e.message.contains("has 60 dishes")
-    steward.send(Server.dishes.set_aside(id, 1, Seen.of(whole_rack("Ham"))))
+    ham = dish_named(steward, id, "Ham").id
+    steward.send(Server.dishes.set_aside(id, ham, Seen.of(whole_rack("Ham"))))
     expect bring(signed_in("a"), id, whole_rack("Turkey")) fails e
       and e.message.contains("up to 12")
     _ = bring(steward, id, whole_rack("Turkey"))
-    expect steward.send(Server.dishes.bring_back(id, 1, Seen.of(whole_rack("Ham")))) fails e
+    expect steward.send(Server.dishes.bring_back(id, ham, Seen.of(whole_rack("Ham")))) fails e
       and e.message.contains("has 60 dishes")
   })
 }
