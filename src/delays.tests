@@ -162,6 +162,19 @@ test "a late dish that's in nobody's way moves nothing else" {
   })
 }
 
+test "a late dish isn't refused for one that's ticked early, if that one keeps its time" {
+  play(() => {
+    meal = fixed_at(cake_and_joint("12:00:00"), "16:20:00")
+    Supper { id, steward, bo, .. } = meal
+    expect put_back(steward, id, late_meal("18:30")) == ["meal 18:30", "Joint 17:20-18:30"]
+    tick(bo, id, "17:20 in Joint")
+    wait_until("16:22:00")
+    expect put_back(steward, id, late_dish(meal, "Cake", "16:18"))
+      == ["meal 18:30", "Cake 16:18-16:48"]
+    expect ticked_steps(bo, id) == ["17:20 in Joint by bo"]
+  })
+}
+
 test "a meal isn't said to be put back if only a dish was" {
   play(() => {
     meal = cake_and_joint("12:00:00")

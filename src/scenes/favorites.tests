@@ -5,7 +5,11 @@ import /share/dish { Recipe }
 import ../account { signed_in }
 import ../dishes
 import ../helpers/entries { recipe, supper }
-import ../helpers/requests { add_supper, baking, bring, change_details, wait_until }
+import ../helpers/requests {
+  add_supper, baking, bring, change_details, fix_plan, late_meal, put_back, reopen_plan, shown,
+  steps_shown, wait_until,
+}
+import ../helpers/suppers { Supper, supper_of }
 import ../main { play }
 
 with scenarios
@@ -41,5 +45,33 @@ test "so does one whose oven is already heating for another" {
     expect baking(steward, id) == [("Lamb", 190, -150, 0)]
     change_details(steward, id, supper(serves: "18:30"))
     expect baking(steward, id) == [("Lamb", 150, -170, 0)]
+  })
+}
+
+test "it gets the first temperature that there's time for, to the minute" {
+  play(() => {
+    Supper { id, steward, .. } =
+      supper_of(recipe("Lamb", [(150, 240), (170, 180), (200, 90)]), none)
+    expect baking(steward, id) == [("Lamb", 170, -180, 0)]
+    change_details(steward, id, supper(opens: "14:45"))
+    expect baking(steward, id) == [("Lamb", 170, -180, 0)]
+    change_details(steward, id, supper(opens: "14:46"))
+    expect baking(steward, id) == [("Lamb", 200, -90, 0)]
+  })
+}
+
+test "a delay and a reopening leave its temperature, until the meal is next saved" {
+  play(() => {
+    steward = signed_in("admin")
+    id = add_supper(steward)
+    change_details(steward, id, supper(opens: "15:00"))
+    _ = bring(steward, id, pork())
+    expect baking(steward, id) == [("Pork", 190, -100, 0)]
+    fix_plan(steward, id)
+    _ = put_back(steward, id, late_meal("19:00"))
+    reopen_plan(steward, id)
+    expect steps_shown(steward, id)[..2] == ["17:05 preheat 190", "17:20 in Pork"]
+    change_details(steward, id, shown(steward, id).details)
+    expect steps_shown(steward, id)[..2] == ["15:45 preheat 150", "16:00 in Pork"]
   })
 }

@@ -3,6 +3,7 @@ import calls { Edit, Seen }
 import tasks
 import test_tabs { BrowserTab, css }
 import server/scenarios
+import /share/dish { Recipe }
 import ../dishes
 import ../helpers/entries { recipe, roast, supper }
 import ../helpers/requests {
@@ -67,6 +68,27 @@ test "a later opening names the dishes that it would leave out, and asks again i
     expect is_asked(tab, "{asked_again} Roast and Ham would be left out of the plan. {no_way_back}")
     tab.click("Save anyway")
     expect baking(ann, id) == [("Pie", 180, -20, 0)] and steps_shown(ann, id).has("17:40 in Pie")
+  })
+}
+
+test "a dish that a later opening left out gets its place back, unasked, with the earlier one" {
+  play(() => {
+    meal = supper_of(Recipe { ..roast(), keeps: :half_an_hour }, recipe("Pie", [(180, 20)]))
+    Supper { id, steward, ann, .. } = meal
+    expect agree_to_details(steward, id, supper(opens: "17:00")) == ["Roast out"]
+    expect ann.open_tab("/meals/{id}").texts(css(".left-out b, .left-out p"))
+      == ["Roast, from ann", "The kitchen would have to open 45 min earlier."]
+    expect save(meal, "Kitchen opens", "14:00").count(css("dialog")) == 0
+    expect steps_shown(ann, id)[1] == "16:30 in Roast"
+  })
+}
+
+test "a meal whose time has passed can't just be given another name" {
+  play(() => {
+    meal = only_roast("18:05:00")
+    (before, tab) = (shown(meal.ann, meal.id), save(meal, "Meal", "Late supper"))
+    expect tab.is_visible("That serving time has already passed.")
+    expect shown(meal.ann, meal.id) == before
   })
 }
 

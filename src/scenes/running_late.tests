@@ -4,7 +4,8 @@ import server/scenarios { kill, start, wait }
 import ../helpers/delay_dialog { ask, effect }
 import ../helpers/entries { roast, supper }
 import ../helpers/requests {
-  baking, change_dish, late_meal, put_back, reopen_plan, shown, steps_shown, tick, wait_until,
+  baking, change_dish, fix_plan, late_meal, put_back, reopen_plan, shown, steps_shown, tick,
+  wait_until,
 }
 import ../helpers/suppers { Supper, fixed_at, late_dish, only_roast, roast_at }
 import ../main { play }
@@ -108,6 +109,26 @@ test "a refusal gives its reason by the reader's kind of clock, whenever it come
     reopen_plan(steward, id)
     tab.reload()
     expect not tab.is_visible("Pie is late") and not tab.is_visible("Put the meal back")
+  })
+}
+
+test "a refusal that names an oven, or no dish, goes by the reader's kind of clock too" {
+  play(() => {
+    Supper { id, steward, .. } = only_roast("16:20:00")
+    tab = steward.open_tab("/meals/{id}/kitchen")
+    tab.click("Change the details")
+    tab.type("Kitchen opens", "16:16")
+    tab.type("Serving time", "18:30")
+    tab.click("Save")
+    expect tab.texts(css(".form-error")) == [
+      "Range was switched on at 4:15 PM, so the kitchen can't open later than that. If nobody has begun, move the opening to the present.",
+    ]
+    tab.click("Cancel")
+
+    fix_plan(steward, id)
+    tab.visit("/meals/{id}/timetable")
+    ask(tab, "Put the meal back", "18:00")
+    expect tab.is_visible("The meal is already at 6:00 PM. Give a later time on the same day.")
   })
 }
 

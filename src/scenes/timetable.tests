@@ -4,11 +4,14 @@ import test_tabs { css }
 import time
 import server/scenarios { wait }
 import /share/dish { Pan, Recipe }
+import /share/kitchen { Oven }
 import ../account { signed_in }
-import ../helpers/entries { recipe }
+import ../helpers/entries { recipe, supper }
 import ../helpers/requests { add_supper, bring, fix_plan, reopen_plan, shown, wait_until }
 import ../helpers/suppers { busy_supper }
 import ../main { play }
+import ../meals
+import ../ovens
 import ../ticks { StepId }
 
 with scenarios, test_tabs
@@ -33,6 +36,29 @@ test "the timetable has each dish and each dial in order, and names what's left 
     fix_plan(supper.steward, supper.id)
     tab.reload()
     expect not tab.has_text(css("main"), "This is a draft")
+  })
+}
+
+test "a meal in °F and inches is shown in them, and its dishes share the heat that both take" {
+  play(() => {
+    steward = signed_in("admin")
+    id = steward.send(Server.meals.add("UTC", :us, false, supper()))
+    steward.send(Server.ovens.add(id, Oven { name: "Range", width: 24, depth: 16, hottest: 500 }))
+    pan = Pan { width: 13, depth: 9 }
+    _ = bring(steward, id, recipe("Ham", [(325, 90), (375, 60)], pan: pan))
+    _ = bring(steward, id, recipe("Rolls", [(375, 25)], pan: pan, keeps: :barely))
+    tab = steward.open_tab("/meals/{id}/timetable")
+    expect tab.texts(css(".slot h2, .what b"))[..6] == [
+      "4:45 PM",
+      "Preheat Range to 375 °F",
+      "5:00 PM",
+      "Put Ham in Range",
+      "5:35 PM",
+      "Put Rolls in Range",
+    ]
+    expect tab.texts(css(".what small"))[0].contains("60 min at 375 °F")
+    tab.click("Dishes")
+    expect tab.texts(css("tbody td")).count(it => it == "13 × 9 in") == 2
   })
 }
 
