@@ -34,10 +34,10 @@ export mutation agree(
   seen: Seen<Effect>,
 ) {
   claim if succeeds {
-    (old db).meals.row(meal_id) is some(was)
-      and db.meals.row(meal_id) is some(now)
-      and tells_of(seen.value, was, now)
-      and changes.keeps_ticked_dishes(was, now, delay.dish_id)
+    (old db).meals.row(meal_id) is some(before)
+      and db.meals.row(meal_id) is some(after)
+      and tells_of(seen.value, before, after)
+      and changes.keeps_ticked_dishes(before, after, delay.dish_id)
   }
 
   saved = access.meal_to_delay(db, steward, meal_id, tx.now)
@@ -86,20 +86,20 @@ fn effect_of(saved: Meal, changed: Meal) -> Effect {
 }
 
 // Whether it has the new serving time, each dish that moves, and each that waits too long.
-spec fn tells_of(effect: Effect, was: Meal, now: Meal) -> Bool {
-  effect.serves_at == now.setup.serves_at
-    and (every id, bake in now.plan { tells_of_move(effect.moved, was, now, id, bake) })
-    and every id, _ in now.dishes { tells_of_wait(effect.over, now, id) }
+spec fn tells_of(effect: Effect, before: Meal, after: Meal) -> Bool {
+  effect.serves_at == after.setup.serves_at
+    and (every id, bake in after.plan { tells_of_move(effect.moved, before, after, id, bake) })
+    and every id, _ in after.dishes { tells_of_wait(effect.over, after, id) }
 }
 
-spec fn tells_of_move(moved: [Moved], was: Meal, now: Meal, id: Int, bake: Bake) -> Bool {
-  goes_in = now.setup.serves_at.ms() + 60_000 * bake.goes_in
-  was.plan.get(id) is some(earlier)
-    and (goes_in == was.setup.serves_at.ms() + 60_000 * earlier.goes_in
+spec fn tells_of_move(moved: [Moved], before: Meal, after: Meal, id: Int, bake: Bake) -> Bool {
+  goes_in = after.setup.serves_at.ms() + 60_000 * bake.goes_in
+  before.plan.get(id) is some(earlier)
+    and (goes_in == before.setup.serves_at.ms() + 60_000 * earlier.goes_in
       or moved.any(it => it.id == id and it.goes_in.ms() == goes_in))
 }
 
-spec fn tells_of_wait(over: [Over], now: Meal, id: Int) -> Bool {
-  minutes = now.true_minutes_over(id)
+spec fn tells_of_wait(over: [Over], after: Meal, id: Int) -> Bool {
+  minutes = after.true_minutes_over(id)
   minutes == 0 or over.any(it => it.id == id and it.minutes_over == minutes)
 }

@@ -95,9 +95,9 @@ export mutation update(
   agreed: Setback = Setback {},
 ) -> Details {
   claim if succeeds {
-    (old db).meals.row(id) is some(was)
-      and db.meals.row(id) is some(now)
-      and setbacks.tells_of(agreed, was, now, tx.now)
+    (old db).meals.row(id) is some(before)
+      and db.meals.row(id) is some(after)
+      and setbacks.tells_of(agreed, before, after, tx.now)
   }
 
   saved = access.meal_to_set_up(db, steward, id)

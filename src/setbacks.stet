@@ -39,11 +39,12 @@ pub fn Setback.is_within(self, told: Setback) -> Bool {
 }
 
 // Whether it names each dish that the change sets back, and says if ovens may be left on.
-pub spec fn tells_of(told: Setback, was: Meal, now: Meal, time: Moment) -> Bool {
-  (every id, dish in was.dishes {
-    (not changes.loses_its_place(was, now, id) or names(told.left_out, id, dish.recipe.name))
-      and (not changes.is_raw_again(was, now, id, time) or names(told.raw, id, dish.recipe.name))
-  }) and (told.starts_again or changes.forgets_no_due_step(was, now, time))
+pub spec fn tells_of(told: Setback, before: Meal, after: Meal, now: Moment) -> Bool {
+  (every id, dish in before.dishes {
+    (not changes.loses_its_place(before, after, id) or names(told.left_out, id, dish.recipe.name))
+      and (not changes.is_raw_again(before, after, id, now)
+        or names(told.raw, id, dish.recipe.name))
+  }) and (told.starts_again or changes.forgets_no_due_step(before, after, now))
 }
 
 spec fn names(listed: [NamedDish], id: Int, name: Str) -> Bool {

@@ -32,21 +32,21 @@ fn fixed(saved: Meal) -> Meal { Meal { ..saved, is_fixed: true } }
 // Returns whether the rules let this person turn one meal into another, as a later revision of it.
 // Sam is the steward. A meal that's made by hand lacks the dial steps that were due, so this leaves
 // out the rule about those, which is the last.
-fn may_change(user_id: Str, was: Meal?, now: Meal?, time: Moment = day_before) -> Bool {
-  broken = rule_broken_by(user_id, was, now.map(it => Meal { ..it, revision: 99 }), time)
+fn may_change(user_id: Str, old_row: Meal?, new_row: Meal?, time: Moment = day_before) -> Bool {
+  broken = rule_broken_by(user_id, old_row, new_row.map(it => Meal { ..it, revision: 99 }), time)
   broken?.contains(dial_rule) != false
 }
 
 const dial_rule = "a dial step that was due doesn't change"
 
-fn may_save(user_id: Str, was: Meal?, now: Meal?, time: Moment = day_before) -> Bool {
-  rule_broken_by(user_id, was, now, time) is none
+fn may_save(user_id: Str, old_row: Meal?, new_row: Meal?, time: Moment = day_before) -> Bool {
+  rule_broken_by(user_id, old_row, new_row, time) is none
 }
 
-fn rule_broken_by(user_id: Str, was: Meal?, now: Meal?, time: Moment) -> Text? {
+fn rule_broken_by(user_id: Str, old_row: Meal?, new_row: Meal?, time: Moment) -> Text? {
   var before = State {}, after = State {}
-  if was is some(saved) { before.meals.put("1", saved) }
-  if now is some(saved) { after.meals.put("1", saved) }
+  if old_row is some(saved) { before.meals.put("1", saved) }
+  if new_row is some(saved) { after.meals.put("1", saved) }
   broken_rule(user_id, before, after, time)
 }
 
@@ -230,8 +230,8 @@ fn with_pie_over(minutes_over: Int) -> Meal {
 }
 
 test "no change to an open plan puts a dish further over its wait" {
-  (was, now) = (each(0, 5), each(0, 4, 5, 6))
-  expect may_change("sam", with_pie_over(was), with_pie_over(now)) == (now <= was)
+  (before, after) = (each(0, 5), each(0, 4, 5, 6))
+  expect may_change("sam", with_pie_over(before), with_pie_over(after)) == (after <= before)
 }
 
 fn with_stranded_pie(saved: Meal) -> Meal {

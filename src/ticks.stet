@@ -12,12 +12,12 @@ pub data StepId { meal_id: Text, revision: Int, position: Int }
 export mutation set(user: User, edit db: State, step: StepId, is_done: Bool) {
   // It only lands on the timetable that was seen, and changes no other step's tick.
   claim if succeeds {
-    (old db).meals.row(step.meal_id) is some(was)
-      and db.meals.row(step.meal_id) is some(now)
-      and was.revision == step.revision
-      and now.ticks.has(step.position) == is_done
+    (old db).meals.row(step.meal_id) is some(before)
+      and db.meals.row(step.meal_id) is some(after)
+      and before.revision == step.revision
+      and after.ticks.has(step.position) == is_done
       and every other: Int {
-        other == step.position or now.ticks.get(other) == was.ticks.get(other)
+        other == step.position or after.ticks.get(other) == before.ticks.get(other)
       }
   }
 

@@ -21,8 +21,8 @@ spec fn minutes_put_back(saved: Meal, changed: Meal) -> Int {
 
 // How much later that dish goes in, by the clock.
 spec fn minutes_later(saved: Meal, changed: Meal, id: Int) -> Int {
-  (some(was), some(now)) = (saved.plan.get(id), changed.plan.get(id)) else return -1
-  now.goes_in + minutes_put_back(saved, changed) - was.goes_in
+  (some(old_bake), some(new_bake)) = (saved.plan.get(id), changed.plan.get(id)) else return -1
+  new_bake.goes_in + minutes_put_back(saved, changed) - old_bake.goes_in
 }
 
 // Whether that's the first of the plan's minutes to begin at this time or later.

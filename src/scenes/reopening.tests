@@ -107,14 +107,14 @@ fn with_gaps(meal: MealView) -> List<Int> {
 
 // Reopens the plan. Just the dishes that were told so get places, and if none does, no step moves.
 fn expect_as_advised(steward: TestClient, id: Str) {
-  (was, advised) = (shown(steward, id), steward.send(Server.fixing.placed_by_reopening(id)))
+  (before, advised) = (shown(steward, id), steward.send(Server.fixing.placed_by_reopening(id)))
   reopen_plan(steward, id)
-  now = shown(steward, id)
-  expect now.dishes.map(it => it.outcome is :baked(_))
-    == was.dishes.map(it => it.outcome is :baked(_) or advised.has(it.id))
+  after = shown(steward, id)
+  expect after.dishes.map(it => it.outcome is :baked(_))
+    == before.dishes.map(it => it.outcome is :baked(_) or advised.has(it.id))
   if advised.is_empty() {
-    expect now.steps == was.steps
-    expect now.dishes.map(it => it.outcome) == was.dishes.map(it => it.outcome)
+    expect after.steps == before.steps
+    expect after.dishes.map(it => it.outcome) == before.dishes.map(it => it.outcome)
   }
 }
 
