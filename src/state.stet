@@ -38,105 +38,144 @@ pub State is saved_state.Stored {
   staff_role = Role.steward.rank()  // The lowest rank for an export that takes `Staff`.
 
   // This runs after every change, whichever mutation, job or sign-up made it. If a rule is broken,
-  // nothing is saved. Each `proved require` has the prover show that no mutation breaks one.
+  // nothing is saved. Each `proved require` has the prover show that no mutation breaks one. Moving
+  // those into a helper would stop a failed proof from saying which rule it's about.
   fn rules(before: State, after: State, edit tx: saved_state.Tx) {
     State { names, meals } = after
+    changed = ChangedMeals { before: before.meals, after: meals }
     is_steward = tx.role >= Role.steward.rank()
 
+    // Who may change what.
     only_own_name = names.all_changes(before.names, (member_id, _, _) => member_id == tx.user_id)
     tx.guard_rule("only a steward can set someone else's name", only_own_name or is_steward)
 
-    setup = meals.all_changes(before.meals, (_, was, now) => changes.keeps_setup(was, now))
-    kept_setup =
-      tx.keeps_rule("only a steward sets up a meal or fixes its plan", is_steward or setup)
-    proved require kept_setup
-
-    own = meals.all_changes(
-      before.meals,
-      (_, was, now) => changes.keeps_others_dishes(was, now, tx.user_id),
+    only_stewards_set_up = tx.keeps_rule(
+      "only a steward sets up a meal or fixes its plan",
+      is_steward or changed.all(changes.keeps_setup),
     )
-    kept_own = tx.keeps_rule("only its cook adds, changes or withdraws a dish", own)
-    proved require kept_own
+    proved require only_stewards_set_up
 
-    aside = meals.all_changes(before.meals, (_, was, now) => changes.keeps_set_aside(was, now))
-    kept_aside = tx.keeps_rule("only a steward sets a dish aside", is_steward or aside)
-    proved require kept_aside
-
-    places =
-      meals.all_changes(before.meals, (_, was, now) => changes.keeps_places(was, now, tx.now))
-    kept_places = tx.keeps_rule("a dish keeps its place while its bake can still be done", places)
-    proved require kept_places
-
-    ahead = meals.all_changes(before.meals, (_, was, now) => changes.plans_ahead(was, now, tx.now))
-    kept_ahead = tx.keeps_rule("no dish is given a time that has passed", ahead)
-    proved require kept_ahead
-
-    started = meals.all_changes(
-      before.meals,
-      (_, was, now) => changes.keeps_started_dishes(was, now, tx.now),
+    only_stewards_set_aside = tx.keeps_rule(
+      "only a steward sets a dish aside",
+      is_steward or changed.all(changes.keeps_set_aside),
     )
-    kept_started = tx.keeps_rule("a dish that has gone in keeps its bake", started)
-    proved require kept_started
+    proved require only_stewards_set_aside
 
-    once = meals.all_changes(before.meals, (_, was, now) => changes.bakes_once(was, now, tx.now))
-    kept_once = tx.keeps_rule("no dish is baked again unless someone asks", once)
-    proved require kept_once
-
-    waits = meals.all_changes(before.meals, (_, was, now) => changes.keeps_waits(was, now))
-    kept_waits = tx.keeps_rule("only a delay puts a dish further over its wait", waits)
-    proved require kept_waits
-
-    fixed =
-      meals.all_changes(before.meals, (_, was, now) => changes.keeps_fixed_plan(was, now, tx.now))
-    kept_fixed = tx.keeps_rule("only a delay changes a plan as it's fixed, or while it is", fixed)
-    proved require kept_fixed
-
-    prompt = meals.all_changes(before.meals, (_, was, now) => changes.delays_nothing(was, now))
-    kept_prompt = tx.keeps_rule("only a steward delays a plan", is_steward or prompt)
-    proved require kept_prompt
-
-    stays =
-      meals.all_changes(before.meals, (_, was, now) => changes.keeps_fixed_meal(was, now, tx.now))
-    kept_stays = tx.keeps_rule("a fixed meal isn't deleted before it's served", stays)
-    proved require kept_stays
-
-    counted = meals.all_changes(before.meals, (_, was, now) => changes.counts_revisions(was, now))
-    kept_counted = tx.keeps_rule("each change to a meal's plan is a new revision", counted)
-    proved require kept_counted
-
-    served =
-      meals.all_changes(before.meals, (_, was, now) => changes.keeps_served_meal(was, now, tx.now))
-    kept_served = tx.keeps_rule("a served meal keeps its dishes, and stays fixed or open", served)
-    proved require kept_served
-
-    bakes = meals.all_changes(before.meals, (_, was, now) => changes.fixes_some_dish(was, now))
-    kept_bakes = tx.keeps_rule("an empty plan isn't fixed", bakes)
-    proved require kept_bakes
-
-    units = meals.all_changes(before.meals, (_, was, now) => changes.keeps_measures(was, now))
-    kept_units = tx.keeps_rule("a meal keeps its measures and its time zone", units)
-    proved require kept_units
-
-    ticks = meals.all_changes(
-      before.meals,
-      (_, was, now) => changes.is_ticked_by_cook(was, now, tx.user_id),
+    only_stewards_delay = tx.keeps_rule(
+      "only a steward delays a plan",
+      is_steward or changed.all(changes.delays_nothing),
     )
-    kept_ticks =
-      tx.keeps_rule("only a meal's cooks and stewards tick its steps", is_steward or ticks)
-    proved require kept_ticks
+    proved require only_stewards_delay
 
-    signed = meals.all_changes(
-      before.meals,
-      (_, was, now) => changes.keeps_names_on_ticks(was, now, tx.user_id),
+    only_cooks_and_stewards_tick = tx.keeps_rule(
+      "only a meal's cooks and stewards tick its steps",
+      is_steward or changed.all_by(tx.user_id, changes.is_ticked_by_cook),
     )
-    kept_signed = tx.keeps_rule("a tick has the name of whoever made it first", signed)
-    proved require kept_signed
+    proved require only_cooks_and_stewards_tick
 
-    due = meals.all_changes(
-      before.meals,
-      (_, was, now) => changes.keeps_due_turns(was, now, tx.now),
+    keeps_others_dishes = tx.keeps_rule(
+      "only its cook adds, changes or withdraws a dish",
+      changed.all_by(tx.user_id, changes.keeps_others_dishes),
     )
-    kept_due = tx.keeps_rule("a dial step that was due doesn't change", due)
-    proved require kept_due
+    proved require keeps_others_dishes
+
+    // The meal as a whole.
+    keeps_measures = tx.keeps_rule(
+      "a meal keeps its measures and its time zone",
+      changed.all(changes.keeps_measures),
+    )
+    proved require keeps_measures
+
+    counts_revisions = tx.keeps_rule(
+      "each change to a meal's plan is a new revision",
+      changed.all(changes.counts_revisions),
+    )
+    proved require counts_revisions
+
+    fixes_some_dish =
+      tx.keeps_rule("an empty plan isn't fixed", changed.all(changes.fixes_some_dish))
+    proved require fixes_some_dish
+
+    keeps_fixed_meal = tx.keeps_rule(
+      "a fixed meal isn't deleted before it's served",
+      changed.all_at(tx.now, changes.keeps_fixed_meal),
+    )
+    proved require keeps_fixed_meal
+
+    keeps_served_meal = tx.keeps_rule(
+      "a served meal keeps its dishes, and stays fixed or open",
+      changed.all_at(tx.now, changes.keeps_served_meal),
+    )
+    proved require keeps_served_meal
+
+    // A fixed plan, its delays and its ticks.
+    keeps_fixed_plan = tx.keeps_rule(
+      "only a delay changes a plan as it's fixed, or while it is",
+      changed.all_at(tx.now, changes.keeps_fixed_plan),
+    )
+    proved require keeps_fixed_plan
+
+    keeps_waits = tx.keeps_rule(
+      "only a delay puts a dish further over its wait",
+      changed.all(changes.keeps_waits),
+    )
+    proved require keeps_waits
+
+    keeps_names_on_ticks = tx.keeps_rule(
+      "a tick has the name of whoever made it first",
+      changed.all_by(tx.user_id, changes.keeps_names_on_ticks),
+    )
+    proved require keeps_names_on_ticks
+
+    // Places, and what has happened on the day.
+    keeps_places = tx.keeps_rule(
+      "a dish keeps its place while its bake can still be done",
+      changed.all_at(tx.now, changes.keeps_places),
+    )
+    proved require keeps_places
+
+    plans_ahead = tx.keeps_rule(
+      "no dish is given a time that has passed",
+      changed.all_at(tx.now, changes.plans_ahead),
+    )
+    proved require plans_ahead
+
+    keeps_started_dishes = tx.keeps_rule(
+      "a dish that has gone in keeps its bake",
+      changed.all_at(tx.now, changes.keeps_started_dishes),
+    )
+    proved require keeps_started_dishes
+
+    bakes_once = tx.keeps_rule(
+      "no dish is baked again unless someone asks",
+      changed.all_at(tx.now, changes.bakes_once),
+    )
+    proved require bakes_once
+
+    // state.tests relies on this one being the last.
+    keeps_due_turns = tx.keeps_rule(
+      "a dial step that was due doesn't change",
+      changed.all_at(tx.now, changes.keeps_due_turns),
+    )
+    proved require keeps_due_turns
   }
+}
+
+// Each method asks a rule of changes.stet about every meal that a change adds, edits or deletes.
+data ChangedMeals { before: read store.Table<Text, Meal>, after: read store.Table<Text, Meal> }
+
+fn ChangedMeals.all(self, rule: fn(read Meal?, read Meal?) -> Bool) -> Bool {
+  @after.all_changes(@before, (_, old_row, new_row) => rule(old_row, new_row))
+}
+
+fn ChangedMeals.all_at(
+  self,
+  now: Moment,
+  rule: fn(read Meal?, read Meal?, Moment) -> Bool,
+) -> Bool {
+  @all((old_row, new_row) => rule(old_row, new_row, now))
+}
+
+fn ChangedMeals.all_by(self, user_id: Str, rule: fn(read Meal?, read Meal?, Str) -> Bool) -> Bool {
+  @all((old_row, new_row) => rule(old_row, new_row, user_id))
 }
