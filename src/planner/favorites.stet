@@ -4,9 +4,9 @@ import /share/dish { Dish, Recipe }
 import /share/kitchen { Kitchen }
 import /share/plan { Plan }
 import ./costs
+import ./moves { builds_on }
 import ./placing { Opening }
 import ./progress { Progress }
-import ./search { builds_on, has_same_past }
 import ./soundness { is_sound }
 
 // These dishes are to be baked at this temperature.
@@ -27,7 +27,15 @@ pub fn improved(kitchen: Kitchen, so_far: Progress, dishes: Map<Int, Dish>, plan
     for oven_id, _ in kitchen.ovens {
       invariant builds_on(kitchen, so_far, dishes, plan, best)
 
-      tried = switched(kitchen, so_far, dishes, best, switch, oven_id) else continue
+      tried = moves.rearranged(
+        kitchen,
+        so_far,
+        dishes,
+        best,
+        switch.ids,
+        is_thorough: true,
+        (recipe, rest) => latest_first(kitchen, recipe, rest, oven_id, switch.temperature),
+      ) else continue
       cost = costs.of_plan(kitchen, dishes, tried)
       is_owed = to_come.size == 1 and cost.steps_down < lowest.steps_down
       if is_owed or (cost.steps_down < limit and cost.is_below(lowest)) {
@@ -58,33 +66,6 @@ fn switches(dishes: Map<Int, Dish>, plan: Plan, to_come: [Int]) -> Set<Switch> {
   }
 
   found
-}
-
-// Puts each of the dishes in that oven, as late as it can go. Returns none if one doesn't fit.
-fn switched(
-  kitchen: Kitchen,
-  so_far: Progress,
-  dishes: Map<Int, Dish>,
-  plan: Plan,
-  switch: Switch,
-  oven_id: Int,
-) -> Plan? {
-  proved require is_sound(kitchen, dishes, plan)
-  claim if result is some(after) { builds_on(kitchen, so_far, dishes, plan, after) }
-
-  lifted = switch.ids.filter(id => plan.get(id) is some(it) and it.goes_in >= so_far.minute)
-  var tried = copy plan
-  tried.retain((id, _) => not lifted.has(id))
-  for at, id in lifted {
-    invariant is_sound(kitchen, dishes, tried) and has_same_past(so_far.minute, plan, tried)
-    invariant every other, _ in plan { tried.has(other) or lifted[at..].has(other) }
-
-    dish = dishes[id]
-    openings = latest_first(kitchen, dish.recipe, tried, oven_id, switch.temperature)
-    tried[id] = try placing.first_fit(kitchen, so_far, dish, tried, openings, is_thorough: true)
-  }
-
-  tried
 }
 
 fn latest_first(

@@ -4,12 +4,13 @@
 // To make room, or a tidier plan, the search lifts out a few dishes and puts them back in another
 // order. It doesn't try every arrangement, so in a crowded kitchen it can miss one.
 import random { Rng }
-import /share/dish { Dish }
+import /share/dish { Dish, Recipe }
 import /share/kitchen { Kitchen }
 import /share/past { Past }
 import /share/plan { Bake, Plan }
 import ./costs
 import ./favorites
+import ./moves { builds_on, has_same_past }
 import ./placing { Opening }
 import ./progress { Progress }
 import ./soundness { is_sound }
@@ -61,7 +62,7 @@ pub fn replan(
     invariant builds_on(kitchen, so_far, dishes, kept, plan)
 
     rounds = min(rounds_to_make_room / waiting.size, most_rounds_for_a_dish * (plan.size + 1))
-    if not place(kitchen, so_far, dishes, edit plan, id, edit dice, :plain) {
+    if not place(kitchen, so_far, dishes, edit plan, id) {
       plan = with_room_for(kitchen, so_far, dishes, plan, id, rounds, edit dice)
       fill_a_gap(kitchen, so_far, dishes, edit plan, id)
     }
@@ -85,27 +86,6 @@ pub fn replan(
 
   prove has_same_past(past.minute, kept, plan)
   plan
-}
-
-// Each move of the search keeps the plan sound, keeps a place for every dish that had one, and
-// leaves the past as it was. It has no dish wait too long that didn't already.
-pub spec fn builds_on(
-  kitchen: Kitchen,
-  so_far: Progress,
-  dishes: Map<Int, Dish>,
-  before: Plan,
-  after: Plan,
-) -> Bool {
-  is_sound(kitchen, dishes, after)
-    and (every id, _ in before { after.has(id) })
-    and has_same_past(so_far.minute, before, after)
-}
-
-pub spec fn has_same_past(minute: Int, before: Plan, after: Plan) -> Bool {
-  (every id, bake in before { bake.goes_in >= minute or after.get(id) == bake })
-    and every id, bake in after {
-      (bake.goes_in >= minute and bake.minutes_over == 0) or before.get(id) == bake
-    }
 }
 
 pub fn still_stands(kitchen: Kitchen, dishes: Map<Int, Dish>, earlier: Plan, id: Int) -> Bool {
@@ -138,24 +118,20 @@ fn queue(
   ids.sorted_by(id => (not had_places.has(id), id))
 }
 
-// Gives a dish a place if it has none, and returns whether it now has one.
+// Gives a dish a place if one of its openings has a corner free, and returns whether it has one.
 fn place(
   kitchen: Kitchen,
   so_far: Progress,
   dishes: Map<Int, Dish>,
   edit plan: Plan,
   id: Int,
-  edit dice: Rng,
-  mood: Mood,
 ) -> Bool {
   proved require is_sound(kitchen, dishes, plan)
   claim builds_on(kitchen, so_far, dishes, old plan, plan) and result == plan.has(id)
 
   if plan.has(id) { return true }
   dish = dishes.get(id) else return false
-  var openings = placing.openings(kitchen, dish.recipe, plan)
-  if mood is :packing { pack_late(edit openings, edit dice) }
-  if mood is :restless { shake(edit openings, edit dice) }
+  openings = placing.openings(kitchen, dish.recipe, plan)
   plan[id] = placing.first_fit(kitchen, so_far, dish, plan, openings) else return false
   true
 }
@@ -187,22 +163,6 @@ spec fn is_settled(
 ) -> Bool {
   if not plan.has(id) and dishes.get(id) is some(dish) {
     placing.has_no_gap(kitchen, so_far, dish, plan)
-  }
-}
-
-// Favors one setting and one oven at random, and in those the latest time, which wastes least.
-fn pack_late(edit openings: List<Opening>, edit dice: Rng) {
-  Opening { oven_id, choice, .. } = copy (dice.choice(openings) else return)
-  for edit opening in openings {
-    is_favored = opening.oven_id == oven_id and opening.choice == choice
-    opening.cost = -opening.comes_out + if is_favored { 0 } else { 60 }
-  }
-}
-
-fn shake(edit openings: List<Opening>, edit dice: Rng) {
-  for edit opening in openings {
-    opening.cost += dice.below(60)
-    opening.wide_first = dice.below(2) == 0
   }
 }
 
@@ -259,23 +219,44 @@ fn reshuffled(
   proved require is_sound(kitchen, dishes, plan)
   claim if result is some(after) { builds_on(kitchen, so_far, dishes, plan, after) }
 
-  var lifted = choose_to_lift(so_far, plan, edit dice), tried = copy plan
-  tried.retain((id, _) => not lifted.has(id))
+  var lifted = choose_to_lift(so_far, plan, edit dice)
   if newcomer is some(id) {
     lifted.insert(dice.below(2) * dice.below(lifted.size + 1), id)
   }
 
   mood = Mood.all[dice.below(Mood.all.size)]
-  for at, id in lifted {
-    invariant is_sound(kitchen, dishes, tried) and has_same_past(so_far.minute, plan, tried)
-    invariant every other, _ in plan { tried.has(other) or lifted[at..].has(other) }
+  moves.rearranged(kitchen, so_far, dishes, plan, lifted, (recipe, rest) => {
+    openings_by(mood, kitchen, recipe, rest, edit dice)
+  })
+}
 
-    if not place(kitchen, so_far, dishes, edit tried, id, edit dice, mood) and plan.has(id) {
-      return none
-    }
+fn openings_by(
+  mood: Mood,
+  kitchen: Kitchen,
+  recipe: Recipe,
+  plan: Plan,
+  edit dice: Rng,
+) -> List<Opening> {
+  var openings = placing.openings(kitchen, recipe, plan)
+  if mood is :packing { pack_late(edit openings, edit dice) }
+  if mood is :restless { shake(edit openings, edit dice) }
+  openings
+}
+
+// Favors one setting and one oven at random, and in those the latest time, which wastes least.
+fn pack_late(edit openings: List<Opening>, edit dice: Rng) {
+  Opening { oven_id, choice, .. } = copy (dice.choice(openings) else return)
+  for edit opening in openings {
+    is_favored = opening.oven_id == oven_id and opening.choice == choice
+    opening.cost = -opening.comes_out + if is_favored { 0 } else { 60 }
   }
+}
 
-  tried
+fn shake(edit openings: List<Opening>, edit dice: Rng) {
+  for edit opening in openings {
+    opening.cost += dice.below(60)
+    opening.wide_first = dice.below(2) == 0
+  }
 }
 
 // Chooses either a few dishes from anywhere, or else all that one oven bakes at one heat and a few
