@@ -3,7 +3,7 @@
 import /share/dish { Dish, Recipe }
 import /share/kitchen { Kitchen }
 import /share/plan { Plan }
-import ./costs
+import ./costs { Cost }
 import ./moves { builds_on }
 import ./placing { Opening }
 import ./progress { Progress }
@@ -12,39 +12,66 @@ import ./soundness { is_sound }
 // These dishes are to be baked at this temperature.
 data Switch { ids: List<Int>, temperature: Int }
 
-// Returns none if no switch is worth making. The only dish that's still to go in has any that fits.
+data CostedPlan { plan: Plan, cost: Cost }
+
+// Makes each switch that's worth making, one after another. Returns none if none is.
 pub fn improved(kitchen: Kitchen, so_far: Progress, dishes: Map<Int, Dish>, plan: Plan) -> Plan? {
   proved require is_sound(kitchen, dishes, plan)
   claim if result is some(after) { builds_on(kitchen, so_far, dishes, plan, after) }
 
   to_come = plan.keys().filter(id => plan[id].goes_in >= so_far.minute)
-  first_cost = costs.of_plan(kitchen, dishes, plan)
-  var best = copy plan, lowest = first_cost
+  var best = CostedPlan { plan: copy plan, cost: costs.of_plan(kitchen, dishes, plan) }
+  var is_improved = false
   for switch in switches(dishes, plan, to_come) {
-    invariant builds_on(kitchen, so_far, dishes, plan, best)
+    invariant builds_on(kitchen, so_far, dishes, plan, best.plan)
 
-    limit = lowest.steps_down
-    for oven_id, _ in kitchen.ovens {
-      invariant builds_on(kitchen, so_far, dishes, plan, best)
-
-      tried = moves.rearranged(
-        kitchen,
-        so_far,
-        dishes,
-        best,
-        switch.ids,
-        is_thorough: true,
-        (recipe, rest) => latest_first(kitchen, recipe, rest, oven_id, switch.temperature),
-      ) else continue
-      cost = costs.of_plan(kitchen, dishes, tried)
-      is_owed = to_come.size == 1 and cost.steps_down < lowest.steps_down
-      if is_owed or (cost.steps_down < limit and cost.is_below(lowest)) {
-        (best, lowest) = (tried, cost)
-      }
-    }
+    best =
+      switched(kitchen, so_far, dishes, best, switch, is_only_dish: to_come.size == 1) else continue
+    is_improved = true
   }
 
-  if lowest.steps_down < first_cost.steps_down { best } else { none }
+  if is_improved { best.plan } else { none }
+}
+
+// Makes the switch in the oven where it costs least, or returns none if it isn't worth making. It
+// has to give better-liked temperatures and a cheaper plan. But the only dish that's still to go in
+// gets a better-liked temperature whatever that costs.
+fn switched(
+  kitchen: Kitchen,
+  so_far: Progress,
+  dishes: Map<Int, Dish>,
+  before: CostedPlan,
+  switch: Switch,
+  is_only_dish: Bool,
+) -> CostedPlan? {
+  proved require is_sound(kitchen, dishes, before.plan)
+  claim if result is some(after) { builds_on(kitchen, so_far, dishes, before.plan, after.plan) }
+
+  var best: CostedPlan? = none
+  for oven_id, _ in kitchen.ovens {
+    invariant if best is some(it) { builds_on(kitchen, so_far, dishes, before.plan, it.plan) }
+
+    plan = moves.rearranged(
+      kitchen,
+      so_far,
+      dishes,
+      before.plan,
+      switch.ids,
+      is_thorough: true,
+      (recipe, rest) => latest_first(kitchen, recipe, rest, oven_id, switch.temperature),
+    ) else continue
+
+    cost = costs.of_plan(kitchen, dishes, plan)
+    is_better_liked = cost.steps_down < before.cost.steps_down
+    is_best_yet = match best {
+      some(in_another_oven) => cost.is_below(in_another_oven.cost)
+      none => is_only_dish or cost.is_below(before.cost)
+    }
+
+    if is_better_liked and is_best_yet { best = CostedPlan { plan, cost } }
+  }
+
+  best
 }
 
 // Each dish is tried by itself, and with those that share its oven and its heat.
@@ -68,6 +95,7 @@ fn switches(dishes: Map<Int, Dish>, plan: Plan, to_come: [Int]) -> Set<Switch> {
   found
 }
 
+// The times to try in that oven at that temperature. The later, the cheaper.
 fn latest_first(
   kitchen: Kitchen,
   recipe: Recipe,

@@ -1,8 +1,9 @@
 // Making a plan. Each change to a meal starts from the plan that it had, so a dish that has a place
 // is never given up for one that asked later.
 //
-// To make room, or a tidier plan, the search lifts out a few dishes and puts them back in another
-// order. It doesn't try every arrangement, so in a crowded kitchen it can miss one.
+// The search has three stages: `place_waiting`, `tidy` and `settle`. To make room, or a tidier
+// plan, it lifts out a few dishes and puts them back in another order. It doesn't try every
+// arrangement, so in a crowded kitchen it can miss one.
 import random { Rng }
 import /share/dish { Dish, Recipe }
 import /share/kitchen { Kitchen }
@@ -20,6 +21,14 @@ const rounds_to_make_room = 2000
 const most_rounds_for_a_dish = 300
 const rounds_to_tidy_a_dish = 15
 const most_lifted = 5
+
+// When packing late, another oven or setting only beats the favored ones if the dish can then come
+// out this much later. So the favored ones come first for any dish that can't wait an hour.
+const minutes_favored_by = 60
+
+// A shake adds up to this many points to an opening's cost. That's a little more than a turn of a
+// dial and the longest wait together (costs.stet), so those can be overruled, but usually aren't.
+const points_to_shake_by = 60
 
 // How a round chooses among a dish's openings: by their cost, as `pack_late` has it, or as `shake`
 // does.
@@ -58,32 +67,9 @@ pub fn replan(
   so_far = Progress(kitchen, plan, past)
   waiting = queue(kitchen, so_far, dishes, earlier.keys() + had_places, plan)
   spec kept = plan
-  for id in waiting {
-    invariant builds_on(kitchen, so_far, dishes, kept, plan)
-
-    rounds = min(rounds_to_make_room / waiting.size, most_rounds_for_a_dish * (plan.size + 1))
-    if not place(kitchen, so_far, dishes, edit plan, id) {
-      plan = with_room_for(kitchen, so_far, dishes, plan, id, rounds, edit dice)
-      fill_a_gap(kitchen, so_far, dishes, edit plan, id)
-    }
-  }
-
+  place_waiting(kitchen, so_far, dishes, edit plan, waiting, edit dice)
   tidy(kitchen, so_far, dishes, edit plan, edit dice)
-
-  // Tidying may have opened a gap, and so may a favorite. This ends, as favorites only get better.
-  loop {
-    invariant builds_on(kitchen, so_far, dishes, kept, plan)
-
-    for at, id in waiting {
-      invariant builds_on(kitchen, so_far, dishes, kept, plan)
-      invariant every tried in waiting[..at] { is_settled(kitchen, so_far, dishes, plan, tried) }
-
-      fill_a_gap(kitchen, so_far, dishes, edit plan, id)
-    }
-
-    plan = favorites.improved(kitchen, so_far, dishes, plan) else break
-  }
-
+  settle(kitchen, so_far, dishes, edit plan, waiting)
   prove has_same_past(past.minute, kept, plan)
   plan
 }
@@ -116,6 +102,74 @@ fn queue(
   }
 
   ids.sorted_by(id => (not had_places.has(id), id))
+}
+
+// Tries each waiting dish in turn: as the plan stands, then by moving others, then in any odd gap.
+fn place_waiting(
+  kitchen: Kitchen,
+  so_far: Progress,
+  dishes: Map<Int, Dish>,
+  edit plan: Plan,
+  waiting: [Int],
+  edit dice: Rng,
+) {
+  proved require is_sound(kitchen, dishes, plan)
+  claim builds_on(kitchen, so_far, dishes, old plan, plan)
+
+  for id in waiting {
+    invariant builds_on(kitchen, so_far, dishes, old plan, plan)
+
+    if place(kitchen, so_far, dishes, edit plan, id) { continue }
+    rounds = min(rounds_to_make_room / waiting.size, most_rounds_for_a_dish * (plan.size + 1))
+    plan = with_room_for(kitchen, so_far, dishes, plan, id, rounds, edit dice)
+    fill_a_gap(kitchen, so_far, dishes, edit plan, id)
+  }
+}
+
+// Keeps each reshuffle that makes the plan cheaper.
+fn tidy(
+  kitchen: Kitchen,
+  so_far: Progress,
+  dishes: Map<Int, Dish>,
+  edit plan: Plan,
+  edit dice: Rng,
+) {
+  proved require is_sound(kitchen, dishes, plan)
+  claim builds_on(kitchen, so_far, dishes, old plan, plan)
+
+  var lowest = costs.of_plan(kitchen, dishes, plan)
+  for _ in 0..rounds_to_tidy_a_dish * plan.size {
+    tried = reshuffled(kitchen, so_far, dishes, plan, none, edit dice) else continue
+    cost = costs.of_plan(kitchen, dishes, tried)
+    if cost.is_below(lowest) { (plan, lowest) = (tried, cost) }
+  }
+}
+
+// Gives dishes better-liked temperatures, and waiting dishes any gap that this or tidying has
+// opened, until there's no more of either. That ends, since temperatures only get better.
+fn settle(
+  kitchen: Kitchen,
+  so_far: Progress,
+  dishes: Map<Int, Dish>,
+  edit plan: Plan,
+  waiting: [Int],
+) {
+  proved require is_sound(kitchen, dishes, plan)
+  claim builds_on(kitchen, so_far, dishes, old plan, plan)
+  claim every id in waiting { is_settled(kitchen, so_far, dishes, plan, id) }
+
+  loop {
+    invariant builds_on(kitchen, so_far, dishes, old plan, plan)
+
+    for at, id in waiting {
+      invariant builds_on(kitchen, so_far, dishes, old plan, plan)
+      invariant every tried in waiting[..at] { is_settled(kitchen, so_far, dishes, plan, tried) }
+
+      fill_a_gap(kitchen, so_far, dishes, edit plan, id)
+    }
+
+    plan = favorites.improved(kitchen, so_far, dishes, plan) else return
+  }
 }
 
 // Gives a dish a place if one of its openings has a corner free, and returns whether it has one.
@@ -188,24 +242,6 @@ fn with_room_for(
   plan
 }
 
-fn tidy(
-  kitchen: Kitchen,
-  so_far: Progress,
-  dishes: Map<Int, Dish>,
-  edit plan: Plan,
-  edit dice: Rng,
-) {
-  proved require is_sound(kitchen, dishes, plan)
-  claim builds_on(kitchen, so_far, dishes, old plan, plan)
-
-  var lowest = costs.of_plan(kitchen, dishes, plan)
-  for _ in 0..rounds_to_tidy_a_dish * plan.size {
-    tried = reshuffled(kitchen, so_far, dishes, plan, none, edit dice) else continue
-    cost = costs.of_plan(kitchen, dishes, tried)
-    if cost.is_below(lowest) { (plan, lowest) = (tried, cost) }
-  }
-}
-
 // Lifts out a few dishes and puts them back, with the newcomer somewhere among them. Returns none
 // if one that had a place is left without.
 fn reshuffled(
@@ -221,7 +257,11 @@ fn reshuffled(
 
   var lifted = choose_to_lift(so_far, plan, edit dice)
   if newcomer is some(id) {
-    lifted.insert(dice.below(2) * dice.below(lifted.size + 1), id)
+    // Half the time it goes first, and has its pick of the room that was freed. Otherwise it goes
+    // anywhere, in case it only fits around the others. Every plan depends on how many dice have
+    // been rolled, so both are rolled either way.
+    (goes_first, anywhere) = (dice.below(2) == 0, dice.below(lifted.size + 1))
+    lifted.insert(if goes_first { 0 } else { anywhere }, id)
   }
 
   mood = Mood.all[dice.below(Mood.all.size)]
@@ -248,13 +288,14 @@ fn pack_late(edit openings: List<Opening>, edit dice: Rng) {
   Opening { oven_id, choice, .. } = copy (dice.choice(openings) else return)
   for edit opening in openings {
     is_favored = opening.oven_id == oven_id and opening.choice == choice
-    opening.cost = -opening.comes_out + if is_favored { 0 } else { 60 }
+    opening.cost = -opening.comes_out + if is_favored { 0 } else { minutes_favored_by }
   }
 }
 
+// Upsets the order of the openings, and turns pans at random.
 fn shake(edit openings: List<Opening>, edit dice: Rng) {
   for edit opening in openings {
-    opening.cost += dice.below(60)
+    opening.cost += dice.below(points_to_shake_by)
     opening.wide_first = dice.below(2) == 0
   }
 }
