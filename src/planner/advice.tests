@@ -1,6 +1,6 @@
 import /share/dish { Pan }
 import /src/helpers/entries { oven, recipe }
-import ./samples { bake, kitchen_of }
+import ./samples { bake, before_opening, kitchen_of }
 
 // The oven is at 200 for the last 50 minutes, and at 160 from 100 to 60 minutes before the meal.
 fn advice_for(left: Recipe, racks: Int = 2, minutes_open: Int = 240) -> Advice {
@@ -8,7 +8,7 @@ fn advice_for(left: Recipe, racks: Int = 2, minutes_open: Int = 240) -> Advice {
   plan[1] = bake(160, -100, -60)
   plan[2] = bake(200, -50, 0)
   kitchen = kitchen_of([oven(racks: racks)], minutes_open: minutes_open)
-  for_dish(kitchen, progress.before_opening(), plan, Dish { cook_id: "ann", recipe: left })
+  for_dish(kitchen, before_opening(), plan, Dish { cook_id: "ann", recipe: left })
 }
 
 test "it suggests the shortest wait that would do, and a nearby heat that has room" {

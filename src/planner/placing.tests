@@ -1,5 +1,5 @@
 import /src/helpers/entries { oven, pie, recipe }
-import ./samples { bake, kitchen_of }
+import ./samples { bake, before_opening, kitchen_of }
 
 // Returns the temperature and the times that a dish gets in one oven, beside those bakes.
 fn placed(
@@ -11,8 +11,7 @@ fn placed(
   var plan = Plan()
   for i, other in others { plan[i] = other }
   kitchen = kitchen_of([oven(racks: racks)], minutes_open: minutes_open)
-  found =
-    try best_fit(kitchen, progress.before_opening(), Dish { cook_id: "ann", recipe: added }, plan)
+  found = try best_fit(kitchen, before_opening(), Dish { cook_id: "ann", recipe: added }, plan)
   (found.temperature, found.goes_in, found.comes_out)
 }
 

@@ -1,6 +1,6 @@
 // How far the kitchen has got by the time that a meal is changed. Its cooks are taken to have
 // followed the timetable, so the planner goes on from the steps that are already due.
-import /share/kitchen { Kitchen, longest_day }
+import /share/kitchen { Kitchen }
 import /share/past { Past, Readiness }
 import /share/plan { Bake, Plan }
 import /share/timetable
@@ -12,8 +12,6 @@ pub type Progress {
   ready: Map<Int, Readiness> = Map(),
   on_for: Map<Int, Int> = Map(),
 }
-
-pub fn before_opening() -> Progress { Progress { minute: -longest_day } }
 
 pub fn Progress.new(kitchen: Kitchen, plan: Plan, past: Past) -> Progress {
   claim result.minute == past.minute

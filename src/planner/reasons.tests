@@ -1,10 +1,10 @@
 import /share/dish { Recipe }
 import /share/kitchen { Oven }
 import /src/helpers/entries { oven, pie, recipe }
-import ./samples { kitchen_of }
+import ./samples { before_opening, kitchen_of }
 
 fn why(left: Recipe, ovens: [Oven], minutes_open: Int = 240) -> Reason {
-  reason(kitchen_of(ovens, minutes_open: minutes_open), progress.before_opening(), Plan(), Dish {
+  reason(kitchen_of(ovens, minutes_open: minutes_open), before_opening(), Plan(), Dish {
     cook_id: "ann",
     recipe: left,
   })

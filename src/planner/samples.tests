@@ -2,8 +2,10 @@
 import random { Rng }
 import /share/dish { Dish, Keeps, Pan, Recipe }
 import /share/kitchen { Kitchen, Oven }
+import /share/past { Past }
 import /share/plan { Bake, Plan, Spot }
 import /src/helpers/entries { recipe }
+import ./progress { Progress }
 import ./search { replan }
 
 // Ovens and dishes are numbered from 1.
@@ -24,6 +26,8 @@ pub fn bake(temperature: Int, goes_in: Int, comes_out: Int, left: Int = 0, rack:
   spot = Spot { rack, left, back: 0, width: 30, depth: 40, is_tall: false }
   Bake { oven_id: 1, temperature, goes_in, comes_out, is_alone: false, spot }
 }
+
+pub fn before_opening() -> Progress { Progress(kitchen_of([]), Plan(), Past {}) }
 
 pub fn hall_ovens() -> List<Oven> {
   [

@@ -17,8 +17,7 @@ import ../helpers/suppers { Supper, roast_and_pie, supper_of }
 import ../main { play }
 import ../meal_view { MealView }
 import ../planner/placing
-import ../planner/progress
-import ../planner/samples { drawn_recipe }
+import ../planner/samples { before_opening, drawn_recipe }
 
 with scenarios, test_tabs
 
@@ -101,7 +100,7 @@ fn with_gaps(meal: MealView) -> List<Int> {
     Map.of(meal.dishes.filter_map(it => it.outcome.bake().map(bake => (it.id, bake))), it => it)
   meal.dishes.filter(it => not plan.has(it.id)).filter_map(it => {
     dish = Dish { cook_id: "", recipe: it.recipe }
-    placing.best_fit(kitchen, progress.before_opening(), dish, plan).map(_ => it.id)
+    placing.best_fit(kitchen, before_opening(), dish, plan).map(_ => it.id)
   })
 }
 
