@@ -3,9 +3,6 @@ import ./kitchen { Length, Temperature }
 
 pub const max_settings = 6
 
-// The code of the refusal that asks a cook or a steward to agree to a dish losing the bake it had.
-pub const would_lose_place = "would_lose_place"
-
 pub type DishName = Text
   where not it.is_blank() and it.char_count() <= 60, "Name the dish, in up to 60 characters."
 

@@ -1,8 +1,9 @@
 // What a cook does with their own dishes, and what a steward does with anyone's.
 import calls { Edit, Seen }
 import server/backend { Staff, Tx }
-import ../share/dish { Dish, Recipe, would_lose_place }
+import ../share/dish { Dish, Recipe }
 import ../share/measures { Measures }
+import ../share/refusal_terms { needs_agreement }
 import ../share/wording
 import ./access
 import ./meal { Meal }
@@ -55,7 +56,7 @@ export mutation update(
   check_settings(recipe, saved.setup.measures)
   changed = saved.with_dish(id, Dish { ..own, recipe }, tx.now)
   if saved.plan.has(id) and not changed.plan.has(id) and not may_lose_place {
-    fail calls.invalid(why_left_out(changed, id, tx.now)).with_code(would_lose_place)
+    fail calls.invalid(why_left_out(changed, id, tx.now)).with_code(needs_agreement)
   }
 
   db.meals.put(meal_id, changed)

@@ -2,9 +2,9 @@
 import calls { Edit, Seen }
 import time
 import server/backend { Now, Staff, Tx, User }
-import ../share/dish { would_lose_place }
 import ../share/kitchen { Kitchen, Oven }
 import ../share/measures { Measures }
+import ../share/refusal_terms { needs_agreement }
 import ./access
 import ./details { Details }
 import ./meal { Meal, Setup, Stage }
@@ -104,7 +104,7 @@ export mutation update(
   changed = saved.with_setup(edited(saved.setup, change, tx.now), tx.now)
   if not Setback(saved, changed, tx.now).is_within(agreed) {
     fail calls.invalid("That would undo some of the plan, so it has to be agreed to first.")
-      .with_code(would_lose_place)
+      .with_code(needs_agreement)
   }
 
   db.meals.put(id, changed)

@@ -1,15 +1,19 @@
 // Putting back a plan that's fixed. Nothing is planned again: each dish keeps its oven, spot and
 // temperature, and only goes in later.
-import calls { CallError }
+import calls
 import ../share/kitchen { Kitchen, MinutesOpen }
 import ../share/plan { Bake, Plan }
 import ./changes
 import ./details
 import ./meal { Meal, Setup }
 import ./planner/soundness
+import ./refusals
 import ./same_steps
 
 part proofs/running_late
+
+// Where the steward types the new time.
+pub const time_field = "time"
 
 const meal_not_later = `The meal is already at {time}. Give a later time on the same day.`
 const dish_not_later = `{dish} already goes in at {time}. Give a later time on the same day.`
@@ -37,8 +41,7 @@ pub fn with_late_meal(saved: Meal, serves_at: Moment, now: Moment) -> Meal {
 
   minutes = saved.setup.minute_at(serves_at)
   if minutes <= 0 {
-    fail calls.invalid(meal_not_later, field: "time")
-      .with_value("time", details.hall_time(saved.setup, saved.setup.serves_at))
+    fail refusals.with_time(saved.setup, meal_not_later, saved.setup.serves_at, field: time_field)
   }
 
   changed = delayed(saved, minutes, Map(), now)
@@ -73,13 +76,22 @@ pub fn with_late_dish(saved: Meal, id: Int, time: Moment, now: Moment) -> Meal {
 
   bake = saved.plan.get(id) else fail calls.invalid("That dish isn't in the plan.")
   (present, goes_in) = (saved.setup.minute_at(now), saved.setup.minute_at(time))
-  if saved.was_due_out(bake, now) { fail refusal(saved, was_due_out, id, bake.comes_out) }
-  if goes_in <= bake.goes_in { fail refusal(saved, dish_not_later, id, bake.goes_in) }
+  if saved.was_due_out(bake, now) {
+    due_out = saved.setup.moment_of(bake.comes_out)
+    fail refusals.about_dish(saved, was_due_out, id, due_out, field: time_field)
+  }
+
+  if goes_in <= bake.goes_in {
+    due_in = saved.setup.moment_of(bake.goes_in)
+    fail refusals.about_dish(saved, dish_not_later, id, due_in, field: time_field)
+  }
 
   // This only happens if the oven was found to be slower after the dish was to have gone in.
   oven = saved.setup.kitchen.ovens[bake.oven_id]
   hot_at = saved.past_at(now).readiness(bake.oven_id, oven).at(bake.temperature)
-  if present <= goes_in < hot_at { fail refusal(saved, not_hot, id, hot_at) }
+  if present <= goes_in < hot_at {
+    fail refusals.about_dish(saved, not_hot, id, saved.setup.moment_of(hot_at), field: time_field)
+  }
 
   pushed = pushed_by(saved, id, goes_in - bake.goes_in, now)
   var minutes = 0
@@ -108,9 +120,7 @@ fn check_ticked_dishes(saved: Meal, changed: Meal, late_id: Int?) {
 
   last = moved.max_by(id => saved.plan[id].goes_in) else return
   due_in = saved.setup.moment_of(saved.plan[last].goes_in)
-  fail calls.invalid(is_ticked)
-    .with_value("time", details.hall_time(saved.setup, due_in))
-    .with_value("dish", saved.dishes[last].recipe.name)
+  fail refusals.about_dish(saved, is_ticked, last, due_in)
 }
 
 // How many minutes later the late dish goes in, and each that has to make way, by dish id. Moving
@@ -226,16 +236,10 @@ fn delayed(saved: Meal, minutes: Int, pushed: Map<Int, Int>, now: Moment) -> Mea
 fn served_later(setup: Setup, minutes: Int) -> Setup {
   serves_at = setup.moment_of(minutes)
   if not details.is_on_the_day(setup, serves_at) {
-    fail calls.invalid("That would put the meal on the next day.", field: "time")
+    fail calls.invalid("That would put the meal on the next day.", field: time_field)
   }
 
   minutes_open = MinutesOpen.of(setup.kitchen.minutes_open + minutes)
     else panic("the kitchen opens on the day of the meal")
   Setup { ..setup, serves_at, kitchen: Kitchen { ..setup.kitchen, minutes_open } }
-}
-
-fn refusal(saved: Meal, sentence: Str, id: Int, minute: Int) -> CallError {
-  calls.invalid(sentence, field: "time")
-    .with_value("time", details.hall_time(saved.setup, saved.setup.moment_of(minute)))
-    .with_value("dish", saved.dishes[id].recipe.name)
 }

@@ -5,10 +5,10 @@ import ../share/dish { Dish, Recipe }
 import ../share/past { Past }
 import ../share/plan { Bake, Plan }
 import ./changes
-import ./details
 import ./meal { Meal, Setup, Stranded }
 import ./planner/search { still_stands }
 import ./planner/soundness { clashes_with_none }
+import ./refusals
 
 part proofs/under_way
 
@@ -69,8 +69,7 @@ pub fn past_for_setup(saved: Meal, setup: Setup, now: Moment) -> Past {
 pub fn check_opening(setup: Setup, past: Past) {
   first = past.turns.values().filter_map(it => it.first()).min_by(it => it.minute) else return
   if first.minute < -setup.kitchen.minutes_open {
-    fail calls.invalid(was_switched_on)
-      .with_value("time", details.hall_time(setup, setup.moment_of(first.minute)))
+    fail refusals.with_time(setup, was_switched_on, setup.moment_of(first.minute))
       .with_value("oven", setup.kitchen.ovens[first.oven_id].name)
   }
 }
@@ -221,7 +220,7 @@ pub fn stays_stranded(saved: Meal, id: Int, changed: Dish) -> Bool {
 
   window = Window(saved, id, changed.recipe, stranded.came_out())
   if stranded.is_baked() and not (window.earliest <= saved.setup.serves_at <= window.latest) {
-    fail refusal(saved, not_suited, id, stranded.went_in)
+    fail refusals.about_dish(saved, not_suited, id, stranded.went_in)
   }
 
   true
@@ -259,23 +258,16 @@ pub fn check_serving_time(saved: Meal, serves_at: Moment, now: Moment) {
   }
 
   if windows.max_by(it => it.earliest) is some(last) and serves_at < last.earliest {
-    fail refusal(saved, not_rested, last.id, last.earliest)
+    fail refusals.about_dish(saved, not_rested, last.id, last.earliest)
   }
 
   if windows.min_by(it => it.latest) is some(first) and serves_at > first.latest {
     sentence = if first.latest > now { would_wait } else { has_waited }
-    fail refusal(saved, sentence, first.id, first.latest)
+    fail refusals.about_dish(saved, sentence, first.id, first.latest)
   }
 }
 
 fn unsuited(saved: Meal, id: Int) -> CallError {
   went_in = saved.setup.moment_of(saved.plan[id].goes_in)
-  refusal(saved, not_suited, id, went_in)
-}
-
-// The time is sent apart from the sentence, so that the page can write it as it does the others.
-fn refusal(saved: Meal, sentence: Str, id: Int, time: Moment) -> CallError {
-  calls.invalid(sentence)
-    .with_value("time", details.hall_time(saved.setup, time))
-    .with_value("dish", saved.dishes[id].recipe.name)
+  refusals.about_dish(saved, not_suited, id, went_in)
 }

@@ -4,7 +4,7 @@ import editing { Draft }
 import locale
 import router
 import widgets/dialog
-import ../../share/dish { would_lose_place }
+import ../../share/refusal_terms { needs_agreement }
 import ../../src/details { Details }
 import ../../src/meal_view { MealView }
 import ../../src/meals
@@ -60,9 +60,13 @@ view DetailsEditor(meal: MealView, on.close) {
     var agreed = Setback {}
     loop {
       await Server.meals.update(meal.id, change, agreed: agreed) catch e {
-        if e.code != would_lose_place { fail e }
+        if e.code != needs_agreement { fail e }
         setback = await Server.meals.setback(meal.id, change)
-        if setback != Setback {} and not await asks(setback, agreed != Setback {}) { return }
+
+        // The meal may have changed since the refusal, as when the dish at risk is withdrawn. If
+        // nothing would now be set back, there's nothing to ask, so the change is just sent again.
+        (is_harmless, was_asked) = (setback == Setback {}, agreed != Setback {})
+        if not is_harmless and not await asks(setback, was_asked) { return }
         agreed = setback
         continue
       }

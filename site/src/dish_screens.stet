@@ -3,7 +3,8 @@ import calls { Edit }
 import editing { Draft }
 import router
 import widgets/dialog
-import ../../share/dish { Recipe, would_lose_place }
+import ../../share/dish { Recipe }
+import ../../share/refusal_terms { needs_agreement }
 import ../../src/dishes
 import ../../src/meal_view { ListedDish, MealView }
 import ../../src/offers
@@ -55,7 +56,7 @@ view DishEditor(meal: MealView, listed: ListedDish) {
 
   fn save(change: Edit<Recipe>) {
     await Server.dishes.update(meal.id, listed.id, change) catch e {
-      if e.code != would_lose_place { fail words.with_local_time(e) }
+      if e.code != needs_agreement { fail words.with_local_time(e) }
       is_agreed = await dialog.confirm(
         "Leave {listed.recipe.name} out of the plan?",
         detail: "{e.message} If you save this, its place can go to another dish, and changing it back may not get it in again.",

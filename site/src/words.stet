@@ -7,6 +7,7 @@ import ../../share/dish { Recipe }
 import ../../share/measures { Measures }
 import ../../share/outcome { Advice }
 import ../../share/plan { Bake }
+import ../../share/refusal_terms { time_name }
 import ../../share/wording
 import ../../src/meal_view { MealView }
 import ./baking
@@ -29,7 +30,9 @@ pub fn with_local_time(refusal: CallError) -> CallError {
   body = json.try_decode<calls.RefusalBody>(refusal.reply else return refusal)
   var template = copy (body?.template else return refusal)
   for edit value in template.values {
-    if value.0 == "time" and time.TimeOfDay.parse(value.1) is some(it) { value.1 = locale.time(it) }
+    if value.0 == time_name and time.TimeOfDay.parse(value.1) is some(it) {
+      value.1 = locale.time(it)
+    }
   }
 
   CallError { ..refusal, message: template.filled() }

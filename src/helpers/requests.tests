@@ -3,7 +3,8 @@
 import calls { Edit, Seen }
 import time
 import server/scenarios { TestClient, wait }
-import /share/dish { Recipe, would_lose_place }
+import /share/dish { Recipe }
+import /share/refusal_terms { needs_agreement }
 import ../delays { Delay, Effect }
 import ../details { Details }
 import ../dishes
@@ -86,7 +87,7 @@ pub fn change_details(steward: TestClient, id: Str, typed: Details) {
 
 // Changes the details, which has to need the steward's agreement, and returns what they were told.
 pub fn agree_to_details(steward: TestClient, id: Str, typed: Details) -> List<Text> {
-  expect change_details(steward, id, typed) fails e and e.code == would_lose_place
+  expect change_details(steward, id, typed) fails e and e.code == needs_agreement
   change = Edit.of(shown(steward, id).details, typed)
   told = steward.send(Server.meals.setback(id, change))
   _ = steward.send(Server.meals.update(id, change, agreed: told))

@@ -2,7 +2,7 @@
 import calls { Edit, Seen }
 import tasks
 import test_tabs { BrowserTab, css }
-import server/scenarios
+import server/scenarios { wait }
 import /share/dish { Recipe }
 import ../dishes
 import ../helpers/entries { recipe, roast, supper }
@@ -149,6 +149,23 @@ test "an agreement only stands if no more would come of it than the steward was 
     status = steward.post_call(Server.meals.update(id, change, agreed: told)).status()
     expect (status, shown(ann, id).details)
       == if what is :is_withdrawn { (200, supper(opens: "17:00")) } else { (400, supper()) }
+  })
+}
+
+test "a steward isn't asked if the dish at risk is withdrawn just after the change is refused" {
+  play(() => {
+    Supper { id, steward, ann, .. } = roast_and_pie("12:00:00")
+    tab = steward.open_tab("/meals/{id}/kitchen")
+    tab.click("Change the details")
+    tab.type("Kitchen opens", "17:00")
+    tab.set_network(:late_reply(10s))
+    tab.click("Save")
+    wait(2s)
+    ann.send(Server.dishes.withdraw(id, dish_named(ann, id, "Roast").id, Seen.of(roast())))
+    expect shown(ann, id).details == supper()
+    tab.set_network(:ok)
+    wait(1m)
+    expect shown(ann, id).details == supper(opens: "17:00") and tab.count(css("dialog")) == 0
   })
 }
 
