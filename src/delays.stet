@@ -5,7 +5,7 @@ import server/backend { Now, Staff, Tx }
 import ../share/plan { Bake }
 import ./access
 import ./changes
-import ./details
+import ./hall_time
 import ./meal { Meal }
 import ./running_late
 import ./state { State }
@@ -50,7 +50,7 @@ export mutation agree(
 }
 
 fn delayed(saved: Meal, delay: Delay, now: Moment) -> Meal {
-  moment = details.on_the_day(saved.setup, delay.time, running_late.time_field)
+  moment = hall_time.on_the_day(saved.setup, delay.time, running_late.time_field)
   match delay.dish_id {
     some(id) => running_late.with_late_dish(saved, id, moment, now)
     none => running_late.with_late_meal(saved, moment, now)

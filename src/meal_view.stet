@@ -10,6 +10,7 @@ import ../share/timetable_rules
 import ./access
 import ./account
 import ./details { Details }
+import ./hall_time
 import ./meal { Meal, Stage }
 import ./planner/following
 import ./planner/progress { Progress }
@@ -74,7 +75,7 @@ export query of(user: User, db: State, now: Now, id: Text) -> MealView {
     details: Details(setup),
     measures: setup.measures,
     zone: setup.zone,
-    clock: details.clock_for(setup),
+    clock: hall_time.clock_for(setup),
     serves_at: setup.serves_at,
     put_back_from: if saved.fixed_for != setup.serves_at { saved.fixed_for } else { none },
     ovens: setup.kitchen.ovens.map((oven_id, oven) => ListedOven {

@@ -2,11 +2,11 @@
 // does the others. `field` is the one in the form that the refusal is about, if any.
 import calls { CallError }
 import ../share/refusal_terms { time_name }
-import ./details
+import ./hall_time
 import ./meal { Meal, Setup }
 
 pub fn with_time(setup: Setup, sentence: Str, time: Moment, field: Str? = none) -> CallError {
-  calls.invalid(sentence, field: field).with_value(time_name, details.hall_time(setup, time))
+  calls.invalid(sentence, field: field).with_value(time_name, hall_time.written(setup, time))
 }
 
 // The sentence also has `{dish}`, for that dish's name.

@@ -4,7 +4,7 @@ import calls
 import ../share/kitchen { Kitchen, MinutesOpen }
 import ../share/plan { Bake, Plan }
 import ./changes
-import ./details
+import ./hall_time
 import ./meal { Meal, Setup }
 import ./planner/soundness
 import ./refusals
@@ -235,7 +235,7 @@ fn delayed(saved: Meal, minutes: Int, pushed: Map<Int, Int>, now: Moment) -> Mea
 // The kitchen opens when it did.
 fn served_later(setup: Setup, minutes: Int) -> Setup {
   serves_at = setup.moment_of(minutes)
-  if not details.is_on_the_day(setup, serves_at) {
+  if not hall_time.is_on_the_day(setup, serves_at) {
     fail calls.invalid("That would put the meal on the next day.", field: time_field)
   }
 
