@@ -3,10 +3,10 @@
 import time
 
 // From this moment on, the clock is that many seconds ahead of UTC.
-pub data Offset { since: Moment, seconds: Int }
+pub data UtcOffset { since: Moment, seconds: Int }
 
 // The offsets are in order.
-pub data HallClock { offsets: List<Offset> }
+pub data HallClock { offsets: List<UtcOffset> }
 
 pub fn HallClock.time_at(self, moment: Moment) -> time.TimeOfDay {
   offset = @offsets.last_where(it => it.since <= moment)

@@ -11,7 +11,7 @@ pub data Past { minute: Int = -longest_day, turns: Map<Int, List<Step>> = Map() 
 pub fn Past.turns_of(self, oven_id: Int) -> List<Step> { @turns.get(oven_id) else [] }
 
 // The same clock times, for a meal that's served this much later.
-pub fn Past.for_delay(self, minutes: Int) -> Past {
+pub fn Past.for_later_meal(self, minutes: Int) -> Past {
   claim result.minute == @minute - minutes
     and every id: Int { result.turns.has(id) == @turns.has(id) }
   claim every id, due in @turns {

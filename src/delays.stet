@@ -21,7 +21,7 @@ pub data Effect { serves_at: Moment, moved: List<Moved>, over: List<Over> }
 
 export query effect(steward: Staff, db: State, now: Now, meal_id: Text, delay: Delay) -> Effect {
   saved = access.meal_to_delay(db, steward, meal_id, now)
-  effect_of(saved, delayed(saved, delay, now))
+  effect_of(saved, with_delay(saved, delay, now))
 }
 
 // The clock alone can change a delay's effect, so this goes by that, and not by the revision.
@@ -41,7 +41,7 @@ export mutation agree(
   }
 
   saved = access.meal_to_delay(db, steward, meal_id, tx.now)
-  changed = delayed(saved, delay, tx.now)
+  changed = with_delay(saved, delay, tx.now)
   seen.check_unchanged(
     effect_of(saved, changed),
     message: "That would now turn out differently, so nothing was saved. Look it over again.",
@@ -49,7 +49,7 @@ export mutation agree(
   db.meals.put(meal_id, changed)
 }
 
-fn delayed(saved: Meal, delay: Delay, now: Moment) -> Meal {
+fn with_delay(saved: Meal, delay: Delay, now: Moment) -> Meal {
   moment = hall_time.on_the_day(saved.setup, delay.time, running_late.time_field)
   match delay.dish_id {
     some(id) => running_late.with_late_dish(saved, id, moment, now)

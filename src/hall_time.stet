@@ -3,7 +3,7 @@ import calls
 import time
 import tzdata
 import zone { LocalTime, Zone }
-import ../share/hall_clock { HallClock, Offset }
+import ../share/hall_clock { HallClock, UtcOffset }
 import ./meal { Setup }
 
 // What the hall's clock shows at that moment, as in 16:30.
@@ -15,9 +15,9 @@ pub fn written(setup: Setup, moment: Moment) -> Text {
 // This runs from a week before the meal, which is longer than any dish can wait, to the next day.
 pub fn clock_for(setup: Setup) -> HallClock {
   hall = saved_zone(setup)
-  var offsets = List<Offset>(), next = some(setup.serves_at - 7 * 24h)
+  var offsets = List<UtcOffset>(), next = some(setup.serves_at - 7 * 24h)
   while next is some(since) and since <= setup.serves_at + 25h {
-    offsets.push(Offset { since, seconds: hall.offset_at(since).seconds })
+    offsets.push(UtcOffset { since, seconds: hall.offset_at(since).seconds })
     next = hall.next_change(since)
   }
 

@@ -245,8 +245,8 @@ fn Meal.replanned(
 
   var to_bake = copy dishes
   to_bake.retain((id, _) => not stranded.has(id))
-  so_far = Past { ..past, minute: setup.minute_at(now) }
-  plan = search.replan(setup.kitchen, to_bake, earlier, past: so_far, had_places: @plan.keys())
+  until_now = Past { ..past, minute: setup.minute_at(now) }
+  plan = search.replan(setup.kitchen, to_bake, earlier, past: until_now, had_places: @plan.keys())
   Meal { ..self, setup, dishes, plan, stranded, past, revision: @revision + 1 }
 }
 

@@ -44,7 +44,7 @@ pub fn with_late_meal(saved: Meal, serves_at: Moment, now: Moment) -> Meal {
     fail refusals.with_time(saved.setup, meal_not_later, saved.setup.serves_at, field: time_field)
   }
 
-  changed = delayed(saved, minutes, Map(), now)
+  changed = put_back_by(saved, minutes, Map(), now)
   check_ticked_dishes(saved, changed, none)
   changed
 }
@@ -103,7 +103,7 @@ pub fn with_late_dish(saved: Meal, id: Int, time: Moment, now: Moment) -> Meal {
     minutes = max(minutes, rested_at)
   }
 
-  changed = delayed(saved, minutes, pushed, now)
+  changed = put_back_by(saved, minutes, pushed, now)
   check_ticked_dishes(saved, changed, id)
   changed
 }
@@ -183,7 +183,7 @@ fn slack_between(kitchen: Kitchen, first: Bake, next: Bake) -> Int? {
 }
 
 // Puts the meal back by this many minutes, and each dish in `pushed` by at least its own.
-fn delayed(saved: Meal, minutes: Int, pushed: Map<Int, Int>, now: Moment) -> Meal {
+fn put_back_by(saved: Meal, minutes: Int, pushed: Map<Int, Int>, now: Moment) -> Meal {
   proved require minutes >= 0
   claim if succeeds {
     is_put_back(saved, result, now) and minutes_put_back(saved, result) == minutes
@@ -218,7 +218,7 @@ fn delayed(saved: Meal, minutes: Int, pushed: Map<Int, Int>, now: Moment) -> Mea
   }
 
   due = saved.past_at(now)
-  past = due.for_delay(minutes)
+  past = due.for_later_meal(minutes)
   proof changes.due_turns_keep_their_clock_times(saved, now, due, minutes, setup, past)
   changed = Meal {
     ..saved,

@@ -157,7 +157,7 @@ test "or if it would clash with a dish that's in, or its oven can't be ready" {
   var forward = unplanned(brought_forward(was, minutes))
   forward.plan[1] = samples.bake(180, minutes + first_out - 40, minutes + first_out)
   time = serving_time + 1m * present
-  forward.past = was.past_at(time).for_delay(-minutes)
+  forward.past = was.past_at(time).for_later_meal(-minutes)
   expect may_change("sam", was, forward, time: time) == may_cost_it
 }
 

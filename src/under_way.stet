@@ -59,10 +59,11 @@ fn no_further_over(bake: Bake, recipe: Recipe) -> Bake {
 pub fn past_for_setup(saved: Meal, setup: Setup, now: Moment) -> Past {
   claim result.minute == setup.minute_at(now) and changes.saves_due_turns(saved, now, setup, result)
 
-  (due, delay) = (saved.past_at(now), minutes_between(saved.setup.serves_at, setup.serves_at))
-  var past = due.for_delay(delay)
+  (due, minutes_later) =
+    (saved.past_at(now), minutes_between(saved.setup.serves_at, setup.serves_at))
+  var past = due.for_later_meal(minutes_later)
   past.turns.retain((id, _) => setup.kitchen.ovens.has(id))
-  proof changes.due_turns_keep_their_clock_times(saved, now, due, delay, setup, past)
+  proof changes.due_turns_keep_their_clock_times(saved, now, due, minutes_later, setup, past)
   past
 }
 
@@ -145,7 +146,7 @@ fn held_bakes(saved: Meal, setup: Setup, now: Moment) -> Plan {
       and every id, it in result { is_held(saved, setup, now, id, it) }
   }
 
-  delay = minutes_between(saved.setup.serves_at, setup.serves_at)
+  minutes_later = minutes_between(saved.setup.serves_at, setup.serves_at)
   var held = Plan()
   for id, bake in saved.plan {
     invariant every other, it in held { is_held(saved, setup, now, other, it) }
@@ -157,7 +158,7 @@ fn held_bakes(saved: Meal, setup: Setup, now: Moment) -> Plan {
     }
 
     if saved.has_gone_in(bake, now) and setup.kitchen.ovens.has(bake.oven_id) {
-      moved = bake.moved_by(-delay) else fail unsuited(saved, id)
+      moved = bake.moved_by(-minutes_later) else fail unsuited(saved, id)
       held[id] = no_further_over(moved, saved.dishes[id].recipe)
     }
   }

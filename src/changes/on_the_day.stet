@@ -91,8 +91,8 @@ fn due_turns(saved: Meal, now: Moment, oven_id: Int) -> List<Step> {
 }
 
 fn are_same_steps(before: Setup, due: [Step], after: Setup, kept: [Step]) -> Bool {
-  delay = after.serves_at.ms() - before.serves_at.ms()
+  ms_later = after.serves_at.ms() - before.serves_at.ms()
   kept.size == due.size and every i in 0..due.size {
-    kept[i].chore == due[i].chore and 60_000 * (due[i].minute - kept[i].minute) == delay
+    kept[i].chore == due[i].chore and 60_000 * (due[i].minute - kept[i].minute) == ms_later
   }
 }

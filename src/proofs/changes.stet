@@ -49,21 +49,21 @@ pub proof fn due_turns_keep_their_clock_times(
   saved: Meal,
   now: Moment,
   due: Past,
-  delay: Int,
+  minutes_later: Int,
   setup: Setup,
   past: Past,
 ) {
   require saves_due_turns(saved, now, saved.setup, due)
   require every id, _ in due.turns { saved.setup.kitchen.ovens.has(id) }
-  require setup.serves_at.ms() == saved.setup.serves_at.ms() + 60_000 * delay
-  require past.minute == due.minute - delay
+  require setup.serves_at.ms() == saved.setup.serves_at.ms() + 60_000 * minutes_later
+  require past.minute == due.minute - minutes_later
   require every id, _ in setup.kitchen.ovens {
     match due.turns.get(id) {
       none => not past.turns.has(id)
       some(was) => past.turns.get(id) is some(kept)
         and kept.size == was.size
         and every i in 0..was.size {
-          kept[i].chore == was[i].chore and kept[i].minute == was[i].minute - delay
+          kept[i].chore == was[i].chore and kept[i].minute == was[i].minute - minutes_later
         }
     }
   }

@@ -3,7 +3,7 @@ part of under_way
 
 // Whether `it` is that dish's bake, which has gone in, at the same clock times.
 spec fn is_held(saved: Meal, setup: Setup, now: Moment, id: Int, it: Bake) -> Bool {
-  delay = setup.serves_at.ms() - saved.setup.serves_at.ms()
+  ms_later = setup.serves_at.ms() - saved.setup.serves_at.ms()
   saved.plan.get(id) is some(was)
     and saved.has_gone_in(was, now)
     and setup.kitchen.ovens.has(was.oven_id)
@@ -11,8 +11,8 @@ spec fn is_held(saved: Meal, setup: Setup, now: Moment, id: Int, it: Bake) -> Bo
     and it
       == Bake { ..was, goes_in: it.goes_in, comes_out: it.comes_out, minutes_over: it.minutes_over }
     and it.minutes_over <= was.minutes_over
-    and 60_000 * (was.goes_in - it.goes_in) == delay
-    and 60_000 * (was.comes_out - it.comes_out) == delay
+    and 60_000 * (was.goes_in - it.goes_in) == ms_later
+    and 60_000 * (was.comes_out - it.comes_out) == ms_later
 }
 
 spec fn holds_all(saved: Meal, setup: Setup, now: Moment, plan: Plan) -> Bool {
