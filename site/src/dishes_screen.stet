@@ -4,6 +4,7 @@ import extra/data_table
 import ../../src/meal_view { ListedDish, MealView }
 import ./aside_button { AsideButton }
 import ./layout { Shell }
+import ./left_out
 import ./meal_frame { AddDishButton, ChangeButton, MealFrame }
 import ./reopening
 import ./words
@@ -88,7 +89,7 @@ view Baking(meal: MealView, listed: ListedDish, would_place: Bool) {
       }
       :left_out(why) => {
         <span class="danger">"Not in the plan"</span>
-        <small class="muted">{reopening.reason(why, would_place)}</small>
+        <small class="muted">{left_out.reason(why, would_place)}</small>
       }
     }
   </div>

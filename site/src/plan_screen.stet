@@ -1,15 +1,13 @@
 // A meal at a glance: what doesn't fit, the reader's own dishes, and what each oven is doing.
-import icons { Icon }
 import ../../share/plan { Bake }
 import ../../src/meal_view { ListedDish, MealView }
-import ./aside_button { AsideButton }
 import ./baking
+import ./dish_notices { DishNotices }
 import ./fix_buttons { FixButton, ReopenButton }
 import ./layout { Shell }
 import ./meal_frame { AddDishButton, ChangeButton, MealFrame }
 import ./oven_chart { OvenChart }
 import ./oven_insides { OvenInsides }
-import ./reopening
 import ./words
 
 view PlanScreen(id: Text) at "/meals/{id}" in Shell {
@@ -30,9 +28,7 @@ view PlanScreen(id: Text) at "/meals/{id}" in Shell {
   } else {
     <Figures meal={@meal}/>
   }
-  <WaitingTooLong meal={@meal}/>
-  <LeftOut meal={@meal}/>
-  <AlreadyBaked meal={@meal}/>
+  <DishNotices meal={@meal}/>
   if not @mine.is_empty() {
     <hgroup>
       <h2>"Your dishes"</h2>
@@ -62,11 +58,16 @@ view Figures(meal: MealView) {
   live first_on = baking.first_on(meal)
   live fitting = meal.dishes.size - baking.left_out(meal).size
 
+  // An oven that's removed takes its steps with it. If a dish had been in one, and no other oven
+  // has a step, there's no time to show, and "Not yet" would be untrue.
+  live is_first_on_lost =
+    @first_on is none and meal.dishes.any(it => it.outcome.has_lost_its_oven())
+
   <dl class="stats">
     <div>
       <dt>"Dishes that fit"</dt><dd>"{@fitting} of {meal.dishes.size}"</dd>
     </div>
-    if @first_on is not none or not meal.dishes.any(it => it.outcome.has_lost_its_oven()) {
+    if not @is_first_on_lost {
       <div>
         <dt>"First oven on"</dt><dd>{@first_on.map(it => words.clock(meal, it)) else "Not yet"}</dd>
       </div>
@@ -77,87 +78,6 @@ view Figures(meal: MealView) {
     </div>
     <div><dt>"Times to set a dial"</dt><dd>"{meal.ovens.sum(it => it.heats.size)}"</dd></div>
   </dl>
-}
-
-pub view LeftOut(meal: MealView) {
-  live dishes = baking.left_out(meal)
-  live prospects = reopening.prospects(meal)
-
-  if not @dishes.is_empty() {
-    <div class="left-out" role="group" aria-label="Not in the plan">
-      <h2>
-        <Icon name={icons.triangle_alert}/>
-        "{@dishes.size.with_noun("dish isn't", "dishes aren't")} in the plan"
-      </h2>
-      <ul>
-        for dish in @dishes {
-          :left_out(why) = dish.outcome else continue
-          <li>
-            <div>
-              <b>"{dish.recipe.name}, from {dish.cook}"</b>
-              <p>{reopening.reason(why, @prospects.would_place(dish))}</p>
-              if @prospects.would_place(dish) {
-                <p class="advice">
-                  <Icon name={icons.lightbulb}/>"Reopening the plan would give it a place."
-                </p>
-              }
-              if why is :no_room(advice) and meal.stage is :open {
-                for line in words.advice(meal.measures, advice) {
-                  <p class="advice"><Icon name={icons.lightbulb}/>{line}</p>
-                }
-              }
-              if why is :cut_short(_, _) and meal.stage is :open {
-                <p class="advice">
-                  <Icon name={icons.lightbulb}/>
-                  "If its cook changes its temperatures or times, it's planned as a new dish."
-                </p>
-              }
-            </div>
-            <div class="row">
-              if why is :set_aside { <AsideButton meal={meal} dish={dish}/> }
-              <ChangeButton meal={meal} dish={dish}/>
-            </div>
-          </li>
-        }
-      </ul>
-    </div>
-  }
-}
-
-pub view WaitingTooLong(meal: MealView) {
-  live dishes = meal.dishes.filter(it => it.minutes_over > 0)
-
-  if @dishes.is_empty() { return }
-  <div class="too-long" role="group" aria-label="Waiting too long">
-    <h2>
-      <Icon name={icons.hourglass}/>
-      "{@dishes.size.with_noun("dish waits", "dishes wait")} too long"
-    </h2>
-    <ul>
-      for dish in @dishes {
-        <li>
-          <b>"{dish.recipe.name}, from {dish.cook}"</b>
-          <p>"It waits {words.over(dish.minutes_over)}."</p>
-        </li>
-      }
-    </ul>
-  </div>
-}
-
-pub view AlreadyBaked(meal: MealView) {
-  if not meal.dishes.any(it => it.outcome is :already_baked(_)) { return }
-  <div class="already-baked card" role="group" aria-label="Already baked">
-    <h2><Icon name={icons.circle_check}/>"Already baked"</h2>
-    <ul>
-      for dish in meal.dishes {
-        :already_baked(came_out) = dish.outcome else continue
-        <li>
-          <b>"{dish.recipe.name}, from {dish.cook}"</b>
-          <p>{words.already_baked(meal, came_out)}</p>
-        </li>
-      }
-    </ul>
-  </div>
 }
 
 view OwnDish(meal: MealView, dish: ListedDish, bake: Bake) {

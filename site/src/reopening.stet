@@ -1,6 +1,4 @@
 // Which of the dishes that a fixed plan leaves out would get a place if it were reopened.
-import ../../share/outcome { Reason }
-import ../../share/wording
 import ../../src/fixing
 import ../../src/meal_view { ListedDish, MealView }
 
@@ -28,8 +26,4 @@ pub helper prospects(meal: MealView) {
 
 fn is_waiting(dish: ListedDish) -> Bool {
   dish.outcome is :left_out(:no_room(advice)) and not advice.is_too_late
-}
-
-pub fn reason(why: Reason, would_place: Bool) -> Text {
-  if would_place { "The plan was fixed without it." } else { wording.reason(why) }
 }

@@ -2,10 +2,10 @@
 import icons { Icon }
 import ../../src/meal_view { ListedStep, MealView }
 import ./delay_dialog { DelayDialog }
+import ./dish_notices { DishNotices }
 import ./instructions
 import ./layout { Shell }
 import ./meal_frame { MealFrame }
-import ./plan_screen { AlreadyBaked, LeftOut, WaitingTooLong }
 import ./step_line { StepLine }
 import ./up_next { UpNext }
 import ./words
@@ -34,9 +34,7 @@ view TimetableScreen(id: Text, edit only_mine: Bool = false) at "/meals/{id}/tim
     </p>
   }
   if @meal.is_fixed { <UpNext meal={@meal} steps={@steps}/> }
-  <WaitingTooLong meal={@meal}/>
-  <LeftOut meal={@meal}/>
-  <AlreadyBaked meal={@meal}/>
+  <DishNotices meal={@meal}/>
   if @meal.steps.is_empty() {
     <p class="empty">"The timetable appears here once a dish has a place."</p>
   } else {

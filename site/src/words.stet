@@ -5,7 +5,6 @@ import locale
 import time
 import ../../share/dish { Recipe }
 import ../../share/measures { Measures }
-import ../../share/outcome { Advice }
 import ../../share/plan { Bake }
 import ../../share/refusal_terms { time_name }
 import ../../share/wording
@@ -58,18 +57,3 @@ pub fn already_baked(meal: MealView, came_out: Moment) -> Text {
 }
 
 pub fn over(minutes: Int) -> Text { "{wording.length(minutes)} longer than its cook allows" }
-
-pub fn advice(units: Measures, given: Advice) -> List<Text> {
-  var lines = List<Text>()
-  if given.is_too_late { lines.push("It's now too late to have it ready in time.") }
-  if given.keeps is some(keeps) {
-    lines.push("There's room if it can wait {keeps.label.lower_ascii()}.")
-  }
-
-  if not given.temperatures.is_empty() {
-    heats = given.temperatures.map(it => units.heat(it)).join(" or ")
-    lines.push("There may be room if it can take {heats}.")
-  }
-
-  lines
-}
