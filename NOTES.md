@@ -14,9 +14,9 @@ Who may see and do what:
 - Only a steward or a cook with a dish in the meal ticks off its steps, and only once the plan is fixed. A tick has the name of whoever made it first.
 
 Being asked first:
-- Nothing is saved unless the person agrees, and they're asked again if it would now do something that they weren't told of. A steward agrees in this way to:
-  - a change of date or times that would cost a dish its place, make it count as raw, or start the day again after a step was due. The question names each such dish. The agreement stands if less would now come of it, but doesn't cover a dish that has been renamed since.
-  - a delay. They're shown the new serving time, the dishes that would move and any that would wait too long, and that has to be the outcome still.
+- A steward has to agree to each of these two changes, or nothing is saved. They're asked again if it would now do something that they weren't told of.
+  - One is a change of date or times that would cost a dish its place, make it count as raw, or start the day again after a step was due. The question names each such dish. The agreement stands if less would now come of it, but doesn't cover a dish that has been renamed since.
+  - The other is a delay. They're shown the new serving time, the dishes that would move and any that would wait too long, and that has to be the outcome still.
 - A steward fixes or reopens only the plan that they were looking at.
 - A cook's own change never costs their dish its place unless they agreed. They're told why it would, and declining saves nothing.
 
@@ -53,7 +53,6 @@ The timetable:
 
 ## Other rules
 Meals and dishes:
-- Anyone with an email address may join.
 - A meal is in °C and cm, or in °F and inches. That's chosen when it's added, and nothing is converted.
 - Its times are by the time zone of the device that added it. The kitchen opens on the day of the meal, which is at most five years ahead.
 - A new meal can start with the ovens of the newest one that has the same measures.

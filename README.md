@@ -1,25 +1,62 @@
 # Community Ovens
 
-An oven planner for a shared hall kitchen. A steward lists the ovens and sets the serving time. Each cook enters a dish's pan, and the temperatures that it can take with a time for each, or brings one of their dishes from another meal again with one tap. The app groups the dishes that can share a heat, works backward from the meal, and writes the timetable: what goes in and where on the rack, what comes out, and when to turn each dial. It names any dish that doesn't fit, and says what would help. Once the steward fixes the plan, the cooks follow it on their phones and tick off its steps, or print it. If a dish or the meal runs late, a steward gives its new time on the timetable, sees what would move, and agrees, while the plan stays fixed. A steward is asked first if a new date or time would cost a dish its place, or start the day again. Whatever else changes on the day, dishes that have gone in keep their times, and so do the dial steps that were due.
+Community Ovens is a web app for home cooks who share a hall kitchen before a big meal. It works out how all their dishes can get through the ovens in time.
+
+A *steward* lists the ovens and sets the serving time. Each *cook* enters a dish: the size of its pan, and the temperatures that it can take, with a baking time for each. The app finds temperatures that several dishes can share, and works backward from the meal. It then writes a timetable, which says what goes in and where on the rack, what comes out, and when to turn each dial. If a dish doesn't fit, the app names it, and says what would help.
 
 ## Starting it
-It's written in Stet. Its tests and `stet run --watch` need Node 22.15 or later.
+The app is written in Stet. Its tests and `stet run --watch` need Node 22.15 or later. Run this in the project's folder:
 
     ADMIN_EMAIL=you@example.com ADMIN_PASSWORD='a long password' stet run --watch
 
-Open http://127.0.0.1:8081, sign in as that admin, and plan a meal. Cooks create their own accounts with a mailed code, which `stet run` prints. Under People, stewards invite or disable cooks, and admins give out roles and can demote or disable each other. The server also starts with no settings, but then has nobody who can plan a meal.
+Open http://127.0.0.1:8081, and sign in with that address and password. You're now an admin, which is a steward who can also give out roles. The server starts without those two settings too, but then nobody can plan a meal.
 
-    stet test       # checks the code and runs its tests. With --scripts, it also runs the built app, which needs Chromium and Python 3
-    stet prove      # proves the claims
-    stet accept     # records the stored types, after they change
-    stet release    # writes a release of the server, with the page in it, to out/
+## Planning a first meal
+1. Choose **Plan a meal**. Call it Harvest supper, and give it tomorrow's date. Have the kitchen open at 2:00 PM, and set the serving time to 6:00 PM. Leave the measures as °C and cm, and choose **Add the meal**.
+2. Choose **Add an oven**. Call it Range, and make its racks 60 cm wide and 40 cm deep. The form already says that it has 2 racks, reaches 250 °C, preheats in 15 minutes and changes its heat in 10. Choose **Save the oven**.
+3. Go to **Plan**, and use **Add a dish** for each of these in turn. Each pan has a button that fills in its size. **Another temperature** adds a row for the gratin's second choice.
 
-NOTES.md has the rules and any open questions, and AGENTS.md says where things are in the code.
+   | Dish | Pan | Temperatures it can take | Minutes it must rest | Then it can wait |
+   |-|-|-|-|-|
+   | Roast | Roaster | 200 °C for 60 minutes | 15 | Up to 30 min |
+   | Gratin | Baking dish | 180 °C for 50 minutes, or else 200 °C for 40 | 0 | Up to 30 min |
+   | Cake | Loaf tin | 160 °C for 45 minutes | 0 | All day |
+
+4. Go to **Timetable**, which now has these steps.
+
+   | Time | What to do |
+   |-|-|
+   | 3:35 PM | Preheat Range to 160 °C |
+   | 3:50 PM | Put Cake in Range |
+   | 4:35 PM | Take Cake out of Range |
+   | | Turn Range to 200 °C |
+   | 4:45 PM | Put Roast in Range |
+   | 5:20 PM | Put Gratin in Range |
+   | 5:45 PM | Take Roast out of Range |
+   | 6:00 PM | Take Gratin out of Range |
+   | | Switch off Range |
+   | 6:00 PM | Serve |
+
+The cake goes first, since it can wait. The gratin gets its second choice, so that it can share the oven with the roast, and its baking time drops to match. The roast comes out in time to rest.
+
+## Cooking with others
+Anyone with an email address can join as a cook. They create their own account with a mailed code, which `stet run` prints. Under People, stewards invite or disable cooks, and admins give out roles and can demote or disable each other. A cook who has entered a dish for another meal can bring it again with one tap.
+
+The plan changes as dishes are added, until a steward chooses **Fix the plan**. The cooks then follow the timetable on their phones and tick off its steps, or print it.
+
+If a dish or the meal runs late, a steward gives its new time on the timetable, sees what would move, and agrees. The plan stays fixed meanwhile. For any other change, they reopen it. They're asked first if a new date or time would cost a dish its place, or start the day again. Whatever else changes on the day, dishes that have gone in keep their times, and so do the dial steps that were due.
+
+## What's proved and what's tested, in short
+A rule that's *proved* has been shown by Stet's prover to hold for every input. One that's *tested* has only been tried on examples.
+
+It's proved that a dish only bakes at a temperature that its cook listed, for the matching time, and that pans never exceed the rack space. It's proved that the timetable's steps carry out the plan, and that the server lists each dish that's left out. It's also proved that cooks change only their own dishes, and only until the plan is fixed.
+
+It's only tested that the planner makes room by moving other dishes, that a dish gets its favorite temperature, and that a valid request is accepted. All that the screens show is only tested too. The next three sections give the details.
 
 ## What's proved
 The planner goes by the clock, and not by ticks. So a dish has *gone in* once its time to go in has passed, and a step *was due* once its time has passed. To *start the day again* is to move the kitchen's opening to the current minute or later.
 
-The planner runs after each change to an open meal's details, ovens or dishes. Of every plan that it makes (src/planner/promises.stet and search.stet):
+The planner runs after each change to an open meal's details, ovens or dishes. These are proved of every plan that it makes (src/planner/promises.stet and search.stet):
 - A dish bakes only at a temperature that its cook listed, for the time that goes with it, in an oven that gets that hot. One that's set aside isn't baked.
 - Each pan is given room of its own shape. None hangs off its rack, and no two are in the same place at once. Nothing is on the rack above a tall dish.
 - Dishes that are in an oven together share its temperature, and one that bakes alone has no company.
@@ -29,7 +66,7 @@ The planner runs after each change to an open meal's details, ovens or dishes. O
 
 A delay doesn't run the planner. A delayed plan is checked against the first five rules before it's saved, and a dish that it makes room for stays out until the plan is reopened. Reopening runs the planner, and keeps the old plan if no dish gets a place. That the old plan then has no gap is only tested.
 
-Of every saved meal's timetable (share/timetable_rules.stet and src/planner/following.stet):
+These are proved of every saved meal's timetable (share/timetable_rules.stet and src/planner/following.stet):
 - Each planned dish goes in once and comes out once, at the plan's times and in its oven. No other dish has a step.
 - Before a dish goes in, the dial is set to its temperature, and it isn't touched again until the dish is out.
 - A cold oven is preheated. One that's switched off stays off for at least 30 minutes, and each oven's last step switches it off.
@@ -39,18 +76,18 @@ Of every saved meal's timetable (share/timetable_rules.stet and src/planner/foll
 
 These only cover the dishes and ovens that the plan has now. No step takes out a dish that was withdrawn or set aside while it was inside. None switches off an oven that was removed, or that was on when the day was started again.
 
-Of what the server sends to a meal's screens (src/meal_view.stet):
+These are proved of what the server sends to a meal's screens (src/meal_view.stet):
 - The steps are that timetable, each with its own tick. The ovens and the serving time are the saved ones.
 - Every dish is listed once: as the plan bakes it, as already baked, or as left out. If it waits too long, the minutes over are right.
 - A dish is only called too big, too tall, too hot or too long if that's so, and then no plan could bake it.
 - A dish that has "no room" could be baked in an empty kitchen, starting when it opens. That doesn't prove that the ovens are full.
 
-Of bringing a dish again (src/offers.stet):
+These are proved of bringing a dish again (src/offers.stet):
 - A cook is offered 20 dishes at most. Each is their own, just as it's saved in another meal that has the same measures, and comes with that meal's title.
 - Only such a dish can be brought again, and only if it hasn't changed since it was shown. It's saved as a new dish of theirs that's the same in all that they entered, and isn't set aside.
 - Adding a dish, bringing one again, changing it, withdrawing it, setting it aside, bringing it back or deleting its meal changes no other meal (also src/dishes.stet and src/meals.stet).
 
-Of who may change what (src/state.stet, and the claims in src/dishes.stet, fixing.stet, meals.stet and ticks.stet):
+These are proved of who may change what (src/state.stet, and the claims in src/dishes.stet, fixing.stet, meals.stet and ticks.stet):
 - Only its cook adds, changes or withdraws a dish, unless a steward deletes the whole meal. A dish is saved just as its cook sent it.
 - Only a steward adds, sets up or deletes a meal, sets a dish aside, or fixes, delays or reopens a plan. A meal's measures and time zone never change.
 - Reopening a plan only changes it if that gives a dish a place, and keeps to the rules below for any change.
@@ -59,7 +96,7 @@ Of who may change what (src/state.stet, and the claims in src/dishes.stet, fixin
 - Only a steward, or a cook with a dish in the meal, ticks off its steps. Ticking a step again keeps the first name.
 - Fixing a plan, reopening it, ticking a step and deleting a meal are refused if the meal's details, ovens, dishes or plan have changed since they were shown.
 
-Of what a change does to the plan (src/state.stet and dishes.stet):
+These are proved of what a change does to the plan (src/state.stet and dishes.stet):
 - A dish that has a place keeps one, though not always the same one. It can only be left out if:
   - that dish or its own oven is changed or removed, or
   - the meal's times change, and its oven would have to be preheated before the kitchen opens, or
@@ -72,7 +109,7 @@ Of what a change does to the plan (src/state.stet and dishes.stet):
 - A dial step that was due keeps its clock time, unless its oven is removed or the day is started again.
 - No change to an open plan puts a planned dish further over its wait.
 
-Of a delay (src/state.stet, running_late.stet and delays.stet):
+These are proved of a delay (src/state.stet, running_late.stet and delays.stet):
 - It's made before the serving time, and only makes times later. The opening, the ovens and the dishes stay as they are.
 - Each planned dish keeps its oven, spot, temperature and whole baking time. One that was left out stays out.
 - The late dish or meal gets its new time. The other dishes that have gone in stay, and the rest move at least as far as the meal. That this is the dish and the time that the steward entered is only tested.
@@ -82,35 +119,45 @@ Of a delay (src/state.stet, running_late.stet and delays.stet):
 
 The proofs stop at the server. What someone was shown, or agreed to, is whatever their page's request says. The proofs say nothing of a call that panics, and take Stet's own libraries on trust, such as its store and its sign-in. The rules about changes don't cover rows that another release saved.
 
+## What's checked as it runs
+A change that failed one of these checks would save nothing.
+- Whenever a meal is made or read back, its plan has to keep the planner's first five rules. It can't bake a dish that's listed as already baked or cut short, and it can only have ticks if it's fixed.
+- At the same times, the saved dial steps have to have given each dish that had gone in its heat, and to leave time to heat its oven for each of the others. The timetable's proofs start from that.
+- At each save, the proved rules that are in `State.rules` are checked once more.
+- Each save also checks that only a steward sets someone else's name. That one isn't proved.
+
+## What's only tested
+- **Other dishes are moved to make room, when they could be.** The search doesn't try every arrangement, so in a crowded kitchen it can miss one, and "no room" only means that it found none. These tests fail if it gets worse:
+  - On 300 small meals it misses nothing that an exhaustive search finds. 100 of them have two ovens, pans of many sizes, and dishes that are tall or bake alone.
+  - When a finished plan's dishes are added to a new meal in another order, some are left out in 2 of 30 meals that began with 12 dishes, and 6 of 30 that began with 20.
+  - Of 320 pans that exactly fill the racks of two ovens, it leaves out 8.
+- **A dish gets its cook's favorite temperature.** On 100 drawn days, the only dish still to go in always has the first that there's time for. In 300 small meals, an exhaustive search finds no favorite that was given up just to save oven time. The planner can miss one that takes moving other dishes too, as it did in 2 of 6,000 such plans.
+- **A valid request is accepted.** A server that refused everything would pass the proofs about changes. So random requests are compared with a plain model of the rules.
+- **A delay moves things no further than it must.** It keeps the order of dishes that can't share, and loses no tick from a step that's still there. Delays on 200 drawn days are compared with a slow model, and cooks then follow them. Which delays are refused, and the time that a meal is said to be put back from, are only tested too.
+- **A cook is offered the right dishes to bring again, in the right order.** None is missed, and a name is offered once, and not if they have it in this meal. The offers are compared with a slow model through 800 random changes. Tests also check that a tap is refused for a name that they already have, and the reason that each refusal gives.
+- **The screens show what the server sent.** That takes in the wording and the clock time of each step, when to move a rack, and the chart of the ovens' heats. Tests also check that the page's requests truly say what it showed, and type in the first meal above.
+- An oven isn't on for longer than it needs to be, and goes off at once when it's no longer needed.
+- Tests check which of several sound plans is chosen, and the advice for a dish that's left out. On drawn meals, reopening places just the dishes that were told it would.
+- Once the kitchen is open, a dish gets a place if there's still time for it, and the change passes the check on its dial steps. For that, cooks follow 300 drawn days in a model kitchen.
+- A refusal names the right dish and time, and a dish whose oven was removed is given the right count of minutes. No change to an open plan puts a dish that's already baked further over its wait.
+- The page asks a cook or a steward before it sends their agreement. A steward is asked about no dish that their new times wouldn't set back.
+- Dates, time zones and clock changes are read correctly. Typed times are read back in every zone, on the days around its next two changes.
+- The limits on ovens and dishes are kept, and the largest meal is planned quickly. A change takes about 0.2 s, and up to a second if one rack holds fifty tiny pans.
+- A visitor sees nothing, and only stewards see email addresses. Only the right people give out roles, or invite or disable someone.
+- The app copes with screens that are out of date, people acting at once, lost replies and restarts.
+
 ## Clocks
 Times are read and shown by the server's rules for the hall's time zone, so they agree with those typed on any device. The compiler checks that the page doesn't ask the browser for its own rules (site/src/app.stet), except that the Dishes screen is let off two calls that its table has. What that screen shows is only tested.
 
 The server's rules are those that came with Stet when it was built, and the app can't know whether they or a device's are right. If the server's are wrong for a place, its times still read as typed. But the countdown, and when a dish counts as gone in or the meal as served, are off by the difference, which is usually an hour. The server and Chromium 156 differ in this way about Havana in early 2027. A build with newer rules shows a meal that's already saved by those rules, so after upgrading, check the times of any coming meal in a place whose rules changed.
 
-## What's checked as it runs
-A change that failed one of these checks would save nothing.
-- Whenever a meal is made or read back: that its plan keeps the planner's first five rules, that it doesn't bake a dish that's listed as already baked or cut short, and that only a fixed plan has ticks.
-- At the same times: that the saved dial steps gave each dish that had gone in its heat, and leave time to heat its oven for each of the others. The timetable's proofs start from that.
-- At each save: the proved rules that are in `State.rules`, once more.
-- At each save: that only a steward sets someone else's name. That one isn't proved.
+## Working on it
+    stet test       # checks the code and runs its tests. With --scripts, it also runs the built app, which needs Chromium and Python 3
+    stet prove      # proves the claims
+    stet accept     # records the stored types, after they change
+    stet release    # writes a release of the server, with the page in it, to out/
 
-## What's only tested
-- **That other dishes are moved to make room, when they could be.** The search doesn't try every arrangement, so in a crowded kitchen it can miss one, and "no room" only means that it found none. These tests fail if it gets worse:
-  - On 300 small meals it misses nothing that an exhaustive search finds. 100 of them have two ovens, pans of many sizes, and dishes that are tall or bake alone.
-  - When a finished plan's dishes are added to a new meal in another order, some are left out in 2 of 30 meals that began with 12 dishes, and 6 of 30 that began with 20.
-  - Of 320 pans that exactly fill the racks of two ovens, it leaves out 8.
-- **That a dish gets its cook's favorite temperature.** On 100 drawn days, the only dish still to go in always has the first that there's time for. In 300 small meals, an exhaustive search finds no favorite that was given up just to save oven time. The planner can miss one that takes moving other dishes too, as it did in 2 of 6,000 such plans.
-- **That a valid request is accepted.** A server that refused everything would pass the proofs about changes. Random requests are compared with a plain model of NOTES.md.
-- **That a delay moves things no further than it must,** keeps the order of dishes that can't share, and loses no tick from a step that's still there. Delays on 200 drawn days are compared with a slow model, and cooks then follow them. Which delays are refused, and the time that a meal is said to be put back from, are only tested too.
-- **Which of a cook's dishes are offered, and in what order.** That takes in that none is missed, and that a name is offered once and not if they have it in this meal. The offers are compared with a slow model through 800 random changes. That a tap is refused for a name that they already have, and the reason that each refusal gives, are only tested too.
-- **All that the screens show,** including the wording and the clock time of each step, when to move a rack, the chart of the ovens' heats, and that the page's requests truly say what it showed.
-- That an oven isn't on for longer than it needs to be, or goes off at once when it's no longer needed. Also which of several sound plans is chosen, and the advice for a dish that's left out. On drawn meals, reopening places just the dishes that were told it would.
-- That once the kitchen is open, a dish gets a place if there's still time for it. That a change then passes the check on its dial steps, for which cooks follow 300 drawn days in a model kitchen.
-- Which dish and time a refusal names, how many minutes a dish had when its oven was removed, and that no change to an open plan puts one that's already baked further over its wait. That the page asks a cook or a steward before it sends their agreement, and that a steward is asked about no dish that their new times wouldn't set back.
-- Dates, time zones and clock changes. Typed times are read back in every zone, on the days around its next two changes.
-- The limits on ovens and dishes, and how quickly the largest meal is planned. That's about 0.2 s for a change, and up to a second if one rack holds fifty tiny pans.
-- That a visitor sees nothing, and that only stewards see email addresses. Who may give out roles, or invite or disable someone.
-- Screens that are out of date, people acting at once, lost replies and restarts.
+NOTES.md has the rules and any open questions, and AGENTS.md says where things are in the code.
 
 ## The page's parts
 It uses Stet's look, data_table, dialog, toasts, tooltips, avatar and icons. It leaves out tabs, because each part of a meal has an address of its own and is reached by a link. It leaves out menus and combobox, because each choice is from a few fixed ones, and zoomable, because the chart and the racks are drawn to fit the screen. The dishes to bring again are in the look's list and not in a data_table, because they're a few choices in a fixed order, with nothing to sort or search.
