@@ -54,7 +54,7 @@ The timetable:
 ## Other rules
 Meals and dishes:
 - A meal is in °C and cm, or in °F and inches. That's chosen when it's added, and nothing is converted.
-- Its times are by the time zone of the device that added it. The kitchen opens on the day of the meal, which is at most five years ahead.
+- The kitchen opens on the day of the meal, which is at most five years ahead.
 - A new meal can start with the ovens of the newest one that has the same measures.
 - A meal has up to 8 ovens, each with a name of its own, and up to 60 dishes, not counting those set aside. A cook brings up to 12, each with one to six different temperatures.
 - A dish that's set aside stays so when its cook changes it, but they may add it again. One that's brought back waits for room like any other.

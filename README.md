@@ -46,6 +46,16 @@ The plan changes as dishes are added, until a steward chooses **Fix the plan**. 
 
 If a dish or the meal runs late, a steward gives its new time on the timetable, sees what would move, and agrees. The plan stays fixed meanwhile. For any other change, they reopen it. They're asked first if a new date or time would cost a dish its place, or start the day again. Whatever else changes on the day, dishes that have gone in keep their times, and so do the dial steps that were due.
 
+## Limits that you could meet
+- A mistyped delay can't be corrected, since a delay only makes times later. Check the new times before you agree.
+- A dish can't be reported late once it's due out.
+- "No room" can be wrong. In an oven with three racks, a gratin that's added after eleven loaves can be left out, though all twelve accept one temperature and would fit at it.
+- A dish that's withdrawn while it's inside has no step to take it out, and an oven that's removed has none to switch it off. Someone has to remember to do those.
+- Setting a dish aside while its oven heats can make it too late, even if it's brought straight back. The oven is then taken to be off, and has to stay off for 30 minutes.
+- If a cook shortens a baking time to finish a half-baked dish, that shorter time is what's offered for their next meal.
+- A meal keeps the time zone of the device that added it, so add it from one that's set to the hall's.
+- A timetable that's printed with "Only my dishes" doesn't say so, though it leaves out the other dishes and every turn of a dial.
+
 ## What's proved and what's tested, in short
 A rule that's *proved* has been shown by Stet's prover to hold for every input. One that's *tested* has only been tried on examples.
 
