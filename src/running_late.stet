@@ -28,6 +28,10 @@ pub fn with_late_meal(saved: Meal, serves_at: Moment, now: Moment) -> Meal {
     changes.keeps_ticked_dishes(saved, result, none)
   }
 
+  claim if succeeds and saved.is_fixed and now < saved.setup.serves_at {
+    changes.plans_ahead(saved, result, now)
+  }
+
   claim if succeeds {
     minutes_put_back(saved, result) > 0 and is_minute_of(result, 0, serves_at)
   }
@@ -53,6 +57,10 @@ pub fn with_late_dish(saved: Meal, id: Int, time: Moment, now: Moment) -> Meal {
   claim if succeeds { is_put_back(saved, result, now) }
   claim if succeeds and now < saved.setup.serves_at {
     changes.keeps_ticked_dishes(saved, result, id)
+  }
+
+  claim if succeeds and saved.is_fixed and now < saved.setup.serves_at {
+    changes.plans_ahead(saved, result, now)
   }
 
   claim if succeeds {
